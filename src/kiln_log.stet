@@ -1,0 +1,49 @@
+// What the kiln did: its readings, and the intervals between them.
+import ./units { Seconds, Temperature }
+
+pub data Reading { time: Seconds, temperature: Temperature }
+
+// The time from one reading to the next.
+pub data Interval { start: Reading, end: Reading } where start.time < end.time
+
+pub fn Interval.seconds(self) -> Seconds { @end.time - @start.time }
+pub fn Interval.coolest(self) -> Temperature { min(@start.temperature, @end.temperature) }
+pub fn Interval.hottest(self) -> Temperature { max(@start.temperature, @end.temperature) }
+
+// A gap is an interval that's too long for its ends to tell what happened between them.
+pub fn Interval.is_gap(self, max_gap: Seconds) -> Bool {
+  claim result == (@end.time - @start.time > max_gap)
+
+  @seconds() > max_gap
+}
+
+pub type KilnLog { pub readonly readings: List<Reading>, pub readonly intervals: List<Interval> }
+  claim @readings.size >= 2 and @intervals.size == @readings.size - 1
+  claim every at, interval in @intervals {
+    interval.start == @readings[at] and interval.end == @readings[at + 1]
+  }
+
+// `reading` counts from 0.
+pub type LogError = too_short | out_of_order(reading: Size)
+
+// Readings that are out of order are refused and not sorted: they mean that the clock was changed,
+// or that two firings were mixed.
+pub fn KilnLog.new(readings: [Reading]) -> KilnLog fails LogError {
+  if readings.size < 2 { fail :too_short }
+  var intervals = List<Interval>()
+  for at in 1..readings.size {
+    if readings[at].time <= readings[at - 1].time { fail :out_of_order(at) }
+    intervals.push(Interval { start: readings[at - 1], end: readings[at] })
+  }
+
+  KilnLog { readings, intervals }
+}
+
+pub fn highest_temperature(readings: [Reading]) -> Temperature {
+  require readings.size > 0
+  claim every reading in readings { reading.temperature <= result }
+  claim any reading in readings { reading.temperature == result }
+
+  hottest = readings.max_by(reading => reading.temperature.units) else panic("there are readings")
+  hottest.temperature
+}
