@@ -1,0 +1,56 @@
+// The intended firing: the segments that were programmed, and the stages that they stand for.
+import ./units { Seconds, Speed, Temperature }
+
+// One step of a controller's program: go to `target`, and stay there for `hold`.
+pub data Segment {
+  name: Text,
+  speed: Speed?,  // none is as fast as the kiln can go
+  target: Temperature,
+  hold: Seconds = 0,
+}
+
+// The first ramp has no origin, since it starts wherever the kiln happens to be.
+pub data Ramp { name: Text, origin: Temperature?, target: Temperature, speed: Speed? }
+pub data Hold { name: Text, target: Temperature, seconds: Seconds }
+
+// `off` is all that follows the program, so that a log's tail has a stage too.
+pub type Stage = ramp(Ramp) | hold(Hold) | off
+
+pub fn Ramp.is_rising(self) -> Bool {
+  origin = @origin else return true
+  origin < @target
+}
+
+pub fn Stage.title(self) -> Text {
+  match self {
+    :ramp(ramp) => "{ramp.name} ramp"
+    :hold(hold) => "{hold.name} hold"
+    :off => "kiln off"
+  }
+}
+
+pub type Schedule { pub readonly stages: List<Stage>, pub readonly peak: Temperature }
+  where stages.size >= 2
+
+// `segment` counts from 0.
+pub type ScheduleError = empty | repeated_name(segment: Size) | does_nothing(segment: Size)
+
+// A segment makes a ramp unless it repeats the target before it, and then a hold if it has one.
+pub fn Schedule.new(segments: [Segment]) -> Schedule fails ScheduleError {
+  hottest = segments.max_by(segment => segment.target.units) else fail :empty
+  var stages = List<Stage>(), names = Set<Text>()
+  var origin: Temperature? = none
+  for at, segment in segments {
+    Segment { name, speed, target, hold } = segment
+    if names.has(name) { fail :repeated_name(at) }
+    if origin == target and hold == 0 { fail :does_nothing(at) }
+
+    if origin != target { stages.push(:ramp(Ramp { name, origin, target, speed })) }
+    if hold > 0 { stages.push(:hold(Hold { name, target, seconds: hold })) }
+    names.add(name)
+    origin = target
+  }
+
+  stages.push(:off)
+  Schedule { stages, peak: hottest.target }
+}
