@@ -7,6 +7,9 @@ pub type Degrees = Decimal(2)
 // codes, such as 9999.
 pub type Temperature = Degrees where -460 <= it <= 5000
 
+// How far from a temperature still counts.
+pub type Margin = Degrees where 0 <= it <= 5000
+
 // Degrees an hour, whether up or down.
 pub type Speed = Degrees where it > 0
 

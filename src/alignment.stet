@@ -1,0 +1,172 @@
+// Finds where each planned stage is in the log. It follows the temperature and not the clock, so a
+// kiln that lags just has longer ramps.
+import ./kiln_log { KilnLog, Reading }
+import ./schedule { Ramp, Schedule, Stage }
+import ./units { Degrees, Margin, Seconds, Temperature }
+
+// The kiln has leveled off if it gets no nearer to its target in this long.
+const settling_seconds = 180
+
+// The intervals start..end of a log, which lie between its readings start and end.
+pub data Span { start: Size, end: Size } where start <= end
+
+pub spec fn Span.has(self, interval: Int) -> Bool { @start <= interval < @end }
+
+// Returns each stage's span. It's empty for a stage that the log doesn't show.
+pub fn align(schedule: Schedule, log: KilnLog, tolerance: Margin) -> List<Span> {
+  claim result.size == schedule.stages.size
+  claim result[0].start == 0 and result[result.size - 1].end == log.intervals.size
+  claim every at in 1..result.size { result[at].start == result[at - 1].end }
+  claim every interval in 0..log.intervals.size { result.count(span => span.has(interval)) == 1 }
+
+  var spans = List<Span>(), start: Size = 0
+  for at in 0..schedule.stages.size {
+    invariant every interval in 0..log.intervals.size {
+      spans.count(span => span.has(interval)) == if interval < start { 1 } else { 0 }
+    }
+
+    later = schedule.stages[at + 1..]
+    end = start + stage_end(schedule.stages[at], later, log.readings[start..], tolerance)
+    spans.push(Span { start, end })
+    start = end
+  }
+
+  spans
+}
+
+// Here and below, `readings` begin where the stage does, and a result is an index into them.
+fn stage_end(stage: Stage, later: [Stage], readings: [Reading], tolerance: Margin) -> Size {
+  require readings.size > 0
+  claim result < readings.size
+  claim if later.is_empty() { result == readings.size - 1 }
+
+  next = later.first() else return readings.size - 1
+  match stage {
+    :ramp(ramp) => {
+      arrived = arrival(ramp, later, readings, tolerance)
+      if next is :hold(_) { return arrived }
+
+      // With no hold to take it, an overshoot or a pause at the target is the ramp's.
+      arrived + departure(ramp.target, 0, later, readings[arrived..], tolerance)
+    }
+    :hold(hold) => departure(hold.target, hold.seconds, later, readings, tolerance)
+    :off => readings.size - 1
+  }
+}
+
+// Finds where the kiln reached the ramp's target, or leveled off within tolerance of it. If it did
+// neither, this is the last reading that came nearest.
+fn arrival(ramp: Ramp, later: [Stage], readings: [Reading], tolerance: Margin) -> Size {
+  require readings.size > 0
+  claim result < readings.size
+
+  turn = turning_distance(ramp, later)
+  var nearest: Size = 0
+  for at, reading in readings {
+    left = distance_left(ramp, reading.temperature)
+    if left <= 0 { return at }
+    if left <= tolerance and is_level(readings, at, :ahead, other => distance_left(ramp, other)) {
+      return at
+    }
+
+    least_left = distance_left(ramp, readings[nearest].temperature)
+    if left <= least_left { nearest = at }
+    has_turned = left - least_left > tolerance
+    if has_turned and turn is some(back) and least_left * 2 < back <= left + tolerance { break }
+  }
+
+  nearest
+}
+
+// Negative once the kiln has passed the target.
+pub fn distance_left(ramp: Ramp, temperature: Temperature) -> Degrees {
+  if ramp.is_rising() { ramp.target - temperature } else { temperature - ramp.target }
+}
+
+// If the program turns back after this ramp and later passes its target again, returns how far it
+// turns back. A kiln that got over half of that way and then went back has moved on, so the later
+// pass isn't this ramp's. With no later pass, such a fall is only a setback, such as a power cut.
+fn turning_distance(ramp: Ramp, later: [Stage]) -> Degrees? {
+  :ramp(next) = try later.first_where(stage => stage is :ramp(_)) else return none
+  if next.is_rising() == ramp.is_rising() { return none }
+
+  // Every kiln cools in the end, so it always passes a falling ramp's target again.
+  passes_again = not ramp.is_rising()
+    or later.any(stage => stage is :ramp(other) and other.target >= ramp.target)
+  if passes_again { distance_left(ramp, next.target) } else { none }
+}
+
+// Finds the last reading at which the kiln was still keeping `target`. A dip or an overshoot that
+// it came back from doesn't end the stay.
+fn departure(
+  target: Temperature,
+  planned: Seconds,
+  later: [Stage],
+  readings: [Reading],
+  tolerance: Margin,
+) -> Size {
+  require readings.size > 0 and later.size > 0
+  claim result < readings.size
+
+  floor = target - tolerance
+  match later[0] {
+    :off => last_at_or_above(readings, floor)
+    :ramp(next) if distance_left(next, target) > tolerance => {
+      next_end = arrival(next, later[1..], readings, tolerance)
+      if progress(next, target, readings[next_end].temperature) <= tolerance {
+        return last_at_or_above(readings, floor)  // The next ramp never got going.
+      }
+
+      for at in reverse 0..next_end {
+        gone = progress(next, target, readings[at].temperature)
+        if readings[at].temperature < floor or gone > tolerance { continue }
+        if gone <= 0 or is_level(readings, at, :behind, other => progress(next, target, other)) {
+          return at
+        }
+      }
+
+      0
+    }
+    // The next stage is at much the same temperature, so only the clock can tell the two apart.
+    :ramp(_) | :hold(_) => {
+      overdue = readings.find_where(reading => reading.time - readings[0].time > planned)
+      last_at_or_above(readings[..overdue else readings.size], floor)
+    }
+  }
+}
+
+// How far along a ramp from `origin` this temperature is.
+fn progress(ramp: Ramp, origin: Temperature, temperature: Temperature) -> Degrees {
+  distance_left(ramp, origin) - distance_left(ramp, temperature)
+}
+
+// If no reading is that hot, the stage is empty.
+fn last_at_or_above(readings: [Reading], floor: Degrees) -> Size {
+  readings.find_last_where(reading => reading.temperature >= floor) else 0
+}
+
+table Side | step: Int {
+  ahead    | 1
+  behind   | -1
+}
+
+// Whether the kiln is no nearer its target at the next reading on that side, nor at any other in
+// the settling time. This keeps the last few degrees of a slow ramp from passing for a hold.
+fn is_level(
+  readings: [Reading],
+  at: Size,
+  side: Side,
+  distance: fn(Temperature) -> Degrees,
+) -> Bool {
+  require at < readings.size
+
+  var other = at + side.step
+  while readings.get(other) is some(reading) {
+    is_next = other == at + side.step
+    if not is_next and (reading.time - readings[at].time).abs() > settling_seconds { break }
+    if distance(reading.temperature) < distance(readings[at].temperature) { return false }
+    other += side.step
+  }
+
+  true
+}

@@ -1,0 +1,36 @@
+// Builds small firings for the tests.
+import ./kiln_log { KilnLog, Reading }
+import ./schedule { Schedule, Segment }
+import ./units { Degrees, Speed, Temperature }
+
+// Each point is a minute and a temperature.
+pub fn readings_at(points: [(Int, Int)]) -> List<Reading> {
+  points.map(((minute, degrees)) => {
+    Reading { time: minute * 60, temperature: Degrees.units(degrees * 100) }
+  })
+}
+
+// A reading every minute, on straight lines between the points.
+pub fn readings_through(points: [(Int, Int)]) -> List<Reading> {
+  var readings = readings_at(points[..1])
+  for at in 1..points.size {
+    ((start, first), (end, last)) = (points[at - 1], points[at])
+    for minute in start + 1..=end {
+      hundredths = first * 100 + (last - first) * 100 * (minute - start) / (end - start)
+      readings.push(Reading { time: minute * 60, temperature: Degrees.units(hundredths) })
+    }
+  }
+
+  readings
+}
+
+pub fn log_through(points: [(Int, Int)]) -> KilnLog { KilnLog.new(readings_through(points)) }
+
+pub fn step(name: Str, speed: Speed?, target: Temperature, hold_minutes: Int = 0) -> Segment {
+  Segment { name, speed, target, hold: hold_minutes * 60 }
+}
+
+// Its stages are climb ramp, top ramp, top hold and kiln off.
+pub fn glaze_schedule() -> Schedule {
+  Schedule.new([step("climb", 600, 1000), step("top", 120, 1200, 20)])
+}
