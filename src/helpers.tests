@@ -1,5 +1,6 @@
 // Builds small firings for the tests.
 import ./kiln_log { KilnLog, Reading }
+import ./maturity { MaturityTable, Row }
 import ./schedule { Schedule, Segment }
 import ./units { Degrees, Speed, Temperature }
 
@@ -33,4 +34,13 @@ pub fn step(name: Str, speed: Speed?, target: Temperature, hold_minutes: Int = 0
 // Its stages are climb ramp, top ramp, top hold and kiln off.
 pub fn glaze_schedule() -> Schedule {
   Schedule.new([step("climb", 600, 1000), step("top", 120, 1200, 20)])
+}
+
+pub fn stoneware() -> MaturityTable {
+  MaturityTable.new([
+    Row { temperature: 1000, rate: 0 },
+    Row { temperature: 1100, rate: 0.2 },
+    Row { temperature: 1200, rate: 1 },
+    Row { temperature: 1300, rate: 5 },
+  ])
 }
