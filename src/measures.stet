@@ -1,0 +1,76 @@
+// What can be measured over a stretch of the log: its heat, its time at a hold and its steepness.
+import ./alignment { Span }
+import ./kiln_log { Interval, KilnLog, Reading }
+import ./maturity { Heat, MaturityTable }
+import ./schedule { Hold }
+import ./tolerances { Tolerances }
+import ./units { Degrees, Seconds }
+
+// Steepness is measured over at least this long, so that a relay's cycling doesn't count.
+const steepness_seconds = 900
+
+// The heat that the readings vouch for. A gap adds nothing to it.
+pub fn recorded_heat(intervals: [Interval], rates: MaturityTable, max_gap: Seconds) -> Heat {
+  claim result == intervals.sum(interval => recorded_heat_in(interval, rates, max_gap))
+
+  var total: Heat = 0
+  for interval in intervals { total += recorded_heat_in(interval, rates, max_gap) }
+  total
+}
+
+pub fn recorded_heat_in(interval: Interval, rates: MaturityTable, max_gap: Seconds) -> Heat {
+  claim if interval.is_gap(max_gap) { result == 0 }
+
+  if interval.is_gap(max_gap) { 0 } else { rates.heat_in(interval) }
+}
+
+// A hold begins and ends somewhere between readings, so its length in seconds is a range.
+pub data HoldTime { at_least: Int, at_most: Int }
+pub type HoldResult = served | missed | unconfirmed
+
+pub fn hold_time(hold: Hold, span: Span, log: KilnLog, tolerances: Tolerances) -> HoldTime {
+  claim result.at_least == seconds_held(hold, log.intervals[span.start..span.end], tolerances)
+
+  floor = hold.target - tolerances.temperature
+  at_least = log.intervals[span.start..span.end].sum(interval => {
+    is_held = not interval.is_gap(tolerances.max_gap) and interval.coolest() >= floor
+    if is_held { interval.seconds() } else { 0 }
+  })
+
+  with_neighbors = log.intervals[max(span.start - 1, 0)..min(span.end + 1, log.intervals.size)]
+  at_most = with_neighbors.sum(interval => {
+    may_be_held = interval.is_gap(tolerances.max_gap) or interval.hottest() >= floor
+    if may_be_held { interval.seconds() } else { 0 }
+  })
+
+  HoldTime { at_least, at_most }
+}
+
+// The time between readings that are both hot enough, with no gap between them.
+pub spec fn seconds_held(hold: Hold, intervals: [Interval], tolerances: Tolerances) -> Int {
+  floor = hold.target.units - tolerances.temperature.units
+  intervals.sum(interval => {
+    length = interval.end.time - interval.start.time
+    is_hot = interval.start.temperature.units >= floor and interval.end.temperature.units >= floor
+    if is_hot and length <= tolerances.max_gap { length } else { 0 }
+  })
+}
+
+pub fn HoldTime.against(self, needed: Seconds) -> HoldResult {
+  if @at_least >= needed { :served } else if @at_most < needed { :missed } else { :unconfirmed }
+}
+
+// The fastest rise or fall, in degrees an hour, over any quarter of an hour of these readings, or
+// over all of them if they're shorter than that.
+pub fn steepest(readings: [Reading]) -> Degrees {
+  var fastest: Degrees = 0, start = 0
+  for end in 1..readings.size {
+    while readings[end].time - readings[start + 1].time >= steepness_seconds { start += 1 }
+    seconds = readings[end].time - readings[start].time
+    if seconds < steepness_seconds and end < readings.size - 1 { continue }
+    change = (readings[end].temperature - readings[start].temperature).abs()
+    fastest = max(fastest, (change * 3600).div(seconds, :half_even))
+  }
+
+  fastest
+}
