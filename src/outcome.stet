@@ -1,0 +1,130 @@
+// How one stage went, set beside its plan.
+import ./alignment { Span, distance_left }
+import ./kiln_log { KilnLog, Reading }
+import ./maturity { Heat, MaturityTable }
+import ./measures { hold_time, recorded_heat }
+import ./schedule { Hold, Ramp, Stage }
+import ./tolerances { Tolerances }
+import ./units { Seconds, Temperature }
+
+pub table Deviation | words: Str {
+  not_seen          | "not seen"
+  has_gap           | "has a gap"
+  fell_short        | "fell short"
+  overshot          | "overshot"
+  slow              | "slow"
+  fast              | "fast"
+  cut_short         | "cut short"
+  maybe_short       | "may be short"
+  ran_long          | "ran long"
+  dipped            | "dipped"
+}
+
+pub data Plan { seconds: Seconds, heat: Heat }
+
+pub data Outcome {
+  stage: Stage,
+  span: Span,
+  first: Reading,
+  last: Reading,
+  heat: Heat,                   // Only what was recorded.
+  plan: Plan?,                  // none if the schedule leaves the stage's length to the kiln.
+  deviations: List<Deviation>,  // Empty if it went as planned.
+}
+
+pub fn Outcome.new(
+  stage: Stage,
+  span: Span,
+  log: KilnLog,
+  rates: MaturityTable,
+  tolerances: Tolerances,
+) -> Outcome {
+  claim result.stage == stage and result.span == span
+  claim result.heat == recorded_heat(log.intervals[span.start..span.end], rates, tolerances.max_gap)
+
+  first = log.readings[span.start]
+  Outcome {
+    stage,
+    span,
+    first,
+    last: log.readings[span.end],
+    heat: recorded_heat(log.intervals[span.start..span.end], rates, tolerances.max_gap),
+    plan: plan_for(stage, first.temperature, rates),
+    deviations: deviations_in(stage, span, log, tolerances),
+  }
+}
+
+fn plan_for(stage: Stage, start: Temperature, rates: MaturityTable) -> Plan? {
+  match stage {
+    :ramp(ramp) => {
+      seconds = try planned_seconds(ramp, start)
+      Plan { seconds, heat: rates.heat_between(ramp.origin else start, ramp.target, seconds) }
+    }
+    :hold(Hold { target, seconds, .. }) => {
+      Plan { seconds, heat: rates.heat_between(target, target, seconds) }
+    }
+    :off => none
+  }
+}
+
+fn planned_seconds(ramp: Ramp, start: Temperature) -> Seconds? {
+  speed = try ramp.speed
+
+  // A kiln that starts above its first target has no way to go.
+  distance = max(distance_left(ramp, ramp.origin else start), 0)
+  distance.units * 3600 / speed.units
+}
+
+fn deviations_in(
+  stage: Stage,
+  span: Span,
+  log: KilnLog,
+  tolerances: Tolerances,
+) -> List<Deviation> {
+  if span.start == span.end { return [:not_seen] }
+  var found: List<Deviation> = match stage {
+    :ramp(ramp) => ramp_deviations(ramp, log.readings[span.start..span.end + 1], tolerances)
+    :hold(hold) => hold_deviations(hold, span, log, tolerances)
+    :off => []
+  }
+
+  intervals = log.intervals[span.start..span.end]
+  if intervals.any(interval => interval.is_gap(tolerances.max_gap)) { found.push(:has_gap) }
+  found
+}
+
+fn ramp_deviations(ramp: Ramp, readings: [Reading], tolerances: Tolerances) -> List<Deviation> {
+  var found = List<Deviation>()
+  distances = readings.map(reading => distance_left(ramp, reading.temperature))
+  is_reached = distances.any(left => left <= tolerances.temperature)
+  if not is_reached { found.push(:fell_short) }
+  if distances.any(left => left < -tolerances.temperature) { found.push(:overshot) }
+
+  if planned_seconds(ramp, readings[0].temperature) is some(planned) {
+    taken = readings[readings.size - 1].time - readings[0].time
+    if taken > tolerances.longest(planned) { found.push(:slow) }
+    if is_reached and taken < tolerances.shortest(planned) { found.push(:fast) }
+  }
+
+  found
+}
+
+fn hold_deviations(
+  hold: Hold,
+  span: Span,
+  log: KilnLog,
+  tolerances: Tolerances,
+) -> List<Deviation> {
+  var found = List<Deviation>()
+  time = hold_time(hold, span, log, tolerances)
+  match time.against(tolerances.shortest(hold.seconds)) {
+    :served => if time.at_least > tolerances.longest(hold.seconds) { found.push(:ran_long) }
+    :missed => found.push(:cut_short)
+    :unconfirmed => found.push(:maybe_short)
+  }
+
+  errors = log.readings[span.start..span.end + 1].map(reading => reading.temperature - hold.target)
+  if errors.any(error => error > tolerances.temperature) { found.push(:overshot) }
+  if errors.any(error => error < -tolerances.temperature) { found.push(:dipped) }
+  found
+}
