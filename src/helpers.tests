@@ -1,4 +1,5 @@
 // Builds small firings for the tests.
+import ./firing { Firing }
 import ./kiln_log { KilnLog, Reading }
 import ./maturity { MaturityTable, Row }
 import ./schedule { Schedule, Segment }
@@ -44,3 +45,15 @@ pub fn stoneware() -> MaturityTable {
     Row { temperature: 1300, rate: 5 },
   ])
 }
+
+// A firing of the glaze schedule, whose first ramp goes to plan and ends at minute 100. The log has
+// no readings between the two minutes of `gap`.
+pub fn glaze_firing(points: [(Int, Int)], gap: (Int, Int) = (0, 0)) -> Firing {
+  var whole: List<(Int, Int)> = [(0, 0), (100, 1000)]
+  whole.extend(points)
+  kept = readings_through(whole).filter(reading => not (gap.0 * 60 < reading.time < gap.1 * 60))
+  Firing.new(glaze_schedule(), KilnLog.new(kept), stoneware())
+}
+
+// With stoneware, the top ramp gives a heat of 35, the hold 20 and the cooling 7.
+pub const as_planned: List<(Int, Int)> = [(200, 1200), (220, 1200), (260, 800)]

@@ -1,0 +1,158 @@
+// A whole firing: how each stage went, the heat that was recorded, and what the log can't show.
+import ./alignment { align }
+import ./kiln_log { Interval, KilnLog, highest_temperature }
+import ./maturity { Heat, MaturityTable }
+import ./measures { recorded_heat, recorded_heat_in }
+import ./outcome { Outcome }
+import ./schedule { Hold, Ramp, Schedule }
+import ./tolerances { Tolerances }
+import ./units { Degrees, Temperature }
+
+// Something that puts no upper bound on the heat. A gap has its index in the log's intervals.
+pub type Unknown =
+  | gap_near_peak(interval: Size)
+  | starts_near_peak
+  | ends_near_peak
+  | above_table(top: Temperature)
+
+pub type Firing {
+  pub readonly schedule: Schedule,
+  pub readonly log: KilnLog,
+  pub readonly rates: MaturityTable,
+  pub readonly tolerances: Tolerances,
+  pub readonly outcomes: List<Outcome>,  // One for each of the schedule's stages.
+  pub readonly heat: Heat,               // Only what was recorded.
+  pub readonly gap_heat: Heat,           // The most that the gaps add, if there are no unknowns.
+  pub readonly peak: Temperature,        // The highest reading.
+  pub readonly unknowns: List<Unknown>,
+}
+  claim @heat
+    == @log.intervals.sum(interval => recorded_heat_in(interval, @rates, @tolerances.max_gap))
+  claim @heat == @outcomes.sum(outcome => outcome.heat)
+  claim every reading in @log.readings { reading.temperature <= @peak }
+  claim any reading in @log.readings { reading.temperature == @peak }
+  claim if has_gap_near(@log, min(@peak, @schedule.peak), @tolerances) { @unknowns.size > 0 }
+
+// Whether the log has a long gap with either end near this temperature, or above it.
+pub spec fn has_gap_near(log: KilnLog, peak: Temperature, tolerances: Tolerances) -> Bool {
+  floor = peak.units - tolerances.near_peak.units
+  any gap in log.intervals {
+    gap.end.time - gap.start.time > tolerances.max_gap
+      and (gap.start.temperature.units >= floor or gap.end.temperature.units >= floor)
+  }
+}
+
+pub fn Firing.new(
+  take schedule: Schedule,
+  take log: KilnLog,
+  take rates: MaturityTable,
+  tolerances: Tolerances = Tolerances {},
+) -> Firing {
+  outcomes = outcomes_of(schedule, log, rates, tolerances)
+  heat = recorded_heat(log.intervals, rates, tolerances.max_gap)
+  gap_heat = most_heat_in_gaps(log.intervals, rates, tolerances)
+  peak = highest_temperature(log.readings)
+
+  near_peak = min(peak, lowest_peak(outcomes, schedule.peak)) - tolerances.near_peak
+  var unknowns =
+    gaps_reaching(near_peak, log, tolerances) + open_ends(near_peak, outcomes, tolerances)
+  if peak > rates.top().temperature { unknowns.push(:above_table(rates.top().temperature)) }
+
+  Firing { schedule, log, rates, tolerances, outcomes, heat, gap_heat, peak, unknowns }
+}
+
+fn outcomes_of(
+  schedule: Schedule,
+  log: KilnLog,
+  rates: MaturityTable,
+  tolerances: Tolerances,
+) -> List<Outcome> {
+  claim result.map(outcome => outcome.stage) == schedule.stages
+  claim result.map(outcome => outcome.span) == align(schedule, log, tolerances.temperature)
+  claim result.sum(outcome => outcome.heat)
+    == log.intervals.sum(interval => recorded_heat_in(interval, rates, tolerances.max_gap))
+
+  spans = align(schedule, log, tolerances.temperature)
+  var outcomes = List<Outcome>()
+  for at, span in spans {
+    invariant outcomes.sum(outcome => outcome.heat)
+      == log.intervals[..if at == 0 { 0 } else { spans[at - 1].end }].sum(
+        interval => recorded_heat_in(interval, rates, tolerances.max_gap)
+      )
+
+    outcomes.push(Outcome.new(schedule.stages[at], span, log, rates, tolerances))
+  }
+
+  outcomes
+}
+
+// Away from the peak, the kiln is taken to have been no hotter than a gap's hotter end.
+pub fn most_heat_in_gaps(
+  intervals: [Interval],
+  rates: MaturityTable,
+  tolerances: Tolerances,
+) -> Heat {
+  claim result >= 0
+
+  var total: Heat = 0
+  for interval in intervals {
+    if not interval.is_gap(tolerances.max_gap) { continue }
+    total += rates.heat_between(interval.hottest(), interval.hottest(), interval.seconds())
+  }
+
+  total
+}
+
+// If a climb to the planned peak seems to have stopped short, a gap may have hidden the rest of it.
+// So the place where it stopped counts as a peak too.
+fn lowest_peak(outcomes: [Outcome], planned: Temperature) -> Temperature {
+  claim result <= planned
+
+  var lowest = planned
+  for outcome in outcomes {
+    if outcome.stage is :ramp(ramp) and ramp.target == planned {
+      lowest = min(lowest, outcome.last.temperature)
+    }
+  }
+
+  lowest
+}
+
+fn gaps_reaching(floor: Degrees, log: KilnLog, tolerances: Tolerances) -> List<Unknown> {
+  claim (result.size > 0) == log.intervals.any(
+    interval => interval.is_gap(tolerances.max_gap) and interval.hottest() >= floor
+  )
+
+  var gaps = List<Unknown>()
+  for at, interval in log.intervals {
+    if interval.is_gap(tolerances.max_gap) and interval.hottest() >= floor {
+      gaps.push(:gap_near_peak(at))
+    }
+  }
+
+  gaps
+}
+
+// The time before a log, or after it, is a gap with only one end.
+fn open_ends(floor: Degrees, outcomes: [Outcome], tolerances: Tolerances) -> List<Unknown> {
+  var found = List<Unknown>()
+  if outcomes[0].first.temperature >= floor { found.push(:starts_near_peak) }
+  last = outcomes[outcomes.size - 1].last.temperature
+  if last >= floor and not is_finished(outcomes[..outcomes.size - 1], last, tolerances) {
+    found.push(:ends_near_peak)
+  }
+
+  found
+}
+
+// Whether the program reached every target, served its last hold, and didn't go on heating.
+fn is_finished(programmed: [Outcome], last: Temperature, tolerances: Tolerances) -> Bool {
+  if programmed.any(outcome => outcome.deviations.has(:fell_short)) { return false }
+  final = programmed[programmed.size - 1]
+  if final.deviations.any(found => found is :not_seen | :cut_short | :maybe_short) { return false }
+  match final.stage {
+    :ramp(Ramp { target, .. }) | :hold(Hold { target, .. }) =>
+      last <= target + tolerances.temperature
+    :off => panic("only the last stage is off")
+  }
+}
