@@ -145,11 +145,14 @@ fn open_ends(floor: Degrees, outcomes: [Outcome], tolerances: Tolerances) -> Lis
   found
 }
 
-// Whether the program reached every target, served its last hold, and didn't go on heating.
+// Whether the program reached every target, ended its last hold on time, and didn't go on heating.
 fn is_finished(programmed: [Outcome], last: Temperature, tolerances: Tolerances) -> Bool {
   if programmed.any(outcome => outcome.deviations.has(:fell_short)) { return false }
   final = programmed[programmed.size - 1]
-  if final.deviations.any(found => found is :not_seen | :cut_short | :maybe_short) { return false }
+  if final.deviations.any(found => found is :not_seen | :cut_short | :maybe_short | :ran_long) {
+    return false
+  }
+
   match final.stage {
     :ramp(Ramp { target, .. }) | :hold(Hold { target, .. }) =>
       last <= target + tolerances.temperature

@@ -35,7 +35,7 @@ test "a gap away from the peak has a bounded heat" {
 test "a log that stops while the kiln may still be firing is open-ended" {
   expect glaze_firing([(110, 1020)]).unknowns == [:ends_near_peak]
   expect glaze_firing([(200, 1200)]).unknowns == [:ends_near_peak]
-  expect glaze_firing([(200, 1200), (210, 1200)]).unknowns == [:ends_near_peak]
+  expect glaze_firing([(200, 1200), (each(210, 240), 1200)]).unknowns == [:ends_near_peak]
   expect glaze_firing([(200, 1200), (220, 1200), (230, 1220)]).unknowns == [:ends_near_peak]
 }
 
