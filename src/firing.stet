@@ -28,6 +28,9 @@ pub type Firing {
 }
   claim @heat
     == @log.intervals.sum(interval => recorded_heat_in(interval, @rates, @tolerances.max_gap))
+  claim @outcomes.map(outcome => outcome.stage) == @schedule.stages
+  claim @outcomes.map(outcome => outcome.span) == align(@schedule, @log, @tolerances.temperature)
+  claim @gap_heat >= 0
   claim @heat == @outcomes.sum(outcome => outcome.heat)
   claim every reading in @log.readings { reading.temperature <= @peak }
   claim any reading in @log.readings { reading.temperature == @peak }

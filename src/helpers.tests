@@ -1,7 +1,8 @@
 // Builds small firings for the tests.
 import ./firing { Firing }
 import ./kiln_log { KilnLog, Reading }
-import ./maturity { MaturityTable, Row }
+import ./maturity { Maturity, MaturityTable, Row }
+import ./piece { Piece }
 import ./schedule { Schedule, Segment }
 import ./units { Degrees, Speed, Temperature }
 
@@ -57,3 +58,7 @@ pub fn glaze_firing(points: [(Int, Int)], gap: (Int, Int) = (0, 0)) -> Firing {
 
 // With stoneware, the top ramp gives a heat of 35, the hold 20 and the cooling 7.
 pub const as_planned: List<(Int, Int)> = [(200, 1200), (220, 1200), (260, 800)]
+
+pub fn mug(min_heat: Maturity, max_heat: Maturity) -> Piece {
+  Piece { name: "mug", min_heat, max_heat }
+}

@@ -54,3 +54,7 @@ pub fn Schedule.new(segments: [Segment]) -> Schedule fails ScheduleError {
   stages.push(:off)
   Schedule { stages, peak: hottest.target }
 }
+
+pub fn Schedule.has_hold(self, name: Str) -> Bool {
+  @stages.any(stage => stage is :hold(hold) and hold.name == name)
+}

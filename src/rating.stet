@@ -1,0 +1,108 @@
+// Rates a piece. The rules that a potter relies on are the claims on `rate`.
+import ./firing { Firing, has_gap_near }
+import ./maturity { heat_of }
+import ./measures { HoldResult, HoldTime, hold_time, seconds_held }
+import ./outcome { Outcome }
+import ./piece { Piece }
+import ./units { Seconds }
+
+pub table Rating | words: Str {
+  underfired     | "underfired"
+  in_range       | "in range"
+  overfired      | "overfired"
+  uncertain      | "uncertain"
+}
+
+// The piece lists a hold that isn't in the schedule. It's most likely misspelled.
+pub data NoSuchHold { piece: Text, hold: Text }
+
+pub fn rate(firing: Firing, piece: Piece) -> Rating fails NoSuchHold {
+  spec peak = min(firing.peak, firing.schedule.peak)
+
+  claim fails
+    == (piece.holds is :listed(needs)
+      and needs.any(need => not firing.schedule.has_hold(need.name)))
+  claim if succeeds {
+    (result == :overfired) == record_proves_overfiring(firing, piece)
+  }
+
+  claim if succeeds and has_gap_near(firing.log, peak, firing.tolerances) {
+    result == if record_proves_overfiring(firing, piece) { :overfired } else { :uncertain }
+  }
+
+  claim if succeeds and result == :in_range { got_every_hold(firing, piece) }
+
+  // Nobody is told that a piece is fine, or that it needs another firing, on a guess about a gap.
+  claim if succeeds and result == :in_range {
+    heat_of(piece.min_heat) <= firing.heat
+      and firing.heat + firing.gap_heat <= heat_of(piece.max_heat)
+  }
+
+  claim if succeeds and result == :underfired {
+    firing.heat + firing.gap_heat < heat_of(piece.min_heat) or not got_every_hold(firing, piece)
+  }
+
+  // A good firing that's fully recorded gets a plain answer.
+  claim if succeeds and firing.unknowns.is_empty() and firing.gap_heat == 0 {
+    if got_every_hold(firing, piece) and firing.heat >= heat_of(piece.min_heat) {
+      result == :in_range or record_proves_overfiring(firing, piece)
+    }
+  }
+
+  if piece.unplanned_hold(firing.schedule) is some(hold) {
+    fail NoSuchHold { piece: piece.name, hold }
+  }
+
+  heat = rate_heat(firing, piece)
+  if heat == :overfired or is_too_hot(firing, piece) { return :overfired }
+  if not firing.unknowns.is_empty() { return :uncertain }
+  if heat == :underfired or has_hold_that_is(:missed, firing, piece) { return :underfired }
+  if has_hold_that_is(:unconfirmed, firing, piece) { return :uncertain }
+  heat
+}
+
+pub spec fn record_proves_overfiring(firing: Firing, piece: Piece) -> Bool {
+  firing.heat > piece.max_heat.units * 60
+    or (piece.max_temperature is some(limit)
+      and any reading in firing.log.readings { reading.temperature > limit })
+}
+
+// Only the intervals of a hold's own stage count toward it, and never those of a ramp.
+pub spec fn got_every_hold(firing: Firing, piece: Piece) -> Bool {
+  every outcome in firing.outcomes {
+    if outcome.stage is :hold(hold) {
+      seconds_held(
+        hold,
+        firing.log.intervals[outcome.span.start..outcome.span.end],
+        firing.tolerances,
+      ) >= piece.seconds_needed(hold, firing.schedule, firing.tolerances)
+    }
+  }
+}
+
+// The rating by heat alone. It's uncertain if the heat in the gaps could tip it.
+pub fn rate_heat(firing: Firing, piece: Piece) -> Rating {
+  (least, most) = (firing.heat, firing.heat + firing.gap_heat)
+  if least > heat_of(piece.max_heat) { return :overfired }
+  if most < heat_of(piece.min_heat) { return :underfired }
+  if least < heat_of(piece.min_heat) or most > heat_of(piece.max_heat) { return :uncertain }
+  :in_range
+}
+
+fn is_too_hot(firing: Firing, piece: Piece) -> Bool {
+  piece.max_temperature is some(limit) and firing.peak > limit
+}
+
+fn has_hold_that_is(wanted: HoldResult, firing: Firing, piece: Piece) -> Bool {
+  firing.outcomes.any(outcome => check_hold(firing, piece, outcome)?.result == wanted)
+}
+
+pub data HoldCheck { time: HoldTime, needed: Seconds, result: HoldResult }
+
+// Returns none for a stage that isn't a hold.
+pub fn check_hold(firing: Firing, piece: Piece, outcome: Outcome) -> HoldCheck? {
+  :hold(hold) = outcome.stage else return none
+  time = hold_time(hold, outcome.span, firing.log, firing.tolerances)
+  needed = piece.seconds_needed(hold, firing.schedule, firing.tolerances)
+  HoldCheck { time, needed, result: time.against(needed) }
+}
