@@ -4,7 +4,7 @@ import ./kiln_log { Interval, KilnLog, highest_temperature }
 import ./maturity { Heat, MaturityTable }
 import ./measures { recorded_heat, recorded_heat_in }
 import ./outcome { Outcome }
-import ./schedule { Hold, Ramp, Schedule }
+import ./schedule { Schedule }
 import ./tolerances { Tolerances }
 import ./units { Degrees, Temperature }
 
@@ -62,6 +62,16 @@ pub fn Firing.new(
   if peak > rates.top().temperature { unknowns.push(:above_table(rates.top().temperature)) }
 
   Firing { schedule, log, rates, tolerances, outcomes, heat, gap_heat, peak, unknowns }
+}
+
+// The indexes of the stages that pass a test, in schedule order.
+pub fn Firing.stages_where(self, passes: fn(Size, Outcome) -> Bool) -> List<Size> {
+  var found = List<Size>()
+  for at, outcome in @outcomes {
+    if passes(at, outcome) { found.push(at) }
+  }
+
+  found
 }
 
 fn outcomes_of(
@@ -156,9 +166,6 @@ fn is_finished(programmed: [Outcome], last: Temperature, tolerances: Tolerances)
     return false
   }
 
-  match final.stage {
-    :ramp(Ramp { target, .. }) | :hold(Hold { target, .. }) =>
-      last <= target + tolerances.temperature
-    :off => panic("only the last stage is off")
-  }
+  target = final.stage.target() else panic("only the last stage is off")
+  last <= target + tolerances.temperature
 }

@@ -21,6 +21,13 @@ pub fn Ramp.is_rising(self) -> Bool {
   origin < @target
 }
 
+pub fn Stage.target(self) -> Temperature? {
+  match self {
+    :ramp(Ramp { target, .. }) | :hold(Hold { target, .. }) => target
+    :off => none
+  }
+}
+
 pub fn Stage.title(self) -> Text {
   match self {
     :ramp(ramp) => "{ramp.name} ramp"

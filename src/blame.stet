@@ -1,0 +1,45 @@
+// Finds the stages that are responsible for too much heat, or too little. Each result is a list of
+// indexes into the firing's outcomes, in schedule order, and is never empty.
+import ./firing { Firing }
+import ./maturity { Heat }
+import ./outcome { Outcome }
+
+// If the stages that strayed don't explain the excess, the one that gave the most heat shares it.
+pub fn for_excess(firing: Firing, excess: Heat) -> List<Size> {
+  largest = firing.outcomes.find_max_by(outcome => outcome.heat) else panic("there are stages")
+  blamed = explain(excess, firing.outcomes.map(outcome => heat_over_plan(outcome)), largest)
+  firing.stages_where((at, _) => blamed.has(at))
+}
+
+// If the stages that strayed don't explain the shortfall, the last one at the planned peak shares
+// it. A climb that gave out is always named, even if it was too cool to have heat of its own.
+pub fn for_shortfall(firing: Firing, shortfall: Heat) -> List<Size> {
+  peak = firing.schedule.stages.find_last_where(stage => stage.target() == firing.schedule.peak)
+    else panic("the peak is some stage's target")
+  blamed = explain(shortfall, firing.outcomes.map(outcome => -heat_over_plan(outcome)), peak)
+  firing.stages_where((at, outcome) => blamed.has(at) or gave_out(outcome))
+}
+
+fn gave_out(outcome: Outcome) -> Bool {
+  outcome.stage is :ramp(ramp) and ramp.is_rising() and outcome.deviations.has(:fell_short)
+}
+
+// This is 0 for a stage that kept within its tolerances, or that has no plan to compare with.
+fn heat_over_plan(outcome: Outcome) -> Heat {
+  plan = outcome.plan else return 0
+  if outcome.deviations.all(found => found == :has_gap) { 0 } else { outcome.heat - plan.heat }
+}
+
+// The fewest stages whose shares add up to `amount`, or else all that have a share, and `fallback`.
+fn explain(amount: Heat, shares: [Heat], fallback: Size) -> Set<Size> {
+  var blamed = Set<Size>(), left = amount
+  for at in List.filled_by(shares.size, index => index).sorted_by(index => -shares[index]) {
+    if shares[at] <= 0 { break }
+    blamed.add(at)
+    left -= shares[at]
+    if left <= 0 { return blamed }
+  }
+
+  blamed.add(fallback)
+  blamed
+}
