@@ -64,6 +64,13 @@ pub fn Firing.new(
   Firing { schedule, log, rates, tolerances, outcomes, heat, gap_heat, peak, unknowns }
 }
 
+// The most heat that the load can have had, if there are no unknowns.
+pub fn Firing.most_heat(self) -> Heat { @heat + @gap_heat }
+
+pub fn Firing.intervals_of(self, outcome: Outcome) -> [Interval] {
+  @log.intervals[outcome.span.start..outcome.span.end]
+}
+
 // The indexes of the stages that pass a test, in schedule order.
 pub fn Firing.stages_where(self, passes: fn(Size, Outcome) -> Bool) -> List<Size> {
   var found = List<Size>()

@@ -82,7 +82,7 @@ pub spec fn got_every_hold(firing: Firing, piece: Piece) -> Bool {
 
 // The rating by heat alone. It's uncertain if the heat in the gaps could tip it.
 pub fn rate_heat(firing: Firing, piece: Piece) -> Rating {
-  (least, most) = (firing.heat, firing.heat + firing.gap_heat)
+  (least, most) = (firing.heat, firing.most_heat())
   if least > heat_of(piece.max_heat) { return :overfired }
   if most < heat_of(piece.min_heat) { return :underfired }
   if least < heat_of(piece.min_heat) or most > heat_of(piece.max_heat) { return :uncertain }
