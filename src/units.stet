@@ -16,6 +16,13 @@ pub type Speed = Degrees where it > 0
 // Wide enough for the time between any two timestamps.
 pub type Seconds = Int where 0 <= it <= 1_000_000_000_000
 
+pub const a_temperature = "a number from -460 to 5000"
+
+// Rounds to a hundredth of a degree, since loggers often write more places than they can measure.
+pub fn read_temperature(text: Str) -> Temperature? { Temperature.of(try read_degrees(text)) }
+
+fn read_degrees(text: Str) -> Degrees? { Degrees.from_float(try text.to_float(), :half_even) }
+
 // Reads H:MM or H:MM:SS. A bare number is refused, since it could be seconds, minutes or hours.
 pub fn read_clock(text: Str) -> Seconds? {
   (hours_text, rest) = text.cut(':')

@@ -1,0 +1,37 @@
+fn times(rows: Str) -> List<Int> {
+  read_log("time,temperature\n{rows}").readings.map(reading => Int(reading.time))
+}
+
+fn refusal(rows: Str) -> Text {
+  _ = times(rows) catch e { return "{e}" }
+  "accepted"
+}
+
+test "a log may have other columns, blanks, spaces and many decimal places" {
+  log = read_log(
+    "\u{feff}Temperature, Time ,relay\r\n20.126, 0:00,on\r\n,0:01,\r\n,,\r\n-3,0:02:30,\r\n"
+  )
+  expect log.readings
+    == [Reading { time: 0, temperature: 20.13 }, Reading { time: 150, temperature: -3 }]
+}
+
+test "timestamps count from the first reading, and elapsed times stay as they are" {
+  expect times("1:00,20\n1:05,21") == [3600, 3900]
+  expect times("2027-01-08 23:59,20\n2027-01-09 00:01:30,21") == [0, 150]
+  expect times("2027-10-31T02:59:00+02:00,20\n2027-10-31T02:00:00+01:00,21") == [0, 60]
+}
+
+test "a bad log is refused, with its line" {
+  expect read_log("") fails BadInput { message: "there's no column named time", .. }
+  expect refusal("0:00,20") == "a log needs at least two readings"
+  expect refusal("0:00,20\n\n0:00,21") == "line 4: {not_later}"
+  expect refusal("2027-01-08 10:00,20\n2027-01-08 09:00,21") == "line 3: {not_later}"
+  expect refusal("0:00,20\n2027-01-08 09:00,21")
+    == "line 3: time must be written as in the first row"
+  expect refusal("5,20") == "line 2: time must be {a_stamp}, not \"5\""
+  expect refusal(",20") == "line 2: time is blank"
+  expect refusal("0:00,\"20") == "line 2: a quote isn't closed"
+
+  bad = each("9999", "NaN", "inf", "1e300", "hot")
+  expect refusal("0:00,{bad}") == "line 2: temperature must be {a_temperature}, not \"{bad}\""
+}

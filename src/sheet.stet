@@ -1,0 +1,68 @@
+// Reads a CSV file's cells by column name, and says where and why one is wrong.
+import csv
+
+// `line` is none if it's the file as a whole that's wrong.
+pub data BadInput { line: Size?, message: Text }
+
+pub BadInput is Shown {
+  fn text(self) -> Text {
+    if @line is some(line) { "line {line}: {@message}" } else { @message }
+  }
+}
+
+pub type Sheet { reader: csv.Reader }
+
+pub fn Sheet.new(text: Str, required: [Str]) -> Sheet fails BadInput {
+  var reader = csv.named_reader(text, ',') catch e { fail malformed(e) }
+  reader.rename_columns(name => name.trim().lower_ascii()) catch e { fail malformed(e) }
+  for column in required {
+    if not reader.names.any(name => name == column) {
+      fail BadInput { line: none, message: "there's no column named {column}" }
+    }
+  }
+
+  Sheet { reader }
+}
+
+// Also refuses any other column, since misspelling an optional one would silently drop a limit.
+pub fn Sheet.strict(text: Str, required: [Str], optional: [Str]) -> Sheet fails BadInput {
+  sheet = Sheet.new(text, required)
+  for name in sheet.reader.names {
+    if not required.has(name) and not optional.has(name) {
+      fail sheet.problem("the column \"{name}\" should be one of: {optional.join(", ")}")
+    }
+  }
+
+  sheet
+}
+
+// Moves to the next row that isn't blank, and returns false if there's none.
+pub fn Sheet.next(edit self) -> Bool fails BadInput {
+  loop {
+    has_row = @reader.next() catch e { fail malformed(e) }
+    if not has_row { return false }
+    if @reader.row.any(cell => not cell.is_blank()) { return true }
+  }
+}
+
+pub fn Sheet.line(self) -> Size { @reader.line }
+
+pub fn Sheet.problem(self, message: Str) -> BadInput { BadInput { line: @line(), message } }
+
+// Returns none if the cell is blank, or the file has no such column.
+pub fn Sheet.optional<T: Owned>(self, column: Str, expected: Str, parse: fn(Str) -> T?) -> T?
+    fails BadInput {
+  cell = (try @reader.get(column)).trim()
+  if cell.is_empty() { return none }
+  value = parse(cell) else fail @problem("{column} must be {expected}, not \"{cell}\"")
+  some(value)
+}
+
+pub fn Sheet.required<T: Owned>(self, column: Str, expected: Str, parse: fn(Str) -> T?) -> T
+    fails BadInput {
+  @optional(column, expected, parse) else fail @problem("{column} is blank")
+}
+
+fn malformed(error: csv.ParseError) -> BadInput {
+  BadInput { line: error.line, message: "{error.kind.message()}" }
+}
