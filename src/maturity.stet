@@ -2,11 +2,13 @@
 import ./kiln_log { Interval }
 import ./units { Seconds, Temperature }
 
+pub type SixPlaces = Decimal(6)
+
 // The maturity that clay gains in a minute. The limit leaves room for exact totals.
-pub type Rate = Decimal(6) where 0 <= it <= 1_000_000_000
+pub type Rate = SixPlaces where 0 <= it <= 1_000_000_000
 
 // An amount of maturity as people write it: a minute at a rate of 1 gives 1.
-pub type Maturity = Decimal(6) where it >= 0
+pub type Maturity = SixPlaces where it >= 0
 
 // The same in millionths of a rate times seconds, so that no interval's share has to be rounded.
 pub type Heat = i128

@@ -63,6 +63,10 @@ pub fn Sheet.required<T: Owned>(self, column: Str, expected: Str, parse: fn(Str)
   @optional(column, expected, parse) else fail @problem("{column} is blank")
 }
 
+pub fn Sheet.text(self, column: Str) -> Text fails BadInput {
+  @required(column, "text", cell => some("{cell}"))
+}
+
 fn malformed(error: csv.ParseError) -> BadInput {
   BadInput { line: error.line, message: "{error.kind.message()}" }
 }

@@ -1,0 +1,108 @@
+// Reads the three CSV files that the potter writes: the schedule, the maturity table and the
+// pieces.
+import ./maturity { Maturity, MaturityTable, Rate, Row, SixPlaces }
+import ./piece { HoldNeed, Holds, Piece }
+import ./schedule { Schedule, Segment }
+import ./sheet { BadInput, Sheet }
+import ./units { Seconds, a_speed, a_temperature, read_clock, read_speed, read_temperature }
+
+const a_rate = "a number from 0 to a billion, with at most 6 decimal places"
+const a_heat = "a number from 0 up, with at most 6 decimal places"
+
+pub fn read_schedule(text: Str) -> Schedule fails BadInput {
+  var rows = Sheet.strict(text, ["name", "ramp", "target"], ["hold", "note"])
+  var segments = List<Segment>(), lines = List<Size>()
+  while rows.next() {
+    name = rows.text("name")
+    is_full = rows.text("ramp").equals_no_case_ascii("full")
+    segments.push(Segment {
+      name,
+      speed: if is_full { none } else { rows.required("ramp", "full or {a_speed}", read_speed) },
+      target: rows.required("target", a_temperature, read_temperature),
+      hold: rows.optional("hold", "H:MM or H:MM:SS", read_hold) else 0,
+    })
+
+    lines.push(rows.line())
+  }
+
+  Schedule.new(segments) catch e {
+    fail match e {
+      :empty => BadInput { line: none, message: "a schedule needs at least one segment" }
+      :repeated_name(at) => BadInput { line: lines[at], message: "that name is already used" }
+      :does_nothing(at) => BadInput { line: lines[at], message: "it needs a new target or a hold" }
+    }
+  }
+}
+
+// Zero is the one length that needs no unit.
+fn read_hold(text: Str) -> Seconds? {
+  if text == "0" { 0 } else { read_clock(text) }
+}
+
+pub fn read_maturity(text: Str) -> MaturityTable fails BadInput {
+  var rows = Sheet.new(text, ["temperature", "rate"])
+  var found = List<Row>(), lines = List<Size>()
+  while rows.next() {
+    found.push(Row {
+      temperature: rows.required("temperature", a_temperature, read_temperature),
+      rate: rows.required("rate", a_rate, cell => Rate.of(try SixPlaces.read(cell))),
+    })
+
+    lines.push(rows.line())
+  }
+
+  MaturityTable.new(found) catch e {
+    fail match e {
+      :too_short => BadInput { line: none, message: "a maturity table needs at least two rows" }
+      :out_of_order(at) => BadInput { line: lines[at], message: "the temperatures must rise" }
+      :rate_falls(at) => BadInput { line: lines[at], message: "the rates must not fall" }
+    }
+  }
+}
+
+pub fn read_pieces(text: Str) -> List<Piece> fails BadInput {
+  optional = ["max_temperature", "max_ramp", "holds", "note"]
+  var rows = Sheet.strict(text, ["name", "min_heat", "max_heat"], optional)
+  var pieces = List<Piece>()
+  while rows.next() { pieces.push(read_piece(rows)) }
+
+  // An empty load would pass for one that's all in range.
+  if pieces.is_empty() { fail BadInput { line: none, message: "there are no pieces" } }
+  pieces
+}
+
+fn read_piece(row: Sheet) -> Piece fails BadInput {
+  min_heat = row.required("min_heat", a_heat, read_heat)
+  max_heat = row.required("max_heat", a_heat, read_heat)
+  if min_heat > max_heat { fail row.problem("min_heat is above max_heat") }
+  Piece {
+    name: row.text("name"),
+    min_heat,
+    max_heat,
+    max_temperature: row.optional("max_temperature", a_temperature, read_temperature),
+    max_ramp: row.optional("max_ramp", a_speed, read_speed),
+    holds: row.optional("holds", "none, or like \"dry; top 0:10\"", read_holds) else :at_peak,
+  }
+}
+
+fn read_heat(text: Str) -> Maturity? { Maturity.of(try SixPlaces.read(text)) }
+
+fn read_holds(text: Str) -> Holds? {
+  if text.equals_no_case_ascii("none") { return :listed([]) }
+  var needs = List<HoldNeed>()
+  for part in text.split(';') {
+    if part.is_blank() { return none }
+    needs.push(read_hold_need(part.trim()))
+  }
+
+  :listed(needs)
+}
+
+// A name may have spaces in it, so its last word is a length only if it reads as one.
+fn read_hold_need(text: Str) -> HoldNeed {
+  if text.cut_last(' ') is (name, some(last)) and read_clock(last) is some(seconds) {
+    return HoldNeed { name: name.trim(), seconds }
+  }
+
+  HoldNeed { name: text }
+}

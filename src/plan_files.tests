@@ -1,0 +1,59 @@
+import ./helpers { glaze_schedule, mug, stoneware }
+
+fn refusal<T>(reading: fn() -> T fails BadInput) -> Text {
+  _ = reading() catch e { return "{e}" }
+  "accepted"
+}
+
+fn schedule_of(rows: Str) -> Schedule { read_schedule("name,ramp,target,hold\n{rows}") }
+fn table_of(rows: Str) -> MaturityTable { read_maturity("temperature,rate\n{rows}") }
+fn pieces_of(rows: Str) -> List<Piece> { read_pieces("name,min_heat,max_heat,holds\n{rows}") }
+
+test "a schedule is read" {
+  expect schedule_of("climb,600,1000,{each("", "0", "0:00")}\ntop,120,1200,0:20")
+    == glaze_schedule()
+  expect read_schedule("name,ramp,target\nup,FULL,900").stages[0] is :ramp(up) and up.speed is none
+}
+
+test "a bad schedule is refused" {
+  expect refusal(() => schedule_of("")) == "a schedule needs at least one segment"
+  expect refusal(() => schedule_of("a,0,900,"))
+    == "line 2: ramp must be full or {a_speed}, not \"0\""
+  expect refusal(() => schedule_of("a,60,900,10"))
+    == `line 2: hold must be H:MM or H:MM:SS, not "10"`
+  expect refusal(() => schedule_of("a,60,900,\na,60,950,")) == "line 3: that name is already used"
+  expect refusal(() => schedule_of("a,60,90,\nb,60,90,"))
+    == "line 3: it needs a new target or a hold"
+}
+
+test "a maturity table is read, or refused" {
+  expect table_of("1000,0\n1100,0.2\n1200,1\n1300,5.0") == stoneware()
+  expect refusal(() => table_of("1000,0")) == "a maturity table needs at least two rows"
+  expect refusal(() => table_of("1000,0\n900,1")) == "line 3: the temperatures must rise"
+  expect refusal(() => table_of("900,1\n1000,0")) == "line 3: the rates must not fall"
+
+  bad = each("-1", "0.0000001", "1000000001")
+  expect refusal(() => table_of("900,{bad}")) == "line 2: rate must be {a_rate}, not \"{bad}\""
+}
+
+test "pieces are read, with or without their optional limits" {
+  expect read_pieces("name,min_heat,max_heat\nmug,50,70.5") == [mug(50, 70.5)]
+  expect read_pieces("name,min_heat,max_heat,max_ramp,max_temperature,note\nmug,1,2,150,1230,blue")
+    == [Piece { ..mug(1, 2), max_ramp: 150, max_temperature: 1230 }]
+}
+
+test "a piece needs the peak's hold, no hold, or those that it lists" {
+  expect pieces_of("mug,1,2,")[0].holds == :at_peak
+  expect pieces_of("mug,1,2,None")[0].holds == :listed([])
+  expect pieces_of("mug,1,2,burn out; cone 6 0:10")[0].holds
+    == :listed([HoldNeed { name: "burn out" }, HoldNeed { name: "cone 6", seconds: 600 }])
+}
+
+test "bad pieces are refused" {
+  expect refusal(() => pieces_of("")) == "there are no pieces"
+  expect refusal(() => pieces_of("mug,3,2,")) == "line 2: min_heat is above max_heat"
+  expect refusal(() => pieces_of(",1,2,")) == "line 2: name is blank"
+  expect refusal(() => pieces_of("mug,1,2,;")).starts_with("line 2: holds must be none, or like")
+  expect refusal(() => read_pieces("name,min_heat,max_heat,max_temp\nmug,1,2,900"))
+    == `line 1: the column "max_temp" should be one of: max_temperature, max_ramp, holds, note`
+}
