@@ -1,0 +1,98 @@
+// Writes a firing and its verdicts as text for a person to read.
+import printf
+import unicode
+import ./firing { Firing }
+import ./maturity { Heat, Maturity, heat_of }
+import ./outcome { Outcome }
+import ./rating { HoldCheck }
+import ./units { Degrees, clock_text }
+import ./verdict { Finding, Reason, Verdict }
+
+pub fn report(firing: Firing, verdicts: [Verdict]) -> Text {
+  var text = stage_table(firing) + "\n" + summary(firing) + "\n"
+  for verdict in verdicts {
+    text.add("{printf.replace_control_chars(verdict.piece)}: {verdict.rating.words}\n")
+    for reason in verdict.reasons { text.add("  {finding_text(firing, reason)}\n") }
+    for warning in verdict.warnings { text.add("  warning, {finding_text(firing, warning)}\n") }
+  }
+
+  text
+}
+
+fn stage_table(firing: Firing) -> Text {
+  var rows: List<List<Text>> = [["Stage", "Start", "Took", "Plan", "Ended at", "Heat", "Result"]]
+  for outcome in firing.outcomes { rows.push(stage_row(outcome)) }
+  unicode.format_table(rows, [:left, :right, :right, :right, :right, :right])
+}
+
+fn stage_row(outcome: Outcome) -> List<Text> {
+  title = outcome.stage.title()
+  plan = outcome.plan.map(planned => clock_text(planned.seconds)) else "-"
+  remarks = outcome.deviations.map(deviation => deviation.words).join(", ")
+  if outcome.deviations.has(:not_seen) { return [title, "-", "-", plan, "-", "-", remarks] }
+  [
+    title,
+    clock_text(outcome.first.time),
+    clock_text(outcome.last.time - outcome.first.time),
+    plan,
+    degrees(outcome.last.temperature),
+    heat_text(outcome.heat, :half_up),
+    if remarks.is_empty() { "ok" } else { remarks },
+  ]
+}
+
+fn summary(firing: Firing) -> Text {
+  var text = "Peak {degrees(firing.peak)}, recorded heat {heat_text(firing.heat, :half_up)}\n"
+  last = firing.log.readings[firing.log.readings.size - 1].temperature
+  if firing.rates.heat_between(last, last, 1) > 0 {
+    text.add("The log ends at {degrees(last)}, so the heat after that isn't counted.\n")
+  }
+
+  text
+}
+
+fn finding_text(firing: Firing, finding: Finding) -> Text {
+  stages = finding.stages.map(at => firing.outcomes[at].stage.title()).join(", ")
+  "{printf.replace_control_chars(stages)}: {reason_text(finding.reason)}"
+}
+
+// Heat is rounded away from the limit that it broke, so that the two never look equal.
+fn reason_text(reason: Reason) -> Text {
+  match reason {
+    :too_much_heat(heat, limit) => {
+      "total heat {heat_text(heat, :up)} is over its limit of {limit_text(limit)}"
+    }
+    :too_little_heat(heat, limit) => {
+      "total heat {heat_text(heat, :down)} is under the {limit_text(limit)} it needs"
+    }
+    :too_hot(peak, limit) => "{degrees(peak)} is over its limit of {degrees(limit)}"
+    :hold_not_served(check) => hold_text(check)
+    :heat_in_doubt(least, most) => {
+      "gaps leave the heat anywhere from {heat_text(least, :down)} to {heat_text(most, :up)}"
+    }
+    :gaps_near_peak(count, longest) => {
+      times = "from {clock_text(longest.start.time)} to {clock_text(longest.end.time)}"
+      if count == 1 { return "the log has a gap near the peak, {times}" }
+      "the log has {count} gaps near the peak, the longest {times}"
+    }
+    :starts_near_peak => "the log starts near its peak, so it may have missed the firing"
+    :ends_near_peak => "the log ends near its peak, and the kiln may have gone on firing"
+    :above_table(top) => "the kiln went above {degrees(top)}, where the maturity table ends"
+    :too_steep(speed, limit) => "{degrees(speed)} an hour is over its limit of {degrees(limit)}"
+  }
+}
+
+fn hold_text(check: HoldCheck) -> Text {
+  held = "held {clock_text(check.time.at_least)} of the {clock_text(check.needed)} it needs"
+  if check.result == :missed { held } else { "{held}, and perhaps the rest between readings" }
+}
+
+fn degrees(value: Degrees) -> Text { "{value.text().without_trailing_zeros()}°" }
+fn limit_text(limit: Maturity) -> Text { limit.text().without_trailing_zeros() }
+
+// Writes one decimal place, or three for an amount under 1.
+fn heat_text(heat: Heat, rounding: Round) -> Text {
+  (places, scale) = if 0 < heat < heat_of(1) { (3, 1000) } else { (1, 10) }
+  scaled = heat.mul_div(scale, heat_of(1), rounding) else panic("the result is less than the heat")
+  "{scaled / scale}.{Int(scaled % scale).zero_pad(places)}"
+}
