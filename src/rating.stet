@@ -16,6 +16,12 @@ pub table Rating | words: Str {
 // The piece lists a hold that isn't in the schedule. It's most likely misspelled.
 pub data NoSuchHold { piece: Text, hold: Text }
 
+pub NoSuchHold is Shown {
+  fn text(self) -> Text {
+    "{@piece} needs the hold \"{@hold}\", which isn't in the schedule"
+  }
+}
+
 pub fn rate(firing: Firing, piece: Piece) -> Rating fails NoSuchHold {
   spec peak = min(firing.peak, firing.schedule.peak)
 
