@@ -37,13 +37,35 @@ pub fn hold_time(hold: Hold, span: Span, log: KilnLog, tolerances: Tolerances) -
     if is_held { interval.seconds() } else { 0 }
   })
 
-  with_neighbors = log.intervals[max(span.start - 1, 0)..min(span.end + 1, log.intervals.size)]
+  widest = with_blurred_ends(span, hold, log.readings, tolerances)
+  with_neighbors = log.intervals[max(widest.start - 1, 0)..min(widest.end + 1, log.intervals.size)]
   at_most = with_neighbors.sum(interval => {
     may_be_held = interval.is_gap(tolerances.max_gap) or interval.hottest() >= floor
     if may_be_held { interval.seconds() } else { 0 }
   })
 
   HoldTime { at_least, at_most }
+}
+
+// Readings that climb steadily to a hold are clearly a ramp's. But if they wobble within tolerance,
+// the hold may have begun at any of them. The same goes for its end.
+fn with_blurred_ends(span: Span, hold: Hold, readings: [Reading], tolerances: Tolerances) -> Span {
+  var start = span.start, end = span.end
+  while start > 0 and is_on_target(readings[start - 1], hold, tolerances) { start -= 1 }
+  while end + 1 < readings.size and is_on_target(readings[end + 1], hold, tolerances) { end += 1 }
+  Span {
+    start: if wobbles(readings[start..span.start + 1]) { start } else { span.start },
+    end: if wobbles(readings[span.end..end + 1]) { end } else { span.end },
+  }
+}
+
+fn is_on_target(reading: Reading, hold: Hold, tolerances: Tolerances) -> Bool {
+  (reading.temperature - hold.target).abs() <= tolerances.temperature
+}
+
+fn wobbles(readings: [Reading]) -> Bool {
+  temperatures = readings.map(reading => reading.temperature.units)
+  not temperatures.is_sorted() and not temperatures.reversed().is_sorted()
 }
 
 // The time between readings that are both hot enough, with no gap between them.

@@ -29,6 +29,13 @@ test "time in a dip isn't held, and time in a gap only may be" {
   expect minutes_held([(0, 1200), (30, 1200)], 0, 1) == (0, 30)
 }
 
+test "noise beside a hold may be part of it, but a steady ramp isn't" {
+  expect minutes_held([(0, 1190), (1, 1198), (2, 1197), (3, 1199), (8, 1199)], 3, 4) == (5, 8)
+  expect minutes_held([(0, 1190), (1, 1197), (2, 1197), (3, 1199), (8, 1199)], 3, 4) == (5, 6)
+  expect minutes_held([(0, 1199), (5, 1199), (6, 1197), (7, 1198), (8, 1190)], 0, 1) == (5, 8)
+  expect minutes_held([(0, 1199), (5, 1199), (6, 1198), (7, 1197), (8, 1190)], 0, 1) == (5, 6)
+}
+
 test "a hold is served, missed or unconfirmed" {
   time = HoldTime { at_least: 60, at_most: 120 }
   expect time.against(60) == :served and time.against(121) == :missed
