@@ -108,29 +108,25 @@ fn departure(
   require readings.size > 0 and later.size > 0
   claim result < readings.size
 
-  floor = target - tolerance
   match later[0] {
-    :off => last_at_or_above(readings, floor)
+    :off => last_before_cooling(target, readings, tolerance)
     :ramp(next) if distance_left(next, target) > tolerance => {
       next_end = arrival(next, later[1..], readings, tolerance)
       if progress(next, target, readings[next_end].temperature) <= tolerance {
-        return last_at_or_above(readings, floor)  // The next ramp never got going.
+        return last_before_cooling(target, readings, tolerance)  // The ramp never got going.
       }
 
-      for at in reverse 0..next_end {
-        gone = progress(next, target, readings[at].temperature)
-        if readings[at].temperature < floor or gone > tolerance { continue }
-        if gone <= 0 or is_level(readings, at, :behind, other => progress(next, target, other)) {
-          return at
-        }
-      }
-
-      0
+      last_at_target(
+        target,
+        readings[..next_end + 1],
+        tolerance,
+        now => progress(next, target, now),
+      )
     }
     // The next stage is at much the same temperature, so only the clock can tell the two apart.
     :ramp(_) | :hold(_) => {
       overdue = readings.find_where(reading => reading.time - readings[0].time > planned)
-      last_at_or_above(readings[..overdue else readings.size], floor)
+      last_before_cooling(target, readings[..overdue else readings.size], tolerance)
     }
   }
 }
@@ -140,9 +136,45 @@ fn progress(ramp: Ramp, origin: Temperature, temperature: Temperature) -> Degree
   distance_left(ramp, origin) - distance_left(ramp, temperature)
 }
 
-// If no reading is that hot, the stage is empty.
-fn last_at_or_above(readings: [Reading], floor: Degrees) -> Size {
-  readings.find_last_where(reading => reading.temperature >= floor) else 0
+fn last_before_cooling(target: Temperature, readings: [Reading], tolerance: Margin) -> Size {
+  last_at_target(target, readings, tolerance, temperature => target - temperature)
+}
+
+// The mirror of `arrival`: the last reading that's hot enough, and isn't already on its way from
+// the target. If there's none, this is 0, and the stay is empty.
+fn last_at_target(
+  target: Temperature,
+  readings: [Reading],
+  tolerance: Margin,
+  gone: fn(Temperature) -> Degrees,
+) -> Size {
+  claim result == 0 or result < readings.size
+
+  last_near =
+    readings.find_last_where(reading => gone(reading.temperature) <= tolerance) else return 0
+  set_off = traced_back(readings[last_near + 1..], tolerance, gone)
+  for at, reading in reverse readings[..last_near + 1] {
+    if reading.temperature < target - tolerance or gone(reading.temperature) > tolerance {
+      continue
+    }
+
+    if gone(reading.temperature) <= 0 or is_level(readings, at, :behind, gone) { return at }
+
+    // A drift before the kiln set off is a ripple in the hold.
+    if set_off is some(time) and reading.time <= time { return at }
+  }
+
+  0
+}
+
+// When a kiln that's moving away must have left its target, going by its pace. This is none if it
+// doesn't move far enough to tell.
+fn traced_back(leaving: [Reading], tolerance: Margin, gone: fn(Temperature) -> Degrees) -> Int? {
+  first = try leaving.first()
+  distance = gone(first.temperature)
+  further = try leaving.first_where(reading => gone(reading.temperature) > distance + tolerance)
+  moved = gone(further.temperature) - distance
+  first.time - (further.time - first.time) * distance.units / moved.units
 }
 
 table Side | step: Int {

@@ -24,6 +24,14 @@ test "touching the peak leaves the hold empty" {
   expect glaze_ends([(700, 1200), (740, 800)]) == [100, 700, 700, 740]
 }
 
+test "a kiln that's switched off at the peak and cools slowly isn't holding" {
+  expect glaze_ends([(200, 1200), (600, 1100)]) == [100, 200, 200, 600]
+}
+
+test "a slight drift before a quick fall is still the hold" {
+  expect glaze_ends([(200, 1200), (210, 1200), (220, 1197), (260, 800)]) == [100, 200, 219, 260]
+}
+
 test "slow ramps on both sides of the peak don't make a hold" {
   schedule = Schedule.new([step("top", 20, 1200, 10), step("cool", 20, 1100)])
   expect ends(schedule, [(0, 1100), (300, 1200), (600, 1100), (610, 1000)]) == [300, 300, 600, 610]
