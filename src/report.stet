@@ -90,9 +90,7 @@ fn hold_text(check: HoldCheck) -> Text {
 fn degrees(value: Degrees) -> Text { "{value.text().without_trailing_zeros()}°" }
 fn limit_text(limit: Maturity) -> Text { limit.text().without_trailing_zeros() }
 
-// Writes one decimal place, or three for an amount under 1.
 fn heat_text(heat: Heat, rounding: Round) -> Text {
-  (places, scale) = if 0 < heat < heat_of(1) { (3, 1000) } else { (1, 10) }
-  scaled = heat.mul_div(scale, heat_of(1), rounding) else panic("the result is less than the heat")
-  "{scaled / scale}.{Int(scaled % scale).zero_pad(places)}"
+  hundredths = heat.div_round(heat_of(0.01), rounding) else panic("the divisor is positive")
+  "{hundredths / 100}.{Int(hundredths % 100).zero_pad(2)}"
 }

@@ -12,16 +12,16 @@ fn last_line(firing: Firing, piece: Piece) -> Text {
 test "a report has the stages, the totals and each verdict" {
   firing = glaze_firing([(225, 1200), (265, 800)])
   expect report_on(firing, Piece { ..mug(55, 70), max_ramp: 300 }) == """
-    Stage       Start  Took  Plan  Ended at  Heat  Result
-    climb ramp   0:00  1:40  1:40     1000°   0.0  ok
-    top ramp     1:40  2:05  1:40     1200°  43.8  slow
-    top hold        -     -  0:20         -     -  not seen
-    kiln off     3:45  0:40     -      800°   7.0  ok
+    Stage       Start  Took  Plan  Ended at   Heat  Result
+    climb ramp   0:00  1:40  1:40     1000°   0.00  ok
+    top ramp     1:40  2:05  1:40     1200°  43.75  slow
+    top hold        -     -  0:20         -      -  not seen
+    kiln off     3:45  0:40     -      800°   7.00  ok
 
-    Peak 1200°, recorded heat 50.8
+    Peak 1200°, recorded heat 50.75
 
     mug: underfired
-      top hold: total heat 50.7 is under the 55 it needs
+      top hold: total heat 50.75 is under the 55 it needs
       top hold: held 0:00 of the 0:18 it needs
       warning, climb ramp: 600° an hour is over its limit of 300°
 
@@ -30,9 +30,8 @@ test "a report has the stages, the totals and each verdict" {
 
 test "a limit that's only just broken doesn't look kept" {
   expect last_line(glaze_firing(as_planned), mug(50, 61.99))
-    == "top ramp: total heat 62.0 is over its limit of 61.99"
-  expect heat_text(heat_of(62) + 1, :up) == "62.1" and heat_text(heat_of(62) - 1, :down) == "61.9"
-  expect heat_text(heat_of(0.0126), :half_up) == "0.013"
+    == "top ramp: total heat 62.00 is over its limit of 61.99"
+  expect heat_text(heat_of(62) + 1, :up) == "62.01" and heat_text(heat_of(62) - 1, :down) == "61.99"
 }
 
 test "each doubt is put in words" {
@@ -40,7 +39,7 @@ test "each doubt is put in words" {
   expect last_line(glaze_firing(as_planned, gap: (200, 220)), piece)
     == "top hold: the log has a gap near the peak, from 3:20 to 3:40"
   expect last_line(glaze_firing(as_planned, gap: (100, 125)), piece)
-    == "top ramp: gaps leave the heat anywhere from 60.7 to 63.3"
+    == "top ramp: gaps leave the heat anywhere from 60.75 to 63.25"
   expect last_line(glaze_firing([(250, 1200), (267, 1200), (307, 800)]), piece)
     == "top hold: held 0:17 of the 0:18 it needs, and perhaps the rest between readings"
   expect last_line(glaze_firing([(150, 1100)]), piece)
