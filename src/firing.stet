@@ -51,6 +51,9 @@ pub fn Firing.new(
   take rates: MaturityTable,
   tolerances: Tolerances = Tolerances {},
 ) -> Firing {
+  claim identical(result.schedule, old schedule) and identical(result.log, old log)
+  claim identical(result.rates, old rates) and result.tolerances == tolerances
+
   outcomes = outcomes_of(schedule, log, rates, tolerances)
   heat = recorded_heat(log.intervals, rates, tolerances.max_gap)
   gap_heat = most_heat_in_gaps(log.intervals, rates, tolerances)

@@ -29,6 +29,11 @@ pub type LogError = too_short | out_of_order(reading: Size)
 // Readings that are out of order are refused and not sorted: they mean that the clock was changed,
 // or that two firings were mixed.
 pub fn KilnLog.new(readings: [Reading]) -> KilnLog fails LogError {
+  claim succeeds
+    == (readings.size >= 2
+      and every at in 1..readings.size { readings[at - 1].time < readings[at].time })
+  claim if succeeds { result.readings == readings }
+
   if readings.size < 2 { fail :too_short }
   var intervals = List<Interval>()
   for at in 1..readings.size {

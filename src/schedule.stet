@@ -44,6 +44,9 @@ pub type ScheduleError = empty | repeated_name(segment: Size) | does_nothing(seg
 
 // A segment makes a ramp unless it repeats the target before it, and then a hold if it has one.
 pub fn Schedule.new(segments: [Segment]) -> Schedule fails ScheduleError {
+  claim if succeeds { segments.all(segment => segment.target <= result.peak) }
+  claim if succeeds { segments.any(segment => segment.target == result.peak) }
+
   hottest = segments.max_by(segment => segment.target.units) else fail :empty
   var stages = List<Stage>(), names = Set<Text>()
   var origin: Temperature? = none
