@@ -14,3 +14,20 @@
 4. With a long gap near the peak, every piece is uncertain, unless what was recorded already overfired it.
 5. A piece is called overfired just when the record proves it, and never on a guess about a gap.
 6. A piece that isn't in range always comes with a reason, and the stages responsible.
+
+## Other rules
+- A last stage, "kiln off", takes whatever is logged after the program. A wait before the program starts is part of the first ramp.
+- A ramp ends when the kiln reaches its target, or gets no nearer for three minutes while within tolerance. If it does neither, it ends where it came nearest. With no hold after it, it also takes any overshoot or pause there.
+- A hold ends when the kiln sets off from it for good. A dip pauses its clock, and an overshoot doesn't.
+- A hold that's needed "as planned" may be short by the timing tolerance. A length that a piece gives is exact.
+- A hold that may have been served between readings, in a gap or in noise makes a piece uncertain and not underfired.
+- Limits are inclusive. A piece that's both overfired and short of a hold is overfired.
+- "The peak" is the planned one, or where the climb to it seems to have stopped if that's lower.
+- A gap away from the peak adds anything from no heat to that of staying at its hotter end. A piece is uncertain if that could tip it.
+- A log that starts near its peak counts as having a gap there. So does one of a kiln that never warmed up.
+- Above the maturity table's last row, heat is counted at that row's rate, and a piece that this doesn't overfire is uncertain.
+- Too much or too little heat is blamed on the fewest stages that strayed from the plan enough to explain it. If they can't, the blame is shared by the stage with the most heat (for too much) or the last one at the planned peak (for too little). A climb that gave out is always blamed for too little.
+- A piece's ramp limit applies to the steepest quarter of an hour of each programmed ramp, up or down, and not to the cooling once the kiln is off.
+- Every reading is believed, even a lone spike. Temperatures are rounded to a hundredth of a degree, and times are cut to the second.
+- These are refused: readings that are out of order or in the same second, a maturity rate that falls, a repeated segment name, a needed hold that the schedule lacks, and an empty load.
+- The schedule and the pieces may have a `note` column, and no other extra one. Extra columns in the log and the maturity table are ignored.
