@@ -1,0 +1,79 @@
+// Whole firings, judged by what the kiln did at its holds.
+import ./firing { Firing }
+import ./helpers { mug, step }
+import ./kiln_log { KilnLog, Reading }
+import ./piece { HoldNeed, Piece }
+import ./plan_files { read_maturity }
+import ./report { report }
+import ./schedule { Schedule, Segment }
+import ./units { Degrees }
+import ./verdict { judge }
+
+const example_maturity: Str = embed "../example/maturity.csv"
+
+// A minute and a temperature.
+type Point = (Int, Degrees)
+
+// The log runs straight between the points, and its readings are rounded to a tenth of a degree.
+fn fired(segments: [Segment], points: [Point], minutes_apart: Int = 1) -> Firing {
+  var readings = List.filled(1, Reading { time: 0, temperature: points[0].1 })
+  for at in 1..points.size {
+    ((start, first), (end, last)) = (points[at - 1], points[at])
+    for minute in start + 1..=end {
+      if minute % minutes_apart != 0 { continue }
+      weighted = first.units * (end - minute) + last.units * (minute - start)
+      tenths = (weighted / (end - start) + 5) / 10
+      readings.push(Reading { time: minute * 60, temperature: Degrees.units(tenths * 10) })
+    }
+  }
+
+  Firing.new(Schedule.new(segments), KilnLog.new(readings), read_maturity(example_maturity))
+}
+
+fn degrees(whole: Int) -> Degrees { Degrees.units(whole * 100) }
+
+// No heat is too little or too much for it, so only its holds decide its rating.
+fn needing(names: [Str]) -> Piece {
+  Piece { ..mug(0, 100_000), holds: :listed(names.map(name => HoldNeed { name })) }
+}
+
+// What the report says of the piece, on one line.
+fn said(firing: Firing, piece: Piece) -> Text {
+  text = report(firing, [judge(firing, piece)])
+  (text.cut_text("mug: ").1 else panic("the piece is a mug")).trim().replace("\n  ", "; ")
+}
+
+fn preheated(points: List<Point>) -> Firing {
+  start: List<Point> = [(0, 20), (60, 100)]
+  segments = [step("dry", 80, 100, 60), step("climb", 180, 1100), step("top", 60, 1220, 15)]
+  fired(segments, start + points)
+}
+
+fn thick_mug() -> Piece {
+  Piece { ..needing(["dry", "top"]), min_heat: 30, max_heat: 200 }
+}
+
+// The rest of a preheated firing, from the end of its climb.
+const finish: List<Point> = [(453, 1100), (573, 1220), (588, 1220), (708, 800)]
+
+fn preheated_by(points: List<Point>) -> Firing { preheated(points + finish) }
+
+test "a preheat that runs hot until the climb is served" {
+  firing = preheated_by([(65, 115), (120, 108)])
+  expect said(firing, thick_mug()) == "in range"
+
+  (dry, climb) = (firing.outcomes[1], firing.outcomes[2])
+  expect (dry.first.time, dry.last.time) == (3600, 7200) and dry.deviations == [:overshot]
+  expect climb.deviations == []
+  expect report(firing, []).contains("recorded heat 71.48\n")
+}
+
+test "a slow climb that never paused is no preheat" {
+  expect said(preheated_by([]), thick_mug())
+    == "underfired; dry hold: held 0:00 of the 0:54 it needs"
+}
+
+test "a preheat that runs hot and is cut short gets the time that it had" {
+  firing = preheated([(65, 115), (80, 108), (413, 1100), (533, 1220), (548, 1220), (668, 800)])
+  expect said(firing, thick_mug()) == "underfired; dry hold: held 0:20 of the 0:54 it needs"
+}
