@@ -77,3 +77,25 @@ test "a preheat that runs hot and is cut short gets the time that it had" {
   firing = preheated([(65, 115), (80, 108), (413, 1100), (533, 1220), (548, 1220), (668, 800)])
   expect said(firing, thick_mug()) == "underfired; dry hold: held 0:20 of the 0:54 it needs"
 }
+
+type HoldMinutes = Int where 20 <= it <= 120
+type Overshoot = Int where 0 <= it <= 30
+type ClimbSpeed = Int where 60 <= it <= 300
+type Percent = Int where 0 <= it <= 100
+
+// The kiln coasts for up to half of the hold, and keeps any part of what it gained.
+test "a preheat that stops rising gets the time that it had, and no more" (
+  held: HoldMinutes,
+  crest: Overshoot,
+  kept: Percent,
+  coasting: Percent,
+  speed: ClimbSpeed,
+) {
+  firing = preheated([
+    (60 + max(min(held, 60) * coasting / 200, 1), degrees(100 + crest)),
+    (60 + held, degrees(100 + crest * kept / 100)),
+    (60 + held + 60_000 / speed, 1100),
+  ])
+  dry = firing.outcomes[1]
+  expect dry.first.time == 3600 and (dry.last.time - (60 + held) * 60).abs() <= 180
+}
