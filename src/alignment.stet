@@ -96,8 +96,8 @@ fn turning_distance(ramp: Ramp, later: [Stage]) -> Degrees? {
   if passes_again { distance_left(ramp, next.target) } else { none }
 }
 
-// Finds the last reading at which the kiln was still keeping `target`. A dip or an overshoot that
-// it came back from doesn't end the stay.
+// Finds the last reading at which the kiln was still keeping `target`. An overshoot doesn't end the
+// stay, and nor does a dip that it came back from.
 fn departure(
   target: Temperature,
   planned: Seconds,
@@ -116,12 +116,9 @@ fn departure(
         return last_before_cooling(target, readings, tolerance)  // The ramp never got going.
       }
 
-      last_at_target(
-        target,
-        readings[..next_end + 1],
-        tolerance,
-        now => progress(next, target, now),
-      )
+      both = readings[..next_end + 1]
+      left = last_at_target(target, both, tolerance, now => progress(next, target, now))
+      if next.is_rising() { overshoot_end(target, planned, both, left, tolerance) } else { left }
     }
     // The next stage is at much the same temperature, so only the clock can tell the two apart.
     :ramp(_) | :hold(_) => {
@@ -129,6 +126,54 @@ fn departure(
       last_before_cooling(target, readings[..overdue else readings.size], tolerance)
     }
   }
+}
+
+// `readings` cover a stay and the climb after it, and the kiln rose from `target` for good at
+// `left`. That was an overshoot if it stopped rising in the first half of the stay, and the climb
+// then begins where it set off again. Otherwise this returns `left`.
+fn overshoot_end(
+  target: Temperature,
+  planned: Seconds,
+  readings: [Reading],
+  left: Size,
+  tolerance: Margin,
+) -> Size {
+  require left < readings.size
+  claim result < readings.size
+
+  began = readings[0].time
+  if readings[left].time - began >= planned { return left }
+
+  // A pause that's nearer the climb's end than its start is the climb's.
+  ceiling = (target + readings[readings.size - 1].temperature).div(2, :down)
+  var end = left, halfway = left
+  var crest = readings[left].temperature  // The hottest up to `halfway`.
+  var hottest = crest, coolest_since = crest
+  for at in left + 1..readings.size {
+    Reading { time, temperature } = readings[at]
+    while (readings[halfway + 1].time - began) * 2 <= min(time - began, planned) {
+      halfway += 1
+      crest = max(crest, readings[halfway].temperature)
+    }
+
+    // From here on, a fall is a setback in the climb, such as a power cut.
+    if time - began > planned and temperature > crest + tolerance { break }
+
+    coolest_since = if temperature > hottest {
+      temperature
+    } else {
+      min(coolest_since, temperature)
+    }
+
+    hottest = max(hottest, temperature)
+    is_overshoot = target + tolerance < temperature <= min(crest, ceiling)
+    has_set_off = temperature > coolest_since + tolerance
+    if is_overshoot and not has_set_off and is_level(readings, at, :behind, now => now - target) {
+      end = at
+    }
+  }
+
+  end
 }
 
 // How far along a ramp from `origin` this temperature is.

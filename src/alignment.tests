@@ -56,6 +56,22 @@ test "a preheat that overshoots isn't taken for the next ramp" {
     == [70, 130, 220, 220]
 }
 
+test "a setback well into the climb isn't the overshoot of a skipped hold" {
+  schedule = Schedule.new([step("dry", 60, 90, 60), step("top", 600, 1000)])
+  expect ends(schedule, [(0, 20), (70, 90), (105, 300), (200, 300), (270, 1000)])
+    == [70, 70, 270, 270]
+  expect ends(schedule, [(0, 20), (70, 90), (140, 600), (400, 120), (490, 1000)])
+    == [70, 70, 490, 490]
+  expect ends(schedule, [(0, 20), (70, 90), (95, 900), (200, 900), (210, 1000)])
+    == [70, 70, 210, 210]
+}
+
+test "a kiln that has set off from an overshoot doesn't go back to its hold" {
+  schedule = Schedule.new([step("dry", 60, 90, 60), step("top", 60, 300)])
+  points = [(0, 20), (70, 90), (75, 130), (90, 100), (110, 120), (115, 120), (295, 300)]
+  expect ends(schedule, points) == [70, 90, 295, 295]
+}
+
 test "a power cut stays in its ramp, even if it falls past the next target" {
   schedule = Schedule.new([step("top", 600, 1200), step("drop", none, 1150)])
   expect ends(schedule, [(0, 0), (119, 1190), (140, 1000), (160, 1200), (165, 1150), (170, 1100)])
