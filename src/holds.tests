@@ -99,3 +99,32 @@ test "a preheat that stops rising gets the time that it had, and no more" (
   dry = firing.outcomes[1]
   expect dry.first.time == 3600 and (dry.last.time - (60 + held) * 60).abs() <= 180
 }
+
+fn glazed(hold_minutes: Int, points: List<Point>, minutes_apart: Int = 1) -> Firing {
+  start: List<Point> = [(0, 20), (360, 1100)]
+  segments = [step("climb", 180, 1100), step("top", 60, 1220, hold_minutes)]
+  fired(segments, start + points, minutes_apart)
+}
+
+test "a kiln that settles from just below may have served its hold" {
+  firing = glazed(60, [(480, 1217), (540, 1220), (660, 800)])
+  expect said(firing, mug(30, 200)).starts_with("uncertain; top hold: ")
+  expect report(firing, []).contains("recorded heat 112.96\n")
+}
+
+test "so may one whose few readings on target happen to rise" {
+  points: List<Point> = [(480, 1219.7), (485, 1219.8), (490, 1220.4), (495, 1209), (615, 800)]
+  expect said(glazed(15, points, minutes_apart: 5), mug(30, 200))
+    .starts_with("uncertain; top hold: ")
+}
+
+test "so may one that's still creeping up from an overshoot when the climb begins" {
+  expect said(preheated_by([(65, each(101, 110)), (120, 115)]), thick_mug())
+    .starts_with("uncertain; dry hold: ")
+}
+
+test "a kiln that's switched off at the peak has no hold, however slowly it cools" {
+  missed = "underfired; top hold: held 0:00 of the 0:13:30 it needs"
+  expect said(glazed(15, [(480, 1220), (600, 800)]), mug(30, 200)) == missed
+  expect said(glazed(15, [(480, 1220), (540, 1200), (660, 800)]), mug(30, 200)) == missed
+}
