@@ -128,3 +128,98 @@ test "a kiln that's switched off at the peak has no hold, however slowly it cool
   expect said(glazed(15, [(480, 1220), (600, 800)]), mug(30, 200)) == missed
   expect said(glazed(15, [(480, 1220), (540, 1200), (660, 800)]), mug(30, 200)) == missed
 }
+
+type MinutesApart = Int where 1 <= it <= 5
+type OnTarget = Degrees where 795 <= it <= 805
+type Sequel = off | drop | climb
+
+// A firing with a soak at 800°, which the kiln reaches from 100° below or above.
+data Soak { is_from_above: Bool, sequel: Sequel, minutes_apart: MinutesApart }
+
+// The kiln spends `stay` minutes going from `first` to `last`, between ramps at about these speeds.
+fn Soak.fired(
+  self,
+  holds: [Segment],
+  speeds: (Int, Int),
+  stay: Int,
+  first: Degrees = 800,
+  last: Degrees = 800,
+) -> Firing {
+  origin: Degrees = if @is_from_above { 900 } else { 700 }
+  next: Degrees = if @sequel == :climb { 900 } else { 700 }
+  var segments = List.filled(1, step("lead", none, origin))
+  segments.extend(holds)
+  if @sequel != :off { segments.push(step("next", 120, next)) }
+
+  began = 60 + 6000 / speeds.0
+  ended = began + stay + 6000 / speeds.1
+  points: List<Point> = [
+    (0, 20),
+    (60, origin),
+    (began, first),
+    (began + stay, last),
+    (ended, next),
+    (ended + 5, next),
+    (ended + 60, 20),
+  ]
+  fired(segments, points, @minutes_apart)
+}
+
+test "a hold that was served on target never underfires a piece" (
+  soak: Soak,
+  speeds: (ClimbSpeed, ClimbSpeed),
+  held: HoldMinutes,
+  held_again: HoldMinutes?,
+  first: OnTarget,
+  last: OnTarget,
+) {
+  var holds = List.filled(1, step("soak", 120, 800, held))
+  if held_again is some(minutes) { holds.push(step("more", none, 800, minutes)) }
+  firing = soak.fired(holds, speeds, held + (held_again else 0), first, last)
+  for hold in holds {
+    expect judge(firing, needing([hold.name])).rating != :underfired
+  }
+}
+
+type Climb = Int where 10 <= it <= 300
+
+// The kiln coasts for up to half of the hold, and then falls back, stays or creeps on. The next
+// target may be lower than it coasted to, and the kiln may never set off for it.
+test "a hold that was served above its target never underfires a piece" (
+  held: HoldMinutes,
+  crest: Overshoot,
+  coasting: Percent,
+  ending: Overshoot,
+  climb: Climb,
+  speed: ClimbSpeed,
+  gives_out: Bool,
+  minutes_apart: MinutesApart,
+) {
+  next = degrees(800 + climb)
+  last = min(ending, crest + held / 20)
+  var points: List<Point> = [
+    (0, 500),
+    (101, 800),
+    (101 + max(held * coasting / 200, 1), degrees(800 + crest)),
+    (101 + held, degrees(800 + last)),
+  ]
+  arrived = 101 + held + (climb - last).abs() * 60 / speed + 1
+  if not gives_out { points.extend([(arrived, next), (arrived + 30, next)]) }
+  points.push((arrived + 120, 500))
+
+  segments = [step("soak", 180, 800, held), step("top", degrees(speed), next, 30)]
+  firing = fired(segments, points, minutes_apart)
+  expect judge(firing, needing(["soak"])).rating != :underfired
+  expect gives_out or judge(firing, needing(["top"])).rating != :underfired
+}
+
+type AnySpeed = Int where 10 <= it <= 300
+
+test "passing through the target at the ramps' own pace is never a hold" (
+  soak: Soak,
+  speeds: (AnySpeed, AnySpeed),
+  planned: HoldMinutes,
+) {
+  firing = soak.fired([step("soak", 120, 800, planned)], speeds, stay: 0)
+  expect said(firing, needing(["soak"])).starts_with("underfired; soak hold: ")
+}
