@@ -20,8 +20,9 @@
 - A ramp ends when the kiln reaches its target, or gets no nearer for three minutes while within tolerance. If it does neither, it ends where it came nearest. With no hold after it, it also takes any overshoot or pause there.
 - A hold ends when the kiln sets off from it for good. A dip pauses its clock, and an overshoot doesn't, even if the kiln never comes back on target.
 - A pause above a hold's target, before a climb, is the hold's overshoot if the kiln got that hot in the first half of the hold, and is under halfway up the climb.
+- Two holds that the kiln is on target for at once are told apart by the clock.
 - A hold that's needed "as planned" may be short by the timing tolerance. A length that a piece gives is exact.
-- A hold that may have been served between readings, in a gap or in noise makes a piece uncertain and not underfired.
+- A hold that may have been served between readings, in a gap, in noise or while the kiln lingered beside it makes a piece uncertain and not underfired.
 - Limits are inclusive. A piece that's both overfired and short of a hold is overfired.
 - "The peak" is the planned one, or where the climb to it seems to have stopped if that's lower.
 - A gap away from the peak adds anything from no heat to that of staying at its hotter end. A piece is uncertain if that could tip it.

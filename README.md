@@ -57,6 +57,17 @@ Each is CSV with a header. Any temperature scale will do if all four share it, b
 
 Log often around a short hold, or note its start and end. Readings five minutes apart can seldom confirm a hold of ten, and the rating is then uncertain.
 
+## Where a hold begins and ends
+A hold is confirmed from when the kiln reaches its target, or stops getting nearer within tolerance, until it sets off again. An overshoot doesn't pause its clock. Before a climb, the overshoot is confirmed if it stopped rising in the first half of the hold.
+
+A log can't always tell a ramp's slow finish from a hold's start, or a hold's end from a ramp's slow start. The rule is that **time beside a hold may be the hold's if the kiln lingered**: on target at under three quarters of that ramp's own pace, or above it at under half of the next climb's. The pace is the one that the log shows, and not the programmed one. Lingering never confirms a hold, and isn't in the time that the report gives as held. If it could make up the rest, the hold "may be short" and the piece is uncertain.
+
+The rule's limits are these:
+- A hold that drifts nearly as fast as the ramp beside it is taken for that ramp, and can still be called missed. Beside a ramp of 20° an hour, that's a drift of 15° an hour. The same goes for one that creeps all the way to the next target, or that creeps out of tolerance with no climb after it.
+- A tired kiln that slows sharply over its last few degrees, and never holds, can be uncertain and not underfired.
+- A stall or a power cut early in a climb, before the hold's time is up, looks like an overshoot and can count as one.
+- An overshoot that gets to the next target is shown as that ramp, and leaves the hold uncertain. If the kiln then stays there no longer than planned, the hold looks skipped.
+
 ## As a library
 Only src/main.stet touches files. From a module beside it:
 

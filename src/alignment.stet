@@ -112,7 +112,12 @@ fn departure(
     :off => last_before_cooling(target, readings, tolerance)
     :ramp(next) if distance_left(next, target) > tolerance => {
       next_end = arrival(next, later[1..], readings, tolerance)
-      if progress(next, target, readings[next_end].temperature) <= tolerance {
+      reached = readings[next_end].temperature
+      if progress(next, target, reached) <= tolerance {
+        if distance_left(next, reached) <= tolerance {
+          return last_on_time(target, planned, readings, tolerance)  // It's on both targets.
+        }
+
         return last_before_cooling(target, readings, tolerance)  // The ramp never got going.
       }
 
@@ -120,12 +125,19 @@ fn departure(
       left = last_at_target(target, both, tolerance, now => progress(next, target, now))
       if next.is_rising() { overshoot_end(target, planned, both, left, tolerance) } else { left }
     }
-    // The next stage is at much the same temperature, so only the clock can tell the two apart.
-    :ramp(_) | :hold(_) => {
-      overdue = readings.find_where(reading => reading.time - readings[0].time > planned)
-      last_before_cooling(target, readings[..overdue else readings.size], tolerance)
-    }
+    :ramp(_) | :hold(_) => last_on_time(target, planned, readings, tolerance)
   }
+}
+
+// When the next stage is at much the same temperature, only the clock can tell the two apart.
+fn last_on_time(
+  target: Temperature,
+  planned: Seconds,
+  readings: [Reading],
+  tolerance: Margin,
+) -> Size {
+  overdue = readings.find_where(reading => reading.time - readings[0].time > planned)
+  last_before_cooling(target, readings[..overdue else readings.size], tolerance)
 }
 
 // `readings` cover a stay and the climb after it, and the kiln rose from `target` for good at

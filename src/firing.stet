@@ -1,6 +1,7 @@
 // A whole firing: how each stage went, the heat that was recorded, and what the log can't show.
 import ./alignment { align }
 import ./kiln_log { Interval, KilnLog, highest_temperature }
+import ./lingering { widest_span }
 import ./maturity { Heat, MaturityTable }
 import ./measures { recorded_heat, recorded_heat_in }
 import ./outcome { Outcome }
@@ -103,7 +104,8 @@ fn outcomes_of(
         interval => recorded_heat_in(interval, rates, tolerances.max_gap)
       )
 
-    outcomes.push(Outcome.new(schedule.stages[at], span, log, rates, tolerances))
+    widest = widest_span(at, schedule.stages, spans, log, tolerances)
+    outcomes.push(Outcome.new(schedule.stages[at], span, widest, log, rates, tolerances))
   }
 
   outcomes

@@ -21,9 +21,9 @@ fn fired(segments: [Segment], points: [Point], minutes_apart: Int = 1) -> Firing
     ((start, first), (end, last)) = (points[at - 1], points[at])
     for minute in start + 1..=end {
       if minute % minutes_apart != 0 { continue }
-      weighted = first.units * (end - minute) + last.units * (minute - start)
-      tenths = (weighted / (end - start) + 5) / 10
-      readings.push(Reading { time: minute * 60, temperature: Degrees.units(tenths * 10) })
+      weighted = first * (end - minute) + last * (minute - start)
+      temperature = weighted.div((end - start) * 10, :half_even) * 10
+      readings.push(Reading { time: minute * 60, temperature })
     }
   }
 
@@ -123,10 +123,110 @@ test "so may one that's still creeping up from an overshoot when the climb begin
     .starts_with("uncertain; dry hold: ")
 }
 
+test "so may one that creeps to within tolerance of the next target, and gives out" {
+  segments = [step("soak", 180, 800, 20), step("top", 60, 810, 30)]
+  firing = fired(segments, [(0, 500), (101, 800), (102, 805), (121, 806), (246, 500)], 2)
+  expect said(firing, needing(["soak"])).starts_with("uncertain; soak hold: ")
+}
+
+test "so may one that creeps half of the way to the next target" {
+  segments = [step("soak", 180, 800, 80), step("top", 60, 810, 30)]
+  points: List<Point> = [
+    (0, 500),
+    (101, 800),
+    (102, 802),
+    (181, 806),
+    (185, 810),
+    (216, 810),
+    (306, 500),
+  ]
+  expect said(fired(segments, points, each(2, 5)), needing(["soak"]))
+    .starts_with("uncertain; soak hold: ")
+}
+
+test "so may one that coasts half of the way there, and creeps on" {
+  segments = [step("soak", 180, 800, 60), step("top", 60, 822, 30)]
+  firing = fired(segments, [(0, 500), (101, 800), (102, 811), (161, 814), (170, 822), (290, 500)])
+  expect said(firing, needing(["soak"])).starts_with("uncertain; soak hold: ")
+}
+
+test "so may one that coasts nearly all of the way there" {
+  segments = [step("soak", 180, 800, 28), step("top", 60, 810, 30)]
+  firing = fired(segments, [(0, 500), (101, 800), (102, 809), (129, 810), (160, 810), (250, 500)])
+  expect said(firing, needing(["soak"])).starts_with("uncertain; soak hold: ")
+}
+
+test "so may one that dips on its way up" {
+  firing = glazed(60, [(480, 1216), (520, 1218), (521, 1210), (522, 1218), (540, 1220), (660, 800)])
+  expect said(firing, mug(30, 200)).starts_with("uncertain; top hold: ")
+}
+
+test "a hold that runs within tolerance of the next target doesn't swallow the next hold" {
+  segments = [step("soak", 180, 800, 35), step("top", 60, 810, 30)]
+  points: List<Point> = [
+    (0, 500),
+    (101, 800),
+    (102, 805),
+    (136, 805),
+    (142, 810),
+    (172, 810),
+    (262, 500),
+  ]
+  expect said(fired(segments, points, 4), needing(["soak", "top"])) == "in range"
+}
+
+fn with_gap(whole: Firing, start: Int, end: Int) -> Firing {
+  kept = whole.log.readings.filter(reading => not (start * 60 < reading.time < end * 60))
+  Firing.new(whole.schedule, KilnLog.new(kept), whole.rates)
+}
+
+test "a gap may hide the rest of an overshoot, unless the climb kept its pace through it" {
+  expect said(with_gap(preheated_by([(65, 115), (120, 108)]), 65, 240), thick_mug())
+    .starts_with("uncertain; dry hold: ")
+  expect said(with_gap(preheated_by([]), 65, 240), thick_mug())
+    .starts_with("underfired; dry hold: ")
+}
+
+test "a creep that makes the whole climb is taken for a slow ramp, which is the rule's limit" {
+  segments = [step("soak", 180, 800, 60), step("top", 60, 810, 30)]
+  points: List<Point> = [
+    (0, 500),
+    (101, 800),
+    (124, 806),
+    (161, 809),
+    (163, 810),
+    (193, 810),
+    (283, 500),
+  ]
+  expect said(fired(segments, points), needing(["soak"])).starts_with("underfired; soak hold: ")
+}
+
+test "lingering for much less than a hold needs doesn't excuse it" {
+  expect said(glazed(60, [(480, 1217), (520, 1220), (640, 800)]), mug(30, 200))
+    .starts_with("underfired; top hold: ")
+  expect said(preheated_by([(65, 110), (100, 115)]), thick_mug())
+    .starts_with("underfired; dry hold: ")
+  expect said(preheated_by([(110, 230), (120, 230)]), thick_mug())
+    .starts_with("underfired; dry hold: ")
+}
+
+test "a hold at the peak doesn't stand in for one that was skipped just below it" {
+  segments = [step("soak", 180, 1200, 40), step("top", 120, 1220, 30)]
+  firing = fired(segments, [(0, 20), (400, 1200), (410, 1220), (440, 1220), (560, 800)])
+  expect said(firing, needing(["soak", "top"]))
+    == "underfired; soak hold: held 0:00 of the 0:36 it needs"
+}
+
 test "a kiln that's switched off at the peak has no hold, however slowly it cools" {
   missed = "underfired; top hold: held 0:00 of the 0:13:30 it needs"
   expect said(glazed(15, [(480, 1220), (600, 800)]), mug(30, 200)) == missed
   expect said(glazed(15, [(480, 1220), (540, 1200), (660, 800)]), mug(30, 200)) == missed
+}
+
+test "nor has one that's switched off at a hold below the peak" {
+  segments = [step("soak", 180, 800, 15), step("top", 60, 900)]
+  firing = fired(segments, [(0, 500), (100, 800), (160, 780), (260, 500)])
+  expect said(firing, needing(["soak"])).starts_with("underfired; soak hold: ")
 }
 
 type MinutesApart = Int where 1 <= it <= 5
@@ -196,7 +296,10 @@ test "a hold that was served above its target never underfires a piece" (
   minutes_apart: MinutesApart,
 ) {
   next = degrees(800 + climb)
-  last = min(ending, crest + held / 20)
+
+  // With no climb left after it, a creep would be the log of a slow ramp, at its own pace.
+  may_creep = not gives_out and ending + 5 < climb
+  last = min(ending, if may_creep { crest + held / 20 } else { crest })
   var points: List<Point> = [
     (0, 500),
     (101, 800),
@@ -209,8 +312,12 @@ test "a hold that was served above its target never underfires a piece" (
 
   segments = [step("soak", 180, 800, held), step("top", degrees(speed), next, 30)]
   firing = fired(segments, points, minutes_apart)
+  top = judge(firing, needing(["top"])).rating
+  expect gives_out or top != :underfired
+
+  // This log is also that of a kiln that skipped the soak, and went straight to the top hold.
+  if gives_out and top == :in_range { return }
   expect judge(firing, needing(["soak"])).rating != :underfired
-  expect gives_out or judge(firing, needing(["top"])).rating != :underfired
 }
 
 type AnySpeed = Int where 10 <= it <= 300

@@ -28,27 +28,40 @@ pub fn recorded_heat_in(interval: Interval, rates: MaturityTable, max_gap: Secon
 pub data HoldTime { at_least: Int, at_most: Int }
 pub type HoldResult = served | missed | unconfirmed
 
-pub fn hold_time(hold: Hold, span: Span, log: KilnLog, tolerances: Tolerances) -> HoldTime {
+// `span` is the hold's stage, and `widest` adds the time that the kiln lingered beside it.
+pub fn hold_time(
+  hold: Hold,
+  span: Span,
+  widest: Span,
+  log: KilnLog,
+  tolerances: Tolerances,
+) -> HoldTime {
   claim result.at_least == seconds_held(hold, log.intervals[span.start..span.end], tolerances)
 
   floor = hold.target - tolerances.temperature
-  at_least = log.intervals[span.start..span.end].sum(interval => {
-    is_held = not interval.is_gap(tolerances.max_gap) and interval.coolest() >= floor
-    if is_held { interval.seconds() } else { 0 }
-  })
-
-  widest = with_blurred_ends(span, hold, log.readings, tolerances)
-  with_neighbors = log.intervals[max(widest.start - 1, 0)..min(widest.end + 1, log.intervals.size)]
+  blurred = with_blurred_ends(span, hold, log.readings, tolerances)
+  (start, end) = (min(widest.start, blurred.start), max(widest.end, blurred.end))
+  with_neighbors = log.intervals[max(start - 1, 0)..min(end + 1, log.intervals.size)]
   at_most = with_neighbors.sum(interval => {
     may_be_held = interval.is_gap(tolerances.max_gap) or interval.hottest() >= floor
     if may_be_held { interval.seconds() } else { 0 }
   })
 
-  HoldTime { at_least, at_most }
+  HoldTime { at_least: confirmed_seconds(hold, span, log, tolerances), at_most }
 }
 
-// Readings that climb steadily to a hold are clearly a ramp's. But if they wobble within tolerance,
-// the hold may have begun at any of them. The same goes for its end.
+pub fn confirmed_seconds(hold: Hold, span: Span, log: KilnLog, tolerances: Tolerances) -> Int {
+  claim result == seconds_held(hold, log.intervals[span.start..span.end], tolerances)
+
+  floor = hold.target - tolerances.temperature
+  log.intervals[span.start..span.end].sum(interval => {
+    is_held = not interval.is_gap(tolerances.max_gap) and interval.coolest() >= floor
+    if is_held { interval.seconds() } else { 0 }
+  })
+}
+
+// If the readings before a hold wobble within tolerance, it may have begun at any of them. The same
+// goes for its end.
 fn with_blurred_ends(span: Span, hold: Hold, readings: [Reading], tolerances: Tolerances) -> Span {
   var start = span.start, end = span.end
   while start > 0 and is_on_target(readings[start - 1], hold, tolerances) { start -= 1 }
@@ -59,7 +72,7 @@ fn with_blurred_ends(span: Span, hold: Hold, readings: [Reading], tolerances: To
   }
 }
 
-fn is_on_target(reading: Reading, hold: Hold, tolerances: Tolerances) -> Bool {
+pub fn is_on_target(reading: Reading, hold: Hold, tolerances: Tolerances) -> Bool {
   (reading.temperature - hold.target).abs() <= tolerances.temperature
 }
 

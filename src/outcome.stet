@@ -25,6 +25,7 @@ pub data Plan { seconds: Seconds, heat: Heat }
 pub data Outcome {
   stage: Stage,
   span: Span,
+  widest: Span,  // With the time that the kiln lingered beside it, if it's a hold.
   first: Reading,
   last: Reading,
   heat: Heat,                   // Only what was recorded.
@@ -35,6 +36,7 @@ pub data Outcome {
 pub fn Outcome.new(
   stage: Stage,
   span: Span,
+  widest: Span,
   log: KilnLog,
   rates: MaturityTable,
   tolerances: Tolerances,
@@ -46,11 +48,12 @@ pub fn Outcome.new(
   Outcome {
     stage,
     span,
+    widest,
     first,
     last: log.readings[span.end],
     heat: recorded_heat(log.intervals[span.start..span.end], rates, tolerances.max_gap),
     plan: plan_for(stage, first.temperature, rates),
-    deviations: deviations_in(stage, span, log, tolerances),
+    deviations: deviations_in(stage, span, widest, log, tolerances),
   }
 }
 
@@ -78,13 +81,14 @@ fn planned_seconds(ramp: Ramp, start: Temperature) -> Seconds? {
 fn deviations_in(
   stage: Stage,
   span: Span,
+  widest: Span,
   log: KilnLog,
   tolerances: Tolerances,
 ) -> List<Deviation> {
   if span.start == span.end { return [:not_seen] }
   var found: List<Deviation> = match stage {
     :ramp(ramp) => ramp_deviations(ramp, log.readings[span.start..span.end + 1], tolerances)
-    :hold(hold) => hold_deviations(hold, span, log, tolerances)
+    :hold(hold) => hold_deviations(hold, span, widest, log, tolerances)
     :off => []
   }
 
@@ -112,11 +116,12 @@ fn ramp_deviations(ramp: Ramp, readings: [Reading], tolerances: Tolerances) -> L
 fn hold_deviations(
   hold: Hold,
   span: Span,
+  widest: Span,
   log: KilnLog,
   tolerances: Tolerances,
 ) -> List<Deviation> {
   var found = List<Deviation>()
-  time = hold_time(hold, span, log, tolerances)
+  time = hold_time(hold, span, widest, log, tolerances)
   match time.against(tolerances.shortest(hold.seconds)) {
     :served => if time.at_least > tolerances.longest(hold.seconds) { found.push(:ran_long) }
     :missed => found.push(:cut_short)

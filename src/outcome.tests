@@ -6,7 +6,8 @@ const drop = Stage.ramp(Ramp { name: "drop", origin: 1200, target: 1000, speed: 
 const soak = Stage.hold(Hold { name: "top", target: 1200, seconds: 1200 })
 
 fn outcome_of(stage: Stage, log: KilnLog) -> Outcome {
-  Outcome.new(stage, Span { start: 0, end: log.intervals.size }, log, stoneware(), Tolerances {})
+  span = Span { start: 0, end: log.intervals.size }
+  Outcome.new(stage, span, span, log, stoneware(), Tolerances {})
 }
 
 fn remarks(stage: Stage, points: [(Int, Int)]) -> Text {

@@ -108,7 +108,7 @@ pub data HoldCheck { time: HoldTime, needed: Seconds, result: HoldResult }
 // Returns none for a stage that isn't a hold.
 pub fn check_hold(firing: Firing, piece: Piece, outcome: Outcome) -> HoldCheck? {
   :hold(hold) = outcome.stage else return none
-  time = hold_time(hold, outcome.span, firing.log, firing.tolerances)
+  time = hold_time(hold, outcome.span, outcome.widest, firing.log, firing.tolerances)
   needed = piece.seconds_needed(hold, firing.schedule, firing.tolerances)
   HoldCheck { time, needed, result: time.against(needed) }
 }
