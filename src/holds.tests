@@ -229,6 +229,19 @@ test "nor has one that's switched off at a hold below the peak" {
   expect said(firing, needing(["soak"])).starts_with("underfired; soak hold: ")
 }
 
+fn in_whole_degrees(firing: Firing) -> Firing {
+  readings = firing.log.readings.map(reading => {
+    Reading { ..reading, temperature: reading.temperature.div(100, :half_up) * 100 }
+  })
+
+  Firing.new(firing.schedule, KilnLog.new(readings), firing.rates)
+}
+
+test "nor has one whose slow cooling is logged in whole degrees" {
+  firing = in_whole_degrees(glazed(15, [(480, 1220), (560, 1200), (680, 800)]))
+  expect said(firing, mug(30, 200)).starts_with("underfired; top hold: ")
+}
+
 type MinutesApart = Int where 1 <= it <= 5
 type OnTarget = Degrees where 795 <= it <= 805
 type Sequel = off | drop | climb
