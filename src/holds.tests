@@ -343,3 +343,18 @@ test "passing through the target at the ramps' own pace is never a hold" (
   firing = soak.fired([step("soak", 120, 800, planned)], speeds, stay: 0)
   expect said(firing, needing(["soak"])).starts_with("underfired; soak hold: ")
 }
+
+// The readings that round to the target itself do count, and they last six minutes at most here.
+test "whole degrees neither make a hold of a slow ramp, nor unmake one that was level" (
+  soak: Soak,
+  speeds: (AnySpeed, AnySpeed),
+  planned: HoldMinutes,
+  level: OnTarget,
+) {
+  holds = [step("soak", 120, 800, planned)]
+  skipped = in_whole_degrees(soak.fired(holds, speeds, stay: 0))
+  expect judge(skipped, needing(["soak"])).rating != :in_range
+
+  served = in_whole_degrees(soak.fired(holds, speeds, planned, level, level))
+  expect judge(served, needing(["soak"])).rating != :underfired
+}
