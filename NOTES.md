@@ -17,7 +17,7 @@
 
 ## Other rules
 - A last stage, "kiln off", takes whatever is logged after the program. A wait before the program starts is part of the first ramp.
-- A ramp ends when the kiln reaches its target, or gets no nearer for three minutes while within tolerance. If it does neither, it ends where it came nearest. With no hold after it, it also takes any overshoot or pause there.
+- A ramp ends when the kiln reaches its target, or gets no nearer for three minutes while within tolerance. If it's logged a whole degree at a time, that wait is at least twice as long as each degree took. Failing those, it ends where it came nearest. With no hold after it, it also takes any overshoot or pause there.
 - A hold ends when the kiln sets off from it for good. A dip pauses its clock, and an overshoot doesn't, even if the kiln never comes back on target.
 - A pause above a hold's target, before a climb, is the hold's overshoot if the kiln got that hot in the first half of the hold, and is under halfway up the climb.
 - Two holds that the kiln is on target for at once are told apart by the clock.

@@ -61,11 +61,16 @@ fn arrival(ramp: Ramp, later: [Stage], readings: [Reading], tolerance: Margin) -
   claim result < readings.size
 
   turn = turning_distance(ramp, later)
+  settling = readings
+      .find_where(reading => distance_left(ramp, reading.temperature) <= tolerance)
+      .map(first_near => settling_time(readings, first_near, :behind))
+    else settling_seconds
   var nearest: Size = 0
   for at, reading in readings {
     left = distance_left(ramp, reading.temperature)
     if left <= 0 { return at }
-    if left <= tolerance and is_level(readings, at, :ahead, other => distance_left(ramp, other)) {
+    if left <= tolerance
+        and is_level(readings, at, :ahead, settling, other => distance_left(ramp, other)) {
       return at
     }
 
@@ -180,7 +185,9 @@ fn overshoot_end(
     hottest = max(hottest, temperature)
     is_overshoot = target + tolerance < temperature <= min(crest, ceiling)
     has_set_off = temperature > coolest_since + tolerance
-    if is_overshoot and not has_set_off and is_level(readings, at, :behind, now => now - target) {
+    if is_overshoot
+        and not has_set_off
+        and is_level(readings, at, :behind, settling_seconds, now => now - target) {
       end = at
     }
   }
@@ -210,12 +217,15 @@ fn last_at_target(
   last_near =
     readings.find_last_where(reading => gone(reading.temperature) <= tolerance) else return 0
   set_off = traced_back(readings[last_near + 1..], tolerance, gone)
+  settling = settling_time(readings, last_near, :ahead)
   for at, reading in reverse readings[..last_near + 1] {
     if reading.temperature < target - tolerance or gone(reading.temperature) > tolerance {
       continue
     }
 
-    if gone(reading.temperature) <= 0 or is_level(readings, at, :behind, gone) { return at }
+    if gone(reading.temperature) <= 0 or is_level(readings, at, :behind, settling, gone) {
+      return at
+    }
 
     // A drift before the kiln set off is a ripple in the hold.
     if set_off is some(time) and reading.time <= time { return at }
@@ -239,12 +249,29 @@ table Side | step: Int {
   behind   | -1
 }
 
+// In a log of whole degrees, a slow ramp stands still at every degree. If the ramp on that side of
+// `edge` does, the kiln has to stay twice as long before it has leveled off. The shorter of two
+// degrees is used, so that one stall doesn't set the time.
+fn settling_time(readings: [Reading], edge: Size, side: Side) -> Int {
+  var changed_at = List<Int>(), at: Int = edge
+  while changed_at.size < 3 {
+    reading = readings.get(at + side.step) else return settling_seconds
+    change = (reading.temperature - readings[at].temperature).abs()
+    if change == 1 { changed_at.push(reading.time) } else if change != 0 { return settling_seconds }
+    at += side.step
+  }
+
+  each_degree = min((changed_at[1] - changed_at[0]).abs(), (changed_at[2] - changed_at[1]).abs())
+  max(settling_seconds, each_degree * 2)
+}
+
 // Whether the kiln is no nearer its target at the next reading on that side, nor at any other in
 // the settling time. This keeps the last few degrees of a slow ramp from passing for a hold.
 fn is_level(
   readings: [Reading],
   at: Size,
   side: Side,
+  settling: Int,
   distance: fn(Temperature) -> Degrees,
 ) -> Bool {
   require at < readings.size
@@ -252,7 +279,7 @@ fn is_level(
   var other = at + side.step
   while readings.get(other) is some(reading) {
     is_next = other == at + side.step
-    if not is_next and (reading.time - readings[at].time).abs() > settling_seconds { break }
+    if not is_next and (reading.time - readings[at].time).abs() > settling { break }
     if distance(reading.temperature) < distance(readings[at].temperature) { return false }
     other += side.step
   }
