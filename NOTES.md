@@ -1,11 +1,7 @@
 # Notes
 
 ## Open questions about the spec
-- **Which holds are "required"?** Each piece may list the holds that it needs. If it lists nothing, it needs the schedule's hold at the peak. A short preheat is reported, but by itself underfires nothing.
-- **What does a bad ramp do to a rating?** The four ratings are about maturity, and none fits a pot that may have cracked. So a ramp that's too steep for a piece is a warning beside its rating.
-- **What is a "long" gap, and what is "near" the peak?** More than 15 minutes, and within 100°. Both are settings.
-- **Is a reading above a piece's top temperature "recorded heat"?** It's taken to be, so it proves overfiring even when there's a gap.
-- **Is the end of the log a gap?** It is if the log stops near the peak before the schedule has been carried out. Many controllers stop logging when they switch off, so a log that stops after that is judged as it stands, and the report says that the cooling wasn't counted.
+- **Is falling past the target of a cooling ramp an "overshoot"?** It's taken to be a dip, which pauses the hold's clock. Only time above a target counts as overshooting it.
 
 ## Rules that must always hold
 1. Every interval of my log belongs to exactly one stage, and the stages come in the order that I programmed.
@@ -14,8 +10,15 @@
 4. With a long gap near the peak, every piece is uncertain, unless what was recorded already overfired it.
 5. A piece is called overfired just when the record proves it, and never on a guess about a gap.
 6. A piece that isn't in range always comes with a reason, and the stages responsible.
+7. A hold that my kiln served, on target or overshooting, is never the reason that a piece is underfired. README.md says where a log can't tell such a hold from a ramp.
+8. Reaching the peak never substitutes for a required hold. Passing through the tolerance at the ramp's own pace is no hold, and neither is slow cooling after switch-off.
 
 ## Other rules
+- A piece that lists no holds needs the one at the schedule's peak. A short preheat is reported, but underfires only the pieces that list it.
+- A ramp that's too steep for a piece is a warning, and doesn't change its rating.
+- A gap is "long" if it's over 15 minutes, and "near" the peak within 100°. Both are settings.
+- A reading above a piece's top temperature proves overfiring, even when there's a gap.
+- The end of the log is a gap if it stops near the peak before the schedule has been carried out. A log that stops after that is judged as it stands, and the report says that the cooling wasn't counted.
 - A last stage, "kiln off", takes whatever is logged after the program. A wait before the program starts is part of the first ramp.
 - A ramp ends when the kiln reaches its target, or gets no nearer for three minutes while within tolerance. If it's logged a whole degree at a time, that wait is at least twice as long as each degree took. Failing those, it ends where it came nearest. With no hold after it, it also takes any overshoot or pause there.
 - A hold ends when the kiln sets off from it for good. A dip pauses its clock, and an overshoot doesn't, even if the kiln never comes back on target.

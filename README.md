@@ -95,6 +95,7 @@ For any input that gets a verdict:
 - A piece is in range only if it got enough recorded heat, and each hold stage that it needs has enough time at temperature. Time in a ramp stage, a dip or a gap never counts toward that.
 
 ## What's only tested, or checked as it runs
-- Tested: where one stage ends and the next begins, and so what counts as a hold stage. Ripple in the readings, or readings far apart, can move that by a few minutes, which matters for a hold as short as five.
+- Tested: where one stage ends and the next begins, and so what counts as a hold stage. Ripple in the readings, or readings far apart, can move that by a few minutes, which matters for a hold as short as five. Beside a slow ramp, ripple can make all of the time within tolerance pass for a hold.
+- Tested, on drawn firings: a hold that was served, on target or above it, doesn't underfire a piece, within the limits above; and a ramp that keeps its own pace is no hold.
 - Tested: the heat of each interval; how much heat a gap away from the peak may hide; whether an unserved hold was missed or is just unconfirmed; noticing a log that starts late, ends early or goes above the table; which stages are blamed; ramp warnings; reading the files; and the report.
 - Checked on every call: a rating other than in range has a reason, and each reason names a stage.
