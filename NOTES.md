@@ -1,7 +1,7 @@
 # Notes
 
 ## Open questions about the spec
-- **Is falling past the target of a cooling ramp an "overshoot"?** It's taken to be a dip, which pauses the hold's clock. Only time above a target counts as overshooting it.
+None.
 
 ## Rules that must always hold
 1. Every interval of my log belongs to exactly one stage, and the stages come in the order that I programmed.
@@ -22,6 +22,7 @@
 - A last stage, "kiln off", takes whatever is logged after the program. A wait before the program starts is part of the first ramp.
 - A ramp ends when the kiln reaches its target, or gets no nearer for three minutes while within tolerance. If it's logged a whole degree at a time, that wait is at least twice as long as each degree took. Failing those, it ends where it came nearest. With no hold after it, it also takes any overshoot or pause there.
 - A hold ends when the kiln sets off from it for good. A dip pauses its clock, and an overshoot doesn't, even if the kiln never comes back on target.
+- Falling past the target of a cooling ramp is a dip. Only time above a target counts as overshooting it.
 - A pause above a hold's target, before a climb, is the hold's overshoot if the kiln got that hot in the first half of the hold, and is under halfway up the climb.
 - Two holds that the kiln is on target for at once are told apart by the clock.
 - A hold that's needed "as planned" may be short by the timing tolerance. A length that a piece gives is exact.

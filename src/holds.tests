@@ -358,3 +358,20 @@ test "whole degrees neither make a hold of a slow ramp, nor unmake one that was 
   served = in_whole_degrees(soak.fired(holds, speeds, planned, level, level))
   expect judge(served, needing(["soak"])).rating != :underfired
 }
+
+test "falling past the target of a cooling ramp is a dip, which pauses the hold's clock" {
+  segments = [step("top", 180, 900), step("soak", 120, 800, 30)]
+  points: List<Point> = [
+    (0, 600),
+    (100, 900),
+    (150, 800),
+    (151, 780),
+    (169, 780),
+    (170, 800),
+    (180, 800),
+    (210, 500),
+  ]
+  firing = fired(segments, points)
+  expect firing.outcomes[2].deviations == [:cut_short, :dipped]
+  expect said(firing, needing(["soak"])) == "underfired; soak hold: held 0:10 of the 0:27 it needs"
+}
