@@ -375,3 +375,56 @@ test "falling past the target of a cooling ramp is a dip, which pauses the hold'
   expect firing.outcomes[2].deviations == [:cut_short, :dipped]
   expect said(firing, needing(["soak"])) == "underfired; soak hold: held 0:10 of the 0:27 it needs"
 }
+
+// The logger adds each reading's offset to it.
+fn offset_by(firing: Firing, offsets: [Degrees]) -> Firing {
+  var readings = copy firing.log.readings
+  for at in 0..readings.size { readings[at].temperature += offsets[at % offsets.size] }
+  Firing.new(firing.schedule, KilnLog.new(readings), firing.rates)
+}
+
+const wave: List<Degrees> = [1, 0, -1, 0]
+
+// A glaze firing that keeps to its plan as far as 1200°.
+fn from_1200(points: List<Point>, hold_minutes: Int = 15) -> Firing {
+  start: List<Point> = [(460, 1200)]
+  glazed(hold_minutes, start + points)
+}
+
+// The kiln climbs its last 20° at 15° an hour, and shuts off at the peak.
+const tired: List<Point> = [(540, 1220), (660, 800)]
+
+test "ripple on a slow climb is no hold, and stays in the peak and the heat" {
+  firing = offset_by(from_1200(tired), wave)
+  expect said(firing, mug(30, 200)).starts_with("uncertain; top hold: ")
+  expect firing.outcomes[2].deviations is [:not_seen] | [:maybe_short]
+  expect report(firing, []).contains("Peak 1221°, recorded heat 105.69\n")
+}
+
+test "without the ripple, that hold was plainly missed" {
+  expect said(from_1200(tired), mug(30, 200))
+    == "underfired; top hold: held 0:00 of the 0:13:30 it needs"
+}
+
+test "ripple doesn't make up the rest of a hold that was cut short" {
+  firing = offset_by(from_1200([(520, 1220), (525, 1220), (645, 800)]), wave)
+  expect said(firing, mug(30, 200)).starts_with("uncertain; top hold: ")
+  expect firing.outcomes[2].deviations == [:maybe_short]
+}
+
+test "ripple on slow cooling after switch-off is no hold" {
+  firing = offset_by(from_1200([(480, 1220), (560, 1200), (680, 800)]), wave)
+  expect said(firing, mug(30, 200)).starts_with("uncertain; top hold: ")
+  expect firing.outcomes[2].deviations is [:not_seen] | [:maybe_short]
+}
+
+test "a hold that was served stays in range under ripple" {
+  after_slow_climb = offset_by(from_1200([(540, 1220), (555, 1220), (675, 800)]), wave)
+  expect said(after_slow_climb, mug(30, 200)) == "in range"
+
+  on_time = offset_by(from_1200([(480, 1220), (495, 1220), (615, 800)]), wave)
+  expect said(on_time, mug(30, 200)) == "in range" and on_time.outcomes[2].deviations == []
+
+  just_below = offset_by(from_1200([(477, 1217), (537, 1217), (657, 800)], 60), wave)
+  expect said(just_below, mug(30, 200)) == "in range"
+}
