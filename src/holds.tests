@@ -1,4 +1,5 @@
 // Whole firings, judged by what the kiln did at its holds.
+import random
 import ./firing { Firing }
 import ./helpers { mug, step }
 import ./kiln_log { KilnLog, Reading }
@@ -427,4 +428,51 @@ test "a hold that was served stays in range under ripple" {
 
   just_below = offset_by(from_1200([(477, 1217), (537, 1217), (657, 800)], 60), wave)
   expect said(just_below, mug(30, 200)) == "in range"
+}
+
+type Phase = Int where 0 <= it < 4
+
+// A degree of ripple: the wave, or random offsets that are logged as they are or in whole degrees.
+type Ripple = wave(Phase) | random(seed: u32) | whole(seed: u32)
+
+fn Ripple.over(self, firing: Firing) -> Firing {
+  match self {
+    :wave(phase) => offset_by(firing, wave[phase..] + wave[..phase])
+    :random(seed) | :whole(seed) => {
+      var rng = random.new(seed)
+      offsets = firing.log.readings.map(_ => Degrees.units(rng.below(201) - 100))
+      rippled = offset_by(firing, offsets)
+      if self is :whole(_) { in_whole_degrees(rippled) } else { rippled }
+    }
+  }
+}
+
+// As slow as the tired kiln, or faster.
+type TiredSpeed = Int where 15 <= it <= 300
+
+test "ripple never confirms a hold that was skipped, or that got a third of its time or less" (
+  soak: Soak,
+  speeds: (TiredSpeed, TiredSpeed),
+  planned: HoldMinutes,
+  share: Percent,
+  ripple: Ripple,
+) {
+  holds = [step("soak", 120, 800, planned)]
+  firing = ripple.over(soak.fired(holds, speeds, stay: planned * share / 300))
+  expect judge(firing, needing(["soak"])).rating is :underfired | :uncertain
+  expect firing.outcomes[2].deviations.any(found => found is :not_seen | :cut_short | :maybe_short)
+}
+
+type WellOnTarget = Degrees where 797 <= it <= 803
+
+test "ripple never unconfirms a hold that was read each minute, and had ten to spare" (
+  soak: Soak,
+  speeds: (TiredSpeed, TiredSpeed),
+  planned: HoldMinutes,
+  level: WellOnTarget,
+  ripple: Ripple,
+) {
+  holds = [step("soak", 120, 800, planned)]
+  firing = Soak { ..soak, minutes_apart: 1 }.fired(holds, speeds, planned + 10, level, level)
+  expect said(ripple.over(firing), needing(["soak"])) == "in range"
 }
