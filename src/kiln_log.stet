@@ -1,4 +1,5 @@
 // What the kiln did: its readings, and the intervals between them.
+import ./ripple { has_ripple }
 import ./units { Seconds, Temperature }
 
 pub data Reading { time: Seconds, temperature: Temperature }
@@ -17,7 +18,11 @@ pub fn Interval.is_gap(self, max_gap: Seconds) -> Bool {
   @seconds() > max_gap
 }
 
-pub type KilnLog { pub readonly readings: List<Reading>, pub readonly intervals: List<Interval> }
+pub type KilnLog {
+  pub readonly readings: List<Reading>,
+  pub readonly intervals: List<Interval>,
+  pub readonly ripples: Bool,
+}
   claim @readings.size >= 2 and @intervals.size == @readings.size - 1
   claim every at, interval in @intervals {
     interval.start == @readings[at] and interval.end == @readings[at + 1]
@@ -41,7 +46,7 @@ pub fn KilnLog.new(readings: [Reading]) -> KilnLog fails LogError {
     intervals.push(Interval { start: readings[at - 1], end: readings[at] })
   }
 
-  KilnLog { readings, intervals }
+  KilnLog { readings, intervals, ripples: has_ripple(readings) }
 }
 
 pub fn highest_temperature(readings: [Reading]) -> Temperature {
