@@ -1,6 +1,8 @@
 // Finds where each planned stage is in the log. It follows the temperature and not the clock, so a
 // kiln that lags just has longer ramps.
 import ./kiln_log { KilnLog, Reading }
+import ./leveling { fitted_edge, reach }
+import ./ripple { ripple }
 import ./schedule { Ramp, Schedule, Stage }
 import ./units { Degrees, Margin, Seconds, Temperature }
 
@@ -26,7 +28,8 @@ pub fn align(schedule: Schedule, log: KilnLog, tolerance: Margin) -> List<Span> 
     }
 
     later = schedule.stages[at + 1..]
-    end = start + stage_end(schedule.stages[at], later, log.readings[start..], tolerance)
+    readings = log.readings[start..]
+    end = start + stage_end(schedule.stages[at], later, readings, log.ripples, tolerance)
     spans.push(Span { start, end })
     start = end
   }
@@ -35,7 +38,13 @@ pub fn align(schedule: Schedule, log: KilnLog, tolerance: Margin) -> List<Span> 
 }
 
 // Here and below, `readings` begin where the stage does, and a result is an index into them.
-fn stage_end(stage: Stage, later: [Stage], readings: [Reading], tolerance: Margin) -> Size {
+fn stage_end(
+  stage: Stage,
+  later: [Stage],
+  readings: [Reading],
+  ripples: Bool,
+  tolerance: Margin,
+) -> Size {
   require readings.size > 0
   claim result < readings.size
   claim if later.is_empty() { result == readings.size - 1 }
@@ -44,14 +53,66 @@ fn stage_end(stage: Stage, later: [Stage], readings: [Reading], tolerance: Margi
   match stage {
     :ramp(ramp) => {
       arrived = arrival(ramp, later, readings, tolerance)
-      if next is :hold(_) { return arrived }
+      if next is :hold(_) {
+        return if ripples { fitted_arrival(ramp, readings, arrived, tolerance) } else { arrived }
+      }
 
       // With no hold to take it, an overshoot or a pause at the target is the ramp's.
       arrived + departure(ramp.target, 0, later, readings[arrived..], tolerance)
     }
-    :hold(hold) => departure(hold.target, hold.seconds, later, readings, tolerance)
+    :hold(hold) => {
+      left = departure(hold.target, hold.seconds, later, readings, tolerance)
+      if ripples {
+        fitted_departure(hold.target, next, readings, left, tolerance)
+      } else {
+        left
+      }
+    }
     :off => readings.size - 1
   }
+}
+
+// Ripple may be all that put the kiln at its target at `arrived`, or kept it from getting nearer.
+fn fitted_arrival(ramp: Ramp, readings: [Reading], arrived: Size, tolerance: Margin) -> Size {
+  require arrived < readings.size
+  claim result < readings.size
+
+  if distance_left(ramp, readings[arrived].temperature) > tolerance { return arrived }
+  fitted_edge(readings, arrived, tolerance, now => distance_left(ramp, now))
+}
+
+// The mirror of that, which follows the log back from where the kiln is plainly on its way. It's
+// never later than `left`, since what follows may be another hold at the same temperature.
+fn fitted_departure(
+  target: Temperature,
+  next: Stage,
+  readings: [Reading],
+  left: Size,
+  tolerance: Margin,
+) -> Size {
+  require left < readings.size
+  claim result <= left
+
+  last = readings[left].temperature
+  away = readings[left..].find_where(reading => {
+    has_arrived = next is :ramp(ramp)
+      and distance_left(ramp, target) > tolerance
+      and distance_left(ramp, reading.temperature) <= 0
+    has_arrived or (reading.temperature - last).abs() > reach
+  }) else (readings.size - 1 - left)
+
+  // A climb may set off from an overshoot. The kiln was then level above the tolerance, and its
+  // rise to there is no part of the fit.
+  risen = readings[..left].find_where(reading => reading.temperature >= last - ripple) else left
+  since = if last > target + tolerance { risen } else { 0 }
+  inward = readings[since..left + away + 1].reversed()
+  edge = if inward[0].temperature > last {
+    fitted_edge(inward, away, max(tolerance, last - target + ripple * 2), now => now - target)
+  } else {
+    fitted_edge(inward, away, tolerance, now => target - now)
+  }
+
+  min(left, left + away - edge)
 }
 
 // Finds where the kiln reached the ramp's target, or leveled off within tolerance of it. If it did

@@ -430,6 +430,38 @@ test "a hold that was served stays in range under ripple" {
   expect said(just_below, mug(30, 200)) == "in range"
 }
 
+test "ripple doesn't flatten a gentle peak into a hold" {
+  firing = from_1200([(580, 1220), (700, 1200), (820, 800)])
+  expect said(offset_by(firing, wave), needing(["top"])).starts_with("uncertain; top hold: ")
+}
+
+test "nor a slow climb from a skipped hold to one just above it" {
+  segments = [step("soak", 180, 800, 15), step("top", 60, 807, 30)]
+  firing =
+    offset_by(fired(segments, [(0, 50), (250, 800), (278, 807), (308, 807), (400, 500)]), wave)
+  expect said(firing, needing(["soak"])).starts_with("uncertain; soak hold: ")
+  expect said(firing, needing(["top"])) == "in range"
+}
+
+test "a rippling log still shows that a hold was missed, if the ramps left no time for it" {
+  expect said(offset_by(from_1200([(480, 1220), (600, 800)]), wave), mug(30, 200))
+    .starts_with("underfired; top hold: ")
+  expect said(offset_by(from_1200(tired, 60), wave), mug(30, 200))
+    .starts_with("underfired; top hold: ")
+  expect said(offset_by(preheated_by([]), wave), thick_mug()).starts_with("underfired; dry hold: ")
+}
+
+test "under ripple, a hold keeps its overshoot, and a sag that it recovers from" {
+  expect said(offset_by(preheated_by([(65, 115), (120, 108)]), wave), thick_mug()) == "in range"
+
+  segments = [step("soak", 180, 800, 20), step("top", 120, 900)]
+  brief = fired(segments, [(0, 500), (100, 800), (104, 810), (120, 810), (165, 900), (265, 500)])
+  expect said(offset_by(brief, wave), needing(["soak"])) == "in range"
+
+  sagged = from_1200([(480, 1220), (485, 1216), (510, 1220), (540, 1220), (660, 800)], 60)
+  expect said(offset_by(sagged, wave), mug(30, 200)) == "in range"
+}
+
 type Phase = Int where 0 <= it < 4
 
 // A degree of ripple: the wave, or random offsets that are logged as they are or in whole degrees.

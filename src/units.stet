@@ -1,4 +1,4 @@
-// The quantities of a firing. All are exact, so a rating never turns on a float's rounding.
+// The quantities of a firing. All are exact, so no limit is met or missed by a float's rounding.
 
 // A temperature, or a difference of two. Any scale will do, if all the inputs share it.
 pub type Degrees = Decimal(2)
