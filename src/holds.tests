@@ -508,3 +508,21 @@ test "ripple never unconfirms a hold that was read each minute, and had ten to s
   firing = Soak { ..soak, minutes_apart: 1 }.fired(holds, speeds, planned + 10, level, level)
   expect said(ripple.over(firing), needing(["soak"])) == "in range"
 }
+
+test "ripple at the very edge of the tolerance is no proof of a dip" {
+  firing = from_1200([(475, 1215), (535, 1215), (655, 800)], 60)
+  expect said(firing, mug(30, 200)) == "in range"
+  expect said(offset_by(firing, [1, -1, -1]), mug(30, 200)).starts_with("uncertain; top hold: ")
+}
+
+test "but a kiln that stalls two degrees outside it has still missed its hold" {
+  firing = offset_by(from_1200([(473, 1213), (593, 1213), (713, 800)]), wave)
+  expect said(firing, mug(30, 200)).starts_with("underfired; top hold: ")
+}
+
+test "ripple may hide the pause at the top of an overshoot" {
+  segments = [step("soak", 180, 800, 20), step("top", 30, 900)]
+  points: List<Point> = [(0, 700), (100, 800), (110, 812), (120, 812), (296, 900), (356, 500)]
+  firing = Ripple.wave(each(0, 1, 2, 3)).over(fired(segments, points))
+  expect judge(firing, needing(["soak"])).rating is :in_range | :uncertain
+}
