@@ -526,3 +526,38 @@ test "ripple may hide the pause at the top of an overshoot" {
   firing = Ripple.wave(each(0, 1, 2, 3)).over(fired(segments, points))
   expect judge(firing, needing(["soak"])).rating is :in_range | :uncertain
 }
+
+test "under ripple, a hold that was served on target never underfires a piece" (
+  soak: Soak,
+  speeds: (ClimbSpeed, ClimbSpeed),
+  held: HoldMinutes,
+  first: OnTarget,
+  last: OnTarget,
+  ripple: Ripple,
+) {
+  firing = soak.fired([step("soak", 120, 800, held)], speeds, held, first, last)
+  expect judge(ripple.over(firing), needing(["soak"])).rating != :underfired
+}
+
+// The kiln coasts for up to half of the hold, and keeps any part of what it gained.
+test "nor does one that was served above its target" (
+  held: HoldMinutes,
+  crest: Overshoot,
+  kept: Percent,
+  coasting: Percent,
+  speed: TiredSpeed,
+  minutes_apart: MinutesApart,
+  ripple: Ripple,
+) {
+  arrived = 100 + held + 6000 / speed
+  points: List<Point> = [
+    (0, 700),
+    (100, 800),
+    (100 + max(held * coasting / 200, 1), degrees(800 + crest)),
+    (100 + held, degrees(800 + crest * kept / 100)),
+    (arrived, 900),
+    (arrived + 60, 500),
+  ]
+  firing = fired([step("soak", 60, 800, held), step("top", 60, 900)], points, minutes_apart)
+  expect judge(ripple.over(firing), needing(["soak"])).rating != :underfired
+}
