@@ -3,6 +3,7 @@
 import ./alignment { Span, distance_left }
 import ./kiln_log { KilnLog, Reading, highest_temperature }
 import ./measures { confirmed_seconds, is_on_target }
+import ./ripple { ripple }
 import ./schedule { Hold, Stage }
 import ./tolerances { Percent, Tolerances }
 import ./units { Degrees }
@@ -42,8 +43,7 @@ pub fn widest_span(
   leaving = readings[span.end..if is_stuck { readings.size } else { spans[next].end + 1 }]
   unserved = max(hold.seconds - confirmed_seconds(hold, span, log, tolerances), 0)
   on_target = lingered_on_target(hold, leaving, tolerances)
-  above =
-    lingered_above(hold, span.end, unserved, stages[next..], spans[next..], readings, tolerances)
+  above = lingered_above(hold, span.end, unserved, stages[next..], spans[next..], log, tolerances)
   stayed = max(if next == at + 1 { on_target } else { min(on_target, unserved) }, above)
   ended = readings[span.end].time + stayed
 
@@ -78,9 +78,10 @@ fn lingered_above(
   unserved: Int,
   stages: [Stage],
   spans: [Span],
-  readings: [Reading],
+  log: KilnLog,
   tolerances: Tolerances,
 ) -> Int {
+  readings = log.readings[..]
   :ramp(climb) = stages[0] else return 0
   if not climb.is_rising() { return 0 }
 
@@ -106,7 +107,20 @@ fn lingered_above(
   if highest_temperature(outward) <= hold.target + tolerances.temperature { return 0 }
 
   pace = climbing_pace(readings[spans[0].start..spans[0].end + 1], latest, tolerances)
-  min(lingered(outward, pace, overshoot_share, tolerances), latest - readings[edge].time)
+  longest = latest - readings[edge].time
+  if log.ripples and pace is some(known) and may_hide_pause(outward, known) { return longest }
+  min(lingered(outward, pace, overshoot_share, tolerances), longest)
+}
+
+// Whether the kiln would have lingered through the last third of these readings, but for ripple.
+fn may_hide_pause(outward: [Reading], pace: Pace) -> Bool {
+  (first, last) = (outward[0], outward[outward.size - 1])
+  since = outward.last_where(reading => {
+    seconds_between(first, reading) * 3 <= seconds_between(first, last) * 2
+  }) else panic("the first reading is early enough")
+
+  least_rise = last.temperature - since.temperature - ripple * 2
+  pace.hundredths_for(least_rise) < seconds_between(since, last) * overshoot_share
 }
 
 // `degrees` is negative if the kiln is cooler further from the hold.

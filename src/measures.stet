@@ -2,6 +2,7 @@
 import ./alignment { Span }
 import ./kiln_log { Interval, KilnLog, Reading }
 import ./maturity { Heat, MaturityTable }
+import ./ripple { ripple }
 import ./schedule { Hold }
 import ./tolerances { Tolerances }
 import ./units { Degrees, Seconds }
@@ -38,10 +39,10 @@ pub fn hold_time(
 ) -> HoldTime {
   claim result.at_least == seconds_held(hold, log.intervals[span.start..span.end], tolerances)
 
-  floor = hold.target - tolerances.temperature
-  blurred = with_blurred_ends(span, hold, log.readings, tolerances)
+  blurred = with_blurred_ends(span, hold, log, tolerances)
   (start, end) = (min(widest.start, blurred.start), max(widest.end, blurred.end))
   with_neighbors = log.intervals[max(start - 1, 0)..min(end + 1, log.intervals.size)]
+  floor = lowest_reading(hold, with_neighbors, log.ripples, tolerances)
   at_most = with_neighbors.sum(interval => {
     may_be_held = interval.is_gap(tolerances.max_gap) or interval.hottest() >= floor
     if may_be_held { interval.seconds() } else { 0 }
@@ -60,20 +61,39 @@ pub fn confirmed_seconds(hold: Hold, span: Span, log: KilnLog, tolerances: Toler
   })
 }
 
-// If the readings before a hold wobble within tolerance, it may have begun at any of them. The same
-// goes for its end.
-fn with_blurred_ends(span: Span, hold: Hold, readings: [Reading], tolerances: Tolerances) -> Span {
+// The coolest that the kiln may read while it's on target. Ripple takes that below the tolerance,
+// unless no two readings in a row are even that hot.
+fn lowest_reading(
+  hold: Hold,
+  intervals: [Interval],
+  ripples: Bool,
+  tolerances: Tolerances,
+) -> Degrees {
+  floor = hold.target - tolerances.temperature
+  may_be_ripple = ripples and intervals.any(interval => interval.coolest() >= floor - ripple)
+  if may_be_ripple { floor - ripple } else { floor }
+}
+
+// If the readings before a hold wobble within tolerance, it may have begun at any of them. In a
+// rippling log, that's all those within a ripple of the tolerance. The same goes for its end.
+fn with_blurred_ends(span: Span, hold: Hold, log: KilnLog, tolerances: Tolerances) -> Span {
+  readings = log.readings[..]
+  near: Degrees = if log.ripples { tolerances.temperature + ripple } else { tolerances.temperature }
   var start = span.start, end = span.end
-  while start > 0 and is_on_target(readings[start - 1], hold, tolerances) { start -= 1 }
-  while end + 1 < readings.size and is_on_target(readings[end + 1], hold, tolerances) { end += 1 }
+  while start > 0 and is_within(near, readings[start - 1], hold) { start -= 1 }
+  while end + 1 < readings.size and is_within(near, readings[end + 1], hold) { end += 1 }
   Span {
-    start: if wobbles(readings[start..span.start + 1]) { start } else { span.start },
-    end: if wobbles(readings[span.end..end + 1]) { end } else { span.end },
+    start: if log.ripples or wobbles(readings[start..span.start + 1]) { start } else { span.start },
+    end: if log.ripples or wobbles(readings[span.end..end + 1]) { end } else { span.end },
   }
 }
 
+fn is_within(margin: Degrees, reading: Reading, hold: Hold) -> Bool {
+  (reading.temperature - hold.target).abs() <= margin
+}
+
 pub fn is_on_target(reading: Reading, hold: Hold, tolerances: Tolerances) -> Bool {
-  (reading.temperature - hold.target).abs() <= tolerances.temperature
+  is_within(tolerances.temperature, reading, hold)
 }
 
 fn wobbles(readings: [Reading]) -> Bool {
