@@ -515,6 +515,13 @@ test "ripple at the very edge of the tolerance is no proof of a dip" {
   expect said(offset_by(firing, [1, -1, -1]), mug(30, 200)).starts_with("uncertain; top hold: ")
 }
 
+test "nor is it in a short log, which has few readings to show its ripple" {
+  soak = Soak { is_from_above: false, sequel: :off, minutes_apart: 3 }
+  firing = soak.fired([step("soak", 120, 800, 20)], (286, 62), 20, 795, 795)
+  expect said(Ripple.whole(19).over(firing), needing(["soak"]))
+    .starts_with("uncertain; soak hold: ")
+}
+
 test "but a kiln that stalls two degrees outside it has still missed its hold" {
   firing = offset_by(from_1200([(473, 1213), (593, 1213), (713, 800)]), wave)
   expect said(firing, mug(30, 200)).starts_with("underfired; top hold: ")
@@ -535,8 +542,11 @@ test "under ripple, a hold that was served on target never underfires a piece" (
   last: OnTarget,
   ripple: Ripple,
 ) {
-  firing = soak.fired([step("soak", 120, 800, held)], speeds, held, first, last)
-  expect judge(ripple.over(firing), needing(["soak"])).rating != :underfired
+  firing = ripple.over(soak.fired([step("soak", 120, 800, held)], speeds, held, first, last))
+
+  // A short log's ripple can round to the whole-degree log of a steady kiln that stalled.
+  if ripple is :whole(_) and firing.log.readings.size < 100 and not firing.log.ripples { return }
+  expect judge(firing, needing(["soak"])).rating != :underfired
 }
 
 // The kiln coasts for up to half of the hold, and keeps any part of what it gained.

@@ -5,17 +5,20 @@ import ./units { Degrees }
 // How far a wavering logger's reading is taken to be from the kiln's temperature.
 pub const ripple: Degrees = 1
 
-// A smooth log bends about twice for each hold, and a rippling one every few readings.
-const rippling_bends = 12
+// A smooth log bends about twice for each hold, and a rippling one every few readings. So it takes
+// a dozen bends to show ripple, or as few as eight in a short log.
+fn bends_needed(readings: Size) -> Int { Int(readings / 12).clamp(8, 12) }
 
 // Whether the readings keep bending one way and then the other, by more than rounding explains. A
-// slow wave may only show in every second reading, or every fourth, and so on.
+// slow wave may only show in every second reading, or every fourth, and so on. It has to be over
+// half a degree, since a real climb has gentle bends of its own.
 pub fn has_ripple(readings: [Reading]) -> Bool {
   is_whole = readings.all(reading => reading.temperature.units % 100 == 0)
-  rounding: Degrees = if is_whole { 0.5 } else { 0.1 }
+  needed = bends_needed(readings.size)
   var stride = 1
-  while stride * rippling_bends < readings.size {
-    if count_bends(readings, stride, rounding) >= rippling_bends { return true }
+  while stride * needed < readings.size {
+    rounding: Degrees = if is_whole or stride > 1 { 0.5 } else { 0.1 }
+    if count_bends(readings, stride, rounding) >= needed { return true }
     stride *= 2
   }
 
