@@ -1,5 +1,5 @@
 #!/bin/sh
-# Runs the built program, $PROGRAM, on the example and on a very long log.
+# Runs the built program, $PROGRAM, on the example and on very long logs.
 set -e
 example="$(dirname "$0")/../example"
 
@@ -36,3 +36,11 @@ judge long.csv 1
 expect_line 'stoneware mugs: in range'
 expect_line 'runny blue bowls: overfired'
 expect_line '  top hold: held 0:15 of the 0:30 it needs'
+
+# The same, from a logger that wavers by up to a degree.
+awk -F , 'NR == 1 { print; next } { printf "%s,%.2f\n", $1, $2 + NR * 37 % 201 / 100 - 1 }' \
+  long.csv > rippling.csv
+judge rippling.csv 1
+expect_line 'stoneware mugs: in range'
+expect_line 'runny blue bowls: overfired'
+expect_line 'porcelain vase: underfired'
