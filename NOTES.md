@@ -11,7 +11,7 @@ None.
 5. A piece is called overfired just when the record proves it, and never on a guess about a gap.
 6. A piece that isn't in range always comes with a reason, and the stages responsible.
 7. A hold that my kiln served, on target or overshooting, is never the reason that a piece is underfired. README.md says where a log can't tell such a hold from a ramp.
-8. Reaching the peak never substitutes for a required hold. Passing through the tolerance at the ramp's own pace is no hold, and neither is slow cooling after switch-off.
+8. Reaching the peak never substitutes for a required hold, with or without a degree of ripple in the readings. Passing through the tolerance at the ramp's own pace is no hold, and neither is slow cooling after switch-off, nor ripple on a steady climb or fall. README.md says how much ripple can hide.
 
 ## Other rules
 - A piece that lists no holds needs the one at the schedule's peak. A short preheat is reported, but underfires only the pieces that list it.
@@ -23,6 +23,8 @@ None.
 - A ramp ends when the kiln reaches its target, or gets no nearer for three minutes while within tolerance. If it's logged a whole degree at a time, that wait is at least twice as long as each degree took. Failing those, it ends where it came nearest. With no hold after it, it also takes any overshoot or pause there.
 - A hold ends when the kiln sets off from it for good. A dip pauses its clock, and an overshoot doesn't, even if the kiln never comes back on target.
 - Falling past the target of a cooling ramp is a dip. Only time above a target counts as overshooting it.
+- A log ripples if it bends back and forth a dozen times, or as few as eight if it's short. Ripple anywhere in it counts for all of its holds.
+- In a rippling log, a hold's ends are fitted as README.md says, with a minute's grace each. A reading just below the tolerance still pauses its clock, but doesn't prove that the hold was missed.
 - A pause above a hold's target, before a climb, is the hold's overshoot if the kiln got that hot in the first half of the hold, and is under halfway up the climb.
 - Two holds that the kiln is on target for at once are told apart by the clock.
 - A hold that's needed "as planned" may be short by the timing tolerance. A length that a piece gives is exact.
@@ -34,6 +36,6 @@ None.
 - Above the maturity table's last row, heat is counted at that row's rate, and a piece that this doesn't overfire is uncertain.
 - Too much or too little heat is blamed on the fewest stages that strayed from the plan enough to explain it. If they can't, the blame is shared by the stage with the most heat (for too much) or the last one at the planned peak (for too little). A climb that gave out is always blamed for too little.
 - A piece's ramp limit applies to the steepest quarter of an hour of each programmed ramp, up or down, and not to the cooling once the kiln is off.
-- Every reading is believed, even a lone spike. Temperatures are rounded to a hundredth of a degree, and times are cut to the second.
+- Every reading counts toward the heat and the peak, even a lone spike. Temperatures are rounded to a hundredth of a degree, and times are cut to the second.
 - These are refused: readings that are out of order or in the same second, a maturity rate that falls, a repeated segment name, a needed hold that the schedule lacks, and an empty load.
 - The schedule and the pieces may have a `note` column, and no other extra one. Extra columns in the log and the maturity table are ignored.

@@ -68,6 +68,17 @@ The rule's limits are these:
 - A stall or a power cut early in a climb, before the hold's time is up, looks like an overshoot and can count as one.
 - An overshoot that gets to the next target is shown as that ramp, and leaves the hold uncertain. If the kiln then stays there no longer than planned, the hold looks skipped.
 
+## When the readings ripple
+A log ripples if its readings keep bending one way and then the other, by more than rounding explains. No single reading is then trusted to begin or end a hold. The rule is that **a rippling hold runs from where a straight line through its ramp meets a level line through the hold**, or meets the target if that's sooner, and likewise at its end. Each line is a best fit, over the ramp's nearest 7°. The kiln has leveled off only if it stayed for as long as that ramp takes over 2°.
+
+The rest of the time beside the hold that's within tolerance, or a degree outside it, may be the hold's. So a hold that was skipped beside a slow ramp is usually uncertain, and it's underfired if even that time is too little. The heat and the peak always come from the readings as they were logged.
+
+**The rule's limit is a degree of ripple either way, on ramps of 15° an hour or more, for a hold of 15 minutes or more that's read each minute.** Even then, random ripple can move each end of a hold by a few minutes. In simulated firings beside a ramp of 15° an hour, about one in ten holds of just 15 minutes was uncertain, and one in thirty holds of 10 minutes passed for 15. Beyond the limit:
+- A skipped hold can pass under more ripple, beside slower ramps, if it's shorter, or if the readings are further apart. It can also pass under a wave that takes over a quarter of an hour, which looks like a kiln that really paused.
+- A creep of under 10° an hour, beside a much faster ramp, can count as level.
+- A served hold can be called missed at the very edge of the tolerance under more ripple, or in an overshoot under such a slow wave.
+- A log of under 100 readings in whole degrees may not show its ripple, and is then judged as a smooth one.
+
 ## As a library
 Only src/main.stet touches files. From a module beside it:
 
@@ -95,7 +106,7 @@ For any input that gets a verdict:
 - A piece is in range only if it got enough recorded heat, and each hold stage that it needs has enough time at temperature. Time in a ramp stage, a dip or a gap never counts toward that.
 
 ## What's only tested, or checked as it runs
-- Tested: where one stage ends and the next begins, and so what counts as a hold stage. Ripple in the readings, or readings far apart, can move that by a few minutes, which matters for a hold as short as five. Beside a slow ramp, ripple can make all of the time within tolerance pass for a hold.
-- Tested, on drawn firings: a hold that was served, on target or above it, doesn't underfire a piece, within the limits above; and a ramp that keeps its own pace is no hold.
+- Tested: where one stage ends and the next begins, and so what counts as a hold stage. Ripple in the readings, or readings far apart, can move that by a few minutes, which matters for a hold as short as five.
+- Tested, on drawn firings: a hold that was served, on target or above it, with or without a degree of ripple, doesn't underfire a piece, within the limits above; and a ramp that keeps its own pace is no hold. With a degree of ripple, a hold of 20 minutes or more isn't confirmed if it got a third of its time or less, and is if it had ten minutes to spare and was read each minute.
 - Tested: the heat of each interval; how much heat a gap away from the peak may hide; whether an unserved hold was missed or is just unconfirmed; noticing a log that starts late, ends early or goes above the table; which stages are blamed; ramp warnings; reading the files; and the report.
 - Checked on every call: a rating other than in range has a reason, and each reason names a stage.
