@@ -11,7 +11,7 @@ None.
 5. A piece is called overfired just when the record proves it, and never on a guess about a gap.
 6. A piece that isn't in range always comes with a reason, and the stages responsible.
 7. A hold that my kiln served, on target or overshooting, is never the reason that a piece is underfired. README.md says where a log can't tell such a hold from a ramp.
-8. Reaching the peak never substitutes for a required hold, with or without a degree of ripple in the readings. Passing through the tolerance at the ramp's own pace is no hold, and neither is slow cooling after switch-off, nor ripple on a steady climb or fall. README.md says how much ripple can hide.
+8. Reaching the peak never substitutes for a required hold, with or without a degree of ripple in the readings. Passing through the tolerance at the ramp's own pace is no hold, and neither is slow cooling after switch-off, nor ripple on a steady climb or fall. README.md says how much ripple can hide, and where a log can't tell slow cooling from a hold that sagged.
 
 ## Other rules
 - A piece that lists no holds needs the one at the schedule's peak. A short preheat is reported, but underfires only the pieces that list it.

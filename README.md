@@ -64,6 +64,8 @@ A log can't always tell a ramp's slow finish from a hold's start, or a hold's en
 
 The rule's limits are these:
 - A hold that drifts nearly as fast as the ramp beside it is taken for that ramp, and can still be called missed. Beside a ramp of 20° an hour, that's a drift of 15° an hour. The same goes for one that creeps all the way to the next target, or that creeps out of tolerance with no climb after it.
+- Slow cooling that turns into a quick fall while it's still near the target looks like a hold that sagged, and can count as one. Near is within tolerance, or up to 3° past it. From 1220°, a fall of 8° an hour passes for a hold if it speeds up at 1216°, and doesn't if it speeds up at 1210°. The same goes for a climb's slow start.
+- Cooling at under 3° an hour can pass for a hold, since rounded readings then stand still for minutes.
 - A tired kiln that slows sharply over its last few degrees, and never holds, can be uncertain and not underfired.
 - A stall or a power cut early in a climb, before the hold's time is up, looks like an overshoot and can count as one.
 - An overshoot that gets to the next target is shown as that ramp, and leaves the hold uncertain. If the kiln then stays there no longer than planned, the hold looks skipped.

@@ -295,14 +295,26 @@ fn last_at_target(
   0
 }
 
-// When a kiln that's moving away must have left its target, going by its pace. This is none if it
-// doesn't move far enough to tell.
+// When a kiln that's moving away must have left its target, going by its pace over the first few
+// degrees. That's the slowest pace to any of them, or a quick fall would make a hold of the slow
+// one before it. This is none if it doesn't move far enough to tell.
 fn traced_back(leaving: [Reading], tolerance: Margin, gone: fn(Temperature) -> Degrees) -> Int? {
   first = try leaving.first()
   distance = gone(first.temperature)
-  further = try leaving.first_where(reading => gone(reading.temperature) > distance + tolerance)
-  moved = gone(further.temperature) - distance
-  first.time - (further.time - first.time) * distance.units / moved.units
+  var earliest: Int = first.time, furthest: Degrees = 0
+  for reading in leaving {
+    moved = gone(reading.temperature) - distance
+
+    // Less than a degree may be just the end of a hold's sag.
+    if moved <= furthest or moved < min(tolerance, 1) { continue }
+
+    furthest = moved
+    seconds = ((reading.time - first.time) * distance.units).ceil_div(moved.units)
+    earliest = min(earliest, first.time - seconds)
+    if moved > tolerance { return earliest }
+  }
+
+  none
 }
 
 table Side | step: Int {
@@ -318,7 +330,10 @@ fn settling_time(readings: [Reading], edge: Size, side: Side) -> Int {
   while changed_at.size < 3 {
     reading = readings.get(at + side.step) else return settling_seconds
     change = (reading.temperature - readings[at].temperature).abs()
-    if change == 1 { changed_at.push(reading.time) } else if change != 0 { return settling_seconds }
+
+    // The last change only ends the second degree, so it may be the start of a quick fall.
+    if change != 0 and change != 1 and changed_at.size < 2 { return settling_seconds }
+    if change != 0 { changed_at.push(reading.time) }
     at += side.step
   }
 

@@ -243,7 +243,61 @@ test "nor has one whose slow cooling is logged in whole degrees" {
   expect said(firing, mug(30, 200)).starts_with("underfired; top hold: ")
 }
 
+// The kiln reaches 1220° and at once falls at 8° an hour, and then quickly from `knee` on.
+fn cooled_slowly_to(knee: Int) -> Firing {
+  sped_up = 480 + (1220 - knee) * 60 / 8
+  glazed(15, [(480, 1220), (sped_up, degrees(knee)), (sped_up + 120, 800)])
+}
+
+test "a quick fall doesn't make a hold of the slow cooling before it" {
+  expect said(cooled_slowly_to(each(1210, 1200)), mug(30, 200))
+    == "underfired; top hold: held 0:00 of the 0:13:30 it needs"
+}
+
+test "nor does it in whole degrees, where it cuts the slow steps short" {
+  points: List<Point> = [(0, 440), (120, 800), (152, 792), (264, 680), (324, 20)]
+  firing = in_whole_degrees(fired([step("soak", 180, 800, 15)], points, 3))
+  expect said(firing, needing(["soak"])).starts_with("underfired; soak hold: ")
+}
+
+test "slow cooling that ends within tolerance looks like a sagging hold, which is a limit" {
+  expect said(cooled_slowly_to(1216), mug(30, 200)) == "in range"
+}
+
+test "a hold that sags just out of tolerance as it ends is still served" {
+  expect said(glazed(120, [(480, 1220), (600, 1214.6), (720, 800)], 5), mug(30, 200)) == "in range"
+}
+
 type MinutesApart = Int where 1 <= it <= 5
+type MinutesEachDegree = Int where 2 <= it <= 20
+type PastTolerance = Int where 8 <= it <= 20
+
+test "a slow start that keeps its pace out of tolerance is no hold, whatever follows it" (
+  pace: MinutesEachDegree,
+  slow_degrees: PastTolerance,
+  speed: ClimbSpeed,
+  sequel: Sequel,
+  minutes_apart: MinutesApart,
+  is_whole: Bool,
+) {
+  way = if sequel == :climb { 1 } else { -1 }
+  var segments = List.filled(1, step("soak", 180, 800, 15))
+  if sequel != :off { segments.push(step("next", 120, degrees(800 + way * 120))) }
+
+  sped_up = 120 + slow_degrees * pace
+  ended = sped_up + (120 - slow_degrees) * 60 / speed
+  points: List<Point> = [
+    (0, 440),
+    (120, 800),
+    (sped_up, degrees(800 + way * slow_degrees)),
+    (ended, degrees(800 + way * 120)),
+    (ended + 60, 20),
+  ]
+  exact = fired(segments, points, minutes_apart)
+  firing = if is_whole { in_whole_degrees(exact) } else { exact }
+  expect judge(firing, needing(["soak"])).rating is :underfired | :uncertain
+}
+
 type OnTarget = Degrees where 795 <= it <= 805
 type Sequel = off | drop | climb
 
