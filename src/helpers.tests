@@ -29,6 +29,29 @@ pub fn readings_through(points: [(Int, Int)]) -> List<Reading> {
 
 pub fn log_through(points: [(Int, Int)]) -> KilnLog { KilnLog.new(readings_through(points)) }
 
+// NOTES.md's rule for a log that ripples. It shares no code with the program's, which it checks.
+pub fn model_ripples(readings: [Reading]) -> Bool {
+  is_whole = readings.all(reading => reading.temperature.units % 100 == 0)
+  needed = min(max(readings.size / 12, 8), 12)
+  for power in 0..20 {
+    stride = 1 << power
+    sample = readings.chunks(stride).map(chunk => chunk[0])
+    rounding = if is_whole or stride > 1 { 50 } else { 10 }
+    var bends_up = List<Bool>()
+    for at in 2..sample.size {
+      (a, b, c) = (sample[at - 2], sample[at - 1], sample[at])
+      line = a.temperature.units * (c.time - b.time) + c.temperature.units * (b.time - a.time)
+      if (b.temperature.units - rounding) * (c.time - a.time) > line { bends_up.push(true) }
+      if (b.temperature.units + rounding) * (c.time - a.time) < line { bends_up.push(false) }
+    }
+
+    bends_up.dedup()
+    if bends_up.size >= needed { return true }
+  }
+
+  false
+}
+
 pub fn step(name: Str, speed: Speed?, target: Temperature, hold_minutes: Int = 0) -> Segment {
   Segment { name, speed, target, hold: hold_minutes * 60 }
 }

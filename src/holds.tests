@@ -1,7 +1,7 @@
 // Whole firings, judged by what the kiln did at its holds.
 import random
 import ./firing { Firing }
-import ./helpers { mug, step }
+import ./helpers { model_ripples, mug, step }
 import ./kiln_log { KilnLog, Reading }
 import ./piece { HoldNeed, Piece }
 import ./plan_files { read_maturity }
@@ -588,6 +588,24 @@ test "ripple may hide the pause at the top of an overshoot" {
   expect judge(firing, needing(["soak"])).rating is :in_range | :uncertain
 }
 
+// A short log's ripple can round to the whole-degree log of a steady kiln that stalled just outside
+// the tolerance.
+fn looks_like_a_stall(steady: [Reading], logged: [Reading]) -> Bool {
+  is_put_off_target = any at in 0..logged.size {
+    (steady[at].temperature - 800).abs() <= 5 and (logged[at].temperature - 800).abs() > 5
+  }
+
+  logged.size < 100 and is_put_off_target and not model_ripples(logged)
+}
+
+test "a short log whose ripple rounds to a stall is judged as one, which is the rule's limit" {
+  soak = Soak { is_from_above: false, sequel: :off, minutes_apart: 5 }
+  steady = soak.fired([step("soak", 120, 800, 20)], (157, 207), 20, 795, 795)
+  firing = Ripple.whole(462).over(steady)
+  expect looks_like_a_stall(steady.log.readings, firing.log.readings)
+  expect judge(firing, needing(["soak"])).rating == :underfired
+}
+
 test "under ripple, a hold that was served on target never underfires a piece" (
   soak: Soak,
   speeds: (ClimbSpeed, ClimbSpeed),
@@ -596,10 +614,11 @@ test "under ripple, a hold that was served on target never underfires a piece" (
   last: OnTarget,
   ripple: Ripple,
 ) {
-  firing = ripple.over(soak.fired([step("soak", 120, 800, held)], speeds, held, first, last))
+  steady = soak.fired([step("soak", 120, 800, held)], speeds, held, first, last)
+  firing = ripple.over(steady)
+  expect firing.log.ripples == model_ripples(firing.log.readings)
 
-  // A short log's ripple can round to the whole-degree log of a steady kiln that stalled.
-  if ripple is :whole(_) and firing.log.readings.size < 100 and not firing.log.ripples { return }
+  if ripple is :whole(_) and looks_like_a_stall(steady.log.readings, firing.log.readings) { return }
   expect judge(firing, needing(["soak"])).rating != :underfired
 }
 

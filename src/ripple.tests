@@ -1,4 +1,4 @@
-import ./helpers { readings_through }
+import ./helpers { model_ripples, readings_through }
 
 fn rounded(readings: [Reading], hundredths: Int) -> List<Reading> {
   require hundredths >= 1
@@ -33,4 +33,29 @@ test "so is a wave that takes hundreds of readings" {
   })
 
   expect has_ripple(rounded(readings, 10))
+}
+
+type Teeth = Int where 0 <= it <= 8
+type Width = Int where 1 <= it <= 8
+type Height = Int where 0 <= it < 6
+
+// In hundredths of a degree, on both sides of what rounding explains.
+const heights = [10, 11, 50, 51, 100, 200]
+
+test "a few teeth in a level log are ripple just when the model says so" (
+  teeth: Teeth,
+  width: Width,
+  height: Height,
+  size: Minutes,
+  is_uneven: Bool,
+) {
+  readings = List.filled_by(size, at => {
+    is_raised = at / width % 2 == 1 and at / width < teeth * 2
+    Reading {
+      time: at * 60 + if is_uneven { at % 3 * 20 } else { 0 },
+      temperature: Degrees.units(80_000 + if is_raised { heights[height] } else { 0 }),
+    }
+  })
+
+  expect has_ripple(readings) == model_ripples(readings)
 }
