@@ -38,19 +38,65 @@ pub fn Stage.title(self) -> Text {
 
 pub type Schedule { pub readonly stages: List<Stage>, pub readonly peak: Temperature }
   where stages.size >= 2
+  claim every at, stage in @stages { (stage is :off) == (at == @stages.size - 1) }
+
+// What the segment `at` stands for.
+pub spec fn stages_of(segments: [Segment], at: Int) -> [Stage] {
+  Segment { name, speed, target, hold } = segments.get(at) else return []
+  origin = segments.get(at - 1)?.target
+  (if origin == target { [] } else { [Stage.ramp(Ramp { name, origin, target, speed })] })
+    + if hold == 0 { [] } else { [Stage.hold(Hold { name, target, seconds: hold })] }
+}
+
+// What the first `count` segments stand for, in the order programmed.
+pub spec fn programmed(segments: [Segment], count: Int) -> [Stage] {
+  if count <= 0 {
+    []
+  } else {
+    programmed(segments, count - 1) + stages_of(segments, count - 1)
+  }
+}
+
+spec fn is_refused(segments: [Segment], at: Int) -> Bool {
+  segment = segments.get(at) else return false
+  (segment.hold == 0 and segments.get(at - 1)?.target == segment.target)
+    or any earlier in 0..at { segments[earlier].name == segment.name }
+}
 
 // `segment` counts from 0.
 pub type ScheduleError = empty | repeated_name(segment: Size) | does_nothing(segment: Size)
 
 // A segment makes a ramp unless it repeats the target before it, and then a hold if it has one.
 pub fn Schedule.new(segments: [Segment]) -> Schedule fails ScheduleError {
+  claim fails == (segments.is_empty() or any at in 0..segments.size { is_refused(segments, at) })
+  claim if succeeds {
+    result.stages == programmed(segments, segments.size) + [Stage.off]
+  }
+
   claim if succeeds { segments.all(segment => segment.target <= result.peak) }
   claim if succeeds { segments.any(segment => segment.target == result.peak) }
+
+  // No hold is dropped, shortened or moved to another temperature.
+  claim if succeeds {
+    every segment in segments {
+      segment.hold == 0 or result.stages.has(:hold(Hold {
+        name: segment.name,
+        target: segment.target,
+        seconds: segment.hold,
+      }))
+    }
+  }
 
   hottest = segments.max_by(segment => segment.target.units) else fail :empty
   var stages = List<Stage>(), names = Set<Text>()
   var origin: Temperature? = none
   for at, segment in segments {
+    invariant stages == programmed(segments, at)
+    invariant origin == segments.get(at - 1)?.target
+    invariant every name: Text {
+      names.has(name) == any earlier in 0..at { segments[earlier].name == name }
+    }
+
     Segment { name, speed, target, hold } = segment
     if names.has(name) { fail :repeated_name(at) }
     if origin == target and hold == 0 { fail :does_nothing(at) }
