@@ -32,6 +32,7 @@ pub type Firing {
   claim @outcomes.map(outcome => outcome.stage) == @schedule.stages
   claim @outcomes.map(outcome => outcome.span) == align(@schedule, @log, @tolerances.temperature)
   claim @gap_heat >= 0
+  claim @gap_heat == @log.intervals.sum(interval => most_hidden_in(interval, @rates, @tolerances))
   claim @heat == @outcomes.sum(outcome => outcome.heat)
   claim every reading in @log.readings { reading.temperature <= @peak }
   claim any reading in @log.readings { reading.temperature == @peak }
@@ -44,6 +45,13 @@ pub spec fn has_gap_near(log: KilnLog, peak: Temperature, tolerances: Tolerances
     gap.end.time - gap.start.time > tolerances.max_gap
       and (gap.start.temperature.units >= floor or gap.end.temperature.units >= floor)
   }
+}
+
+// The heat of spending all of a gap at its hotter end, which no cooler temperature exceeds.
+pub spec fn most_hidden_in(gap: Interval, rates: MaturityTable, tolerances: Tolerances) -> Int {
+  length = gap.end.time - gap.start.time
+  if length <= tolerances.max_gap { return 0 }
+  rates.rate_for(max(gap.start.temperature.units, gap.end.temperature.units)) * length
 }
 
 pub fn Firing.new(
@@ -118,6 +126,7 @@ pub fn most_heat_in_gaps(
   tolerances: Tolerances,
 ) -> Heat {
   claim result >= 0
+  claim result == intervals.sum(interval => most_hidden_in(interval, rates, tolerances))
 
   var total: Heat = 0
   for interval in intervals {

@@ -20,7 +20,12 @@ pub fn recorded_heat(intervals: [Interval], rates: MaturityTable, max_gap: Secon
 }
 
 pub fn recorded_heat_in(interval: Interval, rates: MaturityTable, max_gap: Seconds) -> Heat {
+  spec low = min(interval.start.temperature.units, interval.end.temperature.units)
+  spec high = max(interval.start.temperature.units, interval.end.temperature.units)
+  spec length = interval.end.time - interval.start.time
+
   claim if interval.is_gap(max_gap) { result == 0 }
+  claim if length <= max_gap { result == rates.mean_for(low, high) * length }
 
   if interval.is_gap(max_gap) { 0 } else { rates.heat_in(interval) }
 }
