@@ -1,6 +1,7 @@
 // Finds where each planned stage is in the log. It follows the temperature and not the clock, so a
 // kiln that lags just has longer ramps.
-import ./kiln_log { KilnLog, Reading }
+import ./edges { ends_ramp, is_under_way, short_of }
+import ./kiln_log { KilnLog, Reading, in_order }
 import ./leveling { fitted_edge, reach }
 import ./ripple { ripple }
 import ./schedule { Ramp, Schedule, Stage }
@@ -20,12 +21,15 @@ pub fn align(schedule: Schedule, log: KilnLog, tolerance: Margin) -> List<Span> 
   claim result[0].start == 0 and result[result.size - 1].end == log.intervals.size
   claim every at in 1..result.size { result[at].start == result[at - 1].end }
   claim every interval in 0..log.intervals.size { result.count(span => span.has(interval)) == 1 }
+  claim every at, span in result { is_well_cut(schedule.stages, at, span, log, tolerance) }
 
   var spans = List<Span>(), start: Size = 0
   for at in 0..schedule.stages.size {
     invariant every interval in 0..log.intervals.size {
       spans.count(span => span.has(interval)) == if interval < start { 1 } else { 0 }
     }
+
+    invariant every done, span in spans { is_well_cut(schedule.stages, done, span, log, tolerance) }
 
     later = schedule.stages[at + 1..]
     readings = log.readings[start..]
@@ -37,6 +41,23 @@ pub fn align(schedule: Schedule, log: KilnLog, tolerance: Margin) -> List<Span> 
   spans
 }
 
+// Whether the stage `at` ends where it should, if that's the edge of a hold.
+pub spec fn is_well_cut(
+  stages: [Stage],
+  at: Int,
+  span: Span,
+  log: KilnLog,
+  tolerance: Margin,
+) -> Bool {
+  if span.end >= log.readings.size { return false }
+  (readings, edge) = (log.readings[span.start..], span.end - span.start)
+  match (stages.get(at), stages.get(at + 1)) {
+    (some(:ramp(ramp)), some(:hold(_))) =>
+      log.ripples or ends_ramp(ramp, readings, edge, tolerance.units)
+    else => true
+  }
+}
+
 // Here and below, `readings` begin where the stage does, and a result is an index into them.
 fn stage_end(
   stage: Stage,
@@ -46,8 +67,12 @@ fn stage_end(
   tolerance: Margin,
 ) -> Size {
   require readings.size > 0
+  proved require in_order(readings)
   claim result < readings.size
   claim if later.is_empty() { result == readings.size - 1 }
+  claim if stage is :ramp(ramp) and later.first() is some(:hold(_)) {
+    ripples or ends_ramp(ramp, readings, result, tolerance.units)
+  }
 
   next = later.first() else return readings.size - 1
   match stage {
@@ -120,6 +145,7 @@ fn fitted_departure(
 fn arrival(ramp: Ramp, later: [Stage], readings: [Reading], tolerance: Margin) -> Size {
   require readings.size > 0
   claim result < readings.size
+  claim if in_order(readings) { ends_ramp(ramp, readings, result, tolerance.units) }
 
   turn = turning_distance(ramp, later)
   settling = readings
@@ -128,6 +154,12 @@ fn arrival(ramp: Ramp, later: [Stage], readings: [Reading], tolerance: Margin) -
     else settling_seconds
   var nearest: Size = 0
   for at, reading in readings {
+    invariant nearest <= at and nearest < readings.size
+    invariant every earlier in 0..at { is_under_way(ramp, readings, earlier, tolerance.units) }
+    invariant every earlier in 0..at {
+      short_of(ramp, readings[earlier]) >= short_of(ramp, readings[nearest])
+    }
+
     left = distance_left(ramp, reading.temperature)
     if left <= 0 { return at }
     if left <= tolerance
@@ -351,9 +383,29 @@ fn is_level(
   distance: fn(Temperature) -> Degrees,
 ) -> Bool {
   require at < readings.size
+  claim result or any other in 0..readings.size {
+    (other - at) * side.step > 0
+      and distance(readings[other].temperature) < distance(readings[at].temperature)
+  }
+
+  claim if result and in_order(readings) {
+    every other in 0..readings.size {
+      steps = (other - at) * side.step
+      is_soon =
+        steps == 1 or (steps > 0 and (readings[other].time - readings[at].time).abs() <= settling)
+      if is_soon {
+        distance(readings[other].temperature) >= distance(readings[at].temperature)
+      }
+    }
+  }
 
   var other = at + side.step
   while readings.get(other) is some(reading) {
+    invariant (other - at) * side.step > 0 and -1 <= other <= readings.size
+    invariant every seen in min(at, other) + 1..max(at, other) {
+      distance(readings[seen].temperature) >= distance(readings[at].temperature)
+    }
+
     is_next = other == at + side.step
     if not is_next and (reading.time - readings[at].time).abs() > settling { break }
     if distance(reading.temperature) < distance(readings[at].temperature) { return false }

@@ -27,6 +27,13 @@ pub type KilnLog {
   claim every at, interval in @intervals {
     interval.start == @readings[at] and interval.end == @readings[at + 1]
   }
+  claim in_order(@readings)
+
+pub spec fn in_order(readings: [Reading]) -> Bool {
+  every later in 0..readings.size {
+    every earlier in 0..later { readings[earlier].time < readings[later].time }
+  }
+}
 
 // `reading` counts from 0.
 pub type LogError = too_short | out_of_order(reading: Size)
@@ -42,6 +49,8 @@ pub fn KilnLog.new(readings: [Reading]) -> KilnLog fails LogError {
   if readings.size < 2 { fail :too_short }
   var intervals = List<Interval>()
   for at in 1..readings.size {
+    invariant in_order(readings[..at])
+
     if readings[at].time <= readings[at - 1].time { fail :out_of_order(at) }
     intervals.push(Interval { start: readings[at - 1], end: readings[at] })
   }
