@@ -1,6 +1,11 @@
 // Finds where each planned stage is in the log. It follows the temperature and not the clock, so a
 // kiln that lags just has longer ramps.
-import ./edges { ends_ramp, is_under_way, short_of }
+part proofs/alignment
+
+import ./edges {
+  Exit, could_leave_at, ends_hold, ends_ramp, is_staying, is_under_way, short_of, speeds_up,
+  was_level,
+}
 import ./kiln_log { KilnLog, Reading, in_order }
 import ./leveling { fitted_edge, reach }
 import ./ripple { ripple }
@@ -54,6 +59,8 @@ pub spec fn is_well_cut(
   match (stages.get(at), stages.get(at + 1)) {
     (some(:ramp(ramp)), some(:hold(_))) =>
       log.ripples or ends_ramp(ramp, readings, edge, tolerance.units)
+    (some(:hold(hold)), some(next)) =>
+      log.ripples or ends_hold(hold.target.units, next, readings, edge, tolerance.units)
     else => true
   }
 }
@@ -72,6 +79,10 @@ fn stage_end(
   claim if later.is_empty() { result == readings.size - 1 }
   claim if stage is :ramp(ramp) and later.first() is some(:hold(_)) {
     ripples or ends_ramp(ramp, readings, result, tolerance.units)
+  }
+
+  claim if stage is :hold(hold) and later.first() is some(next) {
+    ripples or ends_hold(hold.target.units, next, readings, result, tolerance.units)
   }
 
   next = later.first() else return readings.size - 1
@@ -205,6 +216,9 @@ fn departure(
 ) -> Size {
   require readings.size > 0 and later.size > 0
   claim result < readings.size
+  claim if in_order(readings) {
+    ends_hold(target.units, later[0], readings, result, tolerance.units)
+  }
 
   match later[0] {
     :off => last_before_cooling(target, readings, tolerance)
@@ -220,8 +234,11 @@ fn departure(
       }
 
       both = readings[..next_end + 1]
-      left = last_at_target(target, both, tolerance, now => progress(next, target, now))
-      if next.is_rising() { overshoot_end(target, planned, both, left, tolerance) } else { left }
+      way: Way = if next.is_rising() { :up } else { :down }
+      left = last_at_target(target, both, tolerance, way)
+      end = if way == :up { overshoot_end(target, planned, both, left, tolerance) } else { left }
+      proof stays_in_whole(way.exit(target, tolerance), readings, next_end + 1, end)
+      end
     }
     :ramp(_) | :hold(_) => last_on_time(target, planned, readings, tolerance)
   }
@@ -234,8 +251,16 @@ fn last_on_time(
   readings: [Reading],
   tolerance: Margin,
 ) -> Size {
-  overdue = readings.find_where(reading => reading.time - readings[0].time > planned)
-  last_before_cooling(target, readings[..overdue else readings.size], tolerance)
+  claim result == 0 or result < readings.size
+  claim if in_order(readings) {
+    is_staying(Way.down.exit(target, tolerance), readings, result)
+  }
+
+  overdue =
+    readings.find_where(reading => reading.time - readings[0].time > planned) else readings.size
+  end = last_before_cooling(target, readings[..overdue], tolerance)
+  proof stays_in_whole(Way.down.exit(target, tolerance), readings, overdue, end)
+  end
 }
 
 // `readings` cover a stay and the climb after it, and the kiln rose from `target` for good at
@@ -248,8 +273,11 @@ fn overshoot_end(
   left: Size,
   tolerance: Margin,
 ) -> Size {
+  spec up = Way.up.exit(target, tolerance)
+
   require left < readings.size
   claim result < readings.size
+  claim if in_order(readings) { result == left or is_staying(up, readings, result) }
 
   began = readings[0].time
   if readings[left].time - began >= planned { return left }
@@ -260,6 +288,8 @@ fn overshoot_end(
   var crest = readings[left].temperature  // The hottest up to `halfway`.
   var hottest = crest, coolest_since = crest
   for at in left + 1..readings.size {
+    invariant if in_order(readings) { end == left or is_staying(up, readings, end) }
+
     Reading { time, temperature } = readings[at]
     while (readings[halfway + 1].time - began) * 2 <= min(time - began, planned) {
       halfway += 1
@@ -293,56 +323,97 @@ fn progress(ramp: Ramp, origin: Temperature, temperature: Temperature) -> Degree
   distance_left(ramp, origin) - distance_left(ramp, temperature)
 }
 
+// The way that a kiln leaves a target.
+type Way = up | down
+
+fn Way.gone(self, target: Temperature, temperature: Temperature) -> Degrees {
+  if self == :up { temperature - target } else { target - temperature }
+}
+
+spec fn Way.exit(self, target: Temperature, tolerance: Margin) -> Exit {
+  Exit { target: target.units, way: if self == :up { 1 } else { -1 }, tolerance: tolerance.units }
+}
+
 fn last_before_cooling(target: Temperature, readings: [Reading], tolerance: Margin) -> Size {
-  last_at_target(target, readings, tolerance, temperature => target - temperature)
+  last_at_target(target, readings, tolerance, :down)
 }
 
 // The mirror of `arrival`: the last reading that's hot enough, and isn't already on its way from
 // the target. If there's none, this is 0, and the stay is empty.
-fn last_at_target(
-  target: Temperature,
-  readings: [Reading],
-  tolerance: Margin,
-  gone: fn(Temperature) -> Degrees,
-) -> Size {
-  claim result == 0 or result < readings.size
+fn last_at_target(target: Temperature, readings: [Reading], tolerance: Margin, way: Way) -> Size {
+  spec exit = way.exit(target, tolerance)
 
-  last_near =
-    readings.find_last_where(reading => gone(reading.temperature) <= tolerance) else return 0
-  set_off = traced_back(readings[last_near + 1..], tolerance, gone)
+  claim result == 0 or result < readings.size
+  claim if in_order(readings) { is_staying(exit, readings, result) }
+
+  last_near = readings.find_last_where(
+    reading => way.gone(target, reading.temperature) <= tolerance
+  ) else return 0
+  set_off = traced_back(target, readings, last_near + 1, tolerance, way)
   settling = settling_time(readings, last_near, :ahead)
   for at, reading in reverse readings[..last_near + 1] {
-    if reading.temperature < target - tolerance or gone(reading.temperature) > tolerance {
-      continue
-    }
-
-    if gone(reading.temperature) <= 0 or is_level(readings, at, :behind, settling, gone) {
+    gone = way.gone(target, reading.temperature)
+    if reading.temperature < target - tolerance or gone > tolerance { continue }
+    if gone <= 0 or is_level(readings, at, :behind, settling, now => way.gone(target, now)) {
       return at
     }
 
     // A drift before the kiln set off is a ripple in the hold.
-    if set_off is some(time) and reading.time <= time { return at }
+    if set_off is some(time) and reading.time <= time {
+      prove every later in last_near + 2..readings.size {
+        if could_leave_at(time, exit, readings, last_near + 1, later) {
+          could_leave_at(reading.time, exit, readings, last_near + 1, later)
+        }
+      }
+
+      prove any far in last_near + 2..readings.size {
+        speeds_up(exit, readings, at, last_near + 1, far)
+      }
+
+      return at
+    }
   }
 
   0
 }
 
 // When a kiln that's moving away must have left its target, going by its pace over the first few
-// degrees. That's the slowest pace to any of them, or a quick fall would make a hold of the slow
-// one before it. This is none if it doesn't move far enough to tell.
-fn traced_back(leaving: [Reading], tolerance: Margin, gone: fn(Temperature) -> Degrees) -> Int? {
-  first = try leaving.first()
-  distance = gone(first.temperature)
+// degrees from `out`. That's the slowest pace to any of them, or a quick fall would make a hold of
+// the slow one before it. This is none if it doesn't move far enough to tell.
+fn traced_back(
+  target: Temperature,
+  readings: [Reading],
+  out: Size,
+  tolerance: Margin,
+  way: Way,
+) -> Int? {
+  spec exit = way.exit(target, tolerance)
+
+  claim if result is some(time) {
+    any far in out + 1..readings.size {
+      exit.gone(readings[far]) > exit.gone(readings[out]) + exit.tolerance
+        and every at in out + 1..far + 1 { could_leave_at(time, exit, readings, out, at) }
+    }
+  }
+
+  first = try readings.get(out)
+  distance = way.gone(target, first.temperature)
   var earliest: Int = first.time, furthest: Degrees = 0
-  for reading in leaving {
-    moved = gone(reading.temperature) - distance
+  for at in out + 1..readings.size {
+    invariant any seen in out..at { exit.gone(readings[seen]) == distance.units + furthest.units }
+    invariant furthest >= 0
+    invariant every seen in out + 1..at { could_leave_at(earliest, exit, readings, out, seen) }
+
+    moved = way.gone(target, readings[at].temperature) - distance
 
     // Less than a degree may be just the end of a hold's sag.
     if moved <= furthest or moved < min(tolerance, 1) { continue }
 
     furthest = moved
-    seconds = ((reading.time - first.time) * distance.units).ceil_div(moved.units)
+    seconds = ((readings[at].time - first.time) * distance.units).ceil_div(moved.units)
     earliest = min(earliest, first.time - seconds)
+    prove every seen in out + 1..at + 1 { could_leave_at(earliest, exit, readings, out, seen) }
+    prove exit.gone(readings[at]) == exit.gone(readings[out]) + moved.units
     if moved > tolerance { return earliest }
   }
 

@@ -2,7 +2,7 @@
 // search that it judges. `readings` begin where the stage does, `edge` is the one that ends it, and
 // temperatures are in hundredths of a degree.
 import ./kiln_log { Reading }
-import ./schedule { Ramp }
+import ./schedule { Ramp, Stage }
 
 // Negative once the kiln has passed the target.
 pub spec fn short_of(ramp: Ramp, reading: Reading) -> Int {
@@ -45,4 +45,75 @@ pub spec fn is_under_way(ramp: Ramp, readings: [Reading], at: Int, tolerance: In
   short = short_of(ramp, reading)
   short > tolerance
     or (short > 0 and any later in at..readings.size { short_of(ramp, readings[later]) < short })
+}
+
+// A hold takes none of the cooling after it, nor of a climb that gets clear of its target.
+pub spec fn ends_hold(
+  target: Int,
+  next: Stage,
+  readings: [Reading],
+  edge: Int,
+  tolerance: Int,
+) -> Bool {
+  if next is :ramp(climb) and climb.is_rising() and climb.target.units > target + tolerance {
+    is_stuck = any top in 0..readings.size {
+      readings[top].temperature.units <= target + tolerance
+        and ends_ramp(climb, readings, top, tolerance)
+    }
+
+    if is_staying(Exit { target, way: 1, tolerance }, readings, edge) { return true }
+    if not is_stuck { return false }
+  }
+
+  is_staying(Exit { target, way: -1, tolerance }, readings, edge)
+}
+
+// The way out of a hold, which is 1 for up and -1 for down.
+pub spec data Exit { target: Int, way: Int, tolerance: Int }
+
+pub spec fn Exit.gone(self, reading: Reading) -> Int {
+  if @way > 0 { reading.temperature.units - @target } else { @target - reading.temperature.units }
+}
+
+// The hold is empty, or it ends at a reading that's hot enough, and isn't already on its way out.
+pub spec fn is_staying(exit: Exit, readings: [Reading], edge: Int) -> Bool {
+  if edge == 0 { return true }
+  last = readings.get(edge) else return false
+  last.temperature.units >= exit.target - exit.tolerance
+    and (exit.gone(last) <= 0
+      or was_level(exit, readings, edge)
+      or any out in edge + 1..readings.size {
+        any far in out + 1..readings.size { speeds_up(exit, readings, edge, out, far) }
+      })
+}
+
+// The kiln is no further out than at the reading before, nor at any in the last three minutes.
+pub spec fn was_level(exit: Exit, readings: [Reading], edge: Int) -> Bool {
+  last = readings.get(edge) else return false
+  every at in 0..edge {
+    is_recent = at == edge - 1 or last.time - readings[at].time <= 180
+    if is_recent { exit.gone(readings[at]) >= exit.gone(last) }
+  }
+}
+
+// The kiln is first out of tolerance at `out`, and as far again at `far`. It goes so quickly
+// between them that it could still have been at the target itself at `edge`.
+pub spec fn speeds_up(exit: Exit, readings: [Reading], edge: Int, out: Int, far: Int) -> Bool {
+  0 <= edge < out < far < readings.size
+    and exit.gone(readings[out - 1]) <= exit.tolerance < exit.gone(readings[out])
+    and exit.gone(readings[far]) > exit.gone(readings[out]) + exit.tolerance
+    and every at in out + 1..far + 1 {
+      could_leave_at(readings[edge].time, exit, readings, out, at)
+    }
+}
+
+// Whether the pace from `out` to `at` would cover the way from the target to `out` since `time`.
+// A pace is only taken over a degree or more, and to a reading that's the furthest yet.
+pub spec fn could_leave_at(time: Int, exit: Exit, readings: [Reading], out: Int, at: Int) -> Bool {
+  if not (0 <= out < at < readings.size) { return false }
+  (first, last) = (readings[out], readings[at])
+  moved = exit.gone(last) - exit.gone(first)
+  moved < min(exit.tolerance, 100)
+    or (any earlier in out..at { exit.gone(readings[earlier]) >= exit.gone(last) })
+    or (last.time - first.time) * exit.gone(first) <= (first.time - time) * moved
 }
