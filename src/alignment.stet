@@ -3,8 +3,8 @@
 part proofs/alignment
 
 import ./edges {
-  Exit, could_leave_at, ends_hold, ends_ramp, is_staying, is_under_way, short_of, speeds_up,
-  was_level,
+  Exit, could_leave_at, ends_hold, ends_ramp, ends_rippling_hold, ends_rippling_ramp, is_staying,
+  is_under_way, short_of, speeds_up, was_level,
 }
 import ./kiln_log { KilnLog, Reading, in_order }
 import ./leveling { fitted_edge, reach }
@@ -57,10 +57,16 @@ pub spec fn is_well_cut(
   if span.end >= log.readings.size { return false }
   (readings, edge) = (log.readings[span.start..], span.end - span.start)
   match (stages.get(at), stages.get(at + 1)) {
-    (some(:ramp(ramp)), some(:hold(_))) =>
-      log.ripples or ends_ramp(ramp, readings, edge, tolerance.units)
-    (some(:hold(hold)), some(next)) =>
-      log.ripples or ends_hold(hold.target.units, next, readings, edge, tolerance.units)
+    (some(:ramp(ramp)), some(:hold(_))) => if log.ripples {
+      ends_rippling_ramp(ramp, readings, edge, tolerance.units)
+    } else {
+      ends_ramp(ramp, readings, edge, tolerance.units)
+    }
+    (some(:hold(hold)), some(next)) => if log.ripples {
+      ends_rippling_hold(hold.target.units, next, readings, edge, tolerance.units)
+    } else {
+      ends_hold(hold.target.units, next, readings, edge, tolerance.units)
+    }
     else => true
   }
 }
@@ -78,11 +84,19 @@ fn stage_end(
   claim result < readings.size
   claim if later.is_empty() { result == readings.size - 1 }
   claim if stage is :ramp(ramp) and later.first() is some(:hold(_)) {
-    ripples or ends_ramp(ramp, readings, result, tolerance.units)
+    if ripples {
+      ends_rippling_ramp(ramp, readings, result, tolerance.units)
+    } else {
+      ends_ramp(ramp, readings, result, tolerance.units)
+    }
   }
 
   claim if stage is :hold(hold) and later.first() is some(next) {
-    ripples or ends_hold(hold.target.units, next, readings, result, tolerance.units)
+    if ripples {
+      ends_rippling_hold(hold.target.units, next, readings, result, tolerance.units)
+    } else {
+      ends_hold(hold.target.units, next, readings, result, tolerance.units)
+    }
   }
 
   next = later.first() else return readings.size - 1
@@ -112,6 +126,9 @@ fn stage_end(
 fn fitted_arrival(ramp: Ramp, readings: [Reading], arrived: Size, tolerance: Margin) -> Size {
   require arrived < readings.size
   claim result < readings.size
+  claim if ends_ramp(ramp, readings, arrived, tolerance.units) {
+    ends_rippling_ramp(ramp, readings, result, tolerance.units)
+  }
 
   if distance_left(ramp, readings[arrived].temperature) > tolerance { return arrived }
   fitted_edge(readings, arrived, tolerance, now => distance_left(ramp, now))

@@ -47,6 +47,15 @@ pub spec fn is_under_way(ramp: Ramp, readings: [Reading], at: Int, tolerance: In
     or (short > 0 and any later in at..readings.size { short_of(ramp, readings[later]) < short })
 }
 
+// Under ripple, the hold doesn't begin before the kiln has come within tolerance or given out, nor
+// after it's more than a degree past the target.
+pub spec fn ends_rippling_ramp(ramp: Ramp, readings: [Reading], edge: Int, tolerance: Int) -> Bool {
+  if not (0 <= edge < readings.size) { return false }
+  came_near = any at in 0..edge + 1 { short_of(ramp, readings[at]) <= tolerance }
+  (came_near or gives_out(ramp, readings, edge, tolerance))
+    and every at in 0..edge { short_of(ramp, readings[at]) >= -100 }
+}
+
 // A hold takes none of the cooling after it, nor of a climb that gets clear of its target.
 pub spec fn ends_hold(
   target: Int,
@@ -66,6 +75,17 @@ pub spec fn ends_hold(
   }
 
   is_staying(Exit { target, way: -1, tolerance }, readings, edge)
+}
+
+// Under ripple, a hold ends no later than it could in a smooth log.
+pub spec fn ends_rippling_hold(
+  target: Int,
+  next: Stage,
+  readings: [Reading],
+  edge: Int,
+  tolerance: Int,
+) -> Bool {
+  any latest in edge..readings.size { ends_hold(target, next, readings, latest, tolerance) }
 }
 
 // The way out of a hold, which is 1 for up and -1 for down.

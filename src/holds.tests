@@ -563,6 +563,19 @@ test "ripple never unconfirms a hold that was read each minute, and had ten to s
   expect said(ripple.over(firing), needing(["soak"])) == "in range"
 }
 
+test "under a wave, each end of a hold is fitted to within two minutes" (
+  soak: Soak,
+  speeds: (TiredSpeed, TiredSpeed),
+  held: HoldMinutes,
+  phase: Phase,
+) {
+  steady = Soak { ..soak, minutes_apart: 1 }.fired([step("soak", 120, 800, held)], speeds, held)
+  hold = Ripple.wave(phase).over(steady).outcomes[2]
+  began = 60 + 6000 / speeds.0
+  expect (hold.first.time - began * 60).abs() <= 120
+  expect (hold.last.time - (began + held) * 60).abs() <= 120
+}
+
 test "ripple at the very edge of the tolerance is no proof of a dip" {
   firing = from_1200([(475, 1215), (535, 1215), (655, 800)], 60)
   expect said(firing, mug(30, 200)) == "in range"

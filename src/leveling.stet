@@ -22,6 +22,11 @@ pub fn fitted_edge(
   require seeming < inward.size
   claim result < inward.size
 
+  // However poor the fit, it never gives the hold more of the ramp than is near the target, and
+  // never gives the ramp a reading that's surely past it.
+  claim result >= seeming or distance(inward[result].temperature) <= near
+  claim every at in seeming..result { distance(inward[at].temperature) >= -1 }
+
   stay = inward[seeming..seeming + stay_size(inward[seeming..], distance)]
   if stay.is_empty() { return seeming }
 
@@ -39,18 +44,25 @@ pub fn fitted_edge(
     start = end - points.size
     goal = if is_near and fit.is_level() { max(fit.level, 0.0) } else { 0.0 }
     for at, point in points[..fit.size] {
-      if point.left <= float(near) and fit.has_reached(goal, point) { return start + at }
+      if distance(inward[start + at].temperature) <= near and fit.has_reached(goal, point) {
+        return start + at
+      }
     }
 
     // The kiln neither leveled off nor reached its target, unless the next reading jumps past it.
     is_past = end < inward.size and distance(inward[end].temperature) < -ripple
-    return if is_past { end } else { start + fit.size - 1 }
+    if is_past { return end }
+
+    last = start + fit.size - 1
+    return if distance(inward[last].temperature) <= near { last } else { max(last, seeming) }
   }
 }
 
 // How many readings come before the kiln is surely past its target, or well on its way back.
 fn stay_size(readings: [Reading], distance: fn(Temperature) -> Degrees) -> Size {
   require readings.size > 0
+  claim result <= readings.size
+  claim every at in 0..result { distance(readings[at].temperature) >= -1 }
 
   var least = distance(readings[0].temperature)
   for at, reading in readings {
@@ -118,6 +130,8 @@ fn Fit.has_reached(self, goal: F64, point: Point) -> Bool {
 // If the kiln turns back, the way back would drag the level down, and make a hold of a gentle peak.
 // So it's fitted from the other end and left out. Each round's fit improves the other.
 fn fit_before_turn(points: [Point]) -> Fit {
+  claim result.size <= points.size
+
   var fit = best_fit(points)
   for _ in 0..3 {
     back = best_fit(points[fit.knee..].reversed())
@@ -132,6 +146,7 @@ fn fit_before_turn(points: [Point]) -> Fit {
 // point's height above the mean.
 fn best_fit(points: [Point]) -> Fit {
   require points.size > 0
+  claim result.size == points.size
 
   count = F64(points.size)
   mean = points.sum(point => point.left) / count

@@ -23,3 +23,37 @@ test "one that never levels off ends at its target, or at its top" {
 test "a stall outside the tolerance isn't the end of a climb" {
   expect edge([(0, 1200), (14, 1214), (74, 1214), (80, 1220), (140, 1220)], 15) is 78..=81
 }
+
+test "nor does a fit end a climb before any reading is within tolerance" {
+  readings = readings_through([(0, 1214), (6, 1214), (7, 1212)])
+  target: Degrees = 1220
+  expect fitted_edge(readings, 7, 5, now => target - now) == 7
+}
+
+fn squared_error(points: [Point], knee: Size, level: F64, pace: F64) -> F64 {
+  points.sum(
+    point => (level + pace * max(points[knee].time - point.time, 0.0) - point.left).powi(2)
+  )
+}
+
+// The textbook regression of the points on their time before this knee.
+fn least_error(points: [Point], knee: Size) -> F64 {
+  pairs = points.map(point => (max(points[knee].time - point.time, 0.0), point.left))
+  mean_x = pairs.sum(((x, _)) => x) / F64(pairs.size)
+  mean_y = pairs.sum(((_, y)) => y) / F64(pairs.size)
+  spread = pairs.sum(((x, _)) => (x - mean_x).powi(2))
+  together = pairs.sum(((x, y)) => (x - mean_x) * (y - mean_y))
+  pace = if together > 0.0 { together / spread } else { 0.0 }
+  squared_error(points, knee, mean_y - pace * mean_x, pace)
+}
+
+test "no other knee fits better than the one that the running sums find" (steps: List<(u8, u8)>) {
+  var points = List.filled(1, Point { time: 0.0, left: 7.0 })
+  for at, (seconds, left) in steps {
+    points.push(Point { time: points[at].time + F64(seconds) + 1.0, left: F64(left) / 32.0 })
+  }
+
+  fit = best_fit(points)
+  error = squared_error(points, fit.knee, fit.level, fit.pace)
+  for knee in 0..points.size { expect error <= least_error(points, knee) + 1e-6 }
+}
