@@ -1,4 +1,6 @@
 // What can be measured over a stretch of the log: its heat, its time at a hold and its steepness.
+part proofs/measures
+
 import ./alignment { Span }
 import ./kiln_log { Interval, KilnLog, Reading }
 import ./maturity { Heat, MaturityTable }
@@ -43,6 +45,9 @@ pub fn hold_time(
   tolerances: Tolerances,
 ) -> HoldTime {
   claim result.at_least == seconds_held(hold, log.intervals[span.start..span.end], tolerances)
+  claim result.at_least <= result.at_most
+  claim result.at_most <= seconds_possible(hold, log.intervals, log.ripples, tolerances)
+  claim is_under(result.at_most + 1, hold, span, widest, log, tolerances)
 
   blurred = with_blurred_ends(span, hold, log, tolerances)
   (start, end) = (min(widest.start, blurred.start), max(widest.end, blurred.end))
@@ -53,7 +58,27 @@ pub fn hold_time(
     if may_be_held { interval.seconds() } else { 0 }
   })
 
-  HoldTime { at_least: confirmed_seconds(hold, span, log, tolerances), at_most }
+  prove at_most == seconds_possible(hold, with_neighbors, log.ripples, tolerances)
+  spec low = max(start - 1, 0)
+  spec high = min(end + 1, log.intervals.size)
+  proof wider_is_no_shorter(hold, log, (low, high), (0, log.intervals.size), tolerances)
+  confirmed = confirmed_seconds(hold, span, log, tolerances)
+  proof wider_is_no_shorter(hold, log, (span.start, span.end), (low, high), tolerances)
+  prove every first in start..span.start + 1 {
+    every last in span.end..end + 1 {
+      seconds_around(hold, first, last, log, tolerances) <= at_most
+    }
+  } by {
+    wider_is_no_shorter(
+      hold,
+      log,
+      (max(first - 1, 0), min(last + 1, log.intervals.size)),
+      (low, high),
+      tolerances,
+    )
+  }
+
+  HoldTime { at_least: confirmed, at_most }
 }
 
 pub fn confirmed_seconds(hold: Hold, span: Span, log: KilnLog, tolerances: Tolerances) -> Int {
@@ -82,6 +107,12 @@ fn lowest_reading(
 // If the readings before a hold wobble within tolerance, it may have begun at any of them. In a
 // rippling log, that's all those within a ripple of the tolerance. The same goes for its end.
 fn with_blurred_ends(span: Span, hold: Hold, log: KilnLog, tolerances: Tolerances) -> Span {
+  claim result.start <= span.start and span.end <= result.end
+  claim every first in 0..result.start { not is_blurred(hold, first, span.start, log, tolerances) }
+  claim every last in result.end + 1..log.readings.size {
+    not is_blurred(hold, span.end + 1, last + 1, log, tolerances)
+  }
+
   readings = log.readings[..]
   near: Degrees = if log.ripples { tolerances.temperature + ripple } else { tolerances.temperature }
   var start = span.start, end = span.end
@@ -113,6 +144,77 @@ pub spec fn seconds_held(hold: Hold, intervals: [Interval], tolerances: Toleranc
     length = interval.end.time - interval.start.time
     is_hot = interval.start.temperature.units >= floor and interval.end.temperature.units >= floor
     if is_hot and length <= tolerances.max_gap { length } else { 0 }
+  })
+}
+
+// Whether the hold got less than `needed`, at whichever readings it may have begun and ended.
+pub spec fn is_under(
+  needed: Int,
+  hold: Hold,
+  span: Span,
+  widest: Span,
+  log: KilnLog,
+  tolerances: Tolerances,
+) -> Bool {
+  every first in 0..span.start + 1 {
+    every last in span.end..log.readings.size {
+      may_begin = first >= min(span.start, widest.start)
+        or is_blurred(hold, first, span.start, log, tolerances)
+      may_end = last <= max(span.end, widest.end)
+        or is_blurred(hold, span.end + 1, last + 1, log, tolerances)
+      if may_begin and may_end { seconds_around(hold, first, last, log, tolerances) < needed }
+    }
+  }
+}
+
+// Whether the log ripples, and the readings start..end are all within a degree of the tolerance.
+pub spec fn is_blurred(
+  hold: Hold,
+  start: Int,
+  end: Int,
+  log: KilnLog,
+  tolerances: Tolerances,
+) -> Bool {
+  log.ripples and every at in start..end {
+    log.readings.get(at) is some(reading)
+      and (reading.temperature.units - hold.target.units).abs()
+        <= tolerances.temperature.units + 100
+  }
+}
+
+// The most that a hold can have had, if these are its first and last readings.
+pub spec fn seconds_around(
+  hold: Hold,
+  first: Int,
+  last: Int,
+  log: KilnLog,
+  tolerances: Tolerances,
+) -> Int {
+  (start, end) = (max(first - 1, 0), min(last + 1, log.intervals.size))
+  if start > end { return 0 }
+  seconds_possible(hold, log.intervals[start..end], log.ripples, tolerances)
+}
+
+// All of the time but that between two readings that are both too cool, with no gap between them.
+pub spec fn seconds_possible(
+  hold: Hold,
+  intervals: [Interval],
+  ripples: Bool,
+  tolerances: Tolerances,
+) -> Int {
+  floor = hold.target.units - tolerances.temperature.units
+  may_be_ripple = ripples and any interval in intervals {
+    min(interval.start.temperature.units, interval.end.temperature.units) >= floor - 100
+  }
+
+  seconds_touching(if may_be_ripple { floor - 100 } else { floor }, intervals, tolerances.max_gap)
+}
+
+pub spec fn seconds_touching(floor: Int, intervals: [Interval], max_gap: Int) -> Int {
+  intervals.sum(interval => {
+    length = interval.end.time - interval.start.time
+    is_cool = interval.start.temperature.units < floor and interval.end.temperature.units < floor
+    if is_cool and length <= max_gap { 0 } else { length }
   })
 }
 

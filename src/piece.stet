@@ -35,6 +35,14 @@ pub fn Piece.seconds_needed(
     }
   }
 
+  // No piece is held to more than it asked for.
+  claim if @holds is :at_peak and hold.target != schedule.peak { result == 0 }
+  claim if @holds is :listed(needs) and result > 0 {
+    any need in needs {
+      need.name == hold.name and result == (need.seconds else on_time)
+    }
+  }
+
   as_planned = tolerances.shortest(hold.seconds)
   match @holds {
     :at_peak => if hold.target == schedule.peak { as_planned } else { 0 }

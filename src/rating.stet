@@ -1,7 +1,7 @@
 // Rates a piece. The rules that a potter relies on are the claims on `rate`.
 import ./firing { Firing, has_gap_near }
 import ./maturity { heat_of }
-import ./measures { HoldResult, HoldTime, hold_time, seconds_held }
+import ./measures { HoldResult, HoldTime, hold_time, is_under, seconds_held, seconds_possible }
 import ./outcome { Outcome }
 import ./piece { Piece }
 import ./units { Seconds }
@@ -48,6 +48,18 @@ pub fn rate(firing: Firing, piece: Piece) -> Rating fails NoSuchHold {
     firing.heat + firing.gap_heat < heat_of(piece.min_heat) or not got_every_hold(firing, piece)
   }
 
+  // A hold that may have been served never underfires a piece.
+  claim if succeeds and result == :underfired {
+    firing.heat + firing.gap_heat < piece.min_heat.units * 60 or rules_out_a_hold(firing, piece)
+  }
+
+  claim if succeeds and not firing.unknowns.is_empty() { result is :overfired | :uncertain }
+
+  // A kiln that was plainly too cool for a hold gets a plain answer.
+  claim if succeeds and firing.unknowns.is_empty() and has_no_time_for_a_hold(firing, piece) {
+    result is :overfired | :underfired
+  }
+
   // A good firing that's fully recorded gets a plain answer.
   claim if succeeds and firing.unknowns.is_empty() and firing.gap_heat == 0 {
     if got_every_hold(firing, piece) and firing.heat >= heat_of(piece.min_heat) {
@@ -83,6 +95,29 @@ pub spec fn got_every_hold(firing: Firing, piece: Piece) -> Bool {
         firing.tolerances,
       ) >= piece.seconds_needed(hold, firing.schedule, firing.tolerances)
     }
+  }
+}
+
+pub spec fn rules_out_a_hold(firing: Firing, piece: Piece) -> Bool {
+  any outcome in firing.outcomes {
+    outcome.stage is :hold(hold)
+      and is_under(
+        piece.seconds_needed(hold, firing.schedule, firing.tolerances),
+        hold,
+        outcome.span,
+        outcome.widest,
+        firing.log,
+        firing.tolerances,
+      )
+  }
+}
+
+// Whether even the whole log has too little time at the temperature of a hold that's needed.
+pub spec fn has_no_time_for_a_hold(firing: Firing, piece: Piece) -> Bool {
+  any outcome in firing.outcomes {
+    outcome.stage is :hold(hold)
+      and seconds_possible(hold, firing.log.intervals, firing.log.ripples, firing.tolerances)
+        < piece.seconds_needed(hold, firing.schedule, firing.tolerances)
   }
 }
 

@@ -13,6 +13,7 @@ pub data Tolerances {
 // The least time that passes for the planned one.
 pub fn Tolerances.shortest(self, planned: Seconds) -> Seconds {
   claim result * 100 >= planned * (100 - @timing)
+  claim (result - 1) * 100 < planned * (100 - @timing)
 
   planned - planned * @timing / 100
 }
