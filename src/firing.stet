@@ -2,6 +2,7 @@
 import ./alignment { align }
 import ./kiln_log { Interval, KilnLog, highest_temperature }
 import ./lingering { widest_span }
+import ./lingering_rule { takes_in_lingering }
 import ./maturity { Heat, MaturityTable }
 import ./measures { recorded_heat, recorded_heat_in }
 import ./outcome { Outcome }
@@ -31,6 +32,16 @@ pub type Firing {
     == @log.intervals.sum(interval => recorded_heat_in(interval, @rates, @tolerances.max_gap))
   claim @outcomes.map(outcome => outcome.stage) == @schedule.stages
   claim @outcomes.map(outcome => outcome.span) == align(@schedule, @log, @tolerances.temperature)
+  claim every at, outcome in @outcomes {
+    takes_in_lingering(
+      outcome.widest,
+      at,
+      @schedule.stages,
+      @outcomes.map(other => other.span),
+      @log,
+      @tolerances.temperature.units,
+    )
+  }
   claim @gap_heat >= 0
   claim @gap_heat == @log.intervals.sum(interval => most_hidden_in(interval, @rates, @tolerances))
   claim @heat == @outcomes.sum(outcome => outcome.heat)
@@ -103,6 +114,16 @@ fn outcomes_of(
   claim result.map(outcome => outcome.span) == align(schedule, log, tolerances.temperature)
   claim result.sum(outcome => outcome.heat)
     == log.intervals.sum(interval => recorded_heat_in(interval, rates, tolerances.max_gap))
+  claim every at, outcome in result {
+    takes_in_lingering(
+      outcome.widest,
+      at,
+      schedule.stages,
+      result.map(other => other.span),
+      log,
+      tolerances.temperature.units,
+    )
+  }
 
   spans = align(schedule, log, tolerances.temperature)
   var outcomes = List<Outcome>()
@@ -111,6 +132,11 @@ fn outcomes_of(
       == log.intervals[..if at == 0 { 0 } else { spans[at - 1].end }].sum(
         interval => recorded_heat_in(interval, rates, tolerances.max_gap)
       )
+    invariant every done, outcome in outcomes {
+      takes_in_lingering(
+        outcome.widest, done, schedule.stages, spans, log, tolerances.temperature.units,
+      )
+    }
 
     widest = widest_span(at, schedule.stages, spans, log, tolerances)
     outcomes.push(Outcome.new(schedule.stages[at], span, widest, log, rates, tolerances))

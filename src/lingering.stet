@@ -1,7 +1,10 @@
 // A log can't always tell a ramp's slow end from a hold. So where the kiln lingered beside a hold,
 // moving well below that ramp's own pace, the time may be the hold's. It never confirms one.
+part proofs/lingering
+
 import ./alignment { Span, distance_left }
-import ./kiln_log { KilnLog, Reading, highest_temperature }
+import ./kiln_log { KilnLog, Reading, highest_temperature, in_order }
+import ./lingering_rule { apart, is_near, lingers_to, moved, shows_pace, takes_in_lingering }
 import ./measures { confirmed_seconds, is_on_target }
 import ./ripple { ripple }
 import ./schedule { Hold, Stage }
@@ -21,6 +24,8 @@ pub fn widest_span(
   log: KilnLog,
   tolerances: Tolerances,
 ) -> Span {
+  claim takes_in_lingering(result, at, stages, spans, log, tolerances.temperature.units)
+
   (span, readings) = (spans[at], log.readings[..])
   :hold(hold) = stages[at] else return span
 
@@ -33,6 +38,16 @@ pub fn widest_span(
 
   var began = readings[span.start].time
   for earlier in first..at {
+    invariant began <= readings[span.start].time
+    invariant if earlier == at and first < at and stages[at - 1] is :ramp(_) {
+      lingers_within(
+        readings[span.start].time - began,
+        hold,
+        readings[spans[at - 1].start..spans[at - 1].end + 1].reversed(),
+        tolerances.temperature.units,
+      )
+    }
+
     if stages[earlier] is not :ramp(_) { continue }
     approach = readings[spans[earlier].start..spans[earlier].end + 1].reversed()
     began -= lingered_on_target(hold, approach, tolerances)
@@ -61,13 +76,15 @@ fn is_elsewhere(stage: Stage, hold: Hold, tolerances: Tolerances) -> Bool {
 // Here and below, `outward` readings start at a hold's edge and lead away from it, whether forward
 // or back in time, and a result is the seconds from that edge.
 fn lingered_on_target(hold: Hold, outward: [Reading], tolerances: Tolerances) -> Int {
+  claim result >= 0
+  claim if leads_away(outward) {
+    lingers_within(result, hold, outward, tolerances.temperature.units)
+  }
+
   last = outward.find_last_where(reading => is_on_target(reading, hold, tolerances)) else return 0
-  lingered(
-    outward[..last + 1],
-    first_pace(outward[last + 1..], tolerances),
-    on_target_share,
-    tolerances,
-  )
+  pace = first_pace(outward[last + 1..], tolerances)
+  proof lingering_lags(hold, outward, last + 1, pace, tolerances.temperature.units)
+  lingered(outward[..last + 1], pace, on_target_share, tolerances)
 }
 
 // An overshoot that was still rising when the climb began can last until the hold's time is up.
@@ -138,6 +155,10 @@ fn pace_between(near: Reading, far: Reading) -> Pace? {
 
 // The pace over the first few degrees, since a kiln's pace changes with its temperature.
 fn first_pace(outward: [Reading], tolerances: Tolerances) -> Pace? {
+  claim if result is some(pace) {
+    any far in 1..outward.size { is_pace_to(far, pace, outward, tolerances.temperature.units) }
+  }
+
   if outward.size < 2 { return none }
   beyond = outward.find_where(reading => {
     (reading.temperature - outward[0].temperature).abs() > tolerances.temperature
@@ -168,10 +189,28 @@ fn climbing_pace(climb: [Reading], due: Int, tolerances: Tolerances) -> Pace? {
 // the log shows no pace, nothing rules out any of these readings.
 fn lingered(outward: [Reading], known_pace: Pace?, share: Percent, tolerances: Tolerances) -> Int {
   require outward.size > 0
+  claim result >= 0
+  claim if leads_away(outward) {
+    every count in 0..outward.size {
+      if lags_to(count, outward, known_pace, share) { apart(outward[0], outward[count]) <= result }
+    }
+  }
 
   pace = known_pace else return seconds_between(outward[0], outward[outward.size - 1])
   var found = 0, stretch = 0, lag: i128 = 0, worst: i128 = 0
   for at in 1..outward.size {
+    invariant 0 <= found <= apart(outward[0], outward[at - 1])
+      or (found >= 0 and not leads_away(outward))
+    invariant if leads_away(outward) and lags_to(at - 1, outward, known_pace, share) {
+      lag == worst and lag >= 0 and stretch == apart(outward[0], outward[at - 1])
+    }
+
+    invariant if leads_away(outward) {
+      every count in 0..at {
+        if lags_to(count, outward, known_pace, share) { apart(outward[0], outward[count]) <= found }
+      }
+    }
+
     seconds = seconds_between(outward[at - 1], outward[at])
     from_edge = seconds_between(outward[0], outward[at])
     at_pace = pace.hundredths_for(outward[at].temperature - outward[at - 1].temperature)
@@ -183,6 +222,9 @@ fn lingered(outward: [Reading], known_pace: Pace?, share: Percent, tolerances: T
     }
 
     lost = seconds * share - at_pace
+
+    // This step keeps the search short.
+    prove if lags(outward[at - 1], outward[at], pace, share) { lost > 0 }
     lag = max(lag + lost, 0)
     stretch = if lag == 0 { 0 } else { stretch + seconds }
     if lost > 0 and lag > worst and stretch * 3 >= from_edge {

@@ -41,7 +41,7 @@ pub fn Outcome.new(
   rates: MaturityTable,
   tolerances: Tolerances,
 ) -> Outcome {
-  claim result.stage == stage and result.span == span
+  claim result.stage == stage and result.span == span and result.widest == widest
   claim result.heat == recorded_heat(log.intervals[span.start..span.end], rates, tolerances.max_gap)
 
   first = log.readings[span.start]
