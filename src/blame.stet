@@ -6,6 +6,8 @@ import ./outcome { Outcome }
 
 // If the stages that strayed don't explain the excess, the one that gave the most heat shares it.
 pub fn for_excess(firing: Firing, excess: Heat) -> List<Size> {
+  claim result.size > 0
+
   largest = firing.outcomes.find_max_by(outcome => outcome.heat) else panic("there are stages")
   blamed = explain(excess, firing.outcomes.map(outcome => heat_over_plan(outcome)), largest)
   firing.stages_where((at, _) => blamed.has(at))
@@ -14,6 +16,8 @@ pub fn for_excess(firing: Firing, excess: Heat) -> List<Size> {
 // If the stages that strayed don't explain the shortfall, the last one at the planned peak shares
 // it. A climb that gave out is always named, even if it was too cool to have heat of its own.
 pub fn for_shortfall(firing: Firing, shortfall: Heat) -> List<Size> {
+  claim result.size > 0
+
   peak = firing.schedule.stages.find_last_where(stage => stage.target() == firing.schedule.peak)
     else panic("the peak is some stage's target")
   blamed = explain(shortfall, firing.outcomes.map(outcome => -heat_over_plan(outcome)), peak)
@@ -32,6 +36,8 @@ fn heat_over_plan(outcome: Outcome) -> Heat {
 
 // The fewest stages whose shares add up to `amount`, or else all that have a share, and `fallback`.
 fn explain(amount: Heat, shares: [Heat], fallback: Size) -> Set<Size> {
+  claim result.has(fallback) or any at in 0..shares.size { result.has(at) }
+
   var blamed = Set<Size>(), left = amount
   for at in List.filled_by(shares.size, index => index).sorted_by(index => -shares[index]) {
     if shares[at] <= 0 { break }

@@ -48,6 +48,18 @@ pub type Firing {
   claim every reading in @log.readings { reading.temperature <= @peak }
   claim any reading in @log.readings { reading.temperature == @peak }
   claim if has_gap_near(@log, min(@peak, @schedule.peak), @tolerances) { @unknowns.size > 0 }
+  claim if @peak > @rates.top().temperature { @unknowns.size > 0 }
+  claim every unknown in @unknowns {
+    match unknown {
+      :gap_near_peak(at) => @log.intervals.get(at) is some(gap) and gap.is_gap(@tolerances.max_gap)
+      :above_table(top) => top == @rates.top().temperature and top < @peak
+      :starts_near_peak | :ends_near_peak => true
+    }
+  }
+  claim every at in 0..@log.intervals.size {
+    any outcome in @outcomes { outcome.span.has(at) }
+  }
+  claim every outcome in @outcomes { outcome.span.end <= @log.intervals.size }
 
 // Whether the log has a long gap with either end near this temperature, or above it.
 pub spec fn has_gap_near(log: KilnLog, peak: Temperature, tolerances: Tolerances) -> Bool {
@@ -96,6 +108,10 @@ pub fn Firing.intervals_of(self, outcome: Outcome) -> [Interval] {
 
 // The indexes of the stages that pass a test, in schedule order.
 pub fn Firing.stages_where(self, passes: fn(Size, Outcome) -> Bool) -> List<Size> {
+  claim every at, outcome in @outcomes {
+    if passes(at, outcome) { result.has(at) }
+  }
+
   var found = List<Size>()
   for at, outcome in @outcomes {
     if passes(at, outcome) { found.push(at) }
@@ -153,6 +169,7 @@ pub fn most_heat_in_gaps(
 ) -> Heat {
   claim result >= 0
   claim result == intervals.sum(interval => most_hidden_in(interval, rates, tolerances))
+  claim every interval in intervals { most_hidden_in(interval, rates, tolerances) <= result }
 
   var total: Heat = 0
   for interval in intervals {
@@ -182,6 +199,11 @@ fn gaps_reaching(floor: Degrees, log: KilnLog, tolerances: Tolerances) -> List<U
   claim (result.size > 0) == log.intervals.any(
     interval => interval.is_gap(tolerances.max_gap) and interval.hottest() >= floor
   )
+  claim every unknown in result {
+    unknown is :gap_near_peak(at)
+      and log.intervals.get(at) is some(gap)
+      and gap.is_gap(tolerances.max_gap)
+  }
 
   var gaps = List<Unknown>()
   for at, interval in log.intervals {

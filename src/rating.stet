@@ -134,7 +134,7 @@ fn is_too_hot(firing: Firing, piece: Piece) -> Bool {
   piece.max_temperature is some(limit) and firing.peak > limit
 }
 
-fn has_hold_that_is(wanted: HoldResult, firing: Firing, piece: Piece) -> Bool {
+pub fn has_hold_that_is(wanted: HoldResult, firing: Firing, piece: Piece) -> Bool {
   firing.outcomes.any(outcome => check_hold(firing, piece, outcome)?.result == wanted)
 }
 

@@ -1,11 +1,12 @@
 // A piece's rating, with the reasons for it and the stages responsible.
 import ./blame
-import ./firing { Firing, most_heat_in_gaps }
+import ./firing { Firing, most_heat_in_gaps, most_hidden_in }
 import ./kiln_log { Interval }
 import ./maturity { Heat, Maturity, heat_of }
 import ./measures { HoldResult, steepest }
+import ./outcome { Outcome }
 import ./piece { Piece }
-import ./rating { HoldCheck, NoSuchHold, Rating, check_hold, rate, rate_heat }
+import ./rating { HoldCheck, NoSuchHold, Rating, check_hold, has_hold_that_is, rate, rate_heat }
 import ./units { Degrees, Speed, Temperature }
 
 pub type Reason =
@@ -23,6 +24,12 @@ pub type Reason =
 // `stages` are indexes into the firing's outcomes, in schedule order.
 pub data Finding { reason: Reason, stages: List<Size> } where stages.size > 0
 
+fn Finding.new(take reason: Reason, take stages: List<Size>) -> Finding {
+  proved require stages.size > 0
+
+  Finding { reason, stages }
+}
+
 // `reasons` explain the rating. `warnings` are about ramps, and don't change it.
 pub data Verdict { piece: Text, rating: Rating, reasons: List<Finding>, warnings: List<Finding> }
   where reasons.is_empty() == (rating == :in_range)
@@ -33,27 +40,34 @@ pub fn judge(firing: Firing, piece: Piece) -> Verdict fails NoSuchHold {
   }
 
   rating = rate(firing, piece)
-  reasons: List<Finding> = match rating {
+  reasons = reasons_for(rating, firing, piece)
+  Verdict { piece: piece.name, rating, reasons, warnings: steep_ramps(firing, piece) }
+}
+
+fn reasons_for(rating: Rating, firing: Firing, piece: Piece) -> List<Finding> {
+  claim if rate(firing, piece) returns given {
+    rating != given or result.is_empty() == (rating == :in_range)
+  }
+
+  match rating {
     :in_range => []
     :overfired => why_overfired(firing, piece)
     :underfired => why_underfired(firing, piece)
     :uncertain if firing.unknowns.is_empty() => close_calls(firing, piece)
     :uncertain => what_is_unknown(firing)
   }
-
-  Verdict { piece: piece.name, rating, reasons, warnings: steep_ramps(firing, piece) }
 }
 
 fn why_overfired(firing: Firing, piece: Piece) -> List<Finding> {
   var found = List<Finding>()
   if rate_heat(firing, piece) == :overfired {
     stages = blame.for_excess(firing, firing.heat - heat_of(piece.max_heat))
-    found.push(Finding { reason: :too_much_heat(firing.heat, piece.max_heat), stages })
+    found.push(Finding.new(:too_much_heat(firing.heat, piece.max_heat), stages))
   }
 
   if piece.max_temperature is some(limit) and firing.peak > limit {
     stages = stages_above(firing, limit)
-    found.push(Finding { reason: :too_hot(firing.peak, limit), stages })
+    found.push(Finding.new(:too_hot(firing.peak, limit), stages))
   }
 
   found
@@ -63,7 +77,7 @@ fn why_underfired(firing: Firing, piece: Piece) -> List<Finding> {
   var found = List<Finding>()
   if rate_heat(firing, piece) == :underfired {
     stages = blame.for_shortfall(firing, heat_of(piece.min_heat) - firing.most_heat())
-    found.push(Finding { reason: :too_little_heat(firing.most_heat(), piece.min_heat), stages })
+    found.push(Finding.new(:too_little_heat(firing.most_heat(), piece.min_heat), stages))
   }
 
   found + holds_that_are(:missed, firing, piece)
@@ -73,21 +87,24 @@ fn why_underfired(firing: Firing, piece: Piece) -> List<Finding> {
 fn close_calls(firing: Firing, piece: Piece) -> List<Finding> {
   var found = List<Finding>()
   if rate_heat(firing, piece) == :uncertain {
-    stages = firing.stages_where((_, outcome) => {
-      most_heat_in_gaps(firing.intervals_of(outcome), firing.rates, firing.tolerances) > 0
-    })
-
-    found.push(Finding { reason: :heat_in_doubt(firing.heat, firing.most_heat()), stages })
+    stages = stages_hiding_heat(firing)
+    found.push(Finding.new(:heat_in_doubt(firing.heat, firing.most_heat()), stages))
   }
 
   found + holds_that_are(:unconfirmed, firing, piece)
 }
 
 fn holds_that_are(wanted: HoldResult, firing: Firing, piece: Piece) -> List<Finding> {
+  claim if has_hold_that_is(wanted, firing, piece) { result.size > 0 }
+
   var found = List<Finding>()
   for at, outcome in firing.outcomes {
+    invariant (found.size > 0) == any done in 0..at {
+      check_hold(firing, piece, firing.outcomes[done])?.result == wanted
+    }
+
     if check_hold(firing, piece, outcome) is some(check) and check.result == wanted {
-      found.push(Finding { reason: :hold_not_served(check), stages: [at] })
+      found.push(Finding.new(:hold_not_served(check), [at]))
     }
   }
 
@@ -95,17 +112,21 @@ fn holds_that_are(wanted: HoldResult, firing: Firing, piece: Piece) -> List<Find
 }
 
 fn what_is_unknown(firing: Firing) -> List<Finding> {
+  claim if firing.unknowns.size > 0 { result.size > 0 }
+
   var found = List<Finding>(), gaps = List<Size>()
-  for unknown in firing.unknowns {
+  for done, unknown in firing.unknowns {
+    invariant found.size + gaps.size == done
+
     match unknown {
       :gap_near_peak(interval) => gaps.push(interval)
-      :starts_near_peak => found.push(Finding { reason: :starts_near_peak, stages: [0] })
+      :starts_near_peak => found.push(Finding.new(:starts_near_peak, [0]))
       :ends_near_peak => {
         stages = stages_with(firing, [firing.log.intervals.size - 1])
-        found.push(Finding { reason: :ends_near_peak, stages })
+        found.push(Finding.new(:ends_near_peak, stages))
       }
       :above_table(top) => {
-        found.push(Finding { reason: :above_table(top), stages: stages_above(firing, top) })
+        found.push(Finding.new(:above_table(top), stages_above(firing, top)))
       }
     }
   }
@@ -113,7 +134,7 @@ fn what_is_unknown(firing: Firing) -> List<Finding> {
   // A sparse log may be all gaps, so they make one finding.
   if gaps.max_by(at => firing.log.intervals[at].seconds()) is some(longest) {
     reason = Reason.gaps_near_peak(gaps.size, firing.log.intervals[longest])
-    found.push(Finding { reason, stages: stages_with(firing, gaps) })
+    found.push(Finding.new(reason, stages_with(firing, gaps)))
   }
 
   found
@@ -125,21 +146,43 @@ fn steep_ramps(firing: Firing, piece: Piece) -> List<Finding> {
   for at, outcome in firing.outcomes {
     if outcome.stage is not :ramp(_) { continue }
     speed = steepest(firing.log.readings[outcome.span.start..outcome.span.end + 1])
-    if speed > limit {
-      found.push(Finding { reason: :too_steep(speed, limit), stages: [at] })
-    }
+    if speed > limit { found.push(Finding.new(:too_steep(speed, limit), [at])) }
   }
 
   found
 }
 
 fn stages_above(firing: Firing, limit: Temperature) -> List<Size> {
+  claim if firing.peak > limit { result.size > 0 }
+
   firing.stages_where((_, outcome) => {
     firing.intervals_of(outcome).any(interval => interval.hottest() > limit)
   })
 }
 
+fn stages_hiding_heat(firing: Firing) -> List<Size> {
+  claim if firing.gap_heat > 0 { result.size > 0 }
+
+  prove if firing.gap_heat > 0 {
+    any gap in firing.log.intervals { most_hidden_in(gap, firing.rates, firing.tolerances) > 0 }
+  }
+
+  firing.stages_where((_, outcome) => heat_hidden_in(firing, outcome) > 0)
+}
+
+fn heat_hidden_in(firing: Firing, outcome: Outcome) -> Heat {
+  claim every at, gap in firing.log.intervals {
+    if outcome.span.has(at) {
+      most_hidden_in(gap, firing.rates, firing.tolerances) <= result
+    }
+  }
+
+  most_heat_in_gaps(firing.intervals_of(outcome), firing.rates, firing.tolerances)
+}
+
 fn stages_with(firing: Firing, intervals: [Size]) -> List<Size> {
+  claim if intervals.any(at => at < firing.log.intervals.size) { result.size > 0 }
+
   firing.stages_where((_, outcome) => {
     intervals.any(at => outcome.span.start <= at < outcome.span.end)
   })
