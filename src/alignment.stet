@@ -305,8 +305,6 @@ fn overshoot_end(
   var crest = readings[left].temperature  // The hottest up to `halfway`.
   var hottest = crest, coolest_since = crest
   for at in left + 1..readings.size {
-    invariant if in_order(readings) { end == left or is_staying(up, readings, end) }
-
     Reading { time, temperature } = readings[at]
     while (readings[halfway + 1].time - began) * 2 <= min(time - began, planned) {
       halfway += 1
@@ -418,7 +416,6 @@ fn traced_back(
   var earliest: Int = first.time, furthest: Degrees = 0
   for at in out + 1..readings.size {
     invariant any seen in out..at { exit.gone(readings[seen]) == distance.units + furthest.units }
-    invariant furthest >= 0
     invariant every seen in out + 1..at { could_leave_at(earliest, exit, readings, out, seen) }
 
     moved = way.gone(target, readings[at].temperature) - distance
@@ -430,7 +427,6 @@ fn traced_back(
     seconds = ((readings[at].time - first.time) * distance.units).ceil_div(moved.units)
     earliest = min(earliest, first.time - seconds)
     prove every seen in out + 1..at + 1 { could_leave_at(earliest, exit, readings, out, seen) }
-    prove exit.gone(readings[at]) == exit.gone(readings[out]) + moved.units
     if moved > tolerance { return earliest }
   }
 

@@ -49,8 +49,6 @@ pub fn KilnLog.new(readings: [Reading]) -> KilnLog fails LogError {
   if readings.size < 2 { fail :too_short }
   var intervals = List<Interval>()
   for at in 1..readings.size {
-    invariant in_order(readings[..at])
-
     if readings[at].time <= readings[at - 1].time { fail :out_of_order(at) }
     intervals.push(Interval { start: readings[at - 1], end: readings[at] })
   }

@@ -70,8 +70,6 @@ pub fn MaturityTable.new(rows: [Row]) -> MaturityTable fails TableError {
 
   if rows.size < 2 { fail :too_short }
   for at in 1..rows.size {
-    invariant climbs(rows[..at])
-
     if rows[at].temperature <= rows[at - 1].temperature { fail :out_of_order(at) }
     if rows[at].rate < rows[at - 1].rate { fail :rate_falls(at) }
   }

@@ -91,7 +91,6 @@ pub fn Schedule.new(segments: [Segment]) -> Schedule fails ScheduleError {
   var stages = List<Stage>(), names = Set<Text>()
   var origin: Temperature? = none
   for at, segment in segments {
-    invariant stages == programmed(segments, at)
     invariant origin == segments.get(at - 1)?.target
     invariant every name: Text {
       names.has(name) == any earlier in 0..at { segments[earlier].name == name }

@@ -21,7 +21,6 @@ proof fn area_is_bounded(rates: MaturityTable, count: Int, low: Int, high: Int) 
     <= range_list(0, count).sum(at => rates.twice_area_from(at, low, high))
     <= 2 * rates.rate_for(high) * width_below(rates, count, low, high)
 
-  hotter_is_never_slower(rates, low, high)
   if count > 0 {
     area_is_bounded(rates, count - 1, low, high)
     strip_is_bounded(rates, count - 1, low, high)
@@ -49,6 +48,5 @@ proof fn mean_is_bounded(rates: MaturityTable, low: Int, high: Int) {
   require low <= high
   claim 0 <= rates.rate_for(low) <= rates.mean_for(low, high) <= rates.rate_for(high)
 
-  hotter_is_never_slower(rates, low, high)
   if low < high { area_is_bounded(rates, rates.rows.size, low, high) }
 }

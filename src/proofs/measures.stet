@@ -16,7 +16,6 @@ proof fn wider_is_no_shorter(
   floor = hold.target.units - tolerances.temperature.units
   touches_no_less(floor, floor, log.intervals, inner, outer, tolerances.max_gap)
   touches_no_less(floor, floor - 100, log.intervals, inner, outer, tolerances.max_gap)
-  touches_no_less(floor - 100, floor - 100, log.intervals, inner, outer, tolerances.max_gap)
 }
 
 proof fn touches_no_less(
