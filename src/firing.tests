@@ -39,6 +39,14 @@ test "a log that stops while the kiln may still be firing is open-ended" {
   expect glaze_firing([(200, 1200), (220, 1200), (230, 1220)]).unknowns == [:ends_near_peak]
 }
 
+test "so is one whose last hold may be short, or whose last climb is unfinished" {
+  expect glaze_firing([(200, 1200), (217, 1200)]).unknowns == [:ends_near_peak]
+
+  schedule = Schedule.new([step("top", 600, 1200)])
+  expect Firing.new(schedule, log_through([(0, 0), (115, 1150)]), stoneware()).unknowns
+    == [:ends_near_peak]
+}
+
 test "a log that stops with the program, or once the kiln has cooled, is whole" {
   expect glaze_firing([(200, 1200), (220, 1200)]).unknowns == []
   expect glaze_firing([(150, 1100), (170, 900)]).unknowns == []

@@ -211,6 +211,15 @@ test "lingering for much less than a hold needs doesn't excuse it" {
     .starts_with("underfired; dry hold: ")
 }
 
+test "above its target, a kiln lingers just if it keeps under half of the climb's pace" {
+  segments = [step("soak", 180, 800, 20), step("top", 60, 900)]
+  slower = fired(segments, [(0, 500), (100, 800), (120, 809), (211, 900), (300, 500)], 2)
+  expect said(slower, needing(["soak"])).starts_with("uncertain; soak hold: ")
+
+  faster = fired(segments, [(0, 500), (100, 800), (120, 811), (209, 900), (300, 500)], 2)
+  expect said(faster, needing(["soak"])).starts_with("underfired; soak hold: ")
+}
+
 test "a hold at the peak doesn't stand in for one that was skipped just below it" {
   segments = [step("soak", 180, 1200, 40), step("top", 120, 1220, 30)]
   firing = fired(segments, [(0, 20), (400, 1200), (410, 1220), (440, 1220), (560, 800)])

@@ -30,6 +30,25 @@ test "nor does a fit end a climb before any reading is within tolerance" {
   expect fitted_edge(readings, 7, 5, now => target - now) == 7
 }
 
+// Whether a kiln has leveled off, if it stays for as long as its ramp takes over these degrees.
+fn has_leveled_off(degrees: F64, readings: Size) -> Bool {
+  fit = Fit {
+    size: 11 + readings,
+    knee: 10,
+    level: 3.0,
+    pace: 0.01,
+    ramp_seconds: 600.0,
+    level_seconds: degrees * 100.0,
+  }
+
+  fit.is_level()
+}
+
+test "a pause has to be worth two degrees of the ramp, or more if few readings show it" {
+  expect has_leveled_off(2.1, 30) and not has_leveled_off(1.9, 30)
+  expect has_leveled_off(4.1, 3) and not has_leveled_off(3.9, 3)
+}
+
 fn squared_error(points: [Point], knee: Size, level: F64, pace: F64) -> F64 {
   points.sum(
     point => (level + pace * max(points[knee].time - point.time, 0.0) - point.left).powi(2)

@@ -46,6 +46,14 @@ test "each doubt is put in words" {
     == "top ramp: the log ends near its peak, and the kiln may have gone on firing"
 }
 
+test "so is a temperature that's over a piece's limit, or over the table" {
+  firing = glaze_firing([(200, 1200), (250, 1320), (300, 800)])
+  expect last_line(firing, Piece { ..mug(0, 1000), max_temperature: 1250 })
+    == "top hold: 1320° is over its limit of 1250°"
+  expect last_line(firing, mug(0, 1000))
+    == "top hold: the kiln went above 1300°, where the maturity table ends"
+}
+
 test "a log that ends while clay is still maturing says so" {
   expect report_on(glaze_firing([(200, 1200), (220, 1200)]), mug(50, 70))
     .contains("The log ends at 1200°, so the heat after that isn't counted.")

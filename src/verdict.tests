@@ -23,6 +23,12 @@ test "a skipped hold is blamed for itself and for the heat that it lost" {
   expect hold.reason is :hold_not_served(check) and check.needed == 18 * 60 and hold.stages == [2]
 }
 
+test "a hold that's only unconfirmed is no reason for a piece that too little heat underfired" {
+  firing = glaze_firing([(200, 1200), (217, 1200), (257, 800)])
+  expect judge(firing, mug(50, 70)).rating == :uncertain
+  expect judge(firing, mug(80, 90)).reasons is [Finding { reason: :too_little_heat(_, _), .. }]
+}
+
 test "each kind of doubt names its stage" {
   piece = mug(61, 1000)
   expect judge(glaze_firing(as_planned, gap: (200, 220)), piece).reasons
