@@ -4,7 +4,7 @@ part proofs/alignment
 
 import ./edges {
   Exit, could_leave_at, ends_hold, ends_ramp, ends_rippling_hold, ends_rippling_ramp, is_staying,
-  is_under_way, short_of, speeds_up, was_level,
+  is_under_way, short_of, speeds_up, stays_below,
 }
 import ./kiln_log { KilnLog, Reading, in_order }
 import ./leveling { fitted_edge, reach }
@@ -360,6 +360,7 @@ fn last_at_target(target: Temperature, readings: [Reading], tolerance: Margin, w
 
   claim result == 0 or result < readings.size
   claim if in_order(readings) { is_staying(exit, readings, result) }
+  claim if way == :down { stays_below(target.units, readings, result) }
 
   last_near = readings.find_last_where(
     reading => way.gone(target, reading.temperature) <= tolerance

@@ -4,10 +4,12 @@
 import ./kiln_log { Reading }
 import ./schedule { Ramp, Stage }
 
+pub spec fn falls(ramp: Ramp) -> Bool { ramp.origin is some(origin) and origin >= ramp.target }
+
 // Negative once the kiln has passed the target.
 pub spec fn short_of(ramp: Ramp, reading: Reading) -> Int {
   below = ramp.target.units - reading.temperature.units
-  if ramp.origin is some(origin) and origin >= ramp.target { -below } else { below }
+  if falls(ramp) { -below } else { below }
 }
 
 // A ramp keeps its last degrees, and takes none of the hold after it.
@@ -29,10 +31,11 @@ pub spec fn levels_off(ramp: Ramp, readings: [Reading], edge: Int) -> Bool {
   }
 }
 
-// The kiln never gets nearer, unless it has first gone back by more than the tolerance.
+// The kiln is never nearer, before or after, unless it has gone back by more than the tolerance
+// since.
 pub spec fn gives_out(ramp: Ramp, readings: [Reading], edge: Int, tolerance: Int) -> Bool {
   last = readings.get(edge) else return false
-  every at in edge + 1..readings.size {
+  every at in 0..readings.size {
     short_of(ramp, readings[at]) >= short_of(ramp, last) or any back in edge..at {
       short_of(ramp, readings[back]) > short_of(ramp, last) + tolerance
     }
@@ -64,17 +67,27 @@ pub spec fn ends_hold(
   edge: Int,
   tolerance: Int,
 ) -> Bool {
-  if next is :ramp(climb) and climb.is_rising() and climb.target.units > target + tolerance {
+  if next is :ramp(climb) and not falls(climb) and climb.target.units > target + tolerance {
     is_stuck = any top in 0..readings.size {
       readings[top].temperature.units <= target + tolerance
         and ends_ramp(climb, readings, top, tolerance)
     }
 
-    if is_staying(Exit { target, way: 1, tolerance }, readings, edge) { return true }
+    is_before_top = every at in 0..min(edge, readings.size) { short_of(climb, readings[at]) > 0 }
+    if is_before_top and is_staying(Exit { target, way: 1, tolerance }, readings, edge) {
+      return true
+    }
+
     if not is_stuck { return false }
   }
 
+  // The program's last hold doesn't end while the kiln is yet to be at or above its target.
+  if next is :off and not stays_below(target, readings, edge) { return false }
   is_staying(Exit { target, way: -1, tolerance }, readings, edge)
+}
+
+pub spec fn stays_below(target: Int, readings: [Reading], edge: Int) -> Bool {
+  every at, reading in readings { at <= edge or reading.temperature.units < target }
 }
 
 // Under ripple, a hold ends no later than it could in a smooth log.
