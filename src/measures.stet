@@ -58,27 +58,9 @@ pub fn hold_time(
     if may_be_held { interval.seconds() } else { 0 }
   })
 
-  prove at_most == seconds_possible(hold, with_neighbors, log.ripples, tolerances)
-  spec low = max(start - 1, 0)
-  spec high = min(end + 1, log.intervals.size)
-  proof wider_is_no_shorter(hold, log, (low, high), (0, log.intervals.size), tolerances)
-  confirmed = confirmed_seconds(hold, span, log, tolerances)
-  proof wider_is_no_shorter(hold, log, (span.start, span.end), (low, high), tolerances)
-  prove every first in start..span.start + 1 {
-    every last in span.end..end + 1 {
-      seconds_around(hold, first, last, log, tolerances) <= at_most
-    }
-  } by {
-    wider_is_no_shorter(
-      hold,
-      log,
-      (max(first - 1, 0), min(last + 1, log.intervals.size)),
-      (low, high),
-      tolerances,
-    )
-  }
-
-  HoldTime { at_least: confirmed, at_most }
+  prove at_most == seconds_around(hold, start, end, log, tolerances)
+  proof bounds_all_within(hold, span, start, end, log, tolerances)
+  HoldTime { at_least: confirmed_seconds(hold, span, log, tolerances), at_most }
 }
 
 pub fn confirmed_seconds(hold: Hold, span: Span, log: KilnLog, tolerances: Tolerances) -> Int {

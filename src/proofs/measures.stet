@@ -1,6 +1,42 @@
 // A longer stretch of the log never leaves less time for a hold.
 part of measures
 
+proof fn bounds_all_within(
+  hold: Hold,
+  span: Span,
+  start: Int,
+  end: Int,
+  log: KilnLog,
+  tolerances: Tolerances,
+) {
+  spec most = seconds_around(hold, start, end, log, tolerances)
+  spec outer = around(start, end, log)
+
+  require 0 <= start <= span.start and span.end <= end
+
+  claim if span.end <= log.intervals.size {
+    seconds_held(hold, log.intervals[span.start..span.end], tolerances)
+      <= most
+      <= seconds_possible(hold, log.intervals, log.ripples, tolerances)
+  } by {
+    wider_is_no_shorter(hold, log, (span.start, span.end), outer, tolerances)
+    wider_is_no_shorter(hold, log, outer, (0, log.intervals.size), tolerances)
+  }
+
+  claim every first in start..span.start + 1 {
+    every last in span.end..min(end, log.intervals.size) + 1 {
+      seconds_around(hold, first, last, log, tolerances) <= most
+    }
+  } by {
+    wider_is_no_shorter(hold, log, around(first, last, log), outer, tolerances)
+  }
+}
+
+// The stretch between two readings, and one more interval on each side.
+spec fn around(first: Int, last: Int, log: KilnLog) -> (Int, Int) {
+  (max(first - 1, 0), min(last + 1, log.intervals.size))
+}
+
 // Each stretch is the start and end of some of the log's intervals.
 proof fn wider_is_no_shorter(
   hold: Hold,
