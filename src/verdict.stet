@@ -163,8 +163,12 @@ fn stages_above(firing: Firing, limit: Temperature) -> List<Size> {
 fn stages_hiding_heat(firing: Firing) -> List<Size> {
   claim if firing.gap_heat > 0 { result.size > 0 }
 
+  // This step keeps the search short.
   prove if firing.gap_heat > 0 {
-    any gap in firing.log.intervals { most_hidden_in(gap, firing.rates, firing.tolerances) > 0 }
+    any at, gap in firing.log.intervals {
+      most_hidden_in(gap, firing.rates, firing.tolerances) > 0
+        and any stage in 0..firing.outcomes.size { firing.outcomes[stage].span.has(at) }
+    }
   }
 
   firing.stages_where((_, outcome) => heat_hidden_in(firing, outcome) > 0)
