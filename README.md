@@ -64,8 +64,8 @@ A log can't always tell a ramp's slow finish from a hold's start, or a hold's en
 
 The rule's limits are these:
 - A hold that drifts nearly as fast as the ramp beside it is taken for that ramp, and can still be called missed. Beside a ramp of 20° an hour, that's a drift of 15° an hour. The same goes for one that creeps all the way to the next target, or that creeps out of tolerance with no climb after it.
-- Slow cooling that turns into a quick fall while it's still near the target looks like a hold that sagged, and can count as one. Near is within tolerance, or up to 3° past it. From 1220°, a fall of 8° an hour passes for a hold if it speeds up at 1216°, and doesn't if it speeds up at 1210°. The same goes for a climb's slow start.
-- Cooling at under 3° an hour can pass for a hold, since rounded readings then stand still for minutes.
+- Slow cooling that turns into a quick fall while it's still near the target looks like a hold that sagged, and can count as one. Near is within tolerance or up to 3° past it, or further if readings are over five minutes apart. From 1220°, a fall of 8° an hour passes for a hold if it speeds up at 1216°, and doesn't if it speeds up at 1210°. The same goes for a climb's slow start.
+- Cooling at under 3° an hour can pass for a hold, since rounded readings then stand still for minutes. At any pace, readings that round to the target itself count as held.
 - A tired kiln that slows sharply over its last few degrees, and never holds, can be uncertain and not underfired.
 - A stall or a power cut early in a climb, before the hold's time is up, looks like an overshoot and can count as one.
 - An overshoot that gets to the next target is shown as that ramp, and leaves the hold uncertain. If the kiln then stays there no longer than planned, the hold looks skipped.
@@ -100,15 +100,35 @@ pub fn is_mug_done(schedule: Str, log: Str, maturity: Str) -> Bool {
 `Schedule.new`, `KilnLog.new` and `MaturityTable.new` take values in place of CSV. `firing.outcomes` says how each stage went, and `report.report` writes the text above.
 
 ## What's proved
-For any input that gets a verdict:
-- Every logged interval belongs to exactly one stage, in schedule order.
-- The stages' recorded heat adds up to the whole log's, and a gap adds nothing to it.
-- A piece is overfired just when the recorded heat, or a reading, is over its limit.
-- With a long gap that has either end near the logged or the planned peak, every other piece is uncertain.
-- A piece is in range only if it got enough recorded heat, and each hold stage that it needs has enough time at temperature. Time in a ramp stage, a dip or a gap never counts toward that.
+For any input that gets a verdict, once its files have been read:
 
-## What's only tested, or checked as it runs
-- Tested: where one stage ends and the next begins, and so what counts as a hold stage. Ripple in the readings, or readings far apart, can move that by a few minutes, which matters for a hold as short as five.
-- Tested, on drawn firings: a hold that was served, on target or above it, with or without a degree of ripple, doesn't underfire a piece, within the limits above; and a ramp that keeps its own pace is no hold. With a degree of ripple, a hold of 20 minutes or more isn't confirmed if it got a third of its time or less, and is if it had ten minutes to spare and was read each minute.
-- Tested: the heat of each interval; how much heat a gap away from the peak may hide; whether an unserved hold was missed or is just unconfirmed; noticing a log that starts late, ends early or goes above the table; which stages are blamed; ramp warnings; reading the files; and the report.
-- Checked on every call: a rating other than in range has a reason, and each reason names a stage.
+**Stages**
+- The schedule has each segment's ramp and hold, as programmed and in that order.
+- Every logged interval belongs to exactly one stage, in schedule order.
+- In a smooth log, a hold doesn't begin until its ramp has reached the target, has got no nearer for three minutes within tolerance, or has come its nearest before giving out or going back by more than the tolerance. It has begun by the first reading that reaches the target.
+- In a smooth log, a hold doesn't run on into the cooling or the climb after it. If it ends past its target that way, the kiln had got no further out for three minutes, or else it then left so quickly that it could still have been at the target. A climb that's planned to stay within tolerance, or that stops there, is left out of this.
+- In a smooth log, a hold that ends the program lasts until the last reading at or above its target.
+- In a rippling log, a hold doesn't begin until its ramp has come within tolerance or given out, and has begun by the first reading that's over a degree past the target. It ends no later than a smooth log's could.
+
+**Heat**
+- An interval's heat is its length times the table's mean rate between its two readings, with rates rounded down to a millionth. That's no less than its cooler end would give, and no more than its hotter end would.
+- The stages' recorded heat adds up to the whole log's, and a gap adds nothing to it.
+- The heat that's allowed for a gap is that of spending all of it at its hotter end, and no cooler temperature gives more. That the kiln was no hotter, in a gap away from the peak, is assumed.
+
+**Ratings**
+- A piece is overfired just when the recorded heat, or a reading, is over its limit.
+- With a long gap that has either end near the logged or the planned peak, or a reading above the table, every other piece is uncertain.
+- A piece is in range only if its heat is within its limits with or without the gaps', and each hold stage that it needs has enough time at temperature. Time in a ramp stage, a dip or a gap never counts toward that.
+- A piece is underfired only if it has too little heat even with the gaps', or if a hold that it needs is short even when it's allowed:
+  - every interval of its stage that's a gap, or has either end hot enough;
+  - the time beside it in which the kiln lingered on target at every step, unless the next stage is at much the same temperature;
+  - in a rippling log, the time beside it that's within a degree of the tolerance;
+  - and one more interval at each end.
+- A rating other than in range has a reason, and each reason names a stage.
+
+## What's only tested
+- Just where a hold begins and ends, within the bounds above. That takes in the fit to a rippling log, so no proof keeps a rippling ramp's last degrees within tolerance out of a hold. It also takes in that a hold doesn't end too soon, if it's in a rippling log or has more of the program after it. Ripple, or readings far apart, can move an end by a few minutes, which matters for a hold as short as five.
+- Where one ramp ends and the next begins, and whether a log ripples, which is compared with a model.
+- The rest of what makes a hold uncertain and not missed: lingering that's uneven, above the tolerance, or beside holds at one temperature, and noise in a log that doesn't ripple. Also that a hold which was skipped at the ramps' own pace is called missed, and not just uncertain.
+- On drawn firings: a hold that was served, on target or above it, with or without a degree of ripple, doesn't underfire a piece, within the limits above. A ramp that keeps its own pace is no hold, nor is a slow start that keeps its pace for 3° past the tolerance. With a degree of ripple, a hold of 20 minutes or more isn't confirmed if it got a third of its time or less, and is if it had ten minutes to spare and was read each minute.
+- That a gap away from the peak leaves a plain answer; noticing a log that starts late or ends early; which reasons are given and which stages are blamed; ramp warnings; reading the files; and the report.
