@@ -2,9 +2,12 @@
 import ./firing { Firing }
 import ./kiln_log { KilnLog, Reading }
 import ./maturity { Maturity, MaturityTable, Row }
-import ./piece { Piece }
+import ./piece { HoldNeed, Piece }
+import ./plan_files { read_maturity }
+import ./report { report }
 import ./schedule { Schedule, Segment }
 import ./units { Degrees, Speed, Temperature }
+import ./verdict { judge }
 
 // Each point is a minute and a temperature.
 pub fn readings_at(points: [(Int, Int)]) -> List<Reading> {
@@ -84,4 +87,43 @@ pub const as_planned: List<(Int, Int)> = [(200, 1200), (220, 1200), (260, 800)]
 
 pub fn mug(min_heat: Maturity, max_heat: Maturity) -> Piece {
   Piece { name: "mug", min_heat, max_heat }
+}
+
+const example_maturity: Str = embed "../example/maturity.csv"
+
+// A minute and a temperature.
+pub type Point = (Int, Degrees)
+
+// The log runs straight between the points, and its readings are rounded to a tenth of a degree.
+pub fn fired(segments: [Segment], points: [Point], minutes_apart: Int = 1) -> Firing {
+  var readings = List.filled(1, Reading { time: 0, temperature: points[0].1 })
+  for at in 1..points.size {
+    ((start, first), (end, last)) = (points[at - 1], points[at])
+    for minute in start + 1..=end {
+      if minute % minutes_apart != 0 { continue }
+      weighted = first * (end - minute) + last * (minute - start)
+      temperature = weighted.div((end - start) * 10, :half_even) * 10
+      readings.push(Reading { time: minute * 60, temperature })
+    }
+  }
+
+  Firing.new(Schedule.new(segments), KilnLog.new(readings), read_maturity(example_maturity))
+}
+
+pub fn degrees(whole: Int) -> Degrees { Degrees.units(whole * 100) }
+
+// No heat is too little or too much for it, so only its holds decide its rating.
+pub fn needing(names: [Str]) -> Piece {
+  Piece { ..mug(0, 100_000), holds: :listed(names.map(name => HoldNeed { name })) }
+}
+
+// What the report says of the piece, on one line.
+pub fn said(firing: Firing, piece: Piece) -> Text {
+  text = report(firing, [judge(firing, piece)])
+  (text.cut_text("mug: ").1 else panic("the piece is a mug")).trim().replace("\n  ", "; ")
+}
+
+pub fn with_gap(whole: Firing, start: Int, end: Int) -> Firing {
+  kept = whole.log.readings.filter(reading => not (start * 60 < reading.time < end * 60))
+  Firing.new(whole.schedule, KilnLog.new(kept), whole.rates)
 }

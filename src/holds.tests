@@ -1,48 +1,13 @@
 // Whole firings, judged by what the kiln did at its holds.
 import random
 import ./firing { Firing }
-import ./helpers { model_ripples, mug, step }
+import ./helpers { Point, degrees, fired, model_ripples, mug, needing, said, step, with_gap }
 import ./kiln_log { KilnLog, Reading }
-import ./piece { HoldNeed, Piece }
-import ./plan_files { read_maturity }
+import ./piece { Piece }
 import ./report { report }
-import ./schedule { Schedule, Segment }
+import ./schedule { Segment }
 import ./units { Degrees }
 import ./verdict { judge }
-
-const example_maturity: Str = embed "../example/maturity.csv"
-
-// A minute and a temperature.
-type Point = (Int, Degrees)
-
-// The log runs straight between the points, and its readings are rounded to a tenth of a degree.
-fn fired(segments: [Segment], points: [Point], minutes_apart: Int = 1) -> Firing {
-  var readings = List.filled(1, Reading { time: 0, temperature: points[0].1 })
-  for at in 1..points.size {
-    ((start, first), (end, last)) = (points[at - 1], points[at])
-    for minute in start + 1..=end {
-      if minute % minutes_apart != 0 { continue }
-      weighted = first * (end - minute) + last * (minute - start)
-      temperature = weighted.div((end - start) * 10, :half_even) * 10
-      readings.push(Reading { time: minute * 60, temperature })
-    }
-  }
-
-  Firing.new(Schedule.new(segments), KilnLog.new(readings), read_maturity(example_maturity))
-}
-
-fn degrees(whole: Int) -> Degrees { Degrees.units(whole * 100) }
-
-// No heat is too little or too much for it, so only its holds decide its rating.
-fn needing(names: [Str]) -> Piece {
-  Piece { ..mug(0, 100_000), holds: :listed(names.map(name => HoldNeed { name })) }
-}
-
-// What the report says of the piece, on one line.
-fn said(firing: Firing, piece: Piece) -> Text {
-  text = report(firing, [judge(firing, piece)])
-  (text.cut_text("mug: ").1 else panic("the piece is a mug")).trim().replace("\n  ", "; ")
-}
 
 fn preheated(points: List<Point>) -> Firing {
   start: List<Point> = [(0, 20), (60, 100)]
@@ -174,11 +139,6 @@ test "a hold that runs within tolerance of the next target doesn't swallow the n
     (262, 500),
   ]
   expect said(fired(segments, points, 4), needing(["soak", "top"])) == "in range"
-}
-
-fn with_gap(whole: Firing, start: Int, end: Int) -> Firing {
-  kept = whole.log.readings.filter(reading => not (start * 60 < reading.time < end * 60))
-  Firing.new(whole.schedule, KilnLog.new(kept), whole.rates)
 }
 
 test "a gap may hide the rest of an overshoot, unless the climb kept its pace through it" {
