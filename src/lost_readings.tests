@@ -1,0 +1,30 @@
+// Whole firings, of which the log has lost a part.
+import ./firing { Firing }
+import ./helpers { Point, fired, mug, said, step, with_gap }
+
+// After its peak, this program cools to 950° and climbs again.
+fn reheated() -> Firing {
+  segments = [step("top", 180, 1220, 15), step("dip", none, 950), step("grow", 180, 1180, 120)]
+  points: List<Point> = [
+    (0, 20),
+    (400, 1220),
+    (415, 1220),
+    (460, 950),
+    (537, 1180),
+    (657, 1180),
+    (780, 700),
+  ]
+  fired(segments, points)
+}
+
+test "a gap that hides the peak is near it, though a lower climb follows" {
+  expect said(reheated(), mug(90, 110)) == "in range"
+  expect said(with_gap(reheated(), 300, 455), mug(90, 110))
+    == "uncertain; top ramp: the log has a gap near the peak, from 5:00 to 7:35"
+}
+
+test "so is one that hides that second climb" {
+  expect said(reheated(), mug(30, 60)).starts_with("overfired; grow hold: ")
+  expect said(with_gap(reheated(), 465, 720), mug(30, 60))
+    == "uncertain; kiln off: the log has a gap near the peak, from 7:45 to 12:00"
+}
