@@ -127,3 +127,44 @@ pub fn with_gap(whole: Firing, start: Int, end: Int) -> Firing {
   kept = whole.log.readings.filter(reading => not (start * 60 < reading.time < end * 60))
   Firing.new(whole.schedule, KilnLog.new(kept), whole.rates)
 }
+
+const levels = [600, 950, 1050, 1180, 1220]
+
+type Level = Int where 0 <= it < 5
+
+// A program to draw. Each step is a target, and whether it's held for half an hour.
+pub type Program = [(Level, Bool); 5]
+
+pub fn segments_of(program: Program) -> List<Segment> {
+  var segments = List<Segment>()
+  for at, (level, is_held) in program {
+    target = degrees(levels[level])
+    if segments.last()?.target == target { continue }
+    segments.push(step("{at}", 300, target, if is_held { 30 } else { 0 }))
+  }
+
+  segments
+}
+
+// The kiln starts cold, does just what these segments say, and cools.
+pub fn carried_out(segments: [Segment]) -> List<Point> {
+  var points: List<Point> = [(0, 20)]
+  for segment in segments {
+    ramp_to(edit points, segment.target)
+    stay(edit points, segment.hold / 60)
+  }
+
+  ramp_to(edit points, 300)
+  points
+}
+
+// At 300° an hour, whether up or down.
+pub fn ramp_to(edit points: List<Point>, target: Degrees) {
+  (minute, temperature) = points[points.size - 1]
+  points.push((minute + (target - temperature).abs().units.ceil_div(500), target))
+}
+
+pub fn stay(edit points: List<Point>, minutes: Int) {
+  (minute, temperature) = points[points.size - 1]
+  points.push((minute + minutes, temperature))
+}

@@ -1,6 +1,7 @@
 // Whole firings, of which the log has lost a part.
 import ./firing { Firing }
-import ./helpers { Point, fired, mug, said, step, with_gap }
+import ./helpers { Point, Program, carried_out, fired, mug, said, segments_of, step, with_gap }
+import ./rating { rate }
 
 // After its peak, this program cools to 950° and climbs again.
 fn reheated() -> Firing {
@@ -27,4 +28,26 @@ test "so is one that hides that second climb" {
   expect said(reheated(), mug(30, 60)).starts_with("overfired; grow hold: ")
   expect said(with_gap(reheated(), 465, 720), mug(30, 60))
     == "uncertain; kiln off: the log has a gap near the peak, from 7:45 to 12:00"
+}
+
+// Each stretch from one tenth of the log to a later one, as its first and last minutes.
+fn stretches(whole: Firing) -> List<(Int, Int)> {
+  minutes = whole.log.intervals.size
+  var found = List<(Int, Int)>()
+  for end in 1..=10 {
+    for start in 0..end { found.push((minutes * start / 10, minutes * end / 10)) }
+  }
+
+  found
+}
+
+// The claims judge a gap by its two ends. This judges it by what the kiln really did.
+test "a long gap in which the kiln came near its peak leaves a piece uncertain" (program: Program) {
+  segments = segments_of(program)
+  whole = fired(segments, carried_out(segments))
+  for (start, end) in stretches(whole) {
+    if whole.log.readings[start..end].any(lost => lost.temperature >= whole.peak - 100) {
+      expect rate(with_gap(whole, start, end), mug(0, 100_000)) == :uncertain
+    }
+  }
 }
