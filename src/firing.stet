@@ -6,7 +6,7 @@ import ./lingering_rule { takes_in_lingering }
 import ./maturity { Heat, MaturityTable }
 import ./measures { recorded_heat, recorded_heat_in }
 import ./outcome { Outcome }
-import ./schedule { Schedule }
+import ./schedule { Ramp, Schedule }
 import ./tolerances { Tolerances }
 import ./units { Degrees, Temperature }
 
@@ -91,7 +91,7 @@ pub fn Firing.new(
   gap_heat = most_heat_in_gaps(log.intervals, rates, tolerances)
   peak = highest_temperature(log.readings)
 
-  near_peak = min(peak, lowest_peak(outcomes, schedule.peak)) - tolerances.near_peak
+  near_peak = min(peak, lowest_peak(outcomes, schedule.peak, tolerances)) - tolerances.near_peak
   var unknowns =
     gaps_reaching(near_peak, log, tolerances) + open_ends(near_peak, outcomes, tolerances)
   if peak > rates.top().temperature { unknowns.push(:above_table(rates.top().temperature)) }
@@ -182,7 +182,7 @@ pub fn most_heat_in_gaps(
 
 // If a climb to the planned peak seems to have stopped short, a gap may have hidden the rest of it.
 // So the place where it stopped counts as a peak too.
-fn lowest_peak(outcomes: [Outcome], planned: Temperature) -> Temperature {
+fn lowest_peak(outcomes: [Outcome], planned: Temperature, tolerances: Tolerances) -> Temperature {
   claim result <= planned
 
   var lowest = planned
@@ -192,7 +192,29 @@ fn lowest_peak(outcomes: [Outcome], planned: Temperature) -> Temperature {
     }
   }
 
-  lowest
+  min(lowest, doubtful_valley(outcomes, planned, tolerances) else lowest)
+}
+
+// A program may come near its peak, cool and climb again. If any of those climbs seems to have
+// stopped short, a gap may have hidden a whole one, and the next been taken for it. Such a gap
+// reaches the valley between them, so this returns the lowest, which counts as a peak too.
+fn doubtful_valley(
+  outcomes: [Outcome],
+  planned: Temperature,
+  tolerances: Tolerances,
+) -> Temperature? {
+  near_peak = planned - tolerances.near_peak
+  top = outcomes.find_where(
+    outcome => outcome.stage.target() is some(target) and target >= near_peak
+  ) else panic("the peak is some stage's target")
+  is_in_doubt = outcomes[top..].any(outcome => {
+    Ramp { target, .. } = outcome.stage.climb() else return false
+    reached = outcome.last.temperature
+    reached < target - tolerances.temperature or reached < near_peak <= target
+  })
+
+  if not is_in_doubt { return none }
+  outcomes[top + 1..].filter_map(outcome => outcome.stage.climb()?.origin).min()
 }
 
 fn gaps_reaching(floor: Degrees, log: KilnLog, tolerances: Tolerances) -> List<Unknown> {

@@ -30,6 +30,16 @@ test "so is one that hides that second climb" {
     == "uncertain; kiln off: the log has a gap near the peak, from 7:45 to 12:00"
 }
 
+test "so is one that hides an earlier top, even if that's only just near the peak" {
+  segments = [step("soak", 300, 1120, 30), step("dip", 300, 950), step("top", 300, 1220)]
+  whole = fired(segments, carried_out(segments))
+  expect rate(with_gap(whole, 200, each(251, 270)), mug(0, 100)) == :uncertain
+}
+
+test "a gap in the valley isn't, if the log shows both climbs" {
+  expect said(with_gap(reheated(), 450, 480), mug(90, 110)) == "in range"
+}
+
 // Each stretch from one tenth of the log to a later one, as its first and last minutes.
 fn stretches(whole: Firing) -> List<(Int, Int)> {
   minutes = whole.log.intervals.size

@@ -28,6 +28,11 @@ pub fn Stage.target(self) -> Temperature? {
   }
 }
 
+// Returns none for a stage that isn't a rising ramp.
+pub fn Stage.climb(self) -> Ramp? {
+  if self is :ramp(ramp) and ramp.is_rising() { ramp } else { none }
+}
+
 pub fn Stage.title(self) -> Text {
   match self {
     :ramp(ramp) => "{ramp.name} ramp"
