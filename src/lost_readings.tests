@@ -1,6 +1,9 @@
 // Whole firings, of which the log has lost a part.
 import ./firing { Firing }
-import ./helpers { Point, Program, carried_out, fired, mug, said, segments_of, step, with_gap }
+import ./helpers {
+  Point, Program, carried_out, fired, mug, needing, said, segments_of, step, with_gap,
+}
+import ./kiln_log { KilnLog }
 import ./rating { rate }
 
 // After its peak, this program cools to 950° and climbs again.
@@ -60,4 +63,27 @@ test "a long gap in which the kiln came near its peak leaves a piece uncertain" 
       expect rate(with_gap(whole, start, end), mug(0, 100_000)) == :uncertain
     }
   }
+}
+
+// The logger only ran from one minute to the other.
+fn logged(whole: Firing, start: Int, end: Int) -> Firing {
+  Firing.new(whole.schedule, KilnLog.new(whole.log.readings[start..end + 1]), whole.rates)
+}
+
+// Its holds last from minute 16 to 46, from 270 to 285 and from 319 to 339. It ends at 489.
+fn dried_and_dropped() -> Firing {
+  segments = [step("dry", 300, 100, 30), step("top", 300, 1220, 15), step("drop", 300, 1050, 20)]
+  fired(segments, carried_out(segments))
+}
+
+test "a hold may have been served before the log began" {
+  firing = logged(dried_and_dropped(), each(36, 100), 489)
+  expect said(firing, needing(["dry"])).starts_with("uncertain; dry hold: ")
+  expect said(firing, needing(["top", "drop"])) == "in range"
+}
+
+test "or after it ended" {
+  firing = logged(dried_and_dropped(), 0, each(310, 326))
+  expect said(firing, needing(["drop"])).starts_with("uncertain; drop hold: ")
+  expect said(firing, needing(["dry", "top"])) == "in range"
 }
