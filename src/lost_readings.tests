@@ -87,3 +87,15 @@ test "or after it ended" {
   expect said(firing, needing(["drop"])).starts_with("uncertain; drop hold: ")
   expect said(firing, needing(["dry", "top"])) == "in range"
 }
+
+test "whatever part of the log is lost, a served hold never underfires a piece" (program: Program) {
+  segments = segments_of(program)
+  whole = fired(segments, carried_out(segments))
+  held = segments.filter(segment => segment.hold > 0)
+  piece = needing(held.map(segment => segment.name[..]))
+  expect rate(whole, piece) == :in_range
+  for (start, end) in stretches(whole) {
+    expect rate(with_gap(whole, start, end), piece) != :underfired
+    expect rate(logged(whole, start, end), piece) != :underfired
+  }
+}
