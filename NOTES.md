@@ -30,6 +30,7 @@ None.
 - Two holds that the kiln is on target for at once are told apart by the clock.
 - A hold that's needed "as planned" may be short by the timing tolerance. A length that a piece gives is exact.
 - A hold that may have been served between readings, in a gap, in noise or while the kiln lingered beside it makes a piece uncertain and not underfired.
+- If the log starts too late to show the kiln coming to a hold, or ends too soon to show it leaving, the hold may have run as planned. A piece that needs no more than that is uncertain.
 - Limits are inclusive. A piece that's both overfired and short of a hold is overfired.
 - "The peak" is the planned one, or where the climb to it seems to have stopped if that's lower. If the program comes near its peak, cools and climbs again, and any of those climbs seems to have stopped short, it's as low as the valley between them.
 - A gap away from the peak adds anything from no heat to that of staying at its hotter end. A piece is uncertain if that could tip it.

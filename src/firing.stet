@@ -4,7 +4,7 @@ import ./kiln_log { Interval, KilnLog, highest_temperature }
 import ./lingering { widest_span }
 import ./lingering_rule { takes_in_lingering }
 import ./maturity { Heat, MaturityTable }
-import ./measures { recorded_heat, recorded_heat_in }
+import ./measures { is_cut_off, recorded_heat, recorded_heat_in }
 import ./outcome { Outcome }
 import ./schedule { Ramp, Schedule }
 import ./tolerances { Tolerances }
@@ -41,6 +41,9 @@ pub type Firing {
       @log,
       @tolerances.temperature.units,
     )
+  }
+  claim every outcome in @outcomes {
+    outcome.cut_off == is_cut_off(outcome.span, @log.readings, @tolerances.temperature)
   }
   claim @gap_heat >= 0
   claim @gap_heat == @log.intervals.sum(interval => most_hidden_in(interval, @rates, @tolerances))
@@ -141,6 +144,10 @@ fn outcomes_of(
     )
   }
 
+  claim every outcome in result {
+    outcome.cut_off == is_cut_off(outcome.span, log.readings, tolerances.temperature)
+  }
+
   spans = align(schedule, log, tolerances.temperature)
   var outcomes = List<Outcome>()
   for at, span in spans {
@@ -155,7 +162,8 @@ fn outcomes_of(
     }
 
     widest = widest_span(at, schedule.stages, spans, log, tolerances)
-    outcomes.push(Outcome.new(schedule.stages[at], span, widest, log, rates, tolerances))
+    cut_off = is_cut_off(span, log.readings, tolerances.temperature)
+    outcomes.push(Outcome.new(schedule.stages[at], span, widest, cut_off, log, rates, tolerances))
   }
 
   outcomes

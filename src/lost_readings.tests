@@ -4,6 +4,7 @@ import ./helpers {
   Point, Program, carried_out, fired, mug, needing, said, segments_of, step, with_gap,
 }
 import ./kiln_log { KilnLog }
+import ./piece { HoldNeed, Piece }
 import ./rating { rate }
 
 // After its peak, this program cools to 950° and climbs again.
@@ -86,6 +87,25 @@ test "or after it ended" {
   firing = logged(dried_and_dropped(), 0, each(310, 326))
   expect said(firing, needing(["drop"])).starts_with("uncertain; drop hold: ")
   expect said(firing, needing(["dry", "top"])) == "in range"
+}
+
+test "such a hold is allowed the time that was planned, and no more" {
+  firing = logged(dried_and_dropped(), 0, 326)
+  expect said(firing, needing_drop(20))
+    == "uncertain; drop hold: held 0:07 of the 0:20 it needs, and perhaps the rest outside the log"
+  expect said(firing, needing_drop(21)) == "underfired; drop hold: held 0:07 of the 0:21 it needs"
+}
+
+fn needing_drop(minutes: Int) -> Piece {
+  Piece { ..mug(0, 100), holds: :listed([HoldNeed { name: "drop", seconds: minutes * 60 }]) }
+}
+
+test "a hot start or end doesn't excuse a hold that the log shows was skipped" {
+  segments = [step("burn", 300, 600, 30), step("top", 300, 1220), step("anneal", 300, 500, 30)]
+  whole = fired(segments, [(0, 20), (240, 1220), (424, 300)])
+  expect rate(logged(whole, 0, 300), needing(["burn"])) == :underfired
+  expect rate(logged(whole, 200, 424), needing(["anneal"])) == :underfired
+  expect rate(logged(whole, 114, 386), needing([each("burn", "anneal")])) == :underfired
 }
 
 test "whatever part of the log is lost, a served hold never underfires a piece" (program: Program) {

@@ -7,7 +7,7 @@ import ./maturity { Heat, MaturityTable }
 import ./ripple { ripple }
 import ./schedule { Hold }
 import ./tolerances { Tolerances }
-import ./units { Degrees, Seconds }
+import ./units { Degrees, Margin, Seconds }
 
 // Steepness is measured over at least this long, so that a relay's cycling doesn't count.
 const steepness_seconds = 900
@@ -36,31 +36,46 @@ pub fn recorded_heat_in(interval: Interval, rates: MaturityTable, max_gap: Secon
 pub data HoldTime { at_least: Int, at_most: Int }
 pub type HoldResult = served | missed | unconfirmed
 
-// `span` is the hold's stage, and `widest` adds the time that the kiln lingered beside it.
+// Whether a stage may have begun before the log did, or ended after it. The log then doesn't show
+// the kiln coming to it, or doesn't show it leaving.
+pub fn is_cut_off(span: Span, readings: [Reading], tolerance: Margin) -> Bool {
+  (first, last) = (readings[span.start].temperature, readings[span.end].temperature)
+  readings[..span.start].all(reading => (reading.temperature - first).abs() <= tolerance)
+    or readings[span.end..].all(reading => (reading.temperature - last).abs() <= tolerance)
+}
+
+// `span` is the hold's stage, and `widest` adds the time that the kiln lingered beside it. A hold
+// that's cut off by an end of the log may have run as planned.
 pub fn hold_time(
   hold: Hold,
   span: Span,
   widest: Span,
+  cut_off: Bool,
   log: KilnLog,
   tolerances: Tolerances,
 ) -> HoldTime {
   claim result.at_least == seconds_held(hold, log.intervals[span.start..span.end], tolerances)
   claim result.at_least <= result.at_most
   claim result.at_most <= seconds_possible(hold, log.intervals, log.ripples, tolerances)
+    or (cut_off and result.at_most == hold.seconds)
+  claim if cut_off { result.at_most >= hold.seconds }
   claim is_under(result.at_most + 1, hold, span, widest, log, tolerances)
 
   blurred = with_blurred_ends(span, hold, log, tolerances)
   (start, end) = (min(widest.start, blurred.start), max(widest.end, blurred.end))
   with_neighbors = log.intervals[max(start - 1, 0)..min(end + 1, log.intervals.size)]
   floor = lowest_reading(hold, with_neighbors, log.ripples, tolerances)
-  at_most = with_neighbors.sum(interval => {
+  logged = with_neighbors.sum(interval => {
     may_be_held = interval.is_gap(tolerances.max_gap) or interval.hottest() >= floor
     if may_be_held { interval.seconds() } else { 0 }
   })
 
-  prove at_most == seconds_around(hold, start, end, log, tolerances)
+  prove logged == seconds_around(hold, start, end, log, tolerances)
   proof bounds_all_within(hold, span, start, end, log, tolerances)
-  HoldTime { at_least: confirmed_seconds(hold, span, log, tolerances), at_most }
+  HoldTime {
+    at_least: confirmed_seconds(hold, span, log, tolerances),
+    at_most: if cut_off { max(logged, hold.seconds) } else { logged },
+  }
 }
 
 pub fn confirmed_seconds(hold: Hold, span: Span, log: KilnLog, tolerances: Tolerances) -> Int {

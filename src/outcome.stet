@@ -25,7 +25,8 @@ pub data Plan { seconds: Seconds, heat: Heat }
 pub data Outcome {
   stage: Stage,
   span: Span,
-  widest: Span,  // With the time that the kiln lingered beside it, if it's a hold.
+  widest: Span,   // With the time that the kiln lingered beside it, if it's a hold.
+  cut_off: Bool,  // Whether it may have begun before the log, or ended after it.
   first: Reading,
   last: Reading,
   heat: Heat,                   // Only what was recorded.
@@ -37,11 +38,13 @@ pub fn Outcome.new(
   stage: Stage,
   span: Span,
   widest: Span,
+  cut_off: Bool,
   log: KilnLog,
   rates: MaturityTable,
   tolerances: Tolerances,
 ) -> Outcome {
   claim result.stage == stage and result.span == span and result.widest == widest
+  claim result.cut_off == cut_off
   claim result.heat == recorded_heat(log.intervals[span.start..span.end], rates, tolerances.max_gap)
 
   first = log.readings[span.start]
@@ -49,11 +52,12 @@ pub fn Outcome.new(
     stage,
     span,
     widest,
+    cut_off,
     first,
     last: log.readings[span.end],
     heat: recorded_heat(log.intervals[span.start..span.end], rates, tolerances.max_gap),
     plan: plan_for(stage, first.temperature, rates),
-    deviations: deviations_in(stage, span, widest, log, tolerances),
+    deviations: deviations_in(stage, span, widest, cut_off, log, tolerances),
   }
 }
 
@@ -82,13 +86,14 @@ fn deviations_in(
   stage: Stage,
   span: Span,
   widest: Span,
+  cut_off: Bool,
   log: KilnLog,
   tolerances: Tolerances,
 ) -> List<Deviation> {
   if span.start == span.end { return [:not_seen] }
   var found: List<Deviation> = match stage {
     :ramp(ramp) => ramp_deviations(ramp, log.readings[span.start..span.end + 1], tolerances)
-    :hold(hold) => hold_deviations(hold, span, widest, log, tolerances)
+    :hold(hold) => hold_deviations(hold, span, widest, cut_off, log, tolerances)
     :off => []
   }
 
@@ -117,11 +122,12 @@ fn hold_deviations(
   hold: Hold,
   span: Span,
   widest: Span,
+  cut_off: Bool,
   log: KilnLog,
   tolerances: Tolerances,
 ) -> List<Deviation> {
   var found = List<Deviation>()
-  time = hold_time(hold, span, widest, log, tolerances)
+  time = hold_time(hold, span, widest, cut_off, log, tolerances)
   match time.against(tolerances.shortest(hold.seconds)) {
     :served => if time.at_least > tolerances.longest(hold.seconds) { found.push(:ran_long) }
     :missed => found.push(:cut_short)

@@ -98,9 +98,17 @@ pub spec fn got_every_hold(firing: Firing, piece: Piece) -> Bool {
   }
 }
 
+// Whether an end of the log cuts off this hold, and the piece needs no more of it than was planned.
+pub spec fn may_be_unlogged(firing: Firing, piece: Piece, outcome: Outcome) -> Bool {
+  outcome.cut_off
+    and outcome.stage is :hold(hold)
+    and piece.seconds_needed(hold, firing.schedule, firing.tolerances) <= hold.seconds
+}
+
 pub spec fn rules_out_a_hold(firing: Firing, piece: Piece) -> Bool {
   any outcome in firing.outcomes {
     outcome.stage is :hold(hold)
+      and not may_be_unlogged(firing, piece, outcome)
       and is_under(
         piece.seconds_needed(hold, firing.schedule, firing.tolerances),
         hold,
@@ -116,6 +124,7 @@ pub spec fn rules_out_a_hold(firing: Firing, piece: Piece) -> Bool {
 pub spec fn has_no_time_for_a_hold(firing: Firing, piece: Piece) -> Bool {
   any outcome in firing.outcomes {
     outcome.stage is :hold(hold)
+      and not may_be_unlogged(firing, piece, outcome)
       and seconds_possible(hold, firing.log.intervals, firing.log.ripples, firing.tolerances)
         < piece.seconds_needed(hold, firing.schedule, firing.tolerances)
   }
@@ -138,12 +147,13 @@ pub fn has_hold_that_is(wanted: HoldResult, firing: Firing, piece: Piece) -> Boo
   firing.outcomes.any(outcome => check_hold(firing, piece, outcome)?.result == wanted)
 }
 
-pub data HoldCheck { time: HoldTime, needed: Seconds, result: HoldResult }
+pub data HoldCheck { time: HoldTime, needed: Seconds, result: HoldResult, cut_off: Bool }
 
 // Returns none for a stage that isn't a hold.
 pub fn check_hold(firing: Firing, piece: Piece, outcome: Outcome) -> HoldCheck? {
   :hold(hold) = outcome.stage else return none
-  time = hold_time(hold, outcome.span, outcome.widest, firing.log, firing.tolerances)
+  time =
+    hold_time(hold, outcome.span, outcome.widest, outcome.cut_off, firing.log, firing.tolerances)
   needed = piece.seconds_needed(hold, firing.schedule, firing.tolerances)
-  HoldCheck { time, needed, result: time.against(needed) }
+  HoldCheck { time, needed, result: time.against(needed), cut_off: outcome.cut_off }
 }

@@ -84,7 +84,8 @@ fn reason_text(reason: Reason) -> Text {
 
 fn hold_text(check: HoldCheck) -> Text {
   held = "held {clock_text(check.time.at_least)} of the {clock_text(check.needed)} it needs"
-  if check.result == :missed { held } else { "{held}, and perhaps the rest between readings" }
+  if check.result == :missed { return held }
+  "{held}, and perhaps the rest {if check.cut_off { "outside the log" } else { "between readings" }}"
 }
 
 fn degrees(value: Degrees) -> Text { "{value.text().without_trailing_zeros()}°" }
