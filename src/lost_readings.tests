@@ -4,8 +4,10 @@ import ./helpers {
   Point, Program, carried_out, fired, mug, needing, said, segments_of, step, with_gap,
 }
 import ./kiln_log { KilnLog }
+import ./log_file { read_log }
 import ./piece { HoldNeed, Piece }
 import ./rating { rate }
+import ./units { clock_text }
 
 // After its peak, this program cools to 950° and climbs again.
 fn reheated() -> Firing {
@@ -118,4 +120,27 @@ test "whatever part of the log is lost, a served hold never underfires a piece" 
     expect rate(with_gap(whole, start, end), piece) != :underfired
     expect rate(logged(whole, start, end), piece) != :underfired
   }
+}
+
+// The logger ran throughout, but wrote no temperature after the minute `start`, up to `end`.
+fn with_blanks(whole: Firing, start: Int, end: Int) -> Firing {
+  var text = "time,temperature\n"
+  for minute, reading in whole.log.readings {
+    cell = if start < minute <= end { "" } else { "{reading.temperature}" }
+    text.add("{clock_text(reading.time)},{cell}\n")
+  }
+
+  Firing.new(whole.schedule, read_log(text), whole.rates)
+}
+
+test "readings that are missed from the peak to the log's end are a gap, if they last long enough" {
+  whole = fired([step("top", 300, 1220, 15)], [(0, 20), (240, 1220), (600, 1220)])
+  expect said(with_blanks(whole, 254, 600), mug(0, 100))
+    == "uncertain; top hold: the log ends near its peak, and the kiln may have gone on firing"
+  expect rate(with_blanks(logged(whole, 0, 270), 254, 270), mug(0, 100)) == :uncertain
+  expect rate(with_blanks(logged(whole, 0, 269), 254, 269), mug(0, 100)) == :in_range
+}
+
+test "they don't matter once the kiln has cooled" {
+  expect rate(with_blanks(dried_and_dropped(), 350, 489), mug(0, 100)) == :in_range
 }
