@@ -64,6 +64,10 @@ test "a long gap in which the kiln came near its peak leaves a piece uncertain" 
   for (start, end) in stretches(whole) {
     if whole.log.readings[start..end].any(lost => lost.temperature >= whole.peak - 100) {
       expect rate(with_gap(whole, start, end), mug(0, 100_000)) == :uncertain
+
+      // A log of one reading is refused.
+      if end - start == whole.log.intervals.size { continue }
+      expect rate(with_blanks(whole, start, end), mug(0, 100_000)) == :uncertain
     }
   }
 }
