@@ -18,7 +18,7 @@ None.
 - A ramp that's too steep for a piece is a warning, and doesn't change its rating.
 - A gap is "long" if it's over 15 minutes, and "near" the peak within 100°. Both are settings.
 - A reading above a piece's top temperature proves overfiring, even when there's a gap.
-- The end of the log is a gap if it stops near the peak before the schedule has been carried out. A log that stops after that is judged as it stands, and the report says that the cooling wasn't counted.
+- The end of the log is a gap if it stops near the peak before the schedule has been carried out. A log that stops after that is judged as it stands, and the report says that the cooling wasn't counted. But if it runs on with blank temperatures, those are a gap like any other.
 - A last stage, "kiln off", takes whatever is logged after the program. A wait before the program starts is part of the first ramp.
 - A ramp ends when the kiln reaches its target, or gets no nearer for three minutes while within tolerance. If it's logged a whole degree at a time, that wait is at least twice as long as each degree took. Failing those, it ends where it came nearest. With no hold after it, it also takes any overshoot or pause there.
 - A hold ends when the kiln sets off from it for good. A dip pauses its clock, and an overshoot doesn't, even if the kiln never comes back on target.

@@ -96,7 +96,7 @@ pub fn Firing.new(
 
   near_peak = min(peak, lowest_peak(outcomes, schedule.peak, tolerances)) - tolerances.near_peak
   var unknowns =
-    gaps_reaching(near_peak, log, tolerances) + open_ends(near_peak, outcomes, tolerances)
+    gaps_reaching(near_peak, log, tolerances) + open_ends(near_peak, outcomes, log, tolerances)
   if peak > rates.top().temperature { unknowns.push(:above_table(rates.top().temperature)) }
 
   Firing { schedule, log, rates, tolerances, outcomes, heat, gap_heat, peak, unknowns }
@@ -245,14 +245,20 @@ fn gaps_reaching(floor: Degrees, log: KilnLog, tolerances: Tolerances) -> List<U
   gaps
 }
 
-// The time before a log, or after it, is a gap with only one end.
-fn open_ends(floor: Degrees, outcomes: [Outcome], tolerances: Tolerances) -> List<Unknown> {
+// The time before a log, or after it, is a gap with only one end. A logger may stop with the
+// program, but one that runs on and reads nothing has failed.
+fn open_ends(
+  floor: Degrees,
+  outcomes: [Outcome],
+  log: KilnLog,
+  tolerances: Tolerances,
+) -> List<Unknown> {
   var found = List<Unknown>()
   if outcomes[0].first.temperature >= floor { found.push(:starts_near_peak) }
   last = outcomes[outcomes.size - 1].last.temperature
-  if last >= floor and not is_finished(outcomes[..outcomes.size - 1], last, tolerances) {
-    found.push(:ends_near_peak)
-  }
+  is_whole = log.unread_tail <= tolerances.max_gap
+    and is_finished(outcomes[..outcomes.size - 1], last, tolerances)
+  if last >= floor and not is_whole { found.push(:ends_near_peak) }
 
   found
 }

@@ -22,6 +22,7 @@ pub type KilnLog {
   pub readonly readings: List<Reading>,
   pub readonly intervals: List<Interval>,
   pub readonly ripples: Bool,
+  pub readonly unread_tail: Seconds,  // How long the logger ran on after its last reading.
 }
   claim @readings.size >= 2 and @intervals.size == @readings.size - 1
   claim every at, interval in @intervals {
@@ -39,12 +40,15 @@ pub spec fn in_order(readings: [Reading]) -> Bool {
 pub type LogError = too_short | out_of_order(reading: Size)
 
 // Readings that are out of order are refused and not sorted: they mean that the clock was changed,
-// or that two firings were mixed.
-pub fn KilnLog.new(readings: [Reading]) -> KilnLog fails LogError {
+// or that two firings were mixed. `last_missed` is the time of the last reading that was missed.
+pub fn KilnLog.new(readings: [Reading], last_missed: Seconds = 0) -> KilnLog fails LogError {
   claim succeeds
     == (readings.size >= 2
       and every at in 1..readings.size { readings[at - 1].time < readings[at].time })
   claim if succeeds { result.readings == readings }
+  claim if succeeds {
+    result.unread_tail >= last_missed - readings[readings.size - 1].time
+  }
 
   if readings.size < 2 { fail :too_short }
   var intervals = List<Interval>()
@@ -53,7 +57,8 @@ pub fn KilnLog.new(readings: [Reading]) -> KilnLog fails LogError {
     intervals.push(Interval { start: readings[at - 1], end: readings[at] })
   }
 
-  KilnLog { readings, intervals, ripples: has_ripple(readings) }
+  unread_tail = max(last_missed - readings[readings.size - 1].time, 0)
+  KilnLog { readings, intervals, ripples: has_ripple(readings), unread_tail }
 }
 
 pub fn highest_temperature(readings: [Reading]) -> Temperature {

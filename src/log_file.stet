@@ -13,12 +13,13 @@ const not_later = "time must be at least a second later than in the row before"
 pub fn read_log(text: Str) -> KilnLog fails BadInput {
   var rows = Sheet.new(text, ["time", "temperature"])
   var readings = List<Reading>(), lines = List<Size>()
-  var first: Stamp? = none
+  var first: Stamp? = none, last_missed: Seconds = 0
   while rows.next() {
     stamp = rows.required("time", a_stamp, read_stamp)
 
-    // A blank is a reading that was missed, which just makes an interval longer.
-    temperature = rows.optional("temperature", a_temperature, read_temperature) else continue
+    // A blank is a reading that was missed, and the log begins with the first that wasn't.
+    logged = rows.optional("temperature", a_temperature, read_temperature)
+    if logged is none and readings.is_empty() { continue }
     origin = first else stamp
     first = origin
     if stamp.style != origin.style {
@@ -27,11 +28,16 @@ pub fn read_log(text: Str) -> KilnLog fails BadInput {
 
     elapsed = if stamp.style == :elapsed { stamp.seconds } else { stamp.seconds - origin.seconds }
     seconds = Seconds.of(elapsed) else fail rows.problem(not_later)
+    temperature = logged else {
+      last_missed = max(last_missed, seconds)
+      continue
+    }
+
     readings.push(Reading { time: seconds, temperature })
     lines.push(rows.line())
   }
 
-  KilnLog.new(readings) catch e {
+  KilnLog.new(readings, last_missed) catch e {
     fail match e {
       :too_short => BadInput { line: none, message: "a log needs at least two readings" }
       :out_of_order(at) => BadInput { line: lines[at], message: not_later }

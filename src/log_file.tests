@@ -28,6 +28,7 @@ test "a bad log is refused, with its line" {
   expect refusal("2027-01-08 10:00,20\n2027-01-08 09:00,21") == "line 3: {not_later}"
   expect refusal("0:00,20\n2027-01-08 09:00,21")
     == "line 3: time must be written as in the first row"
+  expect refusal("0:00,20\n2027-01-08 09:00,") == "line 3: time must be written as in the first row"
   expect refusal("5,20") == "line 2: time must be {a_stamp}, not \"5\""
   expect refusal(",20") == "line 2: time is blank"
   expect refusal("0:00,\"20") == "line 2: a quote isn't closed"
