@@ -626,3 +626,21 @@ test "nor does one that was served above its target" (
   firing = fired([step("soak", 60, 800, held), step("top", 60, 900)], points, minutes_apart)
   expect judge(ripple.over(firing), needing(["soak"])).rating != :underfired
 }
+
+test "a power cut late in the climb doesn't make a hold of the climb before it" {
+  segments = [step("soak", 180, 1100, 30), step("top", 60, 1220)]
+  points: List<Point> = [(0, 20), (360, 1100), (460, 1200), (490, 1090), (620, 1220), (750, 700)]
+  firing = fired(segments, points)
+  expect said(firing, needing(["soak"])).starts_with("uncertain; soak hold: held 0:00 ")
+  expect firing.outcomes[2].deviations == [:slow]
+}
+
+test "nor does a second hold at the same temperature" {
+  segments = [
+    step("soak", 180, 800, 30),
+    step("more", 180, each(800, 803), 30),
+    step("top", 60, 900),
+  ]
+  firing = fired(segments, [(0, 20), (260, 800), (360, 900), (420, 500)])
+  expect said(firing, needing(["soak"])) == "underfired; soak hold: held 0:00 of the 0:27 it needs"
+}
