@@ -4,6 +4,7 @@ import ./firing { Firing }
 import ./helpers { Point, degrees, fired, model_ripples, mug, needing, said, step, with_gap }
 import ./kiln_log { KilnLog, Reading }
 import ./piece { Piece }
+import ./rating { check_hold }
 import ./report { report }
 import ./schedule { Segment }
 import ./units { Degrees }
@@ -643,4 +644,37 @@ test "nor does a second hold at the same temperature" {
   ]
   firing = fired(segments, [(0, 20), (260, 800), (360, 900), (420, 500)])
   expect said(firing, needing(["soak"])) == "underfired; soak hold: held 0:00 of the 0:27 it needs"
+}
+
+type Fall = Int where 0 <= it <= 700
+
+// The kiln climbs straight through 800°, and for 10° more once the time for its holds is up. Then
+// it falls by any amount, and goes on to the top.
+test "a climb that outlasts a skipped hold never confirms it, whatever comes next" (
+  planned: HoldMinutes,
+  second: OnTarget?,
+  speed: TiredSpeed,
+  fall: Fall,
+  minutes_apart: MinutesApart,
+  ripple: Ripple?,
+) {
+  var holds = List.filled(1, step("soak", 180, 800, planned))
+  if second is some(target) { holds.push(step("more", none, target, 20)) }
+
+  climbed = (planned + 20) * speed / 60 + 10
+  (cut, top) = (100 + climbed * 60 / speed, degrees(850 + climbed))
+  arrived = cut + 30 + (fall + 50) * 60 / speed
+  points: List<Point> = [
+    (0, 500),
+    (100, 800),
+    (cut, degrees(800 + climbed)),
+    (cut + 30, degrees(800 + climbed - fall)),
+    (arrived, top),
+    (arrived + 60, 500),
+  ]
+  steady = fired(holds + [step("top", 60, top)], points, minutes_apart)
+  firing = if ripple is some(kind) { kind.over(steady) } else { steady }
+  for outcome in firing.outcomes {
+    expect check_hold(firing, needing(["soak", "more"]), outcome)?.result != :served
+  }
 }
