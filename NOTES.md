@@ -20,14 +20,14 @@ None.
 - A reading above a piece's top temperature proves overfiring, even when there's a gap.
 - The end of the log is a gap if it stops near the peak before the schedule has been carried out. A log that stops after that is judged as it stands, and the report says that the cooling wasn't counted. But if it runs on with blank temperatures, those are a gap like any other.
 - A last stage, "kiln off", takes whatever is logged after the program. A wait before the program starts is part of the first ramp.
-- A ramp ends when the kiln reaches its target, or gets no nearer for three minutes while within tolerance. If it's logged a whole degree at a time, that wait is at least twice as long as each degree took. Failing those, it ends where it came nearest. With no hold after it, it also takes any overshoot or pause there.
-- A hold ends when the kiln sets off from it for good. A dip pauses its clock, and an overshoot doesn't, even if the kiln never comes back on target.
+- A ramp ends when the kiln reaches its target, or gets no nearer for three minutes while within tolerance. If it's logged a whole degree at a time, that wait is at least twice as long as each degree took. Failing those, it ends where it came nearest. With no hold after it, it also takes any pause there, and any overshoot unless a climb follows.
+- A hold ends when the kiln sets off from it for good. A dip pauses its clock, and an overshoot doesn't, even if the kiln never comes back on target. Before a climb, a kiln that's still rising once the hold's time is up has set off, even if it falls back later.
 - A drift within tolerance is still the hold if the kiln then leaves much more quickly. That's judged by its slowest pace over the first few degrees past the tolerance.
 - Falling past the target of a cooling ramp is a dip. Only time above a target counts as overshooting it.
 - A log ripples if it bends back and forth a dozen times, or as few as eight if it's short. Ripple anywhere in it counts for all of its holds.
 - In a rippling log, a hold's ends are fitted as README.md says, with a minute's grace each. A reading just below the tolerance still pauses its clock, but doesn't prove that the hold was missed.
 - A pause above a hold's target, before a climb, is the hold's overshoot if the kiln got that hot in the first half of the hold, and is under halfway up the climb.
-- Two holds that the kiln is on target for at once are told apart by the clock.
+- Two holds that the kiln is on target for at once are told apart by the clock. Both end if it sets off early.
 - A hold that's needed "as planned" may be short by the timing tolerance. A length that a piece gives is exact.
 - A hold that may have been served between readings, in a gap, in noise or while the kiln lingered beside it makes a piece uncertain and not underfired.
 - If the log starts too late to show the kiln coming to a hold, or ends too soon to show it leaving, the hold may have run as planned. A piece that needs no more than that is uncertain.

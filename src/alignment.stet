@@ -6,11 +6,11 @@ import ./edges {
   Exit, could_leave_at, ends_hold, ends_ramp, ends_rippling_hold, ends_rippling_ramp, is_staying,
   is_under_way, short_of, speeds_up, stays_below,
 }
-import ./kiln_log { KilnLog, Reading, in_order }
+import ./kiln_log { KilnLog, Reading, highest_temperature, in_order }
 import ./leveling { fitted_edge, reach }
 import ./ripple { ripple }
 import ./schedule { Ramp, Schedule, Stage }
-import ./units { Degrees, Margin, Seconds, Temperature }
+import ./units { Degrees, Margin, Temperature }
 
 // The kiln has leveled off if it gets no nearer to its target in this long.
 const settling_seconds = 180
@@ -147,17 +147,21 @@ fn fitted_departure(
   claim result <= left
 
   last = readings[left].temperature
-  away = readings[left..].find_where(reading => {
+  clear = readings[left..].find_where(reading => {
     has_arrived = next is :ramp(ramp)
       and distance_left(ramp, target) > tolerance
       and distance_left(ramp, reading.temperature) <= 0
     has_arrived or (reading.temperature - last).abs() > reach
   }) else (readings.size - 1 - left)
 
+  away = summit(readings[left..left + clear + 1]) else clear
+
   // A climb may set off from an overshoot. The kiln was then level above the tolerance, and its
   // rise to there is no part of the fit.
   risen = readings[..left].find_where(reading => reading.temperature >= last - ripple) else left
-  since = if last > target + tolerance { risen } else { 0 }
+  is_above =
+    readings[left..left + max(away, 1)].all(reading => reading.temperature > target + tolerance)
+  since = if is_above { risen } else { 0 }
   inward = readings[since..left + away + 1].reversed()
   edge = if inward[0].temperature > last {
     fitted_edge(inward, away, max(tolerance, last - target + ripple * 2), now => now - target)
@@ -166,6 +170,16 @@ fn fitted_departure(
   }
 
   min(left, left + away - edge)
+}
+
+// If the kiln surely rose from the first reading and then fell back to it, finds where it turned.
+fn summit(readings: [Reading]) -> Size? {
+  claim if result is some(at) { at < readings.size }
+
+  foot = readings[0].temperature
+  out = try readings.find_where(reading => reading.temperature > foot + ripple * 3)
+  back = try readings[out..].find_where(reading => reading.temperature <= foot)
+  readings[..out + back].find_max_by(reading => reading.temperature)
 }
 
 // Finds where the kiln reached the ramp's target, or leveled off within tolerance of it. If it did
@@ -226,7 +240,7 @@ fn turning_distance(ramp: Ramp, later: [Stage]) -> Degrees? {
 // stay, and nor does a dip that it came back from.
 fn departure(
   target: Temperature,
-  planned: Seconds,
+  planned: Int,
   later: [Stage],
   readings: [Reading],
   tolerance: Margin,
@@ -244,7 +258,7 @@ fn departure(
       reached = readings[next_end].temperature
       if progress(next, target, reached) <= tolerance {
         if distance_left(next, reached) <= tolerance {
-          return last_on_time(target, planned, readings, tolerance)  // It's on both targets.
+          return last_on_time(target, planned, later, readings, tolerance)  // It's on both targets.
         }
 
         return last_before_cooling(target, readings, tolerance)  // The ramp never got going.
@@ -252,19 +266,23 @@ fn departure(
 
       both = readings[..next_end + 1]
       way: Way = if next.is_rising() { :up } else { :down }
-      left = last_at_target(target, both, tolerance, way)
+      setback = if way == :up { first_setback(target, planned, both, tolerance) } else { none }
+      stay = both[..setback else both.size]
+      left = last_at_target(target, stay, tolerance, way)
+      proof stays_in_whole(way.exit(target, tolerance), both, stay.size, left)
       end = if way == :up { overshoot_end(target, planned, both, left, tolerance) } else { left }
       proof stays_in_whole(way.exit(target, tolerance), readings, next_end + 1, end)
       end
     }
-    :ramp(_) | :hold(_) => last_on_time(target, planned, readings, tolerance)
+    :ramp(_) | :hold(_) => last_on_time(target, planned, later, readings, tolerance)
   }
 }
 
 // When the next stage is at much the same temperature, only the clock can tell the two apart.
 fn last_on_time(
   target: Temperature,
-  planned: Seconds,
+  planned: Int,
+  later: [Stage],
   readings: [Reading],
   tolerance: Margin,
 ) -> Size {
@@ -273,11 +291,35 @@ fn last_on_time(
     is_staying(Way.down.exit(target, tolerance), readings, result)
   }
 
-  overdue =
-    readings.find_where(reading => reading.time - readings[0].time > planned) else readings.size
+  // However early the kiln sets off for somewhere else, that ends them all.
+  away = 1
+    + (later[1..].find_where(stage => {
+      stage is :off or (stage is :ramp(ramp) and distance_left(ramp, target) > tolerance)
+    }) else panic("the last stage is off"))
+
+  in_all = planned + later[..away].sum(stage => if stage is :hold(hold) { hold.seconds } else { 0 })
+  stay = readings[..departure(target, in_all, later[away..], readings, tolerance) + 1]
+  overdue = stay.find_where(reading => reading.time - stay[0].time > planned) else stay.size
   end = last_before_cooling(target, readings[..overdue], tolerance)
   proof stays_in_whole(Way.down.exit(target, tolerance), readings, overdue, end)
   end
+}
+
+// `readings` cover a stay and the climb after it. A kiln that's still rising once the stay's time
+// is up isn't overshooting. This finds where it falls back to `target`, as it may in a power cut.
+fn first_setback(
+  target: Temperature,
+  planned: Int,
+  readings: [Reading],
+  tolerance: Margin,
+) -> Size? {
+  claim if result is some(at) { at < readings.size }
+
+  overdue = try readings.find_where(reading => reading.time - readings[0].time > planned)
+  crest = max(highest_temperature(readings[..overdue]), target + tolerance)
+  climbing = try readings.find_where(reading => reading.temperature > crest)
+  climbing
+    + try readings[climbing..].find_where(reading => reading.temperature <= target + tolerance)
 }
 
 // `readings` cover a stay and the climb after it, and the kiln rose from `target` for good at
@@ -285,7 +327,7 @@ fn last_on_time(
 // then begins where it set off again. Otherwise this returns `left`.
 fn overshoot_end(
   target: Temperature,
-  planned: Seconds,
+  planned: Int,
   readings: [Reading],
   left: Size,
   tolerance: Margin,

@@ -632,7 +632,7 @@ test "a power cut late in the climb doesn't make a hold of the climb before it" 
   segments = [step("soak", 180, 1100, 30), step("top", 60, 1220)]
   points: List<Point> = [(0, 20), (360, 1100), (460, 1200), (490, 1090), (620, 1220), (750, 700)]
   firing = fired(segments, points)
-  expect said(firing, needing(["soak"])).starts_with("uncertain; soak hold: held 0:00 ")
+  expect said(firing, needing(["soak"])) == "underfired; soak hold: held 0:00 of the 0:27 it needs"
   expect firing.outcomes[2].deviations == [:slow]
 }
 
@@ -646,10 +646,44 @@ test "nor does a second hold at the same temperature" {
   expect said(firing, needing(["soak"])) == "underfired; soak hold: held 0:00 of the 0:27 it needs"
 }
 
+test "even if ripple lifts the climb out of tolerance just as the first one's time is up" {
+  segments = [step("soak", 180, 800, 20), step("more", none, 795, 20), step("top", 60, 870)]
+  firing = fired(segments, [(0, 500), (100, 800), (380, 870), (440, 500)], 2)
+  expect said(Ripple.random(0).over(firing), needing(["soak"]))
+    .starts_with("uncertain; soak hold: ")
+}
+
+test "or if a rippling climb falls back before it's clear of the hold" {
+  segments = [step("soak", 180, 805, 20), step("top", 60, 867)]
+  points: List<Point> = [(0, 500), (100, 800), (168, 817), (198, 803), (454, 867), (514, 500)]
+  expect said(Ripple.wave(2).over(fired(segments, points, 2)), needing(["soak"]))
+    .starts_with("uncertain; soak hold: ")
+}
+
+test "an overshoot that's over within a served hold is the hold's, however late it comes" (
+  held: HoldMinutes,
+  crest: Overshoot,
+  lateness: Percent,
+) {
+  began = 100 + (held - 10) * lateness / 100
+  points: List<Point> = [
+    (0, 500),
+    (100, 800),
+    (began, 800),
+    (began + 5, degrees(800 + crest)),
+    (began + 10, 800),
+    (100 + held, 800),
+    (200 + held, 900),
+    (300 + held, 500),
+  ]
+  firing = fired([step("soak", 180, 800, held), step("top", 60, 900)], points)
+  expect said(firing, needing(["soak"])) == "in range"
+}
+
 type Fall = Int where 0 <= it <= 700
 
-// The kiln climbs straight through 800°, and for 10° more once the time for its holds is up. Then
-// it falls by any amount, and goes on to the top.
+// The kiln climbs straight through 800°, and goes on for long enough after its holds' time that the
+// readings show it. Then it falls by any amount, and climbs to the top.
 test "a climb that outlasts a skipped hold never confirms it, whatever comes next" (
   planned: HoldMinutes,
   second: OnTarget?,
@@ -661,7 +695,7 @@ test "a climb that outlasts a skipped hold never confirms it, whatever comes nex
   var holds = List.filled(1, step("soak", 180, 800, planned))
   if second is some(target) { holds.push(step("more", none, target, 20)) }
 
-  climbed = (planned + 20) * speed / 60 + 10
+  climbed = (planned + 30) * speed / 60 + 5
   (cut, top) = (100 + climbed * 60 / speed, degrees(850 + climbed))
   arrived = cut + 30 + (fall + 50) * 60 / speed
   points: List<Point> = [
@@ -674,7 +708,9 @@ test "a climb that outlasts a skipped hold never confirms it, whatever comes nex
   ]
   steady = fired(holds + [step("top", 60, top)], points, minutes_apart)
   firing = if ripple is some(kind) { kind.over(steady) } else { steady }
-  for outcome in firing.outcomes {
+
+  // A fall that comes to rest on the second target may really serve that hold.
+  for outcome in firing.outcomes.filter(stage => stage.first.time < cut * 60) {
     expect check_hold(firing, needing(["soak", "more"]), outcome)?.result != :served
   }
 }
