@@ -22,6 +22,7 @@ None.
 - A last stage, "kiln off", takes whatever is logged after the program. A wait before the program starts is part of the first ramp.
 - A ramp ends when the kiln reaches its target, or gets no nearer for three minutes while within tolerance. If it's logged a whole degree at a time, that wait is at least twice as long as each degree took. Failing those, it ends where it came nearest. With no hold after it, it also takes any pause there, and any overshoot unless a climb follows.
 - A hold ends when the kiln sets off from it for good. A dip pauses its clock, and an overshoot doesn't, even if the kiln never comes back on target. Before a climb, a kiln that's still rising once the hold's time is up has set off, even if it falls back later.
+- A fall as far as the next target is still a dip if the kiln comes back before the hold has had its time, unless that return is a later climb of the program.
 - A drift within tolerance is still the hold if the kiln then leaves much more quickly. That's judged by its slowest pace over the first few degrees past the tolerance.
 - Falling past the target of a cooling ramp is a dip. Only time above a target counts as overshooting it.
 - A log ripples if it bends back and forth a dozen times, or as few as eight if it's short. Ripple anywhere in it counts for all of its holds.

@@ -34,6 +34,56 @@ test "a dip pauses the clock that tells two holds apart" {
   expect said(firing, needing(["more"])).starts_with("underfired; more hold: ")
 }
 
+test "a dip doesn't end the climb after its hold, if it falls as far as the valley after that" {
+  segments = [
+    step("soak", 300, 950, 30),
+    step("one", 300, 1050),
+    step("dip", 300, 600),
+    step("two", 300, 1050, 30),
+  ]
+  var points: List<Point> = [(0, 20), (186, 950), (196, 950), (266, 600), (336, 950), (356, 950)]
+  points.extend([(376, 1050), (466, 600), (556, 1050), (586, 1050), (736, 300)])
+  expect rate(fired(segments, points), needing(["soak", "two"])) == :in_range
+}
+
+test "a later climb isn't a skipped hold's return from a dip" {
+  segments = [step("soak", 300, 950, 30), step("dip", 300, 600), step("top", 300, 1050, 30)]
+  points: List<Point> = [
+    (0, 20),
+    (186, 950),
+    (256, 600),
+    (346, 1050),
+    (420, 680),
+    (494, 1050),
+    (524, 1050),
+    (674, 300),
+  ]
+  expect rate(fired(segments, points), needing(["soak"])) == :underfired
+  expect rate(fired(segments, points), needing(["top"])) == :in_range
+}
+
+test "nor is a second peak that dips, if the kiln kept the hold between the two" {
+  segments = [step("one", 300, 1220, 30), step("dip", 300, 1100, 30), step("two", 300, 1220, 30)]
+  var points: List<Point> = [(0, 20), (240, 1220), (264, 1100), (294, 1100), (318, 1220)]
+  points.extend([(338, 1220), (382, 1000), (426, 1220), (436, 1220), (540, 700)])
+  expect rate(fired(segments, points), needing(["dip", "two"])) == :in_range
+}
+
+test "nor is a spike" {
+  segments = [step("top", 180, 1220, 15), step("drop", none, 1050, 20)]
+  points: List<Point> = [
+    (0, 20),
+    (400, 1220),
+    (430, 1050),
+    (450, 1050),
+    (480, 900),
+    (481, 1220),
+    (482, 890),
+    (580, 700),
+  ]
+  expect fired(segments, points).outcomes[3].first.time == 430 * 60
+}
+
 type Depth = Int where 10 <= it <= 500
 type Minute = Int where 1 <= it <= 25
 
@@ -46,6 +96,8 @@ test "however deep a dip, each hold is rated by the time that it got" (
   segments = segments_of(program)
   holds = segments.filter(segment => segment.hold > 0)
   for dipping in holds {
+    // A hold that's skipped at the same temperature could just as well be the one that dipped.
+    served = holds.filter(hold => serves_the_rest or hold.target == dipping.target)
     var points: List<Point> = [(0, 20)]
     for segment in segments {
       ramp_to(edit points, segment.target)
@@ -54,7 +106,7 @@ test "however deep a dip, each hold is rated by the time that it got" (
         ramp_to(edit points, segment.target - degrees(depth))
         ramp_to(edit points, segment.target)
         stay(edit points, 30 - dips_after)
-      } else if serves_the_rest {
+      } else if served.has(segment) {
         stay(edit points, segment.hold / 60)
       }
     }
@@ -62,8 +114,7 @@ test "however deep a dip, each hold is rated by the time that it got" (
     ramp_to(edit points, 300)
     firing = fired(segments, points)
     for hold in holds {
-      is_served = hold == dipping or serves_the_rest
-      expect rate(firing, needing([hold.name])) == if is_served { :in_range } else { :underfired }
+      expect (rate(firing, needing([hold.name])) == :in_range) == served.has(hold)
     }
   }
 }
