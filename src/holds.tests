@@ -714,3 +714,23 @@ test "a climb that outlasts a skipped hold never confirms it, whatever comes nex
     expect check_hold(firing, needing(["soak", "more"]), outcome)?.result != :served
   }
 }
+
+fn with_blip(firing: Firing, minute: Int, offset: Degrees) -> Firing {
+  offset_by(firing, firing.log.readings.map(reading => if reading.time == minute * 60 {
+    offset
+  } else {
+    0
+  }))
+}
+
+test "one reading that's a degree too high makes no hold of a slow climb, or of slow cooling" {
+  expect judge(with_blip(from_1200(tired), 521, 1), mug(30, 200)).rating != :in_range
+
+  cooled = from_1200([(480, 1220), (560, 1200), (680, 800)])
+  expect judge(with_blip(cooled, 496, 1), mug(30, 200)).rating != :in_range
+}
+
+test "nor does a logger that flickers once between two whole degrees" {
+  firing = with_blip(in_whole_degrees(from_1200(tired)), 515, -1)
+  expect judge(firing, mug(30, 200)).rating != :in_range
+}
