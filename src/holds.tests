@@ -734,3 +734,28 @@ test "nor does a logger that flickers once between two whole degrees" {
   firing = with_blip(in_whole_degrees(from_1200(tired)), 515, -1)
   expect judge(firing, mug(30, 200)).rating != :in_range
 }
+
+type SlowSpeed = Int where 15 <= it <= 30
+
+test "however slight or seldom a logger's wavering, it never confirms a skipped hold" (
+  soak: Soak,
+  speeds: (SlowSpeed, SlowSpeed),
+  seed: u32,
+  is_whole: Bool,
+) {
+  steady = Soak { ..soak, minutes_apart: 1 }.fired([step("soak", 120, 800, 20)], speeds, stay: 0)
+  var rng = random.new(seed)
+  for hundredths in [10, 30, 50, 100] {
+    for one_in in [1, 10, 100] {
+      offsets = steady.log.readings.map(_ => {
+        Degrees.units(
+          if rng.below(one_in) == 0 { rng.below(2 * hundredths + 1) - hundredths } else { 0 }
+        )
+      })
+
+      wavering = offset_by(steady, offsets)
+      firing = if is_whole { in_whole_degrees(wavering) } else { wavering }
+      expect judge(firing, needing(["soak"])).rating is :underfired | :uncertain
+    }
+  }
+}
