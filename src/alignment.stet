@@ -105,16 +105,16 @@ fn stage_end(
   next = later.first() else return readings.size - 1
   match stage {
     :ramp(ramp) => {
-      arrived = arrival(ramp, later, readings, tolerance)
+      arrived = arrival(ramp, later, readings, ripples, tolerance)
       if next is :hold(_) {
         return if ripples { fitted_arrival(ramp, readings, arrived, tolerance) } else { arrived }
       }
 
       // With no hold to take it, an overshoot or a pause at the target is the ramp's.
-      arrived + departure(ramp.target, 0, later, readings[arrived..], tolerance)
+      arrived + departure(ramp.target, 0, later, readings[arrived..], ripples, tolerance)
     }
     :hold(hold) => {
-      left = departure(hold.target, hold.seconds, later, readings, tolerance)
+      left = departure(hold.target, hold.seconds, later, readings, ripples, tolerance)
       if ripples {
         fitted_departure(hold.target, next, readings, left, tolerance)
       } else {
@@ -187,7 +187,13 @@ fn summit(readings: [Reading]) -> Size? {
 
 // Finds where the kiln reached the ramp's target, or leveled off within tolerance of it. If it did
 // neither, this is the last reading that came nearest.
-fn arrival(ramp: Ramp, later: [Stage], readings: [Reading], tolerance: Margin) -> Size {
+fn arrival(
+  ramp: Ramp,
+  later: [Stage],
+  readings: [Reading],
+  ripples: Bool,
+  tolerance: Margin,
+) -> Size {
   require readings.size > 0
   claim result < readings.size
   claim if in_order(readings) { ends_ramp(ramp, readings, result, tolerance.units) }
@@ -195,7 +201,7 @@ fn arrival(ramp: Ramp, later: [Stage], readings: [Reading], tolerance: Margin) -
   turn = turning_distance(ramp, later)
   settling = readings
       .find_where(reading => distance_left(ramp, reading.temperature) <= tolerance)
-      .map(first_near => settling_time(readings, first_near, :behind))
+      .map(first_near => settling_time(readings, first_near, :behind, ripples))
     else settling_seconds
   var nearest: Size = 0
   for at, reading in readings {
@@ -246,6 +252,7 @@ fn departure(
   planned: Int,
   later: [Stage],
   readings: [Reading],
+  ripples: Bool,
   tolerance: Margin,
 ) -> Size {
   require readings.size > 0 and later.size > 0
@@ -255,32 +262,39 @@ fn departure(
   }
 
   match later[0] {
-    :off => last_before_cooling(target, readings, tolerance)
+    :off => last_before_cooling(target, readings, ripples, tolerance)
     :ramp(next) if distance_left(next, target) > tolerance => {
       resumed = last_return(target, planned, later, readings, tolerance)
-      past_dips = resumed + arrival(next, later[1..], readings[resumed..], tolerance)
+      past_dips = resumed + arrival(next, later[1..], readings[resumed..], ripples, tolerance)
       is_clear = progress(next, target, readings[past_dips].temperature) > tolerance
-      next_end = if is_clear { past_dips } else { arrival(next, later[1..], readings, tolerance) }
+      next_end = if is_clear {
+        past_dips
+      } else {
+        arrival(next, later[1..], readings, ripples, tolerance)
+      }
+
       reached = readings[next_end].temperature
       if progress(next, target, reached) <= tolerance {
         if distance_left(next, reached) <= tolerance {
-          return last_on_time(target, planned, later, readings, tolerance)  // It's on both targets.
+          // It's on both targets.
+          return last_on_time(target, planned, later, readings, ripples, tolerance)
         }
 
-        return last_before_cooling(target, readings, tolerance)  // The ramp never got going.
+        // The ramp never got going.
+        return last_before_cooling(target, readings, ripples, tolerance)
       }
 
       both = readings[..next_end + 1]
       way: Way = if next.is_rising() { :up } else { :down }
       setback = if way == :up { first_setback(target, planned, both, tolerance) } else { none }
       stay = both[..setback else both.size]
-      left = last_at_target(target, stay, tolerance, way)
+      left = last_at_target(target, stay, ripples, tolerance, way)
       proof stays_in_whole(way.exit(target, tolerance), both, stay.size, left)
       end = if way == :up { overshoot_end(target, planned, both, left, tolerance) } else { left }
       proof stays_in_whole(way.exit(target, tolerance), readings, next_end + 1, end)
       end
     }
-    :ramp(_) | :hold(_) => last_on_time(target, planned, later, readings, tolerance)
+    :ramp(_) | :hold(_) => last_on_time(target, planned, later, readings, ripples, tolerance)
   }
 }
 
@@ -384,6 +398,7 @@ fn last_on_time(
   planned: Int,
   later: [Stage],
   readings: [Reading],
+  ripples: Bool,
   tolerance: Margin,
 ) -> Size {
   claim result == 0 or result < readings.size
@@ -398,9 +413,9 @@ fn last_on_time(
     }) else panic("the last stage is off"))
 
   in_all = planned + later[..away].sum(stage => if stage is :hold(hold) { hold.seconds } else { 0 })
-  stay = readings[..departure(target, in_all, later[away..], readings, tolerance) + 1]
+  stay = readings[..departure(target, in_all, later[away..], readings, ripples, tolerance) + 1]
   overdue = first_overdue(target, planned, stay, tolerance) else stay.size
-  end = last_before_cooling(target, readings[..overdue], tolerance)
+  end = last_before_cooling(target, readings[..overdue], ripples, tolerance)
   proof stays_in_whole(Way.down.exit(target, tolerance), readings, overdue, end)
   end
 }
@@ -491,13 +506,24 @@ spec fn Way.exit(self, target: Temperature, tolerance: Margin) -> Exit {
   Exit { target: target.units, way: if self == :up { 1 } else { -1 }, tolerance: tolerance.units }
 }
 
-fn last_before_cooling(target: Temperature, readings: [Reading], tolerance: Margin) -> Size {
-  last_at_target(target, readings, tolerance, :down)
+fn last_before_cooling(
+  target: Temperature,
+  readings: [Reading],
+  ripples: Bool,
+  tolerance: Margin,
+) -> Size {
+  last_at_target(target, readings, ripples, tolerance, :down)
 }
 
 // The mirror of `arrival`: the last reading that's hot enough, and isn't already on its way from
 // the target. If there's none, this is 0, and the stay is empty.
-fn last_at_target(target: Temperature, readings: [Reading], tolerance: Margin, way: Way) -> Size {
+fn last_at_target(
+  target: Temperature,
+  readings: [Reading],
+  ripples: Bool,
+  tolerance: Margin,
+  way: Way,
+) -> Size {
   spec exit = way.exit(target, tolerance)
 
   claim result == 0 or result < readings.size
@@ -508,7 +534,7 @@ fn last_at_target(target: Temperature, readings: [Reading], tolerance: Margin, w
     reading => way.gone(target, reading.temperature) <= tolerance
   ) else return 0
   set_off = traced_back(target, readings, last_near + 1, tolerance, way)
-  settling = settling_time(readings, last_near, :ahead)
+  settling = settling_time(readings, last_near, :ahead, ripples)
   for at, reading in reverse readings[..last_near + 1] {
     gone = way.gone(target, reading.temperature)
     if reading.temperature < target - tolerance or gone > tolerance { continue }
@@ -581,23 +607,30 @@ table Side | step: Int {
   behind   | -1
 }
 
-// In a log of whole degrees, a slow ramp stands still at every degree. If the ramp on that side of
-// `edge` does, the kiln has to stay twice as long before it has leveled off. The shorter of two
-// degrees is used, so that one stall doesn't set the time.
-fn settling_time(readings: [Reading], edge: Size, side: Side) -> Int {
-  var changed_at = List<Int>(), at: Int = edge
-  while changed_at.size < 3 {
-    reading = readings.get(at + side.step) else return settling_seconds
-    change = (reading.temperature - readings[at].temperature).abs()
+// Rounding, or a stray reading, can make a slow ramp seem to stand still. So the kiln has leveled
+// off only if it stays for as long as the ramp on that side of `edge` takes over three degrees.
+fn settling_time(readings: [Reading], edge: Size, side: Side, ripples: Bool) -> Int {
+  if ripples { return settling_seconds }  // The fit allows for the ramp's pace.
 
-    // The last change only ends the second degree, so it may be the start of a quick fall.
-    if change != 0 and change != 1 and changed_at.size < 2 { return settling_seconds }
-    if change != 0 { changed_at.push(reading.time) }
-    at += side.step
+  var passed_at = List<Int>(), next_degree: Degrees = 1, at: Int = edge
+  while next_degree <= 4 and readings.get(at) is some(reading) {
+    if (reading.temperature - readings[edge].temperature).abs() >= next_degree {
+      passed_at.push(reading.time)
+      next_degree += 1
+    } else {
+      at += side.step
+    }
   }
 
-  each_degree = min((changed_at[1] - changed_at[0]).abs(), (changed_at[2] - changed_at[1]).abs())
-  max(settling_seconds, each_degree * 2)
+  var total = 0, longest = 0
+  for degree in 1..passed_at.size {
+    seconds = (passed_at[degree] - passed_at[degree - 1]).abs()
+    total += seconds
+    longest = max(longest, seconds)
+  }
+
+  // One stall doesn't set the time.
+  max(settling_seconds, min(total, (total - longest) * 3))
 }
 
 // Whether the kiln is no nearer its target at the next reading on that side, nor at any other in
