@@ -2,21 +2,19 @@
 // kiln that lags just has longer ramps.
 part proofs/alignment
 
+import ./dips { first_overdue, first_setback, last_return }
 import ./edges {
   Exit, could_leave_at, ends_hold, ends_ramp, ends_rippling_hold, ends_rippling_ramp, is_staying,
   is_under_way, short_of, speeds_up, stays_below,
 }
-import ./kiln_log { KilnLog, Reading, highest_temperature, in_order }
+import ./kiln_log { KilnLog, Reading, in_order }
 import ./leveling { fitted_edge, reach }
-import ./ripple { ripple }
-import ./schedule { Hold, Ramp, Schedule, Stage }
+import ./ripple { ripple, sure_rise }
+import ./schedule { Ramp, Schedule, Stage }
 import ./units { Degrees, Margin, Temperature }
 
 // The kiln has leveled off if it gets no nearer to its target in this long.
 const settling_seconds = 180
-
-// Ripple and rounding can't put more than this between two readings of one temperature.
-const sure_rise: Degrees = ripple * 2 + 1
 
 // The intervals start..end of a log, which lie between its readings start and end.
 pub data Span { start: Size, end: Size } where start <= end
@@ -265,14 +263,7 @@ fn departure(
     :off => last_before_cooling(target, readings, ripples, tolerance)
     :ramp(next) if distance_left(next, target) > tolerance => {
       resumed = last_return(target, planned, later, readings, tolerance)
-      past_dips = resumed + arrival(next, later[1..], readings[resumed..], ripples, tolerance)
-      is_clear = progress(next, target, readings[past_dips].temperature) > tolerance
-      next_end = if is_clear {
-        past_dips
-      } else {
-        arrival(next, later[1..], readings, ripples, tolerance)
-      }
-
+      next_end = arrival_since(resumed, target, next, later[1..], readings, ripples, tolerance)
       reached = readings[next_end].temperature
       if progress(next, target, reached) <= tolerance {
         if distance_left(next, reached) <= tolerance {
@@ -298,98 +289,19 @@ fn departure(
   }
 }
 
-// The first reading at which a stay has had more than `planned`. A dip pauses its clock.
-fn first_overdue(
-  target: Temperature,
-  planned: Int,
-  readings: [Reading],
-  tolerance: Margin,
-) -> Size? {
-  claim if result is some(at) { 0 < at < readings.size }
-
-  var clock = 0
-  for at in 1..readings.size {
-    (start, end) = (readings[at - 1], readings[at])
-    if max(start.temperature, end.temperature) < target - tolerance - ripple { continue }
-    clock += end.time - start.time
-    if clock > planned { return at }
-  }
-
-  none
-}
-
-// A dip may fall as far as a later ramp would. So this finds where the kiln last came back from one
-// while it still owed the stay some time, and is 0 if it never did.
-fn last_return(
-  target: Temperature,
-  planned: Int,
+// The arrival of a ramp from `origin`. It's after the reading `since`, if the ramp got going then.
+fn arrival_since(
+  since: Size,
+  origin: Temperature,
+  ramp: Ramp,
   later: [Stage],
   readings: [Reading],
+  ripples: Bool,
   tolerance: Margin,
 ) -> Size {
-  claim result == 0 or result < readings.size
-
-  served = first_overdue(target, planned - 1, readings, tolerance) else readings.size
-  floor = target - tolerance
-
-  // It takes two readings, since one could be a spike.
-  for at in reverse 1..min(served + 1, latest_end(target, later, readings, tolerance)) {
-    is_back = min(readings[at].temperature, readings[at + 1].temperature) >= floor
-    if is_back and readings[at - 1].temperature < floor { return at }
-  }
-
-  0
-}
-
-// A stay has to leave room for the stages after it, and be over before the kiln reaches the first
-// of their targets that's higher.
-fn latest_end(target: Temperature, later: [Stage], readings: [Reading], tolerance: Margin) -> Size {
-  require readings.size > 0
-  claim result < readings.size
-
-  for_all = latest_start(later, readings, tolerance)
-  higher =
-    later.find_where(stage => (stage.target() else target) > target + tolerance) else return for_all
-  climb = later[higher].climb() else panic("only a climb gets any higher")
-  reached = readings.find_where(reading => reading.temperature >= climb.target - tolerance)
-    else return for_all
-  min(for_all, latest_start(later[..higher + 1], readings[..reached + 1], tolerance))
-}
-
-// The last reading after which the log still shows each of these ramps reaching its target, as far
-// as their last climb, and each hold among them that it shows at all.
-fn latest_start(stages: [Stage], readings: [Reading], tolerance: Margin) -> Size {
-  require readings.size > 0
-  claim result < readings.size
-
-  var start: Size = readings.size - 1
-  last_climb = stages.find_last_where(stage => stage.climb() is not none) else return start
-  for stage in reverse stages[..last_climb + 1] {
-    if stage is :hold(hold) {
-      start = last_kept(hold, readings[..start + 1], tolerance) else start
-    }
-
-    :ramp(ramp) = stage else continue
-    start = readings[..start + 1].find_last_where(reading => {
-      distance_left(ramp, reading.temperature) <= tolerance
-    }) else return 0
-  }
-
-  start
-}
-
-// The last reading from which the kiln stayed on target for three quarters of this hold.
-fn last_kept(hold: Hold, readings: [Reading], tolerance: Margin) -> Size? {
-  claim if result is some(at) { at < readings.size }
-
-  var until: Int? = none
-  for at, reading in reverse readings {
-    is_on_target = (reading.temperature - hold.target).abs() <= tolerance
-    until = if is_on_target { until else reading.time } else { none }
-    if until is some(time) and (time - reading.time) * 4 >= hold.seconds * 3 { return at }
-  }
-
-  none
+  arrived = since + arrival(ramp, later, readings[since..], ripples, tolerance)
+  got_going = progress(ramp, origin, readings[arrived].temperature) > tolerance
+  if got_going { arrived } else { arrival(ramp, later, readings, ripples, tolerance) }
 }
 
 // When the next stage is at much the same temperature, only the clock can tell the two apart.
@@ -418,23 +330,6 @@ fn last_on_time(
   end = last_before_cooling(target, readings[..overdue], ripples, tolerance)
   proof stays_in_whole(Way.down.exit(target, tolerance), readings, overdue, end)
   end
-}
-
-// `readings` cover a stay and the climb after it. A kiln that's still rising once the stay's time
-// is up isn't overshooting. This finds where it falls back to `target`, as it may in a power cut.
-fn first_setback(
-  target: Temperature,
-  planned: Int,
-  readings: [Reading],
-  tolerance: Margin,
-) -> Size? {
-  claim if result is some(at) { at < readings.size }
-
-  overdue = try first_overdue(target, planned, readings, tolerance)
-  crest = max(highest_temperature(readings[..overdue]), target + tolerance + sure_rise)
-  climbing = try readings.find_where(reading => reading.temperature > crest)
-  climbing
-    + try readings[climbing..].find_where(reading => reading.temperature <= target + tolerance)
 }
 
 // `readings` cover a stay and the climb after it, and the kiln rose from `target` for good at

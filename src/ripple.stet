@@ -5,6 +5,9 @@ import ./units { Degrees }
 // How far a wavering logger's reading is taken to be from the kiln's temperature.
 pub const ripple: Degrees = 1
 
+// Ripple and rounding can't put more than this between two readings of one temperature.
+pub const sure_rise: Degrees = ripple * 2 + 1
+
 // A smooth log bends about twice for each hold, and a rippling one every few readings. So it takes
 // a dozen bends to show ripple, or as few as eight in a short log.
 fn bends_needed(readings: Size) -> Int { Int(readings / 12).clamp(8, 12) }
