@@ -20,7 +20,7 @@ None.
 - A reading above a piece's top temperature proves overfiring, even when there's a gap.
 - The end of the log is a gap if it stops near the peak before the schedule has been carried out. A log that stops after that is judged as it stands, and the report says that the cooling wasn't counted. But if it runs on with blank temperatures, those are a gap like any other.
 - A last stage, "kiln off", takes whatever is logged after the program. A wait before the program starts is part of the first ramp.
-- A ramp ends when the kiln reaches its target, or gets no nearer for three minutes while within tolerance. On a slow ramp, that wait is as long as its last three degrees outside the tolerance took. Failing those, it ends where it came nearest. With no hold after it, it also takes any pause there, and any overshoot unless a climb follows.
+- A ramp ends when the kiln reaches its target, or gets no nearer for three minutes while within tolerance. On a slow ramp, it also mustn't get a degree nearer for as long as its last three degrees outside the tolerance took. Failing those, it ends where it came nearest. With no hold after it, it also takes any pause there, and any overshoot unless a climb follows.
 - A hold ends when the kiln sets off from it for good. A dip pauses its clock, and an overshoot doesn't, even if the kiln never comes back on target. Before a climb, a kiln that's still rising once the hold's time is up has set off, even if it falls back later.
 - A fall as far as the next target is still a dip if the kiln comes back before the hold has had its time, unless that return is a later climb of the program.
 - A drift within tolerance is still the hold if the kiln then leaves much more quickly. That's judged by its slowest pace over the first few degrees past the tolerance.

@@ -529,7 +529,8 @@ fn settling_time(readings: [Reading], edge: Size, side: Side, ripples: Bool) -> 
 }
 
 // Whether the kiln is no nearer its target at the next reading on that side, nor at any other in
-// the settling time. This keeps the last few degrees of a slow ramp from passing for a hold.
+// three minutes, nor a whole degree nearer in the settling time. This keeps the last few degrees of
+// a slow ramp from passing for a hold.
 fn is_level(
   readings: [Reading],
   at: Size,
@@ -546,9 +547,8 @@ fn is_level(
   claim if result and in_order(readings) {
     every other in 0..readings.size {
       steps = (other - at) * side.step
-      is_soon =
-        steps == 1 or (steps > 0 and (readings[other].time - readings[at].time).abs() <= settling)
-      if is_soon {
+      seconds = (readings[other].time - readings[at].time).abs()
+      if steps == 1 or (steps > 0 and seconds <= min(settling, settling_seconds)) {
         distance(readings[other].temperature) >= distance(readings[at].temperature)
       }
     }
@@ -558,12 +558,18 @@ fn is_level(
   while readings.get(other) is some(reading) {
     invariant (other - at) * side.step > 0 and -1 <= other <= readings.size
     invariant every seen in min(at, other) + 1..max(at, other) {
-      distance(readings[seen].temperature) >= distance(readings[at].temperature)
+      if seen == at + side.step
+          or (readings[seen].time - readings[at].time).abs() <= settling_seconds {
+        distance(readings[seen].temperature) >= distance(readings[at].temperature)
+      }
     }
 
     is_next = other == at + side.step
-    if not is_next and (reading.time - readings[at].time).abs() > settling { break }
-    if distance(reading.temperature) < distance(readings[at].temperature) { return false }
+    seconds = (reading.time - readings[at].time).abs()
+    if not is_next and seconds > settling { break }
+
+    gained = distance(readings[at].temperature) - distance(reading.temperature)
+    if gained >= 1 or (gained > 0 and (is_next or seconds <= settling_seconds)) { return false }
     other += side.step
   }
 

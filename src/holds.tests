@@ -735,6 +735,11 @@ test "nor does a logger that flickers once between two whole degrees" {
   expect judge(firing, mug(30, 200)).rating != :in_range
 }
 
+test "a hold that creeps by tenths of a degree is still level, even beside slow ramps" {
+  firing = glazed(60, [(711, 1217), (774, 1218.5), (1074, 1118)], 2)
+  expect said(firing, needing(["top"])) == "in range"
+}
+
 type SlowSpeed = Int where 15 <= it <= 30
 
 test "however slight or seldom a logger's wavering, it never confirms a skipped hold" (
