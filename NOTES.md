@@ -1,7 +1,14 @@
 # Notes
 
 ## Open questions about the spec
-None.
+Each gives what the program does today, and the alternative.
+1. **Should a power cut early in a climb confirm the hold before it?** If the kiln turns back within the hold's time, the climb counts as an overshoot, even at 150° above the target. So does a cooling ramp that stalls 80° above its hold. A limit on an overshoot's height would make these uncertain. What would it be?
+2. **Does a slow climb back through the tolerance count as held?** It does after a spike, a stall or a dip, so a tired kiln that never held can be in range. The clock could wait for the target again, and lone spikes could be ignored, but more served holds would be uncertain.
+3. **Can two readings confirm a hold?** Two of 1216°, a quarter of an hour apart, do, even if the kiln only touched 1220° between them. Asking for three would leave more handwritten logs uncertain.
+4. **Should a sagging hold be uncertain?** A fall of 8° an hour that speeds up at 1216° is in range, and one of 5° an hour that speeds up at 1213° "held 0:00". A hold that drifts nearly as fast as its ramp is missed too. Calling them all uncertain would also take in some slow cooling that's underfired today.
+5. **Could the kiln have restarted in a gap?** If it gives out at 1150°, and is logged cooling to 1000° before a long gap, it's taken to have stayed off, and pieces are underfired. Otherwise any gap after a failed climb would be uncertain.
+6. **Should heat after the log's end leave a piece uncertain?** It isn't counted, even if the program was still cooling slowly over 100° below the peak, or the kiln was stuck at a peak that has no hold. It could be bounded by the rest of the schedule.
+7. **Should other projects be able to import the library?** Only modules beside it can. It could be a package, with the command in a folder of its own.
 
 ## Rules that must always hold
 1. Every interval of my log belongs to exactly one stage, and the stages come in the order that I programmed.

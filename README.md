@@ -58,7 +58,7 @@ Each is CSV with a header. Any temperature scale will do if all four share it, b
 Log often around a short hold, or note its start and end. Readings five minutes apart can seldom confirm a hold of ten, and the rating is then uncertain.
 
 ## Where a hold begins and ends
-A hold is confirmed from when the kiln reaches its target, or stops getting nearer within tolerance, until it sets off again. An overshoot doesn't pause its clock. Before a climb, the overshoot is confirmed if it stopped rising in the first half of the hold.
+A hold is confirmed from when the kiln reaches its target, or stops getting nearer within tolerance, until it sets off again. An overshoot doesn't pause its clock. Before a climb, the overshoot is confirmed if it stopped rising in the first half of the hold, or if it stopped within the hold's time and came back. A dip pauses the clock, and the hold carries on when the kiln comes back.
 
 A log can't always tell a ramp's slow finish from a hold's start, or a hold's end from a ramp's slow start. The rule is that **time beside a hold may be the hold's if the kiln lingered**: on target at under three quarters of that ramp's own pace, or above it at under half of the next climb's. The pace is the one that the log shows, and not the programmed one. Lingering never confirms a hold, and isn't in the time that the report gives as held. If it could make up the rest, the hold "may be short" and the piece is uncertain.
 
@@ -68,6 +68,10 @@ The rule's limits are these:
 - Cooling at under 3° an hour can pass for a hold, since rounded readings then stand still for minutes. At any pace, readings that round to the target itself count as held.
 - A tired kiln that slows sharply over its last few degrees, and never holds, can be uncertain and not underfired.
 - A stall or a power cut early in a climb, before the hold's time is up, looks like an overshoot and can count as one.
+- Once a hold has begun, all its time within tolerance counts. So if a spike reads as the target, or the kiln stalls or dips just short of it, a slow ramp's last degrees can pass for the hold.
+- Two equal readings within tolerance are a hold, even if the kiln only rose to its target and fell back between them.
+- If a cooling ramp stalls, the time after it can count as its hold's overshoot, however far above the target.
+- In a program that cools and climbs again, a deep power cut can be taken for the planned fall, or the other way around.
 - An overshoot that gets to the next target is shown as that ramp, and leaves the hold uncertain. If the kiln then stays there no longer than planned, the hold looks skipped.
 
 ## When the readings ripple
@@ -106,7 +110,7 @@ For any input that gets a verdict, once its files have been read:
 - The schedule has each segment's ramp and hold, as programmed and in that order.
 - Every logged interval belongs to exactly one stage, in schedule order.
 - In a smooth log, a hold doesn't begin until its ramp has reached the target, has got no nearer for three minutes within tolerance, or has come its nearest before giving out or going back by more than the tolerance. It has begun by the first reading that reaches the target.
-- In a smooth log, a hold doesn't run on into the cooling or the climb after it. If it ends past its target that way, the kiln had got no further out for three minutes, or else it then left so quickly that it could still have been at the target. A climb that's planned to stay within tolerance, or that stops there, is left out of this.
+- In a smooth log, a hold's last reading isn't part of the cooling or the climb after it. If it ends past its target that way, the kiln had got no further out for three minutes, or else it then left so quickly that it could still have been at the target. A climb is left out of this if it's planned to stay within tolerance, if it stops there, or if another stage comes before it.
 - In a smooth log, a hold that ends the program lasts until the last reading at or above its target.
 - In a rippling log, a hold doesn't begin until its ramp has come within tolerance or given out, and has begun by the first reading that's over a degree past the target. It ends no later than a smooth log's could.
 
@@ -123,7 +127,8 @@ For any input that gets a verdict, once its files have been read:
   - every interval of its stage that's a gap, or has either end hot enough;
   - the time beside it in which the kiln lingered on target at every step, unless the next stage is at much the same temperature;
   - in a rippling log, the time beside it that's within a degree of the tolerance;
-  - and one more interval at each end.
+  - one more interval at each end;
+  - or its planned time, if the log starts or ends without the kiln moving by more than the tolerance from the stage's edge.
 - A rating other than in range has a reason, and each reason names a stage.
 
 ## What's only tested
@@ -131,4 +136,6 @@ For any input that gets a verdict, once its files have been read:
 - Where one ramp ends and the next begins, and whether a log ripples, which is compared with a model.
 - The rest of what makes a hold uncertain and not missed: lingering that's uneven, above the tolerance, or beside holds at one temperature, and noise in a log that doesn't ripple. Also that a hold which was skipped at the ramps' own pace is called missed, and not just uncertain.
 - On drawn firings: a hold that was served, on target or above it, with or without a degree of ripple, doesn't underfire a piece, within the limits above. A ramp that keeps its own pace is no hold, nor is a slow start that keeps its pace for 3° past the tolerance. With a degree of ripple, a hold of 20 minutes or more isn't confirmed if it got a third of its time or less, and is if it had ten minutes to spare and was read each minute.
-- That a gap away from the peak leaves a plain answer; noticing a log that starts late or ends early; which reasons are given and which stages are blamed; ramp warnings; reading the files; and the report.
+- Also on drawn firings: a climb that outlasts a skipped hold doesn't confirm it, even if the kiln then falls back, and nor does a logger that wavers only slightly or seldom. A hold keeps its time through a dip of any depth.
+- On drawn programs that climb and fall in any order: a long gap in which the kiln came near its peak leaves a piece uncertain, even if both its ends are cooler, or it's written as blank rows. Losing any one part of the log doesn't let a served hold underfire a piece.
+- That a gap away from the peak leaves a plain answer; noticing a log that starts or ends near the peak; which reasons are given and which stages are blamed; ramp warnings; reading the files; and the report.
