@@ -35,6 +35,7 @@ pub fn align(schedule: Schedule, log: KilnLog, tolerance: Margin) -> List<Span> 
       spans.count(span => span.has(interval)) == if interval < start { 1 } else { 0 }
     }
 
+    // Each stage is cut once, and no later one moves its edges.
     invariant every done, span in spans { is_well_cut(schedule.stages, done, span, log, tolerance) }
 
     later = schedule.stages[at + 1..]
