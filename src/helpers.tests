@@ -1,4 +1,5 @@
 // Builds small firings for the tests.
+import random
 import ./firing { Firing }
 import ./kiln_log { KilnLog, Reading }
 import ./maturity { Maturity, MaturityTable, Row }
@@ -167,4 +168,67 @@ pub fn ramp_to(edit points: List<Point>, target: Degrees) {
 pub fn stay(edit points: List<Point>, minutes: Int) {
   (minute, temperature) = points[points.size - 1]
   points.push((minute + minutes, temperature))
+}
+
+pub fn preheated(points: List<Point>) -> Firing {
+  start: List<Point> = [(0, 20), (60, 100)]
+  segments = [step("dry", 80, 100, 60), step("climb", 180, 1100), step("top", 60, 1220, 15)]
+  fired(segments, start + points)
+}
+
+pub fn thick_mug() -> Piece {
+  Piece { ..needing(["dry", "top"]), min_heat: 30, max_heat: 200 }
+}
+
+pub fn glazed(hold_minutes: Int, points: List<Point>, minutes_apart: Int = 1) -> Firing {
+  start: List<Point> = [(0, 20), (360, 1100)]
+  segments = [step("climb", 180, 1100), step("top", 60, 1220, hold_minutes)]
+  fired(segments, start + points, minutes_apart)
+}
+
+pub fn in_whole_degrees(firing: Firing) -> Firing {
+  readings = firing.log.readings.map(reading => {
+    Reading { ..reading, temperature: reading.temperature.div(100, :half_up) * 100 }
+  })
+
+  Firing.new(firing.schedule, KilnLog.new(readings), firing.rates)
+}
+
+// The logger adds each reading's offset to it.
+pub fn offset_by(firing: Firing, offsets: [Degrees]) -> Firing {
+  var readings = copy firing.log.readings
+  for at in 0..readings.size { readings[at].temperature += offsets[at % offsets.size] }
+  Firing.new(firing.schedule, KilnLog.new(readings), firing.rates)
+}
+
+pub const wave: List<Degrees> = [1, 0, -1, 0]
+
+pub type Phase = Int where 0 <= it < 4
+
+// A degree of ripple: the wave, or random offsets that are logged as they are or in whole degrees.
+pub type Ripple = wave(Phase) | random(seed: u32) | whole(seed: u32)
+
+pub fn Ripple.over(self, firing: Firing) -> Firing {
+  match self {
+    :wave(phase) => offset_by(firing, wave[phase..] + wave[..phase])
+    :random(seed) | :whole(seed) => {
+      var rng = random.new(seed)
+      offsets = firing.log.readings.map(_ => Degrees.units(rng.below(201) - 100))
+      rippled = offset_by(firing, offsets)
+      if self is :whole(_) { in_whole_degrees(rippled) } else { rippled }
+    }
+  }
+}
+
+pub fn with_blip(firing: Firing, minute: Int, offset: Degrees) -> Firing {
+  offset_by(firing, firing.log.readings.map(reading => if reading.time == minute * 60 {
+    offset
+  } else {
+    0
+  }))
+}
+
+// The logger only ran from one minute to the other.
+pub fn logged(whole: Firing, start: Int, end: Int) -> Firing {
+  Firing.new(whole.schedule, KilnLog.new(whole.log.readings[start..end + 1]), whole.rates)
 }

@@ -1,24 +1,16 @@
 // Whole firings, judged by what the kiln did at its holds.
 import random
 import ./firing { Firing }
-import ./helpers { Point, degrees, fired, model_ripples, mug, needing, said, step, with_gap }
+import ./helpers {
+  Phase, Point, Ripple, degrees, fired, glazed, in_whole_degrees, model_ripples, mug, needing,
+  offset_by, preheated, said, step, thick_mug, wave, with_blip, with_gap,
+}
 import ./kiln_log { KilnLog, Reading }
-import ./piece { Piece }
 import ./rating { check_hold }
 import ./report { report }
 import ./schedule { Segment }
 import ./units { Degrees }
 import ./verdict { judge }
-
-fn preheated(points: List<Point>) -> Firing {
-  start: List<Point> = [(0, 20), (60, 100)]
-  segments = [step("dry", 80, 100, 60), step("climb", 180, 1100), step("top", 60, 1220, 15)]
-  fired(segments, start + points)
-}
-
-fn thick_mug() -> Piece {
-  Piece { ..needing(["dry", "top"]), min_heat: 30, max_heat: 200 }
-}
 
 // The rest of a preheated firing, from the end of its climb.
 const finish: List<Point> = [(453, 1100), (573, 1220), (588, 1220), (708, 800)]
@@ -65,12 +57,6 @@ test "a preheat that stops rising gets the time that it had, and no more" (
   ])
   dry = firing.outcomes[1]
   expect dry.first.time == 3600 and (dry.last.time - (60 + held) * 60).abs() <= 180
-}
-
-fn glazed(hold_minutes: Int, points: List<Point>, minutes_apart: Int = 1) -> Firing {
-  start: List<Point> = [(0, 20), (360, 1100)]
-  segments = [step("climb", 180, 1100), step("top", 60, 1220, hold_minutes)]
-  fired(segments, start + points, minutes_apart)
 }
 
 test "a kiln that settles from just below may have served its hold" {
@@ -198,14 +184,6 @@ test "nor has one that's switched off at a hold below the peak" {
   segments = [step("soak", 180, 800, 15), step("top", 60, 900)]
   firing = fired(segments, [(0, 500), (100, 800), (160, 780), (260, 500)])
   expect said(firing, needing(["soak"])).starts_with("underfired; soak hold: ")
-}
-
-fn in_whole_degrees(firing: Firing) -> Firing {
-  readings = firing.log.readings.map(reading => {
-    Reading { ..reading, temperature: reading.temperature.div(100, :half_up) * 100 }
-  })
-
-  Firing.new(firing.schedule, KilnLog.new(readings), firing.rates)
 }
 
 test "nor has one whose slow cooling is logged in whole degrees" {
@@ -401,15 +379,6 @@ test "falling past the target of a cooling ramp is a dip, which pauses the hold'
   expect said(firing, needing(["soak"])) == "underfired; soak hold: held 0:10 of the 0:27 it needs"
 }
 
-// The logger adds each reading's offset to it.
-fn offset_by(firing: Firing, offsets: [Degrees]) -> Firing {
-  var readings = copy firing.log.readings
-  for at in 0..readings.size { readings[at].temperature += offsets[at % offsets.size] }
-  Firing.new(firing.schedule, KilnLog.new(readings), firing.rates)
-}
-
-const wave: List<Degrees> = [1, 0, -1, 0]
-
 // A glaze firing that keeps to its plan as far as 1200°.
 fn from_1200(points: List<Point>, hold_minutes: Int = 15) -> Firing {
   start: List<Point> = [(460, 1200)]
@@ -484,23 +453,6 @@ test "under ripple, a hold keeps its overshoot, and a sag that it recovers from"
 
   sagged = from_1200([(480, 1220), (485, 1216), (510, 1220), (540, 1220), (660, 800)], 60)
   expect said(offset_by(sagged, wave), mug(30, 200)) == "in range"
-}
-
-type Phase = Int where 0 <= it < 4
-
-// A degree of ripple: the wave, or random offsets that are logged as they are or in whole degrees.
-type Ripple = wave(Phase) | random(seed: u32) | whole(seed: u32)
-
-fn Ripple.over(self, firing: Firing) -> Firing {
-  match self {
-    :wave(phase) => offset_by(firing, wave[phase..] + wave[..phase])
-    :random(seed) | :whole(seed) => {
-      var rng = random.new(seed)
-      offsets = firing.log.readings.map(_ => Degrees.units(rng.below(201) - 100))
-      rippled = offset_by(firing, offsets)
-      if self is :whole(_) { in_whole_degrees(rippled) } else { rippled }
-    }
-  }
 }
 
 // As slow as the tired kiln, or faster.
@@ -713,14 +665,6 @@ test "a climb that outlasts a skipped hold never confirms it, whatever comes nex
   for outcome in firing.outcomes.filter(stage => stage.first.time < cut * 60) {
     expect check_hold(firing, needing(["soak", "more"]), outcome)?.result != :served
   }
-}
-
-fn with_blip(firing: Firing, minute: Int, offset: Degrees) -> Firing {
-  offset_by(firing, firing.log.readings.map(reading => if reading.time == minute * 60 {
-    offset
-  } else {
-    0
-  }))
 }
 
 test "one reading that's a degree too high makes no hold of a slow climb, or of slow cooling" {

@@ -1,9 +1,8 @@
 // Whole firings, of which the log has lost a part.
 import ./firing { Firing }
 import ./helpers {
-  Point, Program, carried_out, fired, mug, needing, said, segments_of, step, with_gap,
+  Point, Program, carried_out, fired, logged, mug, needing, said, segments_of, step, with_gap,
 }
-import ./kiln_log { KilnLog }
 import ./log_file { read_log }
 import ./piece { HoldNeed, Piece }
 import ./rating { rate }
@@ -70,11 +69,6 @@ test "a long gap in which the kiln came near its peak leaves a piece uncertain" 
       expect rate(with_blanks(whole, start, end), mug(0, 100_000)) == :uncertain
     }
   }
-}
-
-// The logger only ran from one minute to the other.
-fn logged(whole: Firing, start: Int, end: Int) -> Firing {
-  Firing.new(whole.schedule, KilnLog.new(whole.log.readings[start..end + 1]), whole.rates)
 }
 
 // Its holds last from minute 16 to 46, from 270 to 285 and from 319 to 339. It ends at 489.
