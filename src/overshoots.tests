@@ -1,6 +1,8 @@
 // Whole firings, in which the kiln spends a hold's time far above its target.
 import ./firing { Firing }
-import ./helpers { Point, fired, needing, preheated, said, step, thick_mug }
+import ./helpers { Point, Ripple, degrees, fired, needing, preheated, said, step, thick_mug }
+import ./rating { rate }
+import ./schedule { Segment }
 import ./units { Degrees }
 
 // The kiln climbs straight through its preheat to 250°, loses power and falls back.
@@ -31,4 +33,36 @@ test "nor does a kiln that reaches such a hold and heats up again" {
   segments = [step("top", 180, 1220), step("drop", none, 1050, 20)]
   reheated: List<Point> = [(0, 20), (400, 1220), (430, 1050), (435, 1130), (460, 1130), (540, 700)]
   expect said(fired(segments, reheated), needing(["drop"])).starts_with("uncertain; drop hold: ")
+}
+
+type Height = Int where 0 <= it <= 150
+type Minutes = Int where 0 <= it <= 40
+
+// The kiln comes to an hour's hold from either side, keeps it for a while, and spends the rest of
+// the hour above it. The program then ends, cools or climbs.
+test "a hold that's served above its target is in range just if that's by 30° or less" (
+  height: Height,
+  on_target: Minutes,
+  is_from_above: Bool,
+  climbs_next: Bool?,
+  ripple: Ripple?,
+) {
+  origin: Degrees = if is_from_above { 1000 } else { 600 }
+  next: Degrees = if climbs_next == true { 1200 } else { 400 }
+  var segments: List<Segment> = [step("lead", none, origin), step("soak", 200, 800, 60)]
+  if climbs_next is not none { segments.push(step("next", 200, next)) }
+
+  level = degrees(800 + height)
+  var points: List<Point> = [(0, 20), (60, origin), (120, 800), (120 + on_target, 800)]
+  points.extend([(122 + on_target, level), (178, level), (180, 800), (185, 800), (305, next)])
+  points.push((400, 20))
+  steady = fired(segments, points)
+  rating = rate(if ripple is some(kind) { kind.over(steady) } else { steady }, needing(["soak"]))
+
+  // Ripple moves a reading by up to a degree.
+  if ripple is not none and height is 30 | 31 {
+    expect rating is :in_range | :uncertain
+  } else {
+    expect rating == if height <= 30 { :in_range } else { :uncertain }
+  }
 }
