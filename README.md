@@ -54,11 +54,14 @@ Each is CSV with a header. Any temperature scale will do if all four share it, b
 | `--timing PERCENT` | 10 | This close to a stage's planned length is on time |
 | `--max-gap MINUTES` | 15 | A longer time between readings is a gap |
 | `--near-peak DEGREES` | 100 | A gap this close to the peak could hide anything |
+| `--max-overshoot DEGREES` | 30 | Time further above a hold's target doesn't confirm it, unless it's within tolerance |
 
 Log often around a short hold, or note its start and end. Readings five minutes apart can seldom confirm a hold of ten, and the rating is then uncertain.
 
 ## Where a hold begins and ends
 A hold is confirmed from when the kiln reaches its target, or stops getting nearer within tolerance, until it sets off again. An overshoot doesn't pause its clock. Before a climb, the overshoot is confirmed if it stopped rising in the first half of the hold, or if it stopped within the hold's time and came back. A dip pauses the clock, and the hold carries on when the kiln comes back.
+
+**Time far above the target confirms nothing.** That's the time between two readings if either is over `--max-overshoot` above it, and out of tolerance. It may still be the hold's, so it leaves a piece uncertain and never underfired.
 
 A log can't always tell a ramp's slow finish from a hold's start, or a hold's end from a ramp's slow start. The rule is that **time beside a hold may be the hold's if the kiln lingered**: on target at under three quarters of that ramp's own pace, or above it at under half of the next climb's. The pace is the one that the log shows, and not the programmed one. Lingering never confirms a hold, and isn't in the time that the report gives as held. If it could make up the rest, the hold "may be short" and the piece is uncertain.
 
@@ -67,10 +70,10 @@ The rule's limits are these:
 - Slow cooling that turns into a quick fall while it's still near the target looks like a hold that sagged, and can count as one. Near is within tolerance or up to 3° past it, or further if readings are over five minutes apart. From 1220°, a fall of 8° an hour passes for a hold if it speeds up at 1216°, and doesn't if it speeds up at 1210°. The same goes for a climb's slow start.
 - Cooling at under 3° an hour can pass for a hold, since rounded readings then stand still for minutes. At any pace, readings that round to the target itself count as held.
 - A tired kiln that slows sharply over its last few degrees, and never holds, can be uncertain and not underfired.
-- A stall or a power cut early in a climb, before the hold's time is up, looks like an overshoot and can count as one.
+- A stall or a power cut early in a climb, before the hold's time is up, looks like an overshoot. So a short hold can still pass on a low one, or on the time that a higher one spends within `--max-overshoot`.
 - Once a hold has begun, all its time within tolerance counts. So if a spike reads as the target, or the kiln stalls or dips just short of it, a slow ramp's last degrees can pass for the hold.
 - Two equal readings within tolerance are a hold, even if the kiln only rose to its target and fell back between them.
-- If a cooling ramp stalls, the time after it can count as its hold's overshoot, however far above the target.
+- If a cooling ramp stalls within `--max-overshoot` of its target, the time after it can count as its hold's overshoot.
 - In a program that cools and climbs again, a deep power cut can be taken for the planned fall, or the other way around.
 - An overshoot that gets to the next target is shown as that ramp, and leaves the hold uncertain. If the kiln then stays there no longer than planned, the hold looks skipped.
 
@@ -122,7 +125,7 @@ For any input that gets a verdict, once its files have been read:
 **Ratings**
 - A piece is overfired just when the recorded heat, or a reading, is over its limit.
 - With a long gap that has either end near the logged or the planned peak, or a reading above the table, every other piece is uncertain.
-- A piece is in range only if its heat is within its limits with or without the gaps', and each hold stage that it needs has enough time at temperature. Time in a ramp stage, a dip or a gap never counts toward that.
+- A piece is in range only if its heat is within its limits with or without the gaps', and each hold stage that it needs has enough time at temperature. Time in a ramp stage, a dip or a gap, or far above the target, never counts toward that.
 - A piece is underfired only if it has too little heat even with the gaps', or if a hold that it needs is short even when it's allowed:
   - every interval of its stage that's a gap, or has either end hot enough;
   - the time beside it in which the kiln lingered on target at every step, unless the next stage is at much the same temperature;

@@ -4,7 +4,7 @@ import ./kiln_log { Interval, KilnLog, highest_temperature }
 import ./lingering { widest_span }
 import ./lingering_rule { takes_in_lingering }
 import ./maturity { Heat, MaturityTable }
-import ./measures { is_cut_off, recorded_heat, recorded_heat_in }
+import ./measures { clocked_seconds, is_cut_off, recorded_heat, recorded_heat_in }
 import ./outcome { Outcome }
 import ./schedule { Ramp, Schedule }
 import ./tolerances { Tolerances }
@@ -257,18 +257,27 @@ fn open_ends(
   if outcomes[0].first.temperature >= floor { found.push(:starts_near_peak) }
   last = outcomes[outcomes.size - 1].last.temperature
   is_whole = log.unread_tail <= tolerances.max_gap
-    and is_finished(outcomes[..outcomes.size - 1], last, tolerances)
+    and is_finished(outcomes[..outcomes.size - 1], last, log, tolerances)
   if last >= floor and not is_whole { found.push(:ends_near_peak) }
 
   found
 }
 
 // Whether the program reached every target, ended its last hold on time, and didn't go on heating.
-fn is_finished(programmed: [Outcome], last: Temperature, tolerances: Tolerances) -> Bool {
+fn is_finished(
+  programmed: [Outcome],
+  last: Temperature,
+  log: KilnLog,
+  tolerances: Tolerances,
+) -> Bool {
   if programmed.any(outcome => outcome.deviations.has(:fell_short)) { return false }
   final = programmed[programmed.size - 1]
-  if final.deviations.any(found => found is :not_seen | :cut_short | :maybe_short | :ran_long) {
-    return false
+  if final.deviations.has(:not_seen) { return false }
+  if final.stage is :hold(hold) {
+    clocked = clocked_seconds(hold, final.span, log, tolerances)
+    if not (tolerances.shortest(hold.seconds) <= clocked <= tolerances.longest(hold.seconds)) {
+      return false
+    }
   }
 
   target = final.stage.target() else panic("only the last stage is off")

@@ -7,6 +7,7 @@ import ./piece { HoldNeed, Piece }
 import ./plan_files { read_maturity }
 import ./report { report }
 import ./schedule { Schedule, Segment }
+import ./tolerances { Tolerances }
 import ./units { Degrees, Speed, Temperature }
 import ./verdict { judge }
 
@@ -231,4 +232,8 @@ pub fn with_blip(firing: Firing, minute: Int, offset: Degrees) -> Firing {
 // The logger only ran from one minute to the other.
 pub fn logged(whole: Firing, start: Int, end: Int) -> Firing {
   Firing.new(whole.schedule, KilnLog.new(whole.log.readings[start..end + 1]), whole.rates)
+}
+
+pub fn judged_by(firing: Firing, tolerances: Tolerances) -> Firing {
+  Firing.new(firing.schedule, firing.log, firing.rates, tolerances)
 }

@@ -5,7 +5,7 @@ part proofs/lingering
 import ./alignment { Span, distance_left }
 import ./kiln_log { KilnLog, Reading, highest_temperature, in_order }
 import ./lingering_rule { apart, is_near, lingers_to, moved, shows_pace, takes_in_lingering }
-import ./measures { confirmed_seconds, is_on_target }
+import ./measures { clocked_seconds, is_on_target }
 import ./ripple { ripple }
 import ./schedule { Hold, Stage }
 import ./tolerances { Percent, Tolerances }
@@ -56,7 +56,7 @@ pub fn widest_span(
   // If the next ramp never got away from the target, it was the cooling that did.
   is_stuck = is_on_target(readings[spans[next].end], hold, tolerances)
   leaving = readings[span.end..if is_stuck { readings.size } else { spans[next].end + 1 }]
-  unserved = max(hold.seconds - confirmed_seconds(hold, span, log, tolerances), 0)
+  unserved = max(hold.seconds - clocked_seconds(hold, span, log, tolerances), 0)
   on_target = lingered_on_target(hold, leaving, tolerances)
   above = lingered_above(hold, span.end, unserved, stages[next..], spans[next..], log, tolerances)
   stayed = max(if next == at + 1 { on_target } else { min(on_target, unserved) }, above)

@@ -24,6 +24,7 @@ data Options {
   timing: Percent = defaults.timing,  // this close to a stage's planned length is on time
   max_gap: Minutes = defaults.max_gap / 60,  // a longer time between readings is a gap
   near_peak: Margin = defaults.near_peak,  // a gap this close to the peak could hide anything
+  max_overshoot: Margin = defaults.max_overshoot,  // time further above a hold doesn't confirm it
 }
 
 // The limit keeps it within Seconds.
@@ -33,6 +34,7 @@ Options is cli.Cli {
   schedule as "SCHEDULE", log as "LOG", maturity as "MATURITY", pieces as "PIECES"
   tolerance as "--tolerance DEGREES", timing as "--timing PERCENT"
   max_gap as "--max-gap MINUTES", near_peak as "--near-peak DEGREES"
+  max_overshoot as "--max-overshoot DEGREES"
 }
 
 data NoVerdict { message: Text }
@@ -49,6 +51,7 @@ fn run(options: Options) -> Bool fails NoVerdict {
     timing: options.timing,
     max_gap: options.max_gap * 60,
     near_peak: options.near_peak,
+    max_overshoot: options.max_overshoot,
   }
 
   firing = Firing.new(

@@ -46,6 +46,11 @@ test "each option reaches the verdict" with scenarios {
     expect run_command("{files} --max-gap 14").stdout.contains("a gap near the peak")
     expect run_command("{files} --max-gap 14 --near-peak 600").stdout.contains("2 gaps near")
     expect run_command("{files} --max-gap 0").exit_code == 2
+
+    write_file("log", log_csv.replace("0:40,1196", "0:40,1208").replace("1196", "1200"))
+    expect run_command(files).exit_code == 0
+    expect run_command("{files} --max-overshoot 7.99").stdout.contains("too far above the target")
+    expect run_command("{files} --max-overshoot {each("-1", "5001")}").exit_code == 2
   })
 }
 

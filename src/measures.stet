@@ -81,11 +81,27 @@ pub fn hold_time(
 pub fn confirmed_seconds(hold: Hold, span: Span, log: KilnLog, tolerances: Tolerances) -> Int {
   claim result == seconds_held(hold, log.intervals[span.start..span.end], tolerances)
 
-  floor = hold.target - tolerances.temperature
   log.intervals[span.start..span.end].sum(interval => {
-    is_held = not interval.is_gap(tolerances.max_gap) and interval.coolest() >= floor
+    is_held =
+      is_hot_enough(interval, hold, tolerances) and not is_far_above(interval, hold, tolerances)
     if is_held { interval.seconds() } else { 0 }
   })
+}
+
+// The time that a controller would count toward a hold, whether or not it confirms it.
+pub fn clocked_seconds(hold: Hold, span: Span, log: KilnLog, tolerances: Tolerances) -> Int {
+  log.intervals[span.start..span.end].sum(interval => {
+    if is_hot_enough(interval, hold, tolerances) { interval.seconds() } else { 0 }
+  })
+}
+
+fn is_hot_enough(interval: Interval, hold: Hold, tolerances: Tolerances) -> Bool {
+  not interval.is_gap(tolerances.max_gap)
+    and interval.coolest() >= hold.target - tolerances.temperature
+}
+
+pub fn is_far_above(interval: Interval, hold: Hold, tolerances: Tolerances) -> Bool {
+  interval.hottest() > hold.target + max(tolerances.max_overshoot, tolerances.temperature)
 }
 
 // The coolest that the kiln may read while it's on target. Ripple takes that below the tolerance,
@@ -134,13 +150,19 @@ fn wobbles(readings: [Reading]) -> Bool {
   not temperatures.is_sorted() and not temperatures.reversed().is_sorted()
 }
 
-// The time between readings that are both hot enough, with no gap between them.
+// Whether a reading is within tolerance of the hold, or overshoots it by no more than is allowed.
+pub spec fn keeps_to(hold: Hold, reading: Reading, tolerances: Tolerances) -> Bool {
+  above = reading.temperature.units - hold.target.units
+  above.abs() <= tolerances.temperature.units or 0 <= above <= tolerances.max_overshoot.units
+}
+
+// The time between readings that both keep to the hold, with no gap between them.
 pub spec fn seconds_held(hold: Hold, intervals: [Interval], tolerances: Tolerances) -> Int {
-  floor = hold.target.units - tolerances.temperature.units
   intervals.sum(interval => {
     length = interval.end.time - interval.start.time
-    is_hot = interval.start.temperature.units >= floor and interval.end.temperature.units >= floor
-    if is_hot and length <= tolerances.max_gap { length } else { 0 }
+    is_kept =
+      keeps_to(hold, interval.start, tolerances) and keeps_to(hold, interval.end, tolerances)
+    if is_kept and length <= tolerances.max_gap { length } else { 0 }
   })
 }
 

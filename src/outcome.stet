@@ -2,7 +2,7 @@
 import ./alignment { Span, distance_left }
 import ./kiln_log { KilnLog, Reading }
 import ./maturity { Heat, MaturityTable }
-import ./measures { hold_time, recorded_heat }
+import ./measures { clocked_seconds, hold_time, recorded_heat }
 import ./schedule { Hold, Ramp, Stage }
 import ./tolerances { Tolerances }
 import ./units { Seconds, Temperature }
@@ -129,7 +129,9 @@ fn hold_deviations(
   var found = List<Deviation>()
   time = hold_time(hold, span, widest, cut_off, log, tolerances)
   match time.against(tolerances.shortest(hold.seconds)) {
-    :served => if time.at_least > tolerances.longest(hold.seconds) { found.push(:ran_long) }
+    :served => if clocked_seconds(hold, span, log, tolerances) > tolerances.longest(hold.seconds) {
+      found.push(:ran_long)
+    }
     :missed => found.push(:cut_short)
     :unconfirmed => found.push(:maybe_short)
   }

@@ -1,8 +1,11 @@
 // Whole firings, in which the kiln spends a hold's time far above its target.
 import ./firing { Firing }
-import ./helpers { Point, Ripple, degrees, fired, needing, preheated, said, step, thick_mug }
+import ./helpers {
+  Point, Ripple, degrees, fired, judged_by, logged, needing, preheated, said, step, thick_mug,
+}
 import ./rating { rate }
 import ./schedule { Segment }
+import ./tolerances { Tolerances }
 import ./units { Degrees }
 
 // The kiln climbs straight through its preheat to 250°, loses power and falls back.
@@ -15,7 +18,22 @@ fn preheated_at(level: Degrees) -> Firing {
 }
 
 test "a power cut early in a climb doesn't confirm the hold before it" {
-  expect said(cut_while_climbing(), thick_mug()).starts_with("uncertain; dry hold: ")
+  expect said(cut_while_climbing(), thick_mug())
+    == "uncertain; dry hold: held 0:22 of the 0:54 it needs, "
+      + "and perhaps the rest while the kiln was too far above the target"
+}
+
+test "it does if the limit on an overshoot is as high as the kiln got" {
+  expect rate(judged_by(cut_while_climbing(), Tolerances { max_overshoot: 150 }), thick_mug())
+    == :in_range
+  expect rate(judged_by(cut_while_climbing(), Tolerances { max_overshoot: 10 }), thick_mug())
+    == :uncertain
+}
+
+test "a reading within tolerance is never too far above" {
+  strict = Tolerances { max_overshoot: 0 }
+  expect rate(judged_by(preheated_at(105), strict), thick_mug()) == :in_range
+  expect rate(judged_by(preheated_at(106), strict), thick_mug()) == :uncertain
 }
 
 test "an overshoot confirms a hold only as far as 30° above it" {
@@ -33,6 +51,25 @@ test "nor does a kiln that reaches such a hold and heats up again" {
   segments = [step("top", 180, 1220), step("drop", none, 1050, 20)]
   reheated: List<Point> = [(0, 20), (400, 1220), (430, 1050), (435, 1130), (460, 1130), (540, 700)]
   expect said(fired(segments, reheated), needing(["drop"])).starts_with("uncertain; drop hold: ")
+}
+
+test "a hold that's too short even with its time far above is still missed" {
+  firing = preheated([(62, 140), (90, 140), (410, 1100), (530, 1220), (545, 1220), (665, 800)])
+  expect said(firing, thick_mug()).starts_with("underfired; dry hold: ")
+}
+
+test "time far above a last hold still tells whether the program ended on time" {
+  var points: List<Point> = [
+    (0, 20),
+    (400, 1220),
+    (401, 1260),
+    (413, 1260),
+    (414, 1220),
+    (440, 1220),
+  ]
+  whole = fired([step("top", 180, 1220, 15)], points)
+  expect logged(whole, 0, 415).unknowns == []
+  expect logged(whole, 0, 429).unknowns == [:ends_near_peak]
 }
 
 type Height = Int where 0 <= it <= 150

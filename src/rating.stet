@@ -1,9 +1,13 @@
 // Rates a piece. The rules that a potter relies on are the claims on `rate`.
 import ./firing { Firing, has_gap_near }
 import ./maturity { heat_of }
-import ./measures { HoldResult, HoldTime, hold_time, is_under, seconds_held, seconds_possible }
+import ./measures {
+  HoldResult, HoldTime, clocked_seconds, hold_time, is_far_above, is_under, seconds_held,
+  seconds_possible,
+}
 import ./outcome { Outcome }
 import ./piece { Piece }
+import ./schedule { Hold }
 import ./units { Seconds }
 
 pub table Rating | words: Str {
@@ -147,7 +151,15 @@ pub fn has_hold_that_is(wanted: HoldResult, firing: Firing, piece: Piece) -> Boo
   firing.outcomes.any(outcome => check_hold(firing, piece, outcome)?.result == wanted)
 }
 
-pub data HoldCheck { time: HoldTime, needed: Seconds, result: HoldResult, cut_off: Bool }
+// Where a hold may have had the time that the log doesn't confirm.
+pub table Doubt    | words: Str {
+  between_readings | "between readings"
+  outside_log      | "outside the log"
+  far_above        | "while the kiln was too far above the target"
+}
+
+// `doubts` is empty unless the hold is unconfirmed.
+pub data HoldCheck { time: HoldTime, needed: Seconds, result: HoldResult, doubts: List<Doubt> }
 
 // Returns none for a stage that isn't a hold.
 pub fn check_hold(firing: Firing, piece: Piece, outcome: Outcome) -> HoldCheck? {
@@ -155,5 +167,26 @@ pub fn check_hold(firing: Firing, piece: Piece, outcome: Outcome) -> HoldCheck? 
   time =
     hold_time(hold, outcome.span, outcome.widest, outcome.cut_off, firing.log, firing.tolerances)
   needed = piece.seconds_needed(hold, firing.schedule, firing.tolerances)
-  HoldCheck { time, needed, result: time.against(needed), cut_off: outcome.cut_off }
+  result = time.against(needed)
+  doubts: List<Doubt> = if result == :unconfirmed {
+    doubts_about(hold, needed, outcome, firing)
+  } else {
+    []
+  }
+
+  HoldCheck { time, needed, result, doubts }
+}
+
+fn doubts_about(hold: Hold, needed: Seconds, outcome: Outcome, firing: Firing) -> List<Doubt> {
+  var found = List<Doubt>()
+  if clocked_seconds(hold, outcome.span, firing.log, firing.tolerances) < needed {
+    found.push(if outcome.cut_off { :outside_log } else { :between_readings })
+  }
+
+  intervals = firing.log.intervals[outcome.widest.start..outcome.widest.end]
+  if intervals.any(interval => is_far_above(interval, hold, firing.tolerances)) {
+    found.push(:far_above)
+  }
+
+  found
 }

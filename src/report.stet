@@ -85,7 +85,7 @@ fn reason_text(reason: Reason) -> Text {
 fn hold_text(check: HoldCheck) -> Text {
   held = "held {clock_text(check.time.at_least)} of the {clock_text(check.needed)} it needs"
   if check.result == :missed { return held }
-  "{held}, and perhaps the rest {if check.cut_off { "outside the log" } else { "between readings" }}"
+  "{held}, and perhaps the rest {check.doubts.map(doubt => doubt.words).join(" or ")}"
 }
 
 fn degrees(value: Degrees) -> Text { "{value.text().without_trailing_zeros()}°" }
