@@ -1,6 +1,10 @@
 // Whole firings, in which the kiln climbs back to a hold from a dip.
 import ./firing { Firing }
-import ./helpers { Point, fired, glazed, mug, needing, said, step, with_blip }
+import ./helpers {
+  Point, Ripple, degrees, fired, glazed, in_whole_degrees, mug, needing, said, step, with_blip,
+}
+import ./rating { rate }
+import ./schedule { Segment }
 
 // A tired kiln loses power at 1216°, and creeps back to 1220° at 15° an hour.
 fn crept_back(points: List<Point>) -> Firing {
@@ -30,4 +34,49 @@ test "a hold keeps its time before a dip, and goes on once the kiln is back or l
   back: List<Point> = [(595, 1220), (605, 1220), (725, 800)]
   stalled: List<Point> = [(592, 1217), (612, 1217), (732, 800)]
   expect said(glazed(15, dipped + each(back, stalled)), mug(30, 999)) == "in range"
+}
+
+type Depth = Int where 8 <= it <= 60
+type MinutesEachDegree = Int where 1 <= it <= 10
+type MinutesApart = Int where 1 <= it <= 3
+type UpToThree = Int where 0 <= it <= 3
+type Logger = tenths(MinutesApart) | whole(MinutesApart) | rippling(Ripple)
+
+// The kiln keeps a hold of 20 minutes for three at most, dips, and climbs back steadily to the
+// target or just below it. Then it stays for half an hour, or not at all.
+test "however slow a climb back, only the time after it confirms a hold" (
+  before: UpToThree,
+  depth: Depth,
+  drawn_pace: MinutesEachDegree,
+  short_by: UpToThree,
+  stays: Bool,
+  climbs_next: Bool,
+  logger: Logger,
+) {
+  // README.md's rule for ripple covers ramps of 15° an hour or more.
+  pace = if logger is :rippling(_) { min(drawn_pace, 4) } else { drawn_pace }
+  var segments = List.filled(1, step("soak", 180, 800, 20))
+  if climbs_next { segments.push(step("top", 180, 980)) }
+
+  fell = 120 + before + 3
+  back = fell + (depth - short_by) * pace
+  left = back + if stays { 30 } else { 0 }
+  level = degrees(800 - short_by)
+  var points: List<Point> = [
+    (0, 440),
+    (120, 800),
+    (120 + before, 800),
+    (fell, degrees(800 - depth)),
+  ]
+  points.extend([(back, level), (left, level)])
+  if climbs_next { points.push((left + 60, 980)) }
+  points.push((left + 120, 500))
+
+  firing = match logger {
+    :tenths(apart) => fired(segments, points, apart)
+    :whole(apart) => in_whole_degrees(fired(segments, points, apart))
+    :rippling(ripple) => ripple.over(fired(segments, points))
+  }
+
+  expect (rate(firing, needing(["soak"])) == :in_range) == stays
 }
