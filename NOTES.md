@@ -2,7 +2,6 @@
 
 ## Open questions about the spec
 Each gives what the program does today, and the alternative.
-2. **Does a slow climb back through the tolerance count as held?** It does after a spike, a stall or a dip, so a tired kiln that never held can be in range. The clock could wait for the target again, and lone spikes could be ignored, but more served holds would be uncertain.
 3. **Can two readings confirm a hold?** Two of 1216°, a quarter of an hour apart, do, even if the kiln only touched 1220° between them. Asking for three would leave more handwritten logs uncertain.
 4. **Should a sagging hold be uncertain?** A fall of 8° an hour that speeds up at 1216° is in range, and one of 5° an hour that speeds up at 1213° "held 0:00". A hold that drifts nearly as fast as its ramp is missed too. Calling them all uncertain would also take in some slow cooling that's underfired today.
 5. **Could the kiln have restarted in a gap?** If it gives out at 1150°, and is logged cooling to 1000° before a long gap, it's taken to have stayed off, and pieces are underfired. Otherwise any gap after a failed climb would be uncertain.
@@ -18,7 +17,7 @@ Each gives what the program does today, and the alternative.
 6. A piece that isn't in range always comes with a reason, and the stages responsible.
 7. A hold that my kiln served, on target or overshooting, is never the reason that a piece is underfired. README.md says where a log can't tell such a hold from a ramp.
 8. Reaching the peak never substitutes for a required hold, with or without a degree of ripple in the readings. Passing through the tolerance at the ramp's own pace is no hold, and neither is slow cooling after switch-off, nor ripple on a steady climb or fall. README.md says how much ripple can hide, and where a log can't tell slow cooling from a hold that sagged.
-9. Time far above a hold's target never puts a piece in range.
+9. Time far above a hold's target, or spent climbing back to it, never puts a piece in range.
 
 ## Other rules
 - A piece that lists no holds needs the one at the schedule's peak. A short preheat is reported, but underfires only the pieces that list it.
@@ -31,12 +30,13 @@ Each gives what the program does today, and the alternative.
 - A hold ends when the kiln sets off from it for good. A dip pauses its clock, and an overshoot doesn't, even if the kiln never comes back on target. Before a climb, a kiln that's still rising once the hold's time is up has set off, even if it falls back later.
 - A fall as far as the next target is still a dip if the kiln comes back before the hold has had its time, unless that return is a later climb of the program.
 - A drift within tolerance is still the hold if the kiln then leaves much more quickly. That's judged by its slowest pace over the first few degrees past the tolerance.
-- Time far above a hold's target still runs the clock that parts two holds, and that says whether a hold ran long or the program ended on time.
+- Time far above a hold's target, or climbing back within tolerance, still counts toward whether a hold ran long or the program ended on time.
+- After a dip that's too shallow to show three degrees of the climb back outside the tolerance, leveling off is judged by the pace of the degrees that it does show.
 - Falling past the target of a cooling ramp is a dip. Only time above a target counts as overshooting it.
 - A log ripples if it bends back and forth a dozen times, or as few as eight if it's short. Ripple anywhere in it counts for all of its holds.
 - In a rippling log, a hold's ends are fitted as README.md says, with a minute's grace each. A reading just below the tolerance still pauses its clock, but doesn't prove that the hold was missed.
 - A pause above a hold's target, before a climb, is the hold's overshoot if the kiln got that hot in the first half of the hold, and is under halfway up the climb.
-- Two holds that the kiln is on target for at once are told apart by the clock. Both end if it sets off early.
+- Two holds that the kiln is on target for at once are told apart by the clock. Both end if it sets off early. Time far above the target runs that clock. A climb back pauses it, though the later hold is never missed for want of that time.
 - A hold that's needed "as planned" may be short by the timing tolerance. A length that a piece gives is exact.
 - A hold that may have been served between readings, in a gap, in noise or while the kiln lingered beside it makes a piece uncertain and not underfired.
 - If the log starts too late to show the kiln coming to a hold, or ends too soon to show it leaving, the hold may have run as planned. A piece that needs no more than that is uncertain.

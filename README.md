@@ -63,6 +63,8 @@ A hold is confirmed from when the kiln reaches its target, or stops getting near
 
 **Time far above the target confirms nothing.** That's the time between two readings if either is over `--max-overshoot` above it, and out of tolerance. It may still be the hold's, so it leaves a piece uncertain and never underfired.
 
+**Nor does the climb back from a dip.** After a reading that's over a degree below the tolerance, a hold is confirmed again from where the kiln reaches the target or levels off within tolerance, as at the end of a ramp. The climb back may be the hold's too, and the time held before the dip still counts.
+
 A log can't always tell a ramp's slow finish from a hold's start, or a hold's end from a ramp's slow start. The rule is that **time beside a hold may be the hold's if the kiln lingered**: on target at under three quarters of that ramp's own pace, or above it at under half of the next climb's. The pace is the one that the log shows, and not the programmed one. Lingering never confirms a hold, and isn't in the time that the report gives as held. If it could make up the rest, the hold "may be short" and the piece is uncertain.
 
 The rule's limits are these:
@@ -71,7 +73,8 @@ The rule's limits are these:
 - Cooling at under 3° an hour can pass for a hold, since rounded readings then stand still for minutes. At any pace, readings that round to the target itself count as held.
 - A tired kiln that slows sharply over its last few degrees, and never holds, can be uncertain and not underfired.
 - A stall or a power cut early in a climb, before the hold's time is up, looks like an overshoot. So a short hold can still pass on a low one, or on the time that a higher one spends within `--max-overshoot`.
-- Once a hold has begun, all its time within tolerance counts. So if a spike reads as the target, or the kiln stalls or dips just short of it, a slow ramp's last degrees can pass for the hold.
+- A stall within tolerance is a hold, and so is the time within tolerance after it. So a slow ramp's last degrees can still pass for the hold after a stall, a spike or a dip, if no reading then is over a degree below the tolerance.
+- A kiln that climbs slowly back to just below its target, and sets off on the next climb sooner than three degrees took, isn't seen to level off. Its hold can be uncertain.
 - Two equal readings within tolerance are a hold, even if the kiln only rose to its target and fell back between them.
 - If a cooling ramp stalls within `--max-overshoot` of its target, the time after it can count as its hold's overshoot.
 - In a program that cools and climbs again, a deep power cut can be taken for the planned fall, or the other way around.
@@ -116,6 +119,7 @@ For any input that gets a verdict, once its files have been read:
 - In a smooth log, a hold's last reading isn't part of the cooling or the climb after it. If it ends past its target that way, the kiln had got no further out for three minutes, or else it then left so quickly that it could still have been at the target. A climb is left out of this if it's planned to stay within tolerance, if it stops there, or if another stage comes before it.
 - In a smooth log, a hold that ends the program lasts until the last reading at or above its target.
 - In a rippling log, a hold doesn't begin until its ramp has come within tolerance or given out, and has begun by the first reading that's over a degree past the target. It ends no later than a smooth log's could.
+- After a reading in a hold that's over a degree below the tolerance, a smooth log confirms no more of it until the kiln has reached the target, or has got no nearer for three minutes within tolerance. No time is left out as a climb back unless it follows such a reading, and the kiln hasn't reached the target since, or in a rippling log been over a degree past it.
 
 **Heat**
 - An interval's heat is its length times the table's mean rate between its two readings, with rates rounded down to a millionth. That's no less than its cooler end would give, and no more than its hotter end would.
@@ -125,7 +129,7 @@ For any input that gets a verdict, once its files have been read:
 **Ratings**
 - A piece is overfired just when the recorded heat, or a reading, is over its limit.
 - With a long gap that has either end near the logged or the planned peak, or a reading above the table, every other piece is uncertain.
-- A piece is in range only if its heat is within its limits with or without the gaps', and each hold stage that it needs has enough time at temperature. Time in a ramp stage, a dip or a gap, or far above the target, never counts toward that.
+- A piece is in range only if its heat is within its limits with or without the gaps', and each hold stage that it needs has enough time at temperature. Time in a ramp stage, a dip or a gap, far above the target, or in a climb back as bounded above, never counts toward that.
 - A piece is underfired only if it has too little heat even with the gaps', or if a hold that it needs is short even when it's allowed:
   - every interval of its stage that's a gap, or has either end hot enough;
   - the time beside it in which the kiln lingered on target at every step, unless the next stage is at much the same temperature;
@@ -136,9 +140,10 @@ For any input that gets a verdict, once its files have been read:
 
 ## What's only tested
 - Just where a hold begins and ends, within the bounds above. That takes in the fit to a rippling log, so no proof keeps a rippling ramp's last degrees within tolerance out of a hold. It also takes in that a hold doesn't end too soon, if it's in a rippling log or has more of the program after it. Ripple, or readings far apart, can move an end by a few minutes, which matters for a hold as short as five.
+- Just where a climb back ends, which in a rippling log is by the same fit, and one that follows a dip in an earlier stage.
 - Where one ramp ends and the next begins, and whether a log ripples, which is compared with a model.
 - The rest of what makes a hold uncertain and not missed: lingering that's uneven, above the tolerance, or beside holds at one temperature, and noise in a log that doesn't ripple. Also that a hold which was skipped at the ramps' own pace is called missed, and not just uncertain.
 - On drawn firings: a hold that was served, on target or above it, with or without a degree of ripple, doesn't underfire a piece, within the limits above. A ramp that keeps its own pace is no hold, nor is a slow start that keeps its pace for 3° past the tolerance. With a degree of ripple, a hold of 20 minutes or more isn't confirmed if it got a third of its time or less, and is if it had ten minutes to spare and was read each minute.
-- Also on drawn firings: a climb that outlasts a skipped hold doesn't confirm it, even if the kiln then falls back, and nor does a logger that wavers only slightly or seldom. A hold keeps its time through a dip of any depth.
+- Also on drawn firings: a climb that outlasts a skipped hold doesn't confirm it, even if the kiln then falls back, and nor does a logger that wavers only slightly or seldom. A hold keeps its time through a dip of any depth. A steady climb back at 6° an hour or more confirms nothing, even in whole degrees, nor does one at 15° or more under ripple.
 - On drawn programs that climb and fall in any order: a long gap in which the kiln came near its peak leaves a piece uncertain, even if both its ends are cooler, or it's written as blank rows. Losing any one part of the log doesn't let a served hold underfire a piece.
 - That a gap away from the peak leaves a plain answer; noticing a log that starts or ends near the peak; which reasons are given and which stages are blamed; ramp warnings; reading the files; and the report.

@@ -2,10 +2,11 @@
 // kiln that lags just has longer ramps.
 part proofs/alignment
 
+import ./climbs_back { climbs_back_to }
 import ./dips { first_overdue, first_setback, last_return }
 import ./edges {
-  Exit, could_leave_at, ends_hold, ends_ramp, ends_rippling_hold, ends_rippling_ramp, is_staying,
-  is_under_way, short_of, speeds_up, stays_below,
+  Exit, could_leave_at, ends_hold, ends_ramp, ends_rippling_hold, ends_rippling_ramp, is_dip,
+  is_staying, is_under_way, may_be_back, may_be_short, short_of, speeds_up, stays_below,
 }
 import ./kiln_log { KilnLog, Reading, in_order }
 import ./leveling { fitted_edge, reach }
@@ -226,6 +227,58 @@ fn arrival(
   nearest
 }
 
+// The same for a kiln that's climbing back to a hold. `readings` begin at the bottom of its dip,
+// and are within tolerance again at `first_near`. If it isn't back by then, this is where it next
+// dips, or where they end.
+pub fn comeback(
+  target: Temperature,
+  readings: [Reading],
+  first_near: Size,
+  ripples: Bool,
+  tolerance: Margin,
+) -> Size {
+  require first_near < readings.size
+  claim result <= readings.size
+  claim every at in first_near..result { may_be_short(target.units, readings[at], ripples) }
+  claim if in_order(readings) and not ripples {
+    result >= first_near
+      and (result == readings.size
+        or is_dip(target.units, readings[result], tolerance.units)
+        or may_be_back(target.units, readings, result, ripples, tolerance.units))
+  }
+
+  next_dip = first_near
+    + (readings[first_near..].find_where(
+      reading => target - reading.temperature > tolerance + ripple
+    ) else (readings.size - first_near))
+  settling = if ripples {
+    settling_seconds
+  } else {
+    comeback_settling_time(readings[..first_near + 1])
+  }
+
+  for at in first_near..next_dip {
+    left = target - readings[at].temperature
+    if left <= 0
+        or (left <= tolerance and is_level(readings, at, :ahead, settling, now => target - now)) {
+      if not ripples { return at }
+      return fitted_edge(readings[..next_dip], at, tolerance, now => target - now)
+    }
+  }
+
+  next_dip
+}
+
+// A shallow dip has too few degrees outside the tolerance to time three, so it goes by their pace.
+fn comeback_settling_time(climb: [Reading]) -> Int {
+  claim result >= settling_seconds
+
+  (bottom, near) = (climb[0], climb[climb.size - 1])
+  depth = near.temperature - bottom.temperature
+  if depth >= 4 { return settling_time(climb, climb.size - 1, :behind, false) }
+  max(settling_seconds, (near.time - bottom.time) * 300 / depth.units)
+}
+
 // Negative once the kiln has passed the target.
 pub fn distance_left(ramp: Ramp, temperature: Temperature) -> Degrees {
   if ramp.is_rising() { ramp.target - temperature } else { temperature - ramp.target }
@@ -327,7 +380,8 @@ fn last_on_time(
 
   in_all = planned + later[..away].sum(stage => if stage is :hold(hold) { hold.seconds } else { 0 })
   stay = readings[..departure(target, in_all, later[away..], readings, ripples, tolerance) + 1]
-  overdue = first_overdue(target, planned, stay, tolerance) else stay.size
+  paused = climbs_back_to(target, Span { start: 0, end: stay.size }, readings, ripples, tolerance)
+  overdue = first_overdue(target, planned, stay, tolerance, paused) else stay.size
   end = last_before_cooling(target, readings[..overdue], ripples, tolerance)
   proof stays_in_whole(Way.down.exit(target, tolerance), readings, overdue, end)
   end

@@ -1,10 +1,11 @@
 // Whole firings, in which the kiln climbs back to a hold from a dip.
 import ./firing { Firing }
 import ./helpers {
-  Point, Ripple, degrees, fired, glazed, in_whole_degrees, mug, needing, said, step, with_blip,
+  Point, Ripple, degrees, fired, glazed, in_whole_degrees, logged, mug, needing, said, step,
+  with_blip,
 }
 import ./rating { rate }
-import ./schedule { Segment }
+import ./units { Degrees }
 
 // A tired kiln loses power at 1216°, and creeps back to 1220° at 15° an hour.
 fn crept_back(points: List<Point>) -> Firing {
@@ -13,7 +14,9 @@ fn crept_back(points: List<Point>) -> Firing {
 }
 
 test "a slow climb back from a power cut is no hold" {
-  expect said(crept_back([(754, 800)]), mug(30, 999)).starts_with("uncertain; top hold: ")
+  expect said(crept_back([(754, 800)]), mug(30, 999))
+    == "uncertain; top hold: held 0:00 of the 0:13:30 it needs, "
+      + "and perhaps the rest while the kiln was climbing back"
   expect said(crept_back([(649, 1220), (769, 800)]), mug(30, 999)) == "in range"
 }
 
@@ -36,6 +39,41 @@ test "a hold keeps its time before a dip, and goes on once the kiln is back or l
   expect said(glazed(15, dipped + each(back, stalled)), mug(30, 999)) == "in range"
 }
 
+// The kiln touches 1220°, falls to `bottom` and takes 20 minutes over the last 5° of the way back.
+test "a dip has to be more than a degree below the tolerance" {
+  bottom: Degrees = each(1213.9, 1214)
+  firing = glazed(15, [(480, 1220), (481, bottom), (485, 1215), (505, 1220), (625, 800)])
+  expect rate(firing, mug(30, 999)) == if bottom < 1214 { :uncertain } else { :in_range }
+}
+
+test "a climb back doesn't change whether a log ends near its peak" {
+  expect logged(crept_back([]), 0, 629).unknowns == []
+  expect crept_back([(649, 1220)]).unknowns == [:ends_near_peak]
+}
+
+// Two holds of half an hour. The first dips twice, and each climb back is in tolerance for 10
+// minutes.
+fn held_twice(minutes_after: Int) -> Firing {
+  segments = [step("top", 180, 1220, 30), step("more", none, 1220, 30)]
+  var points: List<Point> = [
+    (0, 20),
+    (400, 1220),
+    (405, 1220),
+    (406, 1200),
+    (446, 1220),
+    (451, 1220),
+  ]
+  points.extend([(452, 1200), (492, 1220), (492 + minutes_after, 1220), (660, 800)])
+  fired(segments, points)
+}
+
+test "a climb back pauses the clock that parts two holds, but may have run it" {
+  expect said(held_twice(52), needing(["top", "more"])) == "in range"
+  expect said(held_twice(28), needing(["top"])) == "in range"
+  expect said(held_twice(28), needing(["more"])).starts_with("uncertain; more hold: ")
+  expect said(held_twice(15), needing(["more"])).starts_with("underfired; more hold: ")
+}
+
 type Depth = Int where 8 <= it <= 60
 type MinutesEachDegree = Int where 1 <= it <= 10
 type MinutesApart = Int where 1 <= it <= 3
@@ -43,7 +81,7 @@ type UpToThree = Int where 0 <= it <= 3
 type Logger = tenths(MinutesApart) | whole(MinutesApart) | rippling(Ripple)
 
 // The kiln keeps a hold of 20 minutes for three at most, dips, and climbs back steadily to the
-// target or just below it. Then it stays for half an hour, or not at all.
+// target or just below it. Then it stays for longer than three degrees took, or not at all.
 test "however slow a climb back, only the time after it confirms a hold" (
   before: UpToThree,
   depth: Depth,
@@ -60,7 +98,7 @@ test "however slow a climb back, only the time after it confirms a hold" (
 
   fell = 120 + before + 3
   back = fell + (depth - short_by) * pace
-  left = back + if stays { 30 } else { 0 }
+  left = back + if stays { 40 } else { 0 }
   level = degrees(800 - short_by)
   var points: List<Point> = [
     (0, 440),
@@ -75,7 +113,7 @@ test "however slow a climb back, only the time after it confirms a hold" (
   firing = match logger {
     :tenths(apart) => fired(segments, points, apart)
     :whole(apart) => in_whole_degrees(fired(segments, points, apart))
-    :rippling(ripple) => ripple.over(fired(segments, points))
+    :rippling(kind) => kind.over(fired(segments, points))
   }
 
   expect (rate(firing, needing(["soak"])) == :in_range) == stays

@@ -4,14 +4,16 @@ import ./alignment { distance_left }
 import ./kiln_log { Reading, highest_temperature }
 import ./ripple { ripple, sure_rise }
 import ./schedule { Hold, Stage }
-import ./units { Margin, Temperature }
+import ./units { Margin, Seconds, Temperature }
 
-// The first reading at which a stay has had more than `planned`. A dip pauses its clock.
+// The first reading at which a stay has had more than `planned`. A dip pauses its clock, and so
+// does each reading whose time is in `paused`.
 pub fn first_overdue(
   target: Temperature,
   planned: Int,
   readings: [Reading],
   tolerance: Margin,
+  paused: Set<Seconds> = Set(),
 ) -> Size? {
   claim if result is some(at) { 0 < at < readings.size }
 
@@ -19,6 +21,7 @@ pub fn first_overdue(
   for at in 1..readings.size {
     (start, end) = (readings[at - 1], readings[at])
     if max(start.temperature, end.temperature) < target - tolerance - ripple { continue }
+    if paused.has(start.time) { continue }
     clock += end.time - start.time
     if clock > planned { return at }
   }

@@ -1,8 +1,10 @@
 // Where a hold may begin and end, as the claims on `align` put it. This shares no code with the
 // search that it judges. `readings` begin where the stage does, `edge` is the one that ends it, and
 // temperatures are in hundredths of a degree.
-import ./kiln_log { Reading }
+import ./alignment { Span }
+import ./kiln_log { KilnLog, Reading }
 import ./schedule { Ramp, Stage }
+import ./units { Seconds }
 
 pub spec fn falls(ramp: Ramp) -> Bool { ramp.origin is some(origin) and origin >= ramp.target }
 
@@ -149,4 +151,78 @@ pub spec fn could_leave_at(time: Int, exit: Exit, readings: [Reading], out: Int,
   moved < min(exit.tolerance, 100)
     or (any earlier in out..at { exit.gone(readings[earlier]) >= exit.gone(last) })
     or (last.time - first.time) * exit.gone(first) <= (first.time - time) * moved
+}
+
+// Whether `times` has just the readings of a hold at which the kiln was climbing back.
+pub spec fn marks_climbs_back(
+  times: Set<Seconds>,
+  stage: Stage,
+  span: Span,
+  log: KilnLog,
+  tolerance: Int,
+) -> Bool {
+  :hold(hold) = stage else return true
+  span.end < log.readings.size and every at in span.start..span.end {
+    if times.has(log.readings[at].time) {
+      follows_dip(hold.target.units, log.readings, at, log.ripples, tolerance)
+    } else {
+      is_past_dips(hold.target.units, log.readings, span.start, at, log.ripples, tolerance)
+    }
+  }
+}
+
+// The kiln has dipped, and hasn't reached its target since, or under ripple been a degree past it.
+pub spec fn follows_dip(
+  target: Int,
+  readings: [Reading],
+  at: Int,
+  ripples: Bool,
+  tolerance: Int,
+) -> Bool {
+  at < readings.size and any dip in 0..at + 1 {
+    is_dip(target, readings[dip], tolerance)
+      and every since in dip..at + 1 { may_be_short(target, readings[since], ripples) }
+  }
+}
+
+pub spec fn may_be_short(target: Int, reading: Reading, ripples: Bool) -> Bool {
+  reading.temperature.units < target or (ripples and reading.temperature.units <= target + 100)
+}
+
+// The kiln may be back from every dip since `start`.
+pub spec fn is_past_dips(
+  target: Int,
+  readings: [Reading],
+  start: Int,
+  at: Int,
+  ripples: Bool,
+  tolerance: Int,
+) -> Bool {
+  0 <= start and at < readings.size and every dip in start..at + 1 {
+    not is_dip(target, readings[dip], tolerance)
+      or any since in dip..at + 1 { may_be_back(target, readings, since, ripples, tolerance) }
+  }
+}
+
+pub spec fn is_dip(target: Int, reading: Reading, tolerance: Int) -> Bool {
+  reading.temperature.units < target - tolerance - 100
+}
+
+// The kiln is at its target, or within tolerance and no hotter at the next reading, nor at any in
+// the next three minutes. Under ripple, it need only be within tolerance.
+pub spec fn may_be_back(
+  target: Int,
+  readings: [Reading],
+  edge: Int,
+  ripples: Bool,
+  tolerance: Int,
+) -> Bool {
+  last = readings.get(edge) else return false
+  short = target - last.temperature.units
+  short <= 0
+    or (short <= tolerance
+      and (ripples or every at in edge + 1..readings.size {
+        is_soon = at == edge + 1 or readings[at].time - last.time <= 180
+        if is_soon { readings[at].temperature <= last.temperature }
+      }))
 }

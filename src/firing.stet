@@ -1,5 +1,7 @@
 // A whole firing: how each stage went, the heat that was recorded, and what the log can't show.
 import ./alignment { align }
+import ./climbs_back { climbs_back_in }
+import ./edges { marks_climbs_back }
 import ./kiln_log { Interval, KilnLog, highest_temperature }
 import ./lingering { widest_span }
 import ./lingering_rule { takes_in_lingering }
@@ -44,6 +46,11 @@ pub type Firing {
   }
   claim every outcome in @outcomes {
     outcome.cut_off == is_cut_off(outcome.span, @log.readings, @tolerances.temperature)
+  }
+  claim every outcome in @outcomes {
+    marks_climbs_back(
+      outcome.climbing_back, outcome.stage, outcome.span, @log, @tolerances.temperature.units,
+    )
   }
   claim @gap_heat >= 0
   claim @gap_heat == @log.intervals.sum(interval => most_hidden_in(interval, @rates, @tolerances))
@@ -148,6 +155,12 @@ fn outcomes_of(
     outcome.cut_off == is_cut_off(outcome.span, log.readings, tolerances.temperature)
   }
 
+  claim every outcome in result {
+    marks_climbs_back(
+      outcome.climbing_back, outcome.stage, outcome.span, log, tolerances.temperature.units,
+    )
+  }
+
   spans = align(schedule, log, tolerances.temperature)
   var outcomes = List<Outcome>()
   for at, span in spans {
@@ -163,7 +176,10 @@ fn outcomes_of(
 
     widest = widest_span(at, schedule.stages, spans, log, tolerances)
     cut_off = is_cut_off(span, log.readings, tolerances.temperature)
-    outcomes.push(Outcome.new(schedule.stages[at], span, widest, cut_off, log, rates, tolerances))
+    climbs = climbs_back_in(at, schedule.stages, spans, log, tolerances.temperature)
+    outcomes.push(
+      Outcome.new(schedule.stages[at], span, widest, cut_off, climbs, log, rates, tolerances)
+    )
   }
 
   outcomes

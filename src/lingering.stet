@@ -3,6 +3,7 @@
 part proofs/lingering
 
 import ./alignment { Span, distance_left }
+import ./dips { first_overdue }
 import ./kiln_log { KilnLog, Reading, highest_temperature, in_order }
 import ./lingering_rule { apart, is_near, lingers_to, moved, shows_pace, takes_in_lingering }
 import ./measures { clocked_seconds, is_on_target }
@@ -36,7 +37,9 @@ pub fn widest_span(
   first = (before else -1) + 1
   next = at + (after else panic("the last stage has no target"))
 
-  var began = readings[span.start].time
+  turn = earliest_turn(hold, stages[first..at], spans[first..at], readings, tolerances)
+  var began: Int = readings[span.start].time
+  if turn is some(time) { began = min(began, time) }
   for earlier in first..at {
     invariant began <= readings[span.start].time
     invariant if earlier == at and first < at and stages[at - 1] is :ramp(_) {
@@ -66,6 +69,27 @@ pub fn widest_span(
     start: readings.partition_point(reading => reading.time < began),
     end: readings.partition_point(reading => reading.time <= ended) - 1,
   }
+}
+
+// A climb back from a dip pauses the clock that parts holds at one temperature. But it may have
+// been an earlier hold's, and this finds the time at which this one's turn would then have come.
+// `stages` and `spans` run from the ramp that leads to them all, up to this hold.
+fn earliest_turn(
+  hold: Hold,
+  stages: [Stage],
+  spans: [Span],
+  readings: [Reading],
+  tolerances: Tolerances,
+) -> Int? {
+  var due = 0
+  for at in 1..stages.size {
+    taken = readings[spans[at].end].time - readings[spans[at].start].time
+    due += if stages[at] is :hold(earlier) { earlier.seconds } else { taken }
+  }
+
+  before = readings[spans[0].end..spans[spans.size - 1].end + 1]
+  overdue = try first_overdue(hold.target, due, before, tolerances.temperature)
+  before[overdue - 1].time
 }
 
 fn is_elsewhere(stage: Stage, hold: Hold, tolerances: Tolerances) -> Bool {

@@ -45,16 +45,19 @@ pub fn is_cut_off(span: Span, readings: [Reading], tolerance: Margin) -> Bool {
 }
 
 // `span` is the hold's stage, and `widest` adds the time that the kiln lingered beside it. A hold
-// that's cut off by an end of the log may have run as planned.
+// that's cut off by an end of the log may have run as planned. `climbing_back` has the times of its
+// readings at which the kiln had dipped, and wasn't yet back.
 pub fn hold_time(
   hold: Hold,
   span: Span,
   widest: Span,
   cut_off: Bool,
+  climbing_back: Set<Seconds>,
   log: KilnLog,
   tolerances: Tolerances,
 ) -> HoldTime {
-  claim result.at_least == seconds_held(hold, log.intervals[span.start..span.end], tolerances)
+  claim result.at_least
+    == seconds_held(hold, log.intervals[span.start..span.end], climbing_back, tolerances)
   claim result.at_least <= result.at_most
   claim result.at_most <= seconds_possible(hold, log.intervals, log.ripples, tolerances)
     or (cut_off and result.at_most == hold.seconds)
@@ -71,19 +74,26 @@ pub fn hold_time(
   })
 
   prove logged == seconds_around(hold, start, end, log, tolerances)
-  proof bounds_all_within(hold, span, start, end, log, tolerances)
+  proof bounds_all_within(hold, span, climbing_back, start, end, log, tolerances)
   HoldTime {
-    at_least: confirmed_seconds(hold, span, log, tolerances),
+    at_least: confirmed_seconds(hold, span, climbing_back, log, tolerances),
     at_most: if cut_off { max(logged, hold.seconds) } else { logged },
   }
 }
 
-pub fn confirmed_seconds(hold: Hold, span: Span, log: KilnLog, tolerances: Tolerances) -> Int {
-  claim result == seconds_held(hold, log.intervals[span.start..span.end], tolerances)
+pub fn confirmed_seconds(
+  hold: Hold,
+  span: Span,
+  climbing_back: Set<Seconds>,
+  log: KilnLog,
+  tolerances: Tolerances,
+) -> Int {
+  claim result == seconds_held(hold, log.intervals[span.start..span.end], climbing_back, tolerances)
 
   log.intervals[span.start..span.end].sum(interval => {
-    is_held =
-      is_hot_enough(interval, hold, tolerances) and not is_far_above(interval, hold, tolerances)
+    is_held = is_hot_enough(interval, hold, tolerances)
+      and not is_far_above(interval, hold, tolerances)
+      and not climbing_back.has(interval.start.time)
     if is_held { interval.seconds() } else { 0 }
   })
 }
@@ -95,7 +105,7 @@ pub fn clocked_seconds(hold: Hold, span: Span, log: KilnLog, tolerances: Toleran
   })
 }
 
-fn is_hot_enough(interval: Interval, hold: Hold, tolerances: Tolerances) -> Bool {
+pub fn is_hot_enough(interval: Interval, hold: Hold, tolerances: Tolerances) -> Bool {
   not interval.is_gap(tolerances.max_gap)
     and interval.coolest() >= hold.target - tolerances.temperature
 }
@@ -156,12 +166,19 @@ pub spec fn keeps_to(hold: Hold, reading: Reading, tolerances: Tolerances) -> Bo
   above.abs() <= tolerances.temperature.units or 0 <= above <= tolerances.max_overshoot.units
 }
 
-// The time between readings that both keep to the hold, with no gap between them.
-pub spec fn seconds_held(hold: Hold, intervals: [Interval], tolerances: Tolerances) -> Int {
+// The time between readings that both keep to the hold, with no gap between them, unless the kiln
+// was climbing back from a dip.
+pub spec fn seconds_held(
+  hold: Hold,
+  intervals: [Interval],
+  climbing_back: Set<Seconds>,
+  tolerances: Tolerances,
+) -> Int {
   intervals.sum(interval => {
     length = interval.end.time - interval.start.time
-    is_kept =
-      keeps_to(hold, interval.start, tolerances) and keeps_to(hold, interval.end, tolerances)
+    is_kept = keeps_to(hold, interval.start, tolerances)
+      and keeps_to(hold, interval.end, tolerances)
+      and not climbing_back.has(interval.start.time)
     if is_kept and length <= tolerances.max_gap { length } else { 0 }
   })
 }

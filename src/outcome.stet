@@ -25,8 +25,9 @@ pub data Plan { seconds: Seconds, heat: Heat }
 pub data Outcome {
   stage: Stage,
   span: Span,
-  widest: Span,   // With the time that the kiln lingered beside it, if it's a hold.
-  cut_off: Bool,  // Whether it may have begun before the log, or ended after it.
+  widest: Span,                 // With the time that the kiln lingered beside it, if it's a hold.
+  cut_off: Bool,                // Whether it may have begun before the log, or ended after it.
+  climbing_back: Set<Seconds>,  // When a hold had dipped, and wasn't yet back.
   first: Reading,
   last: Reading,
   heat: Heat,                   // Only what was recorded.
@@ -39,12 +40,13 @@ pub fn Outcome.new(
   span: Span,
   widest: Span,
   cut_off: Bool,
+  climbing_back: Set<Seconds>,
   log: KilnLog,
   rates: MaturityTable,
   tolerances: Tolerances,
 ) -> Outcome {
   claim result.stage == stage and result.span == span and result.widest == widest
-  claim result.cut_off == cut_off
+  claim result.cut_off == cut_off and result.climbing_back == climbing_back
   claim result.heat == recorded_heat(log.intervals[span.start..span.end], rates, tolerances.max_gap)
 
   first = log.readings[span.start]
@@ -53,11 +55,12 @@ pub fn Outcome.new(
     span,
     widest,
     cut_off,
+    climbing_back,
     first,
     last: log.readings[span.end],
     heat: recorded_heat(log.intervals[span.start..span.end], rates, tolerances.max_gap),
     plan: plan_for(stage, first.temperature, rates),
-    deviations: deviations_in(stage, span, widest, cut_off, log, tolerances),
+    deviations: deviations_in(stage, span, widest, cut_off, climbing_back, log, tolerances),
   }
 }
 
@@ -87,13 +90,14 @@ fn deviations_in(
   span: Span,
   widest: Span,
   cut_off: Bool,
+  climbing_back: Set<Seconds>,
   log: KilnLog,
   tolerances: Tolerances,
 ) -> List<Deviation> {
   if span.start == span.end { return [:not_seen] }
   var found: List<Deviation> = match stage {
     :ramp(ramp) => ramp_deviations(ramp, log.readings[span.start..span.end + 1], tolerances)
-    :hold(hold) => hold_deviations(hold, span, widest, cut_off, log, tolerances)
+    :hold(hold) => hold_deviations(hold, span, widest, cut_off, climbing_back, log, tolerances)
     :off => []
   }
 
@@ -123,11 +127,12 @@ fn hold_deviations(
   span: Span,
   widest: Span,
   cut_off: Bool,
+  climbing_back: Set<Seconds>,
   log: KilnLog,
   tolerances: Tolerances,
 ) -> List<Deviation> {
   var found = List<Deviation>()
-  time = hold_time(hold, span, widest, cut_off, log, tolerances)
+  time = hold_time(hold, span, widest, cut_off, climbing_back, log, tolerances)
   match time.against(tolerances.shortest(hold.seconds)) {
     :served => if clocked_seconds(hold, span, log, tolerances) > tolerances.longest(hold.seconds) {
       found.push(:ran_long)

@@ -2,8 +2,8 @@
 import ./firing { Firing, has_gap_near }
 import ./maturity { heat_of }
 import ./measures {
-  HoldResult, HoldTime, clocked_seconds, hold_time, is_far_above, is_under, seconds_held,
-  seconds_possible,
+  HoldResult, HoldTime, clocked_seconds, hold_time, is_far_above, is_hot_enough, is_under,
+  seconds_held, seconds_possible,
 }
 import ./outcome { Outcome }
 import ./piece { Piece }
@@ -96,6 +96,7 @@ pub spec fn got_every_hold(firing: Firing, piece: Piece) -> Bool {
       seconds_held(
         hold,
         firing.log.intervals[outcome.span.start..outcome.span.end],
+        outcome.climbing_back,
         firing.tolerances,
       ) >= piece.seconds_needed(hold, firing.schedule, firing.tolerances)
     }
@@ -156,6 +157,7 @@ pub table Doubt    | words: Str {
   between_readings | "between readings"
   outside_log      | "outside the log"
   far_above        | "while the kiln was too far above the target"
+  climbing_back    | "while the kiln was climbing back"
 }
 
 // `doubts` is empty unless the hold is unconfirmed.
@@ -164,8 +166,10 @@ pub data HoldCheck { time: HoldTime, needed: Seconds, result: HoldResult, doubts
 // Returns none for a stage that isn't a hold.
 pub fn check_hold(firing: Firing, piece: Piece, outcome: Outcome) -> HoldCheck? {
   :hold(hold) = outcome.stage else return none
-  time =
-    hold_time(hold, outcome.span, outcome.widest, outcome.cut_off, firing.log, firing.tolerances)
+  time = hold_time(
+    hold, outcome.span, outcome.widest, outcome.cut_off, outcome.climbing_back, firing.log,
+    firing.tolerances,
+  )
   needed = piece.seconds_needed(hold, firing.schedule, firing.tolerances)
   result = time.against(needed)
   doubts: List<Doubt> = if result == :unconfirmed {
@@ -188,5 +192,10 @@ fn doubts_about(hold: Hold, needed: Seconds, outcome: Outcome, firing: Firing) -
     found.push(:far_above)
   }
 
+  is_climbing_back = intervals.any(
+    interval => outcome.climbing_back.has(interval.start.time)
+      and is_hot_enough(interval, hold, firing.tolerances)
+  )
+  if is_climbing_back { found.push(:climbing_back) }
   found
 }

@@ -1,0 +1,34 @@
+// What the search for climbs back knows as it goes.
+part of climbs_back
+
+spec fn marks_stay(
+  times: Set<Seconds>,
+  target: Temperature,
+  start: Int,
+  end: Int,
+  readings: [Reading],
+  ripples: Bool,
+  tolerance: Margin,
+) -> Bool {
+  0 <= start and end <= readings.size and every at in start..end {
+    if times.has(readings[at].time) {
+      follows_dip(target.units, readings, at, ripples, tolerance.units)
+    } else {
+      is_past_dips(target.units, readings, start, at, ripples, tolerance.units)
+    }
+  }
+}
+
+// The kiln dips at `dip`, and may be short of its target from there to `end`.
+spec fn stays_short(
+  target: Temperature,
+  readings: [Reading],
+  dip: Int,
+  end: Int,
+  ripples: Bool,
+  tolerance: Margin,
+) -> Bool {
+  0 <= dip < end <= readings.size
+    and is_dip(target.units, readings[dip], tolerance.units)
+    and every at in dip..end { may_be_short(target.units, readings[at], ripples) }
+}
