@@ -5,7 +5,7 @@ Each gives what the program does today, and the alternative.
 3. **Can two readings confirm a hold?** Two of 1216°, a quarter of an hour apart, do, even if the kiln only touched 1220° between them. Asking for three would leave more handwritten logs uncertain.
 4. **Should a sagging hold be uncertain?** A fall of 8° an hour that speeds up at 1216° is in range, and one of 5° an hour that speeds up at 1213° "held 0:00". A hold that drifts nearly as fast as its ramp is missed too. Calling them all uncertain would also take in some slow cooling that's underfired today.
 5. **Could the kiln have restarted in a gap?** If it gives out at 1150°, and is logged cooling to 1000° before a long gap, it's taken to have stayed off, and pieces are underfired. Otherwise any gap after a failed climb would be uncertain.
-6. **Should heat after the log's end leave a piece uncertain?** It isn't counted, even if the program was still cooling slowly over 100° below the peak, or the kiln was stuck at a peak that has no hold. It could be bounded by the rest of the schedule.
+6. **Should a kiln that's stuck at a peak with no hold leave a piece uncertain?** Only the cooling is allowed after such a log.
 7. **Should other projects be able to import the library?** Only modules beside it can. It could be a package, with the command in a folder of its own.
 
 ## Rules that must always hold
@@ -13,18 +13,22 @@ Each gives what the program does today, and the alternative.
 2. No heat is lost or counted twice: the stages' heat adds up to the log's.
 3. A piece that didn't get a hold that it needs is never in range, however hot the kiln got.
 4. With a long gap near the peak, every piece is uncertain, unless what was recorded already overfired it.
-5. A piece is called overfired just when the record proves it, and never on a guess about a gap.
+5. A piece is called overfired just when the record proves it, and never on a guess about a gap, or about what came after the log.
 6. A piece that isn't in range always comes with a reason, and the stages responsible.
 7. A hold that my kiln served, on target or overshooting, is never the reason that a piece is underfired. README.md says where a log can't tell such a hold from a ramp.
 8. Reaching the peak never substitutes for a required hold, with or without a degree of ripple in the readings. Passing through the tolerance at the ramp's own pace is no hold, and neither is slow cooling after switch-off, nor ripple on a steady climb or fall. README.md says how much ripple can hide, and where a log can't tell slow cooling from a hold that sagged.
 9. Time far above a hold's target, or spent climbing back to it, never puts a piece in range.
+10. A piece is never in range or underfired if the heat allowed after the log's end could change that.
 
 ## Other rules
 - A piece that lists no holds needs the one at the schedule's peak. A short preheat is reported, but underfires only the pieces that list it.
 - A ramp that's too steep for a piece is a warning, and doesn't change its rating.
 - A gap is "long" if it's over 15 minutes, and "near" the peak within 100°. Both are settings.
 - A reading above a piece's top temperature proves overfiring, even when there's a gap.
-- The end of the log is a gap if it stops near the peak before the schedule has been carried out. A log that stops after that is judged as it stands, and the report says that the cooling wasn't counted. But if it runs on with blank temperatures, those are a gap like any other.
+- The end of the log is a gap if it stops near the peak before the schedule has been carried out. A log that stops after that is allowed the cooling. But if it runs on with blank temperatures, those are a gap like any other.
+- A log ends in the stage that has its last interval, or in an earlier one that's unfinished, if the kiln has since moved by no more than the tolerance. So a waver in the last readings doesn't count as running on into "kiln off".
+- After the log's end, a hold is allowed its planned time less what was confirmed, at its target. If it has any left and the kiln is above the target, the kiln first cools to it at the pace of `--cooling`.
+- A piece that missed a hold is uncertain and not underfired, if the heat after the log's end could overfire it.
 - A last stage, "kiln off", takes whatever is logged after the program. A wait before the program starts is part of the first ramp.
 - A ramp ends when the kiln reaches its target, or gets no nearer for three minutes while within tolerance. On a slow ramp, it also mustn't get a degree nearer for as long as its last three degrees outside the tolerance took. Failing those, it ends where it came nearest. With no hold after it, it also takes any pause there, and any overshoot unless a climb follows.
 - A hold ends when the kiln sets off from it for good. A dip pauses its clock, and an overshoot doesn't, even if the kiln never comes back on target. Before a climb, a kiln that's still rising once the hold's time is up has set off, even if it falls back later.
@@ -45,7 +49,7 @@ Each gives what the program does today, and the alternative.
 - A gap away from the peak adds anything from no heat to that of staying at its hotter end. A piece is uncertain if that could tip it.
 - A log that starts near its peak counts as having a gap there. So does one of a kiln that never warmed up.
 - Above the maturity table's last row, heat is counted at that row's rate, and a piece that this doesn't overfire is uncertain.
-- Too much or too little heat is blamed on the fewest stages that strayed from the plan enough to explain it. If they can't, the blame is shared by the stage with the most heat (for too much) or the last one at the planned peak (for too little). A climb that gave out is always blamed for too little.
+- Too much or too little heat is blamed on the fewest stages that strayed from the plan enough to explain it. If they can't, the blame is shared by the stage with the most heat (for too much) or the last one at the planned peak (for too little). A climb that gave out is always blamed for too little. A stage that the log's end cut off is judged with the heat that it's allowed.
 - A piece's ramp limit applies to the steepest quarter of an hour of each programmed ramp, up or down, and not to the cooling once the kiln is off.
 - Every reading counts toward the heat and the peak, even a lone spike. Temperatures are rounded to a hundredth of a degree, and times are cut to the second.
 - These are refused: readings that are out of order or in the same second, a maturity rate that falls, a repeated segment name, a needed hold that the schedule lacks, and an empty load.

@@ -55,8 +55,29 @@ Each is CSV with a header. Any temperature scale will do if all four share it, b
 | `--max-gap MINUTES` | 15 | A longer time between readings is a gap |
 | `--near-peak DEGREES` | 100 | A gap this close to the peak could hide anything |
 | `--max-overshoot DEGREES` | 30 | Time further above a hold's target doesn't confirm it, unless it's within tolerance |
+| `--cooling DEGREES` | 100 | After the log ends, the kiln is taken to cool by this much an hour |
 
 Log often around a short hold, or note its start and end. Readings five minutes apart can seldom confirm a hold of ten, and the rating is then uncertain.
+
+## When the log ends early
+Heat is allowed for after the last reading: what's left of the program, as planned from that reading, and then cooling to the maturity table's first row. That cooling, and any `full` ramp that's left, go at the pace of `--cooling`. A log that has run on into "kiln off" is allowed only the cooling.
+
+The report says how much is allowed. It's never in the recorded heat, never overfires a piece and confirms no hold. If it could tip a rating, the piece is uncertain:
+
+```
+Peak 1220°, recorded heat 58.55
+The log ends at 1220°, so a heat of 27.15 is allowed for after that.
+
+runny blue bowls: uncertain
+  top hold: the log ended too soon, which leaves the heat anywhere from 58.55 to 85.70
+```
+
+A log that ends near its peak before the program has been carried out leaves every piece uncertain, unless it's already overfired.
+
+The rule's limits are these:
+- A kiln can cool more slowly than `--cooling`, or lag behind the rest of its program, and so give more heat than is allowed. Log the cooling once, and set the option to its slowest pace above the table's first row.
+- A log that ends in a dip looks like one that has left its hold, so the rest of that hold isn't allowed for.
+- A kiln that gave out, and is logged cooling well below where it stopped, is taken to have stayed off, in a later gap or after the log.
 
 ## Where a hold begins and ends
 A hold is confirmed from when the kiln reaches its target, or stops getting nearer within tolerance, until it sets off again. An overshoot doesn't pause its clock. Before a climb, the overshoot is confirmed if it stopped rising in the first half of the hold, or if it stopped within the hold's time and came back. A dip pauses the clock, and the hold carries on when the kiln comes back.
@@ -68,7 +89,7 @@ A hold is confirmed from when the kiln reaches its target, or stops getting near
 A log can't always tell a ramp's slow finish from a hold's start, or a hold's end from a ramp's slow start. The rule is that **time beside a hold may be the hold's if the kiln lingered**: on target at under three quarters of that ramp's own pace, or above it at under half of the next climb's. The pace is the one that the log shows, and not the programmed one. Lingering never confirms a hold, and isn't in the time that the report gives as held. If it could make up the rest, the hold "may be short" and the piece is uncertain.
 
 The rule's limits are these:
-- A hold that drifts nearly as fast as the ramp beside it is taken for that ramp, and can still be called missed. Beside a ramp of 20° an hour, that's a drift of 15° an hour. The same goes for one that creeps all the way to the next target, or that creeps out of tolerance with no climb after it.
+- A hold that drifts nearly as fast as the ramp beside it is taken for that ramp, and can still be called missed. Beside a ramp of 20° an hour, that's a drift of 15° an hour. A hold that sags out of tolerance, as at 5° an hour to 7° below its target, can be missed too. The same goes for one that creeps all the way to the next target, or that creeps out of tolerance with no climb after it.
 - Slow cooling that turns into a quick fall while it's still near the target looks like a hold that sagged, and can count as one. Near is within tolerance or up to 3° past it, or further if readings are over five minutes apart. From 1220°, a fall of 8° an hour passes for a hold if it speeds up at 1216°, and doesn't if it speeds up at 1210°. The same goes for a climb's slow start.
 - Cooling at under 3° an hour can pass for a hold, since rounded readings then stand still for minutes. At any pace, readings that round to the target itself count as held.
 - A tired kiln that slows sharply over its last few degrees, and never holds, can be uncertain and not underfired.
@@ -92,7 +113,7 @@ The rest of the time beside the hold that's within tolerance, or a degree outsid
 - A log of under 100 readings in whole degrees may not show its ripple, and is then judged as a smooth one.
 
 ## As a library
-Only src/main.stet touches files. From a module beside it:
+Only src/main.stet touches files. Other projects can't import the library. From a module beside it:
 
 ```stet
 import ./firing { Firing }
@@ -107,7 +128,7 @@ pub fn is_mug_done(schedule: Str, log: Str, maturity: Str) -> Bool {
 }
 ```
 
-`Schedule.new`, `KilnLog.new` and `MaturityTable.new` take values in place of CSV. `firing.outcomes` says how each stage went, and `report.report` writes the text above.
+`Schedule.new`, `KilnLog.new` and `MaturityTable.new` take values in place of CSV. The last argument of `Firing.new` can set any of the options, as in `Tolerances { max_overshoot: 20, cooling: 150 }`. `firing.outcomes` says how each stage went, and `report.report` writes the text above.
 
 ## What's proved
 For any input that gets a verdict, once its files have been read:
@@ -129,13 +150,14 @@ For any input that gets a verdict, once its files have been read:
 **Ratings**
 - A piece is overfired just when the recorded heat, or a reading, is over its limit.
 - With a long gap that has either end near the logged or the planned peak, or a reading above the table, every other piece is uncertain.
-- A piece is in range only if its heat is within its limits with or without the gaps', and each hold stage that it needs has enough time at temperature. Time in a ramp stage, a dip or a gap, far above the target, or in a climb back as bounded above, never counts toward that.
-- A piece is underfired only if it has too little heat even with the gaps', or if a hold that it needs is short even when it's allowed:
+- A piece is in range only if its heat is within its limits with or without what's allowed for gaps and after the log, and each hold stage that it needs has enough time at temperature. Time in a ramp stage, a dip or a gap, far above the target, or in a climb back as bounded above, never counts toward that.
+- A piece is underfired only if it has too little heat even with what's allowed for gaps and after the log, or if a hold that it needs is short even when it's allowed:
   - every interval of its stage that's a gap, or has either end hot enough;
   - the time beside it in which the kiln lingered on target at every step, unless the next stage is at much the same temperature;
   - in a rippling log, the time beside it that's within a degree of the tolerance;
   - one more interval at each end;
   - or its planned time, if the log starts or ends without the kiln moving by more than the tolerance from the stage's edge.
+- If any heat is allowed after the log, a piece isn't underfired unless it stays under its upper limit even with all that's allowed.
 - A rating other than in range has a reason, and each reason names a stage.
 
 ## What's only tested
@@ -146,4 +168,5 @@ For any input that gets a verdict, once its files have been read:
 - On drawn firings: a hold that was served, on target or above it, with or without a degree of ripple, doesn't underfire a piece, within the limits above. A ramp that keeps its own pace is no hold, nor is a slow start that keeps its pace for 3° past the tolerance. With a degree of ripple, a hold of 20 minutes or more isn't confirmed if it got a third of its time or less, and is if it had ten minutes to spare and was read each minute.
 - Also on drawn firings: a climb that outlasts a skipped hold doesn't confirm it, even if the kiln then falls back, and nor does a logger that wavers only slightly or seldom. A hold keeps its time through a dip of any depth. A steady climb back at 6° an hour or more confirms nothing, even in whole degrees, nor does one at 15° or more under ripple.
 - On drawn programs that climb and fall in any order: a long gap in which the kiln came near its peak leaves a piece uncertain, even if both its ends are cooler, or it's written as blank rows. Losing any one part of the log doesn't let a served hold underfire a piece.
+- How much heat is allowed after a log's end. On drawn programs, it's what a kiln that keeps to its plan goes on to give, and cutting the log short never changes one firm rating to another.
 - That a gap away from the peak leaves a plain answer; noticing a log that starts or ends near the peak; which reasons are given and which stages are blamed; ramp warnings; reading the files; and the report.

@@ -20,7 +20,8 @@ pub fn for_shortfall(firing: Firing, shortfall: Heat) -> List<Size> {
 
   peak = firing.schedule.stages.find_last_where(stage => stage.target() == firing.schedule.peak)
     else panic("the peak is some stage's target")
-  blamed = explain(shortfall, firing.outcomes.map(outcome => -heat_over_plan(outcome)), peak)
+  shares = List.filled_by(firing.outcomes.size, at => heat_under_plan(firing, at))
+  blamed = explain(shortfall, shares, peak)
   firing.stages_where((at, outcome) => blamed.has(at) or gave_out(outcome))
 }
 
@@ -32,6 +33,17 @@ fn gave_out(outcome: Outcome) -> Bool {
 fn heat_over_plan(outcome: Outcome) -> Heat {
   plan = outcome.plan else return 0
   if outcome.deviations.all(found => found == :has_gap) { 0 } else { outcome.heat - plan.heat }
+}
+
+// A stage that the log's end cut off has been allowed the rest of its heat. It hasn't strayed if
+// that brings it as near to its plan as the timing has to be.
+fn heat_under_plan(firing: Firing, at: Size) -> Heat {
+  (outcome, allowed) = (firing.outcomes[at], firing.tail.shares[at])
+  under = -heat_over_plan(outcome) - allowed
+  is_as_planned = allowed > 0
+    and outcome.plan is some(plan)
+    and under * 100 <= plan.heat * firing.tolerances.timing
+  if is_as_planned { 0 } else { under }
 }
 
 // The fewest stages whose shares add up to `amount`, or else all that have a share, and `fallback`.

@@ -9,6 +9,7 @@ import ./maturity { Heat, MaturityTable }
 import ./measures { clocked_seconds, is_cut_off, recorded_heat, recorded_heat_in }
 import ./outcome { Outcome }
 import ./schedule { Ramp, Schedule }
+import ./tail { Tail, tail_of }
 import ./tolerances { Tolerances }
 import ./units { Degrees, Temperature }
 
@@ -27,6 +28,8 @@ pub type Firing {
   pub readonly outcomes: List<Outcome>,  // One for each of the schedule's stages.
   pub readonly heat: Heat,               // Only what was recorded.
   pub readonly gap_heat: Heat,           // The most that the gaps add, if there are no unknowns.
+  pub readonly tail: Tail,               // What's allowed after the log's end.
+  pub readonly tail_heat: Heat,          // The total of that.
   pub readonly peak: Temperature,        // The highest reading.
   pub readonly unknowns: List<Unknown>,
 }
@@ -52,6 +55,8 @@ pub type Firing {
       outcome.climbing_back, outcome.stage, outcome.span, @log, @tolerances.temperature.units,
     )
   }
+  claim @tail_heat == @tail.shares.sum() and @tail_heat >= 0
+  claim @tail.shares.size == @outcomes.size and @tail.ended_in < @outcomes.size
   claim @gap_heat >= 0
   claim @gap_heat == @log.intervals.sum(interval => most_hidden_in(interval, @rates, @tolerances))
   claim @heat == @outcomes.sum(outcome => outcome.heat)
@@ -99,6 +104,8 @@ pub fn Firing.new(
   outcomes = outcomes_of(schedule, log, rates, tolerances)
   heat = recorded_heat(log.intervals, rates, tolerances.max_gap)
   gap_heat = most_heat_in_gaps(log.intervals, rates, tolerances)
+  tail = tail_of(outcomes, log, rates, tolerances)
+  tail_heat = tail.shares.sum()
   peak = highest_temperature(log.readings)
 
   near_peak = min(peak, lowest_peak(outcomes, schedule.peak, tolerances)) - tolerances.near_peak
@@ -106,11 +113,23 @@ pub fn Firing.new(
     gaps_reaching(near_peak, log, tolerances) + open_ends(near_peak, outcomes, log, tolerances)
   if peak > rates.top().temperature { unknowns.push(:above_table(rates.top().temperature)) }
 
-  Firing { schedule, log, rates, tolerances, outcomes, heat, gap_heat, peak, unknowns }
+  Firing {
+    schedule,
+    log,
+    rates,
+    tolerances,
+    outcomes,
+    heat,
+    gap_heat,
+    tail,
+    tail_heat,
+    peak,
+    unknowns,
+  }
 }
 
 // The most heat that the load can have had, if there are no unknowns.
-pub fn Firing.most_heat(self) -> Heat { @heat + @gap_heat }
+pub fn Firing.most_heat(self) -> Heat { @heat + @gap_heat + @tail_heat }
 
 pub fn Firing.intervals_of(self, outcome: Outcome) -> [Interval] {
   @log.intervals[outcome.span.start..outcome.span.end]

@@ -8,7 +8,7 @@ import ./plan_files { read_maturity, read_pieces, read_schedule }
 import ./report { report }
 import ./sheet { BadInput }
 import ./tolerances { Percent, Tolerances }
-import ./units { Margin }
+import ./units { Margin, Speed }
 import ./verdict { judge }
 
 const defaults = Tolerances {}
@@ -25,6 +25,7 @@ data Options {
   max_gap: Minutes = defaults.max_gap / 60,  // a longer time between readings is a gap
   near_peak: Margin = defaults.near_peak,  // a gap this close to the peak could hide anything
   max_overshoot: Margin = defaults.max_overshoot,  // time further above a hold doesn't confirm it
+  cooling: Speed = defaults.cooling,  // degrees an hour of cooling after the log ends
 }
 
 // The limit keeps it within Seconds.
@@ -34,7 +35,7 @@ Options is cli.Cli {
   schedule as "SCHEDULE", log as "LOG", maturity as "MATURITY", pieces as "PIECES"
   tolerance as "--tolerance DEGREES", timing as "--timing PERCENT"
   max_gap as "--max-gap MINUTES", near_peak as "--near-peak DEGREES"
-  max_overshoot as "--max-overshoot DEGREES"
+  max_overshoot as "--max-overshoot DEGREES", cooling as "--cooling DEGREES"
 }
 
 data NoVerdict { message: Text }
@@ -52,6 +53,7 @@ fn run(options: Options) -> Bool fails NoVerdict {
     max_gap: options.max_gap * 60,
     near_peak: options.near_peak,
     max_overshoot: options.max_overshoot,
+    cooling: options.cooling,
   }
 
   firing = Firing.new(

@@ -51,6 +51,11 @@ test "each option reaches the verdict" with scenarios {
     expect run_command(files).exit_code == 0
     expect run_command("{files} --max-overshoot 7.99").stdout.contains("too far above the target")
     expect run_command("{files} --max-overshoot {each("-1", "5001")}").exit_code == 2
+
+    write_file("log", log_csv.replace("0:50,1000\n", ""))
+    expect run_command(files).stdout.contains("a heat of 61.00 is allowed")
+    expect run_command("{files} --cooling 960").stdout.contains("a heat of 7.25 is allowed")
+    expect run_command("{files} --cooling 0").exit_code == 2
   })
 }
 

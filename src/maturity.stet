@@ -77,6 +77,7 @@ pub fn MaturityTable.new(rows: [Row]) -> MaturityTable fails TableError {
   MaturityTable { rows }
 }
 
+pub fn MaturityTable.bottom(self) -> Row { @rows[0] }
 pub fn MaturityTable.top(self) -> Row { @rows[@rows.size - 1] }
 
 // The heat of an interval, if the temperature moved steadily from one reading to the next.

@@ -39,9 +39,14 @@ pub type HoldResult = served | missed | unconfirmed
 // Whether a stage may have begun before the log did, or ended after it. The log then doesn't show
 // the kiln coming to it, or doesn't show it leaving.
 pub fn is_cut_off(span: Span, readings: [Reading], tolerance: Margin) -> Bool {
-  (first, last) = (readings[span.start].temperature, readings[span.end].temperature)
+  first = readings[span.start].temperature
   readings[..span.start].all(reading => (reading.temperature - first).abs() <= tolerance)
-    or readings[span.end..].all(reading => (reading.temperature - last).abs() <= tolerance)
+    or is_cut_off_at_end(span, readings, tolerance)
+}
+
+pub fn is_cut_off_at_end(span: Span, readings: [Reading], tolerance: Margin) -> Bool {
+  last = readings[span.end].temperature
+  readings[span.end..].all(reading => (reading.temperature - last).abs() <= tolerance)
 }
 
 // `span` is the hold's stage, and `widest` adds the time that the kiln lingered beside it. A hold

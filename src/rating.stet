@@ -28,6 +28,7 @@ pub NoSuchHold is Shown {
 
 pub fn rate(firing: Firing, piece: Piece) -> Rating fails NoSuchHold {
   spec peak = min(firing.peak, firing.schedule.peak)
+  spec most = firing.heat + firing.gap_heat + firing.tail_heat
 
   claim fails
     == (piece.holds is :listed(needs)
@@ -42,19 +43,24 @@ pub fn rate(firing: Firing, piece: Piece) -> Rating fails NoSuchHold {
 
   claim if succeeds and result == :in_range { got_every_hold(firing, piece) }
 
-  // Nobody is told that a piece is fine, or that it needs another firing, on a guess about a gap.
+  // Nobody is told that a piece is fine, or that it needs another firing, on a guess about a gap
+  // or about what came after the log.
   claim if succeeds and result == :in_range {
-    heat_of(piece.min_heat) <= firing.heat
-      and firing.heat + firing.gap_heat <= heat_of(piece.max_heat)
+    heat_of(piece.min_heat) <= firing.heat and most <= heat_of(piece.max_heat)
   }
 
   claim if succeeds and result == :underfired {
-    firing.heat + firing.gap_heat < heat_of(piece.min_heat) or not got_every_hold(firing, piece)
+    most < heat_of(piece.min_heat) or not got_every_hold(firing, piece)
+  }
+
+  // Nor is it sent for another firing if the heat after the log may have overfired it.
+  claim if succeeds and result == :underfired and firing.tail_heat > 0 {
+    most <= piece.max_heat.units * 60
   }
 
   // A hold that may have been served never underfires a piece.
   claim if succeeds and result == :underfired {
-    firing.heat + firing.gap_heat < piece.min_heat.units * 60 or rules_out_a_hold(firing, piece)
+    most < piece.min_heat.units * 60 or rules_out_a_hold(firing, piece)
   }
 
   claim if succeeds and not firing.unknowns.is_empty() { result is :overfired | :uncertain }
@@ -62,10 +68,14 @@ pub fn rate(firing: Firing, piece: Piece) -> Rating fails NoSuchHold {
   // A kiln that was plainly too cool for a hold gets a plain answer.
   claim if succeeds and firing.unknowns.is_empty() and has_no_time_for_a_hold(firing, piece) {
     result is :overfired | :underfired
+      or (firing.tail_heat > 0 and most > piece.max_heat.units * 60)
   }
 
-  // A good firing that's fully recorded gets a plain answer.
-  claim if succeeds and firing.unknowns.is_empty() and firing.gap_heat == 0 {
+  // A good firing gets a plain answer, if it's fully recorded or no heat that's allowed could tip
+  // it.
+  claim if succeeds
+      and firing.unknowns.is_empty()
+      and (most == firing.heat or most <= heat_of(piece.max_heat)) {
     if got_every_hold(firing, piece) and firing.heat >= heat_of(piece.min_heat) {
       result == :in_range or record_proves_overfiring(firing, piece)
     }
@@ -78,6 +88,9 @@ pub fn rate(firing: Firing, piece: Piece) -> Rating fails NoSuchHold {
   heat = rate_heat(firing, piece)
   if heat == :overfired or is_too_hot(firing, piece) { return :overfired }
   if not firing.unknowns.is_empty() { return :uncertain }
+
+  // Overfiring outranks a missed hold, so this could tip even a piece that missed one.
+  if firing.tail_heat > 0 and firing.most_heat() > heat_of(piece.max_heat) { return :uncertain }
   if heat == :underfired or has_hold_that_is(:missed, firing, piece) { return :underfired }
   if has_hold_that_is(:unconfirmed, firing, piece) { return :uncertain }
   heat
@@ -135,7 +148,7 @@ pub spec fn has_no_time_for_a_hold(firing: Firing, piece: Piece) -> Bool {
   }
 }
 
-// The rating by heat alone. It's uncertain if the heat in the gaps could tip it.
+// The rating by heat alone. It's uncertain if the heat in the gaps, or after the log, could tip it.
 pub fn rate_heat(firing: Firing, piece: Piece) -> Rating {
   (least, most) = (firing.heat, firing.most_heat())
   if least > heat_of(piece.max_heat) { return :overfired }

@@ -44,7 +44,10 @@ fn stage_row(outcome: Outcome) -> List<Text> {
 fn summary(firing: Firing) -> Text {
   var text = "Peak {degrees(firing.peak)}, recorded heat {heat_text(firing.heat, :half_up)}\n"
   last = firing.log.readings[firing.log.readings.size - 1].temperature
-  if firing.rates.heat_between(last, last, 1) > 0 {
+  if firing.tail_heat > 0 {
+    allowed = heat_text(firing.tail_heat, :up)
+    text.add("The log ends at {degrees(last)}, so a heat of {allowed} is allowed for after that.\n")
+  } else if firing.rates.heat_between(last, last, 1) > 0 {
     text.add("The log ends at {degrees(last)}, so the heat after that isn't counted.\n")
   }
 
@@ -67,8 +70,10 @@ fn reason_text(reason: Reason) -> Text {
     }
     :too_hot(peak, limit) => "{degrees(peak)} is over its limit of {degrees(limit)}"
     :hold_not_served(check) => hold_text(check)
-    :heat_in_doubt(least, most) => {
-      "gaps leave the heat anywhere from {heat_text(least, :down)} to {heat_text(most, :up)}"
+    :heat_in_doubt(least, most) => "gaps leave {range_text(least, most)}"
+    :ended_early(least, most, has_gaps) => {
+      leaves = if has_gaps { "and that and its gaps leave" } else { "which leaves" }
+      "the log ended too soon, {leaves} {range_text(least, most)}"
     }
     :gaps_near_peak(count, longest) => {
       times = "from {clock_text(longest.start.time)} to {clock_text(longest.end.time)}"
@@ -80,6 +85,10 @@ fn reason_text(reason: Reason) -> Text {
     :above_table(top) => "the kiln went above {degrees(top)}, where the maturity table ends"
     :too_steep(speed, limit) => "{degrees(speed)} an hour is over its limit of {degrees(limit)}"
   }
+}
+
+fn range_text(least: Heat, most: Heat) -> Text {
+  "the heat anywhere from {heat_text(least, :down)} to {heat_text(most, :up)}"
 }
 
 fn hold_text(check: HoldCheck) -> Text {

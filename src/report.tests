@@ -56,7 +56,7 @@ test "so is a temperature that's over a piece's limit, or over the table" {
 
 test "a log that ends while clay is still maturing says so" {
   expect report_on(glaze_firing([(200, 1200), (220, 1200)]), mug(50, 70))
-    .contains("The log ends at 1200°, so the heat after that isn't counted.")
+    .contains("The log ends at 1200°, so a heat of 42.00 is allowed for after that.")
 }
 
 test "a name can't forge a line of the report" {

@@ -15,6 +15,7 @@ pub type Reason =
   | too_little_heat(at_most: Heat, limit: Maturity)
   | hold_not_served(HoldCheck)
   | heat_in_doubt(least: Heat, most: Heat)
+  | ended_early(least: Heat, most: Heat, has_gaps: Bool)
   | gaps_near_peak(count: Size, longest: Interval)
   | starts_near_peak
   | ends_near_peak
@@ -86,12 +87,19 @@ fn why_underfired(firing: Firing, piece: Piece) -> List<Finding> {
 // The limits that lie between what the log proves and what it allows.
 fn close_calls(firing: Firing, piece: Piece) -> List<Finding> {
   var found = List<Finding>()
-  if rate_heat(firing, piece) == :uncertain {
-    stages = stages_hiding_heat(firing)
-    found.push(Finding.new(:heat_in_doubt(firing.heat, firing.most_heat()), stages))
-  }
+  if rate_heat(firing, piece) == :uncertain { found.push(unrecorded_heat(firing)) }
+  found + holds_that_are(:unconfirmed, firing, piece) + holds_that_are(:missed, firing, piece)
+}
 
-  found + holds_that_are(:unconfirmed, firing, piece)
+fn unrecorded_heat(firing: Firing) -> Finding {
+  proved require firing.gap_heat > 0 or firing.tail_heat > 0
+
+  (least, most) = (firing.heat, firing.most_heat())
+  with_gaps = stages_hiding_heat(firing)
+  if firing.tail_heat == 0 { return Finding.new(:heat_in_doubt(least, most), with_gaps) }
+
+  stages = firing.stages_where((at, _) => at == firing.tail.ended_in or with_gaps.has(at))
+  Finding.new(:ended_early(least, most, firing.gap_heat > 0), stages)
 }
 
 fn holds_that_are(wanted: HoldResult, firing: Firing, piece: Piece) -> List<Finding> {
