@@ -121,6 +121,12 @@ test "a stage that the log cut off is blamed for too little heat only if it stra
     .starts_with("underfired; cool ramp: ")
 }
 
+test "a kiln that stays at a peak with no hold may have gone on firing" {
+  expect said(glazed(0, [(480, 1220), (540, 1220)]), mug(30, 999))
+    == "uncertain; top ramp: the log ends near its peak, and the kiln may have gone on firing"
+  expect said(glazed(0, [(480, 1220)]), mug(30, 999)) == "in range"
+}
+
 fn percent_of(heat: Heat, percent: Int) -> Maturity { Maturity.units(Int(heat * percent / 6000)) }
 
 type Minute = Int where 0 <= it < 20
