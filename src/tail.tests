@@ -1,8 +1,8 @@
 // Whole firings, whose logs end while the clay is still maturing.
 import ./firing { Firing }
 import ./helpers {
-  Point, Program, Ripple, carried_out, fired, glazed, judged_by, logged, mug, needing, said,
-  segments_of, step, with_blip, with_gap,
+  Point, Program, Ripple, carried_out, degrees, fired, glazed, judged_by, logged, mug, needing,
+  said, segments_of, step, with_blip, with_gap,
 }
 import ./maturity { Heat, Maturity, heat_of }
 import ./piece { Piece }
@@ -125,6 +125,29 @@ test "a kiln that stays at a peak with no hold may have gone on firing" {
   expect said(glazed(0, [(480, 1220), (540, 1220)]), mug(30, 999))
     == "uncertain; top ramp: the log ends near its peak, and the kiln may have gone on firing"
   expect said(glazed(0, [(480, 1220)]), mug(30, 999)) == "in range"
+}
+
+type MinutesEachDegree = Int where 1 <= it <= 4
+type Stay = Int where 0 <= it <= 90
+type Offset = Int where -3 <= it <= 0
+
+// The program's last ramp goes to its peak. The kiln gets there or levels off just below, and
+// stays.
+test "a log that ends at such a peak is open-ended just if the kiln has stayed too long" (
+  pace: MinutesEachDegree,
+  stay: Stay,
+  offset: Offset,
+  is_full: Bool,
+  ripple: Ripple?,
+) {
+  segments = [step("climb", 180, 1100), step("top", if is_full { none } else { 60 }, 1220)]
+  (arrived, level) = (360 + (120 + offset) * pace, degrees(1220 + offset))
+  steady = fired(segments, [(0, 20), (360, 1100), (arrived, level), (arrived + stay, level)])
+  firing = if ripple is some(kind) { kind.over(steady) } else { steady }
+
+  // Ripple can move the arrival by a few minutes.
+  if ripple is not none and 5 < stay < 25 { return }
+  expect firing.unknowns.has(:ends_near_peak) == (stay > 15)
 }
 
 fn percent_of(heat: Heat, percent: Int) -> Maturity { Maturity.units(Int(heat * percent / 6000)) }
