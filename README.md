@@ -72,7 +72,7 @@ runny blue bowls: uncertain
   top hold: the log ended too soon, which leaves the heat anywhere from 58.55 to 85.70
 ```
 
-A log that ends near its peak before the program has been carried out leaves every piece uncertain, unless it's already overfired.
+A log that ends near its peak before the program has been carried out leaves every piece uncertain, unless it's already overfired. So does one whose program finishes at its peak with no hold, if the kiln is still on target at the last reading, more than `--max-gap` after it arrived.
 
 The rule's limits are these:
 - A kiln can cool more slowly than `--cooling`, or lag behind the rest of its program, and so give more heat than is allowed. Log the cooling once, and set the option to its slowest pace above the table's first row.

@@ -125,6 +125,13 @@ fn stage_end(
   }
 }
 
+// Where the program's last ramp arrived. Its stage also takes any pause there, and so may end
+// later.
+pub fn last_arrival(ramp: Ramp, readings: [Reading], ripples: Bool, tolerance: Margin) -> Reading {
+  arrived = arrival(ramp, [], readings, ripples, tolerance)
+  readings[if ripples { fitted_arrival(ramp, readings, arrived, tolerance) } else { arrived }]
+}
+
 // Ripple may be all that put the kiln at its target at `arrived`, or kept it from getting nearer.
 fn fitted_arrival(ramp: Ramp, readings: [Reading], arrived: Size, tolerance: Margin) -> Size {
   require arrived < readings.size

@@ -1,5 +1,5 @@
 // A whole firing: how each stage went, the heat that was recorded, and what the log can't show.
-import ./alignment { align }
+import ./alignment { align, last_arrival }
 import ./climbs_back { climbs_back_in }
 import ./edges { marks_climbs_back }
 import ./kiln_log { Interval, KilnLog, highest_temperature }
@@ -109,8 +109,8 @@ pub fn Firing.new(
   peak = highest_temperature(log.readings)
 
   near_peak = min(peak, lowest_peak(outcomes, schedule.peak, tolerances)) - tolerances.near_peak
-  var unknowns =
-    gaps_reaching(near_peak, log, tolerances) + open_ends(near_peak, outcomes, log, tolerances)
+  var unknowns = gaps_reaching(near_peak, log, tolerances)
+    + open_ends(near_peak, schedule.peak, outcomes, log, tolerances)
   if peak > rates.top().temperature { unknowns.push(:above_table(rates.top().temperature)) }
 
   Firing {
@@ -284,6 +284,7 @@ fn gaps_reaching(floor: Degrees, log: KilnLog, tolerances: Tolerances) -> List<U
 // program, but one that runs on and reads nothing has failed.
 fn open_ends(
   floor: Degrees,
+  peak: Temperature,
   outcomes: [Outcome],
   log: KilnLog,
   tolerances: Tolerances,
@@ -293,9 +294,26 @@ fn open_ends(
   last = outcomes[outcomes.size - 1].last.temperature
   is_whole = log.unread_tail <= tolerances.max_gap
     and is_finished(outcomes[..outcomes.size - 1], last, log, tolerances)
-  if last >= floor and not is_whole { found.push(:ends_near_peak) }
+  if (last >= floor and not is_whole)
+      or is_stuck_at(peak, outcomes[outcomes.size - 2], log, tolerances) {
+    found.push(:ends_near_peak)
+  }
 
   found
+}
+
+// Whether the program's final stage is a ramp to its peak, and the kiln is still there at the log's
+// end, for longer than a gap after it arrived.
+fn is_stuck_at(peak: Temperature, final: Outcome, log: KilnLog, tolerances: Tolerances) -> Bool {
+  :ramp(ramp) = final.stage else return false
+  last = log.readings[log.readings.size - 1]
+  if ramp.target != peak or (last.temperature - peak).abs() > tolerances.temperature {
+    return false
+  }
+
+  arrived =
+    last_arrival(ramp, log.readings[final.span.start..], log.ripples, tolerances.temperature)
+  last.time - arrived.time > tolerances.max_gap
 }
 
 // Whether the program reached every target, ended its last hold on time, and didn't go on heating.
