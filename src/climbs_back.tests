@@ -74,6 +74,24 @@ test "a climb back pauses the clock that parts two holds, but may have run it" {
   expect said(held_twice(15), needing(["more"])).starts_with("underfired; more hold: ")
 }
 
+test "that goes for a second hold that's a few degrees hotter, too" {
+  segments = [step("top", 180, 1220, 40), step("more", 60, 1223, 20)]
+  points: List<Point> = [
+    (0, 20),
+    (440, 1220),
+    (450, 1223),
+    (452, 1208),
+    (482, 1223),
+    (507, 1223),
+    (660, 800),
+  ]
+  expect said(fired(segments, points), needing(["more"])).starts_with("uncertain; more hold: ")
+}
+
+test "a second hold that the log ends in may have run long, by the clock that didn't pause" {
+  expect logged(held_twice(52), 0, 540).unknowns == [:ends_near_peak]
+}
+
 type Depth = Int where 8 <= it <= 60
 type MinutesEachDegree = Int where 1 <= it <= 10
 type MinutesApart = Int where 1 <= it <= 3

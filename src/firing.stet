@@ -1,14 +1,14 @@
 // A whole firing: how each stage went, the heat that was recorded, and what the log can't show.
-import ./alignment { align, last_arrival }
+import ./alignment { Span, align, last_arrival }
 import ./climbs_back { climbs_back_in }
 import ./edges { marks_climbs_back }
 import ./kiln_log { Interval, KilnLog, highest_temperature }
-import ./lingering { widest_span }
+import ./lingering { earliest_turn, widest_span }
 import ./lingering_rule { takes_in_lingering }
 import ./maturity { Heat, MaturityTable }
 import ./measures { clocked_seconds, is_cut_off, recorded_heat, recorded_heat_in }
 import ./outcome { Outcome }
-import ./schedule { Ramp, Schedule }
+import ./schedule { Hold, Ramp, Schedule }
 import ./tail { Tail, tail_of }
 import ./tolerances { Tolerances }
 import ./units { Degrees, Temperature }
@@ -326,13 +326,21 @@ fn is_finished(
   if programmed.any(outcome => outcome.deviations.has(:fell_short)) { return false }
   final = programmed[programmed.size - 1]
   if final.deviations.has(:not_seen) { return false }
-  if final.stage is :hold(hold) {
-    clocked = clocked_seconds(hold, final.span, log, tolerances)
-    if not (tolerances.shortest(hold.seconds) <= clocked <= tolerances.longest(hold.seconds)) {
-      return false
-    }
+  if final.stage is :hold(hold) and not ends_on_time(hold, programmed, log, tolerances) {
+    return false
   }
 
   target = final.stage.target() else panic("only the last stage is off")
   last <= target + tolerances.temperature
+}
+
+// Whether the program's last hold was neither short nor long, however early its turn may have come.
+fn ends_on_time(hold: Hold, programmed: [Outcome], log: KilnLog, tolerances: Tolerances) -> Bool {
+  (stages, spans) =
+    (programmed.map(outcome => outcome.stage), programmed.map(outcome => outcome.span))
+  at = programmed.size - 1
+  start = earliest_turn(hold, at, stages, spans, log.readings, tolerances)
+  clocked_seconds(hold, spans[at], log, tolerances) >= tolerances.shortest(hold.seconds)
+    and clocked_seconds(hold, Span { ..spans[at], start }, log, tolerances)
+      <= tolerances.longest(hold.seconds)
 }

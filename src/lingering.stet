@@ -32,14 +32,11 @@ pub fn widest_span(
 
   // The stages first..next are all at much the same temperature, and only the clock parts them. So
   // if one of them began early, the rest did too.
-  before = stages[..at].find_last_where(stage => is_elsewhere(stage, hold, tolerances))
+  first = first_alike(hold, stages[..at], tolerances)
   after = stages[at..].find_where(stage => is_elsewhere(stage, hold, tolerances))
-  first = (before else -1) + 1
   next = at + (after else panic("the last stage has no target"))
 
-  turn = earliest_turn(hold, stages[first..at], spans[first..at], readings, tolerances)
-  var began: Int = readings[span.start].time
-  if turn is some(time) { began = min(began, time) }
+  var began = readings[earliest_turn(hold, at, stages, spans, readings, tolerances)].time
   for earlier in first..at {
     invariant began <= readings[span.start].time
     invariant if earlier == at and first < at and stages[at - 1] is :ramp(_) {
@@ -72,24 +69,35 @@ pub fn widest_span(
 }
 
 // A climb back from a dip pauses the clock that parts holds at one temperature. But it may have
-// been an earlier hold's, and this finds the time at which this one's turn would then have come.
-// `stages` and `spans` run from the ramp that leads to them all, up to this hold.
-fn earliest_turn(
+// been an earlier hold's, and this finds the reading at which the hold `at` would then have begun.
+pub fn earliest_turn(
   hold: Hold,
+  at: Size,
   stages: [Stage],
   spans: [Span],
   readings: [Reading],
   tolerances: Tolerances,
-) -> Int? {
+) -> Size {
+  claim result <= spans[at].start
+
+  first = first_alike(hold, stages[..at], tolerances)
+  target = stages[first].target() else panic("only the last stage is off")
   var due = 0
-  for at in 1..stages.size {
-    taken = readings[spans[at].end].time - readings[spans[at].start].time
-    due += if stages[at] is :hold(earlier) { earlier.seconds } else { taken }
+  for earlier in first + 1..at {
+    taken = readings[spans[earlier].end].time - readings[spans[earlier].start].time
+    due += if stages[earlier] is :hold(other) { other.seconds } else { taken }
   }
 
-  before = readings[spans[0].end..spans[spans.size - 1].end + 1]
-  overdue = try first_overdue(hold.target, due, before, tolerances.temperature)
-  before[overdue - 1].time
+  before = readings[spans[first].end..spans[at].start + 1]
+  overdue = first_overdue(target, due, before, tolerances.temperature) else return spans[at].start
+  floor = target - tolerances.temperature
+  spans[first].end
+    + (before[..overdue].find_last_where(reading => reading.temperature >= floor) else 0)
+}
+
+// The stages before a hold are all at much its temperature from this one on.
+fn first_alike(hold: Hold, before: [Stage], tolerances: Tolerances) -> Size {
+  (before.find_last_where(stage => is_elsewhere(stage, hold, tolerances)) else -1) + 1
 }
 
 fn is_elsewhere(stage: Stage, hold: Hold, tolerances: Tolerances) -> Bool {
