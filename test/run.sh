@@ -44,3 +44,14 @@ judge rippling.csv 1
 expect_line 'stoneware mugs: in range'
 expect_line 'runny blue bowls: overfired'
 expect_line 'porcelain vase: underfired'
+
+# A million readings in one hold, from a kiln that dips out of tolerance every other second.
+awk 'BEGIN {
+  print "time,temperature"
+  for (t = 0; t < 1000000; t++) {
+    degrees = t < 24000 ? 20 + t / 20 : t % 2 ? 1213 : 1217
+    printf "%d:%02d:%02d,%.2f\n", t / 3600, t / 60 % 60, t % 60, degrees
+  }
+}' > dipping.csv
+judge dipping.csv 1
+expect_line 'stoneware mugs: overfired'
