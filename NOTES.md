@@ -1,11 +1,7 @@
 # Notes
 
 ## Open questions about the spec
-Each gives what the program does today, and the alternative.
-3. **Can two readings confirm a hold?** Two of 1216°, a quarter of an hour apart, do, even if the kiln only touched 1220° between them. Asking for three would leave more handwritten logs uncertain.
-4. **Should a sagging hold be uncertain?** A fall of 8° an hour that speeds up at 1216° is in range, and one of 5° an hour that speeds up at 1213° "held 0:00". A hold that drifts nearly as fast as its ramp is missed too. Calling them all uncertain would also take in some slow cooling that's underfired today.
-5. **Could the kiln have restarted in a gap?** If it gives out at 1150°, and is logged cooling to 1000° before a long gap, it's taken to have stayed off, and pieces are underfired. Otherwise any gap after a failed climb would be uncertain.
-7. **Should other projects be able to import the library?** Only modules beside it can. It could be a package, with the command in a folder of its own.
+1. **Should a gap's heat also leave a piece uncertain if it missed a hold?** Such a piece is underfired unless it's overfired. If heat after the log's end could overfire it, it's uncertain. If only a gap's could, it's still underfired. The two could be treated alike.
 
 ## Rules that must always hold
 1. Every interval of my log belongs to exactly one stage, and the stages come in the order that I programmed.

@@ -69,7 +69,7 @@ Peak 1220°, recorded heat 58.55
 The log ends at 1220°, so a heat of 27.15 is allowed for after that.
 
 runny blue bowls: uncertain
-  top hold: the log ended too soon, which leaves the heat anywhere from 58.55 to 85.70
+  top hold: the log ended too soon, which leaves the heat anywhere from 58.54 to 85.70
 ```
 
 A log that ends near its peak before the program has been carried out leaves every piece uncertain, unless it's already overfired. So does one whose program finishes at its peak with no hold, if the kiln is still on target at the last reading, more than `--max-gap` after it arrived.
@@ -157,7 +157,7 @@ For any input that gets a verdict, once its files have been read:
   - in a rippling log, the time beside it that's within a degree of the tolerance;
   - one more interval at each end;
   - or its planned time, if the log starts or ends without the kiln moving by more than the tolerance from the stage's edge.
-- If any heat is allowed after the log, a piece isn't underfired unless it stays under its upper limit even with all that's allowed.
+- If any heat is allowed after the log, a piece isn't underfired unless it stays within its upper limit even with all that's allowed.
 - A rating other than in range has a reason, and each reason names a stage.
 
 ## What's only tested
