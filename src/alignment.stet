@@ -235,8 +235,8 @@ fn arrival(
 }
 
 // The same for a kiln that's climbing back to a hold. `readings` begin at the bottom of its dip,
-// and are within tolerance again at `first_near`. If it isn't back by then, this is where it next
-// dips, or where they end.
+// and are within tolerance again at `first_near`. If it neither reaches the target nor levels off,
+// this is where it next dips, or where they end.
 pub fn comeback(
   target: Temperature,
   readings: [Reading],
