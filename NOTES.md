@@ -1,29 +1,32 @@
 # Notes
 
 ## Open questions about the spec
-1. **Should a gap's heat also leave a piece uncertain if it missed a hold?** Such a piece is underfired unless it's overfired. If heat after the log's end could overfire it, it's uncertain. If only a gap's could, it's still underfired. The two could be treated alike.
+1. **Which stage should be named when only a cool shelf underfired a piece?** A piece's served hold is to be "no part of the reason" there, so the last ramp to the peak is named. If the thermocouple had too little heat as well, the last stage at the peak is named, which is usually the hold. The two could be treated alike.
 
 ## Rules that must always hold
 1. Every interval of my log belongs to exactly one stage, and the stages come in the order that I programmed.
 2. No heat is lost or counted twice: the stages' heat adds up to the log's.
 3. A piece that didn't get a hold that it needs is never in range, however hot the kiln got.
 4. With a long gap near the peak, every piece is uncertain, unless what was recorded already overfired it.
-5. A piece is called overfired just when the record proves it, and never on a guess about a gap, or about what came after the log.
+5. A piece is called overfired just when the record proves it and its shelf's witness isn't cooler than the record allows, and never on a guess about a gap, or about what came after the log.
 6. A piece that isn't in range always comes with a reason, and the stages responsible.
 7. A hold that my kiln served, on target or overshooting, is never the reason that a piece is underfired. README.md says where a log can't tell such a hold from a ramp.
 8. Reaching the peak never substitutes for a required hold, with or without a degree of ripple in the readings. Passing through the tolerance at the ramp's own pace is no hold, and neither is slow cooling after switch-off, nor ripple on a steady climb or fall. README.md says how much ripple can hide, and where a log can't tell slow cooling from a hold that sagged.
 9. Time far above a hold's target, or spent climbing back to it, never puts a piece in range.
-10. A piece is never in range or underfired if the heat allowed after the log's end could change that.
+10. A piece is never in range or underfired if the heat allowed in a gap, or after the log's end, could change that.
+11. A piece rated by cones is in range only if every cone that its shelf's line allows is in its range, and any witness fits.
+12. A hotter offset never gives a shelf less heat.
+13. No cone, witness or offset stands in for a hold.
 
 ## Other rules
 - A piece that lists no holds needs the one at the schedule's peak. A short preheat is reported, but underfires only the pieces that list it.
 - A ramp that's too steep for a piece is a warning, and doesn't change its rating.
 - A gap is "long" if it's over 15 minutes, and "near" the peak within 100°. Both are settings.
-- A reading above a piece's top temperature proves overfiring, even when there's a gap.
+- A reading above a piece's top temperature proves overfiring, even when there's a gap. On a shelf, that's the reading plus the offset.
 - The end of the log is a gap if it stops near the peak before the schedule has been carried out. A log that stops after that is allowed the cooling. But if it runs on with blank temperatures, those are a gap like any other.
 - A log ends in the stage that has its last interval, or in an earlier one that's unfinished, if the kiln has since moved by no more than the tolerance. So a waver in the last readings doesn't count as running on into "kiln off".
 - After the log's end, a hold is allowed its planned time less what was confirmed, at its target. If it has any left and the kiln is above the target, the kiln first cools to it at the pace of `--cooling`.
-- A piece that missed a hold is uncertain and not underfired, if the heat after the log's end could overfire it.
+- A piece that missed a hold is uncertain and not underfired, if the heat in a gap, or after the log's end, could overfire it.
 - A last stage, "kiln off", takes whatever is logged after the program. A wait before the program starts is part of the first ramp.
 - A ramp ends when the kiln reaches its target, or gets no nearer for three minutes while within tolerance. On a slow ramp, it also mustn't get a degree nearer for as long as its last three degrees outside the tolerance took. Failing those, it ends where it came nearest. With no hold after it, it also takes any pause there, and any overshoot unless a climb follows.
 - A hold ends when the kiln sets off from it for good. A dip pauses its clock, and an overshoot doesn't, even if the kiln never comes back on target. Before a climb, a kiln that's still rising once the hold's time is up has set off, even if it falls back later.
@@ -39,13 +42,18 @@
 - A hold that's needed "as planned" may be short by the timing tolerance. A length that a piece gives is exact.
 - A hold that may have been served between readings, in a gap, in noise or while the kiln lingered beside it makes a piece uncertain and not underfired.
 - If the log starts too late to show the kiln coming to a hold, or ends too soon to show it leaving, the hold may have run as planned. A piece that needs no more than that is uncertain.
-- Limits are inclusive. A piece that's both overfired and short of a hold is overfired.
+- Limits on heat and temperature are inclusive. A cone falls at exactly its heat, so that much overfires a piece whose range ends just before it. A piece that's both overfired and short of a hold is overfired.
 - "The peak" is the planned one, or where the climb to it seems to have stopped if that's lower. If the program comes near its peak, cools and climbs again, and any of those climbs seems to have stopped short, it's as low as the valley between them.
 - A gap away from the peak adds anything from no heat to that of staying at its hotter end. A piece is uncertain if that could tip it.
 - A log that starts near its peak counts as having a gap there. So does one of a kiln that never warmed up.
 - Above the maturity table's last row, heat is counted at that row's rate, and a piece that this doesn't overfire is uncertain.
 - Too much or too little heat is blamed on the fewest stages that strayed from the plan enough to explain it. If they can't, the blame is shared by the stage with the most heat (for too much) or the last one at the planned peak (for too little). A climb that gave out is always blamed for too little. A stage that the log's end cut off is judged with the heat that it's allowed.
+- On a shelf, a stage's heat and its plan's are both taken at the shelf's temperature. If the piece would have had enough heat at the thermocouple, the last ramp to the peak shares the blame for too little, in place of its hold.
+- A witness that doesn't fit leaves a piece uncertain even if it missed a hold, or has heat limits and no cone. One that's too cool does so even if the piece is over its top temperature. Any other doubts are given too.
+- A witness may be the chart's last cone, and then no heat is too much for it.
+- A piece's `cone` is read as one name if the chart has it, and otherwise as a range. Names of cones and shelves are matched exactly, capitals included.
+- A chart is in order if each cone needs more heat than the one before, whatever their temperatures. An offset may have a fraction, and a file of shelves may have no rows.
 - A piece's ramp limit applies to the steepest quarter of an hour of each programmed ramp, up or down, and not to the cooling once the kiln is off.
 - Every reading counts toward the heat and the peak, even a lone spike. Temperatures are rounded to a hundredth of a degree, and times are cut to the second.
 - These are refused: readings that are out of order or in the same second, a maturity rate that falls, a repeated segment name, a needed hold that the schedule lacks, and an empty load.
-- The schedule and the pieces may have a `note` column, and no other extra one. Extra columns in the log and the maturity table are ignored.
+- The schedule, the pieces, the chart and the shelves may have a `note` column, and no other extra one. Extra columns in the log and the maturity table are ignored.
