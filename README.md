@@ -157,7 +157,7 @@ For any input that gets a verdict, once its files have been read:
   - in a rippling log, the time beside it that's within a degree of the tolerance;
   - one more interval at each end;
   - or its planned time, if the log starts or ends without the kiln moving by more than the tolerance from the stage's edge.
-- If any heat is allowed after the log, a piece isn't underfired unless it stays within its upper limit even with all that's allowed.
+- A piece isn't underfired unless it stays within its upper limit even with all that's allowed for gaps and after the log.
 - A rating other than in range has a reason, and each reason names a stage.
 
 ## What's only tested

@@ -53,10 +53,8 @@ pub fn rate(firing: Firing, piece: Piece) -> Rating fails NoSuchHold {
     most < heat_of(piece.min_heat) or not got_every_hold(firing, piece)
   }
 
-  // Nor is it sent for another firing if the heat after the log may have overfired it.
-  claim if succeeds and result == :underfired and firing.tail_heat > 0 {
-    most <= piece.max_heat.units * 60
-  }
+  // Nor is it sent for another firing if the heat that's allowed may have overfired it.
+  claim if succeeds and result == :underfired { most <= piece.max_heat.units * 60 }
 
   // A hold that may have been served never underfires a piece.
   claim if succeeds and result == :underfired {
@@ -67,8 +65,7 @@ pub fn rate(firing: Firing, piece: Piece) -> Rating fails NoSuchHold {
 
   // A kiln that was plainly too cool for a hold gets a plain answer.
   claim if succeeds and firing.unknowns.is_empty() and has_no_time_for_a_hold(firing, piece) {
-    result is :overfired | :underfired
-      or (firing.tail_heat > 0 and most > piece.max_heat.units * 60)
+    result is :overfired | :underfired or most > piece.max_heat.units * 60
   }
 
   // A good firing gets a plain answer, if it's fully recorded or no heat that's allowed could tip
@@ -90,7 +87,7 @@ pub fn rate(firing: Firing, piece: Piece) -> Rating fails NoSuchHold {
   if not firing.unknowns.is_empty() { return :uncertain }
 
   // Overfiring outranks a missed hold, so this could tip even a piece that missed one.
-  if firing.tail_heat > 0 and firing.most_heat() > heat_of(piece.max_heat) { return :uncertain }
+  if firing.most_heat() > heat_of(piece.max_heat) { return :uncertain }
   if heat == :underfired or has_hold_that_is(:missed, firing, piece) { return :underfired }
   if has_hold_that_is(:unconfirmed, firing, piece) { return :uncertain }
   heat

@@ -1,4 +1,6 @@
-import ./helpers { as_planned, glaze_firing, log_through, mug, step, stoneware }
+import ./helpers {
+  as_planned, glaze_firing, glazed, log_through, mug, said, step, stoneware, with_gap,
+}
 import ./maturity { Maturity }
 import ./piece { HoldNeed }
 import ./schedule { Schedule }
@@ -51,6 +53,14 @@ test "a gap away from the peak matters only if its heat could tip the rating" {
   expect rate(firing, mug(60.75, 63.25)) == :in_range
   expect rate(firing, each(mug(61, 70), mug(50, 63), mug(63.25, 70))) == :uncertain
   expect rate(firing, mug(63.26, 70)) == :underfired
+}
+
+test "a missed hold leaves a piece underfired, unless a gap's heat could overfire it" {
+  firing = with_gap(glazed(15, [(480, 1220), (600, 800)]), 320, 360)
+  expect rate(firing, mug(30, 60)) == :underfired
+  expect said(firing, mug(30, 57))
+    == "uncertain; climb ramp: gaps leave the heat anywhere from 55.67 to 58.08; "
+      + "top hold: held 0:00 of the 0:13:30 it needs"
 }
 
 type Minutes = Int where 0 <= it <= 40
