@@ -5,7 +5,7 @@ import ./edges { marks_climbs_back }
 import ./kiln_log { Interval, KilnLog, highest_temperature }
 import ./lingering { earliest_turn, widest_span }
 import ./lingering_rule { takes_in_lingering }
-import ./maturity { Heat, MaturityTable }
+import ./maturity { Heat, HeatBounds, MaturityTable }
 import ./measures { clocked_seconds, is_cut_off, recorded_heat, recorded_heat_in }
 import ./outcome { Outcome }
 import ./schedule { Hold, Ramp, Schedule }
@@ -130,6 +130,10 @@ pub fn Firing.new(
 
 // The most heat that the load can have had, if there are no unknowns.
 pub fn Firing.most_heat(self) -> Heat { @heat + @gap_heat + @tail_heat }
+
+pub fn Firing.heat_bounds(self) -> HeatBounds {
+  HeatBounds { least: @heat, most: if @unknowns.is_empty() { @most_heat() } else { none } }
+}
 
 pub fn Firing.intervals_of(self, outcome: Outcome) -> [Interval] {
   @log.intervals[outcome.span.start..outcome.span.end]

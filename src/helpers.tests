@@ -1,10 +1,11 @@
 // Builds small firings for the tests.
 import random
+import ./cones { Chart }
 import ./firing { Firing }
 import ./kiln_log { KilnLog, Reading }
 import ./maturity { Maturity, MaturityTable, Row }
 import ./piece { HoldNeed, Piece }
-import ./plan_files { read_maturity }
+import ./plan_files { read_cones, read_maturity }
 import ./report { report }
 import ./schedule { Schedule, Segment }
 import ./tolerances { Tolerances }
@@ -236,4 +237,24 @@ pub fn logged(whole: Firing, start: Int, end: Int) -> Firing {
 
 pub fn judged_by(firing: Firing, tolerances: Tolerances) -> Firing {
   Firing.new(firing.schedule, firing.log, firing.rates, tolerances)
+}
+
+// This program holds 1220° from minute 480 to 495, and the kiln does just that.
+pub fn full_firing() -> Firing { glazed(15, [(480, 1220), (495, 1220), (615, 800)]) }
+pub fn skipped_firing() -> Firing { glazed(15, [(480, 1220), (600, 800)]) }
+
+pub fn chart() -> Chart {
+  rows = "04,1063\n4,1162\n5,1186\n6,1222\n7,1239\n8,1249\n10,1285"
+  read_cones("cone,temperature\n{rows}", read_maturity(example_maturity))
+}
+
+// Its heat is exactly 60, which is what cone b of `tied_chart` needs.
+pub fn tied_firing() -> Firing {
+  points: List<Point> = [(0, 10), (340, 1030), (370, 1030), (390, 1000), (490, 850)]
+  firing = fired([step("top", 180, 1030, 30)], points)
+  Firing.new(firing.schedule, firing.log, read_maturity("temperature,rate\n1000,1\n1300,1"))
+}
+
+pub fn tied_chart() -> Chart {
+  read_cones("cone,temperature,ramp\na,1030,\nb,1060,\nc,1180,120", tied_firing().rates)
 }

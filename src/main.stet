@@ -4,7 +4,7 @@ import io
 import system
 import ./firing { Firing }
 import ./log_file { read_log }
-import ./plan_files { read_maturity, read_pieces, read_schedule }
+import ./plan_files { read_cones, read_maturity, read_pieces, read_schedule }
 import ./report { report }
 import ./sheet { BadInput }
 import ./tolerances { Percent, Tolerances }
@@ -20,6 +20,7 @@ data Options {
   log: cli.File,  // time, temperature
   maturity: cli.File,  // temperature, rate
   pieces: cli.File,  // name, min_heat, max_heat, max_temperature, max_ramp, holds
+  cones: cli.File?,  // a chart: cone, temperature, ramp
   tolerance: Margin = defaults.temperature,  // this close to a target is on target
   timing: Percent = defaults.timing,  // this close to a stage's planned length is on time
   max_gap: Minutes = defaults.max_gap / 60,  // a longer time between readings is a gap
@@ -33,6 +34,7 @@ type Minutes = Int where 1 <= it <= 10_000_000_000
 
 Options is cli.Cli {
   schedule as "SCHEDULE", log as "LOG", maturity as "MATURITY", pieces as "PIECES"
+  cones as "--cones FILE"
   tolerance as "--tolerance DEGREES", timing as "--timing PERCENT"
   max_gap as "--max-gap MINUTES", near_peak as "--near-peak DEGREES"
   max_overshoot as "--max-overshoot DEGREES", cooling as "--cooling DEGREES"
@@ -62,12 +64,13 @@ fn run(options: Options) -> Bool fails NoVerdict {
     load(options.maturity, read_maturity),
     tolerances,
   )
+  chart = options.cones.map(file => load(file, text => read_cones(text, firing.rates)))
   pieces = load(options.pieces, read_pieces)
   verdicts = pieces.map(piece => judge(firing, piece)) catch e {
     fail NoVerdict { message: "{options.pieces.text()}: {e}" }
   }
 
-  io.write_stdout(report(firing, verdicts)) catch e {
+  io.write_stdout(report(firing, verdicts, chart)) catch e {
     fail NoVerdict { message: "the report is incomplete: {e}" }
   }
 

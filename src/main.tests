@@ -8,6 +8,8 @@ const maturity_csv = "temperature,rate\n1100,1\n1300,1\n"
 const pieces_csv =
   "name,min_heat,max_heat,max_temperature,max_ramp,holds\nmug,20,30,1210,2500,top\n"
 
+const cones_csv = "cone,temperature,ramp\n5,1110,\n6,1120,\n7,1160,120\n"
+
 const files = "schedule log maturity pieces"
 
 fn with_tool(scene: fn()) {
@@ -19,6 +21,7 @@ fn with_tool(scene: fn()) {
       ("log", log_csv),
       ("maturity", maturity_csv),
       ("pieces", pieces_csv),
+      ("cones", cones_csv),
     ],
     scene,
   )
@@ -70,6 +73,15 @@ test "bad input gets a message that names its file, and no report" with scenario
     write_file("pieces", "{pieces_csv}tile,1,2,,,tpo\n")
     expect run_command(files)
       == refused(`pieces: tile needs the hold "tpo", which isn't in the schedule`)
+  })
+}
+
+test "a chart reaches the report, or is refused" with scenarios {
+  with_tool(() => {
+    expect run_command("{files} --cones cones").stdout.contains("heat 21.91, cone 6\n")
+    write_file("cones", "{cones_csv}8,1301,\n")
+    expect run_command("{files} --cones cones")
+      == refused("cones: line 5: it's above the maturity table")
   })
 }
 

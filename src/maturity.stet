@@ -17,6 +17,9 @@ pub type Heat = i128
 
 pub fn heat_of(maturity: Maturity) -> Heat { i128(maturity.units) * 60 }
 
+// The heat that was recorded, and the most that there can have been, if that has a known bound.
+pub data HeatBounds { least: Heat, most: Heat? }
+
 pub data Row { temperature: Temperature, rate: Rate }
 
 // The rate follows a straight line from each row to the next. Below the first row it's 0, and above

@@ -1,5 +1,5 @@
-// Reads the three CSV files that the potter writes: the schedule, the maturity table and the
-// pieces.
+// Reads the CSV files that the potter writes, which is all of them but the log.
+import ./cones { Chart, ChartRow }
 import ./maturity { Maturity, MaturityTable, Rate, Row, SixPlaces }
 import ./piece { HoldNeed, Holds, Piece }
 import ./schedule { Schedule, Segment }
@@ -56,6 +56,34 @@ pub fn read_maturity(text: Str) -> MaturityTable fails BadInput {
       :too_short => BadInput { line: none, message: "a maturity table needs at least two rows" }
       :out_of_order(at) => BadInput { line: lines[at], message: "the temperatures must rise" }
       :rate_falls(at) => BadInput { line: lines[at], message: "the rates must not fall" }
+    }
+  }
+}
+
+pub fn read_cones(text: Str, rates: MaturityTable) -> Chart fails BadInput {
+  var rows = Sheet.strict(text, ["cone", "temperature"], ["ramp", "note"])
+  var found = List<ChartRow>(), lines = List<Size>()
+  while rows.next() {
+    var row = ChartRow {
+      name: rows.text("cone"),
+      temperature: rows.required("temperature", a_temperature, read_temperature),
+    }
+
+    if rows.optional("ramp", a_speed, read_speed) is some(ramp) { row.ramp = ramp }
+    found.push(row)
+    lines.push(rows.line())
+  }
+
+  Chart.new(found, rates) catch e {
+    fail match e {
+      :empty => BadInput { line: none, message: "a chart needs at least one cone" }
+      :repeated_name(at) => BadInput { line: lines[at], message: "that cone is already listed" }
+      :above_table(at) => BadInput { line: lines[at], message: "it's above the maturity table" }
+      :needs_no_heat(at) => BadInput { line: lines[at], message: "it would fall with no heat" }
+      :out_of_order(at) => BadInput {
+        line: lines[at],
+        message: "it needs no more heat than the cone before",
+      }
     }
   }
 }

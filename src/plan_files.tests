@@ -36,6 +36,28 @@ test "a maturity table is read, or refused" {
   expect refusal(() => table_of("900,{bad}")) == "line 2: rate must be {a_rate}, not \"{bad}\""
 }
 
+fn chart_of(rows: Str) -> Chart {
+  read_cones("cone,temperature,ramp\n{rows}", table_of("1000,1\n1300,1"))
+}
+
+test "a chart's names are text, and it's in order of heat" {
+  expect chart_of("06,1100,120\n6,1060,\n7,1300,").cones.map(cone => cone.name) == ["06", "6", "7"]
+}
+
+test "a bad chart is refused" {
+  expect refusal(() => chart_of("")) == "a chart needs at least one cone"
+  expect refusal(() => chart_of("a,1030,\na,1060,")) == "line 3: that cone is already listed"
+  expect refusal(() => chart_of("a,1300.01,")) == "line 2: it's above the maturity table"
+  expect refusal(() => chart_of("a,{each(900, 1000)},")) == "line 2: it would fall with no heat"
+  expect refusal(() => read_cones("cone,temperature\na,1050", table_of("900,0\n1100,0\n1200,1")))
+    == "line 2: it would fall with no heat"
+  expect refusal(() => chart_of("a,1030,\nb,1060,\nc,{each(1110, 1120)},120"))
+    == "line 4: it needs no more heat than the cone before"
+  expect refusal(() => chart_of("a,1030,0")) == "line 2: ramp must be {a_speed}, not \"0\""
+  expect refusal(() => read_cones("cone,temperature,rate\na,1100,150", table_of("1000,1\n1300,1")))
+    == `line 1: the column "rate" should be one of: ramp, note`
+}
+
 test "pieces are read, with or without their optional limits" {
   expect read_pieces("name,min_heat,max_heat\nmug,50,70.5") == [mug(50, 70.5)]
   expect read_pieces("name,min_heat,max_heat,max_ramp,max_temperature,note\nmug,1,2,150,1230,blue")

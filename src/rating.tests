@@ -1,5 +1,5 @@
 import ./helpers {
-  as_planned, glaze_firing, glazed, log_through, mug, said, step, stoneware, with_gap,
+  as_planned, glaze_firing, log_through, mug, said, skipped_firing, step, stoneware, with_gap,
 }
 import ./maturity { Maturity }
 import ./piece { HoldNeed }
@@ -56,7 +56,7 @@ test "a gap away from the peak matters only if its heat could tip the rating" {
 }
 
 test "a missed hold leaves a piece underfired, unless a gap's heat could overfire it" {
-  firing = with_gap(glazed(15, [(480, 1220), (600, 800)]), 320, 360)
+  firing = with_gap(skipped_firing(), 320, 360)
   expect rate(firing, mug(30, 60)) == :underfired
   expect said(firing, mug(30, 57))
     == "uncertain; climb ramp: gaps leave the heat anywhere from 55.67 to 58.08; "

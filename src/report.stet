@@ -1,6 +1,7 @@
 // Writes a firing and its verdicts as text for a person to read.
 import printf
 import unicode
+import ./cones { Chart, Cone, Felled }
 import ./firing { Firing }
 import ./maturity { Heat, Maturity, heat_of }
 import ./outcome { Outcome }
@@ -8,8 +9,8 @@ import ./rating { HoldCheck }
 import ./units { Degrees, clock_text }
 import ./verdict { Finding, Reason, Verdict }
 
-pub fn report(firing: Firing, verdicts: [Verdict]) -> Text {
-  var text = stage_table(firing) + "\n" + summary(firing) + "\n"
+pub fn report(firing: Firing, verdicts: [Verdict], chart: Chart? = none) -> Text {
+  var text = stage_table(firing) + "\n" + summary(firing, chart) + "\n"
   for verdict in verdicts {
     text.add("{printf.replace_control_chars(verdict.piece)}: {verdict.rating.words}\n")
     for reason in verdict.reasons { text.add("  {finding_text(firing, reason)}\n") }
@@ -41,8 +42,8 @@ fn stage_row(outcome: Outcome) -> List<Text> {
   ]
 }
 
-fn summary(firing: Firing) -> Text {
-  var text = "Peak {degrees(firing.peak)}, recorded heat {heat_text(firing.heat, :half_up)}\n"
+fn summary(firing: Firing, chart: Chart?) -> Text {
+  var text = "Peak {totals(firing, chart)}\n"
   last = firing.log.readings[firing.log.readings.size - 1].temperature
   if firing.tail_heat > 0 {
     allowed = heat_text(firing.tail_heat, :up)
@@ -53,6 +54,20 @@ fn summary(firing: Firing) -> Text {
 
   text
 }
+
+fn totals(firing: Firing, chart: Chart?) -> Text {
+  text = "{degrees(firing.peak)}, recorded heat {heat_text(firing.heat, :half_up)}"
+  if chart is some(given) { "{text}, {cones_text(firing, given)}" } else { text }
+}
+
+fn cones_text(firing: Firing, chart: Chart) -> Text {
+  Felled { at_least, at_most } = chart.felled_by(firing.heat_bounds())
+  sure = if at_least == 0 { "no cone" } else { "cone {cone_name(chart.cones[at_least - 1])}" }
+  most = at_most else return "{sure}, perhaps more"
+  if most > at_least { "{sure}, perhaps {cone_name(chart.cones[most - 1])}" } else { sure }
+}
+
+fn cone_name(cone: Cone) -> Text { printf.replace_control_chars(cone.name) }
 
 fn finding_text(firing: Firing, finding: Finding) -> Text {
   stages = finding.stages.map(at => firing.outcomes[at].stage.title()).join(", ")
