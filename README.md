@@ -118,13 +118,14 @@ Only src/main.stet touches files. Other projects can't import the library. From 
 ```stet
 import ./firing { Firing }
 import ./log_file { read_log }
-import ./piece { Piece }
+import ./piece { HeatRange, Piece }
 import ./plan_files { read_maturity, read_schedule }
 import ./verdict { judge }
 
 pub fn is_mug_done(schedule: Str, log: Str, maturity: Str) -> Bool {
   firing = Firing.new(read_schedule(schedule), read_log(log), read_maturity(maturity))
-  judge(firing, Piece { name: "mug", min_heat: 45, max_heat: 100 }).rating == :in_range
+  mug = Piece { name: "mug", limits: :heat(HeatRange { min: 45, max: 100 }) }
+  judge(firing, mug).rating == :in_range
 }
 ```
 

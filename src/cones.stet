@@ -48,6 +48,22 @@ fn heat_to_fell(row: ChartRow, rates: MaturityTable) -> Heat {
   (scaled + row.ramp.units - 1) / row.ramp.units
 }
 
+pub fn Chart.find(self, name: Str) -> Size? { @cones.find_where(cone => cone.name == name) }
+
+// The cones that a piece is fired to: `first` has to fall, and `next` has to stay standing.
+pub data ConeRange { first: Cone, next: Cone } where first.heat < next.heat
+
+pub type RangeError = no_such_cone(name: Text) | backward | ends_at_last
+
+// From the cone `first` to the cone `last`, which may be the same one.
+pub fn Chart.range(self, first: Str, last: Str) -> ConeRange fails RangeError {
+  start = @find(first) else fail :no_such_cone(first)
+  end = @find(last) else fail :no_such_cone(last)
+  if start > end { fail :backward }
+  next = @cones.get(end + 1) else fail :ends_at_last
+  ConeRange { first: @cones[start], next }
+}
+
 // How many of a chart's cones fell, counting from its coolest. `at_most` is none if the heat has no
 // known bound.
 pub data Felled { at_least: Size, at_most: Size? }

@@ -1,6 +1,9 @@
 // Whole firings, judged by cones.
 import ./firing { Firing }
-import ./helpers { chart, full_firing, logged, tied_chart, tied_firing, with_gap }
+import ./helpers {
+  chart, cone_mug, full_firing, logged, mug, said, skipped_firing, tied_chart, tied_firing,
+  with_gap,
+}
 import ./maturity { Maturity, heat_of }
 import ./plan_files { read_cones }
 import ./report { report }
@@ -39,4 +42,32 @@ test "a firing may fell no cone" {
   hot = read_cones("cone,temperature\n7,1239\n10,1285", full_firing().rates)
   expect peak_line(logged(full_firing(), 0, 495), hot).ends_with(", no cone, perhaps 7")
   expect peak_line(logged(full_firing(), 0, 300), hot).ends_with(", no cone, perhaps more")
+}
+
+test "a piece needs its first cone to fall, and the one after its last to stand" {
+  firing = full_firing()
+  expect said(firing, cone_mug(each("7", "5 to 7"))) == "in range"
+  expect said(firing, cone_mug("8"))
+    == "underfired; top hold: total heat 71.47 is under the 86.52 that cone 8 needs"
+  expect said(firing, cone_mug("6"))
+    == "overfired; top ramp: total heat 71.48 fells cone 7, which needs 69.21"
+  expect said(firing, cone_mug("04"))
+    .starts_with("overfired; top ramp: total heat 71.48 fells cone 4,")
+}
+
+test "a cone falls at exactly its heat, though a heat limit is still kept there" {
+  expect said(tied_firing(), cone_mug("a", tied_chart()))
+    == "overfired; top hold: total heat 60.00 fells cone b, which needs 60.00"
+  expect said(tied_firing(), each(cone_mug("b", tied_chart()), mug(30, 60))) == "in range"
+}
+
+test "a doubt about the heat names the cones" {
+  expect said(logged(full_firing(), 0, 495), cone_mug("6"))
+    == "uncertain; top hold: the log ended too soon, which leaves the heat anywhere from 58.54 to 85.70, "
+      + "and it needs cone 6 to fall but not cone 7"
+}
+
+test "a cone that fell is no substitute for the hold" {
+  expect said(skipped_firing(), cone_mug("6"))
+    == "underfired; top hold: held 0:00 of the 0:13:30 it needs"
 }

@@ -4,8 +4,8 @@ import ./cones { Chart }
 import ./firing { Firing }
 import ./kiln_log { KilnLog, Reading }
 import ./maturity { Maturity, MaturityTable, Row }
-import ./piece { HoldNeed, Piece }
-import ./plan_files { read_cones, read_maturity }
+import ./piece { HeatRange, HoldNeed, Piece }
+import ./plan_files { read_cones, read_maturity, read_pieces }
 import ./report { report }
 import ./schedule { Schedule, Segment }
 import ./tolerances { Tolerances }
@@ -89,7 +89,7 @@ pub fn glaze_firing(points: [(Int, Int)], gap: (Int, Int) = (0, 0)) -> Firing {
 pub const as_planned: List<(Int, Int)> = [(200, 1200), (220, 1200), (260, 800)]
 
 pub fn mug(min_heat: Maturity, max_heat: Maturity) -> Piece {
-  Piece { name: "mug", min_heat, max_heat }
+  Piece { name: "mug", limits: :heat(HeatRange { min: min_heat, max: max_heat }) }
 }
 
 const example_maturity: Str = embed "../example/maturity.csv"
@@ -179,7 +179,7 @@ pub fn preheated(points: List<Point>) -> Firing {
 }
 
 pub fn thick_mug() -> Piece {
-  Piece { ..needing(["dry", "top"]), min_heat: 30, max_heat: 200 }
+  Piece { ..mug(30, 200), holds: needing(["dry", "top"]).holds }
 }
 
 pub fn glazed(hold_minutes: Int, points: List<Point>, minutes_apart: Int = 1) -> Firing {
@@ -257,4 +257,9 @@ pub fn tied_firing() -> Firing {
 
 pub fn tied_chart() -> Chart {
   read_cones("cone,temperature,ramp\na,1030,\nb,1060,\nc,1180,120", tied_firing().rates)
+}
+
+// `cone` is as in a file of pieces.
+pub fn cone_mug(cone: Str, cones: Chart = chart()) -> Piece {
+  read_pieces("name,cone\nmug,{cone}", cones)[0]
 }

@@ -19,7 +19,7 @@ data Options {
   schedule: cli.File,  // name, ramp, target, hold
   log: cli.File,  // time, temperature
   maturity: cli.File,  // temperature, rate
-  pieces: cli.File,  // name, min_heat, max_heat, max_temperature, max_ramp, holds
+  pieces: cli.File,  // name, min_heat, max_heat, cone, max_temperature, max_ramp, holds
   cones: cli.File?,  // a chart: cone, temperature, ramp
   tolerance: Margin = defaults.temperature,  // this close to a target is on target
   timing: Percent = defaults.timing,  // this close to a stage's planned length is on time
@@ -65,7 +65,7 @@ fn run(options: Options) -> Bool fails NoVerdict {
     tolerances,
   )
   chart = options.cones.map(file => load(file, text => read_cones(text, firing.rates)))
-  pieces = load(options.pieces, read_pieces)
+  pieces = load(options.pieces, text => read_pieces(text, chart))
   verdicts = pieces.map(piece => judge(firing, piece)) catch e {
     fail NoVerdict { message: "{options.pieces.text()}: {e}" }
   }

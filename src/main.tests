@@ -76,9 +76,11 @@ test "bad input gets a message that names its file, and no report" with scenario
   })
 }
 
-test "a chart reaches the report, or is refused" with scenarios {
+test "a chart reaches the pieces and the report, or is refused" with scenarios {
   with_tool(() => {
-    expect run_command("{files} --cones cones").stdout.contains("heat 21.91, cone 6\n")
+    write_file("pieces", "name,cone\nmug,6\n")
+    expect run_command("{files} --cones cones").stdout.ends_with("21.91, cone 6\n\nmug: in range\n")
+    expect run_command(files) == refused(`pieces: line 2: cone "6" needs a chart of cones`)
     write_file("cones", "{cones_csv}8,1301,\n")
     expect run_command("{files} --cones cones")
       == refused("cones: line 5: it's above the maturity table")

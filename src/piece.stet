@@ -1,17 +1,40 @@
 // A kind of piece in the load, and the limits that it has to be fired within.
-import ./maturity { Maturity }
+import ./cones { ConeRange }
+import ./maturity { Heat, Maturity, heat_of }
 import ./schedule { Hold, Schedule }
 import ./tolerances { Tolerances }
 import ./units { Seconds, Speed, Temperature }
 
 pub data Piece {
   name: Text,
-  min_heat: Maturity,
-  max_heat: Maturity,
+  limits: Limits,
   max_temperature: Temperature? = none,
   max_ramp: Speed? = none,
   holds: Holds = :at_peak,
-} where min_heat <= max_heat
+}
+
+pub type Limits = heat(HeatRange) | cones(ConeRange)
+pub data HeatRange { min: Maturity, max: Maturity } where min <= max
+
+// The least heat that's enough.
+pub fn Piece.min_heat(self) -> Heat {
+  match @limits {
+    :heat(range) => heat_of(range.min)
+    :cones(range) => range.first.heat
+  }
+}
+
+// The most heat that isn't too much. A cone falls at exactly its heat, so this is just under it.
+pub fn Piece.max_heat(self) -> Heat {
+  match @limits {
+    :heat(range) => heat_of(range.max)
+    :cones(range) => range.next.heat - 1
+  }
+}
+
+pub fn Piece.cones(self) -> ConeRange? {
+  if @limits is :cones(range) { range } else { none }
+}
 
 // The holds that a piece can't do without.
 pub type Holds = at_peak | listed(List<HoldNeed>)

@@ -1,7 +1,7 @@
 // Reads the CSV files that the potter writes, which is all of them but the log.
-import ./cones { Chart, ChartRow }
+import ./cones { Chart, ChartRow, ConeRange }
 import ./maturity { Maturity, MaturityTable, Rate, Row, SixPlaces }
-import ./piece { HoldNeed, Holds, Piece }
+import ./piece { HeatRange, HoldNeed, Holds, Limits, Piece }
 import ./schedule { Schedule, Segment }
 import ./sheet { BadInput, Sheet }
 import ./units { Seconds, a_speed, a_temperature, read_clock, read_speed, read_temperature }
@@ -88,28 +88,57 @@ pub fn read_cones(text: Str, rates: MaturityTable) -> Chart fails BadInput {
   }
 }
 
-pub fn read_pieces(text: Str) -> List<Piece> fails BadInput {
-  optional = ["max_temperature", "max_ramp", "holds", "note"]
-  var rows = Sheet.strict(text, ["name", "min_heat", "max_heat"], optional)
+pub fn read_pieces(text: Str, chart: Chart? = none) -> List<Piece> fails BadInput {
+  optional = ["min_heat", "max_heat", "cone", "max_temperature", "max_ramp", "holds", "note"]
+  var rows = Sheet.strict(text, ["name"], optional)
   var pieces = List<Piece>()
-  while rows.next() { pieces.push(read_piece(rows)) }
+  while rows.next() { pieces.push(read_piece(rows, chart)) }
 
   // An empty load would pass for one that's all in range.
   if pieces.is_empty() { fail BadInput { line: none, message: "there are no pieces" } }
   pieces
 }
 
-fn read_piece(row: Sheet) -> Piece fails BadInput {
-  min_heat = row.required("min_heat", a_heat, read_heat)
-  max_heat = row.required("max_heat", a_heat, read_heat)
-  if min_heat > max_heat { fail row.problem("min_heat is above max_heat") }
+fn read_piece(row: Sheet, chart: Chart?) -> Piece fails BadInput {
+  limits = read_limits(row, chart)
   Piece {
     name: row.text("name"),
-    min_heat,
-    max_heat,
+    limits,
     max_temperature: row.optional("max_temperature", a_temperature, read_temperature),
     max_ramp: row.optional("max_ramp", a_speed, read_speed),
     holds: row.optional("holds", "none, or like \"dry; top 0:10\"", read_holds) else :at_peak,
+  }
+}
+
+fn read_limits(row: Sheet, chart: Chart?) -> Limits fails BadInput {
+  has_heat = not row.is_blank("min_heat") or not row.is_blank("max_heat")
+  if not row.is_blank("cone") {
+    if has_heat { fail row.problem("it has both a cone and heat limits") }
+    return :cones(read_cone_range(row, chart))
+  }
+
+  if not has_heat {
+    fail row.problem("it needs either a cone, or min_heat and max_heat")
+  }
+
+  min_heat = row.required("min_heat", a_heat, read_heat)
+  max_heat = row.required("max_heat", a_heat, read_heat)
+  if min_heat > max_heat { fail row.problem("min_heat is above max_heat") }
+  :heat(HeatRange { min: min_heat, max: max_heat })
+}
+
+fn read_cone_range(row: Sheet, cones: Chart?) -> ConeRange fails BadInput {
+  text = row.text("cone")
+  chart = cones else fail row.problem("cone \"{text}\" needs a chart of cones")
+
+  // A cone's own name may have "to" in it.
+  (first, last) = if chart.find(text) is none { text.cut_text(" to ") } else { (text[..], none) }
+  chart.range(first.trim(), (last else first).trim()) catch e {
+    fail row.problem(match e {
+      :no_such_cone(name) => "the chart has no cone \"{name}\""
+      :backward => "the cooler cone must come first in \"{text}\""
+      :ends_at_last => "the chart needs a cone after \"{text}\", to show overfiring"
+    })
   }
 }
 

@@ -1,4 +1,4 @@
-import ./helpers { glaze_schedule, mug, stoneware }
+import ./helpers { chart, glaze_schedule, mug, stoneware }
 
 fn refusal<T>(reading: fn() -> T fails BadInput) -> Text {
   _ = reading() catch e { return "{e}" }
@@ -77,5 +77,44 @@ test "bad pieces are refused" {
   expect refusal(() => pieces_of(",1,2,")) == "line 2: name is blank"
   expect refusal(() => pieces_of("mug,1,2,;")).starts_with("line 2: holds must be none, or like")
   expect refusal(() => read_pieces("name,min_heat,max_heat,max_temp\nmug,1,2,900"))
-    == `line 1: the column "max_temp" should be one of: max_temperature, max_ramp, holds, note`
+    == `line 1: the column "max_temp" should be one of: min_heat, max_heat, cone, max_temperature, max_ramp, holds, note`
+}
+
+fn by_cones(rows: Str, cones: Chart?) -> List<Piece> {
+  read_pieces("name,cone,min_heat,max_heat\n{rows}", cones)
+}
+
+test "a piece may give a cone or a range, in place of heat limits" {
+  cones = chart()
+  expect by_cones("a,6,,\nb,5  to 7,,\nc,,1,2", cones).map(piece => piece.limits) == [
+    :cones(ConeRange { first: cones.cones[3], next: cones.cones[4] }),
+    :cones(ConeRange { first: cones.cones[2], next: cones.cones[5] }),
+    mug(1, 2).limits,
+  ]
+
+  odd = chart_of("5 to 6,1100,\n7,1200,")
+  expect by_cones("a,5 to 6,,", odd)[0].cones()?.first == odd.cones[0]
+}
+
+test "a piece's bad cones are refused" {
+  cones = chart()
+  lacking = each("9", "06", "5 to")
+  expect refusal(() => by_cones("mug,{lacking},,", cones))
+    == "line 2: the chart has no cone \"{lacking}\""
+  expect refusal(() => by_cones("mug,5 to 9,,", cones)) == `line 2: the chart has no cone "9"`
+  expect refusal(() => by_cones("mug,7 to 5,,", cones))
+    == `line 2: the cooler cone must come first in "7 to 5"`
+  last = each("10", "8 to 10")
+  expect refusal(() => by_cones("mug,{last},,", cones))
+    == "line 2: the chart needs a cone after \"{last}\", to show overfiring"
+  expect refusal(() => by_cones("mug,6,,", none)) == `line 2: cone "6" needs a chart of cones`
+}
+
+test "a piece needs just one kind of limit" {
+  cones = chart()
+  expect refusal(() => by_cones("mug,6,{each("1,2", "1,", ",2")}", cones))
+    == "line 2: it has both a cone and heat limits"
+  expect refusal(() => read_pieces(each("name\nmug", "name,cone,min_heat,max_heat\nmug, ,,")))
+    == "line 2: it needs either a cone, or min_heat and max_heat"
+  expect refusal(() => by_cones("mug,,1,", cones)) == "line 2: max_heat is blank"
 }

@@ -1,6 +1,5 @@
 // Rates a piece. The rules that a potter relies on are the claims on `rate`.
 import ./firing { Firing, has_gap_near }
-import ./maturity { heat_of }
 import ./measures {
   HoldResult, HoldTime, clocked_seconds, hold_time, is_far_above, is_hot_enough, is_under,
   seconds_held, seconds_possible,
@@ -46,34 +45,34 @@ pub fn rate(firing: Firing, piece: Piece) -> Rating fails NoSuchHold {
   // Nobody is told that a piece is fine, or that it needs another firing, on a guess about a gap
   // or about what came after the log.
   claim if succeeds and result == :in_range {
-    heat_of(piece.min_heat) <= firing.heat and most <= heat_of(piece.max_heat)
+    is_enough(firing.heat, piece) and not is_too_much(most, piece)
   }
 
   claim if succeeds and result == :underfired {
-    most < heat_of(piece.min_heat) or not got_every_hold(firing, piece)
+    not is_enough(most, piece) or not got_every_hold(firing, piece)
   }
 
   // Nor is it sent for another firing if the heat that's allowed may have overfired it.
-  claim if succeeds and result == :underfired { most <= piece.max_heat.units * 60 }
+  claim if succeeds and result == :underfired { not is_too_much(most, piece) }
 
   // A hold that may have been served never underfires a piece.
   claim if succeeds and result == :underfired {
-    most < piece.min_heat.units * 60 or rules_out_a_hold(firing, piece)
+    not is_enough(most, piece) or rules_out_a_hold(firing, piece)
   }
 
   claim if succeeds and not firing.unknowns.is_empty() { result is :overfired | :uncertain }
 
   // A kiln that was plainly too cool for a hold gets a plain answer.
   claim if succeeds and firing.unknowns.is_empty() and has_no_time_for_a_hold(firing, piece) {
-    result is :overfired | :underfired or most > piece.max_heat.units * 60
+    result is :overfired | :underfired or is_too_much(most, piece)
   }
 
   // A good firing gets a plain answer, if it's fully recorded or no heat that's allowed could tip
   // it.
   claim if succeeds
       and firing.unknowns.is_empty()
-      and (most == firing.heat or most <= heat_of(piece.max_heat)) {
-    if got_every_hold(firing, piece) and firing.heat >= heat_of(piece.min_heat) {
+      and (most == firing.heat or not is_too_much(most, piece)) {
+    if got_every_hold(firing, piece) and is_enough(firing.heat, piece) {
       result == :in_range or record_proves_overfiring(firing, piece)
     }
   }
@@ -87,14 +86,28 @@ pub fn rate(firing: Firing, piece: Piece) -> Rating fails NoSuchHold {
   if not firing.unknowns.is_empty() { return :uncertain }
 
   // Overfiring outranks a missed hold, so this could tip even a piece that missed one.
-  if firing.most_heat() > heat_of(piece.max_heat) { return :uncertain }
+  if firing.most_heat() > piece.max_heat() { return :uncertain }
   if heat == :underfired or has_hold_that_is(:missed, firing, piece) { return :underfired }
   if has_hold_that_is(:unconfirmed, firing, piece) { return :uncertain }
   heat
 }
 
+pub spec fn is_enough(heat: Int, piece: Piece) -> Bool {
+  match piece.limits {
+    :heat(range) => heat >= range.min.units * 60
+    :cones(range) => heat >= range.first.heat
+  }
+}
+
+pub spec fn is_too_much(heat: Int, piece: Piece) -> Bool {
+  match piece.limits {
+    :heat(range) => heat > range.max.units * 60
+    :cones(range) => heat >= range.next.heat
+  }
+}
+
 pub spec fn record_proves_overfiring(firing: Firing, piece: Piece) -> Bool {
-  firing.heat > piece.max_heat.units * 60
+  is_too_much(firing.heat, piece)
     or (piece.max_temperature is some(limit)
       and any reading in firing.log.readings { reading.temperature > limit })
 }
@@ -148,9 +161,9 @@ pub spec fn has_no_time_for_a_hold(firing: Firing, piece: Piece) -> Bool {
 // The rating by heat alone. It's uncertain if the heat in the gaps, or after the log, could tip it.
 pub fn rate_heat(firing: Firing, piece: Piece) -> Rating {
   (least, most) = (firing.heat, firing.most_heat())
-  if least > heat_of(piece.max_heat) { return :overfired }
-  if most < heat_of(piece.min_heat) { return :underfired }
-  if least < heat_of(piece.min_heat) or most > heat_of(piece.max_heat) { return :uncertain }
+  if least > piece.max_heat() { return :overfired }
+  if most < piece.min_heat() { return :underfired }
+  if least < piece.min_heat() or most > piece.max_heat() { return :uncertain }
   :in_range
 }
 

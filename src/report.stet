@@ -1,7 +1,7 @@
 // Writes a firing and its verdicts as text for a person to read.
 import printf
 import unicode
-import ./cones { Chart, Cone, Felled }
+import ./cones { Chart, Cone, ConeRange, Felled }
 import ./firing { Firing }
 import ./maturity { Heat, Maturity, heat_of }
 import ./outcome { Outcome }
@@ -83,12 +83,20 @@ fn reason_text(reason: Reason) -> Text {
     :too_little_heat(heat, limit) => {
       "total heat {heat_text(heat, :down)} is under the {limit_text(limit)} it needs"
     }
+    :cone_fell(heat, cone) => {
+      needs = heat_text(cone.heat, :half_up)
+      "total heat {heat_text(heat, :up)} fells cone {cone_name(cone)}, which needs {needs}"
+    }
+    :cone_stood(heat, cone) => {
+      needs = heat_text(cone.heat, if cone.heat - heat < heat_of(0.01) { :up } else { :half_up })
+      "total heat {heat_text(heat, :down)} is under the {needs} that cone {cone_name(cone)} needs"
+    }
     :too_hot(peak, limit) => "{degrees(peak)} is over its limit of {degrees(limit)}"
     :hold_not_served(check) => hold_text(check)
-    :heat_in_doubt(least, most) => "gaps leave {range_text(least, most)}"
-    :ended_early(least, most, has_gaps) => {
+    :heat_in_doubt(least, most, cones) => "gaps leave {range_text(least, most, cones)}"
+    :ended_early(least, most, has_gaps, cones) => {
       leaves = if has_gaps { "and that and its gaps leave" } else { "which leaves" }
-      "the log ended too soon, {leaves} {range_text(least, most)}"
+      "the log ended too soon, {leaves} {range_text(least, most, cones)}"
     }
     :gaps_near_peak(count, longest) => {
       times = "from {clock_text(longest.start.time)} to {clock_text(longest.end.time)}"
@@ -102,8 +110,10 @@ fn reason_text(reason: Reason) -> Text {
   }
 }
 
-fn range_text(least: Heat, most: Heat) -> Text {
-  "the heat anywhere from {heat_text(least, :down)} to {heat_text(most, :up)}"
+fn range_text(least: Heat, most: Heat, cones: ConeRange?) -> Text {
+  text = "the heat anywhere from {heat_text(least, :down)} to {heat_text(most, :up)}"
+  ConeRange { first, next } = cones else return text
+  "{text}, and it needs cone {cone_name(first)} to fall but not cone {cone_name(next)}"
 }
 
 fn hold_text(check: HoldCheck) -> Text {

@@ -32,6 +32,8 @@ test "a limit that's only just broken doesn't look kept" {
   expect last_line(glaze_firing(as_planned), mug(50, 61.99))
     == "top ramp: total heat 62.00 is over its limit of 61.99"
   expect heat_text(heat_of(62) + 1, :up) == "62.01" and heat_text(heat_of(62) - 1, :down) == "61.99"
+  expect reason_text(:cone_stood(heat_of(62), Cone { name: "6", heat: heat_of(62) + 1 }))
+    == "total heat 62.00 is under the 62.01 that cone 6 needs"
 }
 
 test "each doubt is put in words" {

@@ -49,6 +49,9 @@ pub fn Sheet.line(self) -> Size { @reader.line }
 
 pub fn Sheet.problem(self, message: Str) -> BadInput { BadInput { line: @line(), message } }
 
+// Also true if the file has no such column.
+pub fn Sheet.is_blank(self, column: Str) -> Bool { @reader.get(column)?.is_blank() else true }
+
 // Returns none if the cell is blank, or the file has no such column.
 pub fn Sheet.optional<T: Owned>(self, column: Str, expected: Str, parse: fn(Str) -> T?) -> T?
     fails BadInput {

@@ -1,8 +1,9 @@
 // A piece's rating, with the reasons for it and the stages responsible.
 import ./blame
+import ./cones { Cone, ConeRange }
 import ./firing { Firing, most_heat_in_gaps, most_hidden_in }
 import ./kiln_log { Interval }
-import ./maturity { Heat, Maturity, heat_of }
+import ./maturity { Heat, Maturity }
 import ./measures { HoldResult, steepest }
 import ./outcome { Outcome }
 import ./piece { Piece }
@@ -11,11 +12,13 @@ import ./units { Degrees, Speed, Temperature }
 
 pub type Reason =
   | too_much_heat(recorded: Heat, limit: Maturity)
+  | cone_fell(recorded: Heat, cone: Cone)
   | too_hot(peak: Temperature, limit: Temperature)
   | too_little_heat(at_most: Heat, limit: Maturity)
+  | cone_stood(at_most: Heat, cone: Cone)
   | hold_not_served(HoldCheck)
-  | heat_in_doubt(least: Heat, most: Heat)
-  | ended_early(least: Heat, most: Heat, has_gaps: Bool)
+  | heat_in_doubt(least: Heat, most: Heat, cones: ConeRange?)
+  | ended_early(least: Heat, most: Heat, has_gaps: Bool, cones: ConeRange?)
   | gaps_near_peak(count: Size, longest: Interval)
   | starts_near_peak
   | ends_near_peak
@@ -62,8 +65,13 @@ fn reasons_for(rating: Rating, firing: Firing, piece: Piece) -> List<Finding> {
 fn why_overfired(firing: Firing, piece: Piece) -> List<Finding> {
   var found = List<Finding>()
   if rate_heat(firing, piece) == :overfired {
-    stages = blame.for_excess(firing, firing.heat - heat_of(piece.max_heat))
-    found.push(Finding.new(:too_much_heat(firing.heat, piece.max_heat), stages))
+    stages = blame.for_excess(firing, firing.heat - piece.max_heat())
+    reason: Reason = match piece.limits {
+      :heat(range) => :too_much_heat(firing.heat, range.max)
+      :cones(range) => :cone_fell(firing.heat, range.next)
+    }
+
+    found.push(Finding.new(reason, stages))
   }
 
   if piece.max_temperature is some(limit) and firing.peak > limit {
@@ -77,8 +85,13 @@ fn why_overfired(firing: Firing, piece: Piece) -> List<Finding> {
 fn why_underfired(firing: Firing, piece: Piece) -> List<Finding> {
   var found = List<Finding>()
   if rate_heat(firing, piece) == :underfired {
-    stages = blame.for_shortfall(firing, heat_of(piece.min_heat) - firing.most_heat())
-    found.push(Finding.new(:too_little_heat(firing.most_heat(), piece.min_heat), stages))
+    stages = blame.for_shortfall(firing, piece.min_heat() - firing.most_heat())
+    reason: Reason = match piece.limits {
+      :heat(range) => :too_little_heat(firing.most_heat(), range.min)
+      :cones(range) => :cone_stood(firing.most_heat(), range.first)
+    }
+
+    found.push(Finding.new(reason, stages))
   }
 
   found + holds_that_are(:missed, firing, piece)
@@ -87,19 +100,21 @@ fn why_underfired(firing: Firing, piece: Piece) -> List<Finding> {
 // The limits that lie between what the log proves and what it allows.
 fn close_calls(firing: Firing, piece: Piece) -> List<Finding> {
   var found = List<Finding>()
-  if rate_heat(firing, piece) == :uncertain { found.push(unrecorded_heat(firing)) }
+  if rate_heat(firing, piece) == :uncertain { found.push(unrecorded_heat(firing, piece.cones())) }
   found + holds_that_are(:unconfirmed, firing, piece) + holds_that_are(:missed, firing, piece)
 }
 
-fn unrecorded_heat(firing: Firing) -> Finding {
+fn unrecorded_heat(firing: Firing, cones: ConeRange?) -> Finding {
   proved require firing.gap_heat > 0 or firing.tail_heat > 0
 
   (least, most) = (firing.heat, firing.most_heat())
   with_gaps = stages_hiding_heat(firing)
-  if firing.tail_heat == 0 { return Finding.new(:heat_in_doubt(least, most), with_gaps) }
+  if firing.tail_heat == 0 {
+    return Finding.new(:heat_in_doubt(least, most, cones), with_gaps)
+  }
 
   stages = firing.stages_where((at, _) => at == firing.tail.ended_in or with_gaps.has(at))
-  Finding.new(:ended_early(least, most, firing.gap_heat > 0), stages)
+  Finding.new(:ended_early(least, most, firing.gap_heat > 0, cones), stages)
 }
 
 fn holds_that_are(wanted: HoldResult, firing: Firing, piece: Piece) -> List<Finding> {

@@ -1,5 +1,6 @@
 import ./helpers { as_planned, glaze_firing, mug, readings_at, step, stoneware }
 import ./kiln_log { KilnLog }
+import ./maturity { heat_of }
 import ./schedule { Schedule }
 
 test "a piece in range has no reasons, though it may have a warning" {
@@ -34,7 +35,7 @@ test "each kind of doubt names its stage" {
   expect judge(glaze_firing(as_planned, gap: (200, 220)), piece).reasons
     is [Finding { reason: :gaps_near_peak(1, _), stages: [2] }]
   expect judge(glaze_firing(as_planned, gap: (100, 125)), piece).reasons
-    is [Finding { reason: :heat_in_doubt(_, _), stages: [1] }]
+    is [Finding { reason: :heat_in_doubt(_, _, none), stages: [1] }]
   expect judge(glaze_firing([(250, 1200), (267, 1200), (307, 800)]), piece).reasons
     is [Finding { reason: :hold_not_served(_), stages: [2] }]
   expect judge(glaze_firing([(150, 1100)]), piece).reasons
