@@ -1,8 +1,8 @@
 // Whole firings, judged by cones.
 import ./firing { Firing }
 import ./helpers {
-  chart, cone_mug, full_firing, logged, mug, said, skipped_firing, tied_chart, tied_firing,
-  with_gap,
+  chart, cone_mug, full_firing, is_about, logged, mug, said, skipped_firing, tied_chart,
+  tied_firing, with_gap,
 }
 import ./maturity { Maturity, heat_of }
 import ./plan_files { read_cones }
@@ -10,9 +10,7 @@ import ./report { report }
 
 test "a cone needs the heat of the climb to its temperature" {
   needs: List<Maturity> = [0.95, 11.98, 21.02, 47.31, 69.21, 86.52, 191.80]
-  for at, cone in chart().cones {
-    expect (cone.heat - heat_of(needs[at])).abs() <= heat_of(0.01)
-  }
+  for at, cone in chart().cones { expect is_about(cone.heat, needs[at]) }
 
   expect tied_chart().cones.map(cone => cone.heat) == [heat_of(30), heat_of(60), heat_of(90)]
 }

@@ -1,4 +1,5 @@
 // A whole firing: how each stage went, the heat that was recorded, and what the log can't show.
+// All of its heat is that of one shelf. Its stages go by the log as it is.
 import ./alignment { Span, align, last_arrival }
 import ./climbs_back { climbs_back_in }
 import ./edges { marks_climbs_back }
@@ -9,9 +10,10 @@ import ./maturity { Heat, HeatBounds, MaturityTable }
 import ./measures { clocked_seconds, is_cut_off, recorded_heat, recorded_heat_in }
 import ./outcome { Outcome }
 import ./schedule { Hold, Ramp, Schedule }
+import ./shelf { Shelf, at_thermocouple }
 import ./tail { Tail, tail_of }
 import ./tolerances { Tolerances }
-import ./units { Degrees, Temperature }
+import ./units { Degrees, Offset, ShelfTemperature, Temperature }
 
 // Something that puts no upper bound on the heat. A gap has its index in the log's intervals.
 pub type Unknown =
@@ -22,9 +24,10 @@ pub type Unknown =
 
 pub type Firing {
   pub readonly schedule: Schedule,
-  pub readonly log: KilnLog,
+  pub readonly log: Frozen<KilnLog>,  // Shared by the firing's shelves.
   pub readonly rates: MaturityTable,
   pub readonly tolerances: Tolerances,
+  pub readonly shelf: Shelf,
   pub readonly outcomes: List<Outcome>,  // One for each of the schedule's stages.
   pub readonly heat: Heat,               // Only what was recorded.
   pub readonly gap_heat: Heat,           // The most that the gaps add, if there are no unknowns.
@@ -33,8 +36,9 @@ pub type Firing {
   pub readonly peak: Temperature,        // The highest reading.
   pub readonly unknowns: List<Unknown>,
 }
-  claim @heat
-    == @log.intervals.sum(interval => recorded_heat_in(interval, @rates, @tolerances.max_gap))
+  claim @heat == @log.intervals.sum(
+    interval => recorded_heat_in(interval, @rates, @tolerances.max_gap, @shelf.offset)
+  )
   claim @outcomes.map(outcome => outcome.stage) == @schedule.stages
   claim @outcomes.map(outcome => outcome.span) == align(@schedule, @log, @tolerances.temperature)
   claim every at, outcome in @outcomes {
@@ -58,16 +62,17 @@ pub type Firing {
   claim @tail_heat == @tail.shares.sum() and @tail_heat >= 0
   claim @tail.shares.size == @outcomes.size and @tail.ended_in < @outcomes.size
   claim @gap_heat >= 0
-  claim @gap_heat == @log.intervals.sum(interval => most_hidden_in(interval, @rates, @tolerances))
+  claim @gap_heat
+    == @log.intervals.sum(interval => most_hidden_in(interval, @rates, @tolerances, @shelf.offset))
   claim @heat == @outcomes.sum(outcome => outcome.heat)
   claim every reading in @log.readings { reading.temperature <= @peak }
   claim any reading in @log.readings { reading.temperature == @peak }
   claim if has_gap_near(@log, min(@peak, @schedule.peak), @tolerances) { @unknowns.size > 0 }
-  claim if @peak > @rates.top().temperature { @unknowns.size > 0 }
+  claim if @peak + @shelf.offset > @rates.top().temperature { @unknowns.size > 0 }
   claim every unknown in @unknowns {
     match unknown {
       :gap_near_peak(at) => @log.intervals.get(at) is some(gap) and gap.is_gap(@tolerances.max_gap)
-      :above_table(top) => top == @rates.top().temperature and top < @peak
+      :above_table(top) => top == @rates.top().temperature and top < @peak + @shelf.offset
       :starts_near_peak | :ends_near_peak => true
     }
   }
@@ -86,12 +91,19 @@ pub spec fn has_gap_near(log: KilnLog, peak: Temperature, tolerances: Tolerances
 }
 
 // The heat of spending all of a gap at its hotter end, which no cooler temperature exceeds.
-pub spec fn most_hidden_in(gap: Interval, rates: MaturityTable, tolerances: Tolerances) -> Int {
+pub spec fn most_hidden_in(
+  gap: Interval,
+  rates: MaturityTable,
+  tolerances: Tolerances,
+  offset: Offset,
+) -> Int {
   length = gap.end.time - gap.start.time
   if length <= tolerances.max_gap { return 0 }
-  rates.rate_for(max(gap.start.temperature.units, gap.end.temperature.units)) * length
+  rates.rate_for(max(gap.start.temperature.units, gap.end.temperature.units) + offset.units)
+    * length
 }
 
+// The firing at the thermocouple.
 pub fn Firing.new(
   take schedule: Schedule,
   take log: KilnLog,
@@ -100,24 +112,51 @@ pub fn Firing.new(
 ) -> Firing {
   claim identical(result.schedule, old schedule) and identical(result.log, old log)
   claim identical(result.rates, old rates) and result.tolerances == tolerances
+  claim result.shelf == at_thermocouple
 
-  outcomes = outcomes_of(schedule, log, rates, tolerances)
-  heat = recorded_heat(log.intervals, rates, tolerances.max_gap)
-  gap_heat = most_heat_in_gaps(log.intervals, rates, tolerances)
-  tail = tail_of(outcomes, log, rates, tolerances)
+  firing_on(at_thermocouple, schedule, Frozen.of(log), rates, tolerances)
+}
+
+// The same firing, as this shelf had it.
+pub fn Firing.on(self, shelf: Shelf) -> Firing {
+  claim identical(result.schedule, @schedule) and identical(result.log, @log)
+  claim identical(result.rates, @rates) and result.tolerances == @tolerances
+  claim result.shelf == shelf
+
+  firing_on(shelf, @schedule, @log, @rates, @tolerances)
+}
+
+fn firing_on(
+  shelf: Shelf,
+  take schedule: Schedule,
+  take log: Frozen<KilnLog>,
+  take rates: MaturityTable,
+  tolerances: Tolerances,
+) -> Firing {
+  claim identical(result.schedule, old schedule) and identical(result.log, old log)
+  claim identical(result.rates, old rates) and result.tolerances == tolerances
+  claim result.shelf == shelf
+
+  outcomes = outcomes_of(schedule, log, rates, tolerances, shelf.offset)
+  heat = recorded_heat(log.intervals, rates, tolerances.max_gap, shelf.offset)
+  gap_heat = most_heat_in_gaps(log.intervals, rates, tolerances, shelf.offset)
+  tail = tail_of(outcomes, log, rates, tolerances, shelf.offset)
   tail_heat = tail.shares.sum()
   peak = highest_temperature(log.readings)
 
   near_peak = min(peak, lowest_peak(outcomes, schedule.peak, tolerances)) - tolerances.near_peak
   var unknowns = gaps_reaching(near_peak, log, tolerances)
     + open_ends(near_peak, schedule.peak, outcomes, log, tolerances)
-  if peak > rates.top().temperature { unknowns.push(:above_table(rates.top().temperature)) }
+  if peak + shelf.offset > rates.top().temperature {
+    unknowns.push(:above_table(rates.top().temperature))
+  }
 
   Firing {
     schedule,
     log,
     rates,
     tolerances,
+    shelf,
     outcomes,
     heat,
     gap_heat,
@@ -128,7 +167,9 @@ pub fn Firing.new(
   }
 }
 
-// The most heat that the load can have had, if there are no unknowns.
+pub fn Firing.shelf_peak(self) -> ShelfTemperature { @peak + @shelf.offset }
+
+// The most heat that the shelf can have had, if there are no unknowns.
 pub fn Firing.most_heat(self) -> Heat { @heat + @gap_heat + @tail_heat }
 
 pub fn Firing.heat_bounds(self) -> HeatBounds {
@@ -158,11 +199,12 @@ fn outcomes_of(
   log: KilnLog,
   rates: MaturityTable,
   tolerances: Tolerances,
+  offset: Offset,
 ) -> List<Outcome> {
   claim result.map(outcome => outcome.stage) == schedule.stages
   claim result.map(outcome => outcome.span) == align(schedule, log, tolerances.temperature)
   claim result.sum(outcome => outcome.heat)
-    == log.intervals.sum(interval => recorded_heat_in(interval, rates, tolerances.max_gap))
+    == log.intervals.sum(interval => recorded_heat_in(interval, rates, tolerances.max_gap, offset))
   claim every at, outcome in result {
     takes_in_lingering(
       outcome.widest,
@@ -189,7 +231,7 @@ fn outcomes_of(
   for at, span in spans {
     invariant outcomes.sum(outcome => outcome.heat)
       == log.intervals[..if at == 0 { 0 } else { spans[at - 1].end }].sum(
-        interval => recorded_heat_in(interval, rates, tolerances.max_gap)
+        interval => recorded_heat_in(interval, rates, tolerances.max_gap, offset)
       )
     invariant every done, outcome in outcomes {
       takes_in_lingering(
@@ -201,7 +243,17 @@ fn outcomes_of(
     cut_off = is_cut_off(span, log.readings, tolerances.temperature)
     climbs = climbs_back_in(at, schedule.stages, spans, log, tolerances.temperature)
     outcomes.push(
-      Outcome.new(schedule.stages[at], span, widest, cut_off, climbs, log, rates, tolerances)
+      Outcome.new(
+        schedule.stages[at],
+        span,
+        widest,
+        cut_off,
+        climbs,
+        log,
+        rates,
+        tolerances,
+        offset,
+      )
     )
   }
 
@@ -213,15 +265,19 @@ pub fn most_heat_in_gaps(
   intervals: [Interval],
   rates: MaturityTable,
   tolerances: Tolerances,
+  offset: Offset,
 ) -> Heat {
   claim result >= 0
-  claim result == intervals.sum(interval => most_hidden_in(interval, rates, tolerances))
-  claim every interval in intervals { most_hidden_in(interval, rates, tolerances) <= result }
+  claim result == intervals.sum(interval => most_hidden_in(interval, rates, tolerances, offset))
+  claim every interval in intervals {
+    most_hidden_in(interval, rates, tolerances, offset) <= result
+  }
 
   var total: Heat = 0
   for interval in intervals {
     if not interval.is_gap(tolerances.max_gap) { continue }
-    total += rates.heat_between(interval.hottest(), interval.hottest(), interval.seconds())
+    hottest = interval.hottest() + offset
+    total += rates.heat_between(hottest, hottest, interval.seconds())
   }
 
   total

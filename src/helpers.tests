@@ -3,13 +3,14 @@ import random
 import ./cones { Chart }
 import ./firing { Firing }
 import ./kiln_log { KilnLog, Reading }
-import ./maturity { Maturity, MaturityTable, Row }
+import ./maturity { Heat, Maturity, MaturityTable, Row, heat_of }
 import ./piece { HeatRange, HoldNeed, Piece }
 import ./plan_files { read_cones, read_maturity, read_pieces }
 import ./report { report }
 import ./schedule { Schedule, Segment }
+import ./shelf { Shelf }
 import ./tolerances { Tolerances }
-import ./units { Degrees, Speed, Temperature }
+import ./units { Degrees, Offset, Speed, Temperature }
 import ./verdict { judge }
 
 // Each point is a minute and a temperature.
@@ -262,4 +263,25 @@ pub fn tied_chart() -> Chart {
 // `cone` is as in a file of pieces.
 pub fn cone_mug(cone: Str, cones: Chart = chart()) -> Piece {
   read_pieces("name,cone\nmug,{cone}", cones)[0]
+}
+
+pub fn at_offset(firing: Firing, offset: Offset) -> Firing {
+  firing.on(Shelf { name: "shelf", offset })
+}
+
+// To within a hundredth.
+pub fn is_about(heat: Heat, expected: Maturity) -> Bool {
+  (heat - heat_of(expected)).abs() <= heat_of(0.01)
+}
+
+// A program that's carried out, whose log may ripple, lose some readings and end early.
+pub data DrawnFiring { program: Program, ripple: Ripple?, gap: (u8, u8), minutes_lost: u8 }
+
+pub fn DrawnFiring.firing(self) -> Firing {
+  segments = segments_of(@program)
+  steady = fired(segments, carried_out(segments))
+  whole = if @ripple is some(kind) { kind.over(steady) } else { steady }
+  cut = logged(whole, 0, max(whole.log.intervals.size - @minutes_lost, 1))
+  start = Int(@gap.0) * 2
+  with_gap(cut, start, min(start + @gap.1, cut.log.intervals.size))
 }

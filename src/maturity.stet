@@ -2,7 +2,7 @@
 part proofs/maturity
 
 import ./kiln_log { Interval }
-import ./units { Seconds, Temperature }
+import ./units { Offset, Seconds, ShelfTemperature, Temperature }
 
 pub type SixPlaces = Decimal(6)
 
@@ -84,12 +84,18 @@ pub fn MaturityTable.bottom(self) -> Row { @rows[0] }
 pub fn MaturityTable.top(self) -> Row { @rows[@rows.size - 1] }
 
 // The heat of an interval, if the temperature moved steadily from one reading to the next.
-pub fn MaturityTable.heat_in(self, interval: Interval) -> Heat {
-  @heat_between(interval.start.temperature, interval.end.temperature, interval.seconds())
+pub fn MaturityTable.heat_in(self, interval: Interval, offset: Offset) -> Heat {
+  Interval { start, end } = interval
+  @heat_between(start.temperature + offset, end.temperature + offset, interval.seconds())
 }
 
 // The heat of going steadily from one temperature to another, in either direction.
-pub fn MaturityTable.heat_between(self, a: Temperature, b: Temperature, seconds: Seconds) -> Heat {
+pub fn MaturityTable.heat_between(
+  self,
+  a: ShelfTemperature,
+  b: ShelfTemperature,
+  seconds: Seconds,
+) -> Heat {
   spec low = min(a.units, b.units)
   spec high = max(a.units, b.units)
 
@@ -105,7 +111,7 @@ pub fn MaturityTable.heat_between(self, a: Temperature, b: Temperature, seconds:
   i128(rate.units) * seconds
 }
 
-fn MaturityTable.rate_at(self, temperature: Temperature) -> Rate {
+fn MaturityTable.rate_at(self, temperature: ShelfTemperature) -> Rate {
   claim result.units == @rate_for(temperature.units)
 
   above = @rows.partition_point(row => row.temperature <= temperature)
@@ -119,12 +125,12 @@ fn MaturityTable.rate_at(self, temperature: Temperature) -> Rate {
 
 // This follows every row between the two. Rates climb so steeply that the mean of just the ends
 // would overstate the heat of a sparse log.
-fn MaturityTable.mean_rate(self, low: Temperature, high: Temperature) -> Rate {
+fn MaturityTable.mean_rate(self, low: ShelfTemperature, high: ShelfTemperature) -> Rate {
   require low < high
   claim result.units == @mean_for(low.units, high.units)
 
   if high <= @rows[0].temperature { return 0 }
-  var corner = @row_at(max(low, @rows[0].temperature)), twice_area: i128 = 0
+  var corner = @corner_at(max(low, @rows[0].temperature)), twice_area: i128 = 0
   first = @rows.partition_point(row => row.temperature <= low)
   spec var strip = max(first - 1, 0)  // The row that `corner` is on, or follows.
   for passed, row in @rows[first..] {
@@ -135,22 +141,26 @@ fn MaturityTable.mean_rate(self, low: Temperature, high: Temperature) -> Rate {
       == range_list(0, strip).sum(at => @twice_area_from(at, low.units, high.units))
 
     if row.temperature >= high { break }
-    twice_area += twice_area_between(corner, row)
-    corner = row
+    next = Corner { temperature: row.temperature, rate: row.rate }
+    twice_area += twice_area_between(corner, next)
+    corner = next
     spec strip = first + passed
   }
 
-  twice_area += twice_area_between(corner, @row_at(high))
+  twice_area += twice_area_between(corner, @corner_at(high))
   prove twice_area
     == range_list(0, strip + 1).sum(at => @twice_area_from(at, low.units, high.units))
   proof no_area_above(self, strip + 1, @rows.size, low.units, high.units)
   Rate.units(Int(twice_area / (2 * (high - low).units)))
 }
 
-fn MaturityTable.row_at(self, temperature: Temperature) -> Row {
-  Row { temperature, rate: @rate_at(temperature) }
+// A point on the table's curve, which may be past its last row.
+data Corner { temperature: ShelfTemperature, rate: Rate }
+
+fn MaturityTable.corner_at(self, temperature: ShelfTemperature) -> Corner {
+  Corner { temperature, rate: @rate_at(temperature) }
 }
 
-fn twice_area_between(low: Row, high: Row) -> i128 {
+fn twice_area_between(low: Corner, high: Corner) -> i128 {
   i128((low.rate + high.rate).units) * (high.temperature - low.temperature).units
 }

@@ -7,29 +7,41 @@ import ./maturity { Heat, MaturityTable }
 import ./ripple { ripple }
 import ./schedule { Hold }
 import ./tolerances { Tolerances }
-import ./units { Degrees, Margin, Seconds }
+import ./units { Degrees, Margin, Offset, Seconds }
 
 // Steepness is measured over at least this long, so that a relay's cycling doesn't count.
 const steepness_seconds = 900
 
-// The heat that the readings vouch for. A gap adds nothing to it.
-pub fn recorded_heat(intervals: [Interval], rates: MaturityTable, max_gap: Seconds) -> Heat {
-  claim result == intervals.sum(interval => recorded_heat_in(interval, rates, max_gap))
+// The heat that the readings vouch for, on a shelf with this offset. A gap adds nothing to it.
+pub fn recorded_heat(
+  intervals: [Interval],
+  rates: MaturityTable,
+  max_gap: Seconds,
+  offset: Offset = 0,
+) -> Heat {
+  claim result == intervals.sum(interval => recorded_heat_in(interval, rates, max_gap, offset))
 
   var total: Heat = 0
-  for interval in intervals { total += recorded_heat_in(interval, rates, max_gap) }
+  for interval in intervals { total += recorded_heat_in(interval, rates, max_gap, offset) }
   total
 }
 
-pub fn recorded_heat_in(interval: Interval, rates: MaturityTable, max_gap: Seconds) -> Heat {
+pub fn recorded_heat_in(
+  interval: Interval,
+  rates: MaturityTable,
+  max_gap: Seconds,
+  offset: Offset,
+) -> Heat {
   spec low = min(interval.start.temperature.units, interval.end.temperature.units)
   spec high = max(interval.start.temperature.units, interval.end.temperature.units)
   spec length = interval.end.time - interval.start.time
 
   claim if interval.is_gap(max_gap) { result == 0 }
-  claim if length <= max_gap { result == rates.mean_for(low, high) * length }
+  claim if length <= max_gap {
+    result == rates.mean_for(low + offset.units, high + offset.units) * length
+  }
 
-  if interval.is_gap(max_gap) { 0 } else { rates.heat_in(interval) }
+  if interval.is_gap(max_gap) { 0 } else { rates.heat_in(interval, offset) }
 }
 
 // A hold begins and ends somewhere between readings, so its length in seconds is a range.

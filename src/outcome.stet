@@ -5,7 +5,7 @@ import ./maturity { Heat, MaturityTable }
 import ./measures { clocked_seconds, hold_time, recorded_heat }
 import ./schedule { Hold, Ramp, Stage }
 import ./tolerances { Tolerances }
-import ./units { Seconds, Temperature }
+import ./units { Offset, Seconds, Temperature }
 
 pub table Deviation | words: Str {
   not_seen          | "not seen"
@@ -44,10 +44,12 @@ pub fn Outcome.new(
   log: KilnLog,
   rates: MaturityTable,
   tolerances: Tolerances,
+  offset: Offset,
 ) -> Outcome {
   claim result.stage == stage and result.span == span and result.widest == widest
   claim result.cut_off == cut_off and result.climbing_back == climbing_back
-  claim result.heat == recorded_heat(log.intervals[span.start..span.end], rates, tolerances.max_gap)
+  claim result.heat
+    == recorded_heat(log.intervals[span.start..span.end], rates, tolerances.max_gap, offset)
 
   first = log.readings[span.start]
   Outcome {
@@ -58,20 +60,21 @@ pub fn Outcome.new(
     climbing_back,
     first,
     last: log.readings[span.end],
-    heat: recorded_heat(log.intervals[span.start..span.end], rates, tolerances.max_gap),
-    plan: plan_for(stage, first.temperature, rates),
+    heat: recorded_heat(log.intervals[span.start..span.end], rates, tolerances.max_gap, offset),
+    plan: plan_for(stage, first.temperature, rates, offset),
     deviations: deviations_in(stage, span, widest, cut_off, climbing_back, log, tolerances),
   }
 }
 
-fn plan_for(stage: Stage, start: Temperature, rates: MaturityTable) -> Plan? {
+fn plan_for(stage: Stage, start: Temperature, rates: MaturityTable, offset: Offset) -> Plan? {
   match stage {
     :ramp(ramp) => {
       seconds = try planned_seconds(ramp, start)
-      Plan { seconds, heat: rates.heat_between(ramp.origin else start, ramp.target, seconds) }
+      origin = ramp.origin else start
+      Plan { seconds, heat: rates.heat_between(origin + offset, ramp.target + offset, seconds) }
     }
     :hold(Hold { target, seconds, .. }) => {
-      Plan { seconds, heat: rates.heat_between(target, target, seconds) }
+      Plan { seconds, heat: rates.heat_between(target + offset, target + offset, seconds) }
     }
     :off => none
   }

@@ -109,7 +109,7 @@ pub spec fn is_too_much(heat: Int, piece: Piece) -> Bool {
 pub spec fn record_proves_overfiring(firing: Firing, piece: Piece) -> Bool {
   is_too_much(firing.heat, piece)
     or (piece.max_temperature is some(limit)
-      and any reading in firing.log.readings { reading.temperature > limit })
+      and any reading in firing.log.readings { reading.temperature + firing.shelf.offset > limit })
 }
 
 // Only the intervals of a hold's own stage count toward it, and never those of a ramp.
@@ -168,7 +168,7 @@ pub fn rate_heat(firing: Firing, piece: Piece) -> Rating {
 }
 
 fn is_too_hot(firing: Firing, piece: Piece) -> Bool {
-  piece.max_temperature is some(limit) and firing.peak > limit
+  piece.max_temperature is some(limit) and firing.shelf_peak() > limit
 }
 
 pub fn has_hold_that_is(wanted: HoldResult, firing: Firing, piece: Piece) -> Bool {

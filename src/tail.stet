@@ -5,7 +5,7 @@ import ./maturity { Heat, MaturityTable }
 import ./measures { clocked_seconds, confirmed_seconds, is_cut_off_at_end }
 import ./outcome { Outcome }
 import ./tolerances { Tolerances }
-import ./units { Speed, Temperature }
+import ./units { Offset, ShelfTemperature, Speed }
 
 // The log ended in the stage `ended_in`. `shares` has the heat that each stage had yet to give.
 pub data Tail { ended_in: Size, shares: List<Heat> }
@@ -15,6 +15,7 @@ pub fn tail_of(
   log: KilnLog,
   rates: MaturityTable,
   tolerances: Tolerances,
+  offset: Offset,
 ) -> Tail {
   claim result.shares.size == outcomes.size and result.ended_in < outcomes.size
   claim every share in result.shares { share >= 0 }
@@ -24,7 +25,7 @@ pub fn tail_of(
   ) else panic("the last stage ends with the log")
   next = if is_ramp_over(outcomes[ended_in], log, tolerances) { ended_in + 1 } else { ended_in }
   var shares = List.filled(next, Heat(0))
-  var kiln = Kiln { temperature: log.readings[log.readings.size - 1].temperature }
+  var kiln = Kiln { temperature: log.readings[log.readings.size - 1].temperature + offset, offset }
   for outcome in outcomes[next..] { shares.push(kiln.finish(outcome, log, rates, tolerances)) }
 
   Tail { ended_in, shares }
@@ -49,8 +50,8 @@ fn is_ramp_over(outcome: Outcome, log: KilnLog, tolerances: Tolerances) -> Bool 
     and readings.any(reading => distance_left(ramp, reading.temperature) <= 0)
 }
 
-// A kiln that does just as it's programmed.
-type Kiln { temperature: Temperature }
+// A kiln that does just as it's programmed. `temperature` is that of its shelf at `offset`.
+type Kiln { temperature: ShelfTemperature, offset: Offset }
 
 // Carries out what's left of a stage, and returns its heat.
 fn Kiln.finish(
@@ -62,16 +63,17 @@ fn Kiln.finish(
 ) -> Heat {
   match outcome.stage {
     :ramp(ramp) => {
-      if distance_left(ramp, @temperature) <= 0 { return 0 }
-      @go_to(ramp.target, ramp.speed else tolerances.cooling, rates)
+      if distance_left(ramp, @temperature - @offset) <= 0 { return 0 }
+      @go_to(ramp.target + @offset, ramp.speed else tolerances.cooling, rates)
     }
     :hold(hold) => {
       left =
         hold.seconds - confirmed_seconds(hold, outcome.span, outcome.climbing_back, log, tolerances)
       if left <= 0 { return 0 }
-      overshoot = @cool_to(hold.target, rates, tolerances)
-      @temperature = hold.target
-      overshoot + rates.heat_between(hold.target, hold.target, left)
+      target = hold.target + @offset
+      overshoot = @cool_to(target, rates, tolerances)
+      @temperature = target
+      overshoot + rates.heat_between(target, target, left)
     }
     :off => @cool_to(rates.bottom().temperature, rates, tolerances)
   }
@@ -79,14 +81,14 @@ fn Kiln.finish(
 
 fn Kiln.cool_to(
   edit self,
-  target: Temperature,
+  target: ShelfTemperature,
   rates: MaturityTable,
   tolerances: Tolerances,
 ) -> Heat {
   if @temperature > target { @go_to(target, tolerances.cooling, rates) } else { 0 }
 }
 
-fn Kiln.go_to(edit self, target: Temperature, speed: Speed, rates: MaturityTable) -> Heat {
+fn Kiln.go_to(edit self, target: ShelfTemperature, speed: Speed, rates: MaturityTable) -> Heat {
   origin = replace(edit @temperature, target)
   rates.heat_between(origin, target, ((target - origin).abs().units * 3600).ceil_div(speed.units))
 }

@@ -129,14 +129,14 @@ test "a kiln that stays at a peak with no hold may have gone on firing" {
 
 type MinutesEachDegree = Int where 1 <= it <= 4
 type Stay = Int where 0 <= it <= 90
-type Offset = Int where -3 <= it <= 0
+type OffTarget = Int where -3 <= it <= 0
 
 // The program's last ramp goes to its peak. The kiln gets there or levels off just below, and
 // stays.
 test "a log that ends at such a peak is open-ended just if the kiln has stayed too long" (
   pace: MinutesEachDegree,
   stay: Stay,
-  offset: Offset,
+  offset: OffTarget,
   is_full: Bool,
   ripple: Ripple?,
 ) {

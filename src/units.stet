@@ -7,6 +7,12 @@ pub type Degrees = Decimal(2)
 // codes, such as 9999.
 pub type Temperature = Degrees where -460 <= it <= 5000
 
+// How much hotter a shelf is than the kiln's thermocouple.
+pub type Offset = Degrees where -200 <= it <= 200
+
+// A temperature plus an offset.
+pub type ShelfTemperature = Degrees where -660 <= it <= 5200
+
 // How far from a temperature still counts.
 pub type Margin = Degrees where 0 <= it <= 5000
 

@@ -8,12 +8,12 @@ import ./measures { HoldResult, steepest }
 import ./outcome { Outcome }
 import ./piece { Piece }
 import ./rating { HoldCheck, NoSuchHold, Rating, check_hold, has_hold_that_is, rate, rate_heat }
-import ./units { Degrees, Speed, Temperature }
+import ./units { Degrees, ShelfTemperature, Speed, Temperature }
 
 pub type Reason =
   | too_much_heat(recorded: Heat, limit: Maturity)
   | cone_fell(recorded: Heat, cone: Cone)
-  | too_hot(peak: Temperature, limit: Temperature)
+  | too_hot(peak: ShelfTemperature, limit: Temperature)
   | too_little_heat(at_most: Heat, limit: Maturity)
   | cone_stood(at_most: Heat, cone: Cone)
   | hold_not_served(HoldCheck)
@@ -74,9 +74,9 @@ fn why_overfired(firing: Firing, piece: Piece) -> List<Finding> {
     found.push(Finding.new(reason, stages))
   }
 
-  if piece.max_temperature is some(limit) and firing.peak > limit {
+  if piece.max_temperature is some(limit) and firing.shelf_peak() > limit {
     stages = stages_above(firing, limit)
-    found.push(Finding.new(:too_hot(firing.peak, limit), stages))
+    found.push(Finding.new(:too_hot(firing.shelf_peak(), limit), stages))
   }
 
   found
@@ -176,10 +176,10 @@ fn steep_ramps(firing: Firing, piece: Piece) -> List<Finding> {
 }
 
 fn stages_above(firing: Firing, limit: Temperature) -> List<Size> {
-  claim if firing.peak > limit { result.size > 0 }
+  claim if firing.shelf_peak() > limit { result.size > 0 }
 
   firing.stages_where((_, outcome) => {
-    firing.intervals_of(outcome).any(interval => interval.hottest() > limit)
+    firing.intervals_of(outcome).any(interval => interval.hottest() + firing.shelf.offset > limit)
   })
 }
 
@@ -189,7 +189,7 @@ fn stages_hiding_heat(firing: Firing) -> List<Size> {
   // This step keeps the search short.
   prove if firing.gap_heat > 0 {
     any at, gap in firing.log.intervals {
-      most_hidden_in(gap, firing.rates, firing.tolerances) > 0
+      most_hidden_in(gap, firing.rates, firing.tolerances, firing.shelf.offset) > 0
         and any stage in 0..firing.outcomes.size { firing.outcomes[stage].span.has(at) }
     }
   }
@@ -200,11 +200,16 @@ fn stages_hiding_heat(firing: Firing) -> List<Size> {
 fn heat_hidden_in(firing: Firing, outcome: Outcome) -> Heat {
   claim every at, gap in firing.log.intervals {
     if outcome.span.has(at) {
-      most_hidden_in(gap, firing.rates, firing.tolerances) <= result
+      most_hidden_in(gap, firing.rates, firing.tolerances, firing.shelf.offset) <= result
     }
   }
 
-  most_heat_in_gaps(firing.intervals_of(outcome), firing.rates, firing.tolerances)
+  most_heat_in_gaps(
+    firing.intervals_of(outcome),
+    firing.rates,
+    firing.tolerances,
+    firing.shelf.offset,
+  )
 }
 
 fn stages_with(firing: Firing, intervals: [Size]) -> List<Size> {
