@@ -4,9 +4,10 @@ import io
 import system
 import ./firing { Firing }
 import ./log_file { read_log }
-import ./plan_files { read_cones, read_maturity, read_pieces, read_schedule }
+import ./plan_files { read_cones, read_maturity, read_pieces, read_schedule, read_shelves }
 import ./report { report }
 import ./sheet { BadInput }
+import ./shelves { no_shelves }
 import ./tolerances { Percent, Tolerances }
 import ./units { Margin, Speed }
 import ./verdict { judge }
@@ -19,8 +20,9 @@ data Options {
   schedule: cli.File,  // name, ramp, target, hold
   log: cli.File,  // time, temperature
   maturity: cli.File,  // temperature, rate
-  pieces: cli.File,  // name, min_heat, max_heat, cone, max_temperature, max_ramp, holds
+  pieces: cli.File,  // name, min_heat, max_heat, cone, shelf, max_temperature, max_ramp, holds
   cones: cli.File?,  // a chart: cone, temperature, ramp
+  shelves: cli.File?,  // name, offset
   tolerance: Margin = defaults.temperature,  // this close to a target is on target
   timing: Percent = defaults.timing,  // this close to a stage's planned length is on time
   max_gap: Minutes = defaults.max_gap / 60,  // a longer time between readings is a gap
@@ -34,7 +36,7 @@ type Minutes = Int where 1 <= it <= 10_000_000_000
 
 Options is cli.Cli {
   schedule as "SCHEDULE", log as "LOG", maturity as "MATURITY", pieces as "PIECES"
-  cones as "--cones FILE"
+  cones as "--cones FILE", shelves as "--shelves FILE"
   tolerance as "--tolerance DEGREES", timing as "--timing PERCENT"
   max_gap as "--max-gap MINUTES", near_peak as "--near-peak DEGREES"
   max_overshoot as "--max-overshoot DEGREES", cooling as "--cooling DEGREES"
@@ -65,12 +67,14 @@ fn run(options: Options) -> Bool fails NoVerdict {
     tolerances,
   )
   chart = options.cones.map(file => load(file, text => read_cones(text, firing.rates)))
-  pieces = load(options.pieces, text => read_pieces(text, chart))
-  verdicts = pieces.map(piece => judge(firing, piece)) catch e {
+  shelves =
+    options.shelves.map(file => load(file, text => read_shelves(text, firing))) else no_shelves
+  pieces = load(options.pieces, text => read_pieces(text, chart, shelves))
+  verdicts = pieces.map(piece => judge(firing, piece, shelves)) catch e {
     fail NoVerdict { message: "{options.pieces.text()}: {e}" }
   }
 
-  io.write_stdout(report(firing, verdicts, chart)) catch e {
+  io.write_stdout(report(firing, verdicts, chart, shelves)) catch e {
     fail NoVerdict { message: "the report is incomplete: {e}" }
   }
 

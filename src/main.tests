@@ -9,6 +9,7 @@ const pieces_csv =
   "name,min_heat,max_heat,max_temperature,max_ramp,holds\nmug,20,30,1210,2500,top\n"
 
 const cones_csv = "cone,temperature,ramp\n5,1110,\n6,1120,\n7,1160,120\n"
+const shelves_csv = "name,offset\nlow,-15\ntop,15\n"
 
 const files = "schedule log maturity pieces"
 
@@ -22,6 +23,7 @@ fn with_tool(scene: fn()) {
       ("maturity", maturity_csv),
       ("pieces", pieces_csv),
       ("cones", cones_csv),
+      ("shelves", shelves_csv),
     ],
     scene,
   )
@@ -84,6 +86,19 @@ test "a chart reaches the pieces and the report, or is refused" with scenarios {
     write_file("cones", "{cones_csv}8,1301,\n")
     expect run_command("{files} --cones cones")
       == refused("cones: line 5: it's above the maturity table")
+  })
+}
+
+test "so do the shelves" with scenarios {
+  with_tool(() => {
+    write_file("pieces", "name,min_heat,max_heat,max_temperature,shelf\nmug,20,30,1210,top\n")
+    ran = run_command("{files} --shelves shelves")
+    expect ran.exit_code == 1 and ran.stdout.contains("\nShelf top: peak 1211°, ")
+    expect ran.stdout.ends_with("1211° is over its limit of 1210°\n")
+    expect run_command(files) == refused(`pieces: line 2: the shelf "top" wasn't supplied`)
+    write_file("shelves", "{shelves_csv}low,0\n")
+    expect run_command("{files} --shelves shelves")
+      == refused("shelves: line 4: that shelf is already listed")
   })
 }
 

@@ -11,6 +11,7 @@ pub data Piece {
   max_temperature: Temperature? = none,
   max_ramp: Speed? = none,
   holds: Holds = :at_peak,
+  shelf: Text? = none,  // none is at the thermocouple.
 }
 
 pub type Limits = heat(HeatRange) | cones(ConeRange)

@@ -1,10 +1,15 @@
 // Reads the CSV files that the potter writes, which is all of them but the log.
 import ./cones { Chart, ChartRow, ConeRange }
+import ./firing { Firing }
 import ./maturity { Maturity, MaturityTable, Rate, Row, SixPlaces }
 import ./piece { HeatRange, HoldNeed, Holds, Limits, Piece }
 import ./schedule { Schedule, Segment }
 import ./sheet { BadInput, Sheet }
-import ./units { Seconds, a_speed, a_temperature, read_clock, read_speed, read_temperature }
+import ./shelf { Shelf }
+import ./shelves { Shelves, no_shelves }
+import ./units {
+  Seconds, a_speed, a_temperature, an_offset, read_clock, read_offset, read_speed, read_temperature,
+}
 
 const a_rate = "a number from 0 to a billion, with at most 6 decimal places"
 const a_heat = "a number from 0 up, with at most 6 decimal places"
@@ -88,18 +93,38 @@ pub fn read_cones(text: Str, rates: MaturityTable) -> Chart fails BadInput {
   }
 }
 
-pub fn read_pieces(text: Str, chart: Chart? = none) -> List<Piece> fails BadInput {
-  optional = ["min_heat", "max_heat", "cone", "max_temperature", "max_ramp", "holds", "note"]
+pub fn read_shelves(text: Str, firing: Firing) -> Shelves fails BadInput {
+  var rows = Sheet.strict(text, ["name", "offset"], ["note"])
+  var found = List<Shelf>(), lines = List<Size>()
+  while rows.next() {
+    found.push(Shelf {
+      name: rows.text("name"),
+      offset: rows.required("offset", an_offset, read_offset),
+    })
+
+    lines.push(rows.line())
+  }
+
+  Shelves.new(found, firing) catch e {
+    fail BadInput { line: lines[e.shelf], message: "that shelf is already listed" }
+  }
+}
+
+pub fn read_pieces(text: Str, chart: Chart? = none, shelves: Shelves = no_shelves) -> List<Piece>
+    fails BadInput {
+  optional = [
+    "min_heat", "max_heat", "cone", "shelf", "max_temperature", "max_ramp", "holds", "note",
+  ]
   var rows = Sheet.strict(text, ["name"], optional)
   var pieces = List<Piece>()
-  while rows.next() { pieces.push(read_piece(rows, chart)) }
+  while rows.next() { pieces.push(read_piece(rows, chart, shelves)) }
 
   // An empty load would pass for one that's all in range.
   if pieces.is_empty() { fail BadInput { line: none, message: "there are no pieces" } }
   pieces
 }
 
-fn read_piece(row: Sheet, chart: Chart?) -> Piece fails BadInput {
+fn read_piece(row: Sheet, chart: Chart?, shelves: Shelves) -> Piece fails BadInput {
   limits = read_limits(row, chart)
   Piece {
     name: row.text("name"),
@@ -107,6 +132,7 @@ fn read_piece(row: Sheet, chart: Chart?) -> Piece fails BadInput {
     max_temperature: row.optional("max_temperature", a_temperature, read_temperature),
     max_ramp: row.optional("max_ramp", a_speed, read_speed),
     holds: row.optional("holds", "none, or like \"dry; top 0:10\"", read_holds) else :at_peak,
+    shelf: read_shelf_name(row, shelves),
   }
 }
 
@@ -140,6 +166,13 @@ fn read_cone_range(row: Sheet, cones: Chart?) -> ConeRange fails BadInput {
       :ends_at_last => "the chart needs a cone after \"{text}\", to show overfiring"
     })
   }
+}
+
+fn read_shelf_name(row: Sheet, shelves: Shelves) -> Text? fails BadInput {
+  if row.is_blank("shelf") { return none }
+  name = row.text("shelf")
+  if shelves.find(name) is none { fail row.problem("the shelf \"{name}\" wasn't supplied") }
+  name
 }
 
 fn read_heat(text: Str) -> Maturity? { Maturity.of(try SixPlaces.read(text)) }

@@ -1,4 +1,4 @@
-import ./helpers { chart, glaze_schedule, mug, stoneware }
+import ./helpers { chart, full_firing, glaze_schedule, mug, stoneware }
 
 fn refusal<T>(reading: fn() -> T fails BadInput) -> Text {
   _ = reading() catch e { return "{e}" }
@@ -77,7 +77,7 @@ test "bad pieces are refused" {
   expect refusal(() => pieces_of(",1,2,")) == "line 2: name is blank"
   expect refusal(() => pieces_of("mug,1,2,;")).starts_with("line 2: holds must be none, or like")
   expect refusal(() => read_pieces("name,min_heat,max_heat,max_temp\nmug,1,2,900"))
-    == `line 1: the column "max_temp" should be one of: min_heat, max_heat, cone, max_temperature, max_ramp, holds, note`
+    == `line 1: the column "max_temp" should be one of: min_heat, max_heat, cone, shelf, max_temperature, max_ramp, holds, note`
 }
 
 fn by_cones(rows: Str, cones: Chart?) -> List<Piece> {
@@ -117,4 +117,30 @@ test "a piece needs just one kind of limit" {
   expect refusal(() => read_pieces(each("name\nmug", "name,cone,min_heat,max_heat\nmug, ,,")))
     == "line 2: it needs either a cone, or min_heat and max_heat"
   expect refusal(() => by_cones("mug,,1,", cones)) == "line 2: max_heat is blank"
+}
+
+test "shelves are read in order, or refused" {
+  firing = full_firing()
+  expect read_shelves("name,offset\ntop,+200\nlow,-200\nmid,2.5", firing).firings
+      .map(on => on.shelf)
+    == [
+      Shelf { name: "top", offset: 200 },
+      Shelf { name: "low", offset: -200 },
+      Shelf { name: "mid", offset: 2.5 },
+    ]
+  expect refusal(() => read_shelves("name,offset\ntop,1\ntop,2", firing))
+    == "line 3: that shelf is already listed"
+
+  bad = each("200.01", "-201", "hot")
+  expect refusal(() => read_shelves("name,offset\ntop,{bad}", firing))
+    == "line 2: offset must be {an_offset}, not \"{bad}\""
+}
+
+test "a piece may name a shelf that was supplied" {
+  shelves = read_shelves("name,offset\ntop,10", full_firing())
+  text = "name,min_heat,max_heat,shelf\nmug,1,2,\nmug,1,2,top"
+  expect read_pieces(text, shelves: shelves) == [mug(1, 2), Piece { ..mug(1, 2), shelf: "top" }]
+  expect refusal(() => read_pieces(text)) == `line 3: the shelf "top" wasn't supplied`
+  expect refusal(() => read_pieces("{text}\nmug,1,2,middle", shelves: shelves))
+    == `line 4: the shelf "middle" wasn't supplied`
 }

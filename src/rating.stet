@@ -25,6 +25,7 @@ pub NoSuchHold is Shown {
   }
 }
 
+// `firing` has to be that of the piece's shelf. `verdict.judge` looks it up.
 pub fn rate(firing: Firing, piece: Piece) -> Rating fails NoSuchHold {
   spec peak = min(firing.peak, firing.schedule.peak)
   spec most = firing.heat + firing.gap_heat + firing.tail_heat

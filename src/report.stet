@@ -6,11 +6,20 @@ import ./firing { Firing }
 import ./maturity { Heat, Maturity, heat_of }
 import ./outcome { Outcome }
 import ./rating { HoldCheck }
+import ./shelves { Shelves, no_shelves }
 import ./units { Degrees, clock_text }
 import ./verdict { Finding, Reason, Verdict }
 
-pub fn report(firing: Firing, verdicts: [Verdict], chart: Chart? = none) -> Text {
+pub fn report(
+  firing: Firing,
+  verdicts: [Verdict],
+  chart: Chart? = none,
+  shelves: Shelves = no_shelves,
+) -> Text {
   var text = stage_table(firing) + "\n" + summary(firing, chart) + "\n"
+  for on_shelf in shelves.firings { text.add(shelf_text(on_shelf, chart)) }
+  if not shelves.firings.is_empty() { text.add("\n") }
+
   for verdict in verdicts {
     text.add("{printf.replace_control_chars(verdict.piece)}: {verdict.rating.words}\n")
     for reason in verdict.reasons { text.add("  {finding_text(firing, reason)}\n") }
@@ -55,8 +64,12 @@ fn summary(firing: Firing, chart: Chart?) -> Text {
   text
 }
 
+fn shelf_text(firing: Firing, chart: Chart?) -> Text {
+  "Shelf {printf.replace_control_chars(firing.shelf.name)}: peak {totals(firing, chart)}\n"
+}
+
 fn totals(firing: Firing, chart: Chart?) -> Text {
-  text = "{degrees(firing.peak)}, recorded heat {heat_text(firing.heat, :half_up)}"
+  text = "{degrees(firing.shelf_peak())}, recorded heat {heat_text(firing.heat, :half_up)}"
   if chart is some(given) { "{text}, {cones_text(firing, given)}" } else { text }
 }
 
@@ -106,6 +119,7 @@ fn reason_text(reason: Reason) -> Text {
     :starts_near_peak => "the log starts near its peak, so it may have missed the firing"
     :ends_near_peak => "the log ends near its peak, and the kiln may have gone on firing"
     :above_table(top) => "the kiln went above {degrees(top)}, where the maturity table ends"
+    :shelf_above_table(top) => "its shelf went above {degrees(top)}, where the maturity table ends"
     :too_steep(speed, limit) => "{degrees(speed)} an hour is over its limit of {degrees(limit)}"
   }
 }

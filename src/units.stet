@@ -27,6 +27,10 @@ pub const a_temperature = "a number from -460 to 5000"
 // Rounds to a hundredth of a degree, since loggers often write more places than they can measure.
 pub fn read_temperature(text: Str) -> Temperature? { Temperature.of(try read_degrees(text)) }
 
+pub const an_offset = "a number from -200 to 200"
+
+pub fn read_offset(text: Str) -> Offset? { Offset.of(try read_degrees(text)) }
+
 pub const a_speed = "a number of degrees an hour, above 0"
 
 pub fn read_speed(text: Str) -> Speed? { Speed.of(try read_degrees(text)) }

@@ -8,6 +8,7 @@ import ./measures { HoldResult, steepest }
 import ./outcome { Outcome }
 import ./piece { Piece }
 import ./rating { HoldCheck, NoSuchHold, Rating, check_hold, has_hold_that_is, rate, rate_heat }
+import ./shelves { NoSuchShelf, Shelves, no_shelves }
 import ./units { Degrees, ShelfTemperature, Speed, Temperature }
 
 pub type Reason =
@@ -23,6 +24,7 @@ pub type Reason =
   | starts_near_peak
   | ends_near_peak
   | above_table(top: Temperature)
+  | shelf_above_table(top: Temperature)
   | too_steep(speed: Degrees, limit: Speed)
 
 // `stages` are indexes into the firing's outcomes, in schedule order.
@@ -38,7 +40,14 @@ fn Finding.new(take reason: Reason, take stages: List<Size>) -> Finding {
 pub data Verdict { piece: Text, rating: Rating, reasons: List<Finding>, warnings: List<Finding> }
   where reasons.is_empty() == (rating == :in_range)
 
-pub fn judge(firing: Firing, piece: Piece) -> Verdict fails NoSuchHold {
+pub fn judge(firing: Firing, piece: Piece, shelves: Shelves = no_shelves) -> Verdict
+    fails NoSuchHold | NoSuchShelf {
+  name = piece.shelf else return verdict_on(firing, piece)
+  on_shelf = shelves.find(name) else fail NoSuchShelf { piece: piece.name, shelf: name }
+  verdict_on(on_shelf, piece)
+}
+
+fn verdict_on(firing: Firing, piece: Piece) -> Verdict fails NoSuchHold {
   claim if succeeds {
     result.rating == rate(firing, piece) and result.piece == piece.name
   }
@@ -149,7 +158,13 @@ fn what_is_unknown(firing: Firing) -> List<Finding> {
         found.push(Finding.new(:ends_near_peak, stages))
       }
       :above_table(top) => {
-        found.push(Finding.new(:above_table(top), stages_above(firing, top)))
+        reason: Reason = if firing.shelf.offset == 0 {
+          :above_table(top)
+        } else {
+          :shelf_above_table(top)
+        }
+
+        found.push(Finding.new(reason, stages_above(firing, top)))
       }
     }
   }
