@@ -14,15 +14,25 @@ pub fn for_excess(firing: Firing, excess: Heat) -> List<Size> {
 }
 
 // If the stages that strayed don't explain the shortfall, the last one at the planned peak shares
-// it. A climb that gave out is always named, even if it was too cool to have heat of its own.
+// it, or the last ramp to that peak if it's only the shelf that was too cool. A climb that gave out
+// is always named, even if it was too cool to have heat of its own.
 pub fn for_shortfall(firing: Firing, shortfall: Heat) -> List<Size> {
   claim result.size > 0
 
-  peak = firing.schedule.stages.find_last_where(stage => stage.target() == firing.schedule.peak)
-    else panic("the peak is some stage's target")
+  spares_hold = is_due_to_shelf(firing, shortfall)
+  peak = firing.schedule.stages.find_last_where(
+    stage => stage.target() == firing.schedule.peak and not (spares_hold and stage is :hold(_))
+  ) else panic("the peak is some ramp's target")
   shares = List.filled_by(firing.outcomes.size, at => heat_under_plan(firing, at))
   blamed = explain(shortfall, shares, peak)
   firing.stages_where((at, outcome) => blamed.has(at) or gave_out(outcome))
+}
+
+// Whether there would have been no shortfall at the thermocouple.
+fn is_due_to_shelf(firing: Firing, shortfall: Heat) -> Bool {
+  if firing.shelf.offset >= 0 { return false }
+  most = firing.heat_bounds_at(0).most else return true
+  most >= firing.most_heat() + shortfall
 }
 
 fn gave_out(outcome: Outcome) -> Bool {

@@ -176,6 +176,19 @@ pub fn Firing.heat_bounds(self) -> HeatBounds {
   HeatBounds { least: @heat, most: if @unknowns.is_empty() { @most_heat() } else { none } }
 }
 
+// The bounds that a shelf with this offset would have, without lining the log up again.
+pub fn Firing.heat_bounds_at(self, offset: Offset) -> HeatBounds {
+  least = recorded_heat(@log.intervals, @rates, @tolerances.max_gap, offset)
+  if @peak + offset > @rates.top().temperature
+      or @unknowns.any(unknown => unknown is not :above_table(_)) {
+    return HeatBounds { least, most: none }
+  }
+
+  in_gaps = most_heat_in_gaps(@log.intervals, @rates, @tolerances, offset)
+  tail = tail_of(@outcomes, @log, @rates, @tolerances, offset)
+  HeatBounds { least, most: least + in_gaps + tail.shares.sum() }
+}
+
 pub fn Firing.intervals_of(self, outcome: Outcome) -> [Interval] {
   @log.intervals[outcome.span.start..outcome.span.end]
 }

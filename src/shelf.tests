@@ -22,6 +22,15 @@ test "it decides a piece's rating, by cones or by heat and temperature" {
   expect rate(at_offset(full_firing(), -30), piece) == :underfired
 }
 
+test "the hold isn't blamed if only a cool shelf left a piece short of heat" {
+  floor = at_offset(full_firing(), -30)
+  expect said(floor, cone_mug("6"))
+    == "underfired; top ramp: total heat 36.70 is under the 47.30 that cone 6 needs"
+  expect said(floor, cone_mug("8")).starts_with("underfired; top hold: total heat 36.70 ")
+  expect said(at_offset(skipped_firing(), -15), Piece { ..cone_mug("6"), holds: :listed([]) })
+    .starts_with("underfired; top hold: ")
+}
+
 test "a top temperature is the shelf's" {
   piece = Piece { ..mug(0, 100), max_temperature: 1225 }
   expect said(at_offset(full_firing(), 10), piece)
@@ -87,6 +96,8 @@ test "a shelf has the firing of a table that's moved by its offset" (
   model = Firing.new(whole.schedule, whole.log, MaturityTable.new(moved))
   expect shelf.outcomes == model.outcomes and shelf.tail == model.tail
   expect shelf.gap_heat == model.gap_heat and shelf.heat_bounds() == model.heat_bounds()
+  expect shelf.on(at_thermocouple).heat_bounds_at(offset) == model.heat_bounds()
+  expect shelf.heat_bounds_at(0) == shelf.on(at_thermocouple).heat_bounds()
 }
 
 test "a hotter offset never gives less heat" (drawn: DrawnFiring, offset: Offset, rise: u8) {
