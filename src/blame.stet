@@ -8,8 +8,8 @@ import ./outcome { Outcome }
 pub fn for_excess(firing: Firing, excess: Heat) -> List<Size> {
   claim result.size > 0
 
-  largest = firing.outcomes.find_max_by(outcome => outcome.heat) else panic("there are stages")
-  blamed = explain(excess, firing.outcomes.map(outcome => heat_over_plan(outcome)), largest)
+  shares = firing.outcomes.map(outcome => heat_over_plan(outcome))
+  blamed = explain(excess, shares, firing.stage_with_most_heat())
   firing.stages_where((at, _) => blamed.has(at))
 }
 

@@ -14,6 +14,7 @@ import ./shelf { Shelf, at_thermocouple }
 import ./tail { Tail, tail_of }
 import ./tolerances { Tolerances }
 import ./units { Degrees, Offset, ShelfTemperature, Temperature }
+import ./witness { Fit }
 
 // Something that puts no upper bound on the heat. A gap has its index in the log's intervals.
 pub type Unknown =
@@ -189,8 +190,18 @@ pub fn Firing.heat_bounds_at(self, offset: Offset) -> HeatBounds {
   HeatBounds { least, most: least + in_gaps + tail.shares.sum() }
 }
 
+// Returns none if the shelf has no witness.
+pub fn Firing.witness_fit(self) -> Fit? {
+  witness = try @shelf.witness
+  witness.against(@heat_bounds())
+}
+
 pub fn Firing.intervals_of(self, outcome: Outcome) -> [Interval] {
   @log.intervals[outcome.span.start..outcome.span.end]
+}
+
+pub fn Firing.stage_with_most_heat(self) -> Size {
+  @outcomes.find_max_by(outcome => outcome.heat) else panic("there are stages")
 }
 
 // The indexes of the stages that pass a test, in schedule order.

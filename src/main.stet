@@ -22,7 +22,7 @@ data Options {
   maturity: cli.File,  // temperature, rate
   pieces: cli.File,  // name, min_heat, max_heat, cone, shelf, max_temperature, max_ramp, holds
   cones: cli.File?,  // a chart: cone, temperature, ramp
-  shelves: cli.File?,  // name, offset
+  shelves: cli.File?,  // name, offset, witness
   tolerance: Margin = defaults.temperature,  // this close to a target is on target
   timing: Percent = defaults.timing,  // this close to a stage's planned length is on time
   max_gap: Minutes = defaults.max_gap / 60,  // a longer time between readings is a gap
@@ -67,8 +67,8 @@ fn run(options: Options) -> Bool fails NoVerdict {
     tolerances,
   )
   chart = options.cones.map(file => load(file, text => read_cones(text, firing.rates)))
-  shelves =
-    options.shelves.map(file => load(file, text => read_shelves(text, firing))) else no_shelves
+  shelves = options.shelves.map(file => load(file, text => read_shelves(text, firing, chart)))
+    else no_shelves
   pieces = load(options.pieces, text => read_pieces(text, chart, shelves))
   verdicts = pieces.map(piece => judge(firing, piece, shelves)) catch e {
     fail NoVerdict { message: "{options.pieces.text()}: {e}" }

@@ -10,6 +10,7 @@ import ./shelves { Shelves, no_shelves }
 import ./units {
   Seconds, a_speed, a_temperature, an_offset, read_clock, read_offset, read_speed, read_temperature,
 }
+import ./witness { Witness }
 
 const a_rate = "a number from 0 to a billion, with at most 6 decimal places"
 const a_heat = "a number from 0 up, with at most 6 decimal places"
@@ -93,13 +94,14 @@ pub fn read_cones(text: Str, rates: MaturityTable) -> Chart fails BadInput {
   }
 }
 
-pub fn read_shelves(text: Str, firing: Firing) -> Shelves fails BadInput {
-  var rows = Sheet.strict(text, ["name", "offset"], ["note"])
+pub fn read_shelves(text: Str, firing: Firing, chart: Chart? = none) -> Shelves fails BadInput {
+  var rows = Sheet.strict(text, ["name", "offset"], ["witness", "note"])
   var found = List<Shelf>(), lines = List<Size>()
   while rows.next() {
     found.push(Shelf {
       name: rows.text("name"),
       offset: rows.required("offset", an_offset, read_offset),
+      witness: read_witness(rows, chart),
     })
 
     lines.push(rows.line())
@@ -108,6 +110,12 @@ pub fn read_shelves(text: Str, firing: Firing) -> Shelves fails BadInput {
   Shelves.new(found, firing) catch e {
     fail BadInput { line: lines[e.shelf], message: "that shelf is already listed" }
   }
+}
+
+fn read_witness(row: Sheet, cones: Chart?) -> Witness? fails BadInput {
+  if row.is_blank("witness") { return none }
+  chart = cones else fail row.problem("a witness needs a chart of cones")
+  row.optional("witness", "a cone in the chart", name => Witness.named(name, chart))
 }
 
 pub fn read_pieces(text: Str, chart: Chart? = none, shelves: Shelves = no_shelves) -> List<Piece>

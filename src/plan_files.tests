@@ -136,6 +136,16 @@ test "shelves are read in order, or refused" {
     == "line 2: offset must be {an_offset}, not \"{bad}\""
 }
 
+test "a witness has to be in the chart" {
+  (firing, cones) = (full_firing(), chart())
+  text = "name,offset,witness\ntop,10,\nlow,-15,6"
+  expect read_shelves(text, firing, cones).firings.map(on => on.shelf.witness)
+    == [none, Witness { fell: cones.cones[3], standing: cones.cones[4] }]
+  expect refusal(() => read_shelves(text, firing)) == "line 3: a witness needs a chart of cones"
+  expect refusal(() => read_shelves("{text}\nfloor,-30,06", firing, cones))
+    == `line 4: witness must be a cone in the chart, not "06"`
+}
+
 test "a piece may name a shelf that was supplied" {
   shelves = read_shelves("name,offset\ntop,10", full_firing())
   text = "name,min_heat,max_heat,shelf\nmug,1,2,\nmug,1,2,top"

@@ -29,16 +29,17 @@ pub NoSuchHold is Shown {
 pub fn rate(firing: Firing, piece: Piece) -> Rating fails NoSuchHold {
   spec peak = min(firing.peak, firing.schedule.peak)
   spec most = firing.heat + firing.gap_heat + firing.tail_heat
+  spec is_overfired = record_proves_overfiring(firing, piece) and not has_cooler_witness(firing)
+  spec is_trusted =
+    firing.unknowns.is_empty() and not has_cooler_witness(firing) and not has_hotter_witness(firing)
 
   claim fails
     == (piece.holds is :listed(needs)
       and needs.any(need => not firing.schedule.has_hold(need.name)))
-  claim if succeeds {
-    (result == :overfired) == record_proves_overfiring(firing, piece)
-  }
+  claim if succeeds { (result == :overfired) == is_overfired }
 
   claim if succeeds and has_gap_near(firing.log, peak, firing.tolerances) {
-    result == if record_proves_overfiring(firing, piece) { :overfired } else { :uncertain }
+    result == if is_overfired { :overfired } else { :uncertain }
   }
 
   claim if succeeds and result == :in_range { got_every_hold(firing, piece) }
@@ -61,18 +62,17 @@ pub fn rate(firing: Firing, piece: Piece) -> Rating fails NoSuchHold {
     not is_enough(most, piece) or rules_out_a_hold(firing, piece)
   }
 
-  claim if succeeds and not firing.unknowns.is_empty() { result is :overfired | :uncertain }
+  // A witness that doesn't fit casts as much doubt as heat with no known bound.
+  claim if succeeds and not is_trusted { result is :overfired | :uncertain }
 
   // A kiln that was plainly too cool for a hold gets a plain answer.
-  claim if succeeds and firing.unknowns.is_empty() and has_no_time_for_a_hold(firing, piece) {
+  claim if succeeds and is_trusted and has_no_time_for_a_hold(firing, piece) {
     result is :overfired | :underfired or is_too_much(most, piece)
   }
 
   // A good firing gets a plain answer, if it's fully recorded or no heat that's allowed could tip
   // it.
-  claim if succeeds
-      and firing.unknowns.is_empty()
-      and (most == firing.heat or not is_too_much(most, piece)) {
+  claim if succeeds and is_trusted and (most == firing.heat or not is_too_much(most, piece)) {
     if got_every_hold(firing, piece) and is_enough(firing.heat, piece) {
       result == :in_range or record_proves_overfiring(firing, piece)
     }
@@ -82,9 +82,12 @@ pub fn rate(firing: Firing, piece: Piece) -> Rating fails NoSuchHold {
     fail NoSuchHold { piece: piece.name, hold }
   }
 
+  // The shelf had less heat than the record says, so the record can't prove overfiring.
+  if firing.witness_fit() == :too_cool { return :uncertain }
+
   heat = rate_heat(firing, piece)
   if heat == :overfired or is_too_hot(firing, piece) { return :overfired }
-  if not firing.unknowns.is_empty() { return :uncertain }
+  if not firing.unknowns.is_empty() or firing.witness_fit() == :too_hot { return :uncertain }
 
   // Overfiring outranks a missed hold, so this could tip even a piece that missed one.
   if firing.most_heat() > piece.max_heat() { return :uncertain }
@@ -111,6 +114,20 @@ pub spec fn record_proves_overfiring(firing: Firing, piece: Piece) -> Bool {
   is_too_much(firing.heat, piece)
     or (piece.max_temperature is some(limit)
       and any reading in firing.log.readings { reading.temperature + firing.shelf.offset > limit })
+}
+
+// Whether the recorded heat would have felled a cone that was left standing.
+pub spec fn has_cooler_witness(firing: Firing) -> Bool {
+  firing.shelf.witness is some(witness)
+    and witness.standing is some(cone)
+    and firing.heat >= cone.heat
+}
+
+// Whether a cone fell that all of the allowed heat couldn't have felled.
+pub spec fn has_hotter_witness(firing: Firing) -> Bool {
+  firing.shelf.witness is some(witness)
+    and firing.unknowns.is_empty()
+    and firing.heat + firing.gap_heat + firing.tail_heat < witness.fell.heat
 }
 
 // Only the intervals of a hold's own stage count toward it, and never those of a ramp.

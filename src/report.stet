@@ -120,6 +120,10 @@ fn reason_text(reason: Reason) -> Text {
     :ends_near_peak => "the log ends near its peak, and the kiln may have gone on firing"
     :above_table(top) => "the kiln went above {degrees(top)}, where the maturity table ends"
     :shelf_above_table(top) => "its shelf went above {degrees(top)}, where the maturity table ends"
+    :witness_too_cool(cone) =>
+      "witness cone {cone_name(cone)} is cooler than the log allows on this shelf"
+    :witness_too_hot(cone) =>
+      "witness cone {cone_name(cone)} is hotter than the log allows on this shelf"
     :too_steep(speed, limit) => "{degrees(speed)} an hour is over its limit of {degrees(limit)}"
   }
 }

@@ -25,6 +25,8 @@ pub type Reason =
   | ends_near_peak
   | above_table(top: Temperature)
   | shelf_above_table(top: Temperature)
+  | witness_too_cool(Cone)
+  | witness_too_hot(Cone)
   | too_steep(speed: Degrees, limit: Speed)
 
 // `stages` are indexes into the firing's outcomes, in schedule order.
@@ -66,8 +68,8 @@ fn reasons_for(rating: Rating, firing: Firing, piece: Piece) -> List<Finding> {
     :in_range => []
     :overfired => why_overfired(firing, piece)
     :underfired => why_underfired(firing, piece)
-    :uncertain if firing.unknowns.is_empty() => close_calls(firing, piece)
-    :uncertain => what_is_unknown(firing)
+    :uncertain if firing.unknowns.is_empty() => misfit(firing) + close_calls(firing, piece)
+    :uncertain => misfit(firing) + what_is_unknown(firing)
   }
 }
 
@@ -104,6 +106,18 @@ fn why_underfired(firing: Firing, piece: Piece) -> List<Finding> {
   }
 
   found + holds_that_are(:missed, firing, piece)
+}
+
+// This is empty unless the shelf has a witness that doesn't fit.
+fn misfit(firing: Firing) -> List<Finding> {
+  witness = firing.shelf.witness else return []
+  reason: Reason = match witness.against(firing.heat_bounds()) {
+    :fits => return []
+    :too_cool => :witness_too_cool(witness.fell)
+    :too_hot => :witness_too_hot(witness.fell)
+  }
+
+  [Finding.new(reason, [firing.stage_with_most_heat()])]
 }
 
 // The limits that lie between what the log proves and what it allows.
