@@ -9,7 +9,7 @@ const pieces_csv =
   "name,min_heat,max_heat,max_temperature,max_ramp,holds\nmug,20,30,1210,2500,top\n"
 
 const cones_csv = "cone,temperature,ramp\n5,1110,\n6,1120,\n7,1160,120\n"
-const shelves_csv = "name,offset\nlow,-15\ntop,15\n"
+const shelves_csv = "name,offset,witness\nlow,-15,\ntop,15,\n"
 
 const files = "schedule log maturity pieces"
 
@@ -96,9 +96,20 @@ test "so do the shelves" with scenarios {
     expect ran.exit_code == 1 and ran.stdout.contains("\nShelf top: peak 1211°, ")
     expect ran.stdout.ends_with("1211° is over its limit of 1210°\n")
     expect run_command(files) == refused(`pieces: line 2: the shelf "top" wasn't supplied`)
-    write_file("shelves", "{shelves_csv}low,0\n")
+    write_file("shelves", "{shelves_csv}low,0,\n")
     expect run_command("{files} --shelves shelves")
       == refused("shelves: line 4: that shelf is already listed")
+  })
+}
+
+test "a witness that doesn't fit changes the exit code" with scenarios {
+  with_tool(() => {
+    write_file("pieces", "name,cone,shelf\nmug,6,mid\n")
+    write_file("shelves", "{shelves_csv}mid,0,6\n")
+    expect run_command("{files} --cones cones --shelves shelves").exit_code == 0
+    write_file("shelves", "{shelves_csv}mid,0,5\n")
+    ran = run_command("{files} --cones cones --shelves shelves")
+    expect ran.exit_code == 1 and ran.stdout.contains("\n  witness 5 doesn't fit; ")
   })
 }
 
@@ -106,14 +117,40 @@ type Input = Int where 0 <= it < 4
 
 test "a damaged file gets a report or a refusal" (input: Input, position: u8, byte: u8?)
     with scenarios {
-  var damaged = copy [schedule_csv, log_csv, maturity_csv, pieces_csv][input].bytes
-  at = Int(position) % damaged.size
-  if byte is some(new) { damaged[at] = new } else { damaged.truncate(at) }
+  text = [schedule_csv, log_csv, maturity_csv, pieces_csv][input]
   with_tool(() => {
-    write_file(files.split(' ').list()[input], damaged)
-    ran = run_command(files)
-    expect ran.exit_code <= 2
-    expect ran.stdout.is_empty() == (ran.exit_code == 2)
-    expect ran.stderr.is_empty() == (ran.exit_code != 2)
+    write_file(files.split(' ').list()[input], damaged(text, position, byte))
+    expect_report_or_refusal(run_command(files))
   })
+}
+
+type ConeInput = Int where 0 <= it < 3
+
+test "so does damage to the cones or the shelves" (input: ConeInput, position: u8, byte: u8?)
+    with scenarios {
+  texts: List<Text> = [cones_csv, "{shelves_csv}mid,0,6\n", "name,cone,shelf\nmug,5 to 6,mid\n"]
+  with_tool(() => {
+    for at, name in ["cones", "shelves", "pieces"] {
+      write_file(
+        name,
+        if at == input { damaged(texts[at], position, byte) } else { copy texts[at].bytes },
+      )
+    }
+
+    expect_report_or_refusal(run_command("{files} --cones cones --shelves shelves"))
+  })
+}
+
+// Replaces one byte, or with none cuts the text off there.
+fn damaged(text: Str, position: u8, byte: u8?) -> List<u8> {
+  var bytes = copy text.bytes
+  at = Int(position) % bytes.size
+  if byte is some(new) { bytes[at] = new } else { bytes.truncate(at) }
+  bytes
+}
+
+fn expect_report_or_refusal(ran: CommandResult) {
+  expect ran.exit_code <= 2
+  expect ran.stdout.is_empty() == (ran.exit_code == 2)
+  expect ran.stderr.is_empty() == (ran.exit_code != 2)
 }

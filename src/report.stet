@@ -9,6 +9,7 @@ import ./rating { HoldCheck }
 import ./shelves { Shelves, no_shelves }
 import ./units { Degrees, clock_text }
 import ./verdict { Finding, Reason, Verdict }
+import ./witness { Witness }
 
 pub fn report(
   firing: Firing,
@@ -65,7 +66,17 @@ fn summary(firing: Firing, chart: Chart?) -> Text {
 }
 
 fn shelf_text(firing: Firing, chart: Chart?) -> Text {
-  "Shelf {printf.replace_control_chars(firing.shelf.name)}: peak {totals(firing, chart)}\n"
+  line = "Shelf {printf.replace_control_chars(firing.shelf.name)}: peak {totals(firing, chart)}\n"
+  witness = firing.shelf.witness else return line
+  "{line}  {witness_text(witness, firing)}\n"
+}
+
+fn witness_text(witness: Witness, firing: Firing) -> Text {
+  fits = if firing.witness_fit() == :fits { "fits" } else { "doesn't fit" }
+  text = "witness {cone_name(witness.fell)} {fits}"
+  (lowest, highest) =
+    witness.fitting_offsets(firing) else return "{text}; no whole-degree offset in range would fit"
+  "{text}; offsets from {number(lowest)} to {number(highest)} would fit"
 }
 
 fn totals(firing: Firing, chart: Chart?) -> Text {
@@ -140,7 +151,8 @@ fn hold_text(check: HoldCheck) -> Text {
   "{held}, and perhaps the rest {check.doubts.map(doubt => doubt.words).join(" or ")}"
 }
 
-fn degrees(value: Degrees) -> Text { "{value.text().without_trailing_zeros()}°" }
+fn number(value: Degrees) -> Text { value.text().without_trailing_zeros() }
+fn degrees(value: Degrees) -> Text { "{number(value)}°" }
 fn limit_text(limit: Maturity) -> Text { limit.text().without_trailing_zeros() }
 
 fn heat_text(heat: Heat, rounding: Round) -> Text {

@@ -1,6 +1,8 @@
 // A real cone that was fired on a shelf, set beside the heat that the log gives that shelf.
 import ./cones { Chart, Cone }
+import ./firing { Firing }
 import ./maturity { HeatBounds }
+import ./units { Offset }
 
 // The hottest cone that fell, and the chart's next, if it has one.
 pub data Witness { fell: Cone, standing: Cone? }
@@ -19,4 +21,16 @@ pub fn Witness.against(self, heat: HeatBounds) -> Fit {
   if @standing is some(next) and heat.least >= next.heat { return :too_cool }
   if heat.most is some(most) and most < @fell.heat { return :too_hot }
   :fits
+}
+
+const whole_offsets: List<Offset> = List.filled_by(401, at => Offset.units((at - 200) * 100))
+
+// The lowest and highest whole-degree offsets at which the witness would fit, if there are any. A
+// hotter offset never gives less heat, so these can be found by halving.
+pub fn Witness.fitting_offsets(self, firing: Firing) -> (Offset, Offset)? {
+  start =
+    whole_offsets.partition_point(offset => @against(firing.heat_bounds_at(offset)) == :too_hot)
+  rest = whole_offsets[start..]
+  count = rest.partition_point(offset => @against(firing.heat_bounds_at(offset)) == :fits)
+  if count == 0 { none } else { (rest[0], rest[count - 1]) }
 }
