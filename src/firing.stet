@@ -104,6 +104,14 @@ pub spec fn most_hidden_in(
     * length
 }
 
+// Whether the two differ in nothing but their shelf.
+pub spec fn is_same_firing(a: Firing, b: Firing) -> Bool {
+  identical(a.schedule, b.schedule)
+    and identical(a.log, b.log)
+    and identical(a.rates, b.rates)
+    and a.tolerances == b.tolerances
+}
+
 // The firing at the thermocouple.
 pub fn Firing.new(
   take schedule: Schedule,
@@ -120,9 +128,7 @@ pub fn Firing.new(
 
 // The same firing, as this shelf had it.
 pub fn Firing.on(self, shelf: Shelf) -> Firing {
-  claim identical(result.schedule, @schedule) and identical(result.log, @log)
-  claim identical(result.rates, @rates) and result.tolerances == @tolerances
-  claim result.shelf == shelf
+  claim is_same_firing(result, self) and result.shelf == shelf
 
   firing_on(shelf, @schedule, @log, @rates, @tolerances)
 }

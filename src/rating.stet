@@ -1,4 +1,5 @@
 // Rates a piece. The rules that a potter relies on are the claims on `rate`.
+import ./cones { Chart }
 import ./firing { Firing, has_gap_near }
 import ./measures {
   HoldResult, HoldTime, clocked_seconds, hold_time, is_far_above, is_hot_enough, is_under,
@@ -94,6 +95,28 @@ pub fn rate(firing: Firing, piece: Piece) -> Rating fails NoSuchHold {
   if heat == :underfired or has_hold_that_is(:missed, firing, piece) { return :underfired }
   if has_hold_that_is(:unconfirmed, firing, piece) { return :uncertain }
   heat
+}
+
+// A piece rated by cones is in range only if every cone that its shelf's line allows is in its
+// range, and any witness fits. `first` and `last` are the ends of that range in the chart.
+pub proof fn in_range_by_every_cone(
+  firing: Firing,
+  piece: Piece,
+  chart: Chart,
+  first: Size,
+  last: Size,
+) {
+  spec line = chart.felled_by(firing.heat_bounds())
+
+  require piece.limits is :cones(range)
+    and chart.cones.get(first) == range.first
+    and chart.cones.get(last + 1) == range.next
+
+  claim if rate(firing, piece) returns :in_range {
+    (every count: Int {
+      if line.allows(count) { first <= count - 1 <= last }
+    }) and (firing.shelf.witness is none or firing.witness_fit() == :fits)
+  }
 }
 
 pub spec fn is_enough(heat: Int, piece: Piece) -> Bool {

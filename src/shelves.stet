@@ -1,5 +1,5 @@
 // One firing, as each of the kiln's shelves had it.
-import ./firing { Firing }
+import ./firing { Firing, is_same_firing }
 import ./shelf { Shelf }
 
 pub type Shelves { pub readonly firings: List<Firing> }
@@ -10,8 +10,22 @@ pub const no_shelves = Shelves { firings: [] }
 pub data RepeatedShelf { shelf: Size }
 
 pub fn Shelves.new(shelves: [Shelf], firing: Firing) -> Shelves fails RepeatedShelf {
+  claim fails == any at in 0..shelves.size {
+    any earlier in 0..at { shelves[earlier].name == shelves[at].name }
+  }
+
+  claim if succeeds {
+    result.firings.size == shelves.size and every at, on_shelf in result.firings {
+      on_shelf.shelf == shelves[at] and is_same_firing(on_shelf, firing)
+    }
+  }
+
   var names = Set<Text>()
   for at, shelf in shelves {
+    invariant every name: Text {
+      names.has(name) == any earlier in 0..at { shelves[earlier].name == name }
+    }
+
     if names.has(shelf.name) { fail RepeatedShelf { shelf: at } }
     names.add(shelf.name)
   }
@@ -20,6 +34,9 @@ pub fn Shelves.new(shelves: [Shelf], firing: Firing) -> Shelves fails RepeatedSh
 }
 
 pub fn Shelves.find(self, name: Str) -> read Firing? {
+  claim (result is none) == @firings.all(firing => firing.shelf.name != name)
+  claim if result is some(found) { found.shelf.name == name }
+
   @firings.first_where(firing => firing.shelf.name == name)
 }
 

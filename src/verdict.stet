@@ -44,6 +44,12 @@ pub data Verdict { piece: Text, rating: Rating, reasons: List<Finding>, warnings
 
 pub fn judge(firing: Firing, piece: Piece, shelves: Shelves = no_shelves) -> Verdict
     fails NoSuchHold | NoSuchShelf {
+  claim if succeeds { result.piece == piece.name }
+  claim if succeeds and piece.shelf is none { result.rating == rate(firing, piece) }
+  claim if succeeds and piece.shelf is some(named) {
+    shelves.find(named) is some(found) and result.rating == rate(found, piece)
+  }
+
   name = piece.shelf else return verdict_on(firing, piece)
   on_shelf = shelves.find(name) else fail NoSuchShelf { piece: piece.name, shelf: name }
   verdict_on(on_shelf, piece)

@@ -23,6 +23,14 @@ pub fn Witness.against(self, heat: HeatBounds) -> Fit {
   :fits
 }
 
+// A witness fits just if the shelf's line in the report allows that cone.
+pub proof fn fits_if_line_allows(name: Text, chart: Chart, heat: HeatBounds) {
+  claim if chart.find(name) is some(at) {
+    Witness.named(name, chart) is some(witness)
+      and (witness.against(heat) == :fits) == chart.felled_by(heat).allows(at + 1)
+  }
+}
+
 const whole_offsets: List<Offset> = List.filled_by(401, at => Offset.units((at - 200) * 100))
 
 // The lowest and highest whole-degree offsets at which the witness would fit, if there are any. A
