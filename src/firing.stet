@@ -7,7 +7,7 @@ import ./kiln_log { Interval, KilnLog, highest_temperature }
 import ./lingering { earliest_turn, widest_span }
 import ./lingering_rule { takes_in_lingering }
 import ./maturity { Heat, HeatBounds, MaturityTable }
-import ./measures { clocked_seconds, is_cut_off, recorded_heat, recorded_heat_in }
+import ./measures { clocked_seconds, heat_shown_in, is_cut_off, recorded_heat, recorded_heat_in }
 import ./outcome { Outcome }
 import ./schedule { Hold, Ramp, Schedule }
 import ./shelf { Shelf, at_thermocouple }
@@ -39,6 +39,9 @@ pub type Firing {
 }
   claim @heat == @log.intervals.sum(
     interval => recorded_heat_in(interval, @rates, @tolerances.max_gap, @shelf.offset)
+  )
+  claim @heat == @log.intervals.sum(
+    interval => heat_shown_in(interval, @rates, @tolerances.max_gap, @shelf.offset)
   )
   claim @outcomes.map(outcome => outcome.stage) == @schedule.stages
   claim @outcomes.map(outcome => outcome.span) == align(@schedule, @log, @tolerances.temperature)

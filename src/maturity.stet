@@ -63,6 +63,17 @@ pub proof fn hotter_is_never_slower(rates: MaturityTable, cooler: Int, hotter: I
   claim 0 <= rates.rate_for(cooler) <= rates.rate_for(hotter)
 }
 
+pub proof fn hotter_has_no_lower_mean(rates: MaturityTable, low: Int, high: Int, rise: Int) {
+  require low <= high and rise >= 0
+  claim rates.mean_for(low, high) <= rates.mean_for(low + rise, high + rise)
+
+  if low == high {
+    hotter_is_never_slower(rates, low, low + rise)
+  } else {
+    rise_loses_no_area(rates, low, high, rise)
+  }
+}
+
 // `row` counts from 0.
 pub type TableError = too_short | out_of_order(row: Size) | rate_falls(row: Size)
 

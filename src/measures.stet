@@ -20,10 +20,24 @@ pub fn recorded_heat(
   offset: Offset = 0,
 ) -> Heat {
   claim result == intervals.sum(interval => recorded_heat_in(interval, rates, max_gap, offset))
+  claim result == intervals.sum(interval => heat_shown_in(interval, rates, max_gap, offset))
 
   var total: Heat = 0
   for interval in intervals { total += recorded_heat_in(interval, rates, max_gap, offset) }
   total
+}
+
+// An interval's length times the mean rate on the shelf, unless it's a gap.
+pub spec fn heat_shown_in(
+  interval: Interval,
+  rates: MaturityTable,
+  max_gap: Int,
+  offset: Offset,
+) -> Int {
+  (a, b) =
+    (interval.start.temperature.units + offset.units, interval.end.temperature.units + offset.units)
+  length = interval.end.time - interval.start.time
+  if length > max_gap { 0 } else { rates.mean_for(min(a, b), max(a, b)) * length }
 }
 
 pub fn recorded_heat_in(
@@ -32,14 +46,7 @@ pub fn recorded_heat_in(
   max_gap: Seconds,
   offset: Offset,
 ) -> Heat {
-  spec low = min(interval.start.temperature.units, interval.end.temperature.units)
-  spec high = max(interval.start.temperature.units, interval.end.temperature.units)
-  spec length = interval.end.time - interval.start.time
-
-  claim if interval.is_gap(max_gap) { result == 0 }
-  claim if length <= max_gap {
-    result == rates.mean_for(low + offset.units, high + offset.units) * length
-  }
+  claim result == heat_shown_in(interval, rates, max_gap, offset)
 
   if interval.is_gap(max_gap) { 0 } else { rates.heat_in(interval, offset) }
 }

@@ -1,6 +1,13 @@
 // One firing, as each of the kiln's shelves had it.
-import ./firing { Firing, is_same_firing }
+part proofs/shelves
+
+import ./firing { Firing, is_same_firing, most_hidden_in }
+import ./kiln_log { Interval }
+import ./maturity { MaturityTable, hotter_has_no_lower_mean, hotter_is_never_slower }
+import ./measures { heat_shown_in }
 import ./shelf { Shelf }
+import ./tolerances { Tolerances }
+import ./units { Offset }
 
 pub type Shelves { pub readonly firings: List<Firing> }
 
@@ -38,6 +45,16 @@ pub fn Shelves.find(self, name: Str) -> read Firing? {
   claim if result is some(found) { found.shelf.name == name }
 
   @firings.first_where(firing => firing.shelf.name == name)
+}
+
+// A hotter offset never gives a shelf less heat, recorded or allowed for gaps.
+pub proof fn hotter_shelf_has_no_less_heat(cooler: Firing, hotter: Firing) {
+  require is_same_firing(cooler, hotter) and cooler.shelf.offset <= hotter.shelf.offset
+  claim cooler.heat <= hotter.heat and cooler.gap_heat <= hotter.gap_heat
+
+  no_less_heat_over(
+    cooler.log.intervals, cooler.rates, cooler.tolerances, cooler.shelf.offset, hotter.shelf.offset,
+  )
 }
 
 // The piece names a shelf that wasn't supplied.
