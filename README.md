@@ -43,13 +43,17 @@ Each is CSV with a header. Any temperature scale will do if all four share it, b
 | Log | `time` | Elapsed time, as `10:35` or `10:35:20`, or a timestamp, as `2027-01-08 09:30` |
 | | `temperature` | Blank if the reading was missed |
 | Maturity | `temperature`, `rate` | The heat gained in a minute at that temperature. The rate runs straight from row to row, and is 0 below the first |
-| Pieces | `name`, `min_heat`, `max_heat` | The total heat that it needs. If the rate is 1 at 1220°, a heat of 45 is as good as 45 minutes there |
-| | `max_temperature` (optional) | Any reading above this overfires it |
+| Pieces | `name`, `min_heat`, `max_heat` | The total heat that it needs, unless it gives a `cone`. If the rate is 1 at 1220°, a heat of 45 is as good as 45 minutes there |
+| | `cone` (optional) | In place of those two, a cone or a range, as `6` or `5 to 6` |
+| | `shelf` (optional) | The shelf that it stood on. Blank is at the thermocouple |
+| | `max_temperature` (optional) | Any reading above this, with its shelf's offset, overfires it |
 | | `max_ramp` (optional) | A ramp steeper than this many degrees an hour gets a warning |
 | | `holds` (optional) | The holds that it needs. Blank is the hold at the schedule's peak, and `none` is none. `dry; top 0:30` is dry's hold as planned, and half an hour of top's |
 
 | Option | Default | Meaning |
 |-|-|-|
+| `--cones FILE` | | A chart of cones, as below |
+| `--shelves FILE` | | The kiln's shelves, as below |
 | `--tolerance DEGREES` | 5 | This close to a target is on target |
 | `--timing PERCENT` | 10 | This close to a stage's planned length is on time |
 | `--max-gap MINUTES` | 15 | A longer time between readings is a gap |
@@ -58,6 +62,52 @@ Each is CSV with a header. Any temperature scale will do if all four share it, b
 | `--cooling DEGREES` | 100 | After the log ends, the kiln is taken to cool by this much an hour |
 
 Log often around a short hold, or note its start and end. Readings five minutes apart can seldom confirm a hold of ten, and the rating is then uncertain.
+
+## Cones and shelves
+Here is the same firing, with pieces that are labeled in cones and stood on three shelves:
+
+    tmp/main example/schedule.csv example/log.csv example/maturity.csv example/cone_pieces.csv \
+      --cones example/cones.csv --shelves example/shelves.csv
+
+After the same table of stages, it says:
+
+```
+Peak 1220°, recorded heat 87.47, cone 8
+
+Shelf top: peak 1225°, recorded heat 98.12, cone 8
+Shelf middle: peak 1205°, recorded heat 62.74, cone 6
+  witness 6 fits; offsets from -27 to -11 would fit
+Shelf bottom: peak 1200°, recorded heat 55.93, cone 6
+  witness 5 doesn't fit; offsets from -63 to -28 would fit
+
+test tiles: in range
+celadon bowls: overfired
+  top ramp: total heat 98.12 fells cone 7, which needs 69.21
+stoneware mugs: in range
+porcelain cups: underfired
+  top ramp: total heat 62.73 is under the 69.21 that cone 7 needs
+planters: uncertain
+  top ramp: witness cone 5 is cooler than the log allows on this shelf
+```
+
+| File | Column | Holds |
+|-|-|-|
+| Cones, coolest first | `cone` | Its name. Names are text, so `06` isn't `6` |
+| | `temperature` | Where it falls |
+| | `ramp` (optional) | The degrees an hour at which it falls there. Blank is 60 |
+| Shelves | `name` | A name for the shelf |
+| | `offset` | How much hotter it is than the thermocouple, from -200 to 200 |
+| | `witness` (optional) | The hottest real cone that fell there, with the chart's next left standing. Only this needs a chart |
+
+**A cone falls** once it has the heat of climbing at its ramp from the maturity table's first row to its temperature. A piece needs its first cone to fall, and is overfired if the chart's next cone after its last falls. So the chart has to go one cone past any piece's range.
+
+The "Peak" line, and each shelf's, ends with the hottest cone that the recorded heat fells, or `no cone`. `perhaps 7` is the hottest that the heat allowed for gaps and after the log could fell. `perhaps more` means that the heat has no known bound, as with a gap near the peak.
+
+**A shelf's temperature** is the kiln's plus its offset. That decides its pieces' heat, the stages blamed for it, their top temperature, and whether they went above the maturity table. After the log, the shelf itself cools to the table's first row. Stages, holds, ramp warnings and nearness to the peak go by the log as it is.
+
+**An offset is taken as constant,** through the whole firing. A real shelf may lag on a climb and catch up in a hold, so use the offset that it has near the peak.
+
+**A witness fits** if its shelf's line allows that cone, and then changes no rating. If it doesn't fit, that shelf's pieces are uncertain, except that a witness hotter than the line allows leaves an overfired piece overfired. Either way, the report gives the lowest and highest whole-degree offsets at which it would fit.
 
 ## When the log ends early
 Heat is allowed for after the last reading: what's left of the program, as planned from that reading, and then cooling to the maturity table's first row. That cooling, and any `full` ramp that's left, go at the pace of `--cooling`. A log that has run on into "kiln off" is allowed only the cooling.
@@ -131,6 +181,24 @@ pub fn is_mug_done(schedule: Str, log: Str, maturity: Str) -> Bool {
 
 `Schedule.new`, `KilnLog.new` and `MaturityTable.new` take values in place of CSV. The last argument of `Firing.new` can set any of the options, as in `Tolerances { max_overshoot: 20, cooling: 150 }`. `firing.outcomes` says how each stage went, and `report.report` writes the text above.
 
+For cones and shelves:
+
+```stet
+import ./firing { Firing }
+import ./plan_files { read_cones, read_pieces, read_shelves }
+import ./report { report }
+import ./verdict { judge }
+
+pub fn report_by_shelf(firing: Firing, cones_csv: Str, shelves_csv: Str, pieces_csv: Str) -> Text {
+  chart = read_cones(cones_csv, firing.rates)
+  shelves = read_shelves(shelves_csv, firing, chart)
+  verdicts = read_pieces(pieces_csv, chart, shelves).map(piece => judge(firing, piece, shelves))
+  report(firing, verdicts, chart, shelves)
+}
+```
+
+`Chart.new` and `Shelves.new` take values in place of CSV. A piece's limits can be `:cones(chart.range("5", "6"))`, and a shelf's witness `Witness.named("6", chart)`. `firing.on(shelf)` is the firing as one shelf had it. A chart belongs to the maturity table that it was made with, and shelves to their firing.
+
 ## What's proved
 For any input that gets a verdict, once its files have been read:
 
@@ -143,15 +211,21 @@ For any input that gets a verdict, once its files have been read:
 - In a rippling log, a hold doesn't begin until its ramp has come within tolerance or given out, and has begun by the first reading that's over a degree past the target. It ends no later than a smooth log's could.
 - After a reading in a hold that's over a degree below the tolerance, a smooth log confirms no more of it until the kiln has reached the target, or has got no nearer for three minutes within tolerance. No time is left out as a climb back unless it follows such a reading, and the kiln hasn't reached the target since, or in a rippling log been over a degree past it.
 
-**Heat**
+**Heat,** at the thermocouple or on any shelf, whose offset is added to each reading
 - An interval's heat is its length times the table's mean rate between its two readings, with rates rounded down to a millionth. That's no less than its cooler end would give, and no more than its hotter end would.
 - The stages' recorded heat adds up to the whole log's, and a gap adds nothing to it.
 - The heat that's allowed for a gap is that of spending all of it at its hotter end, and no cooler temperature gives more. That the kiln was no hotter, in a gap away from the peak, is assumed.
+- A hotter offset never gives a shelf less recorded heat, or less that's allowed for gaps.
 
-**Ratings**
-- A piece is overfired just when the recorded heat, or a reading, is over its limit.
-- With a long gap that has either end near the logged or the planned peak, or a reading above the table, every other piece is uncertain.
-- A piece is in range only if its heat is within its limits with or without what's allowed for gaps and after the log, and each hold stage that it needs has enough time at temperature. Time in a ramp stage, a dip or a gap, far above the target, or in a climb back as bounded above, never counts toward that.
+**Cones**
+- A cone needs the table's mean rate over its climb, times the climb's length. A chart is refused just if it's empty, repeats a cone, or has one that's above the table, needs no heat, or needs no more than the one before.
+- The cones that are counted as fallen are just those whose heat was recorded, and those that may have fallen are just those within the allowed heat, if it has a bound. A witness fits just if its cone may have been the hottest to fall.
+- A piece rated by cones is in range only if every cone that may have been the hottest to fall on its shelf is in its range, and any witness fits.
+
+**Ratings,** each by the heat and temperature of the shelf that the piece names
+- A piece is overfired just when the recorded heat, or a reading, is over its limit, unless the recorded heat would have felled the cone after its shelf's witness. For a piece rated by cones, the heat is over its limit if it fells the cone after its last.
+- With a long gap that has either end near the logged or the planned peak, a reading above the table, or a witness that doesn't fit, every other piece is uncertain.
+- A piece is in range only if its heat is within its limits with or without what's allowed for gaps and after the log, and each hold stage that it needs has enough time at temperature. Time in a ramp stage, a dip or a gap, far above the target, or in a climb back as bounded above, never counts toward that, and nor does any cone, witness or offset.
 - A piece is underfired only if it has too little heat even with what's allowed for gaps and after the log, or if a hold that it needs is short even when it's allowed:
   - every interval of its stage that's a gap, or has either end hot enough;
   - the time beside it in which the kiln lingered on target at every step, unless the next stage is at much the same temperature;
@@ -170,4 +244,5 @@ For any input that gets a verdict, once its files have been read:
 - Also on drawn firings: a climb that outlasts a skipped hold doesn't confirm it, even if the kiln then falls back, and nor does a logger that wavers only slightly or seldom. A hold keeps its time through a dip of any depth. A steady climb back at 6° an hour or more confirms nothing, even in whole degrees, nor does one at 15° or more under ripple.
 - On drawn programs that climb and fall in any order: a long gap in which the kiln came near its peak leaves a piece uncertain, even if both its ends are cooler, or it's written as blank rows. Losing any one part of the log doesn't let a served hold underfire a piece.
 - How much heat is allowed after a log's end. On drawn programs, it's what a kiln that keeps to its plan goes on to give, and cutting the log short never changes one firm rating to another.
+- That a hotter offset never gives less heat after the log, and which offsets would fit a witness. On drawn firings, a shelf gets just the heat that the thermocouple would with the maturity table moved by its offset.
 - That a gap away from the peak leaves a plain answer; noticing a log that starts or ends near the peak; which reasons are given and which stages are blamed; ramp warnings; reading the files; and the report.

@@ -11,12 +11,22 @@ judge() {
   [ "$code" = "$2" ] || { echo "$1: expected exit code $2, but got $code: $(cat out)"; exit 1; }
 }
 
+# The same for the example's load of cones on shelves, which is never all in range.
+judge_shelves() {
+  code=0
+  "$PROGRAM" "$example/schedule.csv" "$1" "$example/maturity.csv" "$example/cone_pieces.csv" \
+    --cones "$example/cones.csv" --shelves "$example/shelves.csv" > out 2>&1 || code=$?
+  [ "$code" = 1 ] || { echo "$1: expected exit code 1, but got $code: $(cat out)"; exit 1; }
+}
+
 expect_line() {
   grep -qx -- "$1" out || { echo "expected '$1', but got: $(cat out)"; exit 1; }
 }
 
 judge "$example/log.csv" 1
 diff "$example/report.txt" out
+judge_shelves "$example/log.csv"
+diff "$example/cone_report.txt" out
 
 judge missing.csv 2
 expect_line 'kiln-verdict: missing.csv: no such file or folder'
@@ -36,6 +46,9 @@ judge long.csv 1
 expect_line 'stoneware mugs: in range'
 expect_line 'runny blue bowls: overfired'
 expect_line '  top hold: held 0:15 of the 0:30 it needs'
+judge_shelves long.csv
+expect_line '  witness 6 fits; offsets from -27 to -11 would fit'
+expect_line 'planters: uncertain'
 
 # The same, from a logger that wavers by up to a degree.
 awk -F , 'NR == 1 { print; next } { printf "%s,%.2f\n", $1, $2 + NR * 37 % 201 / 100 - 1 }' \
