@@ -42,7 +42,9 @@ pub fn Shelves.new(shelves: [Shelf], firing: Firing) -> Shelves fails RepeatedSh
 
 pub fn Shelves.find(self, name: Str) -> read Firing? {
   claim (result is none) == @firings.all(firing => firing.shelf.name != name)
-  claim if result is some(found) { found.shelf.name == name }
+  claim if result is some(found) {
+    found.shelf.name == name and @firings.any(firing => identical(firing, found))
+  }
 
   @firings.first_where(firing => firing.shelf.name == name)
 }
