@@ -67,11 +67,7 @@ pub proof fn hotter_has_no_lower_mean(rates: MaturityTable, low: Int, high: Int,
   require low <= high and rise >= 0
   claim rates.mean_for(low, high) <= rates.mean_for(low + rise, high + rise)
 
-  if low == high {
-    hotter_is_never_slower(rates, low, low + rise)
-  } else {
-    rise_loses_no_area(rates, low, high, rise)
-  }
+  if low < high { rise_loses_no_area(rates, low, high, rise) }
 }
 
 // `row` counts from 0.

@@ -109,6 +109,8 @@ proof fn step_in_strip(rates: MaturityTable, at: Int, low: Int, high: Int) {
   if next_start > next_end { return }
   before = rates.rate_for(start) + rates.rate_for(end)
   after = rates.rate_for(next_start) + rates.rate_for(next_end)
+
+  // The strip's rates don't fall, so it only loses area by getting narrower.
   prove rates.twice_area_from(at, low, high) == before * (end - start)
   prove rates.twice_area_from(at, low + 1, high + 1) == after * (next_end - next_start)
   prove before * (next_end - next_start) <= after * (next_end - next_start)
