@@ -1,7 +1,8 @@
 # Notes
 
 ## Open questions about the spec
-1. **Which stage should be named when only a cool shelf underfired a piece?** A piece's served hold is to be "no part of the reason" there, so the last ramp to the peak is named. If the thermocouple had too little heat as well, the last stage at the peak is named, which is usually the hold. The two could be treated alike.
+1. **Should a line be drawn over false readings however long they last?** The ticket sets no limit, but an hour of them at the peak would then confirm a hold, or overfire a piece, on a guess. Rules 3, 4, 5 and 10 outrank that. So if the good readings on either side are over `--max-gap` apart, it's a gap, unless no rating could depend on it.
+2. **May a line underfire a piece by cutting the corner off a hold?** A line from inside a hold to the cooling after it ends the hold early. Rule 7 outranks that. So the hold is still allowed the time that it would be with those rows blank, and the piece can be uncertain where the line alone says underfired.
 
 ## Rules that must always hold
 1. Every interval of my log belongs to exactly one stage, and the stages come in the order that I programmed.
@@ -17,6 +18,8 @@
 11. A piece rated by cones is in range only if every cone that its shelf's line allows is in its range, and any witness fits.
 12. A hotter offset never gives a shelf less heat.
 13. No cone, witness or offset stands in for a hold.
+14. Which false number the logger wrote never changes the report.
+15. If no reading is false, the report is just as it is without `--min-reading` and `--max-reading`.
 
 ## Other rules
 - A piece that lists no holds needs the one at the schedule's peak. A short preheat is reported, but underfires only the pieces that list it.
@@ -54,6 +57,9 @@
 - A piece's `cone` is read as one name if the chart has it, and otherwise as a range. Names of cones and shelves are matched exactly, capitals included.
 - A chart is in order if each cone needs more heat than the one before, whatever their temperatures. An offset may have a fraction, and a file of shelves may have no rows.
 - A piece's ramp limit applies to the steepest quarter of an hour of each programmed ramp, up or down, and not to the cooling once the kiln is off.
-- Every reading counts toward the heat and the peak, even a lone spike. Temperatures are rounded to a hundredth of a degree, and times are cut to the second.
+- Every reading that isn't false counts toward the heat and the peak, even a lone spike. Temperatures are rounded to a hundredth of a degree, those on a line included, and times are cut to the second.
+- A reading is compared with `--min-reading` and `--max-reading` before it's rounded, so 1400.004 is above 1400. The two may be equal. A number that's no temperature, and that neither limit makes false, is refused.
+- A false reading between good ones has to be in order, like any other. The time of one at either end is checked only as a blank row's is.
+- A log whose good readings are all whole degrees is in whole degrees when it's checked for ripple, whatever fractions its lines have.
 - These are refused: readings that are out of order or in the same second, a maturity rate that falls, a repeated segment name, a needed hold that the schedule lacks, and an empty load.
 - The schedule, the pieces, the chart and the shelves may have a `note` column, and no other extra one. Extra columns in the log and the maturity table are ignored.
