@@ -4,6 +4,10 @@ import ./units { Seconds, Temperature }
 
 pub data Reading { time: Seconds, temperature: Temperature }
 
+// A row of the log that isn't blank. A false reading has no temperature here, so the number that
+// the logger wrote for it can't matter.
+pub data Entry { time: Seconds, temperature: Temperature? }
+
 // The time from one reading to the next.
 pub data Interval { start: Reading, end: Reading } where start.time < end.time
 
@@ -18,11 +22,20 @@ pub fn Interval.is_gap(self, max_gap: Seconds) -> Bool {
   @seconds() > max_gap
 }
 
+// The reading on the straight line between its ends, to the nearest hundredth of a degree.
+fn Interval.reading_at(self, time: Seconds) -> Reading {
+  require @start.time < time < @end.time
+
+  weighted = @start.temperature * (@end.time - time) + @end.temperature * (time - @start.time)
+  Reading { time, temperature: weighted.div(@seconds(), :half_even) }
+}
+
 pub type KilnLog {
   pub readonly readings: List<Reading>,
   pub readonly intervals: List<Interval>,
   pub readonly ripples: Bool,
   pub readonly unread_tail: Seconds,  // How long the logger ran on after its last reading.
+  pub readonly false_count: Size = 0,
 }
   claim @readings.size >= 2 and @intervals.size == @readings.size - 1
   claim every at, interval in @intervals {
@@ -59,6 +72,45 @@ pub fn KilnLog.new(readings: [Reading], last_missed: Seconds = 0) -> KilnLog fai
 
   unread_tail = max(last_missed - readings[readings.size - 1].time, 0)
   KilnLog { readings, intervals, ripples: has_ripple(readings), unread_tail }
+}
+
+// Puts each false reading on the line between the nearest good ones. One that has no good reading
+// before it, or none after it, was missed. An error's `reading` counts the entries.
+pub fn KilnLog.mended(entries: [Entry], last_missed: Seconds = 0) -> KilnLog fails LogError {
+  first = entries.find_where(entry => entry.temperature is not none) else fail :too_short
+  last = entries.find_last_where(entry => entry.temperature is not none) else fail :too_short
+  var good = List<Reading>(), false_times = List<Seconds>()
+  for at in first..last + 1 {
+    Entry { time, temperature } = entries[at]
+    if at > first and time <= entries[at - 1].time { fail :out_of_order(at) }
+    if temperature is some(real) {
+      good.push(Reading { time, temperature: real })
+    } else {
+      false_times.push(time)
+    }
+  }
+
+  ran_until = entries[last..].map(entry => entry.time).max() else panic("last is an entry")
+  unmended = KilnLog.new(good, max(last_missed, ran_until))
+  false_count = entries.size - good.size
+  if false_times.is_empty() { return KilnLog { ..unmended, false_count } }
+  readings = draw_lines(unmended.intervals, false_times)
+  KilnLog { ..KilnLog.new(readings, max(last_missed, ran_until)), false_count }
+}
+
+// The ends of these intervals, and a reading at each of the times, which lie inside them in order.
+fn draw_lines(lines: [Interval], times: [Seconds]) -> List<Reading> {
+  var readings: List<Reading> = [lines[0].start], next = 0
+  for line in lines {
+    while next < times.size and times[next] < line.end.time {
+      readings.push(line.reading_at(times[next]))
+      next += 1
+    }
+
+    readings.push(line.end)
+  }
+
+  readings
 }
 
 pub fn highest_temperature(readings: [Reading]) -> Temperature {
