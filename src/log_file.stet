@@ -1,25 +1,38 @@
 // Reads a temperature log from CSV with the columns time and temperature.
 import time
-import ./kiln_log { KilnLog, Reading }
+import ./kiln_log { Entry, KilnLog }
+import ./reading_limits { ReadingLimits }
 import ./sheet { BadInput, Sheet }
-import ./units { Seconds, a_temperature, read_clock, read_temperature }
+import ./units { Seconds, Temperature, a_temperature, read_clock, temperature_of }
 
 type Style = elapsed | local | with_offset
 data Stamp { style: Style, seconds: Int }
 
+// A temperature's cell that isn't blank. `good` is none if the reading is false.
+data Logged { good: Temperature? }
+
 const a_stamp = "H:MM, H:MM:SS or like 2027-01-08 09:30:00"
 const not_later = "time must be at least a second later than in the row before"
 
-pub fn read_log(text: Str) -> KilnLog fails BadInput {
+pub fn read_log(text: Str, limits: ReadingLimits = ReadingLimits {}) -> KilnLog fails BadInput {
   var rows = Sheet.new(text, ["time", "temperature"])
-  var readings = List<Reading>(), lines = List<Size>()
+  var entries = List<Entry>(), lines = List<Size>()
   var first: Stamp? = none, last_missed: Seconds = 0
   while rows.next() {
     stamp = rows.required("time", a_stamp, read_stamp)
 
-    // A blank is a reading that was missed, and the log begins with the first that wasn't.
-    logged = rows.optional("temperature", a_temperature, read_temperature)
-    if logged is none and readings.is_empty() { continue }
+    // A blank is a reading that was missed. The log begins with the first good one, so a false
+    // one before that is only counted, and its time doesn't matter.
+    logged = rows.optional("temperature", a_temperature, cell => read_logged(cell, limits))
+    if first is none and logged?.good is none {
+      if logged is not none {
+        entries.push(Entry { time: 0, temperature: none })
+        lines.push(rows.line())
+      }
+
+      continue
+    }
+
     origin = first else stamp
     first = origin
     if stamp.style != origin.style {
@@ -28,21 +41,36 @@ pub fn read_log(text: Str) -> KilnLog fails BadInput {
 
     elapsed = if stamp.style == :elapsed { stamp.seconds } else { stamp.seconds - origin.seconds }
     seconds = Seconds.of(elapsed) else fail rows.problem(not_later)
-    temperature = logged else {
+    Logged { good } = logged else {
       last_missed = max(last_missed, seconds)
       continue
     }
 
-    readings.push(Reading { time: seconds, temperature })
+    entries.push(Entry { time: seconds, temperature: good })
     lines.push(rows.line())
   }
 
-  KilnLog.new(readings, last_missed) catch e {
+  KilnLog.mended(entries, last_missed) catch e {
+    kind = if entries.any(entry => entry.temperature is none) {
+      "good readings"
+    } else {
+      "readings"
+    }
+
     fail match e {
-      :too_short => BadInput { line: none, message: "a log needs at least two readings" }
+      :too_short => BadInput { line: none, message: "a log needs at least two {kind}" }
       :out_of_order(at) => BadInput { line: lines[at], message: not_later }
     }
   }
+}
+
+fn read_logged(cell: Str, limits: ReadingLimits) -> Logged? {
+  number = cell.parse_float() catch e {
+    if e != :too_large { return none }
+    if cell.starts_with("-") { -F64.infinity() } else { F64.infinity() }
+  }
+
+  Logged { good: if limits.rule_out(number) { none } else { try temperature_of(number) } }
 }
 
 fn read_stamp(text: Str) -> Stamp? {

@@ -1,9 +1,11 @@
+import ./kiln_log { Reading }
+
 fn times(rows: Str) -> List<Int> {
   read_log("time,temperature\n{rows}").readings.map(reading => Int(reading.time))
 }
 
-fn refusal(rows: Str) -> Text {
-  _ = times(rows) catch e { return "{e}" }
+fn refusal(rows: Str, limits: ReadingLimits = ReadingLimits {}) -> Text {
+  _ = read_log("time,temperature\n{rows}", limits) catch e { return "{e}" }
   "accepted"
 }
 
@@ -35,4 +37,32 @@ test "a bad log is refused, with its line" {
 
   bad = each("9999", "NaN", "inf", "1e300", "hot")
   expect refusal("0:00,{bad}") == "line 2: temperature must be {a_temperature}, not \"{bad}\""
+}
+
+const real = ReadingLimits { min: 1, max: 1400 }
+
+fn limited(rows: Str) -> KilnLog { read_log("time,temperature\n{rows}", real) }
+
+test "any number outside the limits is false, however large or near" {
+  code = each("0", "2047", "9999", "-999", "3.4e38", "1e999", "-1e999", "0.999", "1400.004")
+  log = limited("0:00,20\n0:01,{code}\n0:02,\n0:04,24")
+  expect log.readings.map(reading => reading.temperature.units) == [2000, 2100, 2400]
+  expect log.false_count == 1
+}
+
+test "false readings at either end are blank rows, so timestamps count from the first good one" {
+  rows = "0:00,X\n2027-01-08 09:00,X\n2027-01-08 09:05,20\n2027-01-08 09:06,21\n2027-01-08 09:30,X"
+  (log, blank) = (limited(rows.replace("X", "0")), limited(rows.replace("X", "")))
+  expect log.readings == blank.readings and log.readings[0].time == 0
+  expect log.unread_tail == 1440 and blank.unread_tail == 1440
+  expect log.false_count == 3 and blank.false_count == 0
+}
+
+test "limits excuse only the numbers outside them" {
+  expect refusal("0:00,0\n0:01,20\n0:02,0", real) == "a log needs at least two good readings"
+  expect refusal("0:00,0\n0:01,20\n0:01,0\n0:03,21", real) == "line 4: {not_later}"
+  expect refusal("0:00,-999", ReadingLimits { max: 1400 }).ends_with("not \"-999\"")
+
+  bad = each("ERR", "NaN", "inf", "-inf")
+  expect refusal("0:00,{bad}", real) == "line 2: temperature must be {a_temperature}, not \"{bad}\""
 }

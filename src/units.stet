@@ -25,7 +25,11 @@ pub type Seconds = Int where 0 <= it <= 1_000_000_000_000
 pub const a_temperature = "a number from -460 to 5000"
 
 // Rounds to a hundredth of a degree, since loggers often write more places than they can measure.
-pub fn read_temperature(text: Str) -> Temperature? { Temperature.of(try read_degrees(text)) }
+pub fn temperature_of(number: F64) -> Temperature? {
+  Temperature.of(try Degrees.from_float(number, :half_even))
+}
+
+pub fn read_temperature(text: Str) -> Temperature? { temperature_of(try text.to_float()) }
 
 pub const an_offset = "a number from -200 to 200"
 
