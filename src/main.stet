@@ -5,11 +5,12 @@ import system
 import ./firing { Firing }
 import ./log_file { read_log }
 import ./plan_files { read_cones, read_maturity, read_pieces, read_schedule, read_shelves }
+import ./reading_limits { ReadingLimits, are_in_order }
 import ./report { report }
 import ./sheet { BadInput }
 import ./shelves { no_shelves }
 import ./tolerances { Percent, Tolerances }
-import ./units { Margin, Speed }
+import ./units { Margin, Speed, Temperature }
 import ./verdict { judge }
 
 const defaults = Tolerances {}
@@ -29,7 +30,9 @@ data Options {
   near_peak: Margin = defaults.near_peak,  // a gap this close to the peak could hide anything
   max_overshoot: Margin = defaults.max_overshoot,  // time further above a hold doesn't confirm it
   cooling: Speed = defaults.cooling,  // degrees an hour of cooling after the log ends
-}
+  min_reading: Temperature?,  // a logged temperature below this is false
+  max_reading: Temperature?,  // a logged temperature above this is false
+} where are_in_order(min_reading, max_reading), "--min-reading is above --max-reading"
 
 // The limit keeps it within Seconds.
 type Minutes = Int where 1 <= it <= 10_000_000_000
@@ -40,6 +43,7 @@ Options is cli.Cli {
   tolerance as "--tolerance DEGREES", timing as "--timing PERCENT"
   max_gap as "--max-gap MINUTES", near_peak as "--near-peak DEGREES"
   max_overshoot as "--max-overshoot DEGREES", cooling as "--cooling DEGREES"
+  min_reading as "--min-reading DEGREES", max_reading as "--max-reading DEGREES"
 }
 
 data NoVerdict { message: Text }
@@ -60,9 +64,10 @@ fn run(options: Options) -> Bool fails NoVerdict {
     cooling: options.cooling,
   }
 
+  limits = ReadingLimits { min: options.min_reading, max: options.max_reading }
   firing = Firing.new(
     load(options.schedule, read_schedule),
-    load(options.log, read_log),
+    load(options.log, text => read_log(text, limits)),
     load(options.maturity, read_maturity),
     tolerances,
   )

@@ -113,6 +113,36 @@ test "a witness that doesn't fit changes the exit code" with scenarios {
   })
 }
 
+test "either limit on readings reaches the log, alone or with the other" with scenarios {
+  with_tool(() => {
+    expect run_command("{files} --min-reading 0 --max-reading 1196") == run_command(files)
+
+    write_file("log", log_csv.replace("0:40,1196", "0:40,2047"))
+    expect run_command("{files} --min-reading -10").stdout.contains("mug: overfired")
+    expect run_command("{files} --max-reading 1400").stdout.contains("\nFalse readings: 1\n")
+    write_file("log", log_csv.replace("0:40,1196", "0:40,-999"))
+    expect run_command("{files} --max-reading 1400").exit_code == 2
+    expect run_command("{files} --min-reading -10").stdout.contains("\nFalse readings: 1\n")
+  })
+}
+
+test "bad limits on readings are refused" with scenarios {
+  with_tool(() => {
+    crossed = run_command("{files} --min-reading 1400 --max-reading 1")
+    expect crossed.exit_code == 2
+      and crossed.stderr.contains("--min-reading is above --max-reading")
+    for option in ["--min-reading", "--max-reading"] {
+      for limit in ["hot", "5001", "-461"] {
+        ran = run_command("{files} {option} {limit}")
+        expect ran.exit_code == 2 and ran.stderr.contains(option)
+      }
+    }
+
+    expect run_command("{files} --max-reading 20")
+      == refused("log: a log needs at least two good readings")
+  })
+}
+
 type Input = Int where 0 <= it < 4
 
 test "a damaged file gets a report or a refusal" (input: Input, position: u8, byte: u8?)

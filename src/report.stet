@@ -54,6 +54,7 @@ fn stage_row(outcome: Outcome) -> List<Text> {
 
 fn summary(firing: Firing, chart: Chart?) -> Text {
   var text = "Peak {totals(firing, chart)}\n"
+  if firing.log.false_count > 0 { text.add("False readings: {firing.log.false_count}\n") }
   last = firing.log.readings[firing.log.readings.size - 1].temperature
   if firing.tail_heat > 0 {
     allowed = heat_text(firing.tail_heat, :up)

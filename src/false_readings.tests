@@ -1,0 +1,144 @@
+// Whole firings, in which the logger wrote false readings.
+import ./firing { Firing }
+import ./helpers {
+  DrawnFiring, at_offset, full_firing, is_about, logged, mug, said, skipped_firing,
+}
+import ./log_file { read_log }
+import ./piece { Piece }
+import ./plan_files { read_shelves }
+import ./rating { rate }
+import ./reading_limits { ReadingLimits }
+import ./report { report }
+import ./sheet { BadInput }
+import ./units { clock_text }
+import ./verdict { judge }
+
+const real = ReadingLimits { min: 1, max: 1400 }
+const no_limits = ReadingLimits {}
+
+// A minute, and what the logger wrote for it.
+type Fault = (Int, Text)
+
+fn with_faults(whole: Firing, faults: List<Fault>, limits: ReadingLimits = real) -> Firing {
+  cells = Map.of_pairs(faults)
+  var text = "time,temperature\n"
+  for reading in whole.log.readings {
+    cell = cells.get(reading.time / 60) else "{reading.temperature}"
+    text.add("{clock_text(reading.time)},{cell}\n")
+  }
+
+  Firing.new(whole.schedule, read_log(text, limits), whole.rates, whole.tolerances)
+}
+
+fn glazed_mug() -> Piece { Piece { ..mug(45, 100), max_temperature: 1250 } }
+fn report_on(firing: Firing) -> Text { report(firing, [judge(firing, glazed_mug())]) }
+
+// The report of the full firing, but for its count.
+fn full_report(false_count: Int) -> Text {
+  peak = "Peak 1220°, recorded heat 71.48\n"
+  report_on(full_firing()).replace(peak, "{peak}False readings: {false_count}\n")
+}
+
+test "a spike is false only if it's past a limit that was given" {
+  faults: List<Fault> = [(120, "2047")]
+  mended = with_faults(full_firing(), faults, each(real, ReadingLimits { max: 1400 }))
+  expect report_on(mended) == full_report(1)
+  expect report_on(mended).ends_with("\nFalse readings: 1\n\nmug: in range\n")
+
+  kept = report_on(with_faults(full_firing(), faults, each(no_limits, ReadingLimits { min: 1 })))
+  expect kept.contains("mug: overfired") and not kept.contains("False")
+}
+
+test "a false reading in a hold doesn't break it" {
+  firing = with_faults(full_firing(), [(485, "0")])
+  expect report_on(firing).contains("top hold     8:00  0:15  0:15     1220°  15.00  ok\n")
+  expect said(firing, glazed_mug()) == "in range"
+  expect rate(with_faults(full_firing(), [(485, "0")], no_limits), glazed_mug()) == :uncertain
+}
+
+test "the limits apply before a shelf's offset" {
+  firing = with_faults(full_firing(), [(485, "0")], ReadingLimits { min: 1, max: 1220 })
+  shelves = read_shelves("name,offset\nlow,-15\ntop,10", firing, none)
+  expect report(firing, [], shelves: shelves).ends_with("""
+    Peak 1220°, recorded heat 71.48
+    False readings: 1
+
+    Shelf low: peak 1205°, recorded heat 51.28
+    Shelf top: peak 1230°, recorded heat 89.75
+
+
+    """)
+}
+
+test "a run of false readings may have numbers that are otherwise refused" {
+  faults: List<Fault> = [(450, "0"), (451, "9999"), (452, "-999")]
+  expect report_on(with_faults(full_firing(), faults)) == full_report(3)
+  expect with_faults(full_firing(), faults, no_limits) fails BadInput { line: 453, .. }
+  expect with_faults(full_firing(), [(450, "0"), (451, "ERR"), (452, "-999")]) fails BadInput {
+    line: 453,
+    ..,
+  }
+}
+
+test "false readings on both sides of the peak don't make a hold of it" {
+  faults: List<Fault> = [(470, "0"), (490, "0")]
+  firing = with_faults(skipped_firing(), faults)
+  expect report_on(firing).contains("recorded heat 56.48\nFalse readings: 2\n")
+  expect said(firing, glazed_mug()) == "underfired; top hold: held 0:00 of the 0:13:30 it needs"
+  expect is_about(with_faults(skipped_firing(), faults, no_limits).heat, 54)
+}
+
+test "a reading at a limit is good" {
+  at_limit = with_faults(full_firing(), [(485, "1260")], ReadingLimits { max: 1260 })
+  expect at_limit.log.false_count == 0 and rate(at_limit, glazed_mug()) == :overfired
+  expect report_on(with_faults(full_firing(), [(485, "1260")], ReadingLimits { max: 1259 }))
+    == full_report(1)
+  expect report_on(with_faults(full_firing(), [], ReadingLimits { min: 20, max: 1220 }))
+    == report_on(full_firing())
+}
+
+test "false readings at the ends are blank rows, and blank rows aren't false" {
+  text =
+    report_on(with_faults(full_firing(), [(0, "0"), (1, "0"), (180, ""), (614, "0"), (615, "0")]))
+  expect text.contains("climb ramp   0:02  ")
+    and text.contains("kiln off     8:15  1:58     -      807°")
+  expect text.ends_with("\nFalse readings: 4\n\nmug: in range\n")
+}
+
+test "one good reading is too few" {
+  expect with_faults(full_firing(), [], ReadingLimits { max: 20 }) fails BadInput {
+    message: "a log needs at least two good readings",
+    ..,
+  }
+}
+
+test "the count comes before the line about the log's end" {
+  expect report_on(with_faults(logged(full_firing(), 0, 495), [(120, "0")]))
+    .contains("\nFalse readings: 1\nThe log ends at 1220°")
+}
+
+const codes: List<Text> = ["0", "0.99", "1400.01", "2047", "9999", "-999", "1e300"]
+
+test "which false number was written never changes the report" (
+  drawn: DrawnFiring,
+  picks: List<(u16, u8)>,
+) {
+  whole = drawn.firing()
+
+  // The first and last readings stay good, since a log needs two.
+  inside = whole.log.readings[1..whole.log.intervals.size]
+  if inside.is_empty() { return }
+  faults = picks.map(((at, code)) => {
+    (Int(inside[Int(at) % inside.size].time / 60), codes[Int(code) % codes.size])
+  })
+
+  zeros = faults.map(((minute, _)) => (minute, codes[0]))
+  expect report_on(with_faults(whole, faults)) == report_on(with_faults(whole, zeros))
+}
+
+test "limits that make no reading false don't change the report" (drawn: DrawnFiring) {
+  whole = drawn.firing()
+  coolest = whole.log.readings.map(reading => reading.temperature).min()
+  limits = ReadingLimits { min: coolest, max: whole.peak }
+  expect report_on(with_faults(whole, [], limits)) == report_on(whole)
+}
