@@ -1,5 +1,5 @@
 // What the kiln did: its readings, and the intervals between them.
-import ./ripple { has_ripple }
+import ./ripple { has_ripple, ripples_as_rounded }
 import ./units { Seconds, Temperature }
 
 pub data Reading { time: Seconds, temperature: Temperature }
@@ -95,7 +95,8 @@ pub fn KilnLog.mended(entries: [Entry], last_missed: Seconds = 0) -> KilnLog fai
   false_count = entries.size - good.size
   if false_times.is_empty() { return KilnLog { ..unmended, false_count } }
   readings = draw_lines(unmended.intervals, false_times)
-  KilnLog { ..KilnLog.new(readings, max(last_missed, ran_until)), false_count }
+  ripples = ripples_as_rounded(readings, good)
+  KilnLog { ..KilnLog.new(readings, max(last_missed, ran_until)), ripples, false_count }
 }
 
 // The ends of these intervals, and a reading at each of the times, which lie inside them in order.

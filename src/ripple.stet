@@ -15,13 +15,16 @@ fn bends_needed(readings: Size) -> Int { Int(readings / 12).clamp(8, 12) }
 // Whether the readings keep bending one way and then the other, by more than rounding explains. A
 // slow wave may only show in every second reading, or every fourth, and so on. It has to be over
 // half a degree, since a real climb has gentle bends of its own.
-pub fn has_ripple(readings: [Reading]) -> Bool {
-  is_whole = readings.all(reading => reading.temperature.units % 100 == 0)
+pub fn has_ripple(readings: [Reading]) -> Bool { ripples_as_rounded(readings, readings) }
+
+// The same, where only `logged` shows how the logger rounds. A line over false readings has
+// fractions of a degree, even if the logger has none.
+pub fn ripples_as_rounded(readings: [Reading], logged: [Reading]) -> Bool {
+  is_whole = logged.all(is_in_whole_degrees)
   needed = bends_needed(readings.size)
   var stride = 1
   while stride * needed < readings.size {
-    rounding: Degrees = if is_whole or stride > 1 { 0.5 } else { 0.1 }
-    if count_bends(readings, stride, rounding) >= needed { return true }
+    if count_bends(readings, stride, is_whole) >= needed { return true }
     stride *= 2
   }
 
@@ -29,10 +32,15 @@ pub fn has_ripple(readings: [Reading]) -> Bool {
 }
 
 // A bend is a reading that's off the line between its neighbors, on the other side from the last.
-fn count_bends(readings: [Reading], stride: Int, rounding: Degrees) -> Int {
+fn count_bends(readings: [Reading], stride: Int, is_whole: Bool) -> Int {
+  usual: Degrees = if is_whole or stride > 1 { 0.5 } else { 0.1 }
   var count = 0, side = 0, at = stride
   while at + stride < readings.size {
     (before, here, after) = (readings[at - stride], readings[at], readings[at + stride])
+
+    // A line between whole degrees doesn't share its neighbors' rounding, so the two can add up.
+    is_drawn = is_whole and not [before, here, after].all(is_in_whole_degrees)
+    rounding = if is_drawn { usual * 2 } else { usual }
     seconds = after.time - before.time
     off_line = (here.temperature - before.temperature).units * seconds
       - (after.temperature - before.temperature).units * (here.time - before.time)
@@ -46,3 +54,5 @@ fn count_bends(readings: [Reading], stride: Int, rounding: Degrees) -> Int {
 
   count
 }
+
+fn is_in_whole_degrees(reading: Reading) -> Bool { reading.temperature.units % 100 == 0 }

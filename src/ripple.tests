@@ -1,4 +1,5 @@
 import ./helpers { model_ripples, readings_through }
+import ./kiln_log { Entry, KilnLog }
 
 fn rounded(readings: [Reading], hundredths: Int) -> List<Reading> {
   require hundredths >= 1
@@ -58,4 +59,54 @@ test "a few teeth in a level log are ripple just when the model says so" (
   })
 
   expect has_ripple(readings) == model_ripples(readings)
+}
+
+// Each fault is where a run of false readings starts, and how long it is.
+fn mended(readings: [Reading], faults: [(u16, Width)]) -> KilnLog {
+  var entries =
+    readings.map(reading => Entry { time: reading.time, temperature: reading.temperature })
+  for (start, width) in faults {
+    first = Int(start) % (entries.size - 2) + 1
+    for at in first..min(first + width, entries.size - 1) { entries[at].temperature = none }
+  }
+
+  KilnLog.mended(entries)
+}
+
+test "lines over false readings don't make straight ramps ripple" (
+  up: Minutes,
+  held: Minutes,
+  down: Minutes,
+  faults: List<(u16, Width)>,
+) {
+  readings = readings_through([(0, 1100), (up, 1220), (up + held, 1220), (up + held + down, 1100)])
+  for hundredths in [1, 10, 100] {
+    expect not mended(rounded(readings, hundredths), faults).ripples
+  }
+}
+
+test "nor do many of them, in whole degrees" {
+  readings = readings_through([(0, 1100), (387, 1220), (388, 1220), (733, 1100)])
+  faults: List<(u16, Width)> = [
+    (43313, 2),
+    (57014, 8),
+    (38880, 6),
+    (36396, 4),
+    (25406, 2),
+    (15751, 7),
+    (23387, 3),
+    (64209, 2),
+    (53592, 2),
+    (42373, 1),
+  ]
+  expect not mended(rounded(readings, 100), faults).ripples
+}
+
+test "nor do they hide real ripple" {
+  readings = List.filled_by(300, at => {
+    Reading { time: at * 60, temperature: Degrees.units(at * 100 + at % 2 * 200) }
+  })
+
+  apart = each(3, 7, 50)
+  expect mended(readings, List.filled_by(298 / apart, at => (u16(at * apart), Width(1)))).ripples
 }
