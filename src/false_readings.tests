@@ -1,7 +1,8 @@
 // Whole firings, in which the logger wrote false readings.
 import ./firing { Firing }
 import ./helpers {
-  DrawnFiring, at_offset, full_firing, is_about, logged, mug, said, skipped_firing,
+  DrawnFiring, Point, Program, at_offset, carried_out, fired, judged_by, needing, preheated,
+  segments_of, thick_mug, full_firing, is_about, logged, mug, said, skipped_firing,
 }
 import ./log_file { read_log }
 import ./piece { Piece }
@@ -10,7 +11,8 @@ import ./rating { rate }
 import ./reading_limits { ReadingLimits }
 import ./report { report }
 import ./sheet { BadInput }
-import ./units { clock_text }
+import ./tolerances { Tolerances }
+import ./units { Offset, clock_text }
 import ./verdict { judge }
 
 const real = ReadingLimits { min: 1, max: 1400 }
@@ -141,4 +143,73 @@ test "limits that make no reading false don't change the report" (drawn: DrawnFi
   coolest = whole.log.readings.map(reading => reading.temperature).min()
   limits = ReadingLimits { min: coolest, max: whole.peak }
   expect report_on(with_faults(whole, [], limits)) == report_on(whole)
+}
+
+// The logger wrote `cell` for each minute after `start` and before `end`.
+fn with_run(whole: Firing, start: Int, end: Int, cell: Str = "0") -> Firing {
+  with_faults(whole, List.filled_by(max(end - start - 1, 0), at => (start + 1 + at, "{cell}")))
+}
+
+test "false readings are a gap near the peak, once the good ones are over a gap apart" {
+  expect report_on(with_run(full_firing(), 480, 495)) == full_report(14)
+
+  long = with_run(full_firing(), 479, 495)
+  expect said(long, glazed_mug())
+    == "uncertain; top ramp: the log has a gap near the peak, from 7:59 to 8:15"
+  expect report_on(long).replace("False readings: 15\n", "")
+    == report_on(with_run(full_firing(), 479, 495, cell: ""))
+  expect rate(long, mug(0, 40)) == :overfired
+}
+
+test "how long that takes is the firing's own setting" {
+  lenient = judged_by(full_firing(), Tolerances { max_gap: 1200 })
+  expect report_on(with_run(lenient, 460, 480)) == full_report(19)
+  strict = judged_by(with_run(full_firing(), 480, 495), Tolerances { max_gap: 600 })
+  expect rate(strict, glazed_mug()) == :uncertain
+}
+
+test "a long line overfires nothing, even away from the peak" {
+  expect rate(full_firing(), mug(0, 71)) == :overfired
+  expect said(with_run(full_firing(), 300, 370), mug(0, 71)).starts_with("uncertain; climb ramp")
+}
+
+test "nor on a hot shelf, though the thermocouple was too cool for any heat" {
+  expect at_offset(with_run(full_firing(), 250, 290), 200).gap_heat > 0
+}
+
+test "a long line neither confirms a cool hold nor rules it out" {
+  whole = preheated([(120, 100), (453, 1100), (573, 1220), (588, 1220), (708, 800)])
+  expect rate(whole, thick_mug()) == :in_range
+  (start, end) = each((65, 115), (30, 150))
+  expect said(with_run(whole, start, end), thick_mug()).starts_with("uncertain; dry hold: ")
+}
+
+test "a long line is drawn if no rating could depend on it" {
+  expect report_on(with_run(full_firing(), 60, 180)) == full_report(119)
+}
+
+test "false readings from the peak to the log's end are a gap, like blank rows" {
+  expect said(with_run(full_firing(), 495, 616), glazed_mug())
+    .ends_with("the log ends near its peak, and the kiln may have gone on firing")
+}
+
+test "a long run of false readings gets the ratings of blank rows, on any shelf" (
+  program: Program,
+  start: u16,
+  length: u8,
+  offset: Offset,
+) {
+  segments = segments_of(program)
+  whole = fired(segments, carried_out(segments))
+  first = Int(start) % (whole.log.intervals.size - 16)
+  last = min(first + 16 + length, whole.log.intervals.size)
+  (mended, blank) = (with_run(whole, first, last), with_run(whole, first, last, cell: ""))
+  expect at_offset(mended, offset).heat_bounds() == at_offset(blank, offset).heat_bounds()
+  for segment in segments.filter(segment => segment.hold > 0) {
+    expect rate(mended, needing([segment.name])) == rate(blank, needing([segment.name]))
+  }
+
+  if whole.log.readings[first..last].any(lost => lost.temperature >= whole.peak - 100) {
+    expect rate(mended, mug(0, 100_000)) == :uncertain
+  }
 }

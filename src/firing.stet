@@ -7,13 +7,15 @@ import ./kiln_log { Interval, KilnLog, highest_temperature }
 import ./lingering { earliest_turn, widest_span }
 import ./lingering_rule { takes_in_lingering }
 import ./maturity { Heat, HeatBounds, MaturityTable }
-import ./measures { clocked_seconds, heat_shown_in, is_cut_off, recorded_heat, recorded_heat_in }
+import ./measures {
+  HoldTime, clocked_seconds, heat_shown_in, hold_time, is_cut_off, recorded_heat, recorded_heat_in,
+}
 import ./outcome { Outcome }
 import ./schedule { Hold, Ramp, Schedule }
 import ./shelf { Shelf, at_thermocouple }
 import ./tail { Tail, tail_of }
 import ./tolerances { Tolerances }
-import ./units { Degrees, Offset, ShelfTemperature, Temperature }
+import ./units { Degrees, Offset, ShelfTemperature, Temperature, max_offset }
 import ./witness { Fit }
 
 // Something that puts no upper bound on the heat. A gap has its index in the log's intervals.
@@ -115,7 +117,8 @@ pub spec fn is_same_firing(a: Firing, b: Firing) -> Bool {
     and a.tolerances == b.tolerances
 }
 
-// The firing at the thermocouple.
+// The firing at the thermocouple. A line over false readings that's longer than a gap is only a
+// guess, so it's left as a gap if a rating could depend on it.
 pub fn Firing.new(
   take schedule: Schedule,
   take log: KilnLog,
@@ -126,7 +129,39 @@ pub fn Firing.new(
   claim identical(result.rates, old rates) and result.tolerances == tolerances
   claim result.shelf == at_thermocouple
 
-  firing_on(at_thermocouple, schedule, Frozen.of(log), rates, tolerances)
+  drawn = firing_on(at_thermocouple, schedule, Frozen.of(log), rates, tolerances)
+  if not drawn.log.unmended.any(interval => interval.is_gap(tolerances.max_gap)) { return drawn }
+  with_gaps = firing_on(
+    at_thermocouple,
+    drawn.schedule,
+    Frozen.of(drawn.log.redrawn(tolerances.max_gap)),
+    drawn.rates,
+    tolerances,
+  )
+  if are_rated_alike(drawn, with_gaps) { drawn } else { with_gaps }
+}
+
+// Whether nothing that a rating rests on differs between the two, on any shelf that there could be.
+fn are_rated_alike(drawn: Firing, with_gaps: Firing) -> Bool {
+  with_gaps.unknowns.is_empty()
+    and drawn.unknowns.is_empty()
+    and drawn.tail == with_gaps.tail
+    and hold_times(drawn) == hold_times(with_gaps)
+    and most_gap_heat(drawn) == most_gap_heat(with_gaps)
+}
+
+fn hold_times(firing: Firing) -> List<HoldTime> {
+  firing.outcomes.filter_map(outcome => {
+    :hold(hold) = outcome.stage else return none
+    hold_time(
+      hold, outcome.span, outcome.widest, outcome.cut_off, outcome.climbing_back, firing.log,
+      firing.tolerances,
+    )
+  })
+}
+
+fn most_gap_heat(firing: Firing) -> Heat {
+  most_heat_in_gaps(firing.log.intervals, firing.rates, firing.tolerances, max_offset)
 }
 
 // The same firing, as this shelf had it.

@@ -36,6 +36,11 @@ pub type KilnLog {
   pub readonly ripples: Bool,
   pub readonly unread_tail: Seconds,  // How long the logger ran on after its last reading.
   pub readonly false_count: Size = 0,
+
+  // The times of the false readings that have good ones on both sides. If there are any, `unmended`
+  // has the intervals that the log would have with those rows blank.
+  false_times: List<Seconds> = [],
+  pub readonly unmended: List<Interval> = [],
 }
   claim @readings.size >= 2 and @intervals.size == @readings.size - 1
   claim every at, interval in @intervals {
@@ -91,20 +96,34 @@ pub fn KilnLog.mended(entries: [Entry], last_missed: Seconds = 0) -> KilnLog fai
   }
 
   ran_until = entries[last..].map(entry => entry.time).max() else panic("last is an entry")
-  unmended = KilnLog.new(good, max(last_missed, ran_until))
-  false_count = entries.size - good.size
-  if false_times.is_empty() { return KilnLog { ..unmended, false_count } }
-  readings = draw_lines(unmended.intervals, false_times)
-  ripples = ripples_as_rounded(readings, good)
-  KilnLog { ..KilnLog.new(readings, max(last_missed, ran_until)), ripples, false_count }
+  log = KilnLog {
+    ..KilnLog.new(good, max(last_missed, ran_until)),
+    false_count: entries.size - good.size,
+  }
+
+  if false_times.is_empty() { return log }
+  KilnLog { ..log, false_times, unmended: log.intervals }.redrawn(max_gap: none)
+}
+
+// The same log, with no line drawn between good readings that are over `max_gap` apart.
+pub fn KilnLog.redrawn(self, max_gap: Seconds?) -> KilnLog {
+  if @unmended.is_empty() { return self }
+  drawn = KilnLog.new(draw_lines(@unmended, @false_times, max_gap)) catch _ {
+    panic("the lines and their times are in order")
+  }
+
+  good = [@unmended[0].start] + @unmended.map(interval => interval.end)
+  ripples = ripples_as_rounded(drawn.readings, good)
+  KilnLog { ..self, readings: drawn.readings, intervals: drawn.intervals, ripples }
 }
 
 // The ends of these intervals, and a reading at each of the times, which lie inside them in order.
-fn draw_lines(lines: [Interval], times: [Seconds]) -> List<Reading> {
+fn draw_lines(lines: [Interval], times: [Seconds], max_gap: Seconds?) -> List<Reading> {
   var readings: List<Reading> = [lines[0].start], next = 0
   for line in lines {
+    is_gap = max_gap is some(longest) and line.is_gap(longest)
     while next < times.size and times[next] < line.end.time {
-      readings.push(line.reading_at(times[next]))
+      if not is_gap { readings.push(line.reading_at(times[next])) }
       next += 1
     }
 

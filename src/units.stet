@@ -10,6 +10,8 @@ pub type Temperature = Degrees where -460 <= it <= 5000
 // How much hotter a shelf is than the kiln's thermocouple.
 pub type Offset = Degrees where -200 <= it <= 200
 
+pub const max_offset: Offset = 200
+
 // A temperature plus an offset.
 pub type ShelfTemperature = Degrees where -660 <= it <= 5200
 
