@@ -10,6 +10,7 @@ import ./plan_files { read_shelves }
 import ./rating { rate }
 import ./reading_limits { ReadingLimits }
 import ./report { report }
+import ./schedule { Segment }
 import ./sheet { BadInput }
 import ./tolerances { Tolerances }
 import ./units { Offset, clock_text }
@@ -212,4 +213,30 @@ test "a long run of false readings gets the ratings of blank rows, on any shelf"
   if whole.log.readings[first..last].any(lost => lost.temperature >= whole.peak - 100) {
     expect rate(mended, mug(0, 100_000)) == :uncertain
   }
+}
+
+test "a line that cuts the corner off a served hold doesn't underfire a piece" {
+  expect said(with_run(full_firing(), 487, 502), glazed_mug())
+    == "uncertain; top hold: held 0:07 of the 0:13:30 it needs, and perhaps the rest between readings"
+}
+
+type Apart = Int where 2 <= it <= 15
+
+test "nor does any short line near a hold" (program: Program, pick: u8, apart: Apart) {
+  segments = segments_of(program).map(segment => Segment { ..segment, hold: 900 })
+  whole = fired(segments, carried_out(segments))
+  holds = whole.outcomes.filter(outcome => outcome.stage is :hold(_))
+  span = holds[Int(pick) % holds.size].span
+  piece = needing(segments.map(segment => segment.name[..]))
+  for start in span.start - apart..=span.end by 3 {
+    expect rate(with_run(whole, start, start + apart), piece) != :underfired
+  }
+}
+
+// The kiln is within tolerance from minute 475 to 481, and the hold was due at 480.
+test "a skipped hold stays missed, unless a line at its place is long enough to hide it" {
+  (start, apart) = (each(460..490), each(2, 6, 10, 15))
+  may_hide_it = apart == 15 and (475 <= start <= 480 or 480 <= start + apart <= 481)
+  expect rate(with_run(skipped_firing(), start, start + apart), glazed_mug())
+    == if may_hide_it { :uncertain } else { :underfired }
 }

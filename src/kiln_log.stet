@@ -117,6 +117,12 @@ pub fn KilnLog.redrawn(self, max_gap: Seconds?) -> KilnLog {
   KilnLog { ..self, readings: drawn.readings, intervals: drawn.intervals, ripples }
 }
 
+// The unmended intervals that reach into this time, or touch either end of it.
+pub fn KilnLog.unmended_around(self, start: Seconds, end: Seconds) -> [Interval] {
+  later = @unmended[@unmended.partition_point(interval => interval.end.time < start)..]
+  later[..later.partition_point(interval => interval.start.time <= end)]
+}
+
 // The ends of these intervals, and a reading at each of the times, which lie inside them in order.
 fn draw_lines(lines: [Interval], times: [Seconds], max_gap: Seconds?) -> List<Reading> {
   var readings: List<Reading> = [lines[0].start], next = 0

@@ -84,6 +84,7 @@ pub fn hold_time(
     == seconds_held(hold, log.intervals[span.start..span.end], climbing_back, tolerances)
   claim result.at_least <= result.at_most
   claim result.at_most <= seconds_possible(hold, log.intervals, log.ripples, tolerances)
+    or result.at_most <= seconds_possible(hold, log.unmended, log.ripples, tolerances)
     or (cut_off and result.at_most == hold.seconds)
   claim if cut_off { result.at_most >= hold.seconds }
   claim is_under(result.at_most + 1, hold, span, widest, log, tolerances)
@@ -91,18 +92,33 @@ pub fn hold_time(
   blurred = with_blurred_ends(span, hold, log, tolerances)
   (start, end) = (min(widest.start, blurred.start), max(widest.end, blurred.end))
   with_neighbors = log.intervals[max(start - 1, 0)..min(end + 1, log.intervals.size)]
-  floor = lowest_reading(hold, with_neighbors, log.ripples, tolerances)
-  logged = with_neighbors.sum(interval => {
-    may_be_held = interval.is_gap(tolerances.max_gap) or interval.hottest() >= floor
-    if may_be_held { interval.seconds() } else { 0 }
-  })
+  logged = possible_seconds(hold, with_neighbors, log.ripples, tolerances)
+
+  // A line over false readings cuts the corner at a hold's end, which mustn't rule the hold out.
+  unmended = log.unmended_around(log.readings[start].time, log.readings[end].time)
+  most = max(logged, possible_seconds(hold, unmended, log.ripples, tolerances))
 
   prove logged == seconds_around(hold, start, end, log, tolerances)
   proof bounds_all_within(hold, span, climbing_back, start, end, log, tolerances)
   HoldTime {
     at_least: confirmed_seconds(hold, span, climbing_back, log, tolerances),
-    at_most: if cut_off { max(logged, hold.seconds) } else { logged },
+    at_most: if cut_off { max(most, hold.seconds) } else { most },
   }
+}
+
+fn possible_seconds(
+  hold: Hold,
+  intervals: [Interval],
+  ripples: Bool,
+  tolerances: Tolerances,
+) -> Int {
+  claim result == seconds_possible(hold, intervals, ripples, tolerances)
+
+  floor = lowest_reading(hold, intervals, ripples, tolerances)
+  intervals.sum(interval => {
+    may_be_held = interval.is_gap(tolerances.max_gap) or interval.hottest() >= floor
+    if may_be_held { interval.seconds() } else { 0 }
+  })
 }
 
 pub fn confirmed_seconds(

@@ -189,12 +189,15 @@ pub spec fn rules_out_a_hold(firing: Firing, piece: Piece) -> Bool {
   }
 }
 
-// Whether even the whole log has too little time at the temperature of a hold that's needed.
+// Whether even the whole log has too little time at the temperature of a hold that's needed,
+// with or without its false readings.
 pub spec fn has_no_time_for_a_hold(firing: Firing, piece: Piece) -> Bool {
   any outcome in firing.outcomes {
     outcome.stage is :hold(hold)
       and not may_be_unlogged(firing, piece, outcome)
       and seconds_possible(hold, firing.log.intervals, firing.log.ripples, firing.tolerances)
+        < piece.seconds_needed(hold, firing.schedule, firing.tolerances)
+      and seconds_possible(hold, firing.log.unmended, firing.log.ripples, firing.tolerances)
         < piece.seconds_needed(hold, firing.schedule, firing.tolerances)
   }
 }
