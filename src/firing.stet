@@ -73,7 +73,9 @@ pub type Firing {
   claim @heat == @outcomes.sum(outcome => outcome.heat)
   claim every reading in @log.readings { reading.temperature <= @peak }
   claim any reading in @log.readings { reading.temperature == @peak }
-  claim if has_gap_near(@log, min(@peak, @schedule.peak), @tolerances) { @unknowns.size > 0 }
+  claim if has_gap_near(@log.intervals, min(@peak, @schedule.peak), @tolerances) {
+    @unknowns.size > 0
+  }
   claim if @peak + @shelf.offset > @rates.top().temperature { @unknowns.size > 0 }
   claim every unknown in @unknowns {
     match unknown {
@@ -87,10 +89,10 @@ pub type Firing {
   }
   claim every outcome in @outcomes { outcome.span.end <= @log.intervals.size }
 
-// Whether the log has a long gap with either end near this temperature, or above it.
-pub spec fn has_gap_near(log: KilnLog, peak: Temperature, tolerances: Tolerances) -> Bool {
+// Whether there is a long gap with either end near this temperature, or above it.
+pub spec fn has_gap_near(intervals: [Interval], peak: Temperature, tolerances: Tolerances) -> Bool {
   floor = peak.units - tolerances.near_peak.units
-  any gap in log.intervals {
+  any gap in intervals {
     gap.end.time - gap.start.time > tolerances.max_gap
       and (gap.start.temperature.units >= floor or gap.end.temperature.units >= floor)
   }
@@ -125,9 +127,17 @@ pub fn Firing.new(
   take rates: MaturityTable,
   tolerances: Tolerances = Tolerances {},
 ) -> Firing {
-  claim identical(result.schedule, old schedule) and identical(result.log, old log)
+  claim identical(result.schedule, old schedule)
   claim identical(result.rates, old rates) and result.tolerances == tolerances
   claim result.shelf == at_thermocouple
+  claim identical(result.log, old log)
+    or ((old log).unmended.any(interval => interval.is_gap(tolerances.max_gap))
+      and identical(result.log, (old log).redrawn(tolerances.max_gap)))
+
+  // No line hides a gap near the peak.
+  claim if has_gap_near((old log).unmended, min(result.peak, result.schedule.peak), tolerances) {
+    result.unknowns.size > 0
+  }
 
   drawn = firing_on(at_thermocouple, schedule, Frozen.of(log), rates, tolerances)
   if not drawn.log.unmended.any(interval => interval.is_gap(tolerances.max_gap)) { return drawn }
@@ -145,6 +155,7 @@ pub fn Firing.new(
 fn are_rated_alike(drawn: Firing, with_gaps: Firing) -> Bool {
   with_gaps.unknowns.is_empty()
     and drawn.unknowns.is_empty()
+    and drawn.peak == with_gaps.peak
     and drawn.tail == with_gaps.tail
     and hold_times(drawn) == hold_times(with_gaps)
     and most_gap_heat(drawn) == most_gap_heat(with_gaps)

@@ -1,4 +1,6 @@
 // What the kiln did: its readings, and the intervals between them.
+part proofs/kiln_log
+
 import ./ripple { has_ripple, ripples_as_rounded }
 import ./units { Seconds, Temperature }
 
@@ -25,9 +27,20 @@ pub fn Interval.is_gap(self, max_gap: Seconds) -> Bool {
 // The reading on the straight line between its ends, to the nearest hundredth of a degree.
 fn Interval.reading_at(self, time: Seconds) -> Reading {
   require @start.time < time < @end.time
+  claim result.time == time and is_on_line(result, @start, @end)
 
   weighted = @start.temperature * (@end.time - time) + @end.temperature * (time - @start.time)
   Reading { time, temperature: weighted.div(@seconds(), :half_even) }
+}
+
+// Whether a reading is within half a hundredth of the line between two others, and never hotter or
+// cooler than both.
+pub spec fn is_on_line(reading: Reading, start: Reading, end: Reading) -> Bool {
+  (low, high, here) = (start.temperature.units, end.temperature.units, reading.temperature.units)
+  length = end.time - start.time
+  start.time <= reading.time <= end.time
+    and min(low, high) <= here <= max(low, high)
+    and ((here - low) * length - (high - low) * (reading.time - start.time)).abs() * 2 <= length
 }
 
 pub type KilnLog {
@@ -47,6 +60,11 @@ pub type KilnLog {
     interval.start == @readings[at] and interval.end == @readings[at + 1]
   }
   claim in_order(@readings)
+  claim are_joined(@unmended)
+
+spec fn are_joined(intervals: [Interval]) -> Bool {
+  every at in 1..intervals.size { intervals[at - 1].end == intervals[at].start }
+}
 
 pub spec fn in_order(readings: [Reading]) -> Bool {
   every later in 0..readings.size {
@@ -64,6 +82,7 @@ pub fn KilnLog.new(readings: [Reading], last_missed: Seconds = 0) -> KilnLog fai
     == (readings.size >= 2
       and every at in 1..readings.size { readings[at - 1].time < readings[at].time })
   claim if succeeds { result.readings == readings }
+  claim if succeeds { result.false_count == 0 and result.unmended.is_empty() }
   claim if succeeds {
     result.unread_tail >= last_missed - readings[readings.size - 1].time
   }
@@ -82,19 +101,40 @@ pub fn KilnLog.new(readings: [Reading], last_missed: Seconds = 0) -> KilnLog fai
 // Puts each false reading on the line between the nearest good ones. One that has no good reading
 // before it, or none after it, was missed. An error's `reading` counts the entries.
 pub fn KilnLog.mended(entries: [Entry], last_missed: Seconds = 0) -> KilnLog fails LogError {
-  first = entries.find_where(entry => entry.temperature is not none) else fail :too_short
-  last = entries.find_last_where(entry => entry.temperature is not none) else fail :too_short
-  var good = List<Reading>(), false_times = List<Seconds>()
-  for at in first..last + 1 {
-    Entry { time, temperature } = entries[at]
-    if at > first and time <= entries[at - 1].time { fail :out_of_order(at) }
-    if temperature is some(real) {
-      good.push(Reading { time, temperature: real })
-    } else {
-      false_times.push(time)
+  spec real = good_readings(entries)
+
+  claim if succeeds {
+    result.false_count == entries.count(entry => entry.temperature is none)
+  }
+
+  claim if succeeds {
+    every reading in real { result.readings.has(reading) }
+  }
+
+  claim if succeeds {
+    every reading in result.readings {
+      any at in 1..real.size { is_on_line(reading, real[at - 1], real[at]) }
     }
   }
 
+  claim if succeeds and result.false_count == 0 { result.unmended.is_empty() }
+  claim if succeeds and result.unmended.is_empty() { result.readings == real }
+  claim if succeeds and not result.unmended.is_empty() {
+    result.unmended.size == real.size - 1 and every at, interval in result.unmended {
+      interval.start == real[at] and interval.end == real[at + 1]
+    }
+  }
+
+  first = entries.find_where(entry => entry.temperature is not none) else fail :too_short
+  last = entries.find_last_where(entry => entry.temperature is not none) else fail :too_short
+  for at in first + 1..last + 1 {
+    if entries[at].time <= entries[at - 1].time { fail :out_of_order(at) }
+  }
+
+  good =
+    entries.filter_map(entry => Reading { time: entry.time, temperature: try entry.temperature })
+  false_times =
+    entries[first..last].filter(entry => entry.temperature is none).map(entry => entry.time)
   ran_until = entries[last..].map(entry => entry.time).max() else panic("last is an entry")
   log = KilnLog {
     ..KilnLog.new(good, max(last_missed, ran_until)),
@@ -102,33 +142,67 @@ pub fn KilnLog.mended(entries: [Entry], last_missed: Seconds = 0) -> KilnLog fai
   }
 
   if false_times.is_empty() { return log }
+  prove log.false_count > 0
   KilnLog { ..log, false_times, unmended: log.intervals }.redrawn(max_gap: none)
+}
+
+pub spec fn good_readings(entries: [Entry]) -> [Reading] {
+  entries.filter_map(entry => Reading { time: entry.time, temperature: try entry.temperature })
 }
 
 // The same log, with no line drawn between good readings that are over `max_gap` apart.
 pub fn KilnLog.redrawn(self, max_gap: Seconds?) -> KilnLog {
+  claim result.false_count == @false_count and result.unmended == @unmended
+  claim if not @unmended.is_empty() {
+    has_ends(result.readings, @unmended) and stays_on(result.readings, @unmended)
+  }
+
+  claim every gap in @unmended {
+    if max_gap is some(longest) and gap.is_gap(longest) { result.intervals.has(gap) }
+  }
+
   if @unmended.is_empty() { return self }
   drawn = KilnLog.new(draw_lines(@unmended, @false_times, max_gap)) catch _ {
     panic("the lines and their times are in order")
   }
 
+  proof gaps_are_intervals(drawn, @unmended, max_gap)
   good = [@unmended[0].start] + @unmended.map(interval => interval.end)
   ripples = ripples_as_rounded(drawn.readings, good)
   KilnLog { ..self, readings: drawn.readings, intervals: drawn.intervals, ripples }
 }
 
-// The unmended intervals that reach into this time, or touch either end of it.
-pub fn KilnLog.unmended_around(self, start: Seconds, end: Seconds) -> [Interval] {
-  later = @unmended[@unmended.partition_point(interval => interval.end.time < start)..]
-  later[..later.partition_point(interval => interval.start.time <= end)]
+// Where the unmended intervals that reach into this time, or touch it, start and end.
+pub fn KilnLog.unmended_around(self, start: Seconds, end: Seconds) -> (Int, Int) {
+  claim 0 <= result.0 <= result.1 <= @unmended.size
+
+  first = @unmended.partition_point(interval => interval.end.time < start)
+  (first, first + @unmended[first..].partition_point(interval => interval.start.time <= end))
 }
 
 // The ends of these intervals, and a reading at each of the times, which lie inside them in order.
 fn draw_lines(lines: [Interval], times: [Seconds], max_gap: Seconds?) -> List<Reading> {
+  proved require lines.size > 0 and are_joined(lines)
+  claim has_ends(result, lines) and stays_on(result, lines)
+  claim keeps_gaps(result, lines, max_gap)
+
   var readings: List<Reading> = [lines[0].start], next = 0
-  for line in lines {
+  for done, line in lines {
+    invariant readings.size > 0
+      and readings[readings.size - 1]
+        == if done == 0 { lines[0].start } else { lines[done - 1].end }
+    invariant has_ends(readings, lines[..done])
+    invariant stays_on(readings, lines)
+    invariant keeps_gaps(readings, lines[..done], max_gap)
+
     is_gap = max_gap is some(longest) and line.is_gap(longest)
     while next < times.size and times[next] < line.end.time {
+      invariant readings.size > 0 and readings.has(line.start)
+      invariant if is_gap { readings[readings.size - 1] == line.start }
+      invariant has_ends(readings, lines[..done])
+      invariant stays_on(readings, lines)
+      invariant keeps_gaps(readings, lines[..done], max_gap)
+
       if not is_gap { readings.push(line.reading_at(times[next])) }
       next += 1
     }

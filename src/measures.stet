@@ -95,11 +95,19 @@ pub fn hold_time(
   logged = possible_seconds(hold, with_neighbors, log.ripples, tolerances)
 
   // A line over false readings cuts the corner at a hold's end, which mustn't rule the hold out.
-  unmended = log.unmended_around(log.readings[start].time, log.readings[end].time)
-  most = max(logged, possible_seconds(hold, unmended, log.ripples, tolerances))
+  (since, until) = log.unmended_around(log.readings[start].time, log.readings[end].time)
+  most = max(logged, possible_seconds(hold, log.unmended[since..until], log.ripples, tolerances))
 
   prove logged == seconds_around(hold, start, end, log, tolerances)
   proof bounds_all_within(hold, span, climbing_back, start, end, log, tolerances)
+  proof wider_is_no_shorter(
+    hold,
+    log.unmended,
+    log.ripples,
+    (since, until),
+    (0, log.unmended.size),
+    tolerances,
+  )
   HoldTime {
     at_least: confirmed_seconds(hold, span, climbing_back, log, tolerances),
     at_most: if cut_off { max(most, hold.seconds) } else { most },

@@ -39,7 +39,7 @@ pub fn rate(firing: Firing, piece: Piece) -> Rating fails NoSuchHold {
       and needs.any(need => not firing.schedule.has_hold(need.name)))
   claim if succeeds { (result == :overfired) == is_overfired }
 
-  claim if succeeds and has_gap_near(firing.log, peak, firing.tolerances) {
+  claim if succeeds and has_gap_near(firing.log.intervals, peak, firing.tolerances) {
     result == if is_overfired { :overfired } else { :uncertain }
   }
 

@@ -20,8 +20,15 @@ proof fn bounds_all_within(
       <= most
       <= seconds_possible(hold, log.intervals, log.ripples, tolerances)
   } by {
-    wider_is_no_shorter(hold, log, (span.start, span.end), outer, tolerances)
-    wider_is_no_shorter(hold, log, outer, (0, log.intervals.size), tolerances)
+    wider_is_no_shorter(hold, log.intervals, log.ripples, (span.start, span.end), outer, tolerances)
+    wider_is_no_shorter(
+      hold,
+      log.intervals,
+      log.ripples,
+      outer,
+      (0, log.intervals.size),
+      tolerances,
+    )
   }
 
   claim every first in start..span.start + 1 {
@@ -29,7 +36,14 @@ proof fn bounds_all_within(
       seconds_around(hold, first, last, log, tolerances) <= most
     }
   } by {
-    wider_is_no_shorter(hold, log, around(first, last, log), outer, tolerances)
+    wider_is_no_shorter(
+      hold,
+      log.intervals,
+      log.ripples,
+      around(first, last, log),
+      outer,
+      tolerances,
+    )
   }
 }
 
@@ -38,21 +52,22 @@ spec fn around(first: Int, last: Int, log: KilnLog) -> (Int, Int) {
   (max(first - 1, 0), min(last + 1, log.intervals.size))
 }
 
-// Each stretch is the start and end of some of the log's intervals.
+// Each stretch is the start and end of some of the intervals.
 proof fn wider_is_no_shorter(
   hold: Hold,
-  log: KilnLog,
+  intervals: [Interval],
+  ripples: Bool,
   inner: (Int, Int),
   outer: (Int, Int),
   tolerances: Tolerances,
 ) {
-  require 0 <= outer.0 <= inner.0 <= inner.1 <= outer.1 <= log.intervals.size
-  claim seconds_possible(hold, log.intervals[inner.0..inner.1], log.ripples, tolerances)
-    <= seconds_possible(hold, log.intervals[outer.0..outer.1], log.ripples, tolerances)
+  require 0 <= outer.0 <= inner.0 <= inner.1 <= outer.1 <= intervals.size
+  claim seconds_possible(hold, intervals[inner.0..inner.1], ripples, tolerances)
+    <= seconds_possible(hold, intervals[outer.0..outer.1], ripples, tolerances)
 
   floor = hold.target.units - tolerances.temperature.units
-  touches_no_less(floor, floor, log.intervals, inner, outer, tolerances.max_gap)
-  touches_no_less(floor, floor - 100, log.intervals, inner, outer, tolerances.max_gap)
+  touches_no_less(floor, floor, intervals, inner, outer, tolerances.max_gap)
+  touches_no_less(floor, floor - 100, intervals, inner, outer, tolerances.max_gap)
 }
 
 proof fn touches_no_less(
