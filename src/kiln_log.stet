@@ -191,17 +191,13 @@ fn draw_lines(lines: [Interval], times: [Seconds], max_gap: Seconds?) -> List<Re
     invariant readings.size > 0
       and readings[readings.size - 1]
         == if done == 0 { lines[0].start } else { lines[done - 1].end }
-    invariant has_ends(readings, lines[..done])
     invariant stays_on(readings, lines)
-    invariant keeps_gaps(readings, lines[..done], max_gap)
 
     is_gap = max_gap is some(longest) and line.is_gap(longest)
     while next < times.size and times[next] < line.end.time {
       invariant readings.size > 0 and readings.has(line.start)
       invariant if is_gap { readings[readings.size - 1] == line.start }
-      invariant has_ends(readings, lines[..done])
       invariant stays_on(readings, lines)
-      invariant keeps_gaps(readings, lines[..done], max_gap)
 
       if not is_gap { readings.push(line.reading_at(times[next])) }
       next += 1

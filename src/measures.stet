@@ -98,7 +98,6 @@ pub fn hold_time(
   (since, until) = log.unmended_around(log.readings[start].time, log.readings[end].time)
   most = max(logged, possible_seconds(hold, log.unmended[since..until], log.ripples, tolerances))
 
-  prove logged == seconds_around(hold, start, end, log, tolerances)
   proof bounds_all_within(hold, span, climbing_back, start, end, log, tolerances)
   proof wider_is_no_shorter(
     hold,

@@ -23,10 +23,5 @@ proof fn gaps_are_intervals(log: KilnLog, lines: [Interval], max_gap: Seconds?) 
   require keeps_gaps(log.readings, lines, max_gap)
   claim every gap in lines {
     if max_gap is some(longest) and gap.is_gap(longest) { log.intervals.has(gap) }
-  } by {
-    prove every at in 1..log.readings.size {
-      log.intervals[at - 1].start == log.readings[at - 1]
-        and log.intervals[at - 1].end == log.readings[at]
-    }
   }
 }

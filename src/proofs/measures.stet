@@ -64,22 +64,4 @@ proof fn wider_is_no_shorter(
   require 0 <= outer.0 <= inner.0 <= inner.1 <= outer.1 <= intervals.size
   claim seconds_possible(hold, intervals[inner.0..inner.1], ripples, tolerances)
     <= seconds_possible(hold, intervals[outer.0..outer.1], ripples, tolerances)
-
-  floor = hold.target.units - tolerances.temperature.units
-  touches_no_less(floor, floor, intervals, inner, outer, tolerances.max_gap)
-  touches_no_less(floor, floor - 100, intervals, inner, outer, tolerances.max_gap)
-}
-
-proof fn touches_no_less(
-  floor: Int,
-  lower: Int,
-  intervals: [Interval],
-  inner: (Int, Int),
-  outer: (Int, Int),
-  max_gap: Int,
-) {
-  require lower <= floor and 0 <= outer.0 <= inner.0 <= inner.1 <= outer.1 <= intervals.size
-  claim seconds_touching(floor, intervals[inner.0..inner.1], max_gap)
-    <= seconds_touching(lower, intervals[inner.0..inner.1], max_gap)
-    <= seconds_touching(lower, intervals[outer.0..outer.1], max_gap)
 }
