@@ -2,7 +2,7 @@
 
 ## Open questions about the spec
 1. **Should a line be drawn over false readings however long they last?** The ticket sets no limit, but an hour of them at the peak would then confirm a hold, or overfire a piece, on a guess. Rules 3, 4, 5 and 10 outrank that. So if the good readings on either side are over `--max-gap` apart, it's a gap, unless no rating could depend on it.
-2. **May a line underfire a piece by cutting the corner off a hold?** A line from inside a hold to the cooling after it ends the hold early. Rule 7 outranks that. So the hold is still allowed the time that it would be with those rows blank, and the piece can be uncertain where the line alone says underfired.
+2. **May a line underfire a piece by cutting the corner off a hold?** A line from inside a hold to the cooling after it ends the hold early. Rule 7 outranks that. So all the time between those two good readings may be the hold's, as with blank rows, and the piece can be uncertain where the line alone says underfired. README.md gives two rare cases in which a line still misleads about a hold.
 
 ## Rules that must always hold
 1. Every interval of my log belongs to exactly one stage, and the stages come in the order that I programmed.
@@ -60,6 +60,6 @@
 - Every reading that isn't false counts toward the heat and the peak, even a lone spike. Temperatures are rounded to a hundredth of a degree, those on a line included, and times are cut to the second.
 - A reading is compared with `--min-reading` and `--max-reading` before it's rounded, so 1400.004 is above 1400. The two may be equal. A number that's no temperature, and that neither limit makes false, is refused.
 - A false reading between good ones has to be in order, like any other. The time of one at either end is checked only as a blank row's is.
-- A log whose good readings are all whole degrees is in whole degrees when it's checked for ripple, whatever fractions its lines have.
+- A log whose good readings are all whole degrees is in whole degrees when it's checked for ripple, whatever fractions its lines have. A bend at such a fraction has to be over a degree.
 - These are refused: readings that are out of order or in the same second, a maturity rate that falls, a repeated segment name, a needed hold that the schedule lacks, and an empty load.
 - The schedule, the pieces, the chart and the shelves may have a `note` column, and no other extra one. Extra columns in the log and the maturity table are ignored.

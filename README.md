@@ -60,8 +60,30 @@ Each is CSV with a header. Any temperature scale will do if all four share it, b
 | `--near-peak DEGREES` | 100 | A gap this close to the peak could hide anything |
 | `--max-overshoot DEGREES` | 30 | Time further above a hold's target doesn't confirm it, unless it's within tolerance |
 | `--cooling DEGREES` | 100 | After the log ends, the kiln is taken to cool by this much an hour |
+| `--min-reading DEGREES` | | A logged temperature below this is false, as below |
+| `--max-reading DEGREES` | | So is one above this |
 
 Log often around a short hold, or note its start and end. Readings five minutes apart can seldom confirm a hold of ten, and the rating is then uncertain.
+
+## False readings
+A logger that loses its thermocouple may write 0, 2047 or 9999 in place of the temperature. With `--min-reading 1 --max-reading 1400`, or either alone, any number outside the limits is **false**. One that's exactly at a limit is good. The limits apply to the log as written, before any shelf's offset.
+
+A false reading takes the temperature on the straight line between the nearest good readings before and after it. Stages, holds, heat, the peak, shelves and ratings then go by that. One with no good reading before it, or none after it, is treated as a blank row. The report counts them all, but not the blank rows:
+
+```
+Peak 1220°, recorded heat 87.47
+False readings: 3
+```
+
+A limit that isn't a temperature, a minimum above the maximum, a log with fewer than two good readings and a temperature that isn't a number are refused.
+
+A line is only a guess, so there are two things that it can't do:
+- **It can't hide a gap.** If the good readings on either side are over `--max-gap` apart, the false ones between them are counted and left blank. Near the peak, that leaves every piece uncertain, unless it's already overfired. With readings ten minutes apart, one false reading is enough. Such long lines are drawn only if no rating could depend on any of them: they're too cool to give heat even on a shelf that's 200° hotter, they change no hold's time, and the firing's heat has a known bound.
+- **It can't take a hold's time away.** A line from inside a hold to the ramp beside it cuts the corner, so the hold seems shorter than it was. If either end of that line is hot enough, all of its time may be the hold's. If that could make up the rest, the piece is uncertain and not underfired.
+
+The rule's limits are these:
+- A line between two good readings within tolerance can be level, and pass for a hold, even if the kiln only rose to its target and fell back between them. That takes slow ramps, a short hold, and false readings for about as long as the hold.
+- A line from an overshoot into the next climb can hide that the kiln came back. The overshoot is then taken for that climb, and the hold can still be called missed.
 
 ## Cones and shelves
 Here is the same firing, with pieces that are labeled in cones and stood on three shelves:
@@ -154,7 +176,7 @@ The rule's limits are these:
 ## When the readings ripple
 A log ripples if its readings keep bending one way and then the other, by more than rounding explains. No single reading is then trusted to begin or end a hold. The rule is that **a rippling hold runs from where a straight line through its ramp meets a level line through the hold**, or meets the target if that's sooner, and likewise at its end. Each line is a best fit, over the ramp's nearest 7°. The kiln has leveled off only if it stayed for as long as that ramp takes over 2°.
 
-The rest of the time beside the hold that's within tolerance, or a degree outside it, may be the hold's. So a hold that was skipped beside a slow ramp is usually uncertain, and it's underfired if even that time is too little. The heat and the peak always come from the readings as they were logged.
+The rest of the time beside the hold that's within tolerance, or a degree outside it, may be the hold's. So a hold that was skipped beside a slow ramp is usually uncertain, and it's underfired if even that time is too little. The heat and the peak never come from the fit.
 
 **The rule's limit is a degree of ripple either way, on ramps of 15° an hour or more, for a hold of 15 minutes or more that's read each minute.** Even then, random ripple can move each end of a hold by a few minutes. In simulated firings beside a ramp of 15° an hour, about one in ten holds of just 15 minutes was uncertain, and one in thirty holds of 10 minutes passed for 15. Beyond the limit:
 - A skipped hold can pass under more ripple, beside slower ramps, if it's shorter, or if the readings are further apart. It can also pass under a wave that takes over a quarter of an hour, which looks like a kiln that really paused.
@@ -181,6 +203,18 @@ pub fn is_mug_done(schedule: Str, log: Str, maturity: Str) -> Bool {
 
 `Schedule.new`, `KilnLog.new` and `MaturityTable.new` take values in place of CSV. The last argument of `Firing.new` can set any of the options, as in `Tolerances { max_overshoot: 20, cooling: 150 }`. `firing.outcomes` says how each stage went, and `report.report` writes the text above.
 
+For a logger that writes false readings:
+
+```stet
+import ./kiln_log { KilnLog }
+import ./log_file { read_log }
+import ./reading_limits { ReadingLimits }
+
+pub fn read_real_log(log: Str) -> KilnLog { read_log(log, ReadingLimits { min: 1, max: 1400 }) }
+```
+
+`KilnLog.mended` takes values in place of CSV: an `Entry` for each row, with no temperature if it's false, which `limits.rule_out` tells. `log.false_count` counts those. The log has every line drawn, and `Firing.new` takes out the ones that would hide a gap.
+
 For cones and shelves:
 
 ```stet
@@ -201,6 +235,13 @@ pub fn report_by_shelf(firing: Firing, cones_csv: Str, shelves_csv: Str, pieces_
 
 ## What's proved
 For any input that gets a verdict, once its files have been read:
+
+**False readings,** once they've been told from the good ones
+- Mending a log isn't given the false numbers, so they can't change it. It counts every false reading, and keeps every good one as it is. With none false, it has just the readings that were logged.
+- Any reading that it adds is on the line between the nearest good ones, to the nearest hundredth of a degree, and is never hotter or cooler than both.
+- If two good readings have only false ones between them, are over `--max-gap` apart, and either is near the logged or the planned peak, that's a long gap near the peak, as under "Ratings".
+
+The rest is about the log as it was mended.
 
 **Stages**
 - The schedule has each segment's ramp and hold, as programmed and in that order.
@@ -236,6 +277,8 @@ For any input that gets a verdict, once its files have been read:
 - A rating other than in range has a reason, and each reason names a stage.
 
 ## What's only tested
+- Which readings are false, and that each one between good readings gets its place on the line. On drawn firings: which false number was written never changes the report, and nor do limits that make no reading false.
+- Also on drawn firings: a long run of false readings gets the heat and the ratings that blank rows would, on any shelf. A short one near a served hold doesn't underfire a piece. Lines don't make straight ramps ripple.
 - Just where a hold begins and ends, within the bounds above. That takes in the fit to a rippling log, so no proof keeps a rippling ramp's last degrees within tolerance out of a hold. It also takes in that a hold doesn't end too soon, if it's in a rippling log or has more of the program after it. Ripple, or readings far apart, can move an end by a few minutes, which matters for a hold as short as five.
 - Just where a climb back ends, which in a rippling log is by the same fit, and one that follows a dip in an earlier stage.
 - Where one ramp ends and the next begins, and whether a log ripples, which is compared with a model.

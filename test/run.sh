@@ -3,10 +3,11 @@
 set -e
 example="$(dirname "$0")/../example"
 
-# Judges the example's load by this log, into the file out, and checks the exit code.
+# Judges the example's load by this log, into the file out, and checks the exit code. Any
+# options come in a third argument.
 judge() {
   code=0
-  "$PROGRAM" "$example/schedule.csv" "$1" "$example/maturity.csv" "$example/pieces.csv" \
+  "$PROGRAM" "$example/schedule.csv" "$1" "$example/maturity.csv" "$example/pieces.csv" $3 \
     > out 2>&1 || code=$?
   [ "$code" = "$2" ] || { echo "$1: expected exit code $2, but got $code: $(cat out)"; exit 1; }
 }
@@ -50,7 +51,19 @@ judge_shelves long.csv
 expect_line '  witness 6 fits; offsets from -27 to -11 would fit'
 expect_line 'planters: uncertain'
 
-# The same, from a logger that wavers by up to a degree.
+# The same, with two readings in every three false. Then with an hour of them at the peak.
+limits='--min-reading 1 --max-reading 1400'
+awk -F , 'NR % 3 == 2 || NR == 1 { print; next } { print $1 "," (NR % 3 ? 0 : 9999) }' \
+  long.csv > false.csv
+judge false.csv 1 "$limits"
+expect_line 'Peak 1220°, recorded heat 87.47'
+expect_line 'False readings: 666666'
+expect_line 'stoneware mugs: in range'
+sed '/^10:/s/,.*/,2047/' false.csv > unplugged.csv
+judge unplugged.csv 1 "$limits"
+expect_line 'stoneware mugs: uncertain'
+
+# The same firing, from a logger that wavers by up to a degree.
 awk -F , 'NR == 1 { print; next } { printf "%s,%.2f\n", $1, $2 + NR * 37 % 201 / 100 - 1 }' \
   long.csv > rippling.csv
 judge rippling.csv 1
