@@ -100,11 +100,12 @@ pub fn KilnLog.new(readings: [Reading], last_missed: Seconds = 0) -> KilnLog fai
 
 // Puts each false reading on the line between the nearest good ones. One that has no good reading
 // before it, or none after it, was missed. An error's `reading` counts the entries.
-pub fn KilnLog.mended(entries: [Entry], last_missed: Seconds = 0) -> KilnLog fails LogError {
-  spec real = good_readings(entries)
+pub fn KilnLog.mended(take entries: List<Entry>, last_missed: Seconds = 0) -> KilnLog
+    fails LogError {
+  spec real = good_readings(old entries)
 
   claim if succeeds {
-    result.false_count == entries.count(entry => entry.temperature is none)
+    result.false_count == (old entries).count(entry => entry.temperature is none)
   }
 
   claim if succeeds {
@@ -136,11 +137,11 @@ pub fn KilnLog.mended(entries: [Entry], last_missed: Seconds = 0) -> KilnLog fai
   false_times =
     entries[first..last].filter(entry => entry.temperature is none).map(entry => entry.time)
   ran_until = entries[last..].map(entry => entry.time).max() else panic("last is an entry")
-  log = KilnLog {
-    ..KilnLog.new(good, max(last_missed, ran_until)),
-    false_count: entries.size - good.size,
-  }
+  false_count = entries.size - good.size
 
+  // A long log's entries are freed here, so that its intervals can reuse the memory.
+  _ = take entries
+  log = KilnLog { ..KilnLog.new(good, max(last_missed, ran_until)), false_count }
   if false_times.is_empty() { return log }
   prove log.false_count > 0
   KilnLog { ..log, false_times, unmended: log.intervals }.redrawn(max_gap: none)

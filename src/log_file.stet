@@ -50,13 +50,8 @@ pub fn read_log(text: Str, limits: ReadingLimits = ReadingLimits {}) -> KilnLog 
     lines.push(rows.line())
   }
 
+  kind = if entries.any(entry => entry.temperature is none) { "good readings" } else { "readings" }
   KilnLog.mended(entries, last_missed) catch e {
-    kind = if entries.any(entry => entry.temperature is none) {
-      "good readings"
-    } else {
-      "readings"
-    }
-
     fail match e {
       :too_short => BadInput { line: none, message: "a log needs at least two {kind}" }
       :out_of_order(at) => BadInput { line: lines[at], message: not_later }
