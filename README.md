@@ -77,9 +77,9 @@ False readings: 3
 
 A limit that isn't a temperature, a minimum above the maximum, a log with fewer than two good readings and a temperature that isn't a number are refused.
 
-A line is only a guess, so there are two things that it can't do:
-- **It can't hide a gap.** If the good readings on either side are over `--max-gap` apart, the false ones between them are counted and left blank. Near the peak, that leaves every piece uncertain, unless it's already overfired. With readings ten minutes apart, one false reading is enough. Such long lines are drawn only if no rating could depend on any of them: they're too cool to give heat even on a shelf that's 200° hotter, they change no hold's time, and the firing's heat has a known bound.
-- **It can't take a hold's time away.** A line from inside a hold to the ramp beside it cuts the corner, so the hold seems shorter than it was. If either end of that line is hot enough, all of its time may be the hold's. If that could make up the rest, the piece is uncertain and not underfired.
+A line is only a guess, so there are two exceptions:
+- **A long run of false readings is a gap.** If the good readings on either side are over `--max-gap` apart, the false ones between them are counted and left blank. Near the peak, that leaves every piece uncertain, unless it's already overfired. With readings ten minutes apart, one false reading is enough. Such long lines are drawn only if no rating could depend on any of them: they're too cool to give heat even on a shelf that's 200° hotter, they change no hold's time, and the firing's heat has a known bound.
+- **The time under a line may be a hold's.** A line from inside a hold to the ramp beside it cuts the corner, so the hold seems shorter than it was. If either end of that line is hot enough, all of its time may be the hold's. If that could make up the rest, the piece is uncertain and not underfired.
 
 The rule's limits are these:
 - A line between two good readings within tolerance can be level, and pass for a hold, even if the kiln only rose to its target and fell back between them. That takes slow ramps, a short hold, and false readings for about as long as the hold.

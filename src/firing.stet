@@ -134,9 +134,10 @@ pub fn Firing.new(
     or ((old log).unmended.any(interval => interval.is_gap(tolerances.max_gap))
       and identical(result.log, (old log).redrawn(tolerances.max_gap)))
 
-  // No line hides a gap near the peak.
+  // No line hides a gap near the peak, so the shelves that share this log have it too.
   claim if has_gap_near((old log).unmended, min(result.peak, result.schedule.peak), tolerances) {
-    result.unknowns.size > 0
+    has_gap_near(result.log.intervals, min(result.peak, result.schedule.peak), tolerances)
+      and result.unknowns.size > 0
   }
 
   drawn = firing_on(at_thermocouple, schedule, Frozen.of(log), rates, tolerances)
