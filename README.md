@@ -234,23 +234,25 @@ pub fn report_by_shelf(firing: Firing, cones_csv: Str, shelves_csv: Str, pieces_
 `Chart.new` and `Shelves.new` take values in place of CSV. A piece's limits can be `:cones(chart.range("5", "6"))`, and a shelf's witness `Witness.named("6", chart)`. `firing.on(shelf)` is the firing as one shelf had it. A chart belongs to the maturity table that it was made with, and shelves to their firing.
 
 ## What's proved
-For any input that gets a verdict, once its files have been read:
+These hold for any input that gets a verdict, once its files have been read. They take the readings on trust, and a **gap** in them is over `--max-gap` between two readings. So the time before the first good reading is no gap, and gets no heat. Nor are blank or false rows after the last one, and how much heat is allowed after the log is only tested.
 
 **False readings,** once they've been told from the good ones
-- Mending a log isn't given the false numbers, so they can't change it. It counts every false reading, and keeps every good one as it is. With none false, it has just the readings that were logged.
-- Any reading that it adds is on the line between the nearest good ones, to the nearest hundredth of a degree, and is never hotter or cooler than both.
+- The false numbers are dropped before any line is drawn, so they can't change one.
+- Every false reading is counted, and every good one is kept as it is. With none false, the log has just the readings that were logged.
+- Any reading that's added is on the line between the nearest good ones, to the nearest hundredth of a degree, and is never hotter or cooler than both.
 - If two good readings have only false ones between them, are over `--max-gap` apart, and either is near the logged or the planned peak, that's a long gap near the peak, as under "Ratings".
 
-The rest is about the log as it was mended.
+From here on, a reading on a line counts as a real one. It can confirm a hold, and its heat is recorded heat.
 
-**Stages**
+**Stages,** where a smooth log is one that doesn't ripple
 - The schedule has each segment's ramp and hold, as programmed and in that order.
 - Every logged interval belongs to exactly one stage, in schedule order.
 - In a smooth log, a hold doesn't begin until its ramp has reached the target, has got no nearer for three minutes within tolerance, or has come its nearest before giving out or going back by more than the tolerance. It has begun by the first reading that reaches the target.
-- In a smooth log, a hold's last reading isn't part of the cooling or the climb after it. If it ends past its target that way, the kiln had got no further out for three minutes, or else it then left so quickly that it could still have been at the target. A climb is left out of this if it's planned to stay within tolerance, if it stops there, or if another stage comes before it.
+- In a smooth log, a hold doesn't run on past its target into the cooling or the climb after it, with two exceptions: the kiln had got no further from the target for three minutes, or it then left so quickly that it could still have been at the target. Cooling from an overshoot down to the target, or climbing up to it, can still count as the hold. For a climb, this is proved only if it's the next stage, and leaves the tolerance both in the plan and in the log.
 - In a smooth log, a hold that ends the program lasts until the last reading at or above its target.
 - In a rippling log, a hold doesn't begin until its ramp has come within tolerance or given out, and has begun by the first reading that's over a degree past the target. It ends no later than a smooth log's could.
-- After a reading in a hold that's over a degree below the tolerance, a smooth log confirms no more of it until the kiln has reached the target, or has got no nearer for three minutes within tolerance. No time is left out as a climb back unless it follows such a reading, and the kiln hasn't reached the target since, or in a rippling log been over a degree past it.
+- After a reading in a hold that's over a degree below the tolerance, a smooth log confirms no more of it until the kiln has reached the target, or has got no nearer for three minutes within tolerance.
+- Time is left out as a climb back only after such a reading, and only until the kiln reaches the target. In a rippling log, that's until it's over a degree past it.
 
 **Heat,** at the thermocouple or on any shelf, whose offset is added to each reading
 - An interval's heat is its length times the table's mean rate between its two readings, with rates rounded down to a millionth. That's no less than its cooler end would give, and no more than its hotter end would.
@@ -265,7 +267,7 @@ The rest is about the log as it was mended.
 
 **Ratings,** each by the heat and temperature of the shelf that the piece names
 - A piece is overfired just when the recorded heat, or a reading, is over its limit, unless the recorded heat would have felled the cone after its shelf's witness. For a piece rated by cones, the heat is over its limit if it fells the cone after its last.
-- With a long gap that has either end near the logged or the planned peak, a reading above the table, or a witness that doesn't fit, every other piece is uncertain.
+- A piece that isn't overfired is uncertain if a gap has either end near the logged or the planned peak, if a reading is above the maturity table, or if its shelf's witness doesn't fit.
 - A piece is in range only if its heat is within its limits with or without what's allowed for gaps and after the log, and each hold stage that it needs has enough time at temperature. Time in a ramp stage, a dip or a gap, far above the target, or in a climb back as bounded above, never counts toward that, and nor does any cone, witness or offset.
 - A piece is underfired only if it has too little heat even with what's allowed for gaps and after the log, or if a hold that it needs is short even when it's allowed:
   - every interval of its stage that's a gap, or has either end hot enough;
@@ -273,7 +275,8 @@ The rest is about the log as it was mended.
   - in a rippling log, the time beside it that's within a degree of the tolerance;
   - one more interval at each end;
   - or its planned time, if the log starts or ends without the kiln moving by more than the tolerance from the stage's edge.
-- A piece isn't underfired unless it stays within its upper limit even with all that's allowed for gaps and after the log.
+- That doesn't prove that a served hold never underfires a piece. If readings are false or missing at the hold, its time can be given to the ramp beside it, and the hold called missed. REVIEWS.md has a case.
+- A piece isn't underfired unless it stays within its upper limit on heat, even with all that's allowed for gaps and after the log.
 - A rating other than in range has a reason, and each reason names a stage.
 
 ## What's only tested
