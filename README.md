@@ -234,13 +234,13 @@ pub fn report_by_shelf(firing: Firing, cones_csv: Str, shelves_csv: Str, pieces_
 `Chart.new` and `Shelves.new` take values in place of CSV. A piece's limits can be `:cones(chart.range("5", "6"))`, and a shelf's witness `Witness.named("6", chart)`. `firing.on(shelf)` is the firing as one shelf had it. A chart belongs to the maturity table that it was made with, and shelves to their firing.
 
 ## What's proved
-These hold for any input that gets a verdict, once its files have been read. They take the readings on trust, and a **gap** in them is over `--max-gap` between two readings. So the time before the first good reading is no gap, and gets no heat. Nor are blank or false rows after the last one, and how much heat is allowed after the log is only tested.
+These hold for any input that gets a verdict, once its files have been read. A **gap** here is a time of over `--max-gap` between two readings, so blank or false rows at either end of the log aren't one. No heat is allowed for before the first good reading, and how much is allowed after the last is only tested.
 
 **False readings,** once they've been told from the good ones
 - The false numbers are dropped before any line is drawn, so they can't change one.
 - Every false reading is counted, and every good one is kept as it is. With none false, the log has just the readings that were logged.
 - Any reading that's added is on the line between the nearest good ones, to the nearest hundredth of a degree, and is never hotter or cooler than both.
-- If two good readings have only false ones between them, are over `--max-gap` apart, and either is near the logged or the planned peak, that's a long gap near the peak, as under "Ratings".
+- If two good readings have only false ones between them, are over `--max-gap` apart, and either is near the logged or the planned peak, that's a gap near the peak, as under "Ratings".
 
 From here on, a reading on a line counts as a real one. It can confirm a hold, and its heat is recorded heat.
 
