@@ -1,0 +1,50 @@
+// Whole firings, whose log file was cut off while a row was being written.
+import ./firing { Firing }
+import ./helpers { full_firing, logged, mug, said }
+import ./log_file { read_log }
+import ./rating { rate }
+import ./reading_limits { ReadingLimits }
+import ./report { report }
+import ./units { clock_text }
+
+const real = ReadingLimits { min: 1, max: 1400 }
+const no_limits = ReadingLimits {}
+
+// The rows of `whole` as far as this minute, and then `rest`.
+fn ending(whole: Firing, minute: Int, rest: Str, limits: ReadingLimits = no_limits) -> Firing {
+  rows = logged(whole, 0, minute).log.readings
+    .map(reading => { "{clock_text(reading.time)},{reading.temperature}\n" })
+
+  Firing.new(
+    whole.schedule,
+    read_log("time,temperature\n{rows.join("")}{rest}", limits),
+    whole.rates,
+  )
+}
+
+const left_out = "The last row looks cut off, and was left out.\n"
+
+test "a number that's cut off doesn't pass an overfired bowl" {
+  firing = ending(full_firing(), 495, "8:16,{each("121", "12", "1")}", each(no_limits, real))
+  expect said(firing, mug(45, 70)).starts_with("uncertain; top hold: the log ended too soon")
+
+  text = report(firing, [])
+  expect text.contains("recorded heat 58.55\n{left_out}The log ends at 1220°, so a heat of 27.15 ")
+  expect text.replace(left_out, "") == report(ending(full_firing(), 495, "8:16,"), [])
+}
+
+test "nor underfire a mug whose hold was under way" {
+  expect rate(ending(full_firing(), 485, "8:06,121"), mug(45, 100)) == :uncertain
+}
+
+test "any other last row is read, with or without a line ending" {
+  (minute, row, shown) = each(
+    (614, "10:15,800.0", "  800°  12.93  ok\n"),
+    (615, "20:00,150", "  150°  12.93  has a gap\n"),
+    (495, "8:16,1216.5", "\nThe log ends at 1216.5°"),
+    (495, "8:16,0", "\nFalse readings: 1\nThe log ends at 1220°"),
+  )
+  text = report(ending(full_firing(), minute, row, real), [])
+  expect text.contains(shown) and not text.contains(left_out)
+  expect text == report(ending(full_firing(), minute, "{row}\n", real), [])
+}
