@@ -1,7 +1,11 @@
 // Whole firings, whose log file was cut off while a row was being written.
 import ./firing { Firing }
-import ./helpers { full_firing, logged, mug, said }
+import ./helpers {
+  Program, carried_out, fired, full_firing, logged, mug, needing, said, segments_of,
+}
 import ./log_file { read_log }
+import ./maturity { Maturity }
+import ./piece { Piece }
 import ./rating { rate }
 import ./reading_limits { ReadingLimits }
 import ./report { report }
@@ -47,4 +51,34 @@ test "any other last row is read, with or without a line ending" {
   text = report(ending(full_firing(), minute, row, real), [])
   expect text.contains(shown) and not text.contains(left_out)
   expect text == report(ending(full_firing(), minute, "{row}\n", real), [])
+}
+
+// The file stops after each byte of one row. One piece needs every hold, and two have a limit
+// that's just under the whole firing's heat.
+test "wherever a file is cut, it's refused, uncertain or rated as the whole log is" (
+  program: Program,
+  place: u16,
+) {
+  segments = segments_of(program)
+  whole = fired(segments, carried_out(segments))
+  held = segments.filter(segment => segment.hold > 0)
+  limit = Maturity.units(Int(whole.heat * 97 / 6000))
+  pieces = [
+    needing(held.map(segment => segment.name[..])),
+    Piece { ..mug(limit, 100_000), holds: :listed([]) },
+    Piece { ..mug(0, limit), holds: :listed([]) },
+  ]
+
+  last = whole.log.readings[160 + Int(place) % (whole.log.readings.size - 160)]
+  row = "{clock_text(last.time)},{last.temperature}"
+  for size in 0..=row.size {
+    firing = ending(whole, last.time / 60 - 1, row[..size]) catch _ {
+      expect not row[..size].has(',')
+      continue
+    }
+
+    for piece in pieces {
+      expect rate(firing, piece) == :uncertain or rate(firing, piece) == rate(whole, piece)
+    }
+  }
 }
