@@ -60,6 +60,7 @@
 - Every reading that isn't false counts toward the heat and the peak, even a lone spike. Temperatures are rounded to a hundredth of a degree, those on a line included, and times are cut to the second.
 - A reading is compared with `--min-reading` and `--max-reading` before it's rounded, so 1400.004 is above 1400. The two may be equal. A number that's no temperature, and that neither limit makes false, is refused.
 - A false reading between good ones has to be in order, like any other. The time of one at either end is checked only as a blank row's is.
+- A last row that looks cut off is judged by its rounded temperature, whichever column that's in. It still has to be later than the good reading before it, and doesn't count toward the two readings that a log needs.
 - A log whose good readings are all whole degrees is in whole degrees when it's checked for ripple, whatever fractions its lines have. A bend at such a fraction has to be over a degree.
 - These are refused: readings that are out of order or in the same second, a maturity rate that falls, a repeated segment name, a needed hold that the schedule lacks, and an empty load.
 - The schedule, the pieces, the chart and the shelves may have a `note` column, and no other extra one. Extra columns in the log and the maturity table are ignored.

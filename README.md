@@ -151,6 +151,19 @@ The rule's limits are these:
 - A log that ends in a dip looks like one that has left its hold, so the rest of that hold isn't allowed for.
 - A kiln that gave out, and is logged cooling well below where it stopped, is taken to have stayed off, in a later gap or after the log.
 
+## When the last row is cut off
+A logger that loses power while writing `8:16,1216.5` may leave `8:16,121`. A file can't show that for sure, so **the last row is treated as blank** if all of these hold:
+- It has no line ending.
+- Its reading isn't false.
+- The good reading before it is above zero, over twice as high, and at most `--max-gap` earlier.
+
+It isn't counted as a false reading. The report says `The last row looks cut off, and was left out.`
+
+The rule's limits are these:
+- A cut row is read as it stands if a line ending was added afterward, as an editor may do, or if the reading before it is too old, too low, or zero or below. So is one that lost only its fraction.
+- A whole last row with no line ending is left out if the kiln really fell by over half.
+- A row that's cut off before its temperature's column, or before a later one, is refused.
+
 ## Where a hold begins and ends
 A hold is confirmed from when the kiln reaches its target, or stops getting nearer within tolerance, until it sets off again. An overshoot doesn't pause its clock. Before a climb, the overshoot is confirmed if it stopped rising in the first half of the hold, or if it stopped within the hold's time and came back. A dip pauses the clock, and the hold carries on when the kiln comes back.
 
@@ -213,7 +226,7 @@ import ./reading_limits { ReadingLimits }
 pub fn read_real_log(log: Str) -> KilnLog { read_log(log, ReadingLimits { min: 1, max: 1400 }) }
 ```
 
-`KilnLog.mended` takes values in place of CSV: an `Entry` for each row, with no temperature if it's false, which `limits.rule_out` tells. `log.false_count` counts those. The log has every line drawn, and `Firing.new` takes out the ones that would hide a gap.
+`KilnLog.mended` takes values in place of CSV: an `Entry` for each row, with no temperature if it's false, which `limits.rule_out` tells. `log.false_count` counts those. The log has every line drawn, and `Firing.new` takes out the ones that would hide a gap. If you change `max_gap`, pass it to `read_log` too, which needs it to tell whether the last row was cut off. `log.has_cut_row` says so.
 
 For cones and shelves:
 
@@ -290,5 +303,6 @@ From here on, a reading on a line counts as a real one. It can confirm a hold, a
 - Also on drawn firings: a climb that outlasts a skipped hold doesn't confirm it, even if the kiln then falls back, and nor does a logger that wavers only slightly or seldom. A hold keeps its time through a dip of any depth. A steady climb back at 6° an hour or more confirms nothing, even in whole degrees, nor does one at 15° or more under ripple.
 - On drawn programs that climb and fall in any order: a long gap in which the kiln came near its peak leaves a piece uncertain, even if both its ends are cooler, or it's written as blank rows. Losing any one part of the log doesn't let a served hold underfire a piece.
 - How much heat is allowed after a log's end. On drawn programs, it's what a kiln that keeps to its plan goes on to give, and cutting the log short never changes one firm rating to another.
+- Whether the last row was cut off. On drawn programs, a file that's cut at any byte of a row is refused, uncertain or rated as the whole log is.
 - That a hotter offset never gives less heat after the log, and which offsets would fit a witness. On drawn firings, a shelf gets just the heat that the thermocouple would with the maturity table moved by its offset.
 - That a gap away from the peak leaves a plain answer; noticing a log that starts or ends near the peak; which reasons are given and which stages are blamed; ramp warnings; reading the files; and the report.

@@ -49,6 +49,7 @@ pub type KilnLog {
   pub readonly ripples: Bool,
   pub readonly unread_tail: Seconds,  // How long the logger ran on after its last reading.
   pub readonly false_count: Size = 0,
+  pub readonly has_cut_row: Bool = false,  // Whether its file's last row was left out as cut off.
 
   // The times of the false readings that have good ones on both sides. If there are any, `unmended`
   // has the intervals that the log would have with those rows blank.
@@ -100,8 +101,11 @@ pub fn KilnLog.new(readings: [Reading], last_missed: Seconds = 0) -> KilnLog fai
 
 // Puts each false reading on the line between the nearest good ones. One that has no good reading
 // before it, or none after it, was missed. An error's `reading` counts the entries.
-pub fn KilnLog.mended(take entries: List<Entry>, last_missed: Seconds = 0) -> KilnLog
-    fails LogError {
+pub fn KilnLog.mended(
+  take entries: List<Entry>,
+  last_missed: Seconds = 0,
+  has_cut_row: Bool = false,
+) -> KilnLog fails LogError {
   spec real = good_readings(old entries)
 
   claim if succeeds {
@@ -141,7 +145,7 @@ pub fn KilnLog.mended(take entries: List<Entry>, last_missed: Seconds = 0) -> Ki
 
   // A long log's entries are freed here, so that its intervals can reuse the memory.
   _ = take entries
-  log = KilnLog { ..KilnLog.new(good, max(last_missed, ran_until)), false_count }
+  log = KilnLog { ..KilnLog.new(good, max(last_missed, ran_until)), false_count, has_cut_row }
   if false_times.is_empty() { return log }
   prove log.false_count > 0
   KilnLog { ..log, false_times, unmended: log.intervals }.redrawn(max_gap: none)

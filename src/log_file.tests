@@ -66,3 +66,27 @@ test "limits excuse only the numbers outside them" {
   bad = each("ERR", "NaN", "inf", "-inf")
   expect refusal("0:00,{bad}", real) == "line 2: temperature must be {a_temperature}, not \"{bad}\""
 }
+
+fn is_cut(rows: Str) -> Bool {
+  read_log("time,temperature\n0:00,20\n{rows}", real).has_cut_row
+}
+
+test "a last row is cut off just if it has no line ending, and is under half of a recent reading" {
+  expect is_cut("0:01,100\n0:16,49.99")
+  expect not is_cut("0:01,100\n0:16,50")
+  expect not is_cut("0:01,100\n0:16:01,10")
+  expect not is_cut("0:01,100\n0:02,10{each("\n", "\r\n", "\n,", "\n0:03,", "\n0:03,0")}")
+  expect not read_log("time,temperature\n0:00,{each(0, -5)}\n0:01,-20").has_cut_row
+}
+
+test "that reading is the last good one, and the row isn't counted as false" {
+  log = limited("0:00,20\n0:01,100\n0:02,9999\n0:03,\n0:04,10")
+  expect log.has_cut_row and log.false_count == 1
+  expect log.readings.size == 2 and log.unread_tail == 180
+  expect not is_cut("0:01,100\n0:10,0\n0:17,10")
+}
+
+test "a row that's cut off is no reading, and one that's out of order is still refused" {
+  expect refusal("0:00,100\n0:01,10") == "a log needs at least two readings"
+  expect refusal("0:00,20\n0:02,100\n0:0{each(1, 2)},10") == "line 4: {not_later}"
+}

@@ -67,7 +67,7 @@ fn run(options: Options) -> Bool fails NoVerdict {
   limits = ReadingLimits { min: options.min_reading, max: options.max_reading }
   firing = Firing.new(
     load(options.schedule, read_schedule),
-    load(options.log, text => read_log(text, limits)),
+    load(options.log, text => read_log(text, limits, tolerances.max_gap)),
     load(options.maturity, read_maturity),
     tolerances,
   )

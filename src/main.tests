@@ -64,6 +64,15 @@ test "each option reaches the verdict" with scenarios {
   })
 }
 
+test "--max-gap says how recent a reading has to be, to show that the last row was cut off"
+    with scenarios {
+  with_tool(() => {
+    write_file("log", log_csv.replace("0:50,1000\n", "1:05,100"))
+    expect not run_command(files).stdout.contains("cut off")
+    expect run_command("{files} --max-gap 16").stdout.contains("\nThe last row looks cut off, ")
+  })
+}
+
 test "bad input gets a message that names its file, and no report" with scenarios {
   with_tool(() => {
     expect run_command("schedule lost maturity pieces") == refused("lost: no such file or folder")

@@ -55,6 +55,7 @@ fn stage_row(outcome: Outcome) -> List<Text> {
 fn summary(firing: Firing, chart: Chart?) -> Text {
   var text = "Peak {totals(firing, chart)}\n"
   if firing.log.false_count > 0 { text.add("False readings: {firing.log.false_count}\n") }
+  if firing.log.has_cut_row { text.add("The last row looks cut off, and was left out.\n") }
   last = firing.log.readings[firing.log.readings.size - 1].temperature
   if firing.tail_heat > 0 {
     allowed = heat_text(firing.tail_heat, :up)

@@ -10,7 +10,8 @@ pub BadInput is Shown {
   }
 }
 
-pub type Sheet { reader: csv.Reader }
+// `is_after_blank` is whether a blank row was skipped since the last one that wasn't.
+pub type Sheet { reader: csv.Reader, ends_in_newline: Bool, is_after_blank: Bool = false }
 
 pub fn Sheet.new(text: Str, required: [Str]) -> Sheet fails BadInput {
   var reader = csv.named_reader(text, ',') catch e { fail malformed(e) }
@@ -21,7 +22,7 @@ pub fn Sheet.new(text: Str, required: [Str]) -> Sheet fails BadInput {
     }
   }
 
-  Sheet { reader }
+  Sheet { reader, ends_in_newline: text.ends_with("\n") }
 }
 
 // Also refuses any other column, since misspelling an optional one would silently drop a limit.
@@ -41,9 +42,13 @@ pub fn Sheet.next(edit self) -> Bool fails BadInput {
   loop {
     has_row = @reader.next() catch e { fail malformed(e) }
     if not has_row { return false }
-    if @reader.row.any(cell => not cell.is_blank()) { return true }
+    @is_after_blank = @reader.row.all(cell => cell.is_blank())
+    if not @is_after_blank { return true }
   }
 }
+
+// Once `next` has returned false, whether the last row that it gave had a line ending.
+pub fn Sheet.is_last_row_ended(self) -> Bool { @ends_in_newline or @is_after_blank }
 
 pub fn Sheet.line(self) -> Size { @reader.line }
 
