@@ -20,6 +20,7 @@
 13. No cone, witness or offset stands in for a hold.
 14. Which false number the logger wrote never changes the report.
 15. If no reading is false, the report is just as it is without `--min-reading` and `--max-reading`.
+16. Coming down a cooling ramp at its own pace is never a hold, whatever happened earlier on that ramp. README.md says where a log can't tell its last degrees from a hold.
 
 ## Other rules
 - A piece that lists no holds needs the one at the schedule's peak. A short preheat is reported, but underfires only the pieces that list it.
@@ -35,13 +36,13 @@
 - A hold ends when the kiln sets off from it for good. A dip pauses its clock, and an overshoot doesn't, even if the kiln never comes back on target. Before a climb, a kiln that's still rising once the hold's time is up has set off, even if it falls back later.
 - A fall as far as the next target is still a dip if the kiln comes back before the hold has had its time, unless that return is a later climb of the program.
 - A drift within tolerance is still the hold if the kiln then leaves much more quickly. That's judged by its slowest pace over the first few degrees past the tolerance.
-- Time far above a hold's target, or climbing back within tolerance, still counts toward whether a hold ran long or the program ended on time.
+- Time far above a hold's target, climbing back within tolerance, or not level after a cooling ramp, still counts toward whether a hold ran long or the program ended on time.
 - After a dip that's too shallow to show three degrees of the climb back outside the tolerance, leveling off is judged by the pace of the degrees that it does show.
-- Falling past the target of a cooling ramp is a dip. Only time above a target counts as overshooting it.
+- Falling past the target of a cooling ramp is a dip. Only time above a target counts as overshooting it. A power cut that falls past it begins the hold's stage, so the rest of the ramp is shown there, and a skipped hold is then uncertain.
 - A log ripples if it bends back and forth a dozen times, or as few as eight if it's short. Ripple anywhere in it counts for all of its holds.
 - In a rippling log, a hold's ends are fitted as README.md says, with a minute's grace each. A reading just below the tolerance still pauses its clock, but doesn't prove that the hold was missed.
 - A pause above a hold's target, before a climb, is the hold's overshoot if the kiln got that hot in the first half of the hold, and is under halfway up the climb.
-- Two holds that the kiln is on target for at once are told apart by the clock. Both end if it sets off early. Time far above the target runs that clock. A climb back pauses it, though the later hold is never missed for want of that time.
+- Two holds that the kiln is on target for at once are told apart by the clock. Both end if it sets off early. Time far above the target runs that clock. A climb back pauses it, and so does time that isn't level after a cooling ramp, though the later hold is never missed for want of that time.
 - A hold that's needed "as planned" may be short by the timing tolerance. A length that a piece gives is exact.
 - A hold that may have been served between readings, in a gap, in noise or while the kiln lingered beside it makes a piece uncertain and not underfired.
 - If the log starts too late to show the kiln coming to a hold, or ends too soon to show it leaving, the hold may have run as planned. A piece that needs no more than that is uncertain.

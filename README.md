@@ -165,7 +165,7 @@ The rule's limits are these:
 - A row that's cut off before its temperature's column, or before a later one, is refused.
 
 ## Where a hold begins and ends
-A hold is confirmed from when the kiln reaches its target, or stops getting nearer within tolerance, until it sets off again. An overshoot doesn't pause its clock. Before a climb, the overshoot is confirmed if it stopped rising in the first half of the hold, or if it stopped within the hold's time and came back. A dip pauses the clock, and the hold carries on when the kiln comes back.
+A hold is confirmed from when the kiln reaches its target, or stops getting nearer within tolerance, until it sets off again. After a climb, an overshoot doesn't pause its clock. Before a climb, the overshoot is confirmed if it stopped rising in the first half of the hold, or if it stopped within the hold's time and came back. A dip pauses the clock, and the hold carries on when the kiln comes back.
 
 **Time far above the target confirms nothing.** That's the time between two readings if either is over `--max-overshoot` above it, and out of tolerance. It may still be the hold's, so it leaves a piece uncertain and never underfired.
 
@@ -182,9 +182,17 @@ The rule's limits are these:
 - A stall within tolerance is a hold, and so is the time within tolerance after it. So a slow ramp's last degrees can still pass for the hold after a stall, a spike or a dip, if no reading then is over a degree below the tolerance.
 - A kiln that climbs slowly back to just below its target, and sets off on the next climb sooner than three degrees took, isn't seen to level off. Its hold can be uncertain.
 - Two equal readings within tolerance are a hold, even if the kiln only rose to its target and fell back between them.
-- If a cooling ramp stalls within `--max-overshoot` of its target, the time after it can count as its hold's overshoot.
 - In a program that cools and climbs again, a deep power cut can be taken for the planned fall, or the other way around.
 - An overshoot that gets to the next target is shown as that ramp, and leaves the hold uncertain. If the kiln then stays there no longer than planned, the hold looks skipped.
+
+## A hold after a cooling ramp
+A cooling kiln comes down through every temperature that could be an overshoot. So **above the tolerance, it confirms such a hold only while it's level.** If a power cut or a low reading takes it past the target, neither the climb back to its ramp nor the way down again counts. That time may still be the hold's, so the piece is uncertain.
+
+The kiln is **level** along a straight stretch of three minutes or more, which drifts by under 5° in all, at under 8° an hour and under half of the ramp's programmed pace. An overshoot from such a stretch on target, and back to that level, counts whole, if it stays within `--max-overshoot` and lasts no more than twice as long as that stretch did.
+
+The rule's limits are these:
+- Any other overshoot counts only while it's level, so a served hold that rises or falls by more than the tolerance can be uncertain.
+- After a stall, a cut or a stray reading that's itself within a degree of the tolerance, or three if the readings ripple, are rounded to degrees or are minutes apart, the ramp's last degrees are known only by their programmed pace. They can pass for a short hold if the ramp is `full`, if the kiln keeps under half of that pace, or if the log ripples. So can a rebound within tolerance that's slow, or goes no more than 3° above the target, as a controller's does when it settles. Under ripple, so can a slow climb back that turns there.
 
 ## When the readings ripple
 A log ripples if its readings keep bending one way and then the other, by more than rounding explains. No single reading is then trusted to begin or end a hold. The rule is that **a rippling hold runs from where a straight line through its ramp meets a level line through the hold**, or meets the target if that's sooner, and likewise at its end. Each line is a best fit, over the ramp's nearest 7°. The kiln has leveled off only if it stayed for as long as that ramp takes over 2°.
@@ -281,7 +289,7 @@ From here on, a reading on a line counts as a real one. It can confirm a hold, a
 **Ratings,** each by the heat and temperature of the shelf that the piece names
 - A piece is overfired just when the recorded heat, or a reading, is over its limit, unless the recorded heat would have felled the cone after its shelf's witness. For a piece rated by cones, the heat is over its limit if it fells the cone after its last.
 - A piece that isn't overfired is uncertain if a gap has either end near the logged or the planned peak, if a reading is above the maturity table, or if its shelf's witness doesn't fit.
-- A piece is in range only if its heat is within its limits with or without what's allowed for gaps and after the log, and each hold stage that it needs has enough time at temperature. Time in a ramp stage, a dip or a gap, far above the target, or in a climb back as bounded above, never counts toward that, and nor does any cone, witness or offset.
+- A piece is in range only if its heat is within its limits with or without what's allowed for gaps and after the log, and each hold stage that it needs has enough time at temperature. Time in a ramp stage, a dip or a gap, far above the target, in a climb back as bounded above, or found not to be level after a cooling ramp, never counts toward that, and nor does any cone, witness or offset.
 - A piece is underfired only if it has too little heat even with what's allowed for gaps and after the log, or if a hold that it needs is short even when it's allowed:
   - every interval of its stage that's a gap, or has either end hot enough;
   - the time beside it in which the kiln lingered on target at every step, unless the next stage is at much the same temperature;
@@ -301,6 +309,7 @@ From here on, a reading on a line counts as a real one. It can confirm a hold, a
 - The rest of what makes a hold uncertain and not missed: lingering that's uneven, above the tolerance, or beside holds at one temperature, and noise in a log that doesn't ripple. Also that a hold which was skipped at the ramps' own pace is called missed, and not just uncertain.
 - On drawn firings: a hold that was served, on target or above it, with or without a degree of ripple, doesn't underfire a piece, within the limits above. A ramp that keeps its own pace is no hold, nor is a slow start that keeps its pace for 3° past the tolerance. With a degree of ripple, a hold of 20 minutes or more isn't confirmed if it got a third of its time or less, and is if it had ten minutes to spare and was read each minute.
 - Also on drawn firings: a climb that outlasts a skipped hold doesn't confirm it, even if the kiln then falls back, and nor does a logger that wavers only slightly or seldom. A hold keeps its time through a dip of any depth. A steady climb back at 6° an hour or more confirms nothing, even in whole degrees, nor does one at 15° or more under ripple.
+- Where the kiln is level after a cooling ramp. On drawn firings, coming down that ramp at its programmed pace of 15° an hour or more confirms no hold of 20 minutes, after a stall, a power cut or a low reading, within the limits above.
 - On drawn programs that climb and fall in any order: a long gap in which the kiln came near its peak leaves a piece uncertain, even if both its ends are cooler, or it's written as blank rows. Losing any one part of the log doesn't let a served hold underfire a piece.
 - How much heat is allowed after a log's end. On drawn programs, it's what a kiln that keeps to its plan goes on to give, and cutting the log short never changes one firm rating to another.
 - Whether the last row was cut off. On drawn programs, a file that's cut at any byte of a row is refused, uncertain or rated as the whole log is.

@@ -3,6 +3,7 @@
 part proofs/alignment
 
 import ./climbs_back { climbs_back_to }
+import ./cooling { Cooling }
 import ./dips { first_overdue, first_setback, last_return }
 import ./edges {
   Exit, could_leave_at, ends_hold, ends_ramp, ends_rippling_hold, ends_rippling_ramp, is_dip,
@@ -12,24 +13,31 @@ import ./kiln_log { KilnLog, Reading, in_order }
 import ./leveling { fitted_edge, reach }
 import ./ripple { ripple, sure_rise }
 import ./schedule { Ramp, Schedule, Stage }
+import ./tolerances { Tolerances }
 import ./units { Degrees, Margin, Temperature }
 
 // The kiln has leveled off if it gets no nearer to its target in this long.
-const settling_seconds = 180
+pub const settling_seconds = 180
 
 // The intervals start..end of a log, which lie between its readings start and end.
 pub data Span { start: Size, end: Size } where start <= end
 
 pub spec fn Span.has(self, interval: Int) -> Bool { @start <= interval < @end }
 
+// Its readings, with both of its ends.
+pub fn Span.of(self, readings: [Reading]) -> [Reading] { readings[@start..@end + 1] }
+
 // Returns each stage's span. It's empty for a stage that the log doesn't show.
-pub fn align(schedule: Schedule, log: KilnLog, tolerance: Margin) -> List<Span> {
+pub fn align(schedule: Schedule, log: KilnLog, tolerances: Tolerances) -> List<Span> {
   claim result.size == schedule.stages.size
   claim result[0].start == 0 and result[result.size - 1].end == log.intervals.size
   claim every at in 1..result.size { result[at].start == result[at - 1].end }
   claim every interval in 0..log.intervals.size { result.count(span => span.has(interval)) == 1 }
-  claim every at, span in result { is_well_cut(schedule.stages, at, span, log, tolerance) }
+  claim every at, span in result {
+    is_well_cut(schedule.stages, at, span, log, tolerances.temperature)
+  }
 
+  tolerance = tolerances.temperature
   var spans = List<Span>(), start: Size = 0
   for at in 0..schedule.stages.size {
     invariant every interval in 0..log.intervals.size {
@@ -41,7 +49,8 @@ pub fn align(schedule: Schedule, log: KilnLog, tolerance: Margin) -> List<Span> 
 
     later = schedule.stages[at + 1..]
     readings = log.readings[start..]
-    end = start + stage_end(schedule.stages[at], later, readings, log.ripples, tolerance)
+    cooling = Cooling.last_in(schedule.stages[..at + 1], log.ripples, tolerances)
+    end = start + stage_end(schedule.stages[at], later, cooling, readings, log.ripples, tolerance)
     spans.push(Span { start, end })
     start = end
   }
@@ -75,9 +84,11 @@ pub spec fn is_well_cut(
 }
 
 // Here and below, `readings` begin where the stage does, and a result is an index into them.
+// `cooling` is the stage's own ramp or the last before it, if that cools.
 fn stage_end(
   stage: Stage,
   later: [Stage],
+  cooling: Cooling?,
   readings: [Reading],
   ripples: Bool,
   tolerance: Margin,
@@ -111,10 +122,10 @@ fn stage_end(
       }
 
       // With no hold to take it, an overshoot or a pause at the target is the ramp's.
-      arrived + departure(ramp.target, 0, later, readings[arrived..], ripples, tolerance)
+      arrived + departure(ramp.target, 0, later, none, readings[arrived..], ripples, tolerance)
     }
     :hold(hold) => {
-      left = departure(hold.target, hold.seconds, later, readings, ripples, tolerance)
+      left = departure(hold.target, hold.seconds, later, cooling, readings, ripples, tolerance)
       if ripples {
         fitted_departure(hold.target, next, readings, left, tolerance)
       } else {
@@ -310,6 +321,7 @@ fn departure(
   target: Temperature,
   planned: Int,
   later: [Stage],
+  cooling: Cooling?,
   readings: [Reading],
   ripples: Bool,
   tolerance: Margin,
@@ -329,7 +341,7 @@ fn departure(
       if progress(next, target, reached) <= tolerance {
         if distance_left(next, reached) <= tolerance {
           // It's on both targets.
-          return last_on_time(target, planned, later, readings, ripples, tolerance)
+          return last_on_time(target, planned, later, cooling, readings, ripples, tolerance)
         }
 
         // The ramp never got going.
@@ -346,7 +358,8 @@ fn departure(
       proof stays_in_whole(way.exit(target, tolerance), readings, next_end + 1, end)
       end
     }
-    :ramp(_) | :hold(_) => last_on_time(target, planned, later, readings, ripples, tolerance)
+    :ramp(_) | :hold(_) =>
+      last_on_time(target, planned, later, cooling, readings, ripples, tolerance)
   }
 }
 
@@ -370,6 +383,7 @@ fn last_on_time(
   target: Temperature,
   planned: Int,
   later: [Stage],
+  cooling: Cooling?,
   readings: [Reading],
   ripples: Bool,
   tolerance: Margin,
@@ -386,8 +400,11 @@ fn last_on_time(
     }) else panic("the last stage is off"))
 
   in_all = planned + later[..away].sum(stage => if stage is :hold(hold) { hold.seconds } else { 0 })
-  stay = readings[..departure(target, in_all, later[away..], readings, ripples, tolerance) + 1]
-  paused = climbs_back_to(target, Span { start: 0, end: stay.size }, readings, ripples, tolerance)
+  stay =
+    readings[..departure(target, in_all, later[away..], cooling, readings, ripples, tolerance) + 1]
+  var paused =
+    climbs_back_to(target, Span { start: 0, end: stay.size }, readings, ripples, tolerance)
+  if cooling is some(ramp) { paused.add_all(ramp.moving_in(stay)) }
   overdue = first_overdue(target, planned, stay, tolerance, paused) else stay.size
   end = last_before_cooling(target, readings[..overdue], ripples, tolerance)
   proof stays_in_whole(Way.down.exit(target, tolerance), readings, overdue, end)

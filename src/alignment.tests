@@ -2,7 +2,7 @@ import ./helpers { glaze_schedule, log_through, readings_at, step }
 
 // The minute at which each stage ends.
 fn ends(schedule: Schedule, points: [(Int, Int)]) -> List<Int> {
-  align(schedule, log_through(points), 5).map(span => Int(span.end))
+  align(schedule, log_through(points), Tolerances {}).map(span => Int(span.end))
 }
 
 // The same for the glaze schedule, given what happened after its first ramp.
@@ -119,7 +119,7 @@ test "any log is shared out whole and in order" (plan: List<(Level, Bool)>, leve
   var points: List<(Int, Int)> = [(0, 0), (1, 0)]
   for level in levels { points.push((points.size, level)) }
   var intervals = List<Int>()
-  for span in align(Schedule.new(segments), KilnLog.new(readings_at(points)), 5) {
+  for span in align(Schedule.new(segments), KilnLog.new(readings_at(points)), Tolerances {}) {
     for interval in span.start..span.end { intervals.push(interval) }
   }
 

@@ -4,6 +4,7 @@ import ./helpers { Point, Ripple, degrees, fired, in_whole_degrees, needing, sai
 import ./kiln_log { KilnLog }
 import ./rating { rate }
 import ./schedule { Segment }
+import ./units { Degrees }
 
 // The kiln keeps a glaze firing's plan until its top hold ends, at minute 495.
 fn after_top(segments: List<Segment>, points: List<Point>) -> Firing {
@@ -28,6 +29,52 @@ test "nor does one low reading" {
 
 test "a hold that's served after the cut is in range" {
   expect said(cooled(power_cut + [(695, 1100), (785, 800)]), needing(["cool"])) == "in range"
+}
+
+test "nor does a slow climb back to the ramp, from a cut that stays within tolerance" {
+  points: List<Point> = [(598, 1117), (601, 1097), (641, 1107), (648, 1100), (738, 800)]
+  expect said(cooled(points), needing(["cool"]))
+    == "uncertain; cool hold: held 0:00 of the 0:27 it needs, "
+      + "and perhaps the rest while the kiln wasn't level"
+}
+
+test "an overshoot in the middle of the hold counts, unless it goes far above the target" {
+  crest: Degrees = each(1130, 1131)
+  points: List<Point> = [
+    (615, 1100),
+    (625, 1100),
+    (632, crest),
+    (640, 1100),
+    (645, 1100),
+    (735, 800),
+  ]
+  expect rate(cooled(points), needing(["cool"]))
+    == if crest <= 1130 { :in_range } else { :uncertain }
+}
+
+test "a cut that bottoms out for a while isn't the start of such an overshoot" {
+  points: List<Point> = [
+    (595, 1120),
+    (600, 1090),
+    (605, 1090),
+    (615, 1120),
+    (635, 1100),
+    (645, 1100),
+    (735, 800),
+  ]
+  expect rate(cooled(points), needing(["cool"])) == :uncertain
+}
+
+test "a small rebound counts, as the controller settles" {
+  points: List<Point> = [
+    (615, 1100),
+    (617, 1097),
+    (623, 1103),
+    (628, 1100),
+    (645, 1100),
+    (735, 800),
+  ]
+  expect said(cooled(points), needing(["cool"])) == "in range"
 }
 
 // README.md's rule for ripple covers ramps of 15° an hour or more, read each minute.
@@ -62,6 +109,21 @@ type Brief = Int where 1 <= it <= 5
 // A cut and a stray reading each go this far below the target.
 type Mishap = stall(Brief) | cut(Depth, climb_back: Speed) | stray(Depth)
 
+// README.md's limits for a mishap that's near the tolerance, where `height` is above the target.
+fn Mishap.is_beyond_limits(self, height: Int, speed: Int, logger: Logger) -> Bool {
+  is_exact = logger == :tenths(1)
+  seen = if is_exact { height } else { height - 2 }
+  if seen > 6 { return false }
+
+  // Ripple hides the pace of a slow ramp's last few degrees.
+  if logger is :rippling(_) and speed < 30 { return true }
+
+  // A small or slow rebound is a controller that's settling, unless the log shows a dip before it.
+  :cut(depth, climb_back) = self else return false
+  is_slow = (min(depth, 6) + height) * 60 > climb_back * 5
+  (seen <= 3 or is_slow) and (depth <= 6 or not is_exact)
+}
+
 // The mishap comes `height` degrees above the target. The kiln then comes down the rest of its
 // ramp, and serves the first of two holds there, or neither.
 test "coming down a cooling ramp is never a hold, whatever happened earlier on it" (
@@ -72,6 +134,7 @@ test "coming down a cooling ramp is never a hold, whatever happened earlier on i
   has_second_hold: Bool,
   logger: Logger,
 ) {
+  if mishap.is_beyond_limits(height, speed, logger) { return }
   var holds = List.filled(1, step("cool", degrees(speed), 1100, 20))
   if has_second_hold { holds.push(step("more", none, 1100, 30)) }
 
@@ -83,7 +146,9 @@ test "coming down a cooling ramp is never a hold, whatever happened earlier on i
     go(edit points, 1100 + height, climb_back)
   }
 
-  go(edit points, 1100, speed, if is_served { 30 } else { 0 })
+  // Ripple can add minutes to a hold, so the kiln then leaves the second none of its time.
+  served = if has_second_hold and logger is :rippling(_) { 20 } else { 30 }
+  go(edit points, 1100, speed, if is_served { served } else { 0 })
   go(edit points, 800, 200)
   steady = after_top(holds, points)
   firing = logger.of(
@@ -94,6 +159,13 @@ test "coming down a cooling ramp is never a hold, whatever happened earlier on i
     }
   )
 
-  expect (rate(firing, needing(["cool"])) == :in_range) == is_served
+  // The clock leaves the first of two holds no time to spare, and runs as a dip begins or while the
+  // kiln is level far above. So a logger that blurs a few minutes can leave that one in doubt.
+  if is_served and has_second_hold and logger != :tenths(1) {
+    expect rate(firing, needing(["cool"])) is :in_range | :uncertain
+  } else {
+    expect (rate(firing, needing(["cool"])) == :in_range) == is_served
+  }
+
   if has_second_hold { expect rate(firing, needing(["more"])) != :in_range }
 }

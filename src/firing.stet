@@ -1,7 +1,6 @@
 // A whole firing: how each stage went, the heat that was recorded, and what the log can't show.
 // All of its heat is that of one shelf. Its stages go by the log as it is.
 import ./alignment { Span, align, last_arrival }
-import ./climbs_back { climbs_back_in }
 import ./edges { marks_climbs_back }
 import ./kiln_log { Interval, KilnLog, highest_temperature }
 import ./lingering { earliest_turn, widest_span }
@@ -11,6 +10,7 @@ import ./measures {
   HoldTime, clocked_seconds, heat_shown_in, hold_time, is_cut_off, recorded_heat, recorded_heat_in,
 }
 import ./outcome { Outcome }
+import ./pauses { pauses_in }
 import ./schedule { Hold, Ramp, Schedule }
 import ./shelf { Shelf, at_thermocouple }
 import ./tail { Tail, tail_of }
@@ -46,7 +46,7 @@ pub type Firing {
     interval => heat_shown_in(interval, @rates, @tolerances.max_gap, @shelf.offset)
   )
   claim @outcomes.map(outcome => outcome.stage) == @schedule.stages
-  claim @outcomes.map(outcome => outcome.span) == align(@schedule, @log, @tolerances.temperature)
+  claim @outcomes.map(outcome => outcome.span) == align(@schedule, @log, @tolerances)
   claim every at, outcome in @outcomes {
     takes_in_lingering(
       outcome.widest,
@@ -62,7 +62,8 @@ pub type Firing {
   }
   claim every outcome in @outcomes {
     marks_climbs_back(
-      outcome.climbing_back, outcome.stage, outcome.span, @log, @tolerances.temperature.units,
+      outcome.pauses.climbing_back, outcome.stage, outcome.span, @log,
+      @tolerances.temperature.units,
     )
   }
   claim @tail_heat == @tail.shares.sum() and @tail_heat >= 0
@@ -166,7 +167,7 @@ fn hold_times(firing: Firing) -> List<HoldTime> {
   firing.outcomes.filter_map(outcome => {
     :hold(hold) = outcome.stage else return none
     hold_time(
-      hold, outcome.span, outcome.widest, outcome.cut_off, outcome.climbing_back, firing.log,
+      hold, outcome.span, outcome.widest, outcome.cut_off, outcome.pauses, firing.log,
       firing.tolerances,
     )
   })
@@ -282,7 +283,7 @@ fn outcomes_of(
   offset: Offset,
 ) -> List<Outcome> {
   claim result.map(outcome => outcome.stage) == schedule.stages
-  claim result.map(outcome => outcome.span) == align(schedule, log, tolerances.temperature)
+  claim result.map(outcome => outcome.span) == align(schedule, log, tolerances)
   claim result.sum(outcome => outcome.heat)
     == log.intervals.sum(interval => recorded_heat_in(interval, rates, tolerances.max_gap, offset))
   claim every at, outcome in result {
@@ -302,11 +303,11 @@ fn outcomes_of(
 
   claim every outcome in result {
     marks_climbs_back(
-      outcome.climbing_back, outcome.stage, outcome.span, log, tolerances.temperature.units,
+      outcome.pauses.climbing_back, outcome.stage, outcome.span, log, tolerances.temperature.units,
     )
   }
 
-  spans = align(schedule, log, tolerances.temperature)
+  spans = align(schedule, log, tolerances)
   var outcomes = List<Outcome>()
   for at, span in spans {
     invariant outcomes.sum(outcome => outcome.heat)
@@ -321,14 +322,14 @@ fn outcomes_of(
 
     widest = widest_span(at, schedule.stages, spans, log, tolerances)
     cut_off = is_cut_off(span, log.readings, tolerances.temperature)
-    climbs = climbs_back_in(at, schedule.stages, spans, log, tolerances.temperature)
+    pauses = pauses_in(at, schedule.stages, spans, log, tolerances)
     outcomes.push(
       Outcome.new(
         schedule.stages[at],
         span,
         widest,
         cut_off,
-        climbs,
+        pauses,
         log,
         rates,
         tolerances,

@@ -4,6 +4,7 @@ part proofs/measures
 import ./alignment { Span }
 import ./kiln_log { Interval, KilnLog, Reading }
 import ./maturity { Heat, MaturityTable }
+import ./pauses { Pauses }
 import ./ripple { ripple }
 import ./schedule { Hold }
 import ./tolerances { Tolerances }
@@ -69,19 +70,18 @@ pub fn is_cut_off_at_end(span: Span, readings: [Reading], tolerance: Margin) -> 
 }
 
 // `span` is the hold's stage, and `widest` adds the time that the kiln lingered beside it. A hold
-// that's cut off by an end of the log may have run as planned. `climbing_back` has the times of its
-// readings at which the kiln had dipped, and wasn't yet back.
+// that's cut off by an end of the log may have run as planned.
 pub fn hold_time(
   hold: Hold,
   span: Span,
   widest: Span,
   cut_off: Bool,
-  climbing_back: Set<Seconds>,
+  pauses: Pauses,
   log: KilnLog,
   tolerances: Tolerances,
 ) -> HoldTime {
   claim result.at_least
-    == seconds_held(hold, log.intervals[span.start..span.end], climbing_back, tolerances)
+    == seconds_held(hold, log.intervals[span.start..span.end], pauses, tolerances)
   claim result.at_least <= result.at_most
   claim result.at_most <= seconds_possible(hold, log.intervals, log.ripples, tolerances)
     or result.at_most <= seconds_possible(hold, log.unmended, log.ripples, tolerances)
@@ -98,7 +98,7 @@ pub fn hold_time(
   (since, until) = log.unmended_around(log.readings[start].time, log.readings[end].time)
   most = max(logged, possible_seconds(hold, log.unmended[since..until], log.ripples, tolerances))
 
-  proof bounds_all_within(hold, span, climbing_back, start, end, log, tolerances)
+  proof bounds_all_within(hold, span, pauses, start, end, log, tolerances)
   proof wider_is_no_shorter(
     hold,
     log.unmended,
@@ -108,7 +108,7 @@ pub fn hold_time(
     tolerances,
   )
   HoldTime {
-    at_least: confirmed_seconds(hold, span, climbing_back, log, tolerances),
+    at_least: confirmed_seconds(hold, span, pauses, log, tolerances),
     at_most: if cut_off { max(most, hold.seconds) } else { most },
   }
 }
@@ -131,16 +131,16 @@ fn possible_seconds(
 pub fn confirmed_seconds(
   hold: Hold,
   span: Span,
-  climbing_back: Set<Seconds>,
+  pauses: Pauses,
   log: KilnLog,
   tolerances: Tolerances,
 ) -> Int {
-  claim result == seconds_held(hold, log.intervals[span.start..span.end], climbing_back, tolerances)
+  claim result == seconds_held(hold, log.intervals[span.start..span.end], pauses, tolerances)
 
   log.intervals[span.start..span.end].sum(interval => {
     is_held = is_hot_enough(interval, hold, tolerances)
       and not is_far_above(interval, hold, tolerances)
-      and not climbing_back.has(interval.start.time)
+      and not pauses.has(interval.start.time)
     if is_held { interval.seconds() } else { 0 }
   })
 }
@@ -213,19 +213,19 @@ pub spec fn keeps_to(hold: Hold, reading: Reading, tolerances: Tolerances) -> Bo
   above.abs() <= tolerances.temperature.units or 0 <= above <= tolerances.max_overshoot.units
 }
 
-// The time between readings that both keep to the hold, with no gap between them, unless the kiln
-// was climbing back from a dip.
+// The time between readings that both keep to the hold, with no gap between them, unless it's among
+// the hold's pauses.
 pub spec fn seconds_held(
   hold: Hold,
   intervals: [Interval],
-  climbing_back: Set<Seconds>,
+  pauses: Pauses,
   tolerances: Tolerances,
 ) -> Int {
   intervals.sum(interval => {
     length = interval.end.time - interval.start.time
     is_kept = keeps_to(hold, interval.start, tolerances)
       and keeps_to(hold, interval.end, tolerances)
-      and not climbing_back.has(interval.start.time)
+      and not pauses.has(interval.start.time)
     if is_kept and length <= tolerances.max_gap { length } else { 0 }
   })
 }

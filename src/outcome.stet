@@ -3,6 +3,7 @@ import ./alignment { Span, distance_left }
 import ./kiln_log { KilnLog, Reading }
 import ./maturity { Heat, MaturityTable }
 import ./measures { clocked_seconds, hold_time, recorded_heat }
+import ./pauses { Pauses }
 import ./schedule { Hold, Ramp, Stage }
 import ./tolerances { Tolerances }
 import ./units { Offset, Seconds, Temperature }
@@ -25,9 +26,9 @@ pub data Plan { seconds: Seconds, heat: Heat }
 pub data Outcome {
   stage: Stage,
   span: Span,
-  widest: Span,                 // With the time that the kiln lingered beside it, if it's a hold.
-  cut_off: Bool,                // Whether it may have begun before the log, or ended after it.
-  climbing_back: Set<Seconds>,  // When a hold had dipped, and wasn't yet back.
+  widest: Span,    // With the time that the kiln lingered beside it, if it's a hold.
+  cut_off: Bool,   // Whether it may have begun before the log, or ended after it.
+  pauses: Pauses,  // The time that doesn't confirm it, if it's a hold.
   first: Reading,
   last: Reading,
   heat: Heat,                   // Only what was recorded.
@@ -40,14 +41,14 @@ pub fn Outcome.new(
   span: Span,
   widest: Span,
   cut_off: Bool,
-  climbing_back: Set<Seconds>,
+  pauses: Pauses,
   log: KilnLog,
   rates: MaturityTable,
   tolerances: Tolerances,
   offset: Offset,
 ) -> Outcome {
   claim result.stage == stage and result.span == span and result.widest == widest
-  claim result.cut_off == cut_off and result.climbing_back == climbing_back
+  claim result.cut_off == cut_off and result.pauses == pauses
   claim result.heat
     == recorded_heat(log.intervals[span.start..span.end], rates, tolerances.max_gap, offset)
 
@@ -57,12 +58,12 @@ pub fn Outcome.new(
     span,
     widest,
     cut_off,
-    climbing_back,
+    pauses,
     first,
     last: log.readings[span.end],
     heat: recorded_heat(log.intervals[span.start..span.end], rates, tolerances.max_gap, offset),
     plan: plan_for(stage, first.temperature, rates, offset),
-    deviations: deviations_in(stage, span, widest, cut_off, climbing_back, log, tolerances),
+    deviations: deviations_in(stage, span, widest, cut_off, pauses, log, tolerances),
   }
 }
 
@@ -93,14 +94,14 @@ fn deviations_in(
   span: Span,
   widest: Span,
   cut_off: Bool,
-  climbing_back: Set<Seconds>,
+  pauses: Pauses,
   log: KilnLog,
   tolerances: Tolerances,
 ) -> List<Deviation> {
   if span.start == span.end { return [:not_seen] }
   var found: List<Deviation> = match stage {
     :ramp(ramp) => ramp_deviations(ramp, log.readings[span.start..span.end + 1], tolerances)
-    :hold(hold) => hold_deviations(hold, span, widest, cut_off, climbing_back, log, tolerances)
+    :hold(hold) => hold_deviations(hold, span, widest, cut_off, pauses, log, tolerances)
     :off => []
   }
 
@@ -130,12 +131,12 @@ fn hold_deviations(
   span: Span,
   widest: Span,
   cut_off: Bool,
-  climbing_back: Set<Seconds>,
+  pauses: Pauses,
   log: KilnLog,
   tolerances: Tolerances,
 ) -> List<Deviation> {
   var found = List<Deviation>()
-  time = hold_time(hold, span, widest, cut_off, climbing_back, log, tolerances)
+  time = hold_time(hold, span, widest, cut_off, pauses, log, tolerances)
   match time.against(tolerances.shortest(hold.seconds)) {
     :served => if clocked_seconds(hold, span, log, tolerances) > tolerances.longest(hold.seconds) {
       found.push(:ran_long)

@@ -160,7 +160,7 @@ pub spec fn got_every_hold(firing: Firing, piece: Piece) -> Bool {
       seconds_held(
         hold,
         firing.log.intervals[outcome.span.start..outcome.span.end],
-        outcome.climbing_back,
+        outcome.pauses,
         firing.tolerances,
       ) >= piece.seconds_needed(hold, firing.schedule, firing.tolerances)
     }
@@ -225,6 +225,7 @@ pub table Doubt    | words: Str {
   outside_log      | "outside the log"
   far_above        | "while the kiln was too far above the target"
   climbing_back    | "while the kiln was climbing back"
+  moving           | "while the kiln wasn't level"
 }
 
 // `doubts` is empty unless the hold is unconfirmed.
@@ -234,7 +235,7 @@ pub data HoldCheck { time: HoldTime, needed: Seconds, result: HoldResult, doubts
 pub fn check_hold(firing: Firing, piece: Piece, outcome: Outcome) -> HoldCheck? {
   :hold(hold) = outcome.stage else return none
   time = hold_time(
-    hold, outcome.span, outcome.widest, outcome.cut_off, outcome.climbing_back, firing.log,
+    hold, outcome.span, outcome.widest, outcome.cut_off, outcome.pauses, firing.log,
     firing.tolerances,
   )
   needed = piece.seconds_needed(hold, firing.schedule, firing.tolerances)
@@ -259,10 +260,10 @@ fn doubts_about(hold: Hold, needed: Seconds, outcome: Outcome, firing: Firing) -
     found.push(:far_above)
   }
 
-  is_climbing_back = intervals.any(
-    interval => outcome.climbing_back.has(interval.start.time)
-      and is_hot_enough(interval, hold, firing.tolerances)
-  )
-  if is_climbing_back { found.push(:climbing_back) }
+  hot_times = intervals
+    .filter(interval => is_hot_enough(interval, hold, firing.tolerances))
+    .map(interval => interval.start.time)
+  if hot_times.any(time => outcome.pauses.climbing_back.has(time)) { found.push(:climbing_back) }
+  if hot_times.any(time => outcome.pauses.moving.has(time)) { found.push(:moving) }
   found
 }

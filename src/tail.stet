@@ -67,8 +67,7 @@ fn Kiln.finish(
       @go_to(ramp.target + @offset, ramp.speed else tolerances.cooling, rates)
     }
     :hold(hold) => {
-      left =
-        hold.seconds - confirmed_seconds(hold, outcome.span, outcome.climbing_back, log, tolerances)
+      left = hold.seconds - confirmed_seconds(hold, outcome.span, outcome.pauses, log, tolerances)
       if left <= 0 { return 0 }
       target = hold.target + @offset
       overshoot = @cool_to(target, rates, tolerances)

@@ -4,7 +4,7 @@ part of measures
 proof fn bounds_all_within(
   hold: Hold,
   span: Span,
-  climbing_back: Set<Seconds>,
+  pauses: Pauses,
   start: Int,
   end: Int,
   log: KilnLog,
@@ -16,7 +16,7 @@ proof fn bounds_all_within(
   require 0 <= start <= span.start and span.end <= end
 
   claim if span.end <= log.intervals.size {
-    seconds_held(hold, log.intervals[span.start..span.end], climbing_back, tolerances)
+    seconds_held(hold, log.intervals[span.start..span.end], pauses, tolerances)
       <= most
       <= seconds_possible(hold, log.intervals, log.ripples, tolerances)
   } by {

@@ -1,0 +1,49 @@
+// The time in a hold's stage that doesn't confirm it, even where the kiln is hot enough.
+import ./alignment { Span }
+import ./climbs_back { climbs_back_in }
+import ./cooling { Cooling }
+import ./edges { marks_climbs_back }
+import ./kiln_log { KilnLog }
+import ./schedule { Stage }
+import ./tolerances { Tolerances }
+import ./units { Seconds }
+
+// Each has the times of the readings that begin such intervals.
+pub data Pauses {
+  climbing_back: Set<Seconds> = Set(),  // The kiln had dipped, and wasn't yet back.
+  moving: Set<Seconds> = Set(),         // It was on a cooling ramp, or going back up to it.
+}
+
+pub fn Pauses.has(self, time: Seconds) -> Bool { @climbing_back.has(time) or @moving.has(time) }
+
+// There are none in a stage that isn't a hold.
+pub fn pauses_in(
+  at: Size,
+  stages: [Stage],
+  spans: [Span],
+  log: KilnLog,
+  tolerances: Tolerances,
+) -> Pauses {
+  require at < stages.size and at < spans.size and spans[at].end < log.readings.size
+  require every earlier in 0..at { spans[earlier].end <= spans[at].start }
+  claim marks_climbs_back(
+    result.climbing_back,
+    stages[at],
+    spans[at],
+    log,
+    tolerances.temperature.units,
+  )
+
+  if stages[at] is not :hold(_) { return Pauses {} }
+
+  // Holds that follow one another are judged together.
+  ramp = stages[..at].find_last_where(stage => stage is :ramp(_))
+    else panic("every program begins with a ramp")
+  next = at
+    + (stages[at..].find_where(stage => stage is not :hold(_)) else panic("the last stage is off"))
+  stay = log.readings[spans[ramp].end..spans[next].start + 1]
+  Pauses {
+    climbing_back: climbs_back_in(at, stages, spans, log, tolerances.temperature),
+    moving: Cooling.last_in(stages[..at], log.ripples, tolerances)?.moving_in(stay) else Set(),
+  }
+}
