@@ -77,6 +77,29 @@ test "a small rebound counts, as the controller settles" {
   expect said(cooled(points), needing(["cool"])) == "in range"
 }
 
+// The kiln drops to this level by minute 540, and keeps it until `until`.
+fn dropped_to(level: Degrees, until: Int = 570) -> Firing {
+  after_top([step("drop", none, 1050, 30)], [(540, level), (until, level), (660, 750)])
+}
+
+test "a hold that's kept a little above its target is in range" {
+  firing = dropped_to(each(1056, 1075, 1080))
+  expect said(firing, needing(["drop"])) == "in range"
+  expect firing.outcomes[3].deviations == [] and firing.outcomes[4].first.time == 540 * 60
+  expect said(cooled([(607, 1108), (637, 1108), (727, 800)]), needing(["cool"])) == "in range"
+}
+
+test "but not if it's far above, or cut short" {
+  expect rate(dropped_to(each(1080.1, 1090)), needing(["drop"])) == :underfired
+  expect rate(dropped_to(1056, until: 550), needing(["drop"])) == :underfired
+}
+
+test "a brief stall on the way down doesn't pass a skipped hold" {
+  stalled = cooled([(587, 1128), (592, 1128), (620, 1100), (710, 800)])
+  expect rate(stalled, needing(["cool"])) != :in_range
+  expect rate(cooled([(615, 1100), (705, 800)]), needing(["cool"])) == :underfired
+}
+
 // README.md's rule for ripple covers ramps of 15° an hour or more, read each minute.
 type Speed = Int where 15 <= it <= 300
 type MinutesApart = Int where 1 <= it <= 3
