@@ -192,3 +192,32 @@ test "coming down a cooling ramp is never a hold, whatever happened earlier on i
 
   if has_second_hold { expect rate(firing, needing(["more"])) != :in_range }
 }
+
+type Above = Int where 6 <= it <= 29
+type Sequel = off | drop | climb
+type Share = all | third
+
+// The kiln levels off above the target of a half-hour hold, and has all of its time there with ten
+// minutes to spare, or a third of it.
+test "time that's level above a cooling ramp's target is its hold, and no other time is" (
+  speed: Speed,
+  is_full: Bool,
+  height: Above,
+  share: Share,
+  sequel: Sequel,
+  logger: Logger,
+) {
+  var segments = List.filled(1, step("cool", if is_full { none } else { degrees(speed) }, 1100, 30))
+  var points = List<Point>()
+  go(edit points, 1100 + height, speed, if share == :all { 40 } else { 10 })
+  if sequel != :off {
+    next = if sequel == :climb { 1200 } else { 1000 }
+    segments.push(step("next", degrees(speed), degrees(next), 20))
+    go(edit points, next, speed, 30)
+  }
+
+  go(edit points, 800, 200)
+  firing = logger.of(after_top(segments, points))
+  expect (rate(firing, needing(["cool"])) == :in_range) == (share == :all)
+  if sequel != :off { expect rate(firing, needing(["next"])) == :in_range }
+}
