@@ -32,7 +32,7 @@
 - After the log's end, a hold is allowed its planned time less what was confirmed, at its target. If it has any left and the kiln is above the target, the kiln first cools to it at the pace of `--cooling`.
 - A piece that missed a hold is uncertain and not underfired, if the heat in a gap, or after the log's end, could overfire it.
 - A last stage, "kiln off", takes whatever is logged after the program. A wait before the program starts is part of the first ramp.
-- A ramp ends when the kiln reaches its target, or gets no nearer for three minutes while within tolerance. On a slow ramp, it also mustn't get a degree nearer for as long as its last three degrees outside the tolerance took. Failing those, it ends where it came nearest. With no hold after it, it also takes any pause there, and any overshoot unless a climb follows.
+- A ramp ends when the kiln reaches its target, or gets no nearer for three minutes while within tolerance. On a slow ramp, it also mustn't get a degree nearer for as long as its last three degrees outside the tolerance took. Failing those, it ends where it came nearest. A cooling ramp before a hold ends sooner if the kiln levels off within `--max-overshoot`, and hasn't then fallen short. With no hold after it, it also takes any pause there, and any overshoot unless a climb follows.
 - A hold ends when the kiln sets off from it for good. A dip pauses its clock, and an overshoot doesn't, even if the kiln never comes back on target. Before a climb, a kiln that's still rising once the hold's time is up has set off, even if it falls back later.
 - A fall as far as the next target is still a dip if the kiln comes back before the hold has had its time, unless that return is a later climb of the program.
 - A drift within tolerance is still the hold if the kiln then leaves much more quickly. That's judged by its slowest pace over the first few degrees past the tolerance.
@@ -41,7 +41,7 @@
 - Falling past the target of a cooling ramp is a dip. Only time above a target counts as overshooting it. A power cut that falls past it begins the hold's stage, so the rest of the ramp is shown there, and a skipped hold is then uncertain.
 - A log ripples if it bends back and forth a dozen times, or as few as eight if it's short. Ripple anywhere in it counts for all of its holds.
 - In a rippling log, a hold's ends are fitted as README.md says, with a minute's grace each. A reading just below the tolerance still pauses its clock, but doesn't prove that the hold was missed.
-- A pause above a hold's target, before a climb, is the hold's overshoot if the kiln got that hot in the first half of the hold, and is under halfway up the climb.
+- A pause above a hold's target, before a climb, is the hold's overshoot if the kiln got that hot in the first half of the hold, and is under halfway up the climb. After a cooling ramp, that's measured from where the hold began.
 - Two holds that the kiln is on target for at once are told apart by the clock. Both end if it sets off early. Time far above the target runs that clock. A climb back pauses it, and so does time that isn't level after a cooling ramp, though the later hold is never missed for want of that time.
 - A hold that's needed "as planned" may be short by the timing tolerance. A length that a piece gives is exact.
 - A hold that may have been served between readings, in a gap, in noise or while the kiln lingered beside it makes a piece uncertain and not underfired.

@@ -186,11 +186,14 @@ The rule's limits are these:
 - An overshoot that gets to the next target is shown as that ramp, and leaves the hold uncertain. If the kiln then stays there no longer than planned, the hold looks skipped.
 
 ## A hold after a cooling ramp
-A cooling kiln comes down through every temperature that could be an overshoot. So **above the tolerance, it confirms such a hold only while it's level.** If a power cut or a low reading takes it past the target, neither the climb back to its ramp nor the way down again counts. That time may still be the hold's, so the piece is uncertain.
+A cooling kiln comes down through every temperature that could be an overshoot. So **above the tolerance, it confirms such a hold only while it's level.** The hold begins where the kiln first levels off within `--max-overshoot`, as it does if the logger reads a little hot. The fall to that level doesn't count, and nor does the fall from it to the target. If a power cut or a low reading takes it past the target, neither the climb back to its ramp nor the way down again counts. That time may still be the hold's, so the piece is uncertain.
 
-The kiln is **level** along a straight stretch of three minutes or more, which drifts by under 5° in all, at under 8° an hour and under half of the ramp's programmed pace. An overshoot from such a stretch on target, and back to that level, counts whole, if it stays within `--max-overshoot` and lasts no more than twice as long as that stretch did.
+The kiln is **level** along a straight stretch of three minutes or more, which drifts by under 5° in all, at under 8° an hour and under a third of the ramp's programmed pace. An overshoot from such a stretch on target, and back to that level, counts whole, if it stays within `--max-overshoot` and lasts no more than twice as long as that stretch did.
 
 The rule's limits are these:
+- A log can't tell a stall within `--max-overshoot` from a hold that sits high. So stalls that last as long as the hold pass for it, and a brief one leaves a skipped hold uncertain, if the fall from it takes long enough.
+- A hold that never comes within tolerance is taken for the ramp, and can be called missed, unless it's level. That goes for one that's beyond `--max-overshoot`, sinks steadily, wavers by over a degree, or is within tolerance of where the ramp began or of the next climb's target. So it does for one that's shorter than the ramp takes over 3°, or over 8° under ripple.
+- Ripple in whole degrees can blur a level into a ramp of under 24° an hour, and leave a served hold uncertain.
 - Any other overshoot counts only while it's level, so a served hold that rises or falls by more than the tolerance can be uncertain.
 - After a stall, a cut or a stray reading that's itself within a degree of the tolerance, or three if the readings ripple, are rounded to degrees or are minutes apart, the ramp's last degrees are known only by their programmed pace. They can pass for a short hold if the ramp is `full`, if the kiln keeps under half of that pace, or if the log ripples. So can a rebound within tolerance that's slow, or goes no more than 3° above the target, as a controller's does when it settles. Under ripple, so can a slow climb back that turns there.
 
@@ -268,7 +271,7 @@ From here on, a reading on a line counts as a real one. It can confirm a hold, a
 **Stages,** where a smooth log is one that doesn't ripple
 - The schedule has each segment's ramp and hold, as programmed and in that order.
 - Every logged interval belongs to exactly one stage, in schedule order.
-- In a smooth log, a hold doesn't begin until its ramp has reached the target, has got no nearer for three minutes within tolerance, or has come its nearest before giving out or going back by more than the tolerance. It has begun by the first reading that reaches the target.
+- In a smooth log, a hold doesn't begin until its ramp has reached the target, has got no nearer for three minutes within tolerance, or has come its nearest before giving out or going back by more than the tolerance. It has begun by the first reading that reaches the target. After a cooling ramp it may begin sooner, in any log, but only at a reading within `--max-overshoot`.
 - In a smooth log, a hold doesn't run on past its target into the cooling or the climb after it, with two exceptions: the kiln had got no further from the target for three minutes, or it then left so quickly that it could still have been at the target. Cooling from an overshoot down to the target, or climbing up to it, can still count as the hold. For a climb, this is proved only if it's the next stage, and leaves the tolerance both in the plan and in the log.
 - In a smooth log, a hold that ends the program lasts until the last reading at or above its target.
 - In a rippling log, a hold doesn't begin until its ramp has come within tolerance or given out, and has begun by the first reading that's over a degree past the target. It ends no later than a smooth log's could.
@@ -309,7 +312,7 @@ From here on, a reading on a line counts as a real one. It can confirm a hold, a
 - The rest of what makes a hold uncertain and not missed: lingering that's uneven, above the tolerance, or beside holds at one temperature, and noise in a log that doesn't ripple. Also that a hold which was skipped at the ramps' own pace is called missed, and not just uncertain.
 - On drawn firings: a hold that was served, on target or above it, with or without a degree of ripple, doesn't underfire a piece, within the limits above. A ramp that keeps its own pace is no hold, nor is a slow start that keeps its pace for 3° past the tolerance. With a degree of ripple, a hold of 20 minutes or more isn't confirmed if it got a third of its time or less, and is if it had ten minutes to spare and was read each minute.
 - Also on drawn firings: a climb that outlasts a skipped hold doesn't confirm it, even if the kiln then falls back, and nor does a logger that wavers only slightly or seldom. A hold keeps its time through a dip of any depth. A steady climb back at 6° an hour or more confirms nothing, even in whole degrees, nor does one at 15° or more under ripple.
-- Where the kiln is level after a cooling ramp. On drawn firings, coming down that ramp at its programmed pace of 15° an hour or more confirms no hold of 20 minutes, after a stall, a power cut or a low reading, within the limits above.
+- Where the kiln is level after a cooling ramp. On drawn firings, coming down that ramp at its programmed pace of 15° an hour or more confirms no hold of 20 minutes, after a stall, a power cut or a low reading, within the limits above. A half-hour hold that's kept 6° to 29° high isn't confirmed with a third of its time. With ten minutes to spare it is, or at worst is uncertain if it ripples before a climb.
 - On drawn programs that climb and fall in any order: a long gap in which the kiln came near its peak leaves a piece uncertain, even if both its ends are cooler, or it's written as blank rows. Losing any one part of the log doesn't let a served hold underfire a piece.
 - How much heat is allowed after a log's end. On drawn programs, it's what a kiln that keeps to its plan goes on to give, and cutting the log short never changes one firm rating to another.
 - Whether the last row was cut off. On drawn programs, a file that's cut at any byte of a row is refused, uncertain or rated as the whole log is.

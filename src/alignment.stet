@@ -6,8 +6,9 @@ import ./climbs_back { climbs_back_to }
 import ./cooling { Cooling }
 import ./dips { first_overdue, first_setback, last_return }
 import ./edges {
-  Exit, could_leave_at, ends_hold, ends_ramp, ends_rippling_hold, ends_rippling_ramp, is_dip,
-  is_staying, is_under_way, may_be_back, may_be_short, short_of, speeds_up, stays_below,
+  Exit, could_leave_at, ends_above, ends_hold, ends_ramp, ends_rippling_hold, ends_rippling_ramp,
+  falls, is_dip, is_staying, is_under_way, may_be_back, may_be_short, short_of, speeds_up,
+  stays_below,
 }
 import ./kiln_log { KilnLog, Reading, in_order }
 import ./leveling { fitted_edge, reach }
@@ -33,9 +34,7 @@ pub fn align(schedule: Schedule, log: KilnLog, tolerances: Tolerances) -> List<S
   claim result[0].start == 0 and result[result.size - 1].end == log.intervals.size
   claim every at in 1..result.size { result[at].start == result[at - 1].end }
   claim every interval in 0..log.intervals.size { result.count(span => span.has(interval)) == 1 }
-  claim every at, span in result {
-    is_well_cut(schedule.stages, at, span, log, tolerances.temperature)
-  }
+  claim every at, span in result { is_well_cut(schedule.stages, at, span, log, tolerances) }
 
   tolerance = tolerances.temperature
   var spans = List<Span>(), start: Size = 0
@@ -45,7 +44,9 @@ pub fn align(schedule: Schedule, log: KilnLog, tolerances: Tolerances) -> List<S
     }
 
     // Each stage is cut once, and no later one moves its edges.
-    invariant every done, span in spans { is_well_cut(schedule.stages, done, span, log, tolerance) }
+    invariant every done, span in spans {
+      is_well_cut(schedule.stages, done, span, log, tolerances)
+    }
 
     later = schedule.stages[at + 1..]
     readings = log.readings[start..]
@@ -64,16 +65,20 @@ pub spec fn is_well_cut(
   at: Int,
   span: Span,
   log: KilnLog,
-  tolerance: Margin,
+  tolerances: Tolerances,
 ) -> Bool {
   if span.end >= log.readings.size { return false }
+  (tolerance, overshoot) = (tolerances.temperature, tolerances.max_overshoot)
   (readings, edge) = (log.readings[span.start..], span.end - span.start)
   match (stages.get(at), stages.get(at + 1)) {
-    (some(:ramp(ramp)), some(:hold(_))) => if log.ripples {
-      ends_rippling_ramp(ramp, readings, edge, tolerance.units)
-    } else {
-      ends_ramp(ramp, readings, edge, tolerance.units)
-    }
+    (some(:ramp(ramp)), some(:hold(_))) => ends_above(
+      ramp, readings, edge, tolerance.units, overshoot.units,
+    )
+      or if log.ripples {
+        ends_rippling_ramp(ramp, readings, edge, tolerance.units)
+      } else {
+        ends_ramp(ramp, readings, edge, tolerance.units)
+      }
     (some(:hold(hold)), some(next)) => if log.ripples {
       ends_rippling_hold(hold.target.units, next, readings, edge, tolerance.units)
     } else {
@@ -95,14 +100,22 @@ fn stage_end(
 ) -> Size {
   require readings.size > 0
   proved require in_order(readings)
+  proved require if stage is :ramp(ramp) and cooling is some(own) {
+    own.ramp == ramp and falls(ramp)
+  }
+
   claim result < readings.size
   claim if later.is_empty() { result == readings.size - 1 }
   claim if stage is :ramp(ramp) and later.first() is some(:hold(_)) {
-    if ripples {
-      ends_rippling_ramp(ramp, readings, result, tolerance.units)
-    } else {
-      ends_ramp(ramp, readings, result, tolerance.units)
-    }
+    (cooling is some(own)
+        and ends_above(
+          own.ramp, readings, result, tolerance.units, own.tolerances.max_overshoot.units,
+        ))
+      or if ripples {
+        ends_rippling_ramp(ramp, readings, result, tolerance.units)
+      } else {
+        ends_ramp(ramp, readings, result, tolerance.units)
+      }
   }
 
   claim if stage is :hold(hold) and later.first() is some(next) {
@@ -118,7 +131,8 @@ fn stage_end(
     :ramp(ramp) => {
       arrived = arrival(ramp, later, readings, ripples, tolerance)
       if next is :hold(_) {
-        return if ripples { fitted_arrival(ramp, readings, arrived, tolerance) } else { arrived }
+        edge = if ripples { fitted_arrival(ramp, readings, arrived, tolerance) } else { arrived }
+        return cooling?.level_above(readings, edge, later) else edge
       }
 
       // With no hold to take it, an overshoot or a pause at the target is the ramp's.
@@ -354,7 +368,13 @@ fn departure(
       stay = both[..setback else both.size]
       left = last_at_target(target, stay, ripples, tolerance, way)
       proof stays_in_whole(way.exit(target, tolerance), both, stay.size, left)
-      end = if way == :up { overshoot_end(target, planned, both, left, tolerance) } else { left }
+      foot = if cooling is none { target } else { max(target, readings[0].temperature) }
+      end = if way == :up {
+        overshoot_end(target, foot, planned, both, left, tolerance)
+      } else {
+        left
+      }
+
       proof stays_in_whole(way.exit(target, tolerance), readings, next_end + 1, end)
       end
     }
@@ -413,9 +433,11 @@ fn last_on_time(
 
 // `readings` cover a stay and the climb after it, and the kiln rose from `target` for good at
 // `left`. That was an overshoot if it stopped rising in the first half of the stay, and the climb
-// then begins where it set off again. Otherwise this returns `left`.
+// then begins where it set off again. Otherwise this returns `left`. The climb is
+// measured from `foot`, which is above the target if the kiln cooled no further than that.
 fn overshoot_end(
   target: Temperature,
+  foot: Temperature,
   planned: Int,
   readings: [Reading],
   left: Size,
@@ -431,7 +453,7 @@ fn overshoot_end(
   if readings[left].time - began >= planned { return left }
 
   // A pause that's nearer the climb's end than its start is the climb's.
-  ceiling = (target + readings[readings.size - 1].temperature).div(2, :down)
+  ceiling = (foot + readings[readings.size - 1].temperature).div(2, :down)
   var end = left, halfway = left
   var crest = readings[left].temperature  // The hottest up to `halfway`.
   var hottest = crest, coolest_since = crest

@@ -1,6 +1,8 @@
 // Whole firings, with a hold that the kiln cools to.
 import ./firing { Firing }
-import ./helpers { Point, Ripple, degrees, fired, in_whole_degrees, needing, said, step, with_blip }
+import ./helpers {
+  Point, Ripple, degrees, fired, in_whole_degrees, needing, offset_by, said, step, wave, with_blip,
+}
 import ./kiln_log { KilnLog }
 import ./rating { rate }
 import ./schedule { Segment }
@@ -94,6 +96,26 @@ test "but not if it's far above, or cut short" {
   expect rate(dropped_to(1056, until: 550), needing(["drop"])) == :underfired
 }
 
+test "two levels add up, without the fall between them" {
+  until = each(632, 631)
+  firing = cooled([(595, 1120), (610, 1120), (620, 1110), (until, 1110), (735, 800)])
+  expect rate(firing, needing(["cool"])) == if until == 632 { :in_range } else { :uncertain }
+}
+
+test "the level may waver, or be over halfway up the next climb" {
+  offsets = List.filled_by(661, minute => if 540 < minute < 570 { wave[minute / 2 % 4] } else { 0 })
+  expect rate(offset_by(dropped_to(1060), offsets), needing(["drop"])) == :in_range
+
+  segments = [step("cool", 60, 1100, 30), step("grow", 60, 1140, 20)]
+  points: List<Point> = [(590, 1125), (620, 1125), (635, 1140), (655, 1140), (755, 800)]
+  expect rate(after_top(segments, points), needing(["cool", "grow"])) == :in_range
+}
+
+test "a program that ends with such a hold has been carried out" {
+  firing = after_top([step("soak", 60, 1190, 30)], [(517, 1198), (547, 1198), (557, 1160)])
+  expect said(firing, needing(["soak"])) == "in range"
+}
+
 test "a brief stall on the way down doesn't pass a skipped hold" {
   stalled = cooled([(587, 1128), (592, 1128), (620, 1100), (710, 800)])
   expect rate(stalled, needing(["cool"])) != :in_range
@@ -112,6 +134,9 @@ fn Logger.of(self, steady: Firing) -> Firing {
     :rippling(kind) => kind.over(steady)
   }
 }
+
+// Ripple in whole degrees can join a level stretch to the end of a slow ramp, as one slower fall.
+fn Logger.may_blur(self, speed: Int) -> Bool { self is :rippling(:whole(_)) and speed < 24 }
 
 fn thinned(firing: Firing, apart: Int) -> Firing {
   kept = firing.log.readings.filter(reading => reading.time % (apart * 60) == 0)
@@ -184,7 +209,7 @@ test "coming down a cooling ramp is never a hold, whatever happened earlier on i
 
   // The clock leaves the first of two holds no time to spare, and runs as a dip begins or while the
   // kiln is level far above. So a logger that blurs a few minutes can leave that one in doubt.
-  if is_served and has_second_hold and logger != :tenths(1) {
+  if is_served and ((has_second_hold and logger != :tenths(1)) or logger.may_blur(speed)) {
     expect rate(firing, needing(["cool"])) is :in_range | :uncertain
   } else {
     expect (rate(firing, needing(["cool"])) == :in_range) == is_served
@@ -218,6 +243,13 @@ test "time that's level above a cooling ramp's target is its hold, and no other 
 
   go(edit points, 800, 200)
   firing = logger.of(after_top(segments, points))
-  expect (rate(firing, needing(["cool"])) == :in_range) == (share == :all)
+
+  // Ripple can end any overshoot early if a climb follows, whichever ramp led to it.
+  if share == :all and ((sequel == :climb and firing.log.ripples) or logger.may_blur(speed)) {
+    expect rate(firing, needing(["cool"])) is :in_range | :uncertain
+  } else {
+    expect (rate(firing, needing(["cool"])) == :in_range) == (share == :all)
+  }
+
   if sequel != :off { expect rate(firing, needing(["next"])) == :in_range }
 }

@@ -61,6 +61,22 @@ pub spec fn ends_rippling_ramp(ramp: Ramp, readings: [Reading], edge: Int, toler
     and every at in 0..edge { short_of(ramp, readings[at]) >= -100 }
 }
 
+// A cooling ramp may end sooner than those allow, at a reading that's no more than `overshoot`
+// above its target.
+pub spec fn ends_above(
+  ramp: Ramp,
+  readings: [Reading],
+  edge: Int,
+  tolerance: Int,
+  overshoot: Int,
+) -> Bool {
+  last = readings.get(edge) else return false
+  falls(ramp) and short_of(ramp, last) <= overshoot and any latest in edge..readings.size {
+    ends_ramp(ramp, readings, latest, tolerance)
+      or ends_rippling_ramp(ramp, readings, latest, tolerance)
+  }
+}
+
 // A hold takes none of the cooling after it, nor of a climb that gets clear of its target.
 pub spec fn ends_hold(
   target: Int,

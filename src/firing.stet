@@ -323,6 +323,7 @@ fn outcomes_of(
     widest = widest_span(at, schedule.stages, spans, log, tolerances)
     cut_off = is_cut_off(span, log.readings, tolerances.temperature)
     pauses = pauses_in(at, schedule.stages, spans, log, tolerances)
+    is_before_hold = schedule.stages.get(at + 1) is some(:hold(_)) and spans[at + 1].end > span.end
     outcomes.push(
       Outcome.new(
         schedule.stages[at],
@@ -334,6 +335,7 @@ fn outcomes_of(
         rates,
         tolerances,
         offset,
+        is_before_hold,
       )
     )
   }

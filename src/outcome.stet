@@ -36,6 +36,7 @@ pub data Outcome {
   deviations: List<Deviation>,  // Empty if it went as planned.
 }
 
+// `is_before_hold` is whether the log shows a hold right after this stage.
 pub fn Outcome.new(
   stage: Stage,
   span: Span,
@@ -46,6 +47,7 @@ pub fn Outcome.new(
   rates: MaturityTable,
   tolerances: Tolerances,
   offset: Offset,
+  is_before_hold: Bool = false,
 ) -> Outcome {
   claim result.stage == stage and result.span == span and result.widest == widest
   claim result.cut_off == cut_off and result.pauses == pauses
@@ -63,7 +65,9 @@ pub fn Outcome.new(
     last: log.readings[span.end],
     heat: recorded_heat(log.intervals[span.start..span.end], rates, tolerances.max_gap, offset),
     plan: plan_for(stage, first.temperature, rates, offset),
-    deviations: deviations_in(stage, span, widest, cut_off, pauses, log, tolerances),
+    deviations: deviations_in(
+      stage, span, widest, cut_off, pauses, is_before_hold, log, tolerances,
+    ),
   }
 }
 
@@ -95,12 +99,13 @@ fn deviations_in(
   widest: Span,
   cut_off: Bool,
   pauses: Pauses,
+  is_before_hold: Bool,
   log: KilnLog,
   tolerances: Tolerances,
 ) -> List<Deviation> {
   if span.start == span.end { return [:not_seen] }
   var found: List<Deviation> = match stage {
-    :ramp(ramp) => ramp_deviations(ramp, log.readings[span.start..span.end + 1], tolerances)
+    :ramp(ramp) => ramp_deviations(ramp, span.of(log.readings), is_before_hold, tolerances)
     :hold(hold) => hold_deviations(hold, span, widest, cut_off, pauses, log, tolerances)
     :off => []
   }
@@ -110,10 +115,20 @@ fn deviations_in(
   found
 }
 
-fn ramp_deviations(ramp: Ramp, readings: [Reading], tolerances: Tolerances) -> List<Deviation> {
+fn ramp_deviations(
+  ramp: Ramp,
+  readings: [Reading],
+  is_before_hold: Bool,
+  tolerances: Tolerances,
+) -> List<Deviation> {
   var found = List<Deviation>()
   distances = readings.map(reading => distance_left(ramp, reading.temperature))
-  is_reached = distances.any(left => left <= tolerances.temperature)
+
+  // A cooling ramp has done its job if its hold was kept a little high.
+  is_held_high = is_before_hold
+    and not ramp.is_rising()
+    and distances[distances.size - 1] <= tolerances.max_overshoot
+  is_reached = is_held_high or distances.any(left => left <= tolerances.temperature)
   if not is_reached { found.push(:fell_short) }
   if distances.any(left => left < -tolerances.temperature) { found.push(:overshot) }
 

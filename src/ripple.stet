@@ -55,4 +55,4 @@ fn count_bends(readings: [Reading], stride: Int, is_whole: Bool) -> Int {
   count
 }
 
-fn is_in_whole_degrees(reading: Reading) -> Bool { reading.temperature.units % 100 == 0 }
+pub fn is_in_whole_degrees(reading: Reading) -> Bool { reading.temperature.units % 100 == 0 }

@@ -1,4 +1,4 @@
-// Cuts a stretch of the log into legs, along each of which the kiln kept one pace.
+// Fits straight lines to a stretch of the log.
 import ./alignment { Span }
 import ./kiln_log { Reading }
 import ./units { Degrees }
@@ -58,3 +58,5 @@ pub fn pace_of(leg: [Reading]) -> F64 {
 
   products / squares * 3600.0
 }
+
+pub fn hours_in(leg: [Reading]) -> F64 { F64(leg[leg.size - 1].time - leg[0].time) / 3600.0 }

@@ -1,0 +1,78 @@
+// Cuts a stretch of the log into legs, along each of which the kiln kept one pace, whatever the
+// logger's rounding or ripple.
+import ./alignment { Span }
+import ./kiln_log { Reading }
+import ./ripple { is_in_whole_degrees, ripple, sure_rise }
+import ./straight { hours_in, pace_of, straight_spans }
+import ./units { Degrees }
+
+pub data Leg { span: Span, is_level: Bool }
+
+// Ripple can flatten this many degrees at the top of a turn.
+const crest_degrees = 5.0
+
+pub fn legs_of(readings: [Reading], ripples: Bool, is_level: fn([Reading]) -> Bool) -> List<Leg> {
+  // The log is cut roughly first, so that a waver doesn't break up a level leg.
+  is_whole = readings.all(is_in_whole_degrees)
+  slack: Degrees = if ripples and not is_whole { 2.5 } else { sure_rise }
+  var legs = straight_spans(Span { start: 0, end: readings.size - 1 }, readings, slack)
+    .flat_map(rough => if ripples { [rough] } else { refined(rough, readings, is_level) })
+    .map(span => Leg { span, is_level: is_level(span.of(readings)) })
+  for at in 2..legs.size {
+    if ripples and is_crest(legs[at - 2..at + 1], readings) { legs[at - 1].is_level = false }
+  }
+
+  if ripples or is_whole { move_corners(edit legs, readings) }
+  legs
+}
+
+// A smooth log is then cut more finely, to show a pause on a slow ramp. A level leg stays whole if
+// no piece is half of it, since the kiln is then wavering.
+fn refined(rough: Span, readings: [Reading], is_level: fn([Reading]) -> Bool) -> List<Span> {
+  pieces = straight_spans(rough, readings, ripple)
+  wavers = pieces.all(piece => (piece.end - piece.start) * 2 < rough.end - rough.start)
+  if wavers and is_level(rough.of(readings)) { [rough] } else { pieces }
+}
+
+// Whether the middle one of three legs may be just the turn from a climb to a fall.
+fn is_crest(legs: [Leg], readings: [Reading]) -> Bool {
+  if legs[0].is_level or legs[2].is_level { return false }
+  (rise, fall) = (pace_of(legs[0].span.of(readings)), -pace_of(legs[2].span.of(readings)))
+  rise > 0.0
+    and fall > 0.0
+    and hours_in(legs[1].span.of(readings)) < crest_degrees / rise + crest_degrees / fall
+}
+
+// Rounding or ripple can put the corner of a level leg several minutes off, beside a slow one.
+fn move_corners(edit legs: [Leg], readings: [Reading]) {
+  for at in 1..legs.size {
+    (before, after) = (legs[at - 1].span, legs[at].span)
+    if legs[at - 1].is_level == legs[at].is_level { continue }
+    (first, second) = (before.of(readings), after.of(readings))
+    corner = if legs[at].is_level {
+      before.end - corner_shift(second.reversed(), first.reversed())
+    } else {
+      before.end + corner_shift(first, second)
+    }
+
+    legs[at - 1].span.end = corner
+    legs[at].span.start = corner
+  }
+}
+
+// How many readings a level leg gains from the one that leads away from it, or loses if negative.
+// It ends at the last that's no more than half a degree past its median. It may drift further than
+// that, by a minute of the other leg's pace.
+fn corner_shift(level: [Reading], away: [Reading]) -> Int {
+  median = level.map(reading => reading.temperature).sorted()[level.size / 2]
+  way = if away[away.size - 1].temperature < median { -1.0 } else { 1.0 }
+  past = (level + away[1..away.size - 1]).map(
+    reading => F64((reading.temperature - median).units) / 100.0 * way
+  )
+  drift = pace_of(away).abs() / 60.0
+  end = max(
+    past.find_last_where(degrees => degrees <= 0.5) else panic("the median is a reading"),
+    past[..level.size].find_last_where(degrees => degrees <= drift) else 0,
+  )
+  end - (level.size - 1)
+}
