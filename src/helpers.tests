@@ -3,14 +3,16 @@ import random
 import ./cones { Chart }
 import ./firing { Firing }
 import ./kiln_log { KilnLog, Reading }
+import ./log_file { read_log }
 import ./maturity { Heat, Maturity, MaturityTable, Row, heat_of }
 import ./piece { HeatRange, HoldNeed, Piece }
 import ./plan_files { read_cones, read_maturity, read_pieces }
+import ./reading_limits { ReadingLimits }
 import ./report { report }
 import ./schedule { Schedule, Segment }
 import ./shelf { Shelf }
 import ./tolerances { Tolerances }
-import ./units { Degrees, Offset, Speed, Temperature }
+import ./units { Degrees, Offset, Speed, Temperature, clock_text }
 import ./verdict { judge }
 
 // Each point is a minute and a temperature.
@@ -130,6 +132,17 @@ pub fn said(firing: Firing, piece: Piece) -> Text {
 pub fn with_gap(whole: Firing, start: Int, end: Int) -> Firing {
   kept = whole.log.readings.filter(reading => not (start * 60 < reading.time < end * 60))
   Firing.new(whole.schedule, KilnLog.new(kept), whole.rates)
+}
+
+// The logger wrote `cell` for each minute after `start` and before `end`. A 0 is false.
+pub fn with_lost(whole: Firing, start: Int, end: Int, cell: Str) -> Firing {
+  var text = "time,temperature\n"
+  for reading in whole.log.readings {
+    written = if start * 60 < reading.time < end * 60 { "{cell}" } else { "{reading.temperature}" }
+    text.add("{clock_text(reading.time)},{written}\n")
+  }
+
+  Firing.new(whole.schedule, read_log(text, ReadingLimits { min: 1, max: 1400 }), whole.rates)
 }
 
 const levels = [600, 950, 1050, 1180, 1220]
