@@ -1,8 +1,9 @@
 // Whole firings, whose log has lost readings at a hold.
 import ./firing { Firing }
-import ./helpers { Point, fired, needing, said, step, with_gap, with_lost }
+import ./helpers { Point, degrees, fired, needing, said, step, with_gap, with_lost }
 import ./rating { rate }
-import ./units { Speed }
+import ./schedule { Segment }
+import ./units { Degrees, Speed }
 
 // The kiln keeps a ten-minute hold two degrees low, from minute 360, and reaches its top at `top`.
 fn held_low(speed: Speed, top: Int) -> Firing {
@@ -43,4 +44,75 @@ test "or for its start, until the kiln had dipped" {
 test "a hold that couldn't have fitted in the lost time is still missed" {
   skipped = burned([(0, 20), (900, 920), (1080, 1220), (1095, 1220), (1215, 800)])
   expect rate(with_gap(skipped, 870, 900), needing(["burn"])) == :underfired
+}
+
+type Pace = Int where 20 <= it <= 300
+type Minutes = Int where 5 <= it <= 90
+type Level = Int where -4 <= it <= 20
+type Sequel = off | drop | climb
+
+// A firing with a soak at 800°, which the kiln reaches from 150° below or above.
+data Soak { is_from_above: Bool, sequel: Sequel, paces: (Pace, Pace), minutes: Minutes }
+
+fn Soak.start(self) -> Int { 200 + 9000.ceil_div(@paces.0) }
+
+// The kiln keeps the program's paces, and goes through these points from the soak's start.
+fn Soak.fired(self, stay: List<Point>) -> Firing {
+  origin: Degrees = if @is_from_above { 950 } else { 650 }
+  next: Degrees = if @sequel == :climb { 950 } else { 650 }
+  var segments: List<Segment> = [
+    step("lead", none, origin),
+    step("soak", degrees(@paces.0), 800, @minutes),
+  ]
+  if @sequel != :off { segments.push(step("next", degrees(@paces.1), next)) }
+
+  // Its first and last steps are as long as the ramps take, wherever the soak is kept.
+  (first, last) = (stay[0], stay[stay.size - 1])
+  set_off = @start() - ((origin - first.1).abs().units * 60).ceil_div(@paces.0 * 100)
+  ended = @start() + last.0 + ((next - last.1).abs().units * 60).ceil_div(@paces.1 * 100)
+  var points: List<Point> = [(0, 20), (set_off, origin)]
+  points.extend(stay.map(((minute, temperature)) => (@start() + minute, temperature)))
+  points.extend([(ended, next), (ended + 100, 20)])
+  fired(segments, points)
+}
+
+// The loss begins before the soak, and ends anywhere in it or after it. The kiln may dip halfway.
+test "losing a served hold's start, or all of it, never makes it missed" (
+  soak: Soak,
+  level: Level,
+  dips: Bool,
+  before: u8,
+  is_false: Bool,
+) {
+  (held, half) = (degrees(800 + level), soak.minutes / 2)
+  dip: List<Point> = [(half, held), (half + 10, 770), (half + 30, held)]
+  end = soak.minutes + if dips { 30 } else { 0 }
+  whole = soak.fired([(0, held)] + (if dips { dip } else { [] }) + [(end, held)])
+  if rate(whole, needing(["soak"])) != :in_range { return }
+
+  for after in [1, 4, half, half + 10, half + 20, end - 2, end, end + 1, end + 3, end + 20] {
+    firing = with_lost(
+      whole,
+      soak.start() - 1 - before % 60,
+      soak.start() + after,
+      if is_false { "0" } else { "" },
+    )
+    expect rate(firing, needing(["soak"])) != :underfired
+  }
+}
+
+test "a skipped hold is still missed if less than half of its time is lost, anywhere" (
+  soak: Soak,
+  before: u8,
+  is_false: Bool,
+) {
+  if soak.minutes < 10 { return }
+  start = soak.start() + 10 - before % 100
+  firing = with_lost(
+    soak.fired([(0, 800)]),
+    start,
+    start + min(soak.minutes / 2, 15),
+    if is_false { "0" } else { "" },
+  )
+  expect rate(firing, needing(["soak"])) == :underfired
 }
