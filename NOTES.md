@@ -2,7 +2,7 @@
 
 ## Open questions about the spec
 1. **Should a line be drawn over false readings however long they last?** The ticket sets no limit, but an hour of them at the peak would then confirm a hold, or overfire a piece, on a guess. Rules 3, 4, 5 and 10 outrank that. So if the good readings on either side are over `--max-gap` apart, it's a gap, unless no rating could depend on it.
-2. **May a line underfire a piece by cutting the corner off a hold?** A line from inside a hold to the cooling after it ends the hold early. Rule 7 outranks that. So all the time between those two good readings may be the hold's, as with blank rows, and the piece can be uncertain where the line alone says underfired. README.md gives two rare cases in which a line still misleads about a hold.
+2. **May a line underfire a piece by cutting the corner off a hold?** A line from inside a hold to the cooling after it ends the hold early. Rule 7 outranks that. So all the time between those two good readings may be the hold's, as with blank rows, and the piece can be uncertain where the line alone says underfired. README.md gives the rare cases in which a line still misleads about a hold.
 
 ## Rules that must always hold
 1. Every interval of my log belongs to exactly one stage, and the stages come in the order that I programmed.
@@ -21,6 +21,7 @@
 14. Which false number the logger wrote never changes the report.
 15. If no reading is false, the report is just as it is without `--min-reading` and `--max-reading`.
 16. Coming down a cooling ramp at its own pace is never a hold, whatever happened earlier on that ramp. README.md says where a log can't tell its last degrees from a hold.
+17. Losing the readings from a served hold's start, or all through it, never makes it missed. README.md says how fast the kiln is taken to have moved meanwhile.
 
 ## Other rules
 - A piece that lists no holds needs the one at the schedule's peak. A short preheat is reported, but underfires only the pieces that list it.
@@ -45,6 +46,7 @@
 - Two holds that the kiln is on target for at once are told apart by the clock. Both end if it sets off early. Time far above the target runs that clock. A climb back pauses it, and so does time that isn't level after a cooling ramp, though the later hold is never missed for want of that time.
 - A hold that's needed "as planned" may be short by the timing tolerance. A length that a piece gives is exact.
 - A hold that may have been served between readings, in a gap, in noise or while the kiln lingered beside it makes a piece uncertain and not underfired.
+- Each hold is allowed the same lost time, even if they couldn't all have fitted in it. It's also allowed up to ten minutes on each side in which the kiln stood still at the hold's temperature.
 - If the log starts too late to show the kiln coming to a hold, or ends too soon to show it leaving, the hold may have run as planned. A piece that needs no more than that is uncertain.
 - Limits on heat and temperature are inclusive. A cone falls at exactly its heat, so that much overfires a piece whose range ends just before it. A piece that's both overfired and short of a hold is overfired.
 - "The peak" is the planned one, or where the climb to it seems to have stopped if that's lower. If the program comes near its peak, cools and climbs again, and any of those climbs seems to have stopped short, it's as low as the valley between them.

@@ -81,9 +81,17 @@ A line is only a guess, so there are two exceptions:
 - **A long run of false readings is a gap.** If the good readings on either side are over `--max-gap` apart, the false ones between them are counted and left blank. Near the peak, that leaves every piece uncertain, unless it's already overfired. With readings ten minutes apart, one false reading is enough. Such long lines are drawn only if no rating could depend on any of them: they're too cool to give heat even on a shelf that's 200° hotter, they change no hold's time, and the firing's heat has a known bound.
 - **The time under a line may be a hold's.** A line from inside a hold to the ramp beside it cuts the corner, so the hold seems shorter than it was. If either end of that line is hot enough, all of its time may be the hold's. If that could make up the rest, the piece is uncertain and not underfired.
 
+The rule's limit is that a line between two good readings within tolerance can be level, and pass for a hold, even if the kiln only rose to its target and fell back between them. That takes slow ramps, a short hold, and false readings for about as long as the hold.
+
+## When readings are lost at a hold
+Readings are **lost** between two good ones that have a gap between them, or over half as long again as the pair before or after. It doesn't matter whether the rows are false, blank or missing.
+
+**Lost time may be a hold's, apart from what the kiln needed to get there and away.** That's judged by the programmed pace, or by the one in the ten minutes on either side if that's faster. It goes for any loss until the kiln has plainly left the hold, unless it's all inside another hold. If that time could make up the rest, the piece is uncertain. It never confirms a hold, and one that's too long to have fitted is still missed.
+
 The rule's limits are these:
-- A line between two good readings within tolerance can be level, and pass for a hold, even if the kiln only rose to its target and fell back between them. That takes slow ramps, a short hold, and false readings for about as long as the hold.
-- A line from an overshoot into the next climb can hide that the kiln came back. The overshoot is then taken for that climb, and the hold can still be called missed.
+- A served hold can be called missed if the kiln went faster in the lost time than both its program and the readings beside it.
+- So can an overshoot that's still rising when readings are lost, before a climb, if the loss is shorter than the hold or ends just where that climb would have been.
+- A loss that begins after the kiln has fallen away from a hold is taken for the cooling, even if the kiln came back.
 
 ## Cones and shelves
 Here is the same firing, with pieces that are labeled in cones and stood on three shelves:
@@ -299,7 +307,7 @@ From here on, a reading on a line counts as a real one. It can confirm a hold, a
   - in a rippling log, the time beside it that's within a degree of the tolerance;
   - one more interval at each end;
   - or its planned time, if the log starts or ends without the kiln moving by more than the tolerance from the stage's edge.
-- That doesn't prove that a served hold never underfires a piece. If readings are false or missing at the hold, its time can be given to the ramp beside it, and the hold called missed. REVIEWS.md has a case.
+- That doesn't prove that a served hold never underfires a piece, since its time may have been given to the ramp beside it. The time that's allowed for lost readings there is only tested.
 - A piece isn't underfired unless it stays within its upper limit on heat, even with all that's allowed for gaps and after the log.
 - A rating other than in range has a reason, and each reason names a stage.
 
@@ -313,6 +321,7 @@ From here on, a reading on a line counts as a real one. It can confirm a hold, a
 - On drawn firings: a hold that was served, on target or above it, with or without a degree of ripple, doesn't underfire a piece, within the limits above. A ramp that keeps its own pace is no hold, nor is a slow start that keeps its pace for 3° past the tolerance. With a degree of ripple, a hold of 20 minutes or more isn't confirmed if it got a third of its time or less, and is if it had ten minutes to spare and was read each minute.
 - Also on drawn firings: a climb that outlasts a skipped hold doesn't confirm it, even if the kiln then falls back, and nor does a logger that wavers only slightly or seldom. A hold keeps its time through a dip of any depth. A steady climb back at 6° an hour or more confirms nothing, even in whole degrees, nor does one at 15° or more under ripple.
 - Where the kiln is level after a cooling ramp. On drawn firings, coming down that ramp at its programmed pace of 15° an hour or more confirms no hold of 20 minutes, after a stall, a power cut or a low reading, within the limits above. A half-hour hold that's kept 6° to 29° high isn't confirmed with a third of its time. With ten minutes to spare it is, or at worst is uncertain if it ripples before a climb.
+- How much lost time may be a hold's. On drawn firings, losing a served hold's start, or all of it, never makes it missed, whether it's kept low, high or through a dip. A skipped one is still missed if the loss is half its length or less.
 - On drawn programs that climb and fall in any order: a long gap in which the kiln came near its peak leaves a piece uncertain, even if both its ends are cooler, or it's written as blank rows. Losing any one part of the log doesn't let a served hold underfire a piece.
 - How much heat is allowed after a log's end. On drawn programs, it's what a kiln that keeps to its plan goes on to give, and cutting the log short never changes one firm rating to another.
 - Whether the last row was cut off. On drawn programs, a file that's cut at any byte of a row is refused, uncertain or rated as the whole log is.

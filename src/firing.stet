@@ -5,6 +5,7 @@ import ./edges { marks_climbs_back }
 import ./kiln_log { Interval, KilnLog, highest_temperature }
 import ./lingering { earliest_turn, widest_span }
 import ./lingering_rule { takes_in_lingering }
+import ./losses { losses_for }
 import ./maturity { Heat, HeatBounds, MaturityTable }
 import ./measures {
   HoldTime, clocked_seconds, heat_shown_in, hold_time, is_cut_off, recorded_heat, recorded_heat_in,
@@ -167,8 +168,8 @@ fn hold_times(firing: Firing) -> List<HoldTime> {
   firing.outcomes.filter_map(outcome => {
     :hold(hold) = outcome.stage else return none
     hold_time(
-      hold, outcome.span, outcome.widest, outcome.cut_off, outcome.pauses, firing.log,
-      firing.tolerances,
+      hold, outcome.span, outcome.widest, outcome.cut_off, outcome.pauses, outcome.losses,
+      firing.log, firing.tolerances,
     )
   })
 }
@@ -331,6 +332,7 @@ fn outcomes_of(
         widest,
         cut_off,
         pauses,
+        losses_for(at, schedule.stages, spans, log, tolerances),
         log,
         rates,
         tolerances,

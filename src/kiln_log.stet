@@ -177,6 +177,11 @@ pub fn KilnLog.redrawn(self, max_gap: Seconds?) -> KilnLog {
   KilnLog { ..self, readings: drawn.readings, intervals: drawn.intervals, ripples }
 }
 
+// The intervals between good readings.
+pub fn KilnLog.good_intervals(self) -> [Interval] {
+  if @unmended.is_empty() { @intervals } else { @unmended }
+}
+
 // Where the unmended intervals that reach into this time, or touch it, start and end.
 pub fn KilnLog.unmended_around(self, start: Seconds, end: Seconds) -> (Int, Int) {
   claim 0 <= result.0 <= result.1 <= @unmended.size

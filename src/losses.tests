@@ -46,6 +46,13 @@ test "a hold that couldn't have fitted in the lost time is still missed" {
   expect rate(with_gap(skipped, 870, 900), needing(["burn"])) == :underfired
 }
 
+test "a served overshoot isn't missed if false readings hide its return" {
+  points: List<Point> = [(0, 20), (360, 1100), (367, 1108), (370, 1100), (490, 1220), (610, 800)]
+  whole = fired([step("climb", 180, 1100, 10), step("top", 60, 1220)], points)
+  expect rate(whole, needing(["climb"])) == :in_range
+  expect rate(with_lost(whole, 367, 376, "0"), needing(["climb"])) == :uncertain
+}
+
 type Pace = Int where 20 <= it <= 300
 type Minutes = Int where 5 <= it <= 90
 type Level = Int where -4 <= it <= 20
@@ -90,10 +97,12 @@ test "losing a served hold's start, or all of it, never makes it missed" (
   whole = soak.fired([(0, held)] + (if dips { dip } else { [] }) + [(end, held)])
   if rate(whole, needing(["soak"])) != :in_range { return }
 
+  // A kiln that climbs into an overshoot began its hold as it passed the target.
+  coasting = if soak.is_from_above { 0 } else { (max(level, 0) * 60).ceil_div(soak.paces.0) }
   for after in [1, 4, half, half + 10, half + 20, end - 2, end, end + 1, end + 3, end + 20] {
     firing = with_lost(
       whole,
-      soak.start() - 1 - before % 60,
+      soak.start() - coasting - 1 - before % 60,
       soak.start() + after,
       if is_false { "0" } else { "" },
     )

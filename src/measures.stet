@@ -3,6 +3,7 @@ part proofs/measures
 
 import ./alignment { Span }
 import ./kiln_log { Interval, KilnLog, Reading }
+import ./losses { Loss }
 import ./maturity { Heat, MaturityTable }
 import ./pauses { Pauses }
 import ./ripple { ripple }
@@ -77,14 +78,17 @@ pub fn hold_time(
   widest: Span,
   cut_off: Bool,
   pauses: Pauses,
+  losses: [Loss],
   log: KilnLog,
   tolerances: Tolerances,
 ) -> HoldTime {
   claim result.at_least
     == seconds_held(hold, log.intervals[span.start..span.end], pauses, tolerances)
   claim result.at_least <= result.at_most
-  claim result.at_most <= seconds_possible(hold, log.intervals, log.ripples, tolerances)
-    or result.at_most <= seconds_possible(hold, log.unmended, log.ripples, tolerances)
+  claim result.at_most - spare_seconds(losses)
+      <= seconds_possible(hold, log.intervals, log.ripples, tolerances)
+    or result.at_most - spare_seconds(losses)
+      <= seconds_possible(hold, log.unmended, log.ripples, tolerances)
     or (cut_off and result.at_most == hold.seconds)
   claim if cut_off { result.at_most >= hold.seconds }
   claim is_under(result.at_most + 1, hold, span, widest, log, tolerances)
@@ -95,8 +99,17 @@ pub fn hold_time(
   logged = possible_seconds(hold, with_neighbors, log.ripples, tolerances)
 
   // A line over false readings cuts the corner at a hold's end, which mustn't rule the hold out.
-  (since, until) = log.unmended_around(log.readings[start].time, log.readings[end].time)
-  most = max(logged, possible_seconds(hold, log.unmended[since..until], log.ripples, tolerances))
+  (first, last) = (log.readings[start].time, log.readings[end].time)
+  (since, until) = log.unmended_around(first, last)
+  beside = max(logged, possible_seconds(hold, log.unmended[since..until], log.ripples, tolerances))
+
+  // A loss adds its spare time, unless all of it has just been counted.
+  most = beside + losses.sum(loss => {
+    is_counted = loss.interval.end.time >= first
+      and loss.interval.start.time <= last
+      and may_be_held(loss.interval, hold.target - tolerances.temperature, tolerances)
+    if is_counted { 0 } else { Int(loss.spare) }
+  })
 
   proof bounds_all_within(hold, span, pauses, start, end, log, tolerances)
   proof wider_is_no_shorter(
@@ -122,10 +135,15 @@ fn possible_seconds(
   claim result == seconds_possible(hold, intervals, ripples, tolerances)
 
   floor = lowest_reading(hold, intervals, ripples, tolerances)
-  intervals.sum(interval => {
-    may_be_held = interval.is_gap(tolerances.max_gap) or interval.hottest() >= floor
-    if may_be_held { interval.seconds() } else { 0 }
+  intervals.sum(interval => if may_be_held(interval, floor, tolerances) {
+    interval.seconds()
+  } else {
+    0
   })
+}
+
+fn may_be_held(interval: Interval, floor: Degrees, tolerances: Tolerances) -> Bool {
+  interval.is_gap(tolerances.max_gap) or interval.hottest() >= floor
 }
 
 pub fn confirmed_seconds(
@@ -264,6 +282,8 @@ pub spec fn is_blurred(
         <= tolerances.temperature.units + 100
   }
 }
+
+pub spec fn spare_seconds(losses: [Loss]) -> Int { losses.sum(loss => Int(loss.spare)) }
 
 // The most that a hold can have had, if these are its first and last readings.
 pub spec fn seconds_around(

@@ -5,8 +5,16 @@ const top = Hold { name: "top", target: 1200, seconds: 1200 }
 
 fn minutes_held(points: [(Int, Int)], start: Size, end: Size) -> (Int, Int) {
   span = Span { start, end }
-  time =
-    hold_time(top, span, span, false, Pauses {}, KilnLog.new(readings_at(points)), Tolerances {})
+  time = hold_time(
+    top,
+    span,
+    span,
+    false,
+    Pauses {},
+    [],
+    KilnLog.new(readings_at(points)),
+    Tolerances {},
+  )
   (time.at_least / 60, time.at_most / 60)
 }
 

@@ -1,6 +1,7 @@
 // How one stage went, set beside its plan.
 import ./alignment { Span, distance_left }
 import ./kiln_log { KilnLog, Reading }
+import ./losses { Loss }
 import ./maturity { Heat, MaturityTable }
 import ./measures { clocked_seconds, hold_time, recorded_heat }
 import ./pauses { Pauses }
@@ -26,9 +27,10 @@ pub data Plan { seconds: Seconds, heat: Heat }
 pub data Outcome {
   stage: Stage,
   span: Span,
-  widest: Span,    // With the time that the kiln lingered beside it, if it's a hold.
-  cut_off: Bool,   // Whether it may have begun before the log, or ended after it.
-  pauses: Pauses,  // The time that doesn't confirm it, if it's a hold.
+  widest: Span,        // With the time that the kiln lingered beside it, if it's a hold.
+  cut_off: Bool,       // Whether it may have begun before the log, or ended after it.
+  pauses: Pauses,      // The time that doesn't confirm it, if it's a hold.
+  losses: List<Loss>,  // The lost readings that may have hidden it, if it's a hold.
   first: Reading,
   last: Reading,
   heat: Heat,                   // Only what was recorded.
@@ -43,6 +45,7 @@ pub fn Outcome.new(
   widest: Span,
   cut_off: Bool,
   pauses: Pauses,
+  losses: [Loss],
   log: KilnLog,
   rates: MaturityTable,
   tolerances: Tolerances,
@@ -61,12 +64,13 @@ pub fn Outcome.new(
     widest,
     cut_off,
     pauses,
+    losses,
     first,
     last: log.readings[span.end],
     heat: recorded_heat(log.intervals[span.start..span.end], rates, tolerances.max_gap, offset),
     plan: plan_for(stage, first.temperature, rates, offset),
     deviations: deviations_in(
-      stage, span, widest, cut_off, pauses, is_before_hold, log, tolerances,
+      stage, span, widest, cut_off, pauses, losses, is_before_hold, log, tolerances,
     ),
   }
 }
@@ -99,6 +103,7 @@ fn deviations_in(
   widest: Span,
   cut_off: Bool,
   pauses: Pauses,
+  losses: [Loss],
   is_before_hold: Bool,
   log: KilnLog,
   tolerances: Tolerances,
@@ -106,7 +111,7 @@ fn deviations_in(
   if span.start == span.end { return [:not_seen] }
   var found: List<Deviation> = match stage {
     :ramp(ramp) => ramp_deviations(ramp, span.of(log.readings), is_before_hold, tolerances)
-    :hold(hold) => hold_deviations(hold, span, widest, cut_off, pauses, log, tolerances)
+    :hold(hold) => hold_deviations(hold, span, widest, cut_off, pauses, losses, log, tolerances)
     :off => []
   }
 
@@ -147,11 +152,12 @@ fn hold_deviations(
   widest: Span,
   cut_off: Bool,
   pauses: Pauses,
+  losses: [Loss],
   log: KilnLog,
   tolerances: Tolerances,
 ) -> List<Deviation> {
   var found = List<Deviation>()
-  time = hold_time(hold, span, widest, cut_off, pauses, log, tolerances)
+  time = hold_time(hold, span, widest, cut_off, pauses, losses, log, tolerances)
   match time.against(tolerances.shortest(hold.seconds)) {
     :served => if clocked_seconds(hold, span, log, tolerances) > tolerances.longest(hold.seconds) {
       found.push(:ran_long)

@@ -7,7 +7,7 @@ const soak = Stage.hold(Hold { name: "top", target: 1200, seconds: 1200 })
 
 fn outcome_of(stage: Stage, log: KilnLog) -> Outcome {
   span = Span { start: 0, end: log.intervals.size }
-  Outcome.new(stage, span, span, false, Pauses {}, log, stoneware(), Tolerances {}, 0)
+  Outcome.new(stage, span, span, false, Pauses {}, [], log, stoneware(), Tolerances {}, 0)
 }
 
 fn remarks(stage: Stage, points: [(Int, Int)]) -> Text {

@@ -3,7 +3,7 @@ import ./cones { Chart }
 import ./firing { Firing, has_gap_near }
 import ./measures {
   HoldResult, HoldTime, clocked_seconds, hold_time, is_far_above, is_hot_enough, is_under,
-  seconds_held, seconds_possible,
+  seconds_held, seconds_possible, spare_seconds,
 }
 import ./outcome { Outcome }
 import ./piece { Piece }
@@ -190,14 +190,16 @@ pub spec fn rules_out_a_hold(firing: Firing, piece: Piece) -> Bool {
 }
 
 // Whether even the whole log has too little time at the temperature of a hold that's needed,
-// with or without its false readings.
+// with or without its false readings, and with all the spare time where readings were lost.
 pub spec fn has_no_time_for_a_hold(firing: Firing, piece: Piece) -> Bool {
   any outcome in firing.outcomes {
     outcome.stage is :hold(hold)
       and not may_be_unlogged(firing, piece, outcome)
       and seconds_possible(hold, firing.log.intervals, firing.log.ripples, firing.tolerances)
+          + spare_seconds(outcome.losses)
         < piece.seconds_needed(hold, firing.schedule, firing.tolerances)
       and seconds_possible(hold, firing.log.unmended, firing.log.ripples, firing.tolerances)
+          + spare_seconds(outcome.losses)
         < piece.seconds_needed(hold, firing.schedule, firing.tolerances)
   }
 }
@@ -235,7 +237,7 @@ pub data HoldCheck { time: HoldTime, needed: Seconds, result: HoldResult, doubts
 pub fn check_hold(firing: Firing, piece: Piece, outcome: Outcome) -> HoldCheck? {
   :hold(hold) = outcome.stage else return none
   time = hold_time(
-    hold, outcome.span, outcome.widest, outcome.cut_off, outcome.pauses, firing.log,
+    hold, outcome.span, outcome.widest, outcome.cut_off, outcome.pauses, outcome.losses, firing.log,
     firing.tolerances,
   )
   needed = piece.seconds_needed(hold, firing.schedule, firing.tolerances)
