@@ -1,7 +1,10 @@
 // Whole firings, whose log has lost the readings across a peak.
 import ./firing { Firing }
-import ./helpers { Point, fired, mug, said, step, with_lost }
+import ./helpers {
+  Point, Ripple, degrees, fired, in_whole_degrees, mug, needing, said, step, with_lost,
+}
 import ./rating { rate }
+import ./schedule { Segment }
 
 // The kiln climbs at 30° an hour from minute 360, and its program holds 1220° for 15 minutes.
 fn peaked(points: List<Point>) -> Firing {
@@ -27,4 +30,44 @@ test "two at the target still confirm one" {
 test "so do two below it, if the kiln is seen to be level beside them" {
   served = peaked([(594, 1217), (624, 1217), (858, 1100), (948, 800)])
   expect rate(with_lost(served, 604, 610, "0"), mug(30, 250)) == :in_range
+}
+
+type Pace = Int where 15 <= it <= 120
+type HoldMinutes = Int where 10 <= it <= 30
+type Logger = tenths | whole | rippling(Ripple)
+
+// The kiln climbs to its target and cools at once. Every loss of up to a gap across that is tried.
+test "no loss across a peak passes a skipped hold, if the readings at its ends are below the target" (
+  paces: (Pace, Pace),
+  minutes: HoldMinutes,
+  is_switched_off: Bool,
+  logger: Logger,
+  is_false: Bool,
+) {
+  // README.md's rule for ripple covers holds of 15 minutes or more.
+  planned = if logger is :rippling(_) { minutes + 5 } else { minutes }
+  var segments: List<Segment> = [
+    step("climb", none, 780),
+    step("top", degrees(paces.0), 800, planned),
+  ]
+  if not is_switched_off { segments.push(step("cool", degrees(paces.1), 780)) }
+  top = 100 + 1200 / paces.0
+  cooled = top + 1200 / paces.1
+  steady = fired(segments, [(0, 20), (100, 780), (top, 800), (cooled, 780), (cooled + 40, 500)])
+  whole = match logger {
+    :tenths => steady
+    :whole => in_whole_degrees(steady)
+    :rippling(kind) => kind.over(steady)
+  }
+
+  for start in top - 14..top {
+    for end in top + 1..=start + 15 by 2 {
+      if max(whole.log.readings[start].temperature, whole.log.readings[end].temperature) >= 800 {
+        continue
+      }
+
+      expect rate(with_lost(whole, start, end, if is_false { "0" } else { "" }), needing(["top"]))
+        != :in_range
+    }
+  }
 }
