@@ -46,6 +46,7 @@
 - Two holds that the kiln is on target for at once are told apart by the clock. Both end if it sets off early. Time far above the target runs that clock. A climb back pauses it, and so does time that isn't level after a cooling ramp, though the later hold is never missed for want of that time.
 - A hold that's needed "as planned" may be short by the timing tolerance. A length that a piece gives is exact.
 - A hold that may have been served between readings, in a gap, in noise or while the kiln lingered beside it makes a piece uncertain and not underfired.
+- Two readings below a peak's target stand alone if the rest of the hold is no longer than its two ramps take over a tenth of a degree each. That's a degree and a quarter in a log of whole degrees, and three under ripple. Holds that follow one another are judged together.
 - Each hold is allowed the same lost time, even if they couldn't all have fitted in it. It's also allowed up to ten minutes on each side in which the kiln stood still at the hold's temperature.
 - If the log starts too late to show the kiln coming to a hold, or ends too soon to show it leaving, the hold may have run as planned. A piece that needs no more than that is uncertain.
 - Limits on heat and temperature are inclusive. A cone falls at exactly its heat, so that much overfires a piece whose range ends just before it. A piece that's both overfired and short of a hold is overfired.

@@ -81,14 +81,15 @@ A line is only a guess, so there are two exceptions:
 - **A long run of false readings is a gap.** If the good readings on either side are over `--max-gap` apart, the false ones between them are counted and left blank. Near the peak, that leaves every piece uncertain, unless it's already overfired. With readings ten minutes apart, one false reading is enough. Such long lines are drawn only if no rating could depend on any of them: they're too cool to give heat even on a shelf that's 200° hotter, they change no hold's time, and the firing's heat has a known bound.
 - **The time under a line may be a hold's.** A line from inside a hold to the ramp beside it cuts the corner, so the hold seems shorter than it was. If either end of that line is hot enough, all of its time may be the hold's. If that could make up the rest, the piece is uncertain and not underfired.
 
-The rule's limit is that a line between two good readings within tolerance can be level, and pass for a hold, even if the kiln only rose to its target and fell back between them. That takes slow ramps, a short hold, and false readings for about as long as the hold.
-
 ## When readings are lost at a hold
 Readings are **lost** between two good ones that have a gap between them, or over half as long again as the pair before or after. It doesn't matter whether the rows are false, blank or missing.
 
-**Lost time may be a hold's, apart from what the kiln needed to get there and away.** That's judged by the programmed pace, or by the one in the ten minutes on either side if that's faster. It goes for any loss until the kiln has plainly left the hold, unless it's all inside another hold. If that time could make up the rest, the piece is uncertain. It never confirms a hold, and one that's too long to have fitted is still missed.
+**Lost time may be a hold's, apart from what the kiln needed to get there and away.** That's judged by the programmed pace, or by the one in the ten minutes on either side if that's faster. It goes for any loss until the kiln has plainly left the hold, unless it's all inside another hold. If that time could make up the rest, the piece is uncertain. A hold that's too long to have fitted is still missed.
 
-The rule's limits are these:
+**Where the program climbs to a hold and then cools, two good readings that are both below the target don't confirm it by themselves,** whatever line is drawn between them. The kiln may only have risen to its target and fallen back, so the piece is uncertain. That goes for a log that's seldom read, too. Their time does count if it's no more than a third of the hold, or if the kiln is seen level beside them for longer than rounding or ripple explains.
+
+The rules' limits are these:
+- Two readings still confirm a hold if either is at or above the target, or at the bottom of a program that cools and climbs again. The kiln may only have turned between them. That takes slow ramps, a short hold, and no good reading for about as long as the hold.
 - A served hold can be called missed if the kiln went faster in the lost time than both its program and the readings beside it.
 - So can an overshoot that's still rising when readings are lost, before a climb, if the loss is shorter than the hold or ends just where that climb would have been.
 - A loss that begins after the kiln has fallen away from a hold is taken for the cooling, even if the kiln came back.
@@ -189,7 +190,7 @@ The rule's limits are these:
 - A stall or a power cut early in a climb, before the hold's time is up, looks like an overshoot. So a short hold can still pass on a low one, or on the time that a higher one spends within `--max-overshoot`.
 - A stall within tolerance is a hold, and so is the time within tolerance after it. So a slow ramp's last degrees can still pass for the hold after a stall, a spike or a dip, if no reading then is over a degree below the tolerance.
 - A kiln that climbs slowly back to just below its target, and sets off on the next climb sooner than three degrees took, isn't seen to level off. Its hold can be uncertain.
-- Two equal readings within tolerance are a hold, even if the kiln only rose to its target and fell back between them.
+- Two equal readings within tolerance are a hold, even if the kiln only passed through and came back between them. The exception is at a peak, as under "When readings are lost at a hold".
 - In a program that cools and climbs again, a deep power cut can be taken for the planned fall, or the other way around.
 - An overshoot that gets to the next target is shown as that ramp, and leaves the hold uncertain. If the kiln then stays there no longer than planned, the hold looks skipped.
 
@@ -300,7 +301,7 @@ From here on, a reading on a line counts as a real one. It can confirm a hold, a
 **Ratings,** each by the heat and temperature of the shelf that the piece names
 - A piece is overfired just when the recorded heat, or a reading, is over its limit, unless the recorded heat would have felled the cone after its shelf's witness. For a piece rated by cones, the heat is over its limit if it fells the cone after its last.
 - A piece that isn't overfired is uncertain if a gap has either end near the logged or the planned peak, if a reading is above the maturity table, or if its shelf's witness doesn't fit.
-- A piece is in range only if its heat is within its limits with or without what's allowed for gaps and after the log, and each hold stage that it needs has enough time at temperature. Time in a ramp stage, a dip or a gap, far above the target, in a climb back as bounded above, or found not to be level after a cooling ramp, never counts toward that, and nor does any cone, witness or offset.
+- A piece is in range only if its heat is within its limits with or without what's allowed for gaps and after the log, and each hold stage that it needs has enough time at temperature. Time in a ramp stage, a dip or a gap, far above the target or in a climb back as bounded above never counts toward that, and nor does any cone, witness or offset. Nor does the time that was found not to be level after a cooling ramp, or to be between two lone readings at a peak. Finding that is only tested.
 - A piece is underfired only if it has too little heat even with what's allowed for gaps and after the log, or if a hold that it needs is short even when it's allowed:
   - every interval of its stage that's a gap, or has either end hot enough;
   - the time beside it in which the kiln lingered on target at every step, unless the next stage is at much the same temperature;
@@ -321,7 +322,7 @@ From here on, a reading on a line counts as a real one. It can confirm a hold, a
 - On drawn firings: a hold that was served, on target or above it, with or without a degree of ripple, doesn't underfire a piece, within the limits above. A ramp that keeps its own pace is no hold, nor is a slow start that keeps its pace for 3° past the tolerance. With a degree of ripple, a hold of 20 minutes or more isn't confirmed if it got a third of its time or less, and is if it had ten minutes to spare and was read each minute.
 - Also on drawn firings: a climb that outlasts a skipped hold doesn't confirm it, even if the kiln then falls back, and nor does a logger that wavers only slightly or seldom. A hold keeps its time through a dip of any depth. A steady climb back at 6° an hour or more confirms nothing, even in whole degrees, nor does one at 15° or more under ripple.
 - Where the kiln is level after a cooling ramp. On drawn firings, coming down that ramp at its programmed pace of 15° an hour or more confirms no hold of 20 minutes, after a stall, a power cut or a low reading, within the limits above. A half-hour hold that's kept 6° to 29° high isn't confirmed with a third of its time. With ten minutes to spare it is, or at worst is uncertain if it ripples before a climb.
-- How much lost time may be a hold's. On drawn firings, losing a served hold's start, or all of it, never makes it missed, whether it's kept low, high or through a dip. A skipped one is still missed if the loss is half its length or less.
+- How much lost time may be a hold's. On drawn firings, losing a served hold's start, or all of it, never makes it missed, whether it's kept low, high or through a dip. A skipped one is still missed if the loss is half its length or less, and no loss across a peak confirms it if both of its ends are below the target, beside ramps of 15° an hour or more. That goes for a hold of 10 minutes or more, or 20 under ripple.
 - On drawn programs that climb and fall in any order: a long gap in which the kiln came near its peak leaves a piece uncertain, even if both its ends are cooler, or it's written as blank rows. Losing any one part of the log doesn't let a served hold underfire a piece.
 - How much heat is allowed after a log's end. On drawn programs, it's what a kiln that keeps to its plan goes on to give, and cutting the log short never changes one firm rating to another.
 - Whether the last row was cut off. On drawn programs, a file that's cut at any byte of a row is refused, uncertain or rated as the whole log is.

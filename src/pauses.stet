@@ -3,18 +3,24 @@ import ./alignment { Span }
 import ./climbs_back { climbs_back_in }
 import ./cooling { Cooling }
 import ./edges { marks_climbs_back }
-import ./kiln_log { KilnLog }
+import ./kiln_log { Interval, KilnLog }
+import ./peaks { lone_pair }
 import ./schedule { Stage }
 import ./tolerances { Tolerances }
 import ./units { Seconds }
 
-// Each has the times of the readings that begin such intervals.
+// Each set has the times of the readings that begin such intervals.
 pub data Pauses {
   climbing_back: Set<Seconds> = Set(),  // The kiln had dipped, and wasn't yet back.
   moving: Set<Seconds> = Set(),         // It was on a cooling ramp, or going back up to it.
+  lone_pair: Interval? = none,          // It may only have peaked between these two readings.
 }
 
-pub fn Pauses.has(self, time: Seconds) -> Bool { @climbing_back.has(time) or @moving.has(time) }
+pub fn Pauses.has(self, time: Seconds) -> Bool {
+  @climbing_back.has(time)
+    or @moving.has(time)
+    or (@lone_pair is some(pair) and pair.start.time <= time < pair.end.time)
+}
 
 // There are none in a stage that isn't a hold.
 pub fn pauses_in(
@@ -34,16 +40,19 @@ pub fn pauses_in(
     tolerances.temperature.units,
   )
 
-  if stages[at] is not :hold(_) { return Pauses {} }
+  :hold(hold) = stages[at] else return Pauses {}
 
   // Holds that follow one another are judged together.
   ramp = stages[..at].find_last_where(stage => stage is :ramp(_))
     else panic("every program begins with a ramp")
   next = at
     + (stages[at..].find_where(stage => stage is not :hold(_)) else panic("the last stage is off"))
-  stay = log.readings[spans[ramp].end..spans[next].start + 1]
+  stay = Span { start: spans[ramp].end, end: spans[next].start }
+  is_peak = stages[ramp].climb() is not none and stages[next].climb() is none
   Pauses {
     climbing_back: climbs_back_in(at, stages, spans, log, tolerances.temperature),
-    moving: Cooling.last_in(stages[..at], log.ripples, tolerances)?.moving_in(stay) else Set(),
+    moving: Cooling.last_in(stages[..at], log.ripples, tolerances)?.moving_in(stay.of(log.readings))
+      else Set(),
+    lone_pair: if is_peak { lone_pair(hold.target, stay, log) } else { none },
   }
 }

@@ -44,8 +44,8 @@ test "no loss across a peak passes a skipped hold, if the readings at its ends a
   logger: Logger,
   is_false: Bool,
 ) {
-  // README.md's rule for ripple covers holds of 15 minutes or more.
-  planned = if logger is :rippling(_) { minutes + 5 } else { minutes }
+  // Ripple alone can make up most of a shorter hold, beside the slowest of these ramps.
+  planned = if logger is :rippling(_) { minutes + 10 } else { minutes }
   var segments: List<Segment> = [
     step("climb", none, 780),
     step("top", degrees(paces.0), 800, planned),

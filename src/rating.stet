@@ -253,7 +253,8 @@ pub fn check_hold(firing: Firing, piece: Piece, outcome: Outcome) -> HoldCheck? 
 
 fn doubts_about(hold: Hold, needed: Seconds, outcome: Outcome, firing: Firing) -> List<Doubt> {
   var found = List<Doubt>()
-  if clocked_seconds(hold, outcome.span, firing.log, firing.tolerances) < needed {
+  if clocked_seconds(hold, outcome.span, firing.log, firing.tolerances) < needed
+      or outcome.pauses.lone_pair is not none {
     found.push(if outcome.cut_off { :outside_log } else { :between_readings })
   }
 
