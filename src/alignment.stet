@@ -362,6 +362,10 @@ fn departure(
         return last_before_cooling(target, readings, ripples, tolerance)
       }
 
+      prove if next.is_rising() and in_order(readings) {
+        every at in 0..next_end { short_of(next, readings[at]) > 0 }
+      }
+
       both = readings[..next_end + 1]
       way: Way = if next.is_rising() { :up } else { :down }
       setback = if way == :up { first_setback(target, planned, both, tolerance) } else { none }
