@@ -81,3 +81,17 @@ awk 'BEGIN {
 }' > dipping.csv
 judge dipping.csv 1
 expect_line 'stoneware mugs: overfired'
+
+# A million readings in the hold after the drop, which is kept 8° high. Every seventh is blank, the
+# kiln swings out of its level each hour, and the last row is cut off.
+head -n 40000 long.csv > high.csv
+awk 'BEGIN {
+  for (t = 39999; t < 1000000; t++) {
+    degrees = t % 3600 < 300 ? 1058 + 9 * sin(t / 10) : 1058
+    printf "%d:%02d:%02d,%s\n", t / 3600, t / 60 % 60, t % 60, t % 7 ? sprintf("%.2f", degrees) : ""
+  }
+  printf "277:46:40,10"
+}' >> high.csv
+judge high.csv 1
+expect_line 'The last row looks cut off, and was left out.'
+expect_line 'drop hold .* ran long, overshot.*'
