@@ -679,6 +679,13 @@ test "nor does a logger that flickers once between two whole degrees" {
   expect judge(firing, mug(30, 200)).rating != :in_range
 }
 
+test "nor do two stray readings that make slow cooling look quick" {
+  soak = Soak { is_from_above: false, sequel: :off, minutes_apart: 1 }
+  steady = in_whole_degrees(soak.fired([step("soak", 120, 800, 20)], (17, 16), stay: 0))
+  expect judge(with_blip(with_blip(steady, 434, -1), 441, -1), needing(["soak"])).rating
+    != :in_range
+}
+
 test "a hold that creeps by tenths of a degree is still level, even beside slow ramps" {
   firing = glazed(60, [(711, 1217), (774, 1218.5), (1074, 1118)], 2)
   expect said(firing, needing(["top"])) == "in range"
