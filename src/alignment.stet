@@ -614,7 +614,9 @@ fn settling_time(readings: [Reading], edge: Size, side: Side, ripples: Bool) -> 
 
   var passed_at = List<Int>(), next_degree: Degrees = 1, at: Int = edge
   while next_degree <= 4 and readings.get(at) is some(reading) {
-    if (reading.temperature - readings[edge].temperature).abs() >= next_degree {
+    // It takes two readings to pass a degree, since one could be a stray.
+    pair = [reading, readings.get(at + side.step) else reading]
+    if pair.all(one => (one.temperature - readings[edge].temperature).abs() >= next_degree) {
       passed_at.push(reading.time)
       next_degree += 1
     } else {
