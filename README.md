@@ -202,7 +202,7 @@ The kiln is **level** along a straight stretch of three minutes or more, which d
 The rule's limits are these:
 - A log can't tell a stall within `--max-overshoot` from a hold that sits high. So stalls that last as long as the hold pass for it, and a brief one leaves a skipped hold uncertain, if the fall from it takes long enough.
 - A hold that never comes within tolerance is taken for the ramp, and can be called missed, unless it's level. That goes for one that's beyond `--max-overshoot`, sinks steadily, wavers by over a degree, or is within tolerance of where the ramp began or of the next climb's target. So it does for one that's shorter than the ramp takes over 3°, or over 8° under ripple.
-- Ripple in whole degrees can blur a level into a ramp of under 24° an hour, and leave a served hold uncertain.
+- Ripple can blur a level into a small step to the edge of the tolerance, or in whole degrees into a ramp of under 24° an hour. A served hold is then uncertain.
 - Any other overshoot counts only while it's level, so a served hold that rises or falls by more than the tolerance can be uncertain.
 - After a stall, a cut or a stray reading that's itself within a degree of the tolerance, or three if the readings ripple, are rounded to degrees or are minutes apart, the ramp's last degrees are known only by their programmed pace. They can pass for a short hold if the ramp is `full`, if the kiln keeps under half of that pace, or if the log ripples. So can a rebound within tolerance that's slow, or goes no more than 3° above the target, as a controller's does when it settles. Under ripple, so can a slow climb back that turns there.
 

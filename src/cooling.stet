@@ -98,14 +98,11 @@ fn Rest.is_resumed_at(self, back: Reading) -> Bool {
 }
 
 fn Cooling.is_level(self, leg: [Reading]) -> Bool {
-  (pace, hours) = (pace_of(leg).abs(), hours_in(leg))
-
-  // Rounding alone holds a reading still for as long as the ramp takes over a degree.
-  stands_out = @programmed_pace() is some(own) and pace * 3.0 < own and own * hours > 1.0
+  pace = pace_of(leg).abs()
   leg[leg.size - 1].time - leg[0].time >= settling_seconds
     and pace < level_pace
-    and pace * hours < level_drift
-    and (stands_out or @ramp.speed is none)
+    and pace * hours_in(leg) < level_drift
+    and not (@programmed_pace() is some(own) and pace * 3.0 >= own)
 }
 
 // Whether the kiln comes down this leg at half of the programmed pace or more, and never gets as

@@ -22,8 +22,28 @@ pub fn legs_of(readings: [Reading], ripples: Bool, is_level: fn([Reading]) -> Bo
     if ripples and is_crest(legs[at - 2..at + 1], readings) { legs[at - 1].is_level = false }
   }
 
-  if ripples or is_whole { move_corners(edit legs, readings) }
+  if not ripples and not is_whole { return legs }
+
+  move_corners(edit legs, readings)
+  for at in 0..legs.size {
+    if is_step(legs, at, readings) { legs[at].is_level = false }
+  }
+
   legs
+}
+
+// Rounding holds a reading still for about as long as a ramp takes over a degree. This is whether a
+// level leg is shorter than two degrees of each ramp beside it.
+fn is_step(legs: [Leg], at: Size, readings: [Reading]) -> Bool {
+  paces = legs[max(at - 1, 0)..min(at + 2, legs.size)].filter_map(leg => leg.ramp_pace(readings))
+  hours = hours_in(legs[at].span.of(readings))
+  not paces.is_empty() and paces.all(pace => pace.abs() * hours < 2.0)
+}
+
+// This is none for a leg that's level, or that moves by no more than ripple can.
+fn Leg.ramp_pace(self, readings: [Reading]) -> F64? {
+  moved = readings[@span.end].temperature - readings[@span.start].temperature
+  if @is_level or moved.abs() <= ripple * 2 { none } else { pace_of(@span.of(readings)) }
 }
 
 // A smooth log is then cut more finely, to show a pause on a slow ramp. A level leg stays whole if
@@ -36,11 +56,10 @@ fn refined(rough: Span, readings: [Reading], is_level: fn([Reading]) -> Bool) ->
 
 // Whether the middle one of three legs may be just the turn from a climb to a fall.
 fn is_crest(legs: [Leg], readings: [Reading]) -> Bool {
-  if legs[0].is_level or legs[2].is_level { return false }
-  (rise, fall) = (pace_of(legs[0].span.of(readings)), -pace_of(legs[2].span.of(readings)))
-  rise > 0.0
-    and fall > 0.0
-    and hours_in(legs[1].span.of(readings)) < crest_degrees / rise + crest_degrees / fall
+  (some(before), some(after)) =
+    (legs[0].ramp_pace(readings), legs[2].ramp_pace(readings)) else return false
+  before > 0.0 > after
+    and hours_in(legs[1].span.of(readings)) < crest_degrees / before - crest_degrees / after
 }
 
 // Rounding or ripple can put the corner of a level leg several minutes off, beside a slow one.

@@ -96,8 +96,10 @@ test "a hold that's served above its target is in range just if that's by 30° o
   steady = fired(segments, points)
   rating = rate(if ripple is some(kind) { kind.over(steady) } else { steady }, needing(["soak"]))
 
-  // Ripple moves a reading by up to a degree.
-  if ripple is not none and height is 30 | 31 {
+  // Ripple moves a reading by up to a degree. After a cooling ramp, only level time counts above
+  // the tolerance, and ripple can blur a small step there into a longer move.
+  is_blurred = is_from_above and height is 4..=7
+  if ripple is not none and (is_blurred or height is 30 | 31) {
     expect rating is :in_range | :uncertain
   } else {
     expect rating == if height <= 30 { :in_range } else { :uncertain }
