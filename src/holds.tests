@@ -686,6 +686,12 @@ test "nor do two stray readings that make slow cooling look quick" {
     != :in_range
 }
 
+test "nor does one that's the last within tolerance on a slow climb" {
+  soak = Soak { is_from_above: false, sequel: :climb, minutes_apart: 1 }
+  steady = in_whole_degrees(soak.fired([step("soak", 120, 800, 20)], (26, 19), stay: 0))
+  expect judge(with_blip(steady, 307, -1), needing(["soak"])).rating != :in_range
+}
+
 test "a hold that creeps by tenths of a degree is still level, even beside slow ramps" {
   firing = glazed(60, [(711, 1217), (774, 1218.5), (1074, 1118)], 2)
   expect said(firing, needing(["top"])) == "in range"
