@@ -612,11 +612,15 @@ table Side | step: Int {
 fn settling_time(readings: [Reading], edge: Size, side: Side, ripples: Bool) -> Int {
   if ripples { return settling_seconds }  // The fit allows for the ramp's pace.
 
+  // The edge may be a stray itself, so this goes by the middle one of it and its neighbors.
+  around = readings[max(edge - 1, 0)..min(edge + 2, readings.size)].map(one => one.temperature)
+  base = if around.size == 3 { around.sorted()[1] } else { readings[edge].temperature }
+
   var passed_at = List<Int>(), next_degree: Degrees = 1, at: Int = edge
   while next_degree <= 4 and readings.get(at) is some(reading) {
     // It takes two readings to pass a degree, since one could be a stray.
     pair = [reading, readings.get(at + side.step) else reading]
-    if pair.all(one => (one.temperature - readings[edge].temperature).abs() >= next_degree) {
+    if pair.all(one => (one.temperature - base).abs() >= next_degree) {
       passed_at.push(reading.time)
       next_degree += 1
     } else {
