@@ -1,8 +1,8 @@
 # Notes
 
 ## Open questions about the spec
-1. **Should a line be drawn over false readings however long they last?** The ticket sets no limit, but an hour of them at the peak would then confirm a hold, or overfire a piece, on a guess. Rules 3, 4, 5 and 10 outrank that. So if the good readings on either side are over `--max-gap` apart, it's a gap, unless no rating could depend on it.
-2. **May a line underfire a piece by cutting the corner off a hold?** A line from inside a hold to the cooling after it ends the hold early. Rule 7 outranks that. So all the time between those two good readings may be the hold's, as with blank rows, and the piece can be uncertain where the line alone says underfired. README.md gives the rare cases in which a line still misleads about a hold.
+1. **Should a stay that's beyond `--max-overshoot`, after a cooling ramp, be uncertain?** The ticket says only that it isn't in range. After a climb, such time may be the hold's. Here it can't be told from a stall in the ramp, so a hold that's kept only there is missed.
+2. **Should an overshoot in a cooling hold count while it rises and falls?** It looks like a kiln that went back to its ramp, so rules 3 and 16 come first, and it counts only between two level stretches on target. A served hold that overshoots as soon as it begins can be uncertain.
 
 ## Rules that must always hold
 1. Every interval of my log belongs to exactly one stage, and the stages come in the order that I programmed.
@@ -33,7 +33,8 @@
 - After the log's end, a hold is allowed its planned time less what was confirmed, at its target. If it has any left and the kiln is above the target, the kiln first cools to it at the pace of `--cooling`.
 - A piece that missed a hold is uncertain and not underfired, if the heat in a gap, or after the log's end, could overfire it.
 - A last stage, "kiln off", takes whatever is logged after the program. A wait before the program starts is part of the first ramp.
-- A ramp ends when the kiln reaches its target, or gets no nearer for three minutes while within tolerance. On a slow ramp, it also mustn't get a degree nearer for as long as its last three degrees outside the tolerance took. Failing those, it ends where it came nearest. A cooling ramp before a hold ends sooner if the kiln levels off within `--max-overshoot`, and hasn't then fallen short. With no hold after it, it also takes any pause there, and any overshoot unless a climb follows.
+- A ramp ends when the kiln reaches its target, or gets no nearer for three minutes while within tolerance. On a slow ramp, it also mustn't get a degree nearer for as long as its last three degrees outside the tolerance took. Failing those, it ends where it came nearest. With no hold after it, it also takes any pause there, and any overshoot unless a climb follows.
+- A cooling ramp before a hold ends sooner if the kiln levels off within `--max-overshoot`. It isn't then shown as having fallen short.
 - A hold ends when the kiln sets off from it for good. A dip pauses its clock, and an overshoot doesn't, even if the kiln never comes back on target. Before a climb, a kiln that's still rising once the hold's time is up has set off, even if it falls back later.
 - A fall as far as the next target is still a dip if the kiln comes back before the hold has had its time, unless that return is a later climb of the program.
 - A drift within tolerance is still the hold if the kiln then leaves much more quickly. That's judged by its slowest pace over the first few degrees past the tolerance.

@@ -174,7 +174,7 @@ The rule's limits are these:
 - A row that's cut off before its temperature's column, or before a later one, is refused.
 
 ## Where a hold begins and ends
-A hold is confirmed from when the kiln reaches its target, or stops getting nearer within tolerance, until it sets off again. After a climb, an overshoot doesn't pause its clock. Before a climb, the overshoot is confirmed if it stopped rising in the first half of the hold, or if it stopped within the hold's time and came back. A dip pauses the clock, and the hold carries on when the kiln comes back.
+A hold is confirmed from when the kiln reaches its target, or stops getting nearer within tolerance, until it sets off again. The next section has more for one that the kiln cools to. After a climb, an overshoot doesn't pause its clock. Before a climb, the overshoot is confirmed if it stopped rising in the first half of the hold, or if it stopped within the hold's time and came back. A dip pauses the clock, and the hold carries on when the kiln comes back.
 
 **Time far above the target confirms nothing.** That's the time between two readings if either is over `--max-overshoot` above it, and out of tolerance. It may still be the hold's, so it leaves a piece uncertain and never underfired.
 
@@ -197,14 +197,15 @@ The rule's limits are these:
 ## A hold after a cooling ramp
 A cooling kiln comes down through every temperature that could be an overshoot. So **above the tolerance, it confirms such a hold only while it's level.** The hold begins where the kiln first levels off within `--max-overshoot`, as it does if the logger reads a little hot. The fall to that level doesn't count, and nor does the fall from it to the target. If a power cut or a low reading takes it past the target, neither the climb back to its ramp nor the way down again counts. That time may still be the hold's, so the piece is uncertain.
 
-The kiln is **level** along a straight stretch of three minutes or more, which drifts by under 5° in all, at under 8° an hour and under a third of the ramp's programmed pace. An overshoot from such a stretch on target, and back to that level, counts whole, if it stays within `--max-overshoot` and lasts no more than twice as long as that stretch did.
+The kiln is **level** along a straight stretch of three minutes or more, which drifts by under 5° in all, at under 8° an hour and under a third of the ramp's programmed pace. In whole degrees or under ripple, it also has to last as long as a ramp beside it takes over 2°. An overshoot from such a stretch on target, and back to that level, counts whole, if it stays within `--max-overshoot` and lasts no more than twice as long as that stretch did.
 
 The rule's limits are these:
 - A log can't tell a stall within `--max-overshoot` from a hold that sits high. So stalls that last as long as the hold pass for it, and a brief one leaves a skipped hold uncertain, if the fall from it takes long enough.
-- A hold that never comes within tolerance is taken for the ramp, and can be called missed, unless it's level. That goes for one that's beyond `--max-overshoot`, sinks steadily, wavers by over a degree, or is within tolerance of where the ramp began or of the next climb's target. So it does for one that's shorter than the ramp takes over 3°, or over 8° under ripple.
+- A hold that never comes within tolerance is taken for the ramp, and can be called missed, unless it's level. That goes for one that's beyond `--max-overshoot`, sinks steadily, wavers by over a degree, or is within tolerance of where the ramp began or of the next climb's target. The same goes for one that's shorter than the ramp takes over 3°, or over 8° under ripple.
 - Ripple can blur a level into a small step to the edge of the tolerance, or in whole degrees into a ramp of under 24° an hour. A served hold is then uncertain.
 - Any other overshoot counts only while it's level, so a served hold that rises or falls by more than the tolerance can be uncertain.
-- After a stall, a cut or a stray reading that's itself within a degree of the tolerance, or three if the readings ripple, are rounded to degrees or are minutes apart, the ramp's last degrees are known only by their programmed pace. They can pass for a short hold if the ramp is `full`, if the kiln keeps under half of that pace, or if the log ripples. So can a rebound within tolerance that's slow, or goes no more than 3° above the target, as a controller's does when it settles. Under ripple, so can a slow climb back that turns there.
+- If a stall, a cut or a stray reading comes when the kiln is already near the target, the ramp's last degrees are known only by their programmed pace. They can pass for a short hold if the ramp is `full`, if the kiln keeps under half of that pace, or if the log ripples. Near is up to a degree past the tolerance, or three if the readings ripple, are whole degrees or are minutes apart.
+- A rebound that stays as near counts as the hold if it's slow, or if it comes down by 3° or less, like a controller that's settling. So can the climb back from a cut, if ripple or sparse readings hide the dip.
 
 ## When the readings ripple
 A log ripples if its readings keep bending one way and then the other, by more than rounding explains. No single reading is then trusted to begin or end a hold. The rule is that **a rippling hold runs from where a straight line through its ramp meets a level line through the hold**, or meets the target if that's sooner, and likewise at its end. Each line is a best fit, over the ramp's nearest 7°. The kiln has leveled off only if it stayed for as long as that ramp takes over 2°.
@@ -275,7 +276,7 @@ These hold for any input that gets a verdict, once its files have been read. A *
 - Any reading that's added is on the line between the nearest good ones, to the nearest hundredth of a degree, and is never hotter or cooler than both.
 - If two good readings have only false ones between them, are over `--max-gap` apart, and either is near the logged or the planned peak, that's a gap near the peak, as under "Ratings".
 
-From here on, a reading on a line counts as a real one. It can confirm a hold, and its heat is recorded heat.
+From here on, a reading on a line counts as a real one. It can confirm a hold, unless it's between two lone readings at a peak, and its heat is recorded heat.
 
 **Stages,** where a smooth log is one that doesn't ripple
 - The schedule has each segment's ramp and hold, as programmed and in that order.
@@ -321,8 +322,9 @@ From here on, a reading on a line counts as a real one. It can confirm a hold, a
 - The rest of what makes a hold uncertain and not missed: lingering that's uneven, above the tolerance, or beside holds at one temperature, and noise in a log that doesn't ripple. Also that a hold which was skipped at the ramps' own pace is called missed, and not just uncertain.
 - On drawn firings: a hold that was served, on target or above it, with or without a degree of ripple, doesn't underfire a piece, within the limits above. A ramp that keeps its own pace is no hold, nor is a slow start that keeps its pace for 3° past the tolerance. With a degree of ripple, a hold of 20 minutes or more isn't confirmed if it got a third of its time or less, and is if it had ten minutes to spare and was read each minute.
 - Also on drawn firings: a climb that outlasts a skipped hold doesn't confirm it, even if the kiln then falls back, and nor does a logger that wavers only slightly or seldom. A hold keeps its time through a dip of any depth. A steady climb back at 6° an hour or more confirms nothing, even in whole degrees, nor does one at 15° or more under ripple.
-- Where the kiln is level after a cooling ramp. On drawn firings, coming down that ramp at its programmed pace of 15° an hour or more confirms no hold of 20 minutes, after a stall, a power cut or a low reading, within the limits above. A half-hour hold that's kept 6° to 29° high isn't confirmed with a third of its time. With ten minutes to spare it is, or at worst is uncertain if it ripples before a climb.
-- How much lost time may be a hold's. On drawn firings, losing a served hold's start, or all of it, never makes it missed, whether it's kept low, high or through a dip. A skipped one is still missed if the loss is half its length or less, and no loss across a peak confirms it if both of its ends are below the target, beside ramps of 15° an hour or more. That goes for a hold of 10 minutes or more, or 20 under ripple.
+- Where the kiln is level after a cooling ramp. On drawn firings, coming down that ramp at its programmed pace of 15° an hour or more confirms no hold of 20 minutes, after a stall, a power cut or a low reading, within the limits above. A half-hour hold that's kept 6° to 29° high isn't confirmed with a third of its time. With ten minutes to spare it is, though ripple can leave it uncertain before a climb or beside a slow ramp.
+- How much lost time may be a hold's. On drawn firings, losing a served hold's start, or all of it, never makes it missed, whether it's kept low, high or through a dip. A skipped one is still missed if the loss is no longer than half of it, nor than 15 minutes.
+- Which two readings stand alone at a peak. On drawn firings, no loss across a peak confirms a skipped hold if both of its ends are below the target. That's for ramps of 15° an hour or more, and a hold of 10 minutes or more, or 20 under ripple.
 - On drawn programs that climb and fall in any order: a long gap in which the kiln came near its peak leaves a piece uncertain, even if both its ends are cooler, or it's written as blank rows. Losing any one part of the log doesn't let a served hold underfire a piece.
 - How much heat is allowed after a log's end. On drawn programs, it's what a kiln that keeps to its plan goes on to give, and cutting the log short never changes one firm rating to another.
 - Whether the last row was cut off. On drawn programs, a file that's cut at any byte of a row is refused, uncertain or rated as the whole log is.

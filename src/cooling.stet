@@ -13,6 +13,9 @@ import ./units { Degrees, Seconds }
 const level_pace = 8.0
 const level_drift = 5.0
 
+// A level may go on past the end of its ramp, if that's only where it happened to read lowest.
+const look_ahead_seconds = 1200
+
 // A cooling ramp, and how its log is judged.
 pub data Cooling { ramp: Ramp, ripples: Bool, tolerances: Tolerances }
 
@@ -30,8 +33,9 @@ pub fn Cooling.level_above(self, readings: [Reading], edge: Size, later: [Stage]
     at <= edge and readings[at].temperature <= @ramp.target + @tolerances.max_overshoot
   }
 
-  // The level may go on past the edge, if that's only where it happened to read lowest.
-  fall = readings[..readings.partition_point(reading => reading.time <= readings[edge].time + 1200)]
+  fall = readings[
+    ..readings.partition_point(reading => reading.time <= readings[edge].time + look_ahead_seconds)
+  ]
 
   // A level that's on target for where the kiln came from, or for its next climb, belongs there.
   (target, near) = (@ramp.target, @tolerances.temperature)
