@@ -1,9 +1,5 @@
 # Notes
 
-## Open questions about the spec
-1. **Should a stay that's beyond `--max-overshoot`, after a cooling ramp, be uncertain?** The ticket says only that it isn't in range. After a climb, such time may be the hold's. Here it can't be told from a stall in the ramp, so a hold that's kept only there is missed.
-2. **Should an overshoot in a cooling hold count while it rises and falls?** It looks like a kiln that went back to its ramp, so rules 3 and 16 come first, and it counts only between two level stretches on target. A served hold that overshoots as soon as it begins can be uncertain.
-
 ## Rules that must always hold
 1. Every interval of my log belongs to exactly one stage, and the stages come in the order that I programmed.
 2. No heat is lost or counted twice: the stages' heat adds up to the log's.
@@ -28,15 +24,17 @@
 - A ramp that's too steep for a piece is a warning, and doesn't change its rating.
 - A gap is "long" if it's over 15 minutes, and "near" the peak within 100°. Both are settings.
 - A reading above a piece's top temperature proves overfiring, even when there's a gap. On a shelf, that's the reading plus the offset.
-- The end of the log is a gap if it stops near the peak before the schedule has been carried out. A log that stops after that is allowed the cooling. But if it runs on with blank temperatures, those are a gap like any other.
+- The end of the log is a gap if it stops near the peak before the schedule has been carried out. A log that stops after that is allowed the cooling. Blank or false rows that run on for longer than a gap after the last reading count as one only if that reading is near the peak.
 - A log ends in the stage that has its last interval, or in an earlier one that's unfinished, if the kiln has since moved by no more than the tolerance. So a waver in the last readings doesn't count as running on into "kiln off".
 - After the log's end, a hold is allowed its planned time less what was confirmed, at its target. If it has any left and the kiln is above the target, the kiln first cools to it at the pace of `--cooling`.
 - A piece that missed a hold is uncertain and not underfired, if the heat in a gap, or after the log's end, could overfire it.
 - A last stage, "kiln off", takes whatever is logged after the program. A wait before the program starts is part of the first ramp.
 - A ramp ends when the kiln reaches its target, or gets no nearer for three minutes while within tolerance. On a slow ramp, it also mustn't get a degree nearer for as long as its last three degrees outside the tolerance took. Failing those, it ends where it came nearest. With no hold after it, it also takes any pause there, and any overshoot unless a climb follows.
 - A cooling ramp before a hold ends sooner if the kiln levels off within `--max-overshoot`. It isn't then shown as having fallen short.
+- After a cooling ramp, a hold that's kept only beyond `--max-overshoot` is missed, since it can't be told from a stall in the ramp.
+- An overshoot in a cooling hold counts while it rises and falls only if it's between two level stretches on target.
 - A hold ends when the kiln sets off from it for good. A dip pauses its clock, and an overshoot doesn't, even if the kiln never comes back on target. Before a climb, a kiln that's still rising once the hold's time is up has set off, even if it falls back later.
-- A fall as far as the next target is still a dip if the kiln comes back before the hold has had its time, unless that return is a later climb of the program.
+- A fall as far as the next target is still a dip if the kiln comes back before the hold has had its time, unless that return is a later climb of the program. If the next target is lower by just one to two tolerances, such a dip can end the hold for good.
 - A drift within tolerance is still the hold if the kiln then leaves much more quickly. That's judged by its slowest pace over the first few degrees past the tolerance.
 - Time far above a hold's target, climbing back within tolerance, or not level after a cooling ramp, still counts toward whether a hold ran long or the program ended on time.
 - After a dip that's too shallow to show three degrees of the climb back outside the tolerance, leveling off is judged by the pace of the degrees that it does show.
