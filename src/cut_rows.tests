@@ -1,9 +1,9 @@
 // Whole firings, whose log file was cut off while a row was being written.
 import ./firing { Firing }
 import ./helpers {
-  Program, carried_out, fired, full_firing, logged, mug, needing, said, segments_of,
+  Program, carried_out, fired, full_firing, log_csv_of, logged, mug, needing, no_limits, real, said,
+  segments_of, with_log_csv,
 }
-import ./log_file { read_log }
 import ./maturity { Maturity }
 import ./piece { Piece }
 import ./rating { rate }
@@ -11,19 +11,9 @@ import ./reading_limits { ReadingLimits }
 import ./report { report }
 import ./units { clock_text }
 
-const real = ReadingLimits { min: 1, max: 1400 }
-const no_limits = ReadingLimits {}
-
 // The rows of `whole` as far as this minute, and then `rest`.
 fn ending(whole: Firing, minute: Int, rest: Str, limits: ReadingLimits = no_limits) -> Firing {
-  rows = logged(whole, 0, minute).log.readings
-    .map(reading => { "{clock_text(reading.time)},{reading.temperature}\n" })
-
-  Firing.new(
-    whole.schedule,
-    read_log("time,temperature\n{rows.join("")}{rest}", limits),
-    whole.rates,
-  )
+  with_log_csv(whole, log_csv_of(logged(whole, 0, minute)) + rest, limits)
 }
 
 const left_out = "The last row looks cut off, and was left out.\n"

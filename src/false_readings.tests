@@ -1,10 +1,10 @@
 // Whole firings, in which the logger wrote false readings.
 import ./firing { Firing }
 import ./helpers {
-  DrawnFiring, Point, Program, at_offset, carried_out, fired, judged_by, needing, preheated,
-  segments_of, thick_mug, full_firing, is_about, logged, mug, said, skipped_firing,
+  DrawnFiring, Fault, Point, Program, at_offset, carried_out, fired, full_firing, is_about,
+  judged_by, logged, mug, needing, no_limits, preheated, real, said, segments_of, skipped_firing,
+  thick_mug, with_faults, with_lost,
 }
-import ./log_file { read_log }
 import ./piece { Piece }
 import ./plan_files { read_shelves }
 import ./rating { rate }
@@ -13,25 +13,8 @@ import ./report { report }
 import ./schedule { Segment }
 import ./sheet { BadInput }
 import ./tolerances { Tolerances }
-import ./units { Offset, clock_text }
+import ./units { Offset }
 import ./verdict { judge }
-
-const real = ReadingLimits { min: 1, max: 1400 }
-const no_limits = ReadingLimits {}
-
-// A minute, and what the logger wrote for it.
-type Fault = (Int, Text)
-
-fn with_faults(whole: Firing, faults: List<Fault>, limits: ReadingLimits = real) -> Firing {
-  cells = Map.of_pairs(faults)
-  var text = "time,temperature\n"
-  for reading in whole.log.readings {
-    cell = cells.get(reading.time / 60) else "{reading.temperature}"
-    text.add("{clock_text(reading.time)},{cell}\n")
-  }
-
-  Firing.new(whole.schedule, read_log(text, limits), whole.rates, whole.tolerances)
-}
 
 fn glazed_mug() -> Piece { Piece { ..mug(45, 100), max_temperature: 1250 } }
 fn report_on(firing: Firing) -> Text { report(firing, [judge(firing, glazed_mug())]) }
@@ -146,51 +129,46 @@ test "limits that make no reading false don't change the report" (drawn: DrawnFi
   expect report_on(with_faults(whole, [], limits)) == report_on(whole)
 }
 
-// The logger wrote `cell` for each minute after `start` and before `end`.
-fn with_run(whole: Firing, start: Int, end: Int, cell: Str = "0") -> Firing {
-  with_faults(whole, List.filled_by(max(end - start - 1, 0), at => (start + 1 + at, "{cell}")))
-}
-
 test "false readings are a gap near the peak, once the good ones are over a gap apart" {
-  expect report_on(with_run(full_firing(), 480, 495)) == full_report(14)
+  expect report_on(with_lost(full_firing(), 480, 495)) == full_report(14)
 
-  long = with_run(full_firing(), 479, 495)
+  long = with_lost(full_firing(), 479, 495)
   expect said(long, glazed_mug())
     == "uncertain; top ramp: the log has a gap near the peak, from 7:59 to 8:15"
   expect report_on(long).replace("False readings: 15\n", "")
-    == report_on(with_run(full_firing(), 479, 495, cell: ""))
+    == report_on(with_lost(full_firing(), 479, 495, cell: ""))
   expect rate(long, mug(0, 40)) == :overfired
 }
 
 test "how long that takes is the firing's own setting" {
   lenient = judged_by(full_firing(), Tolerances { max_gap: 1200 })
-  expect report_on(with_run(lenient, 460, 480)) == full_report(19)
-  strict = judged_by(with_run(full_firing(), 480, 495), Tolerances { max_gap: 600 })
+  expect report_on(with_lost(lenient, 460, 480)) == full_report(19)
+  strict = judged_by(with_lost(full_firing(), 480, 495), Tolerances { max_gap: 600 })
   expect rate(strict, glazed_mug()) == :uncertain
 }
 
 test "a long line overfires nothing, even away from the peak" {
   expect rate(full_firing(), mug(0, 71)) == :overfired
-  expect said(with_run(full_firing(), 300, 370), mug(0, 71)).starts_with("uncertain; climb ramp")
+  expect said(with_lost(full_firing(), 300, 370), mug(0, 71)).starts_with("uncertain; climb ramp")
 }
 
 test "nor on a hot shelf, though the thermocouple was too cool for any heat" {
-  expect at_offset(with_run(full_firing(), 250, 290), 200).gap_heat > 0
+  expect at_offset(with_lost(full_firing(), 250, 290), 200).gap_heat > 0
 }
 
 test "a long line neither confirms a cool hold nor rules it out" {
   whole = preheated([(120, 100), (453, 1100), (573, 1220), (588, 1220), (708, 800)])
   expect rate(whole, thick_mug()) == :in_range
   (start, end) = each((65, 115), (30, 150))
-  expect said(with_run(whole, start, end), thick_mug()).starts_with("uncertain; dry hold: ")
+  expect said(with_lost(whole, start, end), thick_mug()).starts_with("uncertain; dry hold: ")
 }
 
 test "a long line is drawn if no rating could depend on it" {
-  expect report_on(with_run(full_firing(), 60, 180)) == full_report(119)
+  expect report_on(with_lost(full_firing(), 60, 180)) == full_report(119)
 }
 
 test "false readings from the peak to the log's end are a gap, like blank rows" {
-  expect said(with_run(full_firing(), 495, 616), glazed_mug())
+  expect said(with_lost(full_firing(), 495, 616), glazed_mug())
     .ends_with("the log ends near its peak, and the kiln may have gone on firing")
 }
 
@@ -204,7 +182,7 @@ test "a long run of false readings gets the ratings of blank rows, on any shelf"
   whole = fired(segments, carried_out(segments))
   first = Int(start) % (whole.log.intervals.size - 16)
   last = min(first + 16 + length, whole.log.intervals.size)
-  (mended, blank) = (with_run(whole, first, last), with_run(whole, first, last, cell: ""))
+  (mended, blank) = (with_lost(whole, first, last), with_lost(whole, first, last, cell: ""))
   expect at_offset(mended, offset).heat_bounds() == at_offset(blank, offset).heat_bounds()
   for segment in segments.filter(segment => segment.hold > 0) {
     expect rate(mended, needing([segment.name])) == rate(blank, needing([segment.name]))
@@ -216,7 +194,7 @@ test "a long run of false readings gets the ratings of blank rows, on any shelf"
 }
 
 test "a line that cuts the corner off a served hold doesn't underfire a piece" {
-  expect said(with_run(full_firing(), 487, 502), glazed_mug())
+  expect said(with_lost(full_firing(), 487, 502), glazed_mug())
     == "uncertain; top hold: held 0:07 of the 0:13:30 it needs, and perhaps the rest between readings"
 }
 
@@ -229,7 +207,7 @@ test "nor does any short line near a hold" (program: Program, pick: u8, apart: A
   span = holds[Int(pick) % holds.size].span
   piece = needing(segments.map(segment => segment.name[..]))
   for start in span.start - apart..=span.end by 3 {
-    expect rate(with_run(whole, start, start + apart), piece) != :underfired
+    expect rate(with_lost(whole, start, start + apart), piece) != :underfired
   }
 }
 
@@ -237,6 +215,6 @@ test "nor does any short line near a hold" (program: Program, pick: u8, apart: A
 test "a skipped hold stays missed, unless a line at its place is long enough to hide it" {
   (start, apart) = (each(460..490), each(2, 6, 10, 15))
   may_hide_it = apart == 15 and (475 <= start <= 480 or 480 <= start + apart <= 481)
-  expect rate(with_run(skipped_firing(), start, start + apart), glazed_mug())
+  expect rate(with_lost(skipped_firing(), start, start + apart), glazed_mug())
     == if may_hide_it { :uncertain } else { :underfired }
 }

@@ -134,15 +134,36 @@ pub fn with_gap(whole: Firing, start: Int, end: Int) -> Firing {
   Firing.new(whole.schedule, KilnLog.new(kept), whole.rates)
 }
 
-// The logger wrote `cell` for each minute after `start` and before `end`. A 0 is false.
-pub fn with_lost(whole: Firing, start: Int, end: Int, cell: Str) -> Firing {
+// With these, a 0 is false.
+pub const real = ReadingLimits { min: 1, max: 1400 }
+pub const no_limits = ReadingLimits {}
+
+// A minute, and what the logger wrote for it.
+pub type Fault = (Int, Text)
+
+// The firing's log, as a file.
+pub fn log_csv_of(whole: Firing, faults: List<Fault> = []) -> Text {
+  cells = Map.of_pairs(faults)
   var text = "time,temperature\n"
   for reading in whole.log.readings {
-    written = if start * 60 < reading.time < end * 60 { "{cell}" } else { "{reading.temperature}" }
-    text.add("{clock_text(reading.time)},{written}\n")
+    cell = cells.get(reading.time / 60) else "{reading.temperature}"
+    text.add("{clock_text(reading.time)},{cell}\n")
   }
 
-  Firing.new(whole.schedule, read_log(text, ReadingLimits { min: 1, max: 1400 }), whole.rates)
+  text
+}
+
+pub fn with_log_csv(whole: Firing, text: Str, limits: ReadingLimits) -> Firing {
+  Firing.new(whole.schedule, read_log(text, limits), whole.rates, whole.tolerances)
+}
+
+pub fn with_faults(whole: Firing, faults: List<Fault>, limits: ReadingLimits = real) -> Firing {
+  with_log_csv(whole, log_csv_of(whole, faults), limits)
+}
+
+// The logger wrote `cell` for each minute after `start` and before `end`.
+pub fn with_lost(whole: Firing, start: Int, end: Int, cell: Str = "0") -> Firing {
+  with_faults(whole, List.filled_by(max(end - start - 1, 0), at => (start + 1 + at, "{cell}")))
 }
 
 const levels = [600, 950, 1050, 1180, 1220]

@@ -1,3 +1,4 @@
+import ./helpers { real }
 import ./kiln_log { Reading }
 
 fn times(rows: Str) -> List<Int> {
@@ -38,8 +39,6 @@ test "a bad log is refused, with its line" {
   bad = each("9999", "NaN", "inf", "1e300", "hot")
   expect refusal("0:00,{bad}") == "line 2: temperature must be {a_temperature}, not \"{bad}\""
 }
-
-const real = ReadingLimits { min: 1, max: 1400 }
 
 fn limited(rows: Str) -> KilnLog { read_log("time,temperature\n{rows}", real) }
 

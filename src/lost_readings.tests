@@ -2,11 +2,10 @@
 import ./firing { Firing }
 import ./helpers {
   Point, Program, carried_out, fired, logged, mug, needing, said, segments_of, step, with_gap,
+  with_lost,
 }
-import ./log_file { read_log }
 import ./piece { HoldNeed, Piece }
 import ./rating { rate }
-import ./units { clock_text }
 
 // After its peak, this program cools to 950° and climbs again.
 fn reheated() -> Firing {
@@ -66,7 +65,7 @@ test "a long gap in which the kiln came near its peak leaves a piece uncertain" 
 
       // A log of one reading is refused.
       if end - start == whole.log.intervals.size { continue }
-      expect rate(with_blanks(whole, start, end), mug(0, 100_000)) == :uncertain
+      expect rate(with_lost(whole, start, end + 1, ""), mug(0, 100_000)) == :uncertain
     }
   }
 }
@@ -120,25 +119,14 @@ test "whatever part of the log is lost, a served hold never underfires a piece" 
   }
 }
 
-// The logger ran throughout, but wrote no temperature after the minute `start`, up to `end`.
-fn with_blanks(whole: Firing, start: Int, end: Int) -> Firing {
-  var text = "time,temperature\n"
-  for minute, reading in whole.log.readings {
-    cell = if start < minute <= end { "" } else { "{reading.temperature}" }
-    text.add("{clock_text(reading.time)},{cell}\n")
-  }
-
-  Firing.new(whole.schedule, read_log(text), whole.rates)
-}
-
 test "readings that are missed from the peak to the log's end are a gap, if they last long enough" {
   whole = fired([step("top", 300, 1220, 15)], [(0, 20), (240, 1220), (600, 1220)])
-  expect said(with_blanks(whole, 254, 600), mug(0, 100))
+  expect said(with_lost(whole, 254, 601, ""), mug(0, 100))
     == "uncertain; top hold: the log ends near its peak, and the kiln may have gone on firing"
-  expect rate(with_blanks(logged(whole, 0, 270), 254, 270), mug(0, 100)) == :uncertain
-  expect rate(with_blanks(logged(whole, 0, 269), 254, 269), mug(0, 100)) == :in_range
+  expect rate(with_lost(logged(whole, 0, 270), 254, 271, ""), mug(0, 100)) == :uncertain
+  expect rate(with_lost(logged(whole, 0, 269), 254, 270, ""), mug(0, 100)) == :in_range
 }
 
 test "they don't matter once the kiln has cooled" {
-  expect rate(with_blanks(dried_and_dropped(), 350, 489), mug(0, 100)) == :in_range
+  expect rate(with_lost(dried_and_dropped(), 350, 490, ""), mug(0, 100)) == :in_range
 }
