@@ -1,11 +1,12 @@
 // Whole firings, with a hold that the kiln cools to.
 import ./firing { Firing }
 import ./helpers {
-  Point, Ripple, degrees, fired, in_whole_degrees, needing, offset_by, said, step, wave, with_blip,
+  Point, Ripple, degrees, fired, in_whole_degrees, judged_by, mug, needing, offset_by, said, step,
+  thinned, wave, with_blip, with_hold,
 }
-import ./kiln_log { KilnLog }
 import ./rating { rate }
 import ./schedule { Segment }
+import ./tolerances { Tolerances }
 import ./units { Degrees }
 
 // The kiln keeps a glaze firing's plan until its top hold ends, at minute 495.
@@ -96,6 +97,13 @@ test "but not if it's far above, or cut short" {
   expect rate(dropped_to(1056, until: 550), needing(["drop"])) == :underfired
 }
 
+test "how high a cooling hold may be kept is the firing's own setting" {
+  pot = with_hold(mug(30, 250), "drop")
+  expect rate(judged_by(dropped_to(1090), Tolerances { max_overshoot: 40 }), pot) == :in_range
+  expect rate(judged_by(dropped_to(1090), Tolerances { max_overshoot: 39 }), pot) == :underfired
+  expect rate(judged_by(dropped_to(1056), Tolerances { max_overshoot: 5 }), pot) == :underfired
+}
+
 test "two levels add up, without the fall between them" {
   until = each(632, 631)
   firing = cooled([(595, 1120), (610, 1120), (620, 1110), (until, 1110), (735, 800)])
@@ -137,11 +145,6 @@ fn Logger.of(self, steady: Firing) -> Firing {
 
 // Ripple in whole degrees can join a level stretch to the end of a slow ramp, as one slower fall.
 fn Logger.may_blur(self, speed: Int) -> Bool { self is :rippling(:whole(_)) and speed < 24 }
-
-fn thinned(firing: Firing, apart: Int) -> Firing {
-  kept = firing.log.readings.filter(reading => reading.time % (apart * 60) == 0)
-  Firing.new(firing.schedule, KilnLog.new(kept), firing.rates)
-}
 
 // Goes from the last point to this temperature at about that speed, and stays for some minutes.
 fn go(edit points: List<Point>, level: Int, speed: Int, minutes: Int = 0) {

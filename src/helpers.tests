@@ -12,7 +12,7 @@ import ./report { report }
 import ./schedule { Schedule, Segment }
 import ./shelf { Shelf }
 import ./tolerances { Tolerances }
-import ./units { Degrees, Offset, Speed, Temperature, clock_text }
+import ./units { Degrees, Offset, Seconds, Speed, Temperature, clock_text }
 import ./verdict { judge }
 
 // Each point is a minute and a temperature.
@@ -95,7 +95,7 @@ pub fn mug(min_heat: Maturity, max_heat: Maturity) -> Piece {
   Piece { name: "mug", limits: :heat(HeatRange { min: min_heat, max: max_heat }) }
 }
 
-const example_maturity: Str = embed "../example/maturity.csv"
+pub const example_maturity: Str = embed "../example/maturity.csv"
 
 // A minute and a temperature.
 pub type Point = (Int, Degrees)
@@ -123,10 +123,21 @@ pub fn needing(names: [Str]) -> Piece {
   Piece { ..mug(0, 100_000), holds: :listed(names.map(name => HoldNeed { name })) }
 }
 
+// The piece needs just this hold, for `seconds` or else as planned.
+pub fn with_hold(piece: Piece, name: Str, seconds: Seconds? = none) -> Piece {
+  Piece { ..piece, holds: :listed([HoldNeed { name, seconds }]) }
+}
+
 // What the report says of the piece, on one line.
 pub fn said(firing: Firing, piece: Piece) -> Text {
   text = report(firing, [judge(firing, piece)])
   (text.cut_text("mug: ").1 else panic("the piece is a mug")).trim().replace("\n  ", "; ")
+}
+
+// The logger was read at the minute `first`, and then only every so many minutes.
+pub fn thinned(whole: Firing, minutes_apart: Int, first: Int = 0) -> Firing {
+  kept = whole.log.readings.filter(reading => reading.time % (minutes_apart * 60) == first * 60)
+  Firing.new(whole.schedule, KilnLog.new(kept), whole.rates)
 }
 
 pub fn with_gap(whole: Firing, start: Int, end: Int) -> Firing {

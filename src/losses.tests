@@ -1,6 +1,7 @@
 // Whole firings, whose log has lost readings at a hold.
 import ./firing { Firing }
-import ./helpers { Point, degrees, fired, needing, said, step, with_gap, with_lost }
+import ./helpers { Point, degrees, fired, mug, needing, said, step, with_gap, with_hold, with_lost }
+import ./piece { Piece }
 import ./rating { rate }
 import ./schedule { Segment }
 import ./units { Degrees, Speed }
@@ -44,6 +45,25 @@ test "or for its start, until the kiln had dipped" {
 test "a hold that couldn't have fitted in the lost time is still missed" {
   skipped = burned([(0, 20), (900, 920), (1080, 1220), (1095, 1220), (1215, 800)])
   expect rate(with_gap(skipped, 870, 900), needing(["burn"])) == :underfired
+}
+
+test "each of two holds is allowed the same lost time, though only one could have fitted in it" {
+  segments = [
+    step("dry", 120, 140, 60),
+    step("burn", 120, 260, 60),
+    step("climb", 180, 1100),
+    step("top", 60, 1220, 15),
+  ]
+  var points: List<Point> = [(0, 20), (60, 140), (120, 140), (180, 260), (460, 1100)]
+  points.extend([(580, 1220), (595, 1220), (715, 800)])
+  (whole, pot) = (fired(segments, points), mug(30, 250))
+  expect rate(whole, with_hold(pot, "dry")) == :in_range
+  expect rate(whole, with_hold(pot, "burn")) == :underfired
+
+  gapped = with_gap(whole, 50, 180)
+  expect rate(gapped, with_hold(pot, each("dry", "burn"))) == :uncertain
+  expect rate(gapped, Piece { ..pot, holds: needing(["dry", "burn"]).holds }) == :uncertain
+  expect rate(gapped, with_hold(pot, "burn", 3 * 3600)) == :underfired
 }
 
 test "a served overshoot isn't missed if false readings hide its return" {

@@ -1,5 +1,7 @@
 // These tests run the real main on a simulated machine.
 import server/scenarios { CommandResult, run_command, write_file }
+import ./helpers { example_maturity, full_firing, log_csv_of, logged }
+import ./units { Degrees, read_temperature }
 
 const schedule_csv = "name,ramp,target,hold\ntop,2400,1200,0:20\n"
 const log_csv = "time,temperature\n0:00,0\n0:15,600\n0:30,1196\n0:40,1196\n0:49,1196\n0:50,1000\n"
@@ -149,6 +151,79 @@ test "bad limits on readings are refused" with scenarios {
 
     expect run_command("{files} --max-reading 20")
       == refused("log: a log needs at least two good readings")
+  })
+}
+
+// The program of `full_firing`, and a piece that it puts in range.
+const glaze_csv = "name,ramp,target,hold\nclimb,180,1100,\ntop,60,1220,0:15\n"
+const mug_csv = "name,min_heat,max_heat\nmug,45,100\n"
+
+// The texts are in the order of `files`.
+fn write_files(texts: List<Text>) {
+  for at, name in files.split(' ').list() { write_file(name, texts[at]) }
+}
+
+fn fahrenheit(celsius: Degrees) -> Degrees { (celsius * 9).div(5, :half_even) + 32 }
+
+test "a firing may be in Fahrenheit, with timestamps that run past midnight" with scenarios {
+  rows = full_firing().log.readings.map(reading => {
+    minute = 20 * 60 + reading.time / 60
+    (day, hour) = (8 + minute / 1440, minute / 60 % 24)
+    stamp = "2027-01-0{day} {hour.zero_pad(2)}:{(minute % 60).zero_pad(2)}"
+    "{stamp},{fahrenheit(reading.temperature)}\n"
+  })
+
+  rates = example_maturity.lines()[1..].map(row => {
+    (cell, some(rate)) = row.cut(',') else panic("a row has two cells")
+    "{fahrenheit(read_temperature(cell) else panic("it's a temperature"))},{rate}\n"
+  })
+
+  with_tool(() => {
+    write_files([
+      "name,ramp,target,hold\nclimb,324,2012,\ntop,108,2228,0:15\n",
+      "time,temperature\n{rows.join("")}",
+      "temperature,rate\n{rates.join("")}",
+      mug_csv,
+    ])
+    ran = run_command("{files} --tolerance 9 --near-peak 180 --max-overshoot 54 --cooling 180")
+    expect ran.stdout.contains("\ntop hold     8:00  0:15  ")
+    expect ran.stdout.ends_with("\nPeak 2228°, recorded heat 71.48\n\nmug: in range\n")
+  })
+}
+
+test "files with a byte order mark and CRLF line endings get the same report" with scenarios {
+  plain: List<Text> = [glaze_csv, log_csv_of(full_firing()), example_maturity, mug_csv]
+  with_tool(() => {
+    write_files(plain)
+    expected = run_command(files)
+    expect expected.exit_code == 0
+
+    write_files(plain.map(text => "\u{feff}{text.replace("\n", "\r\n")}"))
+    expect run_command(files) == expected
+  })
+}
+
+const example_cones: Str = embed "../example/cones.csv"
+
+test "a false reading, a cut-off row, cones and a witness all show in one report" with scenarios {
+  log = log_csv_of(logged(full_firing(), 0, 495), [(120, "0")]) + "8:16,121"
+  with_tool(() => {
+    write_files([glaze_csv, log, example_maturity, "name,cone,shelf\ncup,6,low\npot,5 to 6,low\n"])
+    write_file("cones", example_cones)
+    write_file("shelves", "name,offset,witness\nlow,-15,6\n")
+    ran = run_command("{files} --min-reading 1 --max-reading 1400 --cones cones --shelves shelves")
+    expect ran.stdout.contains("""
+      Peak 1220°, recorded heat 58.55, cone 6, perhaps 7
+      False readings: 1
+      The last row looks cut off, and was left out.
+      The log ends at 1220°, so a heat of 27.15 is allowed for after that.
+
+      Shelf low: peak 1205°, recorded heat 42.06, cone 5, perhaps 6
+        witness 6 fits; offsets from -26 to 7 would fit
+
+      cup: uncertain
+      """)
+    expect ran.stdout.ends_with("\npot: in range\n")
   })
 }
 

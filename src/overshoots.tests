@@ -1,7 +1,8 @@
 // Whole firings, in which the kiln spends a hold's time far above its target.
 import ./firing { Firing }
 import ./helpers {
-  Point, Ripple, degrees, fired, judged_by, logged, needing, preheated, said, step, thick_mug,
+  Point, Ripple, degrees, fired, glazed, judged_by, logged, mug, needing, preheated, said, step,
+  thick_mug,
 }
 import ./rating { rate }
 import ./schedule { Segment }
@@ -70,6 +71,14 @@ test "time far above a last hold still tells whether the program ended on time" 
   whole = fired([step("top", 180, 1220, 15)], points)
   expect logged(whole, 0, 415).unknowns == []
   expect logged(whole, 0, 429).unknowns == [:ends_near_peak]
+}
+
+test "a hold that overshoots far and then dips has both doubts in one reason" {
+  var points: List<Point> = [(480, 1220), (482, 1220), (483, 1260), (488, 1260), (489, 1220)]
+  points.extend([(490, 1200), (510, 1220), (512, 1220), (632, 800)])
+  expect said(glazed(15, points), mug(30, 250))
+    == "uncertain; top hold: held 0:04 of the 0:13:30 it needs, and perhaps the rest "
+      + "while the kiln was too far above the target or while the kiln was climbing back"
 }
 
 type Height = Int where 0 <= it <= 150

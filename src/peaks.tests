@@ -1,10 +1,12 @@
 // Whole firings, whose log has lost the readings across a peak.
 import ./firing { Firing }
 import ./helpers {
-  Point, Ripple, degrees, fired, in_whole_degrees, mug, needing, said, step, with_lost,
+  Point, Ripple, degrees, fired, in_whole_degrees, judged_by, mug, needing, said, step, thinned,
+  with_lost,
 }
 import ./rating { rate }
 import ./schedule { Segment }
+import ./tolerances { Tolerances }
 
 // The kiln climbs at 30° an hour from minute 360, and its program holds 1220° for 15 minutes.
 fn peaked(points: List<Point>) -> Firing {
@@ -30,6 +32,16 @@ test "two at the target still confirm one" {
 test "so do two below it, if the kiln is seen to be level beside them" {
   served = peaked([(594, 1217), (624, 1217), (858, 1100), (948, 800)])
   expect rate(with_lost(served, 604, 610, "0"), mug(30, 250)) == :in_range
+}
+
+test "in a log that's seldom read, two readings confirm a peak's hold only if they're at its target" {
+  skipped = thinned(peaked([(600, 1220), (840, 1100), (930, 800)]), 10, first: 5)
+  expect skipped.peak == 1217.5
+  expect said(judged_by(skipped, Tolerances { timing: 40 }), mug(30, 250))
+    == "uncertain; top hold: held 0:00 of the 0:09 it needs, and perhaps the rest between readings"
+
+  served = thinned(peaked([(600, 1220), (615, 1220), (855, 1100), (945, 800)]), 15)
+  expect said(served, mug(30, 250)) == "in range"
 }
 
 type Pace = Int where 15 <= it <= 120
