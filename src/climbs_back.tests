@@ -1,8 +1,7 @@
 // Whole firings, in which the kiln climbs back to a hold from a dip.
 import ./firing { Firing }
 import ./helpers {
-  Point, Ripple, degrees, fired, glazed, in_whole_degrees, logged, mug, needing, said, step,
-  with_blip,
+  Logger, Point, degrees, fired, glazed, logged, mug, needing, said, step, with_blip,
 }
 import ./rating { rate }
 import ./units { Degrees }
@@ -94,9 +93,7 @@ test "a second hold that the log ends in may have run long, by the clock that di
 
 type Depth = Int where 8 <= it <= 60
 type MinutesEachDegree = Int where 1 <= it <= 10
-type MinutesApart = Int where 1 <= it <= 3
 type UpToThree = Int where 0 <= it <= 3
-type Logger = tenths(MinutesApart) | whole(MinutesApart) | rippling(Ripple)
 
 // The kiln keeps a hold of 20 minutes for three at most, dips, and climbs back steadily to the
 // target or just below it. Then it stays for longer than three degrees took, or not at all.
@@ -128,11 +125,6 @@ test "however slow a climb back, only the time after it confirms a hold" (
   if climbs_next { points.push((left + 60, 980)) }
   points.push((left + 120, 500))
 
-  firing = match logger {
-    :tenths(apart) => fired(segments, points, apart)
-    :whole(apart) => in_whole_degrees(fired(segments, points, apart))
-    :rippling(kind) => kind.over(fired(segments, points))
-  }
-
+  firing = logger.of(fired(segments, points))
   expect (rate(firing, needing(["soak"])) == :in_range) == stays
 }

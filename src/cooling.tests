@@ -1,11 +1,12 @@
 // Whole firings, with a hold that the kiln cools to.
 import ./firing { Firing }
 import ./helpers {
-  Point, Ripple, degrees, fired, in_whole_degrees, judged_by, mug, needing, offset_by, said, step,
-  thinned, wave, with_blip, with_hold,
+  Logger, Point, degrees, fired, judged_by, mug, needing, offset_by, said, step, wave, with_blip,
+  with_hold,
 }
 import ./rating { rate }
 import ./schedule { Segment }
+import ./soaks { Sequel }
 import ./tolerances { Tolerances }
 import ./units { Degrees }
 
@@ -132,19 +133,9 @@ test "a brief stall on the way down doesn't pass a skipped hold" {
 
 // README.md's rule for ripple covers ramps of 15° an hour or more, read each minute.
 type Speed = Int where 15 <= it <= 300
-type MinutesApart = Int where 1 <= it <= 3
-type Logger = tenths(MinutesApart) | whole(MinutesApart) | rippling(Ripple)
-
-fn Logger.of(self, steady: Firing) -> Firing {
-  match self {
-    :tenths(apart) => thinned(steady, apart)
-    :whole(apart) => in_whole_degrees(thinned(steady, apart))
-    :rippling(kind) => kind.over(steady)
-  }
-}
 
 // Ripple in whole degrees can join a level stretch to the end of a slow ramp, as one slower fall.
-fn Logger.may_blur(self, speed: Int) -> Bool { self is :rippling(:whole(_)) and speed < 24 }
+fn may_blur(logger: Logger, speed: Int) -> Bool { logger is :rippling(:whole(_)) and speed < 24 }
 
 // Goes from the last point to this temperature at about that speed, and stays for some minutes.
 fn go(edit points: List<Point>, level: Int, speed: Int, minutes: Int = 0) {
@@ -212,7 +203,7 @@ test "coming down a cooling ramp is never a hold, whatever happened earlier on i
 
   // The clock leaves the first of two holds no time to spare, and runs as a dip begins or while the
   // kiln is level far above. So a logger that blurs a few minutes can leave that one in doubt.
-  if is_served and ((has_second_hold and logger != :tenths(1)) or logger.may_blur(speed)) {
+  if is_served and ((has_second_hold and logger != :tenths(1)) or may_blur(logger, speed)) {
     expect rate(firing, needing(["cool"])) is :in_range | :uncertain
   } else {
     expect (rate(firing, needing(["cool"])) == :in_range) == is_served
@@ -222,7 +213,6 @@ test "coming down a cooling ramp is never a hold, whatever happened earlier on i
 }
 
 type Above = Int where 6 <= it <= 29
-type Sequel = off | drop | climb
 type Share = all | third
 
 // The kiln levels off above the target of a half-hour hold, and has all of its time there with ten
@@ -248,7 +238,7 @@ test "time that's level above a cooling ramp's target is its hold, and no other 
   firing = logger.of(after_top(segments, points))
 
   // Ripple can end any overshoot early if a climb follows, whichever ramp led to it.
-  if share == :all and ((sequel == :climb and firing.log.ripples) or logger.may_blur(speed)) {
+  if share == :all and ((sequel == :climb and firing.log.ripples) or may_blur(logger, speed)) {
     expect rate(firing, needing(["cool"])) is :in_range | :uncertain
   } else {
     expect (rate(firing, needing(["cool"])) == :in_range) == (share == :all)

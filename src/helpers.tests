@@ -11,6 +11,7 @@ import ./reading_limits { ReadingLimits }
 import ./report { report }
 import ./schedule { Schedule, Segment }
 import ./shelf { Shelf }
+import ./shelves { Shelves, no_shelves }
 import ./tolerances { Tolerances }
 import ./units { Degrees, Offset, Seconds, Speed, Temperature, clock_text }
 import ./verdict { judge }
@@ -129,8 +130,8 @@ pub fn with_hold(piece: Piece, name: Str, seconds: Seconds? = none) -> Piece {
 }
 
 // What the report says of the piece, on one line.
-pub fn said(firing: Firing, piece: Piece) -> Text {
-  text = report(firing, [judge(firing, piece)])
+pub fn said(firing: Firing, piece: Piece, shelves: Shelves = no_shelves) -> Text {
+  text = report(firing, [judge(firing, piece, shelves)])
   (text.cut_text("mug: ").1 else panic("the piece is a mug")).trim().replace("\n  ", "; ")
 }
 
@@ -265,6 +266,28 @@ pub fn Ripple.over(self, firing: Firing) -> Firing {
       rippled = offset_by(firing, offsets)
       if self is :whole(_) { in_whole_degrees(rippled) } else { rippled }
     }
+  }
+}
+
+pub type FewMinutes = Int where 1 <= it <= 3
+
+// How a firing is logged: to a tenth or in whole degrees, so many minutes apart, or each minute
+// with ripple.
+pub type Logger = tenths(FewMinutes) | whole(FewMinutes) | rippling(Ripple)
+
+pub fn Logger.of(self, steady: Firing) -> Firing {
+  match self {
+    :tenths(apart) => thinned(steady, apart)
+    :whole(apart) => in_whole_degrees(thinned(steady, apart))
+    :rippling(kind) => kind.over(steady)
+  }
+}
+
+pub fn Logger.each_minute(self) -> Logger {
+  match self {
+    :tenths(_) => :tenths(1)
+    :whole(_) => :whole(1)
+    :rippling(_) => self
   }
 }
 

@@ -8,7 +8,7 @@ import ./helpers {
 import ./kiln_log { KilnLog, Reading }
 import ./rating { check_hold }
 import ./report { report }
-import ./schedule { Segment }
+import ./soaks { Sequel, Soak }
 import ./units { Degrees }
 import ./verdict { judge }
 
@@ -247,42 +247,10 @@ test "a slow start that keeps its pace out of tolerance is no hold, whatever fol
 }
 
 type OnTarget = Degrees where 795 <= it <= 805
-type Sequel = off | drop | climb
-
-// A firing with a soak at 800°, which the kiln reaches from 100° below or above.
-data Soak { is_from_above: Bool, sequel: Sequel, minutes_apart: MinutesApart }
-
-// The kiln spends `stay` minutes going from `first` to `last`, between ramps at about these speeds.
-fn Soak.fired(
-  self,
-  holds: [Segment],
-  speeds: (Int, Int),
-  stay: Int,
-  first: Degrees = 800,
-  last: Degrees = 800,
-) -> Firing {
-  origin: Degrees = if @is_from_above { 900 } else { 700 }
-  next: Degrees = if @sequel == :climb { 900 } else { 700 }
-  var segments = List.filled(1, step("lead", none, origin))
-  segments.extend(holds)
-  if @sequel != :off { segments.push(step("next", 120, next)) }
-
-  began = 60 + 6000 / speeds.0
-  ended = began + stay + 6000 / speeds.1
-  points: List<Point> = [
-    (0, 20),
-    (60, origin),
-    (began, first),
-    (began + stay, last),
-    (ended, next),
-    (ended + 5, next),
-    (ended + 60, 20),
-  ]
-  fired(segments, points, @minutes_apart)
-}
 
 test "a hold that was served on target never underfires a piece" (
   soak: Soak,
+  minutes_apart: MinutesApart,
   speeds: (ClimbSpeed, ClimbSpeed),
   held: HoldMinutes,
   held_again: HoldMinutes?,
@@ -291,7 +259,7 @@ test "a hold that was served on target never underfires a piece" (
 ) {
   var holds = List.filled(1, step("soak", 120, 800, held))
   if held_again is some(minutes) { holds.push(step("more", none, 800, minutes)) }
-  firing = soak.fired(holds, speeds, held + (held_again else 0), first, last)
+  firing = soak.fired(holds, speeds, held + (held_again else 0), first, last, minutes_apart)
   for hold in holds {
     expect judge(firing, needing([hold.name])).rating != :underfired
   }
@@ -340,25 +308,28 @@ type AnySpeed = Int where 10 <= it <= 300
 
 test "passing through the target at the ramps' own pace is never a hold" (
   soak: Soak,
+  minutes_apart: MinutesApart,
   speeds: (AnySpeed, AnySpeed),
   planned: HoldMinutes,
 ) {
-  firing = soak.fired([step("soak", 120, 800, planned)], speeds, stay: 0)
+  firing =
+    soak.fired([step("soak", 120, 800, planned)], speeds, stay: 0, minutes_apart: minutes_apart)
   expect said(firing, needing(["soak"])).starts_with("underfired; soak hold: ")
 }
 
 // The readings that round to the target itself do count, and they last six minutes at most here.
 test "whole degrees neither make a hold of a slow ramp, nor unmake one that was level" (
   soak: Soak,
+  minutes_apart: MinutesApart,
   speeds: (AnySpeed, AnySpeed),
   planned: HoldMinutes,
   level: OnTarget,
 ) {
   holds = [step("soak", 120, 800, planned)]
-  skipped = in_whole_degrees(soak.fired(holds, speeds, stay: 0))
+  skipped = in_whole_degrees(soak.fired(holds, speeds, stay: 0, minutes_apart: minutes_apart))
   expect judge(skipped, needing(["soak"])).rating != :in_range
 
-  served = in_whole_degrees(soak.fired(holds, speeds, planned, level, level))
+  served = in_whole_degrees(soak.fired(holds, speeds, planned, level, level, minutes_apart))
   expect judge(served, needing(["soak"])).rating != :underfired
 }
 
@@ -460,13 +431,16 @@ type TiredSpeed = Int where 15 <= it <= 300
 
 test "ripple never confirms a hold that was skipped, or that got a third of its time or less" (
   soak: Soak,
+  minutes_apart: MinutesApart,
   speeds: (TiredSpeed, TiredSpeed),
   planned: HoldMinutes,
   share: Percent,
   ripple: Ripple,
 ) {
   holds = [step("soak", 120, 800, planned)]
-  firing = ripple.over(soak.fired(holds, speeds, stay: planned * share / 300))
+  firing = ripple.over(
+    soak.fired(holds, speeds, stay: planned * share / 300, minutes_apart: minutes_apart)
+  )
   expect judge(firing, needing(["soak"])).rating is :underfired | :uncertain
   expect firing.outcomes[2].deviations.any(found => found is :not_seen | :cut_short | :maybe_short)
 }
@@ -481,7 +455,7 @@ test "ripple never unconfirms a hold that was read each minute, and had ten to s
   ripple: Ripple,
 ) {
   holds = [step("soak", 120, 800, planned)]
-  firing = Soak { ..soak, minutes_apart: 1 }.fired(holds, speeds, planned + 10, level, level)
+  firing = soak.fired(holds, speeds, planned + 10, level, level)
   expect said(ripple.over(firing), needing(["soak"])) == "in range"
 }
 
@@ -491,7 +465,7 @@ test "under a wave, each end of a hold is fitted to within two minutes" (
   held: HoldMinutes,
   phase: Phase,
 ) {
-  steady = Soak { ..soak, minutes_apart: 1 }.fired([step("soak", 120, 800, held)], speeds, held)
+  steady = soak.fired([step("soak", 120, 800, held)], speeds, held)
   hold = Ripple.wave(phase).over(steady).outcomes[2]
   began = 60 + 6000 / speeds.0
   expect (hold.first.time - began * 60).abs() <= 120
@@ -505,8 +479,8 @@ test "ripple at the very edge of the tolerance is no proof of a dip" {
 }
 
 test "nor is it in a short log, which has few readings to show its ripple" {
-  soak = Soak { is_from_above: false, sequel: :off, minutes_apart: 3 }
-  firing = soak.fired([step("soak", 120, 800, 20)], (286, 62), 20, 795, 795)
+  soak = Soak { is_from_above: false, sequel: :off }
+  firing = soak.fired([step("soak", 120, 800, 20)], (286, 62), 20, 795, 795, minutes_apart: 3)
   expect said(Ripple.whole(19).over(firing), needing(["soak"]))
     .starts_with("uncertain; soak hold: ")
 }
@@ -534,8 +508,8 @@ fn looks_like_a_stall(steady: [Reading], logged: [Reading]) -> Bool {
 }
 
 test "a short log whose ripple rounds to a stall is judged as one, which is the rule's limit" {
-  soak = Soak { is_from_above: false, sequel: :off, minutes_apart: 5 }
-  steady = soak.fired([step("soak", 120, 800, 20)], (157, 207), 20, 795, 795)
+  soak = Soak { is_from_above: false, sequel: :off }
+  steady = soak.fired([step("soak", 120, 800, 20)], (157, 207), 20, 795, 795, minutes_apart: 5)
   firing = Ripple.whole(462).over(steady)
   expect looks_like_a_stall(steady.log.readings, firing.log.readings)
   expect judge(firing, needing(["soak"])).rating == :underfired
@@ -543,13 +517,14 @@ test "a short log whose ripple rounds to a stall is judged as one, which is the 
 
 test "under ripple, a hold that was served on target never underfires a piece" (
   soak: Soak,
+  minutes_apart: MinutesApart,
   speeds: (ClimbSpeed, ClimbSpeed),
   held: HoldMinutes,
   first: OnTarget,
   last: OnTarget,
   ripple: Ripple,
 ) {
-  steady = soak.fired([step("soak", 120, 800, held)], speeds, held, first, last)
+  steady = soak.fired([step("soak", 120, 800, held)], speeds, held, first, last, minutes_apart)
   firing = ripple.over(steady)
   expect firing.log.ripples == model_ripples(firing.log.readings)
 
@@ -680,14 +655,14 @@ test "nor does a logger that flickers once between two whole degrees" {
 }
 
 test "nor do two stray readings that make slow cooling look quick" {
-  soak = Soak { is_from_above: false, sequel: :off, minutes_apart: 1 }
+  soak = Soak { is_from_above: false, sequel: :off }
   steady = in_whole_degrees(soak.fired([step("soak", 120, 800, 20)], (17, 16), stay: 0))
   expect judge(with_blip(with_blip(steady, 434, -1), 441, -1), needing(["soak"])).rating
     != :in_range
 }
 
 test "nor does one that's the last within tolerance on a slow climb" {
-  soak = Soak { is_from_above: false, sequel: :climb, minutes_apart: 1 }
+  soak = Soak { is_from_above: false, sequel: :climb }
   steady = in_whole_degrees(soak.fired([step("soak", 120, 800, 20)], (26, 19), stay: 0))
   expect judge(with_blip(steady, 307, -1), needing(["soak"])).rating != :in_range
 }
@@ -705,7 +680,7 @@ test "however slight or seldom a logger's wavering, it never confirms a skipped 
   seed: u32,
   is_whole: Bool,
 ) {
-  steady = Soak { ..soak, minutes_apart: 1 }.fired([step("soak", 120, 800, 20)], speeds, stay: 0)
+  steady = soak.fired([step("soak", 120, 800, 20)], speeds, stay: 0)
   var rng = random.new(seed)
   for hundredths in [10, 30, 50, 100] {
     for one_in in [1, 10, 100] {

@@ -3,8 +3,8 @@ import ./firing { Firing }
 import ./helpers { Point, degrees, fired, mug, needing, said, step, with_gap, with_hold, with_lost }
 import ./piece { Piece }
 import ./rating { rate }
-import ./schedule { Segment }
-import ./units { Degrees, Speed }
+import ./soaks { Soak }
+import ./units { Speed }
 
 // The kiln keeps a ten-minute hold two degrees low, from minute 360, and reaches its top at `top`.
 fn held_low(speed: Speed, top: Int) -> Firing {
@@ -76,22 +76,17 @@ test "a served overshoot isn't missed if false readings hide its return" {
 type Pace = Int where 20 <= it <= 300
 type Minutes = Int where 5 <= it <= 90
 type Level = Int where -4 <= it <= 20
-type Sequel = off | drop | climb
 
-// A firing with a soak at 800°, which the kiln reaches from 150° below or above.
-data Soak { is_from_above: Bool, sequel: Sequel, paces: (Pace, Pace), minutes: Minutes }
+// A soak that the kiln reaches from 150° away, in a program with these paces.
+data Paced { soak: Soak, paces: (Pace, Pace), minutes: Minutes }
 
-fn Soak.start(self) -> Int { 200 + 9000.ceil_div(@paces.0) }
+fn Paced.start(self) -> Int { 200 + 9000.ceil_div(@paces.0) }
 
 // The kiln keeps the program's paces, and goes through these points from the soak's start.
-fn Soak.fired(self, stay: List<Point>) -> Firing {
-  origin: Degrees = if @is_from_above { 950 } else { 650 }
-  next: Degrees = if @sequel == :climb { 950 } else { 650 }
-  var segments: List<Segment> = [
-    step("lead", none, origin),
-    step("soak", degrees(@paces.0), 800, @minutes),
-  ]
-  if @sequel != :off { segments.push(step("next", degrees(@paces.1), next)) }
+fn Paced.fired(self, stay: List<Point>) -> Firing {
+  (origin, next) = @soak.ends(150)
+  hold = step("soak", degrees(@paces.0), 800, @minutes)
+  segments = @soak.program([hold], 150, degrees(@paces.1))
 
   // Its first and last steps are as long as the ramps take, wherever the soak is kept.
   (first, last) = (stay[0], stay[stay.size - 1])
@@ -105,25 +100,25 @@ fn Soak.fired(self, stay: List<Point>) -> Firing {
 
 // The loss begins before the soak, and ends anywhere in it or after it. The kiln may dip halfway.
 test "losing a served hold's start, or all of it, never makes it missed" (
-  soak: Soak,
+  paced: Paced,
   level: Level,
   dips: Bool,
   before: u8,
   is_false: Bool,
 ) {
-  (held, half) = (degrees(800 + level), soak.minutes / 2)
+  (held, half) = (degrees(800 + level), paced.minutes / 2)
   dip: List<Point> = [(half, held), (half + 10, 770), (half + 30, held)]
-  end = soak.minutes + if dips { 30 } else { 0 }
-  whole = soak.fired([(0, held)] + (if dips { dip } else { [] }) + [(end, held)])
+  end = paced.minutes + if dips { 30 } else { 0 }
+  whole = paced.fired([(0, held)] + (if dips { dip } else { [] }) + [(end, held)])
   if rate(whole, needing(["soak"])) != :in_range { return }
 
   // A kiln that climbs into an overshoot began its hold as it passed the target.
-  coasting = if soak.is_from_above { 0 } else { (max(level, 0) * 60).ceil_div(soak.paces.0) }
+  coasting = if paced.soak.is_from_above { 0 } else { (max(level, 0) * 60).ceil_div(paced.paces.0) }
   for after in [1, 4, half, half + 10, half + 20, end - 2, end, end + 1, end + 3, end + 20] {
     firing = with_lost(
       whole,
-      soak.start() - coasting - 1 - before % 60,
-      soak.start() + after,
+      paced.start() - coasting - 1 - before % 60,
+      paced.start() + after,
       if is_false { "0" } else { "" },
     )
     expect rate(firing, needing(["soak"])) != :underfired
@@ -131,16 +126,16 @@ test "losing a served hold's start, or all of it, never makes it missed" (
 }
 
 test "a skipped hold is still missed if less than half of its time is lost, anywhere" (
-  soak: Soak,
+  paced: Paced,
   before: u8,
   is_false: Bool,
 ) {
-  if soak.minutes < 10 { return }
-  start = soak.start() + 10 - before % 100
+  if paced.minutes < 10 { return }
+  start = paced.start() + 10 - before % 100
   firing = with_lost(
-    soak.fired([(0, 800)]),
+    paced.fired([(0, 800)]),
     start,
-    start + min(soak.minutes / 2, 15),
+    start + min(paced.minutes / 2, 15),
     if is_false { "0" } else { "" },
   )
   expect rate(firing, needing(["soak"])) == :underfired

@@ -2,9 +2,8 @@
 import ./firing { Firing }
 import ./helpers {
   Point, Program, carried_out, fired, logged, mug, needing, said, segments_of, step, with_gap,
-  with_lost,
+  with_hold, with_lost,
 }
-import ./piece { HoldNeed, Piece }
 import ./rating { rate }
 
 // After its peak, this program cools to 950° and climbs again.
@@ -90,13 +89,10 @@ test "or after it ended" {
 
 test "such a hold is allowed the time that was planned, and no more" {
   firing = logged(dried_and_dropped(), 0, 326)
-  expect said(firing, needing_drop(20))
+  expect said(firing, with_hold(mug(0, 100), "drop", 20 * 60))
     == "uncertain; drop hold: held 0:07 of the 0:20 it needs, and perhaps the rest outside the log"
-  expect said(firing, needing_drop(21)) == "underfired; drop hold: held 0:07 of the 0:21 it needs"
-}
-
-fn needing_drop(minutes: Int) -> Piece {
-  Piece { ..mug(0, 100), holds: :listed([HoldNeed { name: "drop", seconds: minutes * 60 }]) }
+  expect said(firing, with_hold(mug(0, 100), "drop", 21 * 60))
+    == "underfired; drop hold: held 0:07 of the 0:21 it needs"
 }
 
 test "a hot start or end doesn't excuse a hold that the log shows was skipped" {

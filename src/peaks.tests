@@ -1,8 +1,7 @@
 // Whole firings, whose log has lost the readings across a peak.
 import ./firing { Firing }
 import ./helpers {
-  Point, Ripple, degrees, fired, in_whole_degrees, judged_by, mug, needing, said, step, thinned,
-  with_lost,
+  Logger, Point, degrees, fired, judged_by, mug, needing, said, step, thinned, with_lost,
 }
 import ./rating { rate }
 import ./schedule { Segment }
@@ -46,7 +45,6 @@ test "in a log that's seldom read, two readings confirm a peak's hold only if th
 
 type Pace = Int where 15 <= it <= 120
 type HoldMinutes = Int where 10 <= it <= 30
-type Logger = tenths | whole | rippling(Ripple)
 
 // The kiln climbs to its target and cools at once. Every loss of up to a gap across that is tried.
 test "no loss across a peak passes a skipped hold, if the readings at its ends are below the target" (
@@ -66,11 +64,7 @@ test "no loss across a peak passes a skipped hold, if the readings at its ends a
   top = 100 + 1200 / paces.0
   cooled = top + 1200 / paces.1
   steady = fired(segments, [(0, 20), (100, 780), (top, 800), (cooled, 780), (cooled + 40, 500)])
-  whole = match logger {
-    :tenths => steady
-    :whole => in_whole_degrees(steady)
-    :rippling(kind) => kind.over(steady)
-  }
+  whole = logger.each_minute().of(steady)
 
   for start in top - 14..top {
     for end in top + 1..=start + 15 by 2 {

@@ -1,13 +1,9 @@
 import ./helpers {
   as_planned, glaze_firing, log_through, mug, said, skipped_firing, step, stoneware, with_gap,
+  with_hold,
 }
 import ./maturity { Maturity }
-import ./piece { HoldNeed }
 import ./schedule { Schedule }
-
-fn needing(name: Str, seconds: Seconds?) -> Piece {
-  Piece { ..mug(0, 1000), holds: :listed([HoldNeed { name, seconds }]) }
-}
 
 test "the limits on heat and temperature are inclusive" {
   firing = glaze_firing(as_planned)
@@ -27,16 +23,19 @@ test "reaching the peak is no substitute for the hold, even with enough heat" {
 
 test "a piece may say how long a hold it needs" {
   firing = glaze_firing(as_planned)
-  expect rate(firing, needing("top", 20 * 60)) == :in_range
-  expect rate(firing, needing("top", 21 * 60)) == :uncertain
-  expect rate(firing, needing("top", 23 * 60)) == :underfired
-  expect rate(firing, needing(each("tpo", "climb"), none)) fails NoSuchHold { piece: "mug", .. }
+  expect rate(firing, with_hold(mug(0, 1000), "top", 20 * 60)) == :in_range
+  expect rate(firing, with_hold(mug(0, 1000), "top", 21 * 60)) == :uncertain
+  expect rate(firing, with_hold(mug(0, 1000), "top", 23 * 60)) == :underfired
+  expect rate(firing, with_hold(mug(0, 1000), each("tpo", "climb"))) fails NoSuchHold {
+    piece: "mug",
+    ..,
+  }
 }
 
 test "a skipped hold below the peak underfires just the pieces that list it" {
   schedule = Schedule.new([step("burnout", 600, 900, 30), step("top", 600, 1200)])
   firing = Firing.new(schedule, log_through([(0, 0), (120, 1200), (160, 800)]), stoneware())
-  expect rate(firing, needing("burnout", none)) == :underfired
+  expect rate(firing, with_hold(mug(0, 1000), "burnout")) == :underfired
   expect rate(firing, mug(0, 1000)) == :in_range
 }
 

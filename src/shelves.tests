@@ -1,5 +1,5 @@
 // Loads that are spread over several shelves, and what the report says of them.
-import ./helpers { chart, cone_mug, full_firing, logged, mug, skipped_firing, with_gap }
+import ./helpers { chart, cone_mug, full_firing, logged, mug, said, skipped_firing, with_gap }
 import ./piece { Piece }
 import ./plan_files { read_shelves }
 import ./report { report }
@@ -19,12 +19,7 @@ fn shelf_lines(firing: Firing, rows: Str = three) -> List<Text> {
     .map(line => "{line}")
 }
 
-// What the report says of the piece on the shelf that it names, on one line.
-fn said_on(shelf: Str, firing: Firing, piece: Piece, rows: Str = three) -> Text {
-  verdict = judge(firing, Piece { ..piece, shelf }, shelves_of(firing, rows))
-  text = report(firing, [verdict])
-  (text.cut_text("mug: ").1 else panic("the piece is a mug")).trim().replace("\n  ", "; ")
-}
+fn on_shelf(shelf: Str, piece: Piece) -> Piece { Piece { ..piece, shelf } }
 
 test "each shelf gets a line, and the rest of the report stays as it is" {
   firing = full_firing()
@@ -53,18 +48,23 @@ test "a shelf's line allows for its own unrecorded heat" {
 
 test "a shelf above the table is uncertain, and leaves the others alone" {
   rows = "{three}\nflue,101,"
-  lines = shelf_lines(full_firing(), rows)
+  (lines, shelves) = (shelf_lines(full_firing(), rows), shelves_of(full_firing(), rows))
   expect lines[..3] == shelf_lines(full_firing()) and lines[3].ends_with("cone 10, perhaps more")
-  expect said_on("flue", full_firing(), mug(30, 9999), rows)
+  expect said(full_firing(), on_shelf("flue", mug(30, 9999)), shelves)
     == "uncertain; top ramp, top hold, kiln off: its shelf went above 1320°, where the maturity table ends"
-  expect said_on("low", full_firing(), mug(30, 9999), rows) == "in range"
+  expect said(full_firing(), on_shelf("low", mug(30, 9999)), shelves) == "in range"
 }
 
 test "a piece is judged on the shelf that it names, or else at the thermocouple" {
   (firing, piece) = (full_firing(), Piece { ..mug(45, 100), max_temperature: 1225 })
-  expect said_on("top", firing, each(piece, cone_mug("6"))).starts_with("overfired")
-  expect said_on("low", firing, each(piece, cone_mug("6"))) == "in range"
-  expect said_on("floor", firing, each(piece, cone_mug("6"))).starts_with("underfired")
-  expect judge(firing, piece, shelves_of(firing, three)).rating == :in_range
-  expect said_on("middle", firing, piece) fails NoSuchShelf { piece: "mug", shelf: "middle" }
+  shelves = shelves_of(firing, three)
+  expect said(firing, on_shelf("top", each(piece, cone_mug("6"))), shelves).starts_with("overfired")
+  expect said(firing, on_shelf("low", each(piece, cone_mug("6"))), shelves) == "in range"
+  expect said(firing, on_shelf("floor", each(piece, cone_mug("6"))), shelves)
+    .starts_with("underfired")
+  expect judge(firing, piece, shelves).rating == :in_range
+  expect said(firing, on_shelf("middle", piece), shelves) fails NoSuchShelf {
+    piece: "mug",
+    shelf: "middle",
+  }
 }
