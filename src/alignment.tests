@@ -84,7 +84,7 @@ test "a first peak that falls short doesn't swallow the second" {
     == [100, 120, 160, 200]
 }
 
-test "but a setback in the lower half of that dip's range stays in the first climb" {
+test "a setback in the lower half of the valley between two peaks stays in the first climb" {
   schedule = Schedule.new([step("one", 600, 1000), step("dip", none, 800), step("two", 600, 1200)])
   points = [(0, 0), (85, 850), (90, 790), (110, 1000), (130, 800), (170, 1200), (200, 700)]
   expect ends(schedule, points) == [110, 130, 170, 200]

@@ -19,13 +19,13 @@ test "a slow climb back from a power cut is no hold" {
   expect said(crept_back([(649, 1220), (769, 800)]), mug(30, 999)) == "in range"
 }
 
-test "nor is the rest of a slow climb, after one stray high reading" {
+test "the rest of a slow climb is no hold, after one stray high reading" {
   firing = with_blip(glazed(15, [(460, 1200), (540, 1220), (660, 800)]), 470, 22.5)
   expect firing.peak == 1225
   expect said(firing, mug(30, 999)).starts_with("uncertain; top hold: ")
 }
 
-test "nor does a climb back confirm a second hold, whose time begins on the way" {
+test "a climb back doesn't confirm a second hold, whose time begins on the way" {
   segments = [step("top", 180, 1220, 5), step("more", none, 1220, 15)]
   points: List<Point> = [(0, 20), (400, 1220), (402, 1220), (403, 1210), (463, 1220), (583, 800)]
   expect said(fired(segments, points), needing(["more"])).starts_with("uncertain; more hold: ")
@@ -73,7 +73,7 @@ test "a climb back pauses the clock that parts two holds, but may have run it" {
   expect said(held_twice(15), needing(["more"])).starts_with("underfired; more hold: ")
 }
 
-test "that goes for a second hold that's a few degrees hotter, too" {
+test "a climb back may have run the clock for a second hold that's a few degrees hotter" {
   segments = [step("top", 180, 1220, 40), step("more", 60, 1223, 20)]
   points: List<Point> = [
     (0, 20),

@@ -30,7 +30,7 @@ test "the Peak line ends with the hottest cone that the recorded heat fells" {
   expect peak_line(tied_firing(), tied_chart()) == "Peak 1030°, recorded heat 60.00, cone b"
 }
 
-test "it adds the hottest that the allowed heat could fell, if that's hotter" {
+test "the Peak line adds the hottest cone that the allowed heat could fell, if that's hotter" {
   expect peak_line(logged(full_firing(), 0, 495)).ends_with("58.55, cone 6, perhaps 7")
   expect peak_line(with_gap(full_firing(), 320, 340)).ends_with(", cone 7")
   expect peak_line(with_gap(full_firing(), 450, 470)).ends_with(", cone 6, perhaps more")

@@ -26,23 +26,23 @@ test "a power cut on a cooling ramp doesn't pass a skipped hold" {
   expect rate(cooled(power_cut + [(755, 800)]), needing(["cool"])) == :uncertain
 }
 
-test "nor does one low reading" {
+test "one low reading on a cooling ramp doesn't pass a skipped hold" {
   firing = with_blip(cooled([(615, 1100), (705, 800)]), 525, -190)
   expect rate(firing, needing(["cool"])) == :uncertain
 }
 
-test "a hold that's served after the cut is in range" {
+test "a hold that's served after a power cut on its cooling ramp is in range" {
   expect said(cooled(power_cut + [(695, 1100), (785, 800)]), needing(["cool"])) == "in range"
 }
 
-test "nor does a slow climb back to the ramp, from a cut that stays within tolerance" {
+test "a slow climb back to a cooling ramp, from a cut within tolerance, doesn't pass a skipped hold" {
   points: List<Point> = [(598, 1117), (601, 1097), (641, 1107), (648, 1100), (738, 800)]
   expect said(cooled(points), needing(["cool"]))
     == "uncertain; cool hold: held 0:00 of the 0:27 it needs, "
       + "and perhaps the rest while the kiln wasn't level"
 }
 
-test "an overshoot in the middle of the hold counts, unless it goes far above the target" {
+test "an overshoot in the middle of a cooling hold counts, unless it goes far above the target" {
   crest: Degrees = each(1130, 1131)
   points: List<Point> = [
     (615, 1100),
@@ -56,7 +56,7 @@ test "an overshoot in the middle of the hold counts, unless it goes far above th
     == if crest <= 1130 { :in_range } else { :uncertain }
 }
 
-test "a cut that bottoms out for a while isn't the start of such an overshoot" {
+test "a power cut that bottoms out for a while doesn't begin an overshoot in a cooling hold" {
   points: List<Point> = [
     (595, 1120),
     (600, 1090),
@@ -69,7 +69,7 @@ test "a cut that bottoms out for a while isn't the start of such an overshoot" {
   expect rate(cooled(points), needing(["cool"])) == :uncertain
 }
 
-test "a small rebound counts, as the controller settles" {
+test "a small rebound counts toward a cooling hold, as the controller settles" {
   points: List<Point> = [
     (615, 1100),
     (617, 1097),
@@ -86,14 +86,14 @@ fn dropped_to(level: Degrees, until: Int = 570) -> Firing {
   after_top([step("drop", none, 1050, 30)], [(540, level), (until, level), (660, 750)])
 }
 
-test "a hold that's kept a little above its target is in range" {
+test "a cooling hold that's kept a little above its target is in range" {
   firing = dropped_to(each(1056, 1075, 1080))
   expect said(firing, needing(["drop"])) == "in range"
   expect firing.outcomes[3].deviations == [] and firing.outcomes[4].first.time == 540 * 60
   expect said(cooled([(607, 1108), (637, 1108), (727, 800)]), needing(["cool"])) == "in range"
 }
 
-test "but not if it's far above, or cut short" {
+test "a cooling hold that's kept far above its target, or kept high and cut short, is missed" {
   expect rate(dropped_to(each(1080.1, 1090)), needing(["drop"])) == :underfired
   expect rate(dropped_to(1056, until: 550), needing(["drop"])) == :underfired
 }
@@ -105,13 +105,13 @@ test "how high a cooling hold may be kept is the firing's own setting" {
   expect rate(judged_by(dropped_to(1056), Tolerances { max_overshoot: 5 }), pot) == :underfired
 }
 
-test "two levels add up, without the fall between them" {
+test "two levels above a cooling hold add up, without the fall between them" {
   until = each(632, 631)
   firing = cooled([(595, 1120), (610, 1120), (620, 1110), (until, 1110), (735, 800)])
   expect rate(firing, needing(["cool"])) == if until == 632 { :in_range } else { :uncertain }
 }
 
-test "the level may waver, or be over halfway up the next climb" {
+test "a level above a cooling hold may waver, or be over halfway up the next climb" {
   offsets = List.filled_by(661, minute => if 540 < minute < 570 { wave[minute / 2 % 4] } else { 0 })
   expect rate(offset_by(dropped_to(1060), offsets), needing(["drop"])) == :in_range
 
@@ -120,7 +120,7 @@ test "the level may waver, or be over halfway up the next climb" {
   expect rate(after_top(segments, points), needing(["cool", "grow"])) == :in_range
 }
 
-test "a program that ends with such a hold has been carried out" {
+test "a program that ends with a cooling hold that's kept high has been carried out" {
   firing = after_top([step("soak", 60, 1190, 30)], [(517, 1198), (547, 1198), (557, 1160)])
   expect said(firing, needing(["soak"])) == "in range"
 }

@@ -27,11 +27,11 @@ test "a number that's cut off doesn't pass an overfired bowl" {
   expect text.replace(left_out, "") == report(ending(full_firing(), 495, "8:16,"), [])
 }
 
-test "nor underfire a mug whose hold was under way" {
+test "a number that's cut off doesn't underfire a mug whose hold was under way" {
   expect rate(ending(full_firing(), 485, "8:06,121"), mug(45, 100)) == :uncertain
 }
 
-test "any other last row is read, with or without a line ending" {
+test "a last row that doesn't look cut off is read, with or without a line ending" {
   (minute, row, shown) = each(
     (614, "10:15,800.0", "  800°  12.93  ok\n"),
     (615, "20:00,150", "  150°  12.93  has a gap\n"),

@@ -62,14 +62,14 @@ test "a later climb isn't a skipped hold's return from a dip" {
   expect rate(fired(segments, points), needing(["top"])) == :in_range
 }
 
-test "nor is a second peak that dips, if the kiln kept the hold between the two" {
+test "a second peak that dips isn't the first one's return, if the kiln kept the hold between them" {
   segments = [step("one", 300, 1220, 30), step("dip", 300, 1100, 30), step("two", 300, 1220, 30)]
   var points: List<Point> = [(0, 20), (240, 1220), (264, 1100), (294, 1100), (318, 1220)]
   points.extend([(338, 1220), (382, 1000), (426, 1220), (436, 1220), (540, 700)])
   expect rate(fired(segments, points), needing(["dip", "two"])) == :in_range
 }
 
-test "nor is a spike" {
+test "a spike isn't a skipped hold's return from a dip" {
   segments = [step("top", 180, 1220, 15), step("drop", none, 1050, 20)]
   points: List<Point> = [
     (0, 20),

@@ -42,7 +42,7 @@ test "a false reading in a hold doesn't break it" {
   expect rate(with_faults(full_firing(), [(485, "0")], no_limits), glazed_mug()) == :uncertain
 }
 
-test "the limits apply before a shelf's offset" {
+test "the limits on readings apply before a shelf's offset" {
   firing = with_faults(full_firing(), [(485, "0")], ReadingLimits { min: 1, max: 1220 })
   shelves = read_shelves("name,offset\nlow,-15\ntop,10", firing, none)
   expect report(firing, [], shelves: shelves).ends_with("""
@@ -98,7 +98,7 @@ test "one good reading is too few" {
   }
 }
 
-test "the count comes before the line about the log's end" {
+test "the count of false readings comes before the line about the log's end" {
   expect report_on(with_faults(logged(full_firing(), 0, 495), [(120, "0")]))
     .contains("\nFalse readings: 1\nThe log ends at 1220°")
 }
@@ -140,7 +140,7 @@ test "false readings are a gap near the peak, once the good ones are over a gap 
   expect rate(long, mug(0, 40)) == :overfired
 }
 
-test "how long that takes is the firing's own setting" {
+test "how long false readings take to be a gap is the firing's own setting" {
   lenient = judged_by(full_firing(), Tolerances { max_gap: 1200 })
   expect report_on(with_lost(lenient, 460, 480)) == full_report(19)
   strict = judged_by(with_lost(full_firing(), 480, 495), Tolerances { max_gap: 600 })
@@ -152,7 +152,7 @@ test "a long line overfires nothing, even away from the peak" {
   expect said(with_lost(full_firing(), 300, 370), mug(0, 71)).starts_with("uncertain; climb ramp")
 }
 
-test "nor on a hot shelf, though the thermocouple was too cool for any heat" {
+test "a long line is a gap on a hot shelf, though the thermocouple was too cool for any heat" {
   expect at_offset(with_lost(full_firing(), 250, 290), 200).gap_heat > 0
 }
 
@@ -200,7 +200,11 @@ test "a line that cuts the corner off a served hold doesn't underfire a piece" {
 
 type Apart = Int where 2 <= it <= 15
 
-test "nor does any short line near a hold" (program: Program, pick: u8, apart: Apart) {
+test "no short line near a served hold underfires a piece" (
+  program: Program,
+  pick: u8,
+  apart: Apart,
+) {
   segments = segments_of(program).map(segment => Segment { ..segment, hold: 900 })
   whole = fired(segments, carried_out(segments))
   holds = whole.outcomes.filter(outcome => outcome.stage is :hold(_))

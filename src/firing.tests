@@ -21,7 +21,7 @@ test "a gap that hides the whole peak is near it" {
   expect glaze_firing(as_planned, gap: (50, 255)).unknowns.has(:gap_near_peak(50))
 }
 
-test "so is one that hides a second, higher peak" {
+test "a gap that hides a second, higher peak is near the peak" {
   schedule = Schedule.new([step("one", none, 900), step("dip", none, 500), step("two", none, 1200)])
   log = KilnLog.new(readings_at([(0, 20), (10, 900), (20, 500), (600, 450), (610, 300)]))
   expect Firing.new(schedule, log, stoneware()).unknowns == [:gap_near_peak(2)]
@@ -39,7 +39,7 @@ test "a log that stops while the kiln may still be firing is open-ended" {
   expect glaze_firing([(200, 1200), (220, 1200), (230, 1220)]).unknowns == [:ends_near_peak]
 }
 
-test "so is one whose last hold may be short, or whose last climb is unfinished" {
+test "a log is open-ended if its last hold may be short, or its last climb is unfinished" {
   expect glaze_firing([(200, 1200), (217, 1200)]).unknowns == [:ends_near_peak]
 
   schedule = Schedule.new([step("top", 600, 1200)])

@@ -65,24 +65,24 @@ test "a kiln that settles from just below may have served its hold" {
   expect report(firing, []).contains("recorded heat 112.96\n")
 }
 
-test "so may one whose few readings on target happen to rise" {
+test "a kiln whose few readings on target happen to rise may have served its hold" {
   points: List<Point> = [(480, 1219.7), (485, 1219.8), (490, 1220.4), (495, 1209), (615, 800)]
   expect said(glazed(15, points, minutes_apart: 5), mug(30, 200))
     .starts_with("uncertain; top hold: ")
 }
 
-test "so may one that's still creeping up from an overshoot when the climb begins" {
+test "a kiln that's still creeping up from an overshoot as the climb begins may have served its hold" {
   expect said(preheated_by([(65, each(101, 110)), (120, 115)]), thick_mug())
     .starts_with("uncertain; dry hold: ")
 }
 
-test "so may one that creeps to within tolerance of the next target, and gives out" {
+test "a kiln that creeps to within tolerance of the next target and gives out may have served its hold" {
   segments = [step("soak", 180, 800, 20), step("top", 60, 810, 30)]
   firing = fired(segments, [(0, 500), (101, 800), (102, 805), (121, 806), (246, 500)], 2)
   expect said(firing, needing(["soak"])).starts_with("uncertain; soak hold: ")
 }
 
-test "so may one that creeps half of the way to the next target" {
+test "a kiln that creeps half of the way to the next target may have served its hold" {
   segments = [step("soak", 180, 800, 80), step("top", 60, 810, 30)]
   points: List<Point> = [
     (0, 500),
@@ -97,19 +97,19 @@ test "so may one that creeps half of the way to the next target" {
     .starts_with("uncertain; soak hold: ")
 }
 
-test "so may one that coasts half of the way there, and creeps on" {
+test "a kiln that coasts half of the way to the next target and creeps on may have served its hold" {
   segments = [step("soak", 180, 800, 60), step("top", 60, 822, 30)]
   firing = fired(segments, [(0, 500), (101, 800), (102, 811), (161, 814), (170, 822), (290, 500)])
   expect said(firing, needing(["soak"])).starts_with("uncertain; soak hold: ")
 }
 
-test "so may one that coasts nearly all of the way there" {
+test "a kiln that coasts nearly all of the way to the next target may have served its hold" {
   segments = [step("soak", 180, 800, 28), step("top", 60, 810, 30)]
   firing = fired(segments, [(0, 500), (101, 800), (102, 809), (129, 810), (160, 810), (250, 500)])
   expect said(firing, needing(["soak"])).starts_with("uncertain; soak hold: ")
 }
 
-test "so may one that dips on its way up" {
+test "a kiln that dips as it settles from just below may have served its hold" {
   firing = glazed(60, [(480, 1216), (520, 1218), (521, 1210), (522, 1218), (540, 1220), (660, 800)])
   expect said(firing, mug(30, 200)).starts_with("uncertain; top hold: ")
 }
@@ -180,13 +180,13 @@ test "a kiln that's switched off at the peak has no hold, however slowly it cool
   expect said(glazed(15, [(480, 1220), (540, 1200), (660, 800)]), mug(30, 200)) == missed
 }
 
-test "nor has one that's switched off at a hold below the peak" {
+test "a kiln that's switched off as it reaches a hold below the peak has no hold" {
   segments = [step("soak", 180, 800, 15), step("top", 60, 900)]
   firing = fired(segments, [(0, 500), (100, 800), (160, 780), (260, 500)])
   expect said(firing, needing(["soak"])).starts_with("underfired; soak hold: ")
 }
 
-test "nor has one whose slow cooling is logged in whole degrees" {
+test "slow cooling after switch-off is no hold, even in whole degrees" {
   firing = in_whole_degrees(glazed(15, [(480, 1220), (560, 1200), (680, 800)]))
   expect said(firing, mug(30, 200)).starts_with("underfired; top hold: ")
 }
@@ -202,7 +202,7 @@ test "a quick fall doesn't make a hold of the slow cooling before it" {
     == "underfired; top hold: held 0:00 of the 0:13:30 it needs"
 }
 
-test "nor does it in whole degrees, where it cuts the slow steps short" {
+test "a quick fall that cuts the steps of slow cooling short makes no hold in whole degrees" {
   points: List<Point> = [(0, 440), (120, 800), (152, 792), (264, 680), (324, 20)]
   firing = in_whole_degrees(fired([step("soak", 180, 800, 15)], points, 3))
   expect said(firing, needing(["soak"])).starts_with("underfired; soak hold: ")
@@ -366,7 +366,7 @@ test "ripple on a slow climb is no hold, and stays in the peak and the heat" {
   expect report(firing, []).contains("Peak 1221°, recorded heat 105.69\n")
 }
 
-test "without the ripple, that hold was plainly missed" {
+test "a hold that's skipped after a slow climb is plainly missed, if the log doesn't ripple" {
   expect said(from_1200(tired), mug(30, 200))
     == "underfired; top hold: held 0:00 of the 0:13:30 it needs"
 }
@@ -399,7 +399,7 @@ test "ripple doesn't flatten a gentle peak into a hold" {
   expect said(offset_by(firing, wave), needing(["top"])).starts_with("uncertain; top hold: ")
 }
 
-test "nor a slow climb from a skipped hold to one just above it" {
+test "ripple doesn't flatten a slow climb from a skipped hold to one just above it" {
   segments = [step("soak", 180, 800, 15), step("top", 60, 807, 30)]
   firing =
     offset_by(fired(segments, [(0, 50), (250, 800), (278, 807), (308, 807), (400, 500)]), wave)
@@ -478,14 +478,14 @@ test "ripple at the very edge of the tolerance is no proof of a dip" {
   expect said(offset_by(firing, [1, -1, -1]), mug(30, 200)).starts_with("uncertain; top hold: ")
 }
 
-test "nor is it in a short log, which has few readings to show its ripple" {
+test "ripple at the edge of the tolerance is no proof of a dip in a short log, which barely shows it" {
   soak = Soak { is_from_above: false, sequel: :off }
   firing = soak.fired([step("soak", 120, 800, 20)], (286, 62), 20, 795, 795, minutes_apart: 3)
   expect said(Ripple.whole(19).over(firing), needing(["soak"]))
     .starts_with("uncertain; soak hold: ")
 }
 
-test "but a kiln that stalls two degrees outside it has still missed its hold" {
+test "under ripple, a kiln that stalls two degrees outside the tolerance has still missed its hold" {
   firing = offset_by(from_1200([(473, 1213), (593, 1213), (713, 800)]), wave)
   expect said(firing, mug(30, 200)).starts_with("underfired; top hold: ")
 }
@@ -533,7 +533,7 @@ test "under ripple, a hold that was served on target never underfires a piece" (
 }
 
 // The kiln coasts for up to half of the hold, and keeps any part of what it gained.
-test "nor does one that was served above its target" (
+test "under ripple, a hold that was served above its target never underfires a piece" (
   held: HoldMinutes,
   crest: Overshoot,
   kept: Percent,
@@ -563,7 +563,7 @@ test "a power cut late in the climb doesn't make a hold of the climb before it" 
   expect firing.outcomes[2].deviations == [:slow]
 }
 
-test "nor does a second hold at the same temperature" {
+test "a second hold at the same temperature doesn't make a hold of the climb after it" {
   segments = [
     step("soak", 180, 800, 30),
     step("more", 180, each(800, 803), 30),
@@ -573,14 +573,14 @@ test "nor does a second hold at the same temperature" {
   expect said(firing, needing(["soak"])) == "underfired; soak hold: held 0:00 of the 0:27 it needs"
 }
 
-test "even if ripple lifts the climb out of tolerance just as the first one's time is up" {
+test "a skipped hold doesn't pass if ripple lifts the climb out of tolerance just as its time is up" {
   segments = [step("soak", 180, 800, 20), step("more", none, 795, 20), step("top", 60, 870)]
   firing = fired(segments, [(0, 500), (100, 800), (380, 870), (440, 500)], 2)
   expect said(Ripple.random(0).over(firing), needing(["soak"]))
     .starts_with("uncertain; soak hold: ")
 }
 
-test "or if a rippling climb falls back before it's clear of the hold" {
+test "a skipped hold doesn't pass if a rippling climb falls back before it's clear of the hold" {
   segments = [step("soak", 180, 805, 20), step("top", 60, 867)]
   points: List<Point> = [(0, 500), (100, 800), (168, 817), (198, 803), (454, 867), (514, 500)]
   expect said(Ripple.wave(2).over(fired(segments, points, 2)), needing(["soak"]))
@@ -649,19 +649,19 @@ test "one reading that's a degree too high makes no hold of a slow climb, or of 
   expect judge(with_blip(cooled, 496, 1), mug(30, 200)).rating != :in_range
 }
 
-test "nor does a logger that flickers once between two whole degrees" {
+test "a logger that flickers once between two whole degrees makes no hold of a slow climb" {
   firing = with_blip(in_whole_degrees(from_1200(tired)), 515, -1)
   expect judge(firing, mug(30, 200)).rating != :in_range
 }
 
-test "nor do two stray readings that make slow cooling look quick" {
+test "two stray readings that make slow cooling look quick don't pass a skipped hold" {
   soak = Soak { is_from_above: false, sequel: :off }
   steady = in_whole_degrees(soak.fired([step("soak", 120, 800, 20)], (17, 16), stay: 0))
   expect judge(with_blip(with_blip(steady, 434, -1), 441, -1), needing(["soak"])).rating
     != :in_range
 }
 
-test "nor does one that's the last within tolerance on a slow climb" {
+test "a stray reading that's the last within tolerance on a slow climb doesn't pass a skipped hold" {
   soak = Soak { is_from_above: false, sequel: :climb }
   steady = in_whole_degrees(soak.fired([step("soak", 120, 800, 20)], (26, 19), stay: 0))
   expect judge(with_blip(steady, 307, -1), needing(["soak"])).rating != :in_range

@@ -29,7 +29,7 @@ test "a false reading goes on the line between the good ones, by its time" {
   expect log.false_count == 3
 }
 
-test "one at either end is counted, and was missed" {
+test "a false reading at either end is counted, and was missed" {
   log = KilnLog.mended([entry(0), entry(60, 20), entry(120, 21), entry(300), entry(90)])
   expect log.readings == [at(60, 20), at(120, 21)]
   expect log.false_count == 3 and log.unread_tail == 180

@@ -14,7 +14,7 @@ test "a climb ends where it levels off, to within a minute" {
   expect edge([(0, 1100), (2, 1217), (60, 1217)], 3) == 2
 }
 
-test "one that never levels off ends at its target, or at its top" {
+test "a climb that never levels off ends at its target, or at its top" {
   expect edge([(0, 1200), (160, 1240)], 61) is 79..=81
   expect edge([(0, 1200), (72, 1218), (144, 1200)], 61) is 70..=74
   expect edge([(0, 1200), (68, 1217), (69, 1240)], 61) == 69
@@ -24,7 +24,7 @@ test "a stall outside the tolerance isn't the end of a climb" {
   expect edge([(0, 1200), (14, 1214), (74, 1214), (80, 1220), (140, 1220)], 15) is 78..=81
 }
 
-test "nor does a fit end a climb before any reading is within tolerance" {
+test "a fit doesn't end a climb before any reading is within tolerance" {
   readings = readings_through([(0, 1214), (6, 1214), (7, 1212)])
   target: Degrees = 1220
   expect fitted_edge(readings, 7, 5, now => target - now) == 7

@@ -78,7 +78,7 @@ test "a last row is cut off just if it has no line ending, and is under half of 
   expect not read_log("time,temperature\n0:00,{each(0, -5)}\n0:01,-20").has_cut_row
 }
 
-test "that reading is the last good one, and the row isn't counted as false" {
+test "a cut-off row is told by the last good reading, and isn't counted as false" {
   log = limited("0:00,20\n0:01,100\n0:02,9999\n0:03,\n0:04,10")
   expect log.has_cut_row and log.false_count == 1
   expect log.readings.size == 2 and log.unread_tail == 180

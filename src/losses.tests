@@ -29,13 +29,13 @@ fn burned(points: List<Point>) -> Firing {
   fired([step("burn", 60, 920, 120), step("top", 100, 1220, 15)], points)
 }
 
-test "nor if the logger was off for all of it" {
+test "a served hold isn't missed if the logger was off for all of it" {
   whole = burned([(0, 20), (900, 918), (1020, 918), (1200, 1220), (1215, 1220), (1335, 800)])
   expect said(with_gap(whole, 870, 1020), needing(["burn"]))
     == "uncertain; burn hold: held 0:00 of the 1:48 it needs, and perhaps the rest between readings"
 }
 
-test "or for its start, until the kiln had dipped" {
+test "a served hold isn't missed if the logger was off from its start until the kiln had dipped" {
   segments = [step("dry", 80, 100, 120), step("climb", 200, 1100), step("top", 60, 1220, 15)]
   var points: List<Point> = [(0, 20), (60, 100), (135, 100), (180, 60), (210, 100), (260, 100)]
   points.extend([(560, 1100), (680, 1220), (695, 1220), (815, 800)])

@@ -27,19 +27,19 @@ test "a gap that hides the peak is near it, though a lower climb follows" {
     == "uncertain; top ramp: the log has a gap near the peak, from 5:00 to 7:35"
 }
 
-test "so is one that hides that second climb" {
+test "a gap that hides a lower climb after the peak is near the peak" {
   expect said(reheated(), mug(30, 60)).starts_with("overfired; grow hold: ")
   expect said(with_gap(reheated(), 465, 720), mug(30, 60))
     == "uncertain; kiln off: the log has a gap near the peak, from 7:45 to 12:00"
 }
 
-test "so is one that hides an earlier top, even if that's only just near the peak" {
+test "a gap that hides an earlier top is near the peak, even if that top only just is" {
   segments = [step("soak", 300, 1120, 30), step("dip", 300, 950), step("top", 300, 1220)]
   whole = fired(segments, carried_out(segments))
   expect rate(with_gap(whole, 200, each(251, 270)), mug(0, 100)) == :uncertain
 }
 
-test "a gap in the valley isn't, if the log shows both climbs" {
+test "a gap in the valley between two climbs isn't near the peak, if the log shows both" {
   expect said(with_gap(reheated(), 450, 480), mug(90, 110)) == "in range"
 }
 
@@ -81,13 +81,13 @@ test "a hold may have been served before the log began" {
   expect said(firing, needing(["top", "drop"])) == "in range"
 }
 
-test "or after it ended" {
+test "a hold may have been served after the log ended" {
   firing = logged(dried_and_dropped(), 0, each(310, 326))
   expect said(firing, needing(["drop"])).starts_with("uncertain; drop hold: ")
   expect said(firing, needing(["dry", "top"])) == "in range"
 }
 
-test "such a hold is allowed the time that was planned, and no more" {
+test "a hold that the log's end cuts off is allowed the time that was planned, and no more" {
   firing = logged(dried_and_dropped(), 0, 326)
   expect said(firing, with_hold(mug(0, 100), "drop", 20 * 60))
     == "uncertain; drop hold: held 0:07 of the 0:20 it needs, and perhaps the rest outside the log"
@@ -123,6 +123,6 @@ test "readings that are missed from the peak to the log's end are a gap, if they
   expect rate(with_lost(logged(whole, 0, 269), 254, 270, ""), mug(0, 100)) == :in_range
 }
 
-test "they don't matter once the kiln has cooled" {
+test "readings that are missed at the log's end don't matter once the kiln has cooled" {
   expect rate(with_lost(dried_and_dropped(), 350, 490, ""), mug(0, 100)) == :in_range
 }

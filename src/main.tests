@@ -100,7 +100,7 @@ test "a chart reaches the pieces and the report, or is refused" with scenarios {
   })
 }
 
-test "so do the shelves" with scenarios {
+test "the shelves reach the pieces and the report, or are refused" with scenarios {
   with_tool(() => {
     write_file("pieces", "name,min_heat,max_heat,max_temperature,shelf\nmug,20,30,1210,top\n")
     ran = run_command("{files} --shelves shelves")
@@ -240,8 +240,11 @@ test "a damaged file gets a report or a refusal" (input: Input, position: u8, by
 
 type ConeInput = Int where 0 <= it < 3
 
-test "so does damage to the cones or the shelves" (input: ConeInput, position: u8, byte: u8?)
-    with scenarios {
+test "damage to the cones or the shelves gets a report or a refusal" (
+  input: ConeInput,
+  position: u8,
+  byte: u8?,
+) with scenarios {
   texts: List<Text> = [cones_csv, "{shelves_csv}mid,0,6\n", "name,cone,shelf\nmug,5 to 6,mid\n"]
   with_tool(() => {
     for at, name in ["cones", "shelves", "pieces"] {

@@ -24,7 +24,7 @@ test "a power cut early in a climb doesn't confirm the hold before it" {
       + "and perhaps the rest while the kiln was too far above the target"
 }
 
-test "it does if the limit on an overshoot is as high as the kiln got" {
+test "a power cut early in a climb confirms the hold before it, if the limit on an overshoot is that high" {
   expect rate(judged_by(cut_while_climbing(), Tolerances { max_overshoot: 150 }), thick_mug())
     == :in_range
   expect rate(judged_by(cut_while_climbing(), Tolerances { max_overshoot: 10 }), thick_mug())
@@ -48,7 +48,7 @@ test "a cooling ramp that stalls far above its hold doesn't confirm it" {
   expect said(fired(segments, stalled), needing(["drop"])).starts_with("uncertain; drop hold: ")
 }
 
-test "nor does a kiln that reaches such a hold and heats up again" {
+test "a kiln that cools to a hold and heats up again doesn't confirm it" {
   segments = [step("top", 180, 1220), step("drop", none, 1050, 20)]
   reheated: List<Point> = [(0, 20), (400, 1220), (430, 1050), (435, 1130), (460, 1130), (540, 700)]
   expect said(fired(segments, reheated), needing(["drop"])).starts_with("uncertain; drop hold: ")

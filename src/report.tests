@@ -48,7 +48,7 @@ test "each doubt is put in words" {
     == "top ramp: the log ends near its peak, and the kiln may have gone on firing"
 }
 
-test "so is a temperature that's over a piece's limit, or over the table" {
+test "a temperature that's over a piece's limit, or over the table, is put in words" {
   firing = glaze_firing([(200, 1200), (250, 1320), (300, 800)])
   expect last_line(firing, Piece { ..mug(0, 1000), max_temperature: 1250 })
     == "top hold: 1320° is over its limit of 1250°"

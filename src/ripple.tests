@@ -28,7 +28,7 @@ test "a zigzag on a climb is ripple, even if the readings never fall" {
   expect has_ripple(readings)
 }
 
-test "so is a wave that takes hundreds of readings" {
+test "a wave that takes hundreds of readings is ripple" {
   readings = List.filled_by(7200, at => {
     Reading { time: at, temperature: Degrees.units(120_000 + (at % 400 - 200).abs()) }
   })
@@ -85,7 +85,7 @@ test "lines over false readings don't make straight ramps ripple" (
   }
 }
 
-test "nor do many of them, in whole degrees" {
+test "many lines over false readings don't make straight ramps ripple in whole degrees" {
   readings = readings_through([(0, 1100), (387, 1220), (388, 1220), (733, 1100)])
   faults: List<(u16, Width)> = [
     (43313, 2),
@@ -102,7 +102,7 @@ test "nor do many of them, in whole degrees" {
   expect not mended(rounded(readings, 100), faults).ripples
 }
 
-test "nor do they hide real ripple" {
+test "lines over false readings don't hide real ripple" {
   readings = List.filled_by(300, at => {
     Reading { time: at * 60, temperature: Degrees.units(at * 100 + at % 2 * 200) }
   })

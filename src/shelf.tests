@@ -15,7 +15,7 @@ test "a shelf's temperature decides its heat" {
   expect is_about(at_offset(full_firing(), -30).heat, 36.71)
 }
 
-test "it decides a piece's rating, by cones or by heat and temperature" {
+test "a shelf's temperature decides a piece's rating, by cones or by heat and temperature" {
   piece = each(cone_mug("6"), Piece { ..mug(45, 100), max_temperature: 1225 })
   expect rate(at_offset(full_firing(), 10), piece) == :overfired
   expect rate(at_offset(full_firing(), -15), piece) == :in_range

@@ -37,7 +37,7 @@ test "the rest of a slow cool leaves a piece uncertain, if it could tip the rati
   expect rate(firing, mug(30, 60)) == :overfired
 }
 
-test "so does the cooling after switch-off" {
+test "the cooling after switch-off leaves a piece uncertain, if it could tip the rating" {
   expect report(stops_at_switch_off(), [])
     .contains("heat 58.55\nThe log ends at 1220°, so a heat of 27.15 is allowed for after that.\n")
   expect rate(stops_at_switch_off(), each(mug(75, 100), mug(30, 72))) == :uncertain
@@ -47,7 +47,7 @@ test "so does the cooling after switch-off" {
 // The heat that's allowed after the log's end, to the nearest hundredth.
 fn allowed(firing: Firing) -> Degrees { Degrees.units(Int((firing.tail_heat + 300_000) / 600_000)) }
 
-test "a kiln that cools faster is allowed less" {
+test "a kiln that cools faster is allowed less heat after the log" {
   firing = judged_by(stops_at_switch_off(), Tolerances { cooling: 210 })
   expect allowed(firing) == 12.93
   expect rate(firing, mug(75, 100)) == :underfired
@@ -74,7 +74,7 @@ test "a hold is allowed the time that it still has to run, which confirms nothin
   expect allowed(soaked([(450, 1100), (451, 1080), (470, 1080), (471, 1100), (481, 1100)])) == 7.53
 }
 
-test "an overshoot has to cool back to the hold first" {
+test "after the log, an overshoot has to cool back to its hold first" {
   expect allowed(soaked([(460, 1100), (461, 1140)])) == 10.17
 }
 
@@ -109,7 +109,7 @@ test "a missed hold leaves a piece underfired, unless the heat after the log cou
       + "top hold: held 0:00 of the 0:13:30 it needs"
 }
 
-test "the heat of a gap adds to it, and both stages are named" {
+test "the heat of a gap adds to the heat after the log, and both stages are named" {
   expect said(with_gap(dies_in_slow_cool(), 300, 350), mug(30, 85))
     .starts_with("uncertain; climb ramp, cool ramp: the log ended too soon, and that and its gaps ")
 }
@@ -133,7 +133,7 @@ type OffTarget = Int where -3 <= it <= 0
 
 // The program's last ramp goes to its peak. The kiln gets there or levels off just below, and
 // stays.
-test "a log that ends at such a peak is open-ended just if the kiln has stayed too long" (
+test "a log that ends at a peak with no hold is open-ended just if the kiln has stayed too long" (
   pace: MinutesEachDegree,
   stay: Stay,
   offset: OffTarget,

@@ -31,7 +31,7 @@ test "a witness that's too cool leaves every piece uncertain" {
     == "uncertain; top ramp: witness cone 6 is cooler than the log allows on this shelf"
 }
 
-test "so does one that's too hot, unless the piece is overfired" {
+test "a witness that's too hot leaves a piece uncertain, unless it's overfired" {
   floor = witnessed(full_firing(), -30, "6")
   expect said(floor, each(cone_mug("6"), cone_mug("5"), mug(30, 40)))
     == "uncertain; top ramp: witness cone 6 is hotter than the log allows on this shelf"
@@ -73,13 +73,13 @@ test "the report says whether a witness fits, and which offsets would" {
     == "  witness 6 doesn't fit; offsets from -18 to -2 would fit"
 }
 
-test "those offsets may run to either end of the range" {
+test "the offsets at which a witness would fit may run to either end of the range" {
   expect witness_line(full_firing(), 200, "10").ends_with("fits; offsets from 45 to 200 would fit")
   expect witness_line(with_gap(full_firing(), 450, 470), -15, "6")
     .starts_with("  witness 6 fits; offsets from -200 to ")
 }
 
-test "there may be none" {
+test "there may be no offset at which a witness would fit" {
   close = read_cones("cone,temperature\na,1222\nb,1222.1", full_firing().rates)
   expect witness_line(full_firing(), 0, "a", close)
     == "  witness a doesn't fit; no whole-degree offset in range would fit"
