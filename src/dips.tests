@@ -84,6 +84,23 @@ test "a spike isn't a skipped hold's return from a dip" {
   expect fired(segments, points).outcomes[3].first.time == 430 * 60
 }
 
+test "falling past the target of a cooling ramp is a dip, which pauses the hold's clock" {
+  segments = [step("top", 180, 900), step("soak", 120, 800, 30)]
+  points: List<Point> = [
+    (0, 600),
+    (100, 900),
+    (150, 800),
+    (151, 780),
+    (169, 780),
+    (170, 800),
+    (180, 800),
+    (210, 500),
+  ]
+  firing = fired(segments, points)
+  expect firing.outcomes[2].deviations == [:cut_short, :dipped]
+  expect said(firing, needing(["soak"])) == "underfired; soak hold: held 0:10 of the 0:27 it needs"
+}
+
 type Depth = Int where 10 <= it <= 500
 type Minute = Int where 1 <= it <= 25
 

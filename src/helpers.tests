@@ -225,6 +225,11 @@ pub fn preheated(points: List<Point>) -> Firing {
   fired(segments, start + points)
 }
 
+// The rest of a preheated firing, from the end of its climb.
+const finish: List<Point> = [(453, 1100), (573, 1220), (588, 1220), (708, 800)]
+
+pub fn preheated_by(points: List<Point>) -> Firing { preheated(points + finish) }
+
 pub fn thick_mug() -> Piece {
   Piece { ..mug(30, 200), holds: needing(["dry", "top"]).holds }
 }
@@ -234,6 +239,15 @@ pub fn glazed(hold_minutes: Int, points: List<Point>, minutes_apart: Int = 1) ->
   segments = [step("climb", 180, 1100), step("top", 60, 1220, hold_minutes)]
   fired(segments, start + points, minutes_apart)
 }
+
+// A glaze firing that keeps to its plan as far as 1200°.
+pub fn from_1200(points: List<Point>, hold_minutes: Int = 15) -> Firing {
+  start: List<Point> = [(460, 1200)]
+  glazed(hold_minutes, start + points)
+}
+
+// The kiln climbs its last 20° at 15° an hour, and shuts off at the peak.
+pub const tired: List<Point> = [(540, 1220), (660, 800)]
 
 pub fn in_whole_degrees(firing: Firing) -> Firing {
   readings = firing.log.readings.map(reading => {

@@ -4,6 +4,16 @@ import ./helpers { Point, fired, step }
 import ./schedule { Segment }
 import ./units { Degrees, Speed }
 
+pub type HoldMinutes = Int where 20 <= it <= 120
+pub type Overshoot = Int where 0 <= it <= 30
+pub type ClimbSpeed = Int where 60 <= it <= 300
+pub type Percent = Int where 0 <= it <= 100
+pub type MinutesApart = Int where 1 <= it <= 5
+pub type OnTarget = Degrees where 795 <= it <= 805
+
+// As slow as the tired kiln, or faster.
+pub type TiredSpeed = Int where 15 <= it <= 300
+
 // What the program does after a hold.
 pub type Sequel = off | drop | climb
 
