@@ -1,4 +1,4 @@
-// Whole firings, of which the log has lost a part.
+// Whole firings, whose log starts late, stops early or has a long gap near the peak.
 import ./firing { Firing }
 import ./helpers {
   Point, Program, carried_out, fired, logged, mug, needing, said, segments_of, step, with_gap,

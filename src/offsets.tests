@@ -8,6 +8,8 @@ import ./maturity { MaturityTable, Row }
 import ./piece { Piece }
 import ./plan_files { read_maturity }
 import ./rating { rate }
+import ./shelf { at_thermocouple }
+import ./units { Offset }
 
 test "a shelf's temperature decides its heat" {
   expect is_about(at_offset(full_firing(), 10).heat, 89.75)
