@@ -14,19 +14,12 @@ import ./kiln_log { KilnLog, Reading, in_order }
 import ./leveling { fitted_edge, reach }
 import ./ripple { ripple, sure_rise }
 import ./schedule { Ramp, Schedule, Stage }
+import ./span { Span }
 import ./tolerances { Tolerances }
 import ./units { Degrees, Margin, Temperature }
 
 // The kiln has leveled off if it gets no nearer to its target in this long.
 pub const settling_seconds = 180
-
-// The intervals start..end of a log, which lie between its readings start and end.
-pub data Span { start: Size, end: Size } where start <= end
-
-pub spec fn Span.has(self, interval: Int) -> Bool { @start <= interval < @end }
-
-// Its readings, with both of its ends.
-pub fn Span.of(self, readings: [Reading]) -> [Reading] { readings[@start..@end + 1] }
 
 // Returns each stage's span. It's empty for a stage that the log doesn't show.
 pub fn align(schedule: Schedule, log: KilnLog, tolerances: Tolerances) -> List<Span> {
@@ -165,8 +158,8 @@ fn fitted_arrival(ramp: Ramp, readings: [Reading], arrived: Size, tolerance: Mar
     ends_rippling_ramp(ramp, readings, result, tolerance.units)
   }
 
-  if distance_left(ramp, readings[arrived].temperature) > tolerance { return arrived }
-  fitted_edge(readings, arrived, tolerance, now => distance_left(ramp, now))
+  if ramp.distance_left(readings[arrived].temperature) > tolerance { return arrived }
+  fitted_edge(readings, arrived, tolerance, now => ramp.distance_left(now))
 }
 
 // The mirror of that, which follows the log back from where the kiln is plainly on its way. It's
@@ -184,8 +177,8 @@ fn fitted_departure(
   last = readings[left].temperature
   clear = readings[left..].find_where(reading => {
     has_arrived = next is :ramp(ramp)
-      and distance_left(ramp, target) > tolerance
-      and distance_left(ramp, reading.temperature) <= 0
+      and ramp.distance_left(target) > tolerance
+      and ramp.distance_left(reading.temperature) <= 0
     has_arrived or (reading.temperature - last).abs() > reach
   }) else (readings.size - 1 - left)
 
@@ -232,7 +225,7 @@ fn arrival(
 
   turn = turning_distance(ramp, later)
   settling = readings
-      .find_where(reading => distance_left(ramp, reading.temperature) <= tolerance)
+      .find_where(reading => ramp.distance_left(reading.temperature) <= tolerance)
       .map(first_near => settling_time(readings, first_near, :behind, ripples))
     else settling_seconds
   var nearest: Size = 0
@@ -243,14 +236,14 @@ fn arrival(
       short_of(ramp, readings[earlier]) >= short_of(ramp, readings[nearest])
     }
 
-    left = distance_left(ramp, reading.temperature)
+    left = ramp.distance_left(reading.temperature)
     if left <= 0 { return at }
     if left <= tolerance
-        and is_level(readings, at, :ahead, settling, other => distance_left(ramp, other)) {
+        and is_level(readings, at, :ahead, settling, other => ramp.distance_left(other)) {
       return at
     }
 
-    least_left = distance_left(ramp, readings[nearest].temperature)
+    least_left = ramp.distance_left(readings[nearest].temperature)
     if left <= least_left { nearest = at }
     has_turned = left - least_left > tolerance
     if has_turned and turn is some(back) and least_left * 2 < back <= left + tolerance { break }
@@ -311,11 +304,6 @@ fn comeback_settling_time(climb: [Reading]) -> Int {
   max(settling_seconds, (near.time - bottom.time) * 300 / depth.units)
 }
 
-// Negative once the kiln has passed the target.
-pub fn distance_left(ramp: Ramp, temperature: Temperature) -> Degrees {
-  if ramp.is_rising() { ramp.target - temperature } else { temperature - ramp.target }
-}
-
 // If the program turns back after this ramp and later passes its target again, returns how far it
 // turns back. A kiln that got over half of that way and then went back has moved on, so the later
 // pass isn't this ramp's. With no later pass, such a fall is only a setback, such as a power cut.
@@ -326,7 +314,7 @@ fn turning_distance(ramp: Ramp, later: [Stage]) -> Degrees? {
   // Every kiln cools in the end, so it always passes a falling ramp's target again.
   passes_again = not ramp.is_rising()
     or later.any(stage => stage is :ramp(other) and other.target >= ramp.target)
-  if passes_again { distance_left(ramp, next.target) } else { none }
+  if passes_again { ramp.distance_left(next.target) } else { none }
 }
 
 // Finds the last reading at which the kiln was still keeping `target`. An overshoot doesn't end the
@@ -348,12 +336,12 @@ fn departure(
 
   match later[0] {
     :off => last_before_cooling(target, readings, ripples, tolerance)
-    :ramp(next) if distance_left(next, target) > tolerance => {
+    :ramp(next) if next.distance_left(target) > tolerance => {
       resumed = last_return(target, planned, later, readings, tolerance)
       next_end = arrival_since(resumed, target, next, later[1..], readings, ripples, tolerance)
       reached = readings[next_end].temperature
       if progress(next, target, reached) <= tolerance {
-        if distance_left(next, reached) <= tolerance {
+        if next.distance_left(reached) <= tolerance {
           // It's on both targets.
           return last_on_time(target, planned, later, cooling, readings, ripples, tolerance)
         }
@@ -420,7 +408,7 @@ fn last_on_time(
   // However early the kiln sets off for somewhere else, that ends them all.
   away = 1
     + (later[1..].find_where(stage => {
-      stage is :off or (stage is :ramp(ramp) and distance_left(ramp, target) > tolerance)
+      stage is :off or (stage is :ramp(ramp) and ramp.distance_left(target) > tolerance)
     }) else panic("the last stage is off"))
 
   in_all = planned + later[..away].sum(stage => if stage is :hold(hold) { hold.seconds } else { 0 })
@@ -492,7 +480,7 @@ fn overshoot_end(
 
 // How far along a ramp from `origin` this temperature is.
 fn progress(ramp: Ramp, origin: Temperature, temperature: Temperature) -> Degrees {
-  distance_left(ramp, origin) - distance_left(ramp, temperature)
+  ramp.distance_left(origin) - ramp.distance_left(temperature)
 }
 
 // The way that a kiln leaves a target.

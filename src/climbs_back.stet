@@ -1,11 +1,12 @@
 // After a dip, a hold is confirmed again only from where the kiln is back, as at the end of a ramp.
 part proofs/climbs_back
 
-import ./alignment { Span, comeback }
+import ./alignment { comeback }
 import ./edges { follows_dip, is_dip, is_past_dips, marks_climbs_back, may_be_back, may_be_short }
 import ./kiln_log { KilnLog, Reading, in_order }
 import ./ripple { ripple }
 import ./schedule { Stage }
+import ./span { Span }
 import ./units { Margin, Seconds, Temperature }
 
 // The times of the readings at which the kiln had dipped below a hold and wasn't yet back, as far

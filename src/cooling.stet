@@ -1,10 +1,11 @@
 // A kiln that cools to a hold comes down through every temperature that could be an overshoot. So
 // above that target, it's holding only while it's level.
-import ./alignment { Span, settling_seconds }
+import ./alignment { settling_seconds }
 import ./kiln_log { Reading, highest_temperature }
 import ./legs { Leg, legs_of }
 import ./ripple { ripple, sure_rise }
 import ./schedule { Ramp, Stage }
+import ./span { Span }
 import ./straight { hours_in, pace_of }
 import ./tolerances { Tolerances }
 import ./units { Degrees, Seconds }

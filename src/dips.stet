@@ -1,6 +1,5 @@
 // Tells a fall that wasn't planned, such as a power cut, from one that was. `readings` begin where
 // a stay at `target` does, and `later` are the stages after it.
-import ./alignment { distance_left }
 import ./kiln_log { Reading, highest_temperature }
 import ./ripple { ripple, sure_rise }
 import ./schedule { Hold, Stage }
@@ -83,7 +82,7 @@ fn latest_start(stages: [Stage], readings: [Reading], tolerance: Margin) -> Size
 
     :ramp(ramp) = stage else continue
     start = readings[..start + 1].find_last_where(reading => {
-      distance_left(ramp, reading.temperature) <= tolerance
+      ramp.distance_left(reading.temperature) <= tolerance
     }) else return 0
   }
 

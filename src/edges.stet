@@ -1,9 +1,9 @@
 // Where a hold may begin and end, as the claims on `align` put it. This shares no code with the
 // search that it judges. `readings` begin where the stage does, `edge` is the one that ends it, and
 // temperatures are in hundredths of a degree.
-import ./alignment { Span }
 import ./kiln_log { KilnLog, Reading }
 import ./schedule { Ramp, Stage }
+import ./span { Span }
 import ./units { Seconds }
 
 pub spec fn falls(ramp: Ramp) -> Bool { ramp.origin is some(origin) and origin >= ramp.target }

@@ -1,6 +1,6 @@
 // A whole firing: how each stage went, the heat that was recorded, and what the log can't show.
 // All of its heat is that of one shelf. Its stages go by the log as it is.
-import ./alignment { Span, align, last_arrival }
+import ./alignment { align, last_arrival }
 import ./edges { marks_climbs_back }
 import ./kiln_log { Interval, KilnLog, highest_temperature }
 import ./lingering { earliest_turn, widest_span }
@@ -14,6 +14,7 @@ import ./outcome { Outcome }
 import ./pauses { pauses_in }
 import ./schedule { Hold, Ramp, Schedule }
 import ./shelf { Shelf, at_thermocouple }
+import ./span { Span }
 import ./tail { Tail, tail_of }
 import ./tolerances { Tolerances }
 import ./units { Degrees, Offset, ShelfTemperature, Temperature, max_offset }

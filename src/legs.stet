@@ -1,8 +1,8 @@
 // Cuts a stretch of the log into legs, along each of which the kiln kept one pace, whatever the
 // logger's rounding or ripple.
-import ./alignment { Span }
 import ./kiln_log { Reading }
 import ./ripple { is_in_whole_degrees, ripple, sure_rise }
+import ./span { Span }
 import ./straight { hours_in, pace_of, straight_spans }
 import ./units { Degrees }
 

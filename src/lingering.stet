@@ -2,13 +2,13 @@
 // moving well below that ramp's own pace, the time may be the hold's. It never confirms one.
 part proofs/lingering
 
-import ./alignment { Span, distance_left }
 import ./dips { first_overdue }
 import ./kiln_log { KilnLog, Reading, highest_temperature, in_order }
 import ./lingering_rule { apart, is_near, lingers_to, moved, shows_pace, takes_in_lingering }
 import ./measures { clocked_seconds, is_on_target }
 import ./ripple { ripple }
 import ./schedule { Hold, Stage }
+import ./span { Span }
 import ./tolerances { Percent, Tolerances }
 import ./units { Degrees }
 
@@ -138,7 +138,7 @@ fn lingered_above(
   // all that was planned at the climb's target, only the time to spare can be this hold's.
   top = readings[spans[0].end]
   var latest = readings[edge].time + unserved
-  if distance_left(climb, top.temperature) <= tolerances.temperature {
+  if climb.distance_left(top.temperature) <= tolerances.temperature {
     (taken, planned) = if stages[1] is :hold(next) {
       (readings[spans[1].end].time - top.time, next.seconds)
     } else {

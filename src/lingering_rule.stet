@@ -1,8 +1,8 @@
 // The time beside a hold that has to be allowed it, as the claims on `widest_span` put it. This
 // shares no code with the search that it judges. Temperatures are in hundredths of a degree.
-import ./alignment { Span }
 import ./kiln_log { KilnLog, Reading }
 import ./schedule { Hold, Stage }
+import ./span { Span }
 
 // Whether `widest` has all of the hold `at`, and each reading of the stages beside it that the kiln
 // lingered as far as.

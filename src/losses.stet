@@ -1,8 +1,8 @@
 // Where readings were lost, the kiln may have come to a hold and served it unseen, whichever stage
 // that time was given to.
-import ./alignment { Span, distance_left }
 import ./kiln_log { Interval, KilnLog, Reading }
 import ./schedule { Hold, Ramp, Stage }
+import ./span { Span }
 import ./tolerances { Tolerances }
 import ./units { Degrees, Seconds }
 
@@ -93,8 +93,8 @@ fn Sides.end(self) -> Reading { @after[0] }
 // hold, it does if the kiln couldn't have gone faster. After it, the kiln may have coasted into an
 // overshoot at any pace, so it has to be going on at this very one.
 fn Sides.keep_pace_of(self, ramp: Ramp, is_past_hold: Bool) -> Bool {
-  left = distance_left(ramp, @end().temperature)
-  way = distance_left(ramp, @start().temperature) - left
+  left = ramp.distance_left(@end().temperature)
+  way = ramp.distance_left(@start().temperature) - left
   if left < 0 or way <= 0 { return false }
   lost = @end().time - @start().time
   if not is_past_hold { return @seconds_along(ramp, way) + 60 > lost }
@@ -111,9 +111,9 @@ fn Sides.seconds_to_hold(self, stages: [Stage], from: Size, tolerances: Toleranc
     :ramp(ramp) = stage else continue
 
     // A cooling ramp's hold may be kept high, but the kiln did get as far as the loss's end.
-    high = min(distance_left(ramp, @end().temperature), tolerances.max_overshoot)
+    high = min(ramp.distance_left(@end().temperature), tolerances.max_overshoot)
     near = if ramp.is_rising() { tolerances.temperature } else { max(tolerances.temperature, high) }
-    seconds += @seconds_along(ramp, distance_left(ramp, origin) - near)
+    seconds += @seconds_along(ramp, ramp.distance_left(origin) - near)
     origin = ramp.target
   }
 

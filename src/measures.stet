@@ -1,13 +1,13 @@
 // What can be measured over a stretch of the log: its heat, its time at a hold and its steepness.
 part proofs/measures
 
-import ./alignment { Span }
 import ./kiln_log { Interval, KilnLog, Reading }
 import ./losses { Loss }
 import ./maturity { Heat, MaturityTable }
 import ./pauses { Pauses }
 import ./ripple { ripple }
 import ./schedule { Hold }
+import ./span { Span }
 import ./tolerances { Tolerances }
 import ./units { Degrees, Margin, Offset, Seconds }
 

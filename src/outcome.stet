@@ -1,11 +1,11 @@
 // How one stage went, set beside its plan.
-import ./alignment { Span, distance_left }
 import ./kiln_log { KilnLog, Reading }
 import ./losses { Loss }
 import ./maturity { Heat, MaturityTable }
 import ./measures { clocked_seconds, hold_time, recorded_heat }
 import ./pauses { Pauses }
 import ./schedule { Hold, Ramp, Stage }
+import ./span { Span }
 import ./tolerances { Tolerances }
 import ./units { Offset, Seconds, Temperature }
 
@@ -93,7 +93,7 @@ fn planned_seconds(ramp: Ramp, start: Temperature) -> Seconds? {
   speed = try ramp.speed
 
   // A kiln that starts above its first target has no way to go.
-  distance = max(distance_left(ramp, ramp.origin else start), 0)
+  distance = max(ramp.distance_left(ramp.origin else start), 0)
   distance.units * 3600 / speed.units
 }
 
@@ -127,7 +127,7 @@ fn ramp_deviations(
   tolerances: Tolerances,
 ) -> List<Deviation> {
   var found = List<Deviation>()
-  distances = readings.map(reading => distance_left(ramp, reading.temperature))
+  distances = readings.map(reading => ramp.distance_left(reading.temperature))
 
   // A cooling ramp has done its job if its hold was kept a little high.
   is_held_high = is_before_hold

@@ -1,11 +1,11 @@
 // The time in a hold's stage that doesn't confirm it, even where the kiln is hot enough.
-import ./alignment { Span }
 import ./climbs_back { climbs_back_in }
 import ./cooling { Cooling }
 import ./edges { marks_climbs_back }
 import ./kiln_log { Interval, KilnLog }
 import ./peaks { lone_pair }
 import ./schedule { Stage }
+import ./span { Span }
 import ./tolerances { Tolerances }
 import ./units { Seconds }
 

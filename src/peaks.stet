@@ -1,9 +1,9 @@
 // A kiln that climbs to its target and cools at once passes every temperature below that twice. So
 // two readings there don't show a hold by themselves.
-import ./alignment { Span }
 import ./kiln_log { Interval, KilnLog, Reading }
 import ./leveling { reach }
 import ./ripple { is_in_whole_degrees, sure_rise }
+import ./span { Span }
 import ./units { Degrees, Temperature }
 
 // `stay` is the holds between a climb to `target` and the cooling. This finds two good readings

@@ -1,5 +1,5 @@
 // The intended firing: the segments that were programmed, and the stages that they stand for.
-import ./units { Seconds, Speed, Temperature }
+import ./units { Degrees, Seconds, Speed, Temperature }
 
 // One step of a controller's program: go to `target`, and stay there for `hold`.
 pub data Segment {
@@ -19,6 +19,11 @@ pub type Stage = ramp(Ramp) | hold(Hold) | off
 pub fn Ramp.is_rising(self) -> Bool {
   origin = @origin else return true
   origin < @target
+}
+
+// Negative once the kiln has passed the target.
+pub fn Ramp.distance_left(self, temperature: Temperature) -> Degrees {
+  if @is_rising() { @target - temperature } else { temperature - @target }
 }
 
 pub fn Stage.target(self) -> Temperature? {

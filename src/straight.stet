@@ -1,6 +1,6 @@
 // Fits straight lines to a stretch of the log.
-import ./alignment { Span }
 import ./kiln_log { Reading }
+import ./span { Span }
 import ./units { Degrees }
 
 // The legs that make up `whole`, in order. No reading is over `slack` from the straight line

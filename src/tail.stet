@@ -1,5 +1,4 @@
 // The heat that's allowed after a log's last reading: what's left of the program, and then cooling.
-import ./alignment { distance_left }
 import ./kiln_log { KilnLog }
 import ./maturity { Heat, MaturityTable }
 import ./measures { clocked_seconds, confirmed_seconds, is_cut_off_at_end }
@@ -35,7 +34,7 @@ pub fn tail_of(
 // few readings puts them in a later stage, and mustn't lose the rest of this one.
 fn may_go_on(outcome: Outcome, log: KilnLog, tolerances: Tolerances) -> Bool {
   is_cut_off_at_end(outcome.span, log.readings, tolerances.temperature) and match outcome.stage {
-    :ramp(ramp) => distance_left(ramp, outcome.last.temperature) > tolerances.temperature
+    :ramp(ramp) => ramp.distance_left(outcome.last.temperature) > tolerances.temperature
     :hold(hold) =>
       clocked_seconds(hold, outcome.span, log, tolerances) < tolerances.shortest(hold.seconds)
     :off => true
@@ -46,8 +45,8 @@ fn may_go_on(outcome: Outcome, log: KilnLog, tolerances: Tolerances) -> Bool {
 fn is_ramp_over(outcome: Outcome, log: KilnLog, tolerances: Tolerances) -> Bool {
   :ramp(ramp) = outcome.stage else return false
   readings = log.readings[outcome.span.start..outcome.span.end + 1]
-  distance_left(ramp, outcome.last.temperature) <= tolerances.temperature
-    and readings.any(reading => distance_left(ramp, reading.temperature) <= 0)
+  ramp.distance_left(outcome.last.temperature) <= tolerances.temperature
+    and readings.any(reading => ramp.distance_left(reading.temperature) <= 0)
 }
 
 // A kiln that does just as it's programmed. `temperature` is that of its shelf at `offset`.
@@ -63,7 +62,7 @@ fn Kiln.finish(
 ) -> Heat {
   match outcome.stage {
     :ramp(ramp) => {
-      if distance_left(ramp, @temperature - @offset) <= 0 { return 0 }
+      if ramp.distance_left(@temperature - @offset) <= 0 { return 0 }
       @go_to(ramp.target + @offset, ramp.speed else tolerances.cooling, rates)
     }
     :hold(hold) => {
