@@ -5,10 +5,10 @@ part proofs/alignment
 import ./climbs_back { climbs_back_to }
 import ./cooling { Cooling }
 import ./dips { first_overdue, first_setback, last_return }
-import ./edges {
+import ./edge_spec {
   Exit, could_leave_at, ends_above, ends_hold, ends_ramp, ends_rippling_hold, ends_rippling_ramp,
-  falls, is_dip, is_staying, is_under_way, may_be_back, may_be_short, short_of, speeds_up,
-  stays_below,
+  falls, is_dip, is_staying, is_under_way, is_well_cut, may_be_back, may_be_short, short_of,
+  speeds_up, stays_below,
 }
 import ./kiln_log { KilnLog, Reading, in_order }
 import ./leveling { fitted_edge, reach }
@@ -50,35 +50,6 @@ pub fn align(schedule: Schedule, log: KilnLog, tolerances: Tolerances) -> List<S
   }
 
   spans
-}
-
-// Whether the stage `at` ends where it should, if that's the edge of a hold.
-pub spec fn is_well_cut(
-  stages: [Stage],
-  at: Int,
-  span: Span,
-  log: KilnLog,
-  tolerances: Tolerances,
-) -> Bool {
-  if span.end >= log.readings.size { return false }
-  (tolerance, overshoot) = (tolerances.temperature, tolerances.max_overshoot)
-  (readings, edge) = (log.readings[span.start..], span.end - span.start)
-  match (stages.get(at), stages.get(at + 1)) {
-    (some(:ramp(ramp)), some(:hold(_))) => ends_above(
-      ramp, readings, edge, tolerance.units, overshoot.units,
-    )
-      or if log.ripples {
-        ends_rippling_ramp(ramp, readings, edge, tolerance.units)
-      } else {
-        ends_ramp(ramp, readings, edge, tolerance.units)
-      }
-    (some(:hold(hold)), some(next)) => if log.ripples {
-      ends_rippling_hold(hold.target.units, next, readings, edge, tolerance.units)
-    } else {
-      ends_hold(hold.target.units, next, readings, edge, tolerance.units)
-    }
-    else => true
-  }
 }
 
 // Here and below, `readings` begin where the stage does, and a result is an index into them.

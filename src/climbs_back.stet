@@ -2,7 +2,9 @@
 part proofs/climbs_back
 
 import ./alignment { comeback }
-import ./edges { follows_dip, is_dip, is_past_dips, marks_climbs_back, may_be_back, may_be_short }
+import ./edge_spec {
+  follows_dip, is_dip, is_past_dips, marks_climbs_back, may_be_back, may_be_short,
+}
 import ./kiln_log { KilnLog, Reading, in_order }
 import ./ripple { ripple }
 import ./schedule { Stage }

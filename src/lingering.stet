@@ -4,7 +4,7 @@ part proofs/lingering
 
 import ./dips { first_overdue }
 import ./kiln_log { KilnLog, Reading, highest_temperature, in_order }
-import ./lingering_rule { apart, is_near, lingers_to, moved, shows_pace, takes_in_lingering }
+import ./lingering_spec { apart, is_near, lingers_to, moved, shows_pace, takes_in_lingering }
 import ./measures { clocked_seconds, is_on_target }
 import ./ripple { ripple }
 import ./schedule { Hold, Stage }

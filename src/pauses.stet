@@ -1,7 +1,7 @@
 // The time in a hold's stage that doesn't confirm it, even where the kiln is hot enough.
 import ./climbs_back { climbs_back_in }
 import ./cooling { Cooling }
-import ./edges { marks_climbs_back }
+import ./edge_spec { marks_climbs_back }
 import ./kiln_log { Interval, KilnLog }
 import ./peaks { lone_pair }
 import ./schedule { Stage }

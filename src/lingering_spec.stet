@@ -1,5 +1,6 @@
-// The time beside a hold that has to be allowed it, as the claims on `widest_span` put it. This
-// shares no code with the search that it judges. Temperatures are in hundredths of a degree.
+// The specification of the time beside a hold that has to be allowed it, for the claims on
+// `widest_span`. It shares no code with the search that it judges. Temperatures are in hundredths
+// of a degree.
 import ./kiln_log { KilnLog, Reading }
 import ./schedule { Hold, Stage }
 import ./span { Span }

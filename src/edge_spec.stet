@@ -1,10 +1,40 @@
-// Where a hold may begin and end, as the claims on `align` put it. This shares no code with the
-// search that it judges. `readings` begin where the stage does, `edge` is the one that ends it, and
-// temperatures are in hundredths of a degree.
+// The specification of where a hold may begin and end, for the claims on `align`. It shares no code
+// with the search that it judges. `readings` begin where the stage does, `edge` is the one that
+// ends it, and temperatures are in hundredths of a degree.
 import ./kiln_log { KilnLog, Reading }
 import ./schedule { Ramp, Stage }
 import ./span { Span }
 import ./units { Seconds }
+import ./tolerances
+
+// Whether the stage `at` ends where it should, if that's the edge of a hold.
+pub spec fn is_well_cut(
+  stages: [Stage],
+  at: Int,
+  span: Span,
+  log: KilnLog,
+  tolerances: tolerances.Tolerances,
+) -> Bool {
+  if span.end >= log.readings.size { return false }
+  (tolerance, overshoot) = (tolerances.temperature, tolerances.max_overshoot)
+  (readings, edge) = (log.readings[span.start..], span.end - span.start)
+  match (stages.get(at), stages.get(at + 1)) {
+    (some(:ramp(ramp)), some(:hold(_))) => ends_above(
+      ramp, readings, edge, tolerance.units, overshoot.units,
+    )
+      or if log.ripples {
+        ends_rippling_ramp(ramp, readings, edge, tolerance.units)
+      } else {
+        ends_ramp(ramp, readings, edge, tolerance.units)
+      }
+    (some(:hold(hold)), some(next)) => if log.ripples {
+      ends_rippling_hold(hold.target.units, next, readings, edge, tolerance.units)
+    } else {
+      ends_hold(hold.target.units, next, readings, edge, tolerance.units)
+    }
+    else => true
+  }
+}
 
 pub spec fn falls(ramp: Ramp) -> Bool { ramp.origin is some(origin) and origin >= ramp.target }
 
