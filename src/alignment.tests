@@ -1,4 +1,5 @@
 import ./helpers { glaze_schedule, log_through, readings_at, step }
+import ./units { Degrees }
 
 // The minute at which each stage ends.
 fn ends(schedule: Schedule, points: [(Int, Int)]) -> List<Int> {

@@ -1,13 +1,14 @@
 // After a dip, a hold is confirmed again only from where the kiln is back, as at the end of a ramp.
 part proofs/climbs_back
 
-import ./alignment { comeback }
 import ./edge_spec {
   follows_dip, is_dip, is_past_dips, marks_climbs_back, may_be_back, may_be_short,
 }
 import ./kiln_log { KilnLog, Reading, in_order }
+import ./leveling { fitted_edge }
 import ./ripple { ripple }
 import ./schedule { Stage }
+import ./settling { is_level, settling_seconds, settling_time }
 import ./span { Span }
 import ./units { Margin, Seconds, Temperature }
 
@@ -90,4 +91,56 @@ pub fn climbs_back_to(
   }
 
   found
+}
+
+// Finds where a kiln that's climbing back to a hold reaches it, or levels off within tolerance.
+// `readings` begin at the bottom of its dip, and are within tolerance again at `first_near`. If it
+// does neither, this is where it next dips, or where they end.
+fn comeback(
+  target: Temperature,
+  readings: [Reading],
+  first_near: Size,
+  ripples: Bool,
+  tolerance: Margin,
+) -> Size {
+  require first_near < readings.size
+  claim result <= readings.size
+  claim every at in first_near..result { may_be_short(target.units, readings[at], ripples) }
+  claim if in_order(readings) and not ripples {
+    result >= first_near
+      and (result == readings.size
+        or is_dip(target.units, readings[result], tolerance.units)
+        or may_be_back(target.units, readings, result, ripples, tolerance.units))
+  }
+
+  next_dip = first_near
+    + (readings[first_near..].find_where(
+      reading => target - reading.temperature > tolerance + ripple
+    ) else (readings.size - first_near))
+  settling = if ripples {
+    settling_seconds
+  } else {
+    comeback_settling_time(readings[..first_near + 1])
+  }
+
+  for at in first_near..next_dip {
+    left = target - readings[at].temperature
+    if left <= 0
+        or (left <= tolerance and is_level(readings, at, :ahead, settling, now => target - now)) {
+      if not ripples { return at }
+      return fitted_edge(readings[..next_dip], at, tolerance, now => target - now)
+    }
+  }
+
+  next_dip
+}
+
+// A shallow dip has too few degrees outside the tolerance to time three, so it goes by their pace.
+fn comeback_settling_time(climb: [Reading]) -> Int {
+  claim result >= settling_seconds
+
+  (bottom, near) = (climb[0], climb[climb.size - 1])
+  depth = near.temperature - bottom.temperature
+  if depth >= 4 { return settling_time(climb, climb.size - 1, :behind, false) }
+  max(settling_seconds, (near.time - bottom.time) * 300 / depth.units)
 }

@@ -1,10 +1,10 @@
 // A kiln that cools to a hold comes down through every temperature that could be an overshoot. So
 // above that target, it's holding only while it's level.
-import ./alignment { settling_seconds }
 import ./kiln_log { Reading, highest_temperature }
 import ./legs { Leg, legs_of }
 import ./ripple { ripple, sure_rise }
 import ./schedule { Ramp, Stage }
+import ./settling { settling_seconds }
 import ./span { Span }
 import ./straight { hours_in, pace_of }
 import ./tolerances { Tolerances }

@@ -1,6 +1,7 @@
 // A whole firing: how each stage went, the heat that was recorded, and what the log can't show.
 // All of its heat is that of one shelf. Its stages go by the log as it is.
-import ./alignment { align, last_arrival }
+import ./alignment { align }
+import ./arrivals { last_arrival }
 import ./edge_spec { marks_climbs_back }
 import ./kiln_log { Interval, KilnLog, highest_temperature }
 import ./lingering { earliest_turn, widest_span }

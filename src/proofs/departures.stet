@@ -1,5 +1,5 @@
 // A hold's end is looked for in part of the log, and is claimed of all of it.
-part of alignment
+part of departures
 
 proof fn stays_in_whole(exit: Exit, readings: [Reading], size: Int, edge: Int) {
   require 0 <= size <= readings.size

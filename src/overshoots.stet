@@ -1,0 +1,60 @@
+// Tells a stay's overshoot from the start of the climb after it.
+import ./edge_spec { Exit, is_staying }
+import ./kiln_log { Reading, in_order }
+import ./settling { is_level, settling_seconds }
+import ./units { Margin, Temperature }
+
+// `readings` cover a stay and the climb after it, and the kiln rose from `target` for good at
+// `left`. That was an overshoot if it stopped rising in the first half of the stay, and the climb
+// then begins where it set off again. Otherwise this returns `left`. The climb is
+// measured from `foot`, which is above the target if the kiln cooled no further than that.
+pub fn overshoot_end(
+  target: Temperature,
+  foot: Temperature,
+  planned: Int,
+  readings: [Reading],
+  left: Size,
+  tolerance: Margin,
+) -> Size {
+  spec up = Exit { target: target.units, way: 1, tolerance: tolerance.units }
+
+  require left < readings.size
+  claim result < readings.size
+  claim if in_order(readings) { result == left or is_staying(up, readings, result) }
+
+  began = readings[0].time
+  if readings[left].time - began >= planned { return left }
+
+  // A pause that's nearer the climb's end than its start is the climb's.
+  ceiling = (foot + readings[readings.size - 1].temperature).div(2, :down)
+  var end = left, halfway = left
+  var crest = readings[left].temperature  // The hottest up to `halfway`.
+  var hottest = crest, coolest_since = crest
+  for at in left + 1..readings.size {
+    Reading { time, temperature } = readings[at]
+    while (readings[halfway + 1].time - began) * 2 <= min(time - began, planned) {
+      halfway += 1
+      crest = max(crest, readings[halfway].temperature)
+    }
+
+    // From here on, a fall is a setback in the climb, such as a power cut.
+    if time - began > planned and temperature > crest + tolerance { break }
+
+    coolest_since = if temperature > hottest {
+      temperature
+    } else {
+      min(coolest_since, temperature)
+    }
+
+    hottest = max(hottest, temperature)
+    is_overshoot = target + tolerance < temperature <= min(crest, ceiling)
+    has_set_off = temperature > coolest_since + tolerance
+    if is_overshoot
+        and not has_set_off
+        and is_level(readings, at, :behind, settling_seconds, now => now - target) {
+      end = at
+    }
+  }
+
+  end
+}
