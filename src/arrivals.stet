@@ -4,7 +4,7 @@ import ./edge_spec { ends_ramp, ends_rippling_ramp, is_under_way, short_of }
 import ./kiln_log { Reading, in_order }
 import ./leveling { fitted_edge }
 import ./schedule { Ramp, Stage }
-import ./settling { is_level, settling_seconds, settling_time }
+import ./settling { gets_no_nearer, settling_seconds, settling_time }
 import ./units { Degrees, Margin }
 
 // Finds where the kiln reached the ramp's target, or leveled off within tolerance of it. If it did
@@ -36,7 +36,7 @@ pub fn arrival(
     left = ramp.distance_left(reading.temperature)
     if left <= 0 { return at }
     if left <= tolerance
-        and is_level(readings, at, :ahead, settling, other => ramp.distance_left(other)) {
+        and gets_no_nearer(readings, at, :ahead, settling, other => ramp.distance_left(other)) {
       return at
     }
 

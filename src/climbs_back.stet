@@ -8,7 +8,7 @@ import ./kiln_log { KilnLog, Reading, in_order }
 import ./leveling { fitted_edge }
 import ./ripple { ripple }
 import ./schedule { Stage }
-import ./settling { is_level, settling_seconds, settling_time }
+import ./settling { gets_no_nearer, settling_seconds, settling_time }
 import ./span { Span }
 import ./units { Margin, Seconds, Temperature }
 
@@ -126,7 +126,8 @@ fn comeback(
   for at in first_near..next_dip {
     left = target - readings[at].temperature
     if left <= 0
-        or (left <= tolerance and is_level(readings, at, :ahead, settling, now => target - now)) {
+        or (left <= tolerance
+          and gets_no_nearer(readings, at, :ahead, settling, now => target - now)) {
       if not ripples { return at }
       return fitted_edge(readings[..next_dip], at, tolerance, now => target - now)
     }

@@ -12,7 +12,7 @@ import ./leveling { fitted_edge, reach }
 import ./overshoots { overshoot_end }
 import ./ripple { ripple, sure_rise }
 import ./schedule { Ramp, Stage }
-import ./settling { is_level, settling_time }
+import ./settling { gets_no_nearer, settling_time }
 import ./span { Span }
 import ./units { Degrees, Margin, Temperature }
 
@@ -170,7 +170,7 @@ fn last_at_target(
   for at, reading in reverse readings[..last_near + 1] {
     gone = way.gone(target, reading.temperature)
     if reading.temperature < target - tolerance or gone > tolerance { continue }
-    if gone <= 0 or is_level(readings, at, :behind, settling, now => way.gone(target, now)) {
+    if gone <= 0 or gets_no_nearer(readings, at, :behind, settling, now => way.gone(target, now)) {
       return at
     }
 

@@ -42,7 +42,7 @@ pub fn fitted_edge(
     if seen < stay.size and not (is_near and fit.is_settled(points[points.size - 1])) { continue }
 
     start = end - points.size
-    goal = if is_near and fit.is_level() { max(fit.level, 0.0) } else { 0.0 }
+    goal = if is_near and fit.has_plateau() { max(fit.level, 0.0) } else { 0.0 }
     for at, point in points[..fit.size] {
       if distance(inward[start + at].temperature) <= near and fit.has_reached(goal, point) {
         return start + at
@@ -109,7 +109,7 @@ fn Fit.has_ramp(self) -> Bool { @pace * @ramp_seconds > float(ripple) }
 
 // Whether the level stretch is more than ripple: the ramp would have gone on for two degrees in
 // that time, or for more if the stretch has under six readings to show it.
-fn Fit.is_level(self) -> Bool {
+fn Fit.has_plateau(self) -> Bool {
   forgone = @pace * @level_seconds / float(ripple)
   not @has_ramp() or (forgone >= 2.0 and forgone * F64(@size - 1 - @knee) >= 12.0)
 }

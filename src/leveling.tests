@@ -41,7 +41,7 @@ fn has_leveled_off(degrees: F64, readings: Size) -> Bool {
     level_seconds: degrees * 100.0,
   }
 
-  fit.is_level()
+  fit.has_plateau()
 }
 
 test "a pause has to be worth two degrees of the ramp, or more if few readings show it" {

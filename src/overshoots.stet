@@ -1,7 +1,7 @@
 // Tells a stay's overshoot from the start of the climb after it.
 import ./edge_spec { Exit, is_staying }
 import ./kiln_log { Reading, in_order }
-import ./settling { is_level, settling_seconds }
+import ./settling { gets_no_nearer, settling_seconds }
 import ./units { Margin, Temperature }
 
 // `readings` cover a stay and the climb after it, and the kiln rose from `target` for good at
@@ -51,7 +51,7 @@ pub fn overshoot_end(
     has_set_off = temperature > coolest_since + tolerance
     if is_overshoot
         and not has_set_off
-        and is_level(readings, at, :behind, settling_seconds, now => now - target) {
+        and gets_no_nearer(readings, at, :behind, settling_seconds, now => now - target) {
       end = at
     }
   }

@@ -45,7 +45,7 @@ pub fn settling_time(readings: [Reading], edge: Size, side: Side, ripples: Bool)
 // Whether the kiln is no nearer its target at the next reading on that side, nor at any other in
 // three minutes, nor a whole degree nearer in the settling time. This keeps the last few degrees of
 // a slow ramp from passing for a hold.
-pub fn is_level(
+pub fn gets_no_nearer(
   readings: [Reading],
   at: Size,
   side: Side,
