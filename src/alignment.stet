@@ -6,11 +6,11 @@ import ./departures { departure, fitted_departure }
 import ./edge_spec {
   ends_above, ends_hold, ends_ramp, ends_rippling_hold, ends_rippling_ramp, falls, is_well_cut,
 }
+import ./gauge { Gauge }
 import ./kiln_log { KilnLog, Reading, in_order }
 import ./schedule { Schedule, Stage }
 import ./span { Span }
 import ./tolerances { Tolerances }
-import ./units { Margin }
 
 // Returns each stage's span. It's empty for a stage that the log doesn't show.
 pub fn align(schedule: Schedule, log: KilnLog, tolerances: Tolerances) -> List<Span> {
@@ -20,7 +20,7 @@ pub fn align(schedule: Schedule, log: KilnLog, tolerances: Tolerances) -> List<S
   claim every interval in 0..log.intervals.size { result.count(span => span.has(interval)) == 1 }
   claim every at, span in result { is_well_cut(schedule.stages, at, span, log, tolerances) }
 
-  tolerance = tolerances.temperature
+  gauge = Gauge.new(log, tolerances)
   var spans = List<Span>(), start: Size = 0
   for at in 0..schedule.stages.size {
     invariant every interval in 0..log.intervals.size {
@@ -34,8 +34,8 @@ pub fn align(schedule: Schedule, log: KilnLog, tolerances: Tolerances) -> List<S
 
     later = schedule.stages[at + 1..]
     readings = log.readings[start..]
-    cooling = Cooling.last_in(schedule.stages[..at + 1], log.ripples, tolerances)
-    end = start + stage_end(schedule.stages[at], later, cooling, readings, log.ripples, tolerance)
+    cooling = Cooling.last_in(schedule.stages[..at + 1])
+    end = start + stage_end(schedule.stages[at], later, cooling, readings, gauge)
     spans.push(Span { start, end })
     start = end
   }
@@ -50,8 +50,7 @@ fn stage_end(
   later: [Stage],
   cooling: Cooling?,
   readings: [Reading],
-  ripples: Bool,
-  tolerance: Margin,
+  gauge: Gauge,
 ) -> Size {
   require readings.size > 0
   proved require in_order(readings)
@@ -64,42 +63,38 @@ fn stage_end(
   claim if stage is :ramp(ramp) and later.first() is some(:hold(_)) {
     (cooling is some(own)
         and ends_above(
-          own.ramp, readings, result, tolerance.units, own.tolerances.max_overshoot.units,
+          own.ramp, readings, result, gauge.tolerance.units, gauge.max_overshoot.units,
         ))
-      or if ripples {
-        ends_rippling_ramp(ramp, readings, result, tolerance.units)
+      or if gauge.ripples {
+        ends_rippling_ramp(ramp, readings, result, gauge.tolerance.units)
       } else {
-        ends_ramp(ramp, readings, result, tolerance.units)
+        ends_ramp(ramp, readings, result, gauge.tolerance.units)
       }
   }
 
   claim if stage is :hold(hold) and later.first() is some(next) {
-    if ripples {
-      ends_rippling_hold(hold.target.units, next, readings, result, tolerance.units)
+    if gauge.ripples {
+      ends_rippling_hold(hold.target.units, next, readings, result, gauge.tolerance.units)
     } else {
-      ends_hold(hold.target.units, next, readings, result, tolerance.units)
+      ends_hold(hold.target.units, next, readings, result, gauge.tolerance.units)
     }
   }
 
   next = later.first() else return readings.size - 1
   match stage {
     :ramp(ramp) => {
-      arrived = arrival(ramp, later, readings, ripples, tolerance)
+      arrived = arrival(ramp, later, readings, gauge)
       if next is :hold(_) {
-        edge = if ripples { fitted_arrival(ramp, readings, arrived, tolerance) } else { arrived }
-        return cooling?.level_above(readings, edge, later) else edge
+        edge = fitted_arrival(ramp, readings, arrived, gauge)
+        return cooling?.level_above(readings, edge, later, gauge) else edge
       }
 
       // With no hold to take it, an overshoot or a pause at the target is the ramp's.
-      arrived + departure(ramp.target, 0, later, none, readings[arrived..], ripples, tolerance)
+      arrived + departure(ramp.target, 0, later, none, readings[arrived..], gauge)
     }
     :hold(hold) => {
-      left = departure(hold.target, hold.seconds, later, cooling, readings, ripples, tolerance)
-      if ripples {
-        fitted_departure(hold.target, next, readings, left, tolerance)
-      } else {
-        left
-      }
+      left = departure(hold.target, hold.seconds, later, cooling, readings, gauge)
+      fitted_departure(hold.target, next, readings, left, gauge)
     }
     :off => readings.size - 1
   }

@@ -1,49 +1,49 @@
 // Finds where a ramp ends. `readings` begin where its stage does, and a result is an index into
 // them.
 import ./edge_spec { ends_ramp, ends_rippling_ramp, is_under_way, short_of }
+import ./gauge { Gauge }
 import ./kiln_log { Reading, in_order }
 import ./leveling { fitted_edge }
 import ./schedule { Ramp, Stage }
 import ./settling { gets_no_nearer, settling_seconds, settling_time }
-import ./units { Degrees, Margin }
+import ./units { Degrees }
 
 // Finds where the kiln reached the ramp's target, or leveled off within tolerance of it. If it did
 // neither, this is the last reading that came nearest.
-pub fn arrival(
-  ramp: Ramp,
-  later: [Stage],
-  readings: [Reading],
-  ripples: Bool,
-  tolerance: Margin,
-) -> Size {
+pub fn arrival(ramp: Ramp, later: [Stage], readings: [Reading], gauge: Gauge) -> Size {
   require readings.size > 0
   claim result < readings.size
-  claim if in_order(readings) { ends_ramp(ramp, readings, result, tolerance.units) }
+  claim if in_order(readings) { ends_ramp(ramp, readings, result, gauge.tolerance.units) }
 
   turn = turning_distance(ramp, later)
   settling = readings
-      .find_where(reading => ramp.distance_left(reading.temperature) <= tolerance)
-      .map(first_near => settling_time(readings, first_near, :behind, ripples))
+      .find_where(reading => ramp.distance_left(reading.temperature) <= gauge.tolerance)
+      .map(first_near => settling_time(readings, first_near, :behind, gauge.ripples))
     else settling_seconds
   var nearest: Size = 0
   for at, reading in readings {
     invariant nearest <= at and nearest < readings.size
-    invariant every earlier in 0..at { is_under_way(ramp, readings, earlier, tolerance.units) }
+    invariant every earlier in 0..at {
+      is_under_way(ramp, readings, earlier, gauge.tolerance.units)
+    }
+
     invariant every earlier in 0..at {
       short_of(ramp, readings[earlier]) >= short_of(ramp, readings[nearest])
     }
 
     left = ramp.distance_left(reading.temperature)
     if left <= 0 { return at }
-    if left <= tolerance
+    if left <= gauge.tolerance
         and gets_no_nearer(readings, at, :ahead, settling, other => ramp.distance_left(other)) {
       return at
     }
 
     least_left = ramp.distance_left(readings[nearest].temperature)
     if left <= least_left { nearest = at }
-    has_turned = left - least_left > tolerance
-    if has_turned and turn is some(back) and least_left * 2 < back <= left + tolerance { break }
+    has_turned = left - least_left > gauge.tolerance
+    if has_turned and turn is some(back) and least_left * 2 < back <= left + gauge.tolerance {
+      break
+    }
   }
 
   nearest
@@ -64,19 +64,22 @@ fn turning_distance(ramp: Ramp, later: [Stage]) -> Degrees? {
 
 // Where the program's last ramp arrived. Its stage also takes any pause there, and so may end
 // later.
-pub fn last_arrival(ramp: Ramp, readings: [Reading], ripples: Bool, tolerance: Margin) -> Reading {
-  arrived = arrival(ramp, [], readings, ripples, tolerance)
-  readings[if ripples { fitted_arrival(ramp, readings, arrived, tolerance) } else { arrived }]
+pub fn last_arrival(ramp: Ramp, readings: [Reading], gauge: Gauge) -> Reading {
+  readings[fitted_arrival(ramp, readings, arrival(ramp, [], readings, gauge), gauge)]
 }
 
 // Ripple may be all that put the kiln at its target at `arrived`, or kept it from getting nearer.
-pub fn fitted_arrival(ramp: Ramp, readings: [Reading], arrived: Size, tolerance: Margin) -> Size {
+pub fn fitted_arrival(ramp: Ramp, readings: [Reading], arrived: Size, gauge: Gauge) -> Size {
   require arrived < readings.size
   claim result < readings.size
-  claim if ends_ramp(ramp, readings, arrived, tolerance.units) {
-    ends_rippling_ramp(ramp, readings, result, tolerance.units)
+  claim gauge.ripples or result == arrived
+  claim if ends_ramp(ramp, readings, arrived, gauge.tolerance.units) {
+    ends_rippling_ramp(ramp, readings, result, gauge.tolerance.units)
   }
 
-  if ramp.distance_left(readings[arrived].temperature) > tolerance { return arrived }
-  fitted_edge(readings, arrived, tolerance, now => ramp.distance_left(now))
+  if not gauge.ripples or ramp.distance_left(readings[arrived].temperature) > gauge.tolerance {
+    return arrived
+  }
+
+  fitted_edge(readings, arrived, gauge.tolerance, now => ramp.distance_left(now))
 }

@@ -4,13 +4,15 @@ part proofs/climbs_back
 import ./edge_spec {
   follows_dip, is_dip, is_past_dips, marks_climbs_back, may_be_back, may_be_short,
 }
+import ./gauge { Gauge }
 import ./kiln_log { KilnLog, Reading, in_order }
 import ./leveling { fitted_edge }
 import ./ripple { ripple }
 import ./schedule { Stage }
 import ./settling { gets_no_nearer, settling_seconds, settling_time }
 import ./span { Span }
-import ./units { Margin, Seconds, Temperature }
+import ./tolerances { Tolerances }
+import ./units { Seconds, Temperature }
 
 // The times of the readings at which the kiln had dipped below a hold and wasn't yet back, as far
 // as the end of that stage, `at`. It's empty for a stage that isn't a hold.
@@ -19,11 +21,11 @@ pub fn climbs_back_in(
   stages: [Stage],
   spans: [Span],
   log: KilnLog,
-  tolerance: Margin,
+  tolerances: Tolerances,
 ) -> Set<Seconds> {
   require at < stages.size and at < spans.size and spans[at].end < log.readings.size
   require every earlier in 0..at { spans[earlier].end <= spans[at].start }
-  claim marks_climbs_back(result, stages[at], spans[at], log, tolerance.units)
+  claim marks_climbs_back(result, stages[at], spans[at], log, tolerances.temperature.units)
 
   :hold(hold) = stages[at] else return Set()
 
@@ -31,7 +33,7 @@ pub fn climbs_back_in(
   climb = stages[..at].find_last_where(stage => stage.climb() is not none)
     else panic("every program begins with a climb")
   searched = Span { start: spans[climb].end, end: spans[at].end }
-  climbs_back_to(hold.target, searched, log.readings, log.ripples, tolerance)
+  climbs_back_to(hold.target, searched, log.readings, Gauge.new(log, tolerances))
 }
 
 // The same for any stay at `target`.
@@ -39,12 +41,11 @@ pub fn climbs_back_to(
   target: Temperature,
   stay: Span,
   readings: [Reading],
-  ripples: Bool,
-  tolerance: Margin,
+  gauge: Gauge,
 ) -> Set<Seconds> {
   require stay.end <= readings.size
   claim if in_order(readings) {
-    marks_stay(result, target, stay.start, stay.end, readings, ripples, tolerance)
+    marks_stay(result, target, stay.start, stay.end, readings, gauge)
   }
 
   var found = Set<Seconds>(), back: Size = 0
@@ -53,37 +54,35 @@ pub fn climbs_back_to(
   var bottom: Size? = none  // The dip's coolest reading, until the kiln is within tolerance again.
   for at in stay.start..stay.end {
     invariant if in_order(readings) {
-      marks_stay(found, target, stay.start, at, readings, ripples, tolerance)
+      marks_stay(found, target, stay.start, at, readings, gauge)
         and every later in at..readings.size { not found.has(readings[later].time) }
     }
 
-    invariant if bottom is some(dip) {
-      dip < at and stays_short(target, readings, dip, at, ripples, tolerance)
-    }
+    invariant if bottom is some(dip) { dip < at and stays_short(target, readings, dip, at, gauge) }
 
     invariant if at < back {
-      dipped < at and stays_short(target, readings, dipped, back, ripples, tolerance)
+      dipped < at and stays_short(target, readings, dipped, back, gauge)
     }
 
     invariant if bottom is none and in_order(readings) {
       every dip in stay.start..at {
-        if is_dip(target.units, readings[dip], tolerance.units) {
+        if is_dip(target.units, readings[dip], gauge.tolerance.units) {
           dip < settled <= max(back, at - 1)
-            and (may_be_back(target.units, readings, settled, ripples, tolerance.units)
+            and (may_be_back(target.units, readings, settled, gauge.ripples, gauge.tolerance.units)
               or (settled >= at
                 and (settled == readings.size
-                  or is_dip(target.units, readings[settled], tolerance.units))))
+                  or is_dip(target.units, readings[settled], gauge.tolerance.units))))
         }
       }
     }
 
     Reading { time, temperature } = readings[at]
-    if target - temperature > tolerance + ripple {
+    if target - temperature > gauge.tolerance + ripple {
       if temperature <= readings[bottom else at].temperature { bottom = at }
-    } else if target - temperature <= tolerance and bottom is some(start) {
-      back = start + comeback(target, readings[start..], at - start, ripples, tolerance)
+    } else if target - temperature <= gauge.tolerance and bottom is some(start) {
+      back = start + comeback(target, readings[start..], at - start, gauge)
       spec dipped = start
-      spec settled = if ripples { at } else { back }
+      spec settled = if gauge.ripples { at } else { back }
       bottom = none
     }
 
@@ -96,28 +95,22 @@ pub fn climbs_back_to(
 // Finds where a kiln that's climbing back to a hold reaches it, or levels off within tolerance.
 // `readings` begin at the bottom of its dip, and are within tolerance again at `first_near`. If it
 // does neither, this is where it next dips, or where they end.
-fn comeback(
-  target: Temperature,
-  readings: [Reading],
-  first_near: Size,
-  ripples: Bool,
-  tolerance: Margin,
-) -> Size {
+fn comeback(target: Temperature, readings: [Reading], first_near: Size, gauge: Gauge) -> Size {
   require first_near < readings.size
   claim result <= readings.size
-  claim every at in first_near..result { may_be_short(target.units, readings[at], ripples) }
-  claim if in_order(readings) and not ripples {
+  claim every at in first_near..result { may_be_short(target.units, readings[at], gauge.ripples) }
+  claim if in_order(readings) and not gauge.ripples {
     result >= first_near
       and (result == readings.size
-        or is_dip(target.units, readings[result], tolerance.units)
-        or may_be_back(target.units, readings, result, ripples, tolerance.units))
+        or is_dip(target.units, readings[result], gauge.tolerance.units)
+        or may_be_back(target.units, readings, result, gauge.ripples, gauge.tolerance.units))
   }
 
   next_dip = first_near
     + (readings[first_near..].find_where(
-      reading => target - reading.temperature > tolerance + ripple
+      reading => target - reading.temperature > gauge.tolerance + ripple
     ) else (readings.size - first_near))
-  settling = if ripples {
+  settling = if gauge.ripples {
     settling_seconds
   } else {
     comeback_settling_time(readings[..first_near + 1])
@@ -126,10 +119,10 @@ fn comeback(
   for at in first_near..next_dip {
     left = target - readings[at].temperature
     if left <= 0
-        or (left <= tolerance
+        or (left <= gauge.tolerance
           and gets_no_nearer(readings, at, :ahead, settling, now => target - now)) {
-      if not ripples { return at }
-      return fitted_edge(readings[..next_dip], at, tolerance, now => target - now)
+      if not gauge.ripples { return at }
+      return fitted_edge(readings[..next_dip], at, gauge.tolerance, now => target - now)
     }
   }
 

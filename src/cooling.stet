@@ -1,5 +1,6 @@
 // A kiln that cools to a hold comes down through every temperature that could be an overshoot. So
 // above that target, it's holding only while it's level.
+import ./gauge { Gauge }
 import ./kiln_log { Reading, highest_temperature }
 import ./legs { Leg, legs_of }
 import ./ripple { ripple, sure_rise }
@@ -7,7 +8,6 @@ import ./schedule { Ramp, Stage }
 import ./settling { settling_seconds }
 import ./span { Span }
 import ./straight { hours_in, pace_of }
-import ./tolerances { Tolerances }
 import ./units { Degrees, Seconds }
 
 // A level leg drifts by less than this many degrees an hour, and by less than this many in all.
@@ -17,21 +17,27 @@ const level_drift = 5.0
 // A level may go on past the end of its ramp, if that's only where it happened to read lowest.
 const look_ahead_seconds = 1200
 
-// A cooling ramp, and how its log is judged.
-pub data Cooling { ramp: Ramp, ripples: Bool, tolerances: Tolerances }
+// A ramp that cools.
+pub data Cooling { ramp: Ramp }
 
 // The last ramp among these stages, if it cools.
-pub fn Cooling.last_in(stages: [Stage], ripples: Bool, tolerances: Tolerances) -> Cooling? {
+pub fn Cooling.last_in(stages: [Stage]) -> Cooling? {
   :ramp(ramp) = try stages.last_where(stage => stage is :ramp(_)) else return none
-  if ramp.is_rising() { none } else { Cooling { ramp, ripples, tolerances } }
+  if ramp.is_rising() { none } else { Cooling { ramp } }
 }
 
 // `readings` begin with this ramp, which would otherwise end at `edge`. This finds where the kiln
 // leveled off before that, above the tolerance but near enough to be holding.
-pub fn Cooling.level_above(self, readings: [Reading], edge: Size, later: [Stage]) -> Size? {
+pub fn Cooling.level_above(
+  self,
+  readings: [Reading],
+  edge: Size,
+  later: [Stage],
+  gauge: Gauge,
+) -> Size? {
   require edge < readings.size
   claim if result is some(at) {
-    at <= edge and readings[at].temperature <= @ramp.target + @tolerances.max_overshoot
+    at <= edge and readings[at].temperature <= @ramp.target + gauge.max_overshoot
   }
 
   fall = readings[
@@ -39,14 +45,13 @@ pub fn Cooling.level_above(self, readings: [Reading], edge: Size, later: [Stage]
   ]
 
   // A level that's on target for where the kiln came from, or for its next climb, belongs there.
-  (target, near) = (@ramp.target, @tolerances.temperature)
+  (target, near) = (@ramp.target, gauge.tolerance)
   climb = later.first_where(stage => stage is not :hold(_))?.climb()
   elsewhere = min(fall[0].temperature, climb?.target else fall[0].temperature) - near
-  for Leg { span, is_level } in legs_of(fall, @ripples, leg => @is_level(leg)) {
+  for Leg { span, is_level } in legs_of(fall, gauge.ripples, leg => @is_level(leg)) {
     leg = span.of(fall)
     if not is_level or not (target + near < highest_temperature(leg) < elsewhere) { continue }
-    if leg.find_where(reading => reading.temperature <= target + @tolerances.max_overshoot)
-        is some(at) {
+    if leg.find_where(reading => reading.temperature <= target + gauge.max_overshoot) is some(at) {
       return if span.start + at <= edge { span.start + at } else { none }
     }
   }
@@ -56,14 +61,14 @@ pub fn Cooling.level_above(self, readings: [Reading], edge: Size, later: [Stage]
 
 // `stay` is the readings of the holds after this ramp. This finds the times at which the kiln was
 // on its way down the ramp to the target, or back up to the ramp.
-pub fn Cooling.moving_in(self, stay: [Reading]) -> Set<Seconds> {
-  (target, near) = (@ramp.target, @tolerances.temperature)
-  blur: Degrees = if @ripples { ripple } else { 0 }
+pub fn Cooling.moving_in(self, stay: [Reading], gauge: Gauge) -> Set<Seconds> {
+  (target, near) = (@ramp.target, gauge.tolerance)
+  blur: Degrees = if gauge.ripples { ripple } else { 0 }
   var moving = List<Seconds>(), rest: Rest? = none
 
   // Whether it has been off target, and has neither leveled off nor come down to the target since.
   var is_away = false
-  for Leg { span, is_level } in legs_of(stay, @ripples, leg => @is_level(leg)) {
+  for Leg { span, is_level } in legs_of(stay, gauge.ripples, leg => @is_level(leg)) {
     leg = span.of(stay)
     (first, last) = (leg[0].temperature, leg[leg.size - 1].temperature)
     if is_level {
@@ -78,7 +83,7 @@ pub fn Cooling.moving_in(self, stay: [Reading]) -> Set<Seconds> {
       continue
     }
 
-    if last < target - near or last > target + @tolerances.max_overshoot { rest = none }
+    if last < target - near or last > target + gauge.max_overshoot { rest = none }
     is_away = is_away or (first - target).abs() > near or @is_last_fall(span, stay)
     goes_above = last > target + near + blur
     for at in 1..leg.size {

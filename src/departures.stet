@@ -7,6 +7,7 @@ import ./climbs_back { climbs_back_to }
 import ./cooling { Cooling }
 import ./dips { first_overdue, first_setback, last_return }
 import ./edge_spec { Exit, could_leave_at, ends_hold, is_staying, short_of, speeds_up, stays_below }
+import ./gauge { Gauge }
 import ./kiln_log { Reading, in_order }
 import ./leveling { fitted_edge, reach }
 import ./overshoots { overshoot_end }
@@ -24,29 +25,28 @@ pub fn departure(
   later: [Stage],
   cooling: Cooling?,
   readings: [Reading],
-  ripples: Bool,
-  tolerance: Margin,
+  gauge: Gauge,
 ) -> Size {
   require readings.size > 0 and later.size > 0
   claim result < readings.size
   claim if in_order(readings) {
-    ends_hold(target.units, later[0], readings, result, tolerance.units)
+    ends_hold(target.units, later[0], readings, result, gauge.tolerance.units)
   }
 
   match later[0] {
-    :off => last_before_cooling(target, readings, ripples, tolerance)
-    :ramp(next) if next.distance_left(target) > tolerance => {
-      resumed = last_return(target, planned, later, readings, tolerance)
-      next_end = arrival_since(resumed, target, next, later[1..], readings, ripples, tolerance)
+    :off => last_before_cooling(target, readings, gauge)
+    :ramp(next) if next.distance_left(target) > gauge.tolerance => {
+      resumed = last_return(target, planned, later, readings, gauge.tolerance)
+      next_end = arrival_since(resumed, target, next, later[1..], readings, gauge)
       reached = readings[next_end].temperature
-      if progress(next, target, reached) <= tolerance {
-        if next.distance_left(reached) <= tolerance {
+      if progress(next, target, reached) <= gauge.tolerance {
+        if next.distance_left(reached) <= gauge.tolerance {
           // It's on both targets.
-          return last_on_time(target, planned, later, cooling, readings, ripples, tolerance)
+          return last_on_time(target, planned, later, cooling, readings, gauge)
         }
 
         // The ramp never got going.
-        return last_before_cooling(target, readings, ripples, tolerance)
+        return last_before_cooling(target, readings, gauge)
       }
 
       prove if next.is_rising() and in_order(readings) {
@@ -55,22 +55,26 @@ pub fn departure(
 
       both = readings[..next_end + 1]
       way: Way = if next.is_rising() { :up } else { :down }
-      setback = if way == :up { first_setback(target, planned, both, tolerance) } else { none }
+      setback = if way == :up {
+        first_setback(target, planned, both, gauge.tolerance)
+      } else {
+        none
+      }
+
       stay = both[..setback else both.size]
-      left = last_at_target(target, stay, ripples, tolerance, way)
-      proof stays_in_whole(way.exit(target, tolerance), both, stay.size, left)
+      left = last_at_target(target, stay, gauge, way)
+      proof stays_in_whole(way.exit(target, gauge.tolerance), both, stay.size, left)
       foot = if cooling is none { target } else { max(target, readings[0].temperature) }
       end = if way == :up {
-        overshoot_end(target, foot, planned, both, left, tolerance)
+        overshoot_end(target, foot, planned, both, left, gauge.tolerance)
       } else {
         left
       }
 
-      proof stays_in_whole(way.exit(target, tolerance), readings, next_end + 1, end)
+      proof stays_in_whole(way.exit(target, gauge.tolerance), readings, next_end + 1, end)
       end
     }
-    :ramp(_) | :hold(_) =>
-      last_on_time(target, planned, later, cooling, readings, ripples, tolerance)
+    :ramp(_) | :hold(_) => last_on_time(target, planned, later, cooling, readings, gauge)
   }
 }
 
@@ -81,12 +85,11 @@ fn arrival_since(
   ramp: Ramp,
   later: [Stage],
   readings: [Reading],
-  ripples: Bool,
-  tolerance: Margin,
+  gauge: Gauge,
 ) -> Size {
-  arrived = since + arrival(ramp, later, readings[since..], ripples, tolerance)
-  got_going = progress(ramp, origin, readings[arrived].temperature) > tolerance
-  if got_going { arrived } else { arrival(ramp, later, readings, ripples, tolerance) }
+  arrived = since + arrival(ramp, later, readings[since..], gauge)
+  got_going = progress(ramp, origin, readings[arrived].temperature) > gauge.tolerance
+  if got_going { arrived } else { arrival(ramp, later, readings, gauge) }
 }
 
 // When the next stage is at much the same temperature, only the clock can tell the two apart.
@@ -96,29 +99,26 @@ fn last_on_time(
   later: [Stage],
   cooling: Cooling?,
   readings: [Reading],
-  ripples: Bool,
-  tolerance: Margin,
+  gauge: Gauge,
 ) -> Size {
   claim result == 0 or result < readings.size
   claim if in_order(readings) {
-    is_staying(Way.down.exit(target, tolerance), readings, result)
+    is_staying(Way.down.exit(target, gauge.tolerance), readings, result)
   }
 
   // However early the kiln sets off for somewhere else, that ends them all.
   away = 1
     + (later[1..].find_where(stage => {
-      stage is :off or (stage is :ramp(ramp) and ramp.distance_left(target) > tolerance)
+      stage is :off or (stage is :ramp(ramp) and ramp.distance_left(target) > gauge.tolerance)
     }) else panic("the last stage is off"))
 
   in_all = planned + later[..away].sum(stage => if stage is :hold(hold) { hold.seconds } else { 0 })
-  stay =
-    readings[..departure(target, in_all, later[away..], cooling, readings, ripples, tolerance) + 1]
-  var paused =
-    climbs_back_to(target, Span { start: 0, end: stay.size }, readings, ripples, tolerance)
-  if cooling is some(ramp) { paused.add_all(ramp.moving_in(stay)) }
-  overdue = first_overdue(target, planned, stay, tolerance, paused) else stay.size
-  end = last_before_cooling(target, readings[..overdue], ripples, tolerance)
-  proof stays_in_whole(Way.down.exit(target, tolerance), readings, overdue, end)
+  stay = readings[..departure(target, in_all, later[away..], cooling, readings, gauge) + 1]
+  var paused = climbs_back_to(target, Span { start: 0, end: stay.size }, readings, gauge)
+  if cooling is some(ramp) { paused.add_all(ramp.moving_in(stay, gauge)) }
+  overdue = first_overdue(target, planned, stay, gauge.tolerance, paused) else stay.size
+  end = last_before_cooling(target, readings[..overdue], gauge)
+  proof stays_in_whole(Way.down.exit(target, gauge.tolerance), readings, overdue, end)
   end
 }
 
@@ -138,38 +138,27 @@ spec fn Way.exit(self, target: Temperature, tolerance: Margin) -> Exit {
   Exit { target: target.units, way: if self == :up { 1 } else { -1 }, tolerance: tolerance.units }
 }
 
-fn last_before_cooling(
-  target: Temperature,
-  readings: [Reading],
-  ripples: Bool,
-  tolerance: Margin,
-) -> Size {
-  last_at_target(target, readings, ripples, tolerance, :down)
+fn last_before_cooling(target: Temperature, readings: [Reading], gauge: Gauge) -> Size {
+  last_at_target(target, readings, gauge, :down)
 }
 
 // The mirror of `arrival`: the last reading that's hot enough, and isn't already on its way from
 // the target. If there's none, this is 0, and the stay is empty.
-fn last_at_target(
-  target: Temperature,
-  readings: [Reading],
-  ripples: Bool,
-  tolerance: Margin,
-  way: Way,
-) -> Size {
-  spec exit = way.exit(target, tolerance)
+fn last_at_target(target: Temperature, readings: [Reading], gauge: Gauge, way: Way) -> Size {
+  spec exit = way.exit(target, gauge.tolerance)
 
   claim result == 0 or result < readings.size
   claim if in_order(readings) { is_staying(exit, readings, result) }
   claim if way == :down { stays_below(target.units, readings, result) }
 
   last_near = readings.find_last_where(
-    reading => way.gone(target, reading.temperature) <= tolerance
+    reading => way.gone(target, reading.temperature) <= gauge.tolerance
   ) else return 0
-  set_off = traced_back(target, readings, last_near + 1, tolerance, way)
-  settling = settling_time(readings, last_near, :ahead, ripples)
+  set_off = traced_back(target, readings, last_near + 1, gauge.tolerance, way)
+  settling = settling_time(readings, last_near, :ahead, gauge.ripples)
   for at, reading in reverse readings[..last_near + 1] {
     gone = way.gone(target, reading.temperature)
-    if reading.temperature < target - tolerance or gone > tolerance { continue }
+    if reading.temperature < target - gauge.tolerance or gone > gauge.tolerance { continue }
     if gone <= 0 or gets_no_nearer(readings, at, :behind, settling, now => way.gone(target, now)) {
       return at
     }
@@ -242,12 +231,14 @@ pub fn fitted_departure(
   next: Stage,
   readings: [Reading],
   left: Size,
-  tolerance: Margin,
+  gauge: Gauge,
 ) -> Size {
   require left < readings.size
   claim result <= left
+  claim gauge.ripples or result == left
 
-  last = readings[left].temperature
+  if not gauge.ripples { return left }
+  (last, tolerance) = (readings[left].temperature, gauge.tolerance)
   clear = readings[left..].find_where(reading => {
     has_arrived = next is :ramp(ramp)
       and ramp.distance_left(target) > tolerance

@@ -3,6 +3,7 @@
 import ./alignment { align }
 import ./arrivals { last_arrival }
 import ./edge_spec { marks_climbs_back }
+import ./gauge { Gauge }
 import ./kiln_log { Interval, KilnLog, highest_temperature }
 import ./lingering { earliest_turn, widest_span }
 import ./lingering_spec { takes_in_lingering }
@@ -458,8 +459,7 @@ fn is_stuck_at(peak: Temperature, final: Outcome, log: KilnLog, tolerances: Tole
     return false
   }
 
-  arrived =
-    last_arrival(ramp, log.readings[final.span.start..], log.ripples, tolerances.temperature)
+  arrived = last_arrival(ramp, log.readings[final.span.start..], Gauge.new(log, tolerances))
   last.time - arrived.time > tolerances.max_gap
 }
 

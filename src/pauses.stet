@@ -2,6 +2,7 @@
 import ./climbs_back { climbs_back_in }
 import ./cooling { Cooling }
 import ./edge_spec { marks_climbs_back }
+import ./gauge { Gauge }
 import ./kiln_log { Interval, KilnLog }
 import ./peaks { lone_pair }
 import ./schedule { Stage }
@@ -49,10 +50,10 @@ pub fn pauses_in(
     + (stages[at..].find_where(stage => stage is not :hold(_)) else panic("the last stage is off"))
   stay = Span { start: spans[ramp].end, end: spans[next].start }
   is_peak = stages[ramp].climb() is not none and stages[next].climb() is none
+  cooling = Cooling.last_in(stages[..at])
   Pauses {
-    climbing_back: climbs_back_in(at, stages, spans, log, tolerances.temperature),
-    moving: Cooling.last_in(stages[..at], log.ripples, tolerances)?.moving_in(stay.of(log.readings))
-      else Set(),
+    climbing_back: climbs_back_in(at, stages, spans, log, tolerances),
+    moving: cooling?.moving_in(stay.of(log.readings), Gauge.new(log, tolerances)) else Set(),
     lone_pair: if is_peak { lone_pair(hold.target, stay, log) } else { none },
   }
 }

@@ -7,14 +7,13 @@ spec fn marks_stay(
   start: Int,
   end: Int,
   readings: [Reading],
-  ripples: Bool,
-  tolerance: Margin,
+  gauge: Gauge,
 ) -> Bool {
   0 <= start and end <= readings.size and every at in start..end {
     if times.has(readings[at].time) {
-      follows_dip(target.units, readings, at, ripples, tolerance.units)
+      follows_dip(target.units, readings, at, gauge.ripples, gauge.tolerance.units)
     } else {
-      is_past_dips(target.units, readings, start, at, ripples, tolerance.units)
+      is_past_dips(target.units, readings, start, at, gauge.ripples, gauge.tolerance.units)
     }
   }
 }
@@ -25,10 +24,9 @@ spec fn stays_short(
   readings: [Reading],
   dip: Int,
   end: Int,
-  ripples: Bool,
-  tolerance: Margin,
+  gauge: Gauge,
 ) -> Bool {
   0 <= dip < end <= readings.size
-    and is_dip(target.units, readings[dip], tolerance.units)
-    and every at in dip..end { may_be_short(target.units, readings[at], ripples) }
+    and is_dip(target.units, readings[dip], gauge.tolerance.units)
+    and every at in dip..end { may_be_short(target.units, readings[at], gauge.ripples) }
 }
