@@ -10,6 +10,7 @@ import ./gauge { Gauge }
 import ./kiln_log { KilnLog, Reading, in_order }
 import ./schedule { Schedule, Stage }
 import ./span { Span }
+import ./stay { Stay }
 import ./tolerances { Tolerances }
 
 // Returns each stage's span. It's empty for a stage that the log doesn't show.
@@ -90,10 +91,11 @@ fn stage_end(
       }
 
       // With no hold to take it, an overshoot or a pause at the target is the ramp's.
-      arrived + departure(ramp.target, 0, later, none, readings[arrived..], gauge)
+      arrived + departure(Stay { target: ramp.target }, later, readings[arrived..], gauge)
     }
     :hold(hold) => {
-      left = departure(hold.target, hold.seconds, later, cooling, readings, gauge)
+      stay = Stay { target: hold.target, planned: hold.seconds, cooling }
+      left = departure(stay, later, readings, gauge)
       fitted_departure(hold.target, next, readings, left, gauge)
     }
     :off => readings.size - 1

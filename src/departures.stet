@@ -4,7 +4,6 @@ part proofs/departures
 
 import ./arrivals { arrival }
 import ./climbs_back { climbs_back_to }
-import ./cooling { Cooling }
 import ./dips { first_overdue, first_setback, last_return }
 import ./edge_spec { Exit, could_leave_at, ends_hold, is_staying, short_of, speeds_up, stays_below }
 import ./gauge { Gauge }
@@ -15,34 +14,29 @@ import ./ripple { ripple, sure_rise }
 import ./schedule { Ramp, Stage }
 import ./settling { gets_no_nearer, settling_time }
 import ./span { Span }
+import ./stay { Stay }
 import ./units { Degrees, Margin, Temperature }
 
-// Finds the last reading at which the kiln was still keeping `target`. An overshoot doesn't end the
-// stay, and nor does a dip that it came back from.
-pub fn departure(
-  target: Temperature,
-  planned: Int,
-  later: [Stage],
-  cooling: Cooling?,
-  readings: [Reading],
-  gauge: Gauge,
-) -> Size {
+// Finds the last reading at which the kiln was still keeping its target. An overshoot doesn't end
+// the stay, and nor does a dip that it came back from.
+pub fn departure(stay: Stay, later: [Stage], readings: [Reading], gauge: Gauge) -> Size {
   require readings.size > 0 and later.size > 0
   claim result < readings.size
   claim if in_order(readings) {
-    ends_hold(target.units, later[0], readings, result, gauge.tolerance.units)
+    ends_hold(stay.target.units, later[0], readings, result, gauge.tolerance.units)
   }
 
+  (target, tolerance) = (stay.target, gauge.tolerance)
   match later[0] {
     :off => last_before_cooling(target, readings, gauge)
-    :ramp(next) if next.distance_left(target) > gauge.tolerance => {
-      resumed = last_return(target, planned, later, readings, gauge.tolerance)
+    :ramp(next) if next.distance_left(target) > tolerance => {
+      resumed = last_return(target, stay.planned, later, readings, tolerance)
       next_end = arrival_since(resumed, target, next, later[1..], readings, gauge)
       reached = readings[next_end].temperature
-      if progress(next, target, reached) <= gauge.tolerance {
-        if next.distance_left(reached) <= gauge.tolerance {
+      if progress(next, target, reached) <= tolerance {
+        if next.distance_left(reached) <= tolerance {
           // It's on both targets.
-          return last_on_time(target, planned, later, cooling, readings, gauge)
+          return last_on_time(stay, later, readings, gauge)
         }
 
         // The ramp never got going.
@@ -54,27 +48,17 @@ pub fn departure(
       }
 
       both = readings[..next_end + 1]
-      way: Way = if next.is_rising() { :up } else { :down }
-      setback = if way == :up {
-        first_setback(target, planned, both, gauge.tolerance)
+      end = if next.is_rising() {
+        last_before_climb(stay, both, gauge)
       } else {
-        none
+        last_before_cooling(target, both, gauge)
       }
 
-      stay = both[..setback else both.size]
-      left = last_at_target(target, stay, gauge, way)
-      proof stays_in_whole(way.exit(target, gauge.tolerance), both, stay.size, left)
-      foot = if cooling is none { target } else { max(target, readings[0].temperature) }
-      end = if way == :up {
-        overshoot_end(target, foot, planned, both, left, gauge.tolerance)
-      } else {
-        left
-      }
-
-      proof stays_in_whole(way.exit(target, gauge.tolerance), readings, next_end + 1, end)
+      spec way: Way = if next.is_rising() { :up } else { :down }
+      proof stays_in_whole(way.exit(target, tolerance), readings, next_end + 1, end)
       end
     }
-    :ramp(_) | :hold(_) => last_on_time(target, planned, later, cooling, readings, gauge)
+    :ramp(_) | :hold(_) => last_on_time(stay, later, readings, gauge)
   }
 }
 
@@ -93,32 +77,27 @@ fn arrival_since(
 }
 
 // When the next stage is at much the same temperature, only the clock can tell the two apart.
-fn last_on_time(
-  target: Temperature,
-  planned: Int,
-  later: [Stage],
-  cooling: Cooling?,
-  readings: [Reading],
-  gauge: Gauge,
-) -> Size {
+fn last_on_time(stay: Stay, later: [Stage], readings: [Reading], gauge: Gauge) -> Size {
+  spec exit = Way.down.exit(stay.target, gauge.tolerance)
+
   claim result == 0 or result < readings.size
-  claim if in_order(readings) {
-    is_staying(Way.down.exit(target, gauge.tolerance), readings, result)
-  }
+  claim if in_order(readings) { is_staying(exit, readings, result) }
 
   // However early the kiln sets off for somewhere else, that ends them all.
+  (target, tolerance) = (stay.target, gauge.tolerance)
   away = 1
     + (later[1..].find_where(stage => {
-      stage is :off or (stage is :ramp(ramp) and ramp.distance_left(target) > gauge.tolerance)
+      stage is :off or (stage is :ramp(ramp) and ramp.distance_left(target) > tolerance)
     }) else panic("the last stage is off"))
 
-  in_all = planned + later[..away].sum(stage => if stage is :hold(hold) { hold.seconds } else { 0 })
-  stay = readings[..departure(target, in_all, later[away..], cooling, readings, gauge) + 1]
-  var paused = climbs_back_to(target, Span { start: 0, end: stay.size }, readings, gauge)
-  if cooling is some(ramp) { paused.add_all(ramp.moving_in(stay, gauge)) }
-  overdue = first_overdue(target, planned, stay, gauge.tolerance, paused) else stay.size
+  more = later[..away].sum(stage => if stage is :hold(hold) { hold.seconds } else { 0 })
+  together = Stay { ..stay, planned: stay.planned + more }
+  kept = readings[..departure(together, later[away..], readings, gauge) + 1]
+  var paused = climbs_back_to(target, Span { start: 0, end: kept.size }, readings, gauge)
+  if stay.cooling is some(ramp) { paused.add_all(ramp.moving_in(kept, gauge)) }
+  overdue = first_overdue(target, stay.planned, kept, tolerance, paused) else kept.size
   end = last_before_cooling(target, readings[..overdue], gauge)
-  proof stays_in_whole(Way.down.exit(target, gauge.tolerance), readings, overdue, end)
+  proof stays_in_whole(exit, readings, overdue, end)
   end
 }
 
@@ -136,6 +115,20 @@ fn Way.gone(self, target: Temperature, temperature: Temperature) -> Degrees {
 
 spec fn Way.exit(self, target: Temperature, tolerance: Margin) -> Exit {
   Exit { target: target.units, way: if self == :up { 1 } else { -1 }, tolerance: tolerance.units }
+}
+
+// `readings` cover the stay and the climb after it.
+fn last_before_climb(stay: Stay, readings: [Reading], gauge: Gauge) -> Size {
+  spec exit = Way.up.exit(stay.target, gauge.tolerance)
+
+  require readings.size > 0
+  claim result < readings.size
+  claim if in_order(readings) { is_staying(exit, readings, result) }
+
+  setback = first_setback(stay.target, stay.planned, readings, gauge.tolerance) else readings.size
+  left = last_at_target(stay.target, readings[..setback], gauge, :up)
+  proof stays_in_whole(exit, readings, setback, left)
+  overshoot_end(stay, readings, left, gauge.tolerance)
 }
 
 fn last_before_cooling(target: Temperature, readings: [Reading], gauge: Gauge) -> Size {

@@ -2,31 +2,24 @@
 import ./edge_spec { Exit, is_staying }
 import ./kiln_log { Reading, in_order }
 import ./settling { gets_no_nearer, settling_seconds }
-import ./units { Margin, Temperature }
+import ./stay { Stay }
+import ./units { Margin }
 
-// `readings` cover a stay and the climb after it, and the kiln rose from `target` for good at
+// `readings` cover a stay and the climb after it, and the kiln rose from its target for good at
 // `left`. That was an overshoot if it stopped rising in the first half of the stay, and the climb
-// then begins where it set off again. Otherwise this returns `left`. The climb is
-// measured from `foot`, which is above the target if the kiln cooled no further than that.
-pub fn overshoot_end(
-  target: Temperature,
-  foot: Temperature,
-  planned: Int,
-  readings: [Reading],
-  left: Size,
-  tolerance: Margin,
-) -> Size {
-  spec up = Exit { target: target.units, way: 1, tolerance: tolerance.units }
+// then begins where it set off again. Otherwise this returns `left`.
+pub fn overshoot_end(stay: Stay, readings: [Reading], left: Size, tolerance: Margin) -> Size {
+  spec up = Exit { target: stay.target.units, way: 1, tolerance: tolerance.units }
 
   require left < readings.size
   claim result < readings.size
   claim if in_order(readings) { result == left or is_staying(up, readings, result) }
 
-  began = readings[0].time
+  (target, planned, began) = (stay.target, stay.planned, readings[0].time)
   if readings[left].time - began >= planned { return left }
 
   // A pause that's nearer the climb's end than its start is the climb's.
-  ceiling = (foot + readings[readings.size - 1].temperature).div(2, :down)
+  ceiling = (stay.level(readings[0]) + readings[readings.size - 1].temperature).div(2, :down)
   var end = left, halfway = left
   var crest = readings[left].temperature  // The hottest up to `halfway`.
   var hottest = crest, coolest_since = crest
