@@ -1,33 +1,24 @@
 // A whole firing: how each stage went, the heat that was recorded, and what the log can't show.
 // All of its heat is that of one shelf. Its stages go by the log as it is.
 import ./alignment { align }
-import ./arrivals { last_arrival }
 import ./edge_spec { marks_climbs_back }
-import ./gauge { Gauge }
 import ./kiln_log { Interval, KilnLog, highest_temperature }
-import ./lingering { earliest_turn, widest_span }
+import ./lingering { widest_span }
 import ./lingering_spec { takes_in_lingering }
 import ./losses { losses_for }
 import ./maturity { Heat, HeatBounds, MaturityTable }
 import ./measures {
-  HoldTime, clocked_seconds, heat_shown_in, hold_time, is_cut_off, recorded_heat, recorded_heat_in,
+  HoldTime, heat_shown_in, hold_time, is_cut_off, recorded_heat, recorded_heat_in,
 }
 import ./outcome { Outcome }
 import ./pauses { pauses_in }
-import ./schedule { Hold, Ramp, Schedule }
+import ./schedule { Schedule }
 import ./shelf { Shelf, at_thermocouple }
-import ./span { Span }
 import ./tail { Tail, tail_of }
 import ./tolerances { Tolerances }
-import ./units { Degrees, Offset, ShelfTemperature, Temperature, max_offset }
+import ./units { Offset, ShelfTemperature, Temperature, max_offset }
+import ./unknowns { Unknown, above_table, unknowns_in }
 import ./witness { Fit }
-
-// Something that puts no upper bound on the heat. A gap has its index in the log's intervals.
-pub type Unknown =
-  | gap_near_peak(interval: Size)
-  | starts_near_peak
-  | ends_near_peak
-  | above_table(top: Temperature)
 
 pub type Firing {
   pub readonly schedule: Schedule,
@@ -205,13 +196,8 @@ fn firing_on(
   tail = tail_of(outcomes, log, rates, tolerances, shelf.offset)
   tail_heat = tail.shares.sum()
   peak = highest_temperature(log.readings)
-
-  near_peak = min(peak, lowest_peak(outcomes, schedule.peak, tolerances)) - tolerances.near_peak
-  var unknowns = gaps_reaching(near_peak, log, tolerances)
-    + open_ends(near_peak, schedule.peak, outcomes, log, tolerances)
-  if peak + shelf.offset > rates.top().temperature {
-    unknowns.push(:above_table(rates.top().temperature))
-  }
+  unknowns = unknowns_in(outcomes, log, peak, schedule.peak, tolerances)
+    + above_table(peak + shelf.offset, rates)
 
   Firing {
     schedule,
@@ -369,125 +355,4 @@ pub fn most_heat_in_gaps(
   }
 
   total
-}
-
-// If a climb to the planned peak seems to have stopped short, a gap may have hidden the rest of it.
-// So the place where it stopped counts as a peak too.
-fn lowest_peak(outcomes: [Outcome], planned: Temperature, tolerances: Tolerances) -> Temperature {
-  claim result <= planned
-
-  var lowest = planned
-  for outcome in outcomes {
-    if outcome.stage is :ramp(ramp) and ramp.target == planned {
-      lowest = min(lowest, outcome.last.temperature)
-    }
-  }
-
-  min(lowest, doubtful_valley(outcomes, planned, tolerances) else lowest)
-}
-
-// A program may come near its peak, cool and climb again. If any of those climbs seems to have
-// stopped short, a gap may have hidden a whole one, and the next been taken for it. Such a gap
-// reaches the valley between them, so this returns the lowest, which counts as a peak too.
-fn doubtful_valley(
-  outcomes: [Outcome],
-  planned: Temperature,
-  tolerances: Tolerances,
-) -> Temperature? {
-  near_peak = planned - tolerances.near_peak
-  top = outcomes.find_where(
-    outcome => outcome.stage.target() is some(target) and target >= near_peak
-  ) else panic("the peak is some stage's target")
-  is_in_doubt = outcomes[top..].any(outcome => {
-    Ramp { target, .. } = outcome.stage.climb() else return false
-    reached = outcome.last.temperature
-    reached < target - tolerances.temperature or reached < near_peak <= target
-  })
-
-  if not is_in_doubt { return none }
-  outcomes[top + 1..].filter_map(outcome => outcome.stage.climb()?.origin).min()
-}
-
-fn gaps_reaching(floor: Degrees, log: KilnLog, tolerances: Tolerances) -> List<Unknown> {
-  claim (result.size > 0) == log.intervals.any(
-    interval => interval.is_gap(tolerances.max_gap) and interval.hottest() >= floor
-  )
-  claim every unknown in result {
-    unknown is :gap_near_peak(at)
-      and log.intervals.get(at) is some(gap)
-      and gap.is_gap(tolerances.max_gap)
-  }
-
-  var gaps = List<Unknown>()
-  for at, interval in log.intervals {
-    if interval.is_gap(tolerances.max_gap) and interval.hottest() >= floor {
-      gaps.push(:gap_near_peak(at))
-    }
-  }
-
-  gaps
-}
-
-// The time before a log, or after it, is a gap with only one end. A logger may stop with the
-// program, but one that runs on and reads nothing has failed.
-fn open_ends(
-  floor: Degrees,
-  peak: Temperature,
-  outcomes: [Outcome],
-  log: KilnLog,
-  tolerances: Tolerances,
-) -> List<Unknown> {
-  var found = List<Unknown>()
-  if outcomes[0].first.temperature >= floor { found.push(:starts_near_peak) }
-  last = outcomes[outcomes.size - 1].last.temperature
-  is_whole = log.unread_tail <= tolerances.max_gap
-    and is_finished(outcomes[..outcomes.size - 1], last, log, tolerances)
-  if (last >= floor and not is_whole)
-      or is_stuck_at(peak, outcomes[outcomes.size - 2], log, tolerances) {
-    found.push(:ends_near_peak)
-  }
-
-  found
-}
-
-// Whether the program's final stage is a ramp to its peak, and the kiln is still there at the log's
-// end, for longer than a gap after it arrived.
-fn is_stuck_at(peak: Temperature, final: Outcome, log: KilnLog, tolerances: Tolerances) -> Bool {
-  :ramp(ramp) = final.stage else return false
-  last = log.readings[log.readings.size - 1]
-  if ramp.target != peak or (last.temperature - peak).abs() > tolerances.temperature {
-    return false
-  }
-
-  arrived = last_arrival(ramp, log.readings[final.span.start..], Gauge.new(log, tolerances))
-  last.time - arrived.time > tolerances.max_gap
-}
-
-// Whether the program reached every target, ended its last hold on time, and didn't go on heating.
-fn is_finished(
-  programmed: [Outcome],
-  last: Temperature,
-  log: KilnLog,
-  tolerances: Tolerances,
-) -> Bool {
-  if programmed.any(outcome => outcome.deviations.has(:fell_short)) { return false }
-  final = programmed[programmed.size - 1]
-  if final.deviations.has(:not_seen) { return false }
-  if final.stage is :hold(hold) and not ends_on_time(hold, programmed, log, tolerances) {
-    return false
-  }
-
-  target = final.stage.target() else panic("only the last stage is off")
-  last <= target + tolerances.temperature
-}
-
-// Whether the program's last hold was neither short nor long, however early its turn may have come.
-fn ends_on_time(hold: Hold, programmed: [Outcome], log: KilnLog, tolerances: Tolerances) -> Bool {
-  (stages, spans) =
-    (programmed.map(outcome => outcome.stage), programmed.map(outcome => outcome.span))
-  at = programmed.size - 1
-  start = earliest_turn(hold, at, stages, spans, log.readings, tolerances)
-  clocked_seconds(hold, spans[at], log, tolerances) >= tolerances.shortest(hold.seconds)
-    and clocked_seconds(hold, Span { ..spans[at], start }, log, tolerances)
-      <= tolerances.longest(hold.seconds)
 }
