@@ -7,9 +7,7 @@ import ./lingering { widest_span }
 import ./lingering_spec { takes_in_lingering }
 import ./losses { losses_for }
 import ./maturity { Heat, HeatBounds, MaturityTable }
-import ./measures {
-  HoldTime, heat_shown_in, hold_time, is_cut_off, recorded_heat, recorded_heat_in,
-}
+import ./measures { HoldTime, heat_shown_in, hold_time, is_cut_off, recorded_heat }
 import ./outcome { Outcome }
 import ./pauses { pauses_in }
 import ./schedule { Schedule }
@@ -34,9 +32,6 @@ pub type Firing {
   pub readonly peak: Temperature,        // The highest reading.
   pub readonly unknowns: List<Unknown>,
 }
-  claim @heat == @log.intervals.sum(
-    interval => recorded_heat_in(interval, @rates, @tolerances.max_gap, @shelf.offset)
-  )
   claim @heat == @log.intervals.sum(
     interval => heat_shown_in(interval, @rates, @tolerances.max_gap, @shelf.offset)
   )
@@ -275,7 +270,7 @@ fn outcomes_of(
   claim result.map(outcome => outcome.stage) == schedule.stages
   claim result.map(outcome => outcome.span) == align(schedule, log, tolerances)
   claim result.sum(outcome => outcome.heat)
-    == log.intervals.sum(interval => recorded_heat_in(interval, rates, tolerances.max_gap, offset))
+    == log.intervals.sum(interval => heat_shown_in(interval, rates, tolerances.max_gap, offset))
   claim every at, outcome in result {
     takes_in_lingering(
       outcome.widest,
@@ -302,7 +297,7 @@ fn outcomes_of(
   for at, span in spans {
     invariant outcomes.sum(outcome => outcome.heat)
       == log.intervals[..if at == 0 { 0 } else { spans[at - 1].end }].sum(
-        interval => recorded_heat_in(interval, rates, tolerances.max_gap, offset)
+        interval => heat_shown_in(interval, rates, tolerances.max_gap, offset)
       )
     invariant every done, outcome in outcomes {
       takes_in_lingering(

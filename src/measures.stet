@@ -21,7 +21,6 @@ pub fn recorded_heat(
   max_gap: Seconds,
   offset: Offset = 0,
 ) -> Heat {
-  claim result == intervals.sum(interval => recorded_heat_in(interval, rates, max_gap, offset))
   claim result == intervals.sum(interval => heat_shown_in(interval, rates, max_gap, offset))
 
   var total: Heat = 0
@@ -42,7 +41,7 @@ pub spec fn heat_shown_in(
   if length > max_gap { 0 } else { rates.mean_for(min(a, b), max(a, b)) * length }
 }
 
-pub fn recorded_heat_in(
+fn recorded_heat_in(
   interval: Interval,
   rates: MaturityTable,
   max_gap: Seconds,
