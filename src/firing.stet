@@ -1,15 +1,11 @@
 // A whole firing: how each stage went, the heat that was recorded, and what the log can't show.
 // All of its heat is that of one shelf. Its stages go by the log as it is.
 import ./alignment { align }
-import ./edge_spec { marks_climbs_back }
+import ./held { is_held_in }
 import ./kiln_log { Interval, KilnLog, highest_temperature }
-import ./lingering { widest_span }
-import ./lingering_spec { takes_in_lingering }
-import ./losses { losses_for }
 import ./maturity { Heat, HeatBounds, MaturityTable }
-import ./measures { HoldTime, heat_shown_in, hold_time, is_cut_off, recorded_heat }
+import ./measures { HoldTime, heat_shown_in, recorded_heat }
 import ./outcome { Outcome }
-import ./pauses { pauses_in }
 import ./schedule { Schedule }
 import ./shelf { Shelf, at_thermocouple }
 import ./tail { Tail, tail_of }
@@ -38,22 +34,13 @@ pub type Firing {
   claim @outcomes.map(outcome => outcome.stage) == @schedule.stages
   claim @outcomes.map(outcome => outcome.span) == align(@schedule, @log, @tolerances)
   claim every at, outcome in @outcomes {
-    takes_in_lingering(
-      outcome.widest,
+    is_held_in(
+      outcome.held,
       at,
       @schedule.stages,
       @outcomes.map(other => other.span),
       @log,
-      @tolerances.temperature.units,
-    )
-  }
-  claim every outcome in @outcomes {
-    outcome.cut_off == is_cut_off(outcome.span, @log.readings, @tolerances.temperature)
-  }
-  claim every outcome in @outcomes {
-    marks_climbs_back(
-      outcome.pauses.climbing_back, outcome.stage, outcome.span, @log,
-      @tolerances.temperature.units,
+      @tolerances,
     )
   }
   claim @tail_heat == @tail.shares.sum() and @tail_heat >= 0
@@ -154,13 +141,7 @@ fn are_rated_alike(drawn: Firing, with_gaps: Firing) -> Bool {
 }
 
 fn hold_times(firing: Firing) -> List<HoldTime> {
-  firing.outcomes.filter_map(outcome => {
-    :hold(hold) = outcome.stage else return none
-    hold_time(
-      hold, outcome.span, outcome.widest, outcome.cut_off, outcome.pauses, outcome.losses,
-      firing.log, firing.tolerances,
-    )
-  })
+  firing.outcomes.filter_map(outcome => outcome.held?.time)
 }
 
 fn most_gap_heat(firing: Firing) -> Heat {
@@ -272,58 +253,21 @@ fn outcomes_of(
   claim result.sum(outcome => outcome.heat)
     == log.intervals.sum(interval => heat_shown_in(interval, rates, tolerances.max_gap, offset))
   claim every at, outcome in result {
-    takes_in_lingering(
-      outcome.widest,
-      at,
-      schedule.stages,
-      result.map(other => other.span),
-      log,
-      tolerances.temperature.units,
-    )
-  }
-
-  claim every outcome in result {
-    outcome.cut_off == is_cut_off(outcome.span, log.readings, tolerances.temperature)
-  }
-
-  claim every outcome in result {
-    marks_climbs_back(
-      outcome.pauses.climbing_back, outcome.stage, outcome.span, log, tolerances.temperature.units,
-    )
+    is_held_in(outcome.held, at, schedule.stages, result.map(other => other.span), log, tolerances)
   }
 
   spans = align(schedule, log, tolerances)
   var outcomes = List<Outcome>()
-  for at, span in spans {
+  for at in 0..spans.size {
     invariant outcomes.sum(outcome => outcome.heat)
       == log.intervals[..if at == 0 { 0 } else { spans[at - 1].end }].sum(
         interval => heat_shown_in(interval, rates, tolerances.max_gap, offset)
       )
     invariant every done, outcome in outcomes {
-      takes_in_lingering(
-        outcome.widest, done, schedule.stages, spans, log, tolerances.temperature.units,
-      )
+      is_held_in(outcome.held, done, schedule.stages, spans, log, tolerances)
     }
 
-    widest = widest_span(at, schedule.stages, spans, log, tolerances)
-    cut_off = is_cut_off(span, log.readings, tolerances.temperature)
-    pauses = pauses_in(at, schedule.stages, spans, log, tolerances)
-    is_before_hold = schedule.stages.get(at + 1) is some(:hold(_)) and spans[at + 1].end > span.end
-    outcomes.push(
-      Outcome.new(
-        schedule.stages[at],
-        span,
-        widest,
-        cut_off,
-        pauses,
-        losses_for(at, schedule.stages, spans, log, tolerances),
-        log,
-        rates,
-        tolerances,
-        offset,
-        is_before_hold,
-      )
-    )
+    outcomes.push(Outcome.new(at, schedule.stages, spans, log, rates, tolerances, offset))
   }
 
   outcomes

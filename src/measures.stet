@@ -69,29 +69,25 @@ pub fn is_cut_off_at_end(span: Span, readings: [Reading], tolerance: Margin) -> 
   readings[span.end..].all(reading => (reading.temperature - last).abs() <= tolerance)
 }
 
-// `span` is the hold's stage, and `widest` adds the time that the kiln lingered beside it. A hold
-// that's cut off by an end of the log may have run as planned.
+// What the log shows of a hold.
+pub data HoldEvidence {
+  span: Span,                  // Its stage.
+  widest: Span,                // With the time that the kiln lingered beside it.
+  cut_off: Bool = false,       // Whether it may have begun before the log, or ended after it.
+  pauses: Pauses = Pauses {},  // The time that doesn't confirm it.
+  losses: List<Loss> = [],     // The lost readings that may have hidden it.
+}
+
+// A hold that's cut off by an end of the log may have run as planned.
 pub fn hold_time(
   hold: Hold,
-  span: Span,
-  widest: Span,
-  cut_off: Bool,
-  pauses: Pauses,
-  losses: [Loss],
+  evidence: HoldEvidence,
   log: KilnLog,
   tolerances: Tolerances,
 ) -> HoldTime {
-  claim result.at_least
-    == seconds_held(hold, log.intervals[span.start..span.end], pauses, tolerances)
-  claim result.at_least <= result.at_most
-  claim result.at_most - spare_seconds(losses)
-      <= seconds_possible(hold, log.intervals, log.ripples, tolerances)
-    or result.at_most - spare_seconds(losses)
-      <= seconds_possible(hold, log.unmended, log.ripples, tolerances)
-    or (cut_off and result.at_most == hold.seconds)
-  claim if cut_off { result.at_most >= hold.seconds }
-  claim is_under(result.at_most + 1, hold, span, widest, log, tolerances)
+  claim bounds_hold(result, hold, evidence, log, tolerances)
 
+  HoldEvidence { span, widest, cut_off, pauses, losses } = evidence
   blurred = with_blurred_ends(span, hold, log, tolerances)
   (start, end) = (min(widest.start, blurred.start), max(widest.end, blurred.end))
   with_neighbors = log.intervals[max(start - 1, 0)..min(end + 1, log.intervals.size)]
@@ -145,7 +141,7 @@ fn may_be_held(interval: Interval, floor: Degrees, tolerances: Tolerances) -> Bo
   interval.is_gap(tolerances.max_gap) or interval.hottest() >= floor
 }
 
-pub fn confirmed_seconds(
+fn confirmed_seconds(
   hold: Hold,
   span: Span,
   pauses: Pauses,
@@ -222,6 +218,27 @@ pub fn is_on_target(reading: Reading, hold: Hold, tolerances: Tolerances) -> Boo
 fn wobbles(readings: [Reading]) -> Bool {
   temperatures = readings.map(reading => reading.temperature.units)
   not temperatures.is_sorted() and not temperatures.reversed().is_sorted()
+}
+
+// Whether `time` runs from just what the evidence confirms to no less than the hold may have had,
+// and no more than the whole log has room for.
+pub spec fn bounds_hold(
+  time: HoldTime,
+  hold: Hold,
+  evidence: HoldEvidence,
+  log: KilnLog,
+  tolerances: Tolerances,
+) -> Bool {
+  HoldEvidence { span, widest, cut_off, pauses, losses } = evidence
+  logged = time.at_most - spare_seconds(losses)
+  span.end <= log.intervals.size
+    and time.at_least == seconds_held(hold, log.intervals[span.start..span.end], pauses, tolerances)
+    and time.at_least <= time.at_most
+    and (logged <= seconds_possible(hold, log.intervals, log.ripples, tolerances)
+      or logged <= seconds_possible(hold, log.unmended, log.ripples, tolerances)
+      or (cut_off and time.at_most == hold.seconds))
+    and (not cut_off or time.at_most >= hold.seconds)
+    and is_under(time.at_most + 1, hold, span, widest, log, tolerances)
 }
 
 // Whether a reading is within tolerance of the hold, or overshoots it by no more than is allowed.

@@ -5,16 +5,8 @@ const top = Hold { name: "top", target: 1200, seconds: 1200 }
 
 fn minutes_held(points: [(Int, Int)], start: Size, end: Size) -> (Int, Int) {
   span = Span { start, end }
-  time = hold_time(
-    top,
-    span,
-    span,
-    false,
-    Pauses {},
-    [],
-    KilnLog.new(readings_at(points)),
-    Tolerances {},
-  )
+  log = KilnLog.new(readings_at(points))
+  time = hold_time(top, HoldEvidence { span, widest: span }, log, Tolerances {})
   (time.at_least / 60, time.at_most / 60)
 }
 

@@ -1,9 +1,8 @@
 // How one stage went, set beside its plan.
+import ./held { Held, held_in, is_held_in }
 import ./kiln_log { KilnLog, Reading }
-import ./losses { Loss }
 import ./maturity { Heat, MaturityTable }
-import ./measures { clocked_seconds, hold_time, recorded_heat }
-import ./pauses { Pauses }
+import ./measures { clocked_seconds, recorded_heat }
 import ./schedule { Hold, Ramp, Stage }
 import ./span { Span }
 import ./tolerances { Tolerances }
@@ -27,10 +26,7 @@ pub data Plan { seconds: Seconds, heat: Heat }
 pub data Outcome {
   stage: Stage,
   span: Span,
-  widest: Span,        // With the time that the kiln lingered beside it, if it's a hold.
-  cut_off: Bool,       // Whether it may have begun before the log, or ended after it.
-  pauses: Pauses,      // The time that doesn't confirm it, if it's a hold.
-  losses: List<Loss>,  // The lost readings that may have hidden it, if it's a hold.
+  held: Held?,  // none if it isn't a hold.
   first: Reading,
   last: Reading,
   heat: Heat,                   // Only what was recorded.
@@ -38,40 +34,40 @@ pub data Outcome {
   deviations: List<Deviation>,  // Empty if it went as planned.
 }
 
-// `is_before_hold` is whether the log shows a hold right after this stage.
+// The stage `at`, on a shelf with this offset.
 pub fn Outcome.new(
-  stage: Stage,
-  span: Span,
-  widest: Span,
-  cut_off: Bool,
-  pauses: Pauses,
-  losses: [Loss],
+  at: Size,
+  stages: [Stage],
+  spans: [Span],
   log: KilnLog,
   rates: MaturityTable,
   tolerances: Tolerances,
   offset: Offset,
-  is_before_hold: Bool = false,
 ) -> Outcome {
-  claim result.stage == stage and result.span == span and result.widest == widest
-  claim result.cut_off == cut_off and result.pauses == pauses
-  claim result.heat
-    == recorded_heat(log.intervals[span.start..span.end], rates, tolerances.max_gap, offset)
+  require at < stages.size and at < spans.size and spans[at].end < log.readings.size
+  require every earlier in 0..at { spans[earlier].end <= spans[at].start }
+  claim result.stage == stages[at] and result.span == spans[at]
+  claim is_held_in(result.held, at, stages, spans, log, tolerances)
+  claim result.heat == recorded_heat(
+    log.intervals[spans[at].start..spans[at].end],
+    rates,
+    tolerances.max_gap,
+    offset,
+  )
 
+  (stage, span) = (stages[at], spans[at])
+  held = held_in(at, stages, spans, log, tolerances)
+  deviations = deviations_in(at, stages, spans, held, log, tolerances)
   first = log.readings[span.start]
   Outcome {
     stage,
     span,
-    widest,
-    cut_off,
-    pauses,
-    losses,
+    held,
     first,
     last: log.readings[span.end],
     heat: recorded_heat(log.intervals[span.start..span.end], rates, tolerances.max_gap, offset),
     plan: plan_for(stage, first.temperature, rates, offset),
-    deviations: deviations_in(
-      stage, span, widest, cut_off, pauses, losses, is_before_hold, log, tolerances,
-    ),
+    deviations,
   }
 }
 
@@ -98,21 +94,19 @@ fn planned_seconds(ramp: Ramp, start: Temperature) -> Seconds? {
 }
 
 fn deviations_in(
-  stage: Stage,
-  span: Span,
-  widest: Span,
-  cut_off: Bool,
-  pauses: Pauses,
-  losses: [Loss],
-  is_before_hold: Bool,
+  at: Size,
+  stages: [Stage],
+  spans: [Span],
+  held: Held?,
   log: KilnLog,
   tolerances: Tolerances,
 ) -> List<Deviation> {
-  if span.start == span.end { return [:not_seen] }
-  var found: List<Deviation> = match stage {
-    :ramp(ramp) => ramp_deviations(ramp, span.of(log.readings), is_before_hold, tolerances)
-    :hold(hold) => hold_deviations(hold, span, widest, cut_off, pauses, losses, log, tolerances)
-    :off => []
+  span = spans[at]
+  if span.is_empty() { return [:not_seen] }
+  var found: List<Deviation> = if stages[at] is :ramp(ramp) {
+    ramp_deviations(ramp, span.of(log.readings), shown_stage(at + 1, stages, spans), tolerances)
+  } else {
+    held.map(hold => hold_deviations(hold, log, tolerances)) else []
   }
 
   intervals = log.intervals[span.start..span.end]
@@ -120,17 +114,23 @@ fn deviations_in(
   found
 }
 
+// Returns none if the log doesn't show that stage.
+fn shown_stage(at: Size, stages: [Stage], spans: [Span]) -> Stage? {
+  if (try spans.get(at)).is_empty() { none } else { stages[at] }
+}
+
+// `next` is the stage after the ramp, if the log shows it.
 fn ramp_deviations(
   ramp: Ramp,
   readings: [Reading],
-  is_before_hold: Bool,
+  next: Stage?,
   tolerances: Tolerances,
 ) -> List<Deviation> {
   var found = List<Deviation>()
   distances = readings.map(reading => ramp.distance_left(reading.temperature))
 
   // A cooling ramp has done its job if its hold was kept a little high.
-  is_held_high = is_before_hold
+  is_held_high = next is some(:hold(_))
     and not ramp.is_rising()
     and distances[distances.size - 1] <= tolerances.max_overshoot
   is_reached = is_held_high or distances.any(left => left <= tolerances.temperature)
@@ -146,19 +146,10 @@ fn ramp_deviations(
   found
 }
 
-fn hold_deviations(
-  hold: Hold,
-  span: Span,
-  widest: Span,
-  cut_off: Bool,
-  pauses: Pauses,
-  losses: [Loss],
-  log: KilnLog,
-  tolerances: Tolerances,
-) -> List<Deviation> {
+fn hold_deviations(held: Held, log: KilnLog, tolerances: Tolerances) -> List<Deviation> {
+  (hold, span) = (held.hold, held.evidence.span)
   var found = List<Deviation>()
-  time = hold_time(hold, span, widest, cut_off, pauses, losses, log, tolerances)
-  match time.against(tolerances.shortest(hold.seconds)) {
+  match held.time.against(tolerances.shortest(hold.seconds)) {
     :served => if clocked_seconds(hold, span, log, tolerances) > tolerances.longest(hold.seconds) {
       found.push(:ran_long)
     }

@@ -1,17 +1,33 @@
 import ./helpers { log_through, readings_at, stoneware }
 import ./maturity { heat_of }
+import ./measures { HoldEvidence, hold_time }
 
 const climb = Stage.ramp(Ramp { name: "top", origin: 1000, target: 1200, speed: 120 })
 const drop = Stage.ramp(Ramp { name: "drop", origin: 1200, target: 1000, speed: none })
 const soak = Stage.hold(Hold { name: "top", target: 1200, seconds: 1200 })
 
+// The stage has all of the log, in a program that begins with a climb.
 fn outcome_of(stage: Stage, log: KilnLog) -> Outcome {
+  end = log.intervals.size
+  spans = [Span { start: 0, end: 0 }, Span { start: 0, end }, Span { start: end, end }]
+  Outcome.new(1, [climb, stage, Stage.off], spans, log, stoneware(), Tolerances {}, 0)
+}
+
+// The stage has all of the log, and a hold is known to have had no other time.
+fn deviations_of(stage: Stage, log: KilnLog) -> List<Deviation> {
   span = Span { start: 0, end: log.intervals.size }
-  Outcome.new(stage, span, span, false, Pauses {}, [], log, stoneware(), Tolerances {}, 0)
+  evidence = HoldEvidence { span, widest: span }
+  held: Held? = if stage is :hold(hold) {
+    Held { hold, evidence, time: hold_time(hold, evidence, log, Tolerances {}) }
+  } else {
+    none
+  }
+
+  deviations_in(0, [stage], [span], held, log, Tolerances {})
 }
 
 fn remarks(stage: Stage, points: [(Int, Int)]) -> Text {
-  outcome_of(stage, log_through(points)).deviations.map(deviation => deviation.words).join(", ")
+  deviations_of(stage, log_through(points)).map(deviation => deviation.words).join(", ")
 }
 
 test "a stage's plan has its length and its heat, unless it runs at full speed" {
@@ -44,5 +60,5 @@ test "a hold is judged by its time and its steadiness" {
 
 test "a hold that's all gap may be short" {
   log = KilnLog.new(readings_at([(0, 1200), (20, 1200)]))
-  expect outcome_of(soak, log).deviations == [:maybe_short, :has_gap]
+  expect deviations_of(soak, log) == [:maybe_short, :has_gap]
 }

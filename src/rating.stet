@@ -1,8 +1,9 @@
 // Rates a piece. The rules that a potter relies on are the claims on `rate`.
 import ./cones { Chart }
 import ./firing { Firing, has_gap_near }
+import ./held { Held }
 import ./measures {
-  HoldResult, HoldTime, clocked_seconds, hold_time, is_far_above, is_hot_enough, is_under,
+  HoldEvidence, HoldResult, HoldTime, clocked_seconds, is_far_above, is_hot_enough, is_under,
   seconds_held, seconds_possible, spare_seconds,
 }
 import ./outcome { Outcome }
@@ -157,32 +158,32 @@ pub spec fn has_hotter_witness(firing: Firing) -> Bool {
 pub spec fn got_every_hold(firing: Firing, piece: Piece) -> Bool {
   every outcome in firing.outcomes {
     if outcome.stage is :hold(hold) {
-      seconds_held(
-        hold,
-        firing.log.intervals[outcome.span.start..outcome.span.end],
-        outcome.pauses,
-        firing.tolerances,
-      ) >= piece.seconds_needed(hold, firing.schedule, firing.tolerances)
+      outcome.held is some(held)
+        and seconds_held(
+          hold,
+          firing.log.intervals[outcome.span.start..outcome.span.end],
+          held.evidence.pauses,
+          firing.tolerances,
+        ) >= piece.seconds_needed(hold, firing.schedule, firing.tolerances)
     }
   }
 }
 
 // Whether an end of the log cuts off this hold, and the piece needs no more of it than was planned.
-pub spec fn may_be_unlogged(firing: Firing, piece: Piece, outcome: Outcome) -> Bool {
-  outcome.cut_off
-    and outcome.stage is :hold(hold)
-    and piece.seconds_needed(hold, firing.schedule, firing.tolerances) <= hold.seconds
+pub spec fn may_be_unlogged(firing: Firing, piece: Piece, held: Held) -> Bool {
+  held.evidence.cut_off
+    and piece.seconds_needed(held.hold, firing.schedule, firing.tolerances) <= held.hold.seconds
 }
 
 pub spec fn rules_out_a_hold(firing: Firing, piece: Piece) -> Bool {
   any outcome in firing.outcomes {
-    outcome.stage is :hold(hold)
-      and not may_be_unlogged(firing, piece, outcome)
+    outcome.held is some(held)
+      and not may_be_unlogged(firing, piece, held)
       and is_under(
-        piece.seconds_needed(hold, firing.schedule, firing.tolerances),
-        hold,
+        piece.seconds_needed(held.hold, firing.schedule, firing.tolerances),
+        held.hold,
         outcome.span,
-        outcome.widest,
+        held.evidence.widest,
         firing.log,
         firing.tolerances,
       )
@@ -193,14 +194,14 @@ pub spec fn rules_out_a_hold(firing: Firing, piece: Piece) -> Bool {
 // with or without its false readings, and with all the spare time where readings were lost.
 pub spec fn has_no_time_for_a_hold(firing: Firing, piece: Piece) -> Bool {
   any outcome in firing.outcomes {
-    outcome.stage is :hold(hold)
-      and not may_be_unlogged(firing, piece, outcome)
-      and seconds_possible(hold, firing.log.intervals, firing.log.ripples, firing.tolerances)
-          + spare_seconds(outcome.losses)
-        < piece.seconds_needed(hold, firing.schedule, firing.tolerances)
-      and seconds_possible(hold, firing.log.unmended, firing.log.ripples, firing.tolerances)
-          + spare_seconds(outcome.losses)
-        < piece.seconds_needed(hold, firing.schedule, firing.tolerances)
+    outcome.held is some(held)
+      and not may_be_unlogged(firing, piece, held)
+      and seconds_possible(held.hold, firing.log.intervals, firing.log.ripples, firing.tolerances)
+          + spare_seconds(held.evidence.losses)
+        < piece.seconds_needed(held.hold, firing.schedule, firing.tolerances)
+      and seconds_possible(held.hold, firing.log.unmended, firing.log.ripples, firing.tolerances)
+          + spare_seconds(held.evidence.losses)
+        < piece.seconds_needed(held.hold, firing.schedule, firing.tolerances)
   }
 }
 
@@ -235,15 +236,11 @@ pub data HoldCheck { time: HoldTime, needed: Seconds, result: HoldResult, doubts
 
 // Returns none for a stage that isn't a hold.
 pub fn check_hold(firing: Firing, piece: Piece, outcome: Outcome) -> HoldCheck? {
-  :hold(hold) = outcome.stage else return none
-  time = hold_time(
-    hold, outcome.span, outcome.widest, outcome.cut_off, outcome.pauses, outcome.losses, firing.log,
-    firing.tolerances,
-  )
+  Held { hold, evidence, time } = try outcome.held
   needed = piece.seconds_needed(hold, firing.schedule, firing.tolerances)
   result = time.against(needed)
   doubts: List<Doubt> = if result == :unconfirmed {
-    doubts_about(hold, needed, outcome, firing)
+    doubts_about(hold, needed, evidence, firing)
   } else {
     []
   }
@@ -251,14 +248,19 @@ pub fn check_hold(firing: Firing, piece: Piece, outcome: Outcome) -> HoldCheck? 
   HoldCheck { time, needed, result, doubts }
 }
 
-fn doubts_about(hold: Hold, needed: Seconds, outcome: Outcome, firing: Firing) -> List<Doubt> {
+fn doubts_about(
+  hold: Hold,
+  needed: Seconds,
+  evidence: HoldEvidence,
+  firing: Firing,
+) -> List<Doubt> {
   var found = List<Doubt>()
-  if clocked_seconds(hold, outcome.span, firing.log, firing.tolerances) < needed
-      or outcome.pauses.lone_pair is not none {
-    found.push(if outcome.cut_off { :outside_log } else { :between_readings })
+  if clocked_seconds(hold, evidence.span, firing.log, firing.tolerances) < needed
+      or evidence.pauses.lone_pair is not none {
+    found.push(if evidence.cut_off { :outside_log } else { :between_readings })
   }
 
-  intervals = firing.log.intervals[outcome.widest.start..outcome.widest.end]
+  intervals = firing.log.intervals[evidence.widest.start..evidence.widest.end]
   if intervals.any(interval => is_far_above(interval, hold, firing.tolerances)) {
     found.push(:far_above)
   }
@@ -266,7 +268,7 @@ fn doubts_about(hold: Hold, needed: Seconds, outcome: Outcome, firing: Firing) -
   hot_times = intervals
     .filter(interval => is_hot_enough(interval, hold, firing.tolerances))
     .map(interval => interval.start.time)
-  if hot_times.any(time => outcome.pauses.climbing_back.has(time)) { found.push(:climbing_back) }
-  if hot_times.any(time => outcome.pauses.moving.has(time)) { found.push(:moving) }
+  if hot_times.any(time => evidence.pauses.climbing_back.has(time)) { found.push(:climbing_back) }
+  if hot_times.any(time => evidence.pauses.moving.has(time)) { found.push(:moving) }
   found
 }

@@ -1,7 +1,7 @@
 // The heat that's allowed after a log's last reading: what's left of the program, and then cooling.
 import ./kiln_log { KilnLog }
 import ./maturity { Heat, MaturityTable }
-import ./measures { clocked_seconds, confirmed_seconds, is_cut_off_at_end }
+import ./measures { clocked_seconds, is_cut_off_at_end }
 import ./outcome { Outcome }
 import ./tolerances { Tolerances }
 import ./units { Offset, ShelfTemperature, Speed }
@@ -25,7 +25,7 @@ pub fn tail_of(
   next = if is_ramp_over(outcomes[ended_in], log, tolerances) { ended_in + 1 } else { ended_in }
   var shares = List.filled(next, Heat(0))
   var kiln = Kiln { temperature: log.readings[log.readings.size - 1].temperature + offset, offset }
-  for outcome in outcomes[next..] { shares.push(kiln.finish(outcome, log, rates, tolerances)) }
+  for outcome in outcomes[next..] { shares.push(kiln.finish(outcome, rates, tolerances)) }
 
   Tail { ended_in, shares }
 }
@@ -53,20 +53,15 @@ fn is_ramp_over(outcome: Outcome, log: KilnLog, tolerances: Tolerances) -> Bool 
 type Kiln { temperature: ShelfTemperature, offset: Offset }
 
 // Carries out what's left of a stage, and returns its heat.
-fn Kiln.finish(
-  edit self,
-  outcome: Outcome,
-  log: KilnLog,
-  rates: MaturityTable,
-  tolerances: Tolerances,
-) -> Heat {
+fn Kiln.finish(edit self, outcome: Outcome, rates: MaturityTable, tolerances: Tolerances) -> Heat {
   match outcome.stage {
     :ramp(ramp) => {
       if ramp.distance_left(@temperature - @offset) <= 0 { return 0 }
       @go_to(ramp.target + @offset, ramp.speed else tolerances.cooling, rates)
     }
     :hold(hold) => {
-      left = hold.seconds - confirmed_seconds(hold, outcome.span, outcome.pauses, log, tolerances)
+      held = outcome.held else panic("every hold is measured")
+      left = hold.seconds - held.time.at_least
       if left <= 0 { return 0 }
       target = hold.target + @offset
       overshoot = @cool_to(target, rates, tolerances)
