@@ -109,17 +109,24 @@ pub fn Firing.new(
   claim identical(result.rates, old rates) and result.tolerances == tolerances
   claim result.shelf == at_thermocouple
   claim identical(result.log, old log)
-    or ((old log).unmended.any(interval => interval.is_gap(tolerances.max_gap))
+    or ((old log).has_lines()
+      and (old log).good_intervals.any(interval => interval.is_gap(tolerances.max_gap))
       and identical(result.log, (old log).redrawn(tolerances.max_gap)))
 
   // No line hides a gap near the peak, so the shelves that share this log have it too.
-  claim if has_gap_near((old log).unmended, min(result.peak, result.schedule.peak), tolerances) {
+  claim if has_gap_near(
+    (old log).good_intervals,
+    min(result.peak, result.schedule.peak),
+    tolerances,
+  ) {
     has_gap_near(result.log.intervals, min(result.peak, result.schedule.peak), tolerances)
       and result.unknowns.size > 0
   }
 
   drawn = firing_on(at_thermocouple, schedule, Frozen.of(log), rates, tolerances)
-  if not drawn.log.unmended.any(interval => interval.is_gap(tolerances.max_gap)) { return drawn }
+  may_hide_gap = drawn.log.has_lines()
+    and drawn.log.good_intervals.any(interval => interval.is_gap(tolerances.max_gap))
+  if not may_hide_gap { return drawn }
   with_gaps = firing_on(
     at_thermocouple,
     drawn.schedule,

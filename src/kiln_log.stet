@@ -1,7 +1,7 @@
 // What the kiln did: its readings, and the intervals between them.
 part proofs/kiln_log
 
-import ./ripple { has_ripple, ripples_as_rounded }
+import ./ripple { has_ripple }
 import ./units { Seconds, Temperature }
 
 pub data Reading { time: Seconds, temperature: Temperature }
@@ -43,25 +43,29 @@ pub spec fn is_on_line(reading: Reading, start: Reading, end: Reading) -> Bool {
     and ((here - low) * length - (high - low) * (reading.time - start.time)).abs() * 2 <= length
 }
 
+// `readings` and `intervals` take in the lines that are drawn over false readings. `good_intervals`
+// join just the good readings, as if the false rows were blank. With no lines, the two lists of
+// intervals share their memory.
 pub type KilnLog {
   pub readonly readings: List<Reading>,
-  pub readonly intervals: List<Interval>,
+  pub readonly intervals: Frozen<List<Interval>>,
+  pub readonly good_intervals: Frozen<List<Interval>>,
   pub readonly ripples: Bool,
   pub readonly unread_tail: Seconds,  // How long the logger ran on after its last reading.
   pub readonly false_count: Size = 0,
   pub readonly has_cut_row: Bool = false,  // Whether its file's last row was left out as cut off.
-
-  // The times of the false readings that have good ones on both sides. If there are any, `unmended`
-  // has the intervals that the log would have with those rows blank.
-  false_times: List<Seconds> = [],
-  pub readonly unmended: List<Interval> = [],
+  false_times: List<Seconds> = [],  // Those of the false readings with good ones on both sides.
 }
   claim @readings.size >= 2 and @intervals.size == @readings.size - 1
   claim every at, interval in @intervals {
     interval.start == @readings[at] and interval.end == @readings[at + 1]
   }
   claim in_order(@readings)
-  claim are_joined(@unmended)
+  claim @good_intervals.size > 0 and are_joined(@good_intervals)
+  claim @has_lines() or @good_intervals == @intervals
+
+// Whether any false reading has good ones on both sides, for a line to be drawn between.
+pub fn KilnLog.has_lines(self) -> Bool { not @false_times.is_empty() }
 
 spec fn are_joined(intervals: [Interval]) -> Bool {
   every at in 1..intervals.size { intervals[at - 1].end == intervals[at].start }
@@ -83,7 +87,7 @@ pub fn KilnLog.new(readings: [Reading], last_missed: Seconds = 0) -> KilnLog fai
     == (readings.size >= 2
       and every at in 1..readings.size { readings[at - 1].time < readings[at].time })
   claim if succeeds { result.readings == readings }
-  claim if succeeds { result.false_count == 0 and result.unmended.is_empty() }
+  claim if succeeds { result.false_count == 0 and not result.has_lines() }
   claim if succeeds {
     result.unread_tail >= last_missed - readings[readings.size - 1].time
   }
@@ -96,7 +100,9 @@ pub fn KilnLog.new(readings: [Reading], last_missed: Seconds = 0) -> KilnLog fai
   }
 
   unread_tail = max(last_missed - readings[readings.size - 1].time, 0)
-  KilnLog { readings, intervals, ripples: has_ripple(readings), unread_tail }
+  joined = Frozen.of(intervals)
+  ripples = has_ripple(readings, logged: readings)
+  KilnLog { readings, intervals: joined, good_intervals: joined, ripples, unread_tail }
 }
 
 // Puts each false reading on the line between the nearest good ones. One that has no good reading
@@ -122,10 +128,10 @@ pub fn KilnLog.mended(
     }
   }
 
-  claim if succeeds and result.false_count == 0 { result.unmended.is_empty() }
-  claim if succeeds and result.unmended.is_empty() { result.readings == real }
-  claim if succeeds and not result.unmended.is_empty() {
-    result.unmended.size == real.size - 1 and every at, interval in result.unmended {
+  claim if succeeds and result.false_count == 0 { not result.has_lines() }
+  claim if succeeds and not result.has_lines() { result.readings == real }
+  claim if succeeds {
+    result.good_intervals.size == real.size - 1 and every at, interval in result.good_intervals {
       interval.start == real[at] and interval.end == real[at + 1]
     }
   }
@@ -148,7 +154,7 @@ pub fn KilnLog.mended(
   log = KilnLog { ..KilnLog.new(good, max(last_missed, ran_until)), false_count, has_cut_row }
   if false_times.is_empty() { return log }
   prove log.false_count > 0
-  KilnLog { ..log, false_times, unmended: log.intervals }.redrawn(max_gap: none)
+  KilnLog { ..log, false_times }.redrawn(max_gap: none)
 }
 
 pub spec fn good_readings(entries: [Entry]) -> [Reading] {
@@ -157,37 +163,33 @@ pub spec fn good_readings(entries: [Entry]) -> [Reading] {
 
 // The same log, with no line drawn between good readings that are over `max_gap` apart.
 pub fn KilnLog.redrawn(self, max_gap: Seconds?) -> KilnLog {
-  claim result.false_count == @false_count and result.unmended == @unmended
-  claim if not @unmended.is_empty() {
-    has_ends(result.readings, @unmended) and stays_on(result.readings, @unmended)
+  claim result.false_count == @false_count and result.has_lines() == @has_lines()
+  claim result.good_intervals == @good_intervals
+  claim if @has_lines() {
+    has_ends(result.readings, @good_intervals) and stays_on(result.readings, @good_intervals)
   }
 
-  claim every gap in @unmended {
+  claim every gap in @good_intervals {
     if max_gap is some(longest) and gap.is_gap(longest) { result.intervals.has(gap) }
   }
 
-  if @unmended.is_empty() { return self }
-  drawn = KilnLog.new(draw_lines(@unmended, @false_times, max_gap)) catch _ {
+  if not @has_lines() { return self }
+  drawn = KilnLog.new(draw_lines(@good_intervals, @false_times, max_gap)) catch _ {
     panic("the lines and their times are in order")
   }
 
-  proof gaps_are_intervals(drawn, @unmended, max_gap)
-  good = [@unmended[0].start] + @unmended.map(interval => interval.end)
-  ripples = ripples_as_rounded(drawn.readings, good)
+  proof gaps_are_intervals(drawn, @good_intervals, max_gap)
+  good = [@good_intervals[0].start] + @good_intervals.map(interval => interval.end)
+  ripples = has_ripple(drawn.readings, logged: good)
   KilnLog { ..self, readings: drawn.readings, intervals: drawn.intervals, ripples }
 }
 
-// The intervals between good readings.
-pub fn KilnLog.good_intervals(self) -> [Interval] {
-  if @unmended.is_empty() { @intervals } else { @unmended }
-}
+// Where the good intervals that reach into this time, or touch it, start and end.
+pub fn KilnLog.good_intervals_around(self, start: Seconds, end: Seconds) -> (Int, Int) {
+  claim 0 <= result.0 <= result.1 <= @good_intervals.size
 
-// Where the unmended intervals that reach into this time, or touch it, start and end.
-pub fn KilnLog.unmended_around(self, start: Seconds, end: Seconds) -> (Int, Int) {
-  claim 0 <= result.0 <= result.1 <= @unmended.size
-
-  first = @unmended.partition_point(interval => interval.end.time < start)
-  (first, first + @unmended[first..].partition_point(interval => interval.start.time <= end))
+  first = @good_intervals.partition_point(interval => interval.end.time < start)
+  (first, first + @good_intervals[first..].partition_point(interval => interval.start.time <= end))
 }
 
 // The ends of these intervals, and a reading at each of the times, which lie inside them in order.

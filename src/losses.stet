@@ -33,7 +33,7 @@ pub fn losses_for(
   ) else readings[readings.size - 1]
 
   var losses = List<Loss>()
-  good = log.good_intervals()
+  good = log.good_intervals[..]
   for index, interval in good {
     Interval { start, end } = interval
     if start.time >= gone.time { break }

@@ -95,8 +95,9 @@ pub fn hold_time(
 
   // A line over false readings cuts the corner at a hold's end, which mustn't rule the hold out.
   (first, last) = (log.readings[start].time, log.readings[end].time)
-  (since, until) = log.unmended_around(first, last)
-  beside = max(logged, possible_seconds(hold, log.unmended[since..until], log.ripples, tolerances))
+  (since, until) = log.good_intervals_around(first, last)
+  beside =
+    max(logged, possible_seconds(hold, log.good_intervals[since..until], log.ripples, tolerances))
 
   // A loss adds its spare time, unless all of it has just been counted.
   most = beside + losses.sum(loss => {
@@ -109,10 +110,10 @@ pub fn hold_time(
   proof bounds_all_within(hold, span, pauses, start, end, log, tolerances)
   proof wider_is_no_shorter(
     hold,
-    log.unmended,
+    log.good_intervals,
     log.ripples,
     (since, until),
-    (0, log.unmended.size),
+    (0, log.good_intervals.size),
     tolerances,
   )
   HoldTime {
@@ -235,7 +236,7 @@ pub spec fn bounds_hold(
     and time.at_least == seconds_held(hold, log.intervals[span.start..span.end], pauses, tolerances)
     and time.at_least <= time.at_most
     and (logged <= seconds_possible(hold, log.intervals, log.ripples, tolerances)
-      or logged <= seconds_possible(hold, log.unmended, log.ripples, tolerances)
+      or logged <= seconds_possible(hold, log.good_intervals, log.ripples, tolerances)
       or (cut_off and time.at_most == hold.seconds))
     and (not cut_off or time.at_most >= hold.seconds)
     and is_under(time.at_most + 1, hold, span, widest, log, tolerances)

@@ -11,7 +11,7 @@ import ./units { Degrees, Temperature }
 // too.
 pub fn lone_pair(target: Temperature, stay: Span, log: KilnLog) -> Interval? {
   (began, ended) = (log.readings[stay.start].time, log.readings[stay.end].time)
-  good = log.good_intervals()
+  good = log.good_intervals[..]
   pair = try good.max_by(interval => overlap(interval, began, ended))
   between = overlap(pair, began, ended)
   rest = ended - began - between

@@ -199,8 +199,9 @@ pub spec fn has_no_time_for_a_hold(firing: Firing, piece: Piece) -> Bool {
       and seconds_possible(held.hold, firing.log.intervals, firing.log.ripples, firing.tolerances)
           + spare_seconds(held.evidence.losses)
         < piece.seconds_needed(held.hold, firing.schedule, firing.tolerances)
-      and seconds_possible(held.hold, firing.log.unmended, firing.log.ripples, firing.tolerances)
-          + spare_seconds(held.evidence.losses)
+      and seconds_possible(
+        held.hold, firing.log.good_intervals, firing.log.ripples, firing.tolerances,
+      ) + spare_seconds(held.evidence.losses)
         < piece.seconds_needed(held.hold, firing.schedule, firing.tolerances)
   }
 }

@@ -15,11 +15,9 @@ fn bends_needed(readings: Size) -> Int { Int(readings / 12).clamp(8, 12) }
 // Whether the readings keep bending one way and then the other, by more than rounding explains. A
 // slow wave may only show in every second reading, or every fourth, and so on. It has to be over
 // half a degree, since a real climb has gentle bends of its own.
-pub fn has_ripple(readings: [Reading]) -> Bool { ripples_as_rounded(readings, readings) }
-
-// The same, where only `logged` shows how the logger rounds. A line over false readings has
-// fractions of a degree, even if the logger has none.
-pub fn ripples_as_rounded(readings: [Reading], logged: [Reading]) -> Bool {
+// Only the `logged` readings show how the logger rounds, since a line over false ones has fractions
+// of a degree even if the logger has none.
+pub fn has_ripple(readings: [Reading], logged: [Reading]) -> Bool {
   is_whole = logged.all(is_in_whole_degrees)
   needed = bends_needed(readings.size)
   var stride = 1

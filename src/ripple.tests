@@ -1,6 +1,8 @@
 import ./helpers { model_ripples, readings_through }
 import ./kiln_log { Entry, KilnLog }
 
+fn ripples(readings: [Reading]) -> Bool { has_ripple(readings, logged: readings) }
+
 fn rounded(readings: [Reading], hundredths: Int) -> List<Reading> {
   require hundredths >= 1
 
@@ -17,7 +19,7 @@ test "straight ramps and holds don't ripple, however they're rounded" (
   down: Minutes,
 ) {
   readings = readings_through([(0, 1100), (up, 1220), (up + held, 1220), (up + held + down, 1100)])
-  expect [1, 10, 100].all(hundredths => not has_ripple(rounded(readings, hundredths)))
+  expect [1, 10, 100].all(hundredths => not ripples(rounded(readings, hundredths)))
 }
 
 test "a zigzag on a climb is ripple, even if the readings never fall" {
@@ -25,7 +27,7 @@ test "a zigzag on a climb is ripple, even if the readings never fall" {
     Reading { time: at * 300, temperature: Degrees.units(at * 500 + at % 2 * 100) }
   })
 
-  expect has_ripple(readings)
+  expect ripples(readings)
 }
 
 test "a wave that takes hundreds of readings is ripple" {
@@ -33,7 +35,7 @@ test "a wave that takes hundreds of readings is ripple" {
     Reading { time: at, temperature: Degrees.units(120_000 + (at % 400 - 200).abs()) }
   })
 
-  expect has_ripple(rounded(readings, 10))
+  expect ripples(rounded(readings, 10))
 }
 
 type Teeth = Int where 0 <= it <= 8
@@ -58,7 +60,7 @@ test "a few teeth in a level log are ripple just when the model says so" (
     }
   })
 
-  expect has_ripple(readings) == model_ripples(readings)
+  expect ripples(readings) == model_ripples(readings)
 }
 
 // Each fault is where a run of false readings starts, and how long it is.
