@@ -105,17 +105,22 @@ pub fn KilnLog.new(readings: [Reading], last_missed: Seconds = 0) -> KilnLog fai
   KilnLog { readings, intervals: joined, good_intervals: joined, ripples, unread_tail }
 }
 
+// The rows of a log's file that have no entry.
+pub data LeftOut {
+  early_false_count: Size = 0,  // False readings from before the log's clock started.
+  last_missed: Seconds = 0,     // The time of the last row that's blank or cut off.
+  has_cut_row: Bool = false,
+}
+
 // Puts each false reading on the line between the nearest good ones. One that has no good reading
 // before it, or none after it, was missed. An error's `reading` counts the entries.
-pub fn KilnLog.mended(
-  take entries: List<Entry>,
-  last_missed: Seconds = 0,
-  has_cut_row: Bool = false,
-) -> KilnLog fails LogError {
+pub fn KilnLog.mended(take entries: List<Entry>, left_out: LeftOut = LeftOut {}) -> KilnLog
+    fails LogError {
   spec real = good_readings(old entries)
 
   claim if succeeds {
-    result.false_count == (old entries).count(entry => entry.temperature is none)
+    result.false_count
+      == left_out.early_false_count + (old entries).count(entry => entry.temperature is none)
   }
 
   claim if succeeds {
@@ -147,7 +152,8 @@ pub fn KilnLog.mended(
   false_times =
     entries[first..last].filter(entry => entry.temperature is none).map(entry => entry.time)
   ran_until = entries[last..].map(entry => entry.time).max() else panic("last is an entry")
-  false_count = entries.size - good.size
+  LeftOut { early_false_count, last_missed, has_cut_row } = left_out
+  false_count = early_false_count + entries.size - good.size
 
   // A long log's entries are freed here, so that its intervals can reuse the memory.
   _ = take entries

@@ -1,6 +1,6 @@
 // Reads a temperature log from CSV with the columns time and temperature.
 import time
-import ./kiln_log { Entry, KilnLog }
+import ./kiln_log { Entry, KilnLog, LeftOut }
 import ./reading_limits { ReadingLimits }
 import ./sheet { BadInput, Sheet }
 import ./tolerances { Tolerances }
@@ -9,8 +9,8 @@ import ./units { Seconds, Temperature, a_temperature, read_clock, temperature_of
 type Style = elapsed | local | with_offset
 data Stamp { style: Style, seconds: Int }
 
-// A temperature's cell that isn't blank. `good` is none if the reading is false.
-data Logged { good: Temperature? }
+// What a row has for its temperature.
+type Cell = blank | false_reading | good(Temperature)
 
 const a_stamp = "H:MM, H:MM:SS or like 2027-01-08 09:30:00"
 const not_later = "time must be at least a second later than in the row before"
@@ -21,53 +21,83 @@ pub fn read_log(
   limits: ReadingLimits = ReadingLimits {},
   max_gap: Seconds = Tolerances {}.max_gap,
 ) -> KilnLog fails BadInput {
-  var rows = Sheet.new(text, ["time", "temperature"])
-  var entries = List<Entry>(), lines = List<Size>()
-  var first: Stamp? = none, last_missed: Seconds = 0, last_line: Size = 0
-  while rows.next() {
-    last_line = rows.line()
-    stamp = rows.required("time", a_stamp, read_stamp)
-
-    // A blank is a reading that was missed. The log begins with the first good one, so a false
-    // one before that is only counted, and its time doesn't matter.
-    logged = rows.optional("temperature", a_temperature, cell => read_logged(cell, limits))
-    if first is none and logged?.good is none {
-      if logged is not none {
-        entries.push(Entry { time: 0, temperature: none })
-        lines.push(rows.line())
-      }
-
-      continue
-    }
-
-    origin = first else stamp
-    first = origin
-    if stamp.style != origin.style {
-      fail rows.problem("time must be written as in the first row")
-    }
-
-    elapsed = if stamp.style == :elapsed { stamp.seconds } else { stamp.seconds - origin.seconds }
-    seconds = Seconds.of(elapsed) else fail rows.problem(not_later)
-    Logged { good } = logged else {
-      last_missed = max(last_missed, seconds)
-      continue
-    }
-
-    entries.push(Entry { time: seconds, temperature: good })
-    lines.push(rows.line())
+  var sheet = Sheet.new(text, ["time", "temperature"])
+  var rows = Rows {}, last_line: Size = 0
+  while sheet.next() {
+    last_line = sheet.line()
+    rows.add(sheet, limits)
   }
 
-  is_unended = not rows.is_last_row_ended() and lines.last() == last_line
-  has_cut_row = is_unended and looks_cut(entries, max_gap)
-  if has_cut_row and entries.pop() is some(cut) { last_missed = max(last_missed, cut.time) }
+  is_unended = not sheet.is_last_row_ended() and rows.lines.last() == last_line
+  if is_unended and looks_cut(rows.entries, max_gap) { rows.leave_out_last() }
+  rows.into_log()
+}
 
-  kind = if entries.any(entry => entry.temperature is none) { "good readings" } else { "readings" }
-  KilnLog.mended(entries, last_missed, has_cut_row) catch e {
+// The rows that have been read so far.
+type Rows {
+  origin: Stamp? = none,  // The time of the first good reading, with which the log begins.
+  entries: List<Entry> = [],
+  lines: List<Size> = [],  // Where each entry is in the file.
+  left_out: LeftOut = LeftOut {},
+}
+
+// Adds the row that the sheet is at. A blank is a reading that was missed.
+fn Rows.add(edit self, sheet: Sheet, limits: ReadingLimits) fails BadInput {
+  stamp = sheet.required("time", a_stamp, read_stamp)
+  cell = sheet.optional("temperature", a_temperature, text => read_cell(text, limits)) else :blank
+  if @origin is none and cell is :good(_) { @origin = stamp }
+
+  // Before the log begins, a false reading is only counted, and no row's time matters.
+  origin = @origin else {
+    if cell is :false_reading { @left_out.early_false_count += 1 }
+    return
+  }
+
+  seconds = log_time(stamp, origin, sheet)
+  match cell {
+    :blank => @miss(seconds)
+    :false_reading => @push(Entry { time: seconds, temperature: none }, sheet.line())
+    :good(temperature) => @push(Entry { time: seconds, temperature }, sheet.line())
+  }
+}
+
+fn Rows.push(edit self, entry: Entry, line: Size) {
+  @entries.push(entry)
+  @lines.push(line)
+}
+
+fn Rows.miss(edit self, seconds: Seconds) {
+  @left_out.last_missed = max(@left_out.last_missed, seconds)
+}
+
+// Treats the last entry as a blank row, because it was cut off.
+fn Rows.leave_out_last(edit self) {
+  cut = @entries.pop() else panic("only an entry can look cut off")
+  @lines.truncate(@entries.size)
+  @miss(cut.time)
+  @left_out.has_cut_row = true
+}
+
+fn Rows.into_log(take self) -> KilnLog fails BadInput {
+  Rows { entries, lines, left_out, .. } = take self
+  has_false = left_out.early_false_count > 0 or entries.any(entry => entry.temperature is none)
+  kind = if has_false { "good readings" } else { "readings" }
+  KilnLog.mended(entries, left_out) catch e {
     fail match e {
       :too_short => BadInput { line: none, message: "a log needs at least two {kind}" }
       :out_of_order(at) => BadInput { line: lines[at], message: not_later }
     }
   }
+}
+
+// Timestamps count from the origin, and elapsed times stay as they are.
+fn log_time(stamp: Stamp, origin: Stamp, sheet: Sheet) -> Seconds fails BadInput {
+  if stamp.style != origin.style {
+    fail sheet.problem("time must be written as in the first row")
+  }
+
+  elapsed = if stamp.style == :elapsed { stamp.seconds } else { stamp.seconds - origin.seconds }
+  Seconds.of(elapsed) else fail sheet.problem(not_later)
 }
 
 // Whether the last entry is a good reading that seems to have lost a digit: the good one before it
@@ -79,13 +109,13 @@ fn looks_cut(entries: [Entry], max_gap: Seconds) -> Bool {
   0 < now - then <= max_gap and before > 0 and before > last * 2
 }
 
-fn read_logged(cell: Str, limits: ReadingLimits) -> Logged? {
-  number = cell.parse_float() catch e {
+fn read_cell(text: Str, limits: ReadingLimits) -> Cell? {
+  number = text.parse_float() catch e {
     if e != :too_large { return none }
-    if cell.starts_with("-") { -F64.infinity() } else { F64.infinity() }
+    if text.starts_with("-") { -F64.infinity() } else { F64.infinity() }
   }
 
-  Logged { good: if limits.rule_out(number) { none } else { try temperature_of(number) } }
+  if limits.rule_out(number) { Cell.false_reading } else { Cell.good(try temperature_of(number)) }
 }
 
 fn read_stamp(text: Str) -> Stamp? {
