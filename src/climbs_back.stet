@@ -1,15 +1,15 @@
 // After a dip, a hold is confirmed again only from where the kiln is back, as at the end of a ramp.
 part proofs/climbs_back
 
+import ./dips { dip_depth }
 import ./edge_spec {
   follows_dip, is_dip, is_past_dips, marks_climbs_back, may_be_back, may_be_short,
 }
 import ./gauge { Gauge }
 import ./kiln_log { KilnLog, Reading, in_order }
 import ./leveling { fitted_edge }
-import ./ripple { ripple }
 import ./schedule { Stage }
-import ./settling { gets_no_nearer, settling_seconds, settling_time }
+import ./settling { gets_no_nearer, settling_degrees, settling_seconds, settling_time }
 import ./span { Span }
 import ./tolerances { Tolerances }
 import ./units { Seconds, Temperature }
@@ -77,7 +77,7 @@ pub fn climbs_back_to(
     }
 
     Reading { time, temperature } = readings[at]
-    if target - temperature > gauge.tolerance + ripple {
+    if target - temperature > gauge.tolerance + dip_depth {
       if temperature <= readings[bottom else at].temperature { bottom = at }
     } else if target - temperature <= gauge.tolerance and bottom is some(start) {
       back = start + comeback(target, readings[start..], at - start, gauge)
@@ -108,7 +108,7 @@ fn comeback(target: Temperature, readings: [Reading], first_near: Size, gauge: G
 
   next_dip = first_near
     + (readings[first_near..].find_where(
-      reading => target - reading.temperature > gauge.tolerance + ripple
+      reading => target - reading.temperature > gauge.tolerance + dip_depth
     ) else (readings.size - first_near))
   settling = if gauge.ripples {
     settling_seconds
@@ -135,6 +135,6 @@ fn comeback_settling_time(climb: [Reading]) -> Int {
 
   (bottom, near) = (climb[0], climb[climb.size - 1])
   depth = near.temperature - bottom.temperature
-  if depth >= 4 { return settling_time(climb, climb.size - 1, :behind, false) }
-  max(settling_seconds, (near.time - bottom.time) * 300 / depth.units)
+  if depth >= settling_degrees + 1 { return settling_time(climb, climb.size - 1, :behind, false) }
+  max(settling_seconds, (near.time - bottom.time) * settling_degrees.units / depth.units)
 }

@@ -1,9 +1,12 @@
 // Tells a fall that wasn't planned, such as a power cut, from one that was. `readings` begin where
 // a stay at `target` does, and `later` are the stages after it.
 import ./kiln_log { Reading, highest_temperature }
-import ./ripple { ripple, sure_rise }
+import ./ripple { sure_rise }
 import ./schedule { Hold, Stage }
-import ./units { Margin, Seconds, Temperature }
+import ./units { Degrees, Margin, Seconds, Temperature }
+
+// The kiln has dipped if it reads more than this below the tolerance, in any log.
+pub const dip_depth: Degrees = 1
 
 // The first reading at which a stay has had more than `planned`. A dip pauses its clock, and so
 // does each reading whose time is in `paused`.
@@ -19,7 +22,7 @@ pub fn first_overdue(
   var clock = 0
   for at in 1..readings.size {
     (start, end) = (readings[at - 1], readings[at])
-    if max(start.temperature, end.temperature) < target - tolerance - ripple { continue }
+    if max(start.temperature, end.temperature) < target - tolerance - dip_depth { continue }
     if paused.has(start.time) { continue }
     clock += end.time - start.time
     if clock > planned { return at }

@@ -8,13 +8,19 @@ import ./units { Degrees }
 
 pub data Leg { span: Span, is_level: Bool }
 
+// A reading this far off a leg's line is still on it, under ripple that rounding doesn't add to.
+const ripple_slack: Degrees = 2.5
+
+// The same for the finer cut of a smooth log.
+const fine_slack: Degrees = 1
+
 // Ripple can flatten this many degrees at the top of a turn.
 const crest_degrees = 5.0
 
 pub fn legs_of(readings: [Reading], ripples: Bool, is_level: fn([Reading]) -> Bool) -> List<Leg> {
   // The log is cut roughly first, so that a waver doesn't break up a level leg.
   is_whole = readings.all(is_in_whole_degrees)
-  slack: Degrees = if ripples and not is_whole { 2.5 } else { sure_rise }
+  slack: Degrees = if ripples and not is_whole { ripple_slack } else { sure_rise }
   var legs = straight_spans(Span { start: 0, end: readings.size - 1 }, readings, slack)
     .flat_map(rough => if ripples { [rough] } else { refined(rough, readings, is_level) })
     .map(span => Leg { span, is_level: is_level(span.of(readings)) })
@@ -49,7 +55,7 @@ fn Leg.ramp_pace(self, readings: [Reading]) -> F64? {
 // A smooth log is then cut more finely, to show a pause on a slow ramp. A level leg stays whole if
 // no piece is half of it, since the kiln is then wavering.
 fn refined(rough: Span, readings: [Reading], is_level: fn([Reading]) -> Bool) -> List<Span> {
-  pieces = straight_spans(rough, readings, ripple)
+  pieces = straight_spans(rough, readings, fine_slack)
   wavers = pieces.all(piece => (piece.end - piece.start) * 2 < rough.end - rough.start)
   if wavers and is_level(rough.of(readings)) { [rough] } else { pieces }
 }

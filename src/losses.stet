@@ -9,6 +9,9 @@ import ./units { Degrees, Seconds }
 // What the kiln was doing at either end of a loss is judged over this long.
 const side_seconds = 600
 
+// The kiln stands still for as long as it moves by no more than this.
+const still_drift: Degrees = 0.2
+
 // Two good readings with others lost between them. They leave a hold `spare` seconds, once the kiln
 // has had the time to get to it and away from it.
 pub data Loss { interval: Interval, spare: Seconds }
@@ -168,7 +171,8 @@ fn seconds_kept(hold: Hold, outward: [Reading], tolerances: Tolerances) -> Int {
     return 0
   }
 
-  moved = outward.find_where(reading => (reading.temperature - outward[0].temperature).abs() > 0.2)
-    else outward.size
+  moved = outward.find_where(
+    reading => (reading.temperature - outward[0].temperature).abs() > still_drift
+  ) else outward.size
   (outward[moved - 1].time - outward[0].time).abs()
 }

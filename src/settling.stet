@@ -5,6 +5,9 @@ import ./units { Degrees, Temperature }
 // The kiln has leveled off if it gets no nearer to its target in this long.
 pub const settling_seconds = 180
 
+// On a slow ramp, it also has to stay for as long as the ramp takes over this many degrees.
+pub const settling_degrees: Degrees = 3
+
 pub table Side | step: Int {
   ahead        | 1
   behind       | -1
@@ -19,8 +22,9 @@ pub fn settling_time(readings: [Reading], edge: Size, side: Side, ripples: Bool)
   around = readings[max(edge - 1, 0)..min(edge + 2, readings.size)].map(one => one.temperature)
   base = if around.size == 3 { around.sorted()[1] } else { readings[edge].temperature }
 
+  // The first degree that's passed only starts the clock.
   var passed_at = List<Int>(), next_degree: Degrees = 1, at: Int = edge
-  while next_degree <= 4 and readings.get(at) is some(reading) {
+  while next_degree <= settling_degrees + 1 and readings.get(at) is some(reading) {
     // It takes two readings to pass a degree, since one could be a stray.
     pair = [reading, readings.get(at + side.step) else reading]
     if pair.all(one => (one.temperature - base).abs() >= next_degree) {
