@@ -8,7 +8,7 @@ import ./schedule { Ramp, Stage }
 import ./settling { settling_seconds }
 import ./span { Span }
 import ./straight { hours_in, pace_of }
-import ./units { Degrees, Seconds }
+import ./units { Degrees, Seconds, as_float }
 
 // A level leg drifts by less than this many degrees an hour, and by less than this many in all.
 const level_pace = 8.0
@@ -128,4 +128,4 @@ fn Cooling.is_last_fall(self, span: Span, stay: [Reading]) -> Bool {
     and stay[span.end..].all(reading => reading.temperature < top - ripple)
 }
 
-fn Cooling.programmed_pace(self) -> F64? { @ramp.speed.map(speed => F64(speed.units) / 100.0) }
+fn Cooling.programmed_pace(self) -> F64? { @ramp.speed.map(speed => as_float(speed)) }

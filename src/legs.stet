@@ -4,7 +4,7 @@ import ./kiln_log { Reading }
 import ./ripple { is_in_whole_degrees, ripple, sure_rise }
 import ./span { Span }
 import ./straight { hours_in, pace_of, straight_spans }
-import ./units { Degrees }
+import ./units { Degrees, as_float }
 
 pub data Leg { span: Span, is_level: Bool }
 
@@ -91,9 +91,8 @@ fn move_corners(edit legs: [Leg], readings: [Reading]) {
 fn corner_shift(level: [Reading], away: [Reading]) -> Int {
   median = level.map(reading => reading.temperature).sorted()[level.size / 2]
   way = if away[away.size - 1].temperature < median { -1.0 } else { 1.0 }
-  past = (level + away[1..away.size - 1]).map(
-    reading => F64((reading.temperature - median).units) / 100.0 * way
-  )
+  past =
+    (level + away[1..away.size - 1]).map(reading => as_float(reading.temperature - median) * way)
   drift = pace_of(away).abs() / 60.0
   end = max(
     past.find_last_where(degrees => degrees <= 0.5) else panic("the median is a reading"),

@@ -2,7 +2,7 @@
 // a straight ramp and a level stretch, fitted to the readings around it, meet.
 import ./kiln_log { Reading }
 import ./ripple { ripple }
-import ./units { Degrees, Temperature }
+import ./units { Degrees, Temperature, as_float }
 
 // Only this much of a ramp is fitted, since a kiln's pace changes with its temperature.
 pub const reach: Degrees = 7
@@ -38,7 +38,7 @@ pub fn fitted_edge(
     end = seeming + seen
     points = last_stretch(inward[..end], seeming, distance)
     fit = fit_before_turn(points)
-    is_near = fit.level <= float(near)
+    is_near = fit.level <= as_float(near)
     if seen < stay.size and not (is_near and fit.is_settled(points[points.size - 1])) { continue }
 
     start = end - points.size
@@ -77,8 +77,6 @@ fn stay_size(readings: [Reading], distance: fn(Temperature) -> Degrees) -> Size 
 // A fit only chooses a reading, so it can use floats. `left` is the degrees short of the target.
 data Point { time: F64, left: F64 }
 
-fn float(degrees: Degrees) -> F64 { F64(degrees.units) / 100.0 }
-
 // The readings from where the kiln came within reach of the nearest that it got since `seeming`.
 // One more stands for the ramp, which may be too fast to have any within reach.
 fn last_stretch(
@@ -94,7 +92,7 @@ fn last_stretch(
   inward[start..].map(reading => {
     Point {
       time: F64((reading.time - inward[start].time).abs()),
-      left: float(min(distance(reading.temperature), limit)),
+      left: as_float(min(distance(reading.temperature), limit)),
     }
   })
 }
@@ -105,26 +103,26 @@ data Fit { size: Size, knee: Size, level: F64, pace: F64, ramp_seconds: F64, lev
   where knee < size
 
 // Whether the ramp is more than ripple.
-fn Fit.has_ramp(self) -> Bool { @pace * @ramp_seconds > float(ripple) }
+fn Fit.has_ramp(self) -> Bool { @pace * @ramp_seconds > as_float(ripple) }
 
 // Whether the level stretch is more than ripple: the ramp would have gone on for two degrees in
 // that time, or for more if the stretch has under six readings to show it.
 fn Fit.has_plateau(self) -> Bool {
-  forgone = @pace * @level_seconds / float(ripple)
+  forgone = @pace * @level_seconds / as_float(ripple)
   not @has_ramp() or (forgone >= 2.0 and forgone * F64(@size - 1 - @knee) >= 12.0)
 }
 
 // Whether the kiln has got no nearer for long enough, by the `last` point that was looked at.
 fn Fit.is_settled(self, last: Point) -> Bool {
   seconds = last.time - @ramp_seconds
-  not @has_ramp() or (seconds >= F64(settled_seconds) and @pace * seconds / float(ripple) >= 2.0)
+  not @has_ramp() or (seconds >= F64(settled_seconds) and @pace * seconds / as_float(ripple) >= 2.0)
 }
 
 // The fit is itself a little off, so it's given just over a minute's grace, or a degree at most.
 fn Fit.has_reached(self, goal: F64, point: Point) -> Bool {
   if not @has_ramp() { return true }
   left = @level + @pace * max(@ramp_seconds - point.time, 0.0)
-  left <= goal + min(@pace * 61.0, float(ripple))
+  left <= goal + min(@pace * 61.0, as_float(ripple))
 }
 
 // If the kiln turns back, the way back would drag the level down, and make a hold of a gentle peak.

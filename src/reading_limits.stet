@@ -1,5 +1,5 @@
 // Tells a real temperature from the number that a logger writes when it has lost its thermocouple.
-import ./units { Temperature }
+import ./units { Temperature, as_float }
 
 // A reading outside these is false. One that's exactly at a limit is good.
 pub data ReadingLimits { min: Temperature? = none, max: Temperature? = none }
@@ -15,9 +15,6 @@ pub fn ReadingLimits.rule_out(self, logged: F64) -> Bool {
   (@min is some(lowest) and logged < as_float(lowest))
     or (@max is some(highest) and logged > as_float(highest))
 }
-
-// The nearest float, which is also what the limit's own digits would be read as.
-fn as_float(limit: Temperature) -> F64 { F64(limit.units) / 100 }
 
 test "a reading at a limit is good, and one just past it is false" (limit: Temperature) {
   limits = ReadingLimits { min: limit, max: limit }

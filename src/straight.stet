@@ -1,7 +1,7 @@
 // Fits straight lines to a stretch of the log.
 import ./kiln_log { Reading }
 import ./span { Span }
-import ./units { Degrees }
+import ./units { Degrees, as_float }
 
 // The legs that make up `whole`, in order. No reading is over `slack` from the straight line
 // between the ends of its leg.
@@ -52,7 +52,7 @@ pub fn pace_of(leg: [Reading]) -> F64 {
   var products = 0.0, squares = 0.0
   for reading in leg {
     seconds = F64(reading.time - leg[0].time) - middle
-    products += seconds * F64((reading.temperature - leg[0].temperature).units) / 100.0
+    products += as_float(reading.temperature - leg[0].temperature, times: seconds)
     squares += seconds * seconds
   }
 

@@ -37,3 +37,9 @@ test "a leg's pace is that of its best line, and not just of its ends" {
   expect pace_of(readings_at([(0, 1101), (1, 1100), (2, 1100), (3, 1100), (4, 1099)])).round()
     == -24.0
 }
+
+// This is just half of a ramp of 28° an hour, where the last bit decides whether it's that ramp.
+test "a fall of 0.7° in three minutes is exactly 14° an hour" {
+  leg = [Reading { time: 0, temperature: 1100.7 }, Reading { time: 180, temperature: 1100 }]
+  expect pace_of(leg) == -14.0
+}

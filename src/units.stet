@@ -31,6 +31,10 @@ pub fn temperature_of(number: F64) -> Temperature? {
   Temperature.of(try Degrees.from_float(number, :half_even))
 }
 
+// The nearest float, which is also what its own digits would be read as. A factor is applied while
+// the hundredths are still whole, so that the product is rounded only once.
+pub fn as_float(degrees: Degrees, times: F64 = 1.0) -> F64 { times * F64(degrees.units) / 100.0 }
+
 pub fn read_temperature(text: Str) -> Temperature? { temperature_of(try text.to_float()) }
 
 pub const an_offset = "a number from -200 to 200"
