@@ -123,6 +123,7 @@ fn Cooling.is_last_fall(self, span: Span, stay: [Reading]) -> Bool {
     and span.start >= 2
     and stay[span.start - 2].temperature < stay[span.start - 1].temperature
   not is_settling
+    and not span.is_empty()
     and @programmed_pace() is some(own)
     and -pace_of(span.of(stay)) * 2.0 >= own
     and stay[span.end..].all(reading => reading.temperature < top - ripple)

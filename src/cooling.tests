@@ -1,8 +1,8 @@
 // Whole firings, with a hold that the kiln cools to.
 import ./firing { Firing }
 import ./helpers {
-  Logger, Point, degrees, fired, judged_by, mug, needing, offset_by, said, step, wave, with_blip,
-  with_hold,
+  Logger, Point, degrees, fired, in_whole_degrees, judged_by, mug, needing, offset_by, said, step,
+  wave, with_blip, with_hold,
 }
 import ./rating { rate }
 import ./schedule { Segment }
@@ -129,6 +129,16 @@ test "a brief stall on the way down doesn't pass a skipped hold" {
   stalled = cooled([(587, 1128), (592, 1128), (620, 1100), (710, 800)])
   expect rate(stalled, needing(["cool"])) != :in_range
   expect rate(cooled([(615, 1100), (705, 800)]), needing(["cool"])) == :underfired
+}
+
+// Moving the corners of a level leg can leave it with just one reading, which has no pace.
+test "a sparse log in whole degrees gets a verdict, if a level in its cooling hold shrinks to nothing" {
+  segments = [step("top", none, 1220), step("cool", 60, 1217, 15), step("grow", 300, 1227, 60)]
+  var points: List<Point> = [(0, 20), (350, 1186), (360, 1213), (370, 1220), (410, 1220)]
+  points.extend([(420, 1218), (430, 1217), (440, 1218), (450, 1217), (460, 1213), (470, 1213)])
+  points.extend([(480, 1227), (500, 1227), (510, 1232)])
+  expect said(in_whole_degrees(fired(segments, points, 10)), needing(["cool"]))
+    == "uncertain; grow hold: the log ends near its peak, and the kiln may have gone on firing"
 }
 
 // README.md's rule for ripple covers ramps of 15° an hour or more, read each minute.
