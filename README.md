@@ -1,11 +1,14 @@
 # Kiln Firing Verdict
 
-Did the firing do what you programmed? This library, and the command that drives it, line a kiln's log up with its schedule, total the heat, and rate each kind of piece **underfired**, **in range**, **overfired** or **uncertain**, naming the stages responsible.
+This program tells you whether a firing did what you programmed. You give it your schedule, the kiln's temperature log, a table of how quickly your clay matures, and the limits of your pieces. It lines the log up with the schedule, even if the kiln lagged, and adds up the heat. Then it rates each kind of piece, and names the stages that are responsible.
+
+It judges only what the log shows, so read its [limits](#limits) before you trust it with a load that matters.
+
+## Try it
+Run these two commands in the project's folder. The first builds the program, and needs the Stet compiler.
 
     stet build
     tmp/main example/schedule.csv example/log.csv example/maturity.csv example/pieces.csv
-
-In that example, tired elements took an extra hour over the last climb:
 
 ```
 Stage       Start  Took     Plan  Ended at   Heat  Result
@@ -29,12 +32,24 @@ thick sculpture: in range
   warning, drop ramp: 408° an hour is over its limit of 200°
 ```
 
-It exits with 0 if every piece is in range, 1 if any isn't, and 2 if it can't give a verdict.
+## Reading the report
+The table has a row for each **stage**, which is a ramp to a temperature or a hold at one. The last stage, "kiln off", is whatever was logged after the program. A row says when its stage started, how long it took and was planned to take, where it ended, the heat that it gave, and how it strayed from the plan, if it did. Here, tired elements took an extra hour over the top ramp, and that overfired the bowls.
 
-## The four files
-Each is CSV with a header. Any temperature scale will do if all four share it, but the options' defaults suit Celsius. The example's numbers are illustrations, so use your own clay's.
+**Heat** is the work of temperature and time together. The example's clay gains 1 in a minute at 1220°, so a heat of 87.47 is as good as 87 minutes there.
 
-| File | Column | Holds |
+| Rating | What it means |
+|-|-|
+| in range | The piece had enough heat, not too much, and every hold that it needs. |
+| underfired | It had too little heat, or missed a hold. Reaching the peak never makes up for a hold. |
+| overfired | The log shows too much heat, or a temperature above the piece's limit. |
+| uncertain | The log can't settle it, perhaps because it has a gap or ends too soon. |
+
+The lines under a piece give the reasons. A warning about a steep ramp doesn't change the rating. The command exits with 0 if every piece is in range, 1 if any isn't, and 2 if it can't give a verdict.
+
+## Judging your own firing
+Copy the example's four files, and put in your own numbers, since the example's are only illustrations. Each file is CSV with a header. Any temperature scale will do if all four share it, but the options' defaults suit Celsius.
+
+| File | Column | What it gives |
 |-|-|-|
 | Schedule | `name` | A name for the segment |
 | | `ramp` | Degrees an hour, up or down, or `full` |
@@ -50,49 +65,22 @@ Each is CSV with a header. Any temperature scale will do if all four share it, b
 | | `max_ramp` (optional) | A ramp steeper than this many degrees an hour gets a warning |
 | | `holds` (optional) | The holds that it needs. Blank is the hold at the schedule's peak, and `none` is none. `dry; top 0:30` is dry's hold as planned, and half an hour of top's |
 
+Options go after the four files.
+
 | Option | Default | Meaning |
 |-|-|-|
-| `--cones FILE` | | A chart of cones, as below |
-| `--shelves FILE` | | The kiln's shelves, as below |
+| `--cones FILE` | | A chart of cones |
+| `--shelves FILE` | | The kiln's shelves |
 | `--tolerance DEGREES` | 5 | This close to a target is on target |
 | `--timing PERCENT` | 10 | This close to a stage's planned length is on time |
 | `--max-gap MINUTES` | 15 | A longer time between readings is a gap |
 | `--near-peak DEGREES` | 100 | A gap this close to the peak could hide anything |
 | `--max-overshoot DEGREES` | 30 | Time further above a hold's target doesn't confirm it, unless it's within tolerance |
 | `--cooling DEGREES` | 100 | After the log ends, the kiln is taken to cool by this much an hour |
-| `--min-reading DEGREES` | | A logged temperature below this is false, as below |
-| `--max-reading DEGREES` | | So is one above this |
+| `--min-reading DEGREES` | | A logged temperature below this is false |
+| `--max-reading DEGREES` | | A logged temperature above this is false |
 
-Log often around a short hold, or note its start and end. Readings five minutes apart can seldom confirm a hold of ten, and the rating is then uncertain.
-
-## False readings
-A logger that loses its thermocouple may write 0, 2047 or 9999 in place of the temperature. With `--min-reading 1 --max-reading 1400`, or either alone, any number outside the limits is **false**. One that's exactly at a limit is good. The limits apply to the log as written, before any shelf's offset.
-
-A false reading takes the temperature on the straight line between the nearest good readings before and after it. Stages, holds, heat, the peak, shelves and ratings then go by that. One with no good reading before it, or none after it, is treated as a blank row. The report counts them all, but not the blank rows:
-
-```
-Peak 1220°, recorded heat 87.47
-False readings: 3
-```
-
-A limit that isn't a temperature, a minimum above the maximum, a log with fewer than two good readings and a temperature that isn't a number are refused.
-
-A line is only a guess, so there are two exceptions:
-- **A long run of false readings is a gap.** If the good readings on either side are over `--max-gap` apart, the false ones between them are counted and left blank. Near the peak, that leaves every piece uncertain, unless it's already overfired. With readings ten minutes apart, one false reading is enough. Such long lines are drawn only if no rating could depend on any of them: they're too cool to give heat even on a shelf that's 200° hotter, they change no hold's time, and the firing's heat has a known bound.
-- **The time under a line may be a hold's.** A line from inside a hold to the ramp beside it cuts the corner, so the hold seems shorter than it was. If either end of that line is hot enough, all of its time may be the hold's. If that could make up the rest, the piece is uncertain and not underfired.
-
-## When readings are lost at a hold
-Readings are **lost** between two good ones that have a gap between them, or over half as long again as the pair before or after. It doesn't matter whether the rows are false, blank or missing.
-
-**Lost time may be a hold's, apart from what the kiln needed to get there and away.** That's judged by the programmed pace, or by the one in the ten minutes on either side if that's faster. It goes for any loss until the kiln has plainly left the hold, unless it's all inside another hold. If that time could make up the rest, the piece is uncertain. A hold that's too long to have fitted is still missed.
-
-**Where the program climbs to a hold and then cools, two good readings that are both below the target don't confirm it by themselves,** whatever line is drawn between them. The kiln may only have risen to its target and fallen back, so the piece is uncertain. That goes for a log that's seldom read, too. Their time does count if it's no more than a third of the hold, or if the kiln is seen level beside them for longer than rounding or ripple explains.
-
-The rules' limits are these:
-- Two readings still confirm a hold if either is at or above the target, or at the bottom of a program that cools and climbs again. The kiln may only have turned between them. That takes slow ramps, a short hold, and no good reading for about as long as the hold.
-- A served hold can be called missed if the kiln went faster in the lost time than both its program and the readings beside it.
-- So can an overshoot that's still rising when readings are lost, before a climb, if the loss is shorter than the hold or ends just where that climb would have been.
-- A loss that begins after the kiln has fallen away from a hold is taken for the cooling, even if the kiln came back.
+Log every minute around a short hold, or note its start and end. Readings five minutes apart can seldom confirm a hold of ten, and the rating is then uncertain.
 
 ## Cones and shelves
 Here is the same firing, with pieces that are labeled in cones and stood on three shelves:
@@ -121,7 +109,7 @@ planters: uncertain
   top ramp: witness cone 5 is cooler than the log allows on this shelf
 ```
 
-| File | Column | Holds |
+| File | Column | What it gives |
 |-|-|-|
 | Cones, coolest first | `cone` | Its name. Names are text, so `06` isn't `6` |
 | | `temperature` | Where it falls |
@@ -132,94 +120,148 @@ planters: uncertain
 
 **A cone falls** once it has the heat of climbing at its ramp from the maturity table's first row to its temperature. A piece needs its first cone to fall, and is overfired if the chart's next cone after its last falls. So the chart has to go one cone past any piece's range.
 
-The "Peak" line, and each shelf's, ends with the hottest cone that the recorded heat fells, or `no cone`. `perhaps 7` is the hottest that the heat allowed for gaps and after the log could fell. `perhaps more` means that the heat has no known bound, as with a gap near the peak.
+The "Peak" line and each shelf's line end with the hottest cone that the recorded heat fells, or with `no cone`. They add `perhaps 7` if heat that wasn't logged could have felled cone 7, and `perhaps more` if that heat has no known bound.
 
-**A shelf's temperature** is the kiln's plus its offset. That decides its pieces' heat, the stages blamed for it, their top temperature, and whether they went above the maturity table. After the log, the shelf itself cools to the table's first row. Stages, holds, ramp warnings and nearness to the peak go by the log as it is.
+**A shelf's temperature** is the kiln's plus its offset, and decides its pieces' heat and top temperature. **A witness fits** if its shelf's line allows that cone, and then changes no rating. If it doesn't fit, that shelf's pieces are uncertain, except that a witness hotter than the line allows leaves an overfired piece overfired. Either way, the report gives the lowest and highest whole-degree offsets at which it would fit.
 
-**An offset is taken as constant,** through the whole firing. A real shelf may lag on a climb and catch up in a hold, so use the offset that it has near the peak.
+## If the log isn't perfect
+**A gap** is a time of over `--max-gap` between readings. One near the peak leaves every piece uncertain, unless it's already overfired. Any other gap adds anything from no heat to that of staying at its hotter end, and a piece is uncertain if that could tip it.
 
-**A witness fits** if its shelf's line allows that cone, and then changes no rating. If it doesn't fit, that shelf's pieces are uncertain, except that a witness hotter than the line allows leaves an overfired piece overfired. Either way, the report gives the lowest and highest whole-degree offsets at which it would fit.
+**If the log ends early,** the report allows heat for the rest of the program and for the cooling, and says how much. That heat is never in the recorded heat, overfires nothing and confirms no hold, but a piece is uncertain if it could tip the rating. A log that ends near its peak before the program is over counts as having a gap there.
 
-## When the log ends early
-Heat is allowed for after the last reading: what's left of the program, as planned from that reading, and then cooling to the maturity table's first row. That cooling, and any `full` ramp that's left, go at the pace of `--cooling`. A log that has run on into "kiln off" is allowed only the cooling.
+**A false reading** is a number such as 0, 2047 or 9999, which a logger writes when it loses its thermocouple. With `--min-reading 1 --max-reading 1400`, or either alone, any number outside the limits is false, and the report counts it. It's replaced by the temperature on a straight line between the good readings on either side. If those are over `--max-gap` apart, it's a gap.
 
-The report says how much is allowed. It's never in the recorded heat, never overfires a piece and confirms no hold. If it could tip a rating, the piece is uncertain:
+**A last row that's cut off,** as when a logger loses power and leaves `8:16,121` for `8:16,1216.5`, is treated as blank, and the report says so. The program tells it by its missing line ending, and by a fall of over half since a recent reading.
 
-```
-Peak 1220°, recorded heat 58.55
-The log ends at 1220°, so a heat of 27.15 is allowed for after that.
+## How a hold is judged
+A hold is **confirmed** from when the kiln reaches its target, or stops getting nearer within tolerance, until it sets off again. A dip pauses its clock. After a climb, an overshoot within `--max-overshoot` doesn't. After a cooling ramp, time above the tolerance counts only while the kiln is level, since a cooling kiln passes through those temperatures anyway.
 
-runny blue bowls: uncertain
-  top hold: the log ended too soon, which leaves the heat anywhere from 58.54 to 85.70
-```
+Some time may be the hold's, though it doesn't confirm it. That goes for time far above the target, the climb back from a dip, time in which readings were lost, and time in which the kiln **lingered** beside the hold, well below its ramp's pace. If such time could make up the rest, the piece is uncertain. Otherwise the hold was **missed**, and the piece is underfired.
 
-A log that ends near its peak before the program has been carried out leaves every piece uncertain, unless it's already overfired. So does one whose program finishes at its peak with no hold, if the kiln is still on target at the last reading, more than `--max-gap` after it arrived.
+A log **ripples** if its readings keep bending one way and then the other, by more than rounding explains, and is otherwise **smooth**. In a rippling log, a hold's ends are found by fitting lines to the readings, and not from any single one.
 
-The rule's limits are these:
+[NOTES.md](NOTES.md) has the exact rules for holds, and for the sections above.
+
+## Limits
+The numbers here are for the default options.
+
+### A bad pot can pass
+**Heat can go uncounted, so that an overfired piece is in range.** The same shortfall can make a good piece underfired.
+- No heat is allowed for before the first good reading, and the report doesn't say so. A log that starts at 1115° in a firing to 1220° loses about 3% of its heat.
+- Blank or false rows at the log's end aren't a gap, unless the last good reading is near the peak. Only the usual heat after the log is allowed for them, even if they last ten hours.
+- A log that ends with the kiln climbing after its last hold, as with a stuck relay, is allowed only cooling, unless it ends near the peak.
 - A kiln can cool more slowly than `--cooling`, or lag behind the rest of its program, and so give more heat than is allowed. Log the cooling once, and set the option to its slowest pace above the table's first row.
 - A log that ends in a dip looks like one that has left its hold, so the rest of that hold isn't allowed for.
-- A kiln that gave out, and is logged cooling well below where it stopped, is taken to have stayed off, in a later gap or after the log.
+- In a gap away from the peak, the kiln is taken to have been no hotter than at its ends. A kiln that gave out, and is logged cooling well below where it stopped, is taken to have stayed off, in a later gap or after the log.
+- A cut-off row is read as it stands if a line ending was added afterward, as an editor may do, or if the reading before it is too old, too low, or zero or below. So is one that lost only its fraction.
 
-## When the last row is cut off
-A logger that loses power while writing `8:16,1216.5` may leave `8:16,121`. A file can't show that for sure, so **the last row is treated as blank** if all of these hold:
-- It has no line ending.
-- Its reading isn't false.
-- The good reading before it is above zero, over twice as high, and at most `--max-gap` earlier.
+**Cones, shelves and pieces are taken as you give them.**
+- A chart that skips cones gets no warning, so a piece can be in range well past its cone. The example's goes from cone 04, at 1063°, to cone 4, at 1162°.
+- A shelf counts as having had a hold, however cool its offset makes it.
+- An offset is taken as constant. A real shelf may lag on a climb and catch up in a hold, so use the offset that it has near the peak.
+- A witness that doesn't fit casts doubt only on its own shelf.
+- If the program peaks with no hold and then drops to a soak, a piece needs that soak only if it lists it.
 
-It isn't counted as a false reading. The report says `The last row looks cut off, and was left out.`
-
-The rule's limits are these:
-- A cut row is read as it stands if a line ending was added afterward, as an editor may do, or if the reading before it is too old, too low, or zero or below. So is one that lost only its fraction.
-- A whole last row with no line ending is left out if the kiln really fell by over half.
-- A row that's cut off before its temperature's column, or before a later one, is refused.
-
-## Where a hold begins and ends
-A hold is confirmed from when the kiln reaches its target, or stops getting nearer within tolerance, until it sets off again. The next section has more for one that the kiln cools to. After a climb, an overshoot doesn't pause its clock. Before a climb, the overshoot is confirmed if it stopped rising in the first half of the hold, or if it stopped within the hold's time and came back. A dip pauses the clock, and the hold carries on when the kiln comes back.
-
-**Time far above the target confirms nothing.** That's the time between two readings if either is over `--max-overshoot` above it, and out of tolerance. It may still be the hold's, so it leaves a piece uncertain and never underfired.
-
-**Nor does the climb back from a dip.** After a reading that's over a degree below the tolerance, a hold is confirmed again from where the kiln reaches the target or levels off within tolerance, as at the end of a ramp. The climb back may be the hold's too, and the time held before the dip still counts.
-
-A log can't always tell a ramp's slow finish from a hold's start, or a hold's end from a ramp's slow start. The rule is that **time beside a hold may be the hold's if the kiln lingered**: on target at under three quarters of that ramp's own pace, or above it at under half of the next climb's. The pace is the one that the log shows, and not the programmed one. Lingering never confirms a hold, and isn't in the time that the report gives as held. If it could make up the rest, the hold "may be short" and the piece is uncertain.
-
-The rule's limits are these:
-- A hold that drifts nearly as fast as the ramp beside it is taken for that ramp, and can still be called missed. Beside a ramp of 20° an hour, that's a drift of 15° an hour. A hold that sags out of tolerance, as at 5° an hour to 7° below its target, can be missed too. The same goes for one that creeps all the way to the next target, or that creeps out of tolerance with no climb after it.
-- Slow cooling that turns into a quick fall while it's still near the target looks like a hold that sagged, and can count as one. Near is within tolerance or up to 3° past it, or further if readings are over five minutes apart. From 1220°, a fall of 8° an hour passes for a hold if it speeds up at 1216°, and doesn't if it speeds up at 1210°. The same goes for a climb's slow start.
+**A skipped or short hold can pass beside a slow ramp, or after a mishap.**
+- Slow cooling that turns into a quick fall while it's still near the target looks like a hold that sagged. Near is within tolerance or up to 3° past it, or further if readings are over five minutes apart. From 1220°, a fall of 8° an hour passes if it speeds up at 1216°, and doesn't if it speeds up at 1210°. The same goes for a climb's slow start.
 - Cooling at under 3° an hour can pass for a hold, since rounded readings then stand still for minutes. At any pace, readings that round to the target itself count as held.
-- A tired kiln that slows sharply over its last few degrees, and never holds, can be uncertain and not underfired.
-- A stall or a power cut early in a climb, before the hold's time is up, looks like an overshoot. So a short hold can still pass on a low one, or on the time that a higher one spends within `--max-overshoot`.
-- A stall within tolerance is a hold, and so is the time within tolerance after it. So a slow ramp's last degrees can still pass for the hold after a stall, a spike or a dip, if no reading then is over a degree below the tolerance.
-- A kiln that climbs slowly back to just below its target, and sets off on the next climb sooner than three degrees took, isn't seen to level off. Its hold can be uncertain.
-- Two equal readings within tolerance are a hold, even if the kiln only passed through and came back between them. The exception is at a peak, as under "When readings are lost at a hold".
-- In a program that cools and climbs again, a deep power cut can be taken for the planned fall, or the other way around.
-- An overshoot that gets to the next target is shown as that ramp, and leaves the hold uncertain. If the kiln then stays there no longer than planned, the hold looks skipped.
+- A stall or a power cut early in a climb, before the hold's time is up, looks like an overshoot. So a short hold can pass on a low one, or on the time that a higher one spends within `--max-overshoot`.
+- A kiln that goes a little past its target and turns back can pass a short hold without ever staying there. That goes for one that's switched off at 1231° for a target of 1220°, and for a slow turn at the bottom of a program that cools and climbs again.
+- A stall within tolerance is a hold, and so is the time within tolerance after it. So a slow ramp's last degrees can pass after a stall, a spike or a dip, if no reading then is over a degree below the tolerance.
+- In a program that cools and climbs again, a deep power cut can be taken for the planned fall, or the other way around. That can also make a served hold missed.
 
-## A hold after a cooling ramp
-A cooling kiln comes down through every temperature that could be an overshoot. So **above the tolerance, it confirms such a hold only while it's level.** The hold begins where the kiln first levels off within `--max-overshoot`, as it does if the logger reads a little hot. The fall to that level doesn't count, and nor does the fall from it to the target. If a power cut or a low reading takes it past the target, neither the climb back to its ramp nor the way down again counts. That time may still be the hold's, so the piece is uncertain.
+**It can pass between two readings.**
+- Two equal readings within tolerance are a hold, even if the kiln only passed through and came back between them.
+- At a peak, two readings confirm a hold by themselves only if one is at or above the target, but at the bottom of a program that cools and climbs again any two within tolerance can. The kiln may only have turned between them. That takes slow ramps, a short hold, and no good reading for about as long as the hold.
+- The line over a short run of false readings confirms a hold, even if the kiln dipped meanwhile.
 
-The kiln is **level** along a straight stretch of three minutes or more, which drifts by under 5° in all, at under 8° an hour and under a third of the ramp's programmed pace. In whole degrees or under ripple, it also has to last as long as a ramp beside it takes over 2°. An overshoot from such a stretch on target, and back to that level, counts whole, if it stays within `--max-overshoot` and lasts no more than twice as long as that stretch did.
-
-The rule's limits are these:
-- A log can't tell a stall within `--max-overshoot` from a hold that sits high. So stalls that last as long as the hold pass for it, and a brief one leaves a skipped hold uncertain, if the fall from it takes long enough.
-- A hold that never comes within tolerance is taken for the ramp, and can be called missed, unless it's level. That goes for one that's beyond `--max-overshoot`, sinks steadily, wavers by over a degree, or is within tolerance of where the ramp began or of the next climb's target. The same goes for one that's shorter than the ramp takes over 3°, or over 8° under ripple.
-- Ripple can blur a level into a small step to the edge of the tolerance, or in whole degrees into a ramp of under 24° an hour. A served hold is then uncertain.
-- Any other overshoot counts only while it's level, so a served hold that rises or falls by more than the tolerance can be uncertain.
-- If a stall, a cut or a stray reading comes when the kiln is already near the target, the ramp's last degrees are known only by their programmed pace. They can pass for a short hold if the ramp is `full`, if the kiln keeps under half of that pace, or if the log ripples. Near is up to a degree past the tolerance, or three if the readings ripple, are whole degrees or are minutes apart.
+**It can pass after a cooling ramp.**
+- A log can't tell a stall within `--max-overshoot` from a hold that sits high, so stalls that last as long as the hold pass for it.
+- If a stall, a cut or a stray reading comes when the kiln is already near the target, the ramp's last degrees can pass for a short hold. That takes a ramp that's `full`, a kiln that keeps under half of the programmed pace, or a rippling log. Near is up to a degree past the tolerance, or three if the readings ripple, are whole degrees or are minutes apart.
 - A rebound that stays as near counts as the hold if it's slow, or if it comes down by 3° or less, like a controller that's settling. So can the climb back from a cut, if ripple or sparse readings hide the dip.
 
-## When the readings ripple
-A log ripples if its readings keep bending one way and then the other, by more than rounding explains. No single reading is then trusted to begin or end a hold. The rule is that **a rippling hold runs from where a straight line through its ramp meets a level line through the hold**, or meets the target if that's sooner, and likewise at its end. Each line is a best fit, over the ramp's nearest 7°. The kiln has leveled off only if it stayed for as long as that ramp takes over 2°.
-
-The rest of the time beside the hold that's within tolerance, or a degree outside it, may be the hold's. So a hold that was skipped beside a slow ramp is usually uncertain, and it's underfired if even that time is too little. The heat and the peak never come from the fit.
-
-**The rule's limit is a degree of ripple either way, on ramps of 15° an hour or more, for a hold of 15 minutes or more that's read each minute.** Even then, random ripple can move each end of a hold by a few minutes. In simulated firings beside a ramp of 15° an hour, about one in ten holds of just 15 minutes was uncertain, and one in thirty holds of 10 minutes passed for 15. Beyond the limit:
+**It can pass under ripple.** The fit is meant for a degree of ripple either way, ramps of 15° an hour or more, and a hold of 15 minutes or more that's read each minute.
+- Even then, random ripple can move each end of a hold by a few minutes. In simulated firings beside a ramp of 15° an hour, one in thirty holds of 10 minutes passed for 15, and about one in ten holds of just 15 minutes was uncertain.
 - A skipped hold can pass under more ripple, beside slower ramps, if it's shorter, or if the readings are further apart. It can also pass under a wave that takes over a quarter of an hour, which looks like a kiln that really paused.
 - A creep of under 10° an hour, beside a much faster ramp, can count as level.
-- A served hold can be called missed at the very edge of the tolerance under more ripple, or in an overshoot under such a slow wave.
-- A log of under 100 readings in whole degrees may not show its ripple, and is then judged as a smooth one.
+- A log of under 100 readings in whole degrees may not show its ripple, and is then judged as a smooth one. That can also make a served hold missed.
 
-## As a library
-Only src/main.stet touches files. Other projects can't import the library. From a module beside it:
+### A good pot can fail
+One stray reading that isn't false can overfire a piece, if it's above the piece's top temperature. In the other cases, a hold that was served can be called missed, so check the log before you fire a piece again.
+- One stray reading as hot as the peak can lose a hold that comes after it, even hours later.
+- A dip can end a hold for good if the next target is lower by one to two tolerances, such as 6° to 10°, even though the kiln came back and served the rest.
+- A hold that drifts nearly as fast as the ramp beside it is taken for that ramp. Beside a ramp of 20° an hour, that's a drift of 15° an hour.
+- A hold can be missed if it sags out of tolerance, as at 5° an hour to 7° below its target. So can one that creeps all the way to the next target, or that creeps out of tolerance with no climb after it.
+- An overshoot that gets to the next target is shown as that ramp, and leaves the hold uncertain. If the kiln then stays there no longer than planned, the hold looks skipped.
+- After a cooling ramp, a hold that never comes within tolerance is taken for the ramp, unless it's level. That goes for one that's beyond `--max-overshoot`, sinks steadily, wavers by over a degree, or is within tolerance of where the ramp began or of the next climb's target. It also goes for one that's shorter than the ramp takes over 3°, or over 8° under ripple.
+- A hold whose readings were lost can be missed if the kiln went faster in that time than both its program and the readings beside it.
+- So can an overshoot that's still rising when readings are lost, before a climb, if the loss is shorter than the hold or ends just where that climb would have been.
+- A loss of readings that begins after the kiln has fallen away from a hold is taken for the cooling, even if the kiln came back.
+- Under more than a degree of ripple, a hold at the very edge of the tolerance can be missed. So can an overshoot under a wave that takes over a quarter of an hour.
+
+### You can get no firm answer
+- A tired kiln that slows sharply over its last few degrees, and never holds, can be uncertain and not underfired. A hold that was skipped beside a slow ramp is usually uncertain under ripple.
+- A kiln that climbs slowly back to just below its target, and sets off on the next climb sooner than three degrees took, isn't seen to level off. Its hold can be uncertain.
+- On a cooling ramp, a brief stall within `--max-overshoot` leaves a skipped hold uncertain, if the fall from it takes long enough.
+- A served cooling hold that rises or falls by more than the tolerance can be uncertain, since most overshoots there count only while they're level.
+- Ripple can blur a cooling hold's level into a small step to the edge of the tolerance, or in whole degrees into a ramp of under 24° an hour. A served hold is then uncertain.
+- With readings ten minutes apart, one false reading makes a gap.
+- A log that ends near the peak is uncertain if its last hold ran long, even if the kiln is cooling by then.
+- A whole last row with no line ending is left out if the kiln really fell by over half. A row that's cut off before its temperature's column, or before a later one, is refused.
+
+## What's proved
+The compiler proves these for any input that gets a verdict, once its files have been read. A gap here lies between two readings, and a reading on a line over false ones counts as a real one. `stet prove --list-claims` prints the exact claims.
+
+**Ratings** go by the heat and temperature of the piece's shelf.
+- A piece is overfired just when the recorded heat, or a reading, is over its limit, unless that heat would have felled the cone after its shelf's witness.
+- A piece that isn't overfired is uncertain if a gap has either end near the logged or the planned peak, if a reading is above the maturity table, or if its shelf's witness doesn't fit.
+- A piece is in range only if its heat is within its limits, with or without what's allowed for gaps and after the log. If it's rated by cones, every cone that may have been the hottest to fall is then in its range.
+- A piece is in range only if each hold that it needs has enough time at temperature in that hold's own stage. Time in a ramp, a dip, a gap or far above the target never counts, and nor does any cone, witness or offset. Nor does time that was found to be a climb back, not level, or between two lone readings at a peak.
+- A piece is underfired only if it has too little heat even with all that's allowed, or if a hold that it needs is short. That hold is short even with every gap and hot interval in its stage, the time that the kiln lingered steadily on target beside it, and one more interval at each end. Lingering is left out of this proof if the next stage is at much the same temperature, and a served hold can still be missed if its time was given to a ramp.
+- A piece isn't underfired if the heat that's allowed could have overfired it.
+- A rating other than in range has a reason, and each reason names a stage.
+
+**Heat** is worked out in the same way at the thermocouple and on any shelf.
+- An interval's heat is its length times the table's mean rate between its two readings. The stages' heat adds up to the whole log's, and a gap adds nothing to it.
+- A gap is allowed the heat of spending all of it at its hotter end, and no cooler temperature gives more.
+- A hotter offset never gives a shelf less recorded heat, or less that's allowed for gaps.
+- A cone needs the heat of its climb, and is counted as fallen just if that much was recorded. A witness fits just if its cone may have been the hottest to fall.
+
+**Stages** are the schedule's ramps and holds, as programmed.
+- Every logged interval belongs to exactly one stage, in schedule order.
+- In a smooth log, a hold doesn't begin until its ramp has reached the target, got no nearer for three minutes within tolerance, or given out or turned back. It has begun by the first reading that reaches the target. After a cooling ramp it may begin sooner, in any log, but only within `--max-overshoot`.
+- In a smooth log, a hold doesn't run on past its target into the cooling, or into a climb that follows it directly and leaves the tolerance, both in the plan and in the log. The exceptions are a kiln that had got no further away for three minutes, and one that then left so quickly that it could still have been at the target. A hold that ends the program lasts until the last reading at or above its target.
+- In a rippling log, a hold doesn't begin until its ramp has come within tolerance or given out, and has begun by the first reading that's over a degree past the target. It ends no later than a smooth log's could.
+- After a reading in a hold that's over a degree below the tolerance, a smooth log confirms no more of it until the kiln has reached the target, or got no nearer for three minutes within tolerance. No time is left out as a climb back unless it follows such a reading.
+
+**False readings** are dropped before any line is drawn, so their numbers can't change one.
+- Every good reading is kept as it is, and with none false, the log has just the readings that were logged.
+- Any reading that's added is on the line between the nearest good ones, to a hundredth of a degree. No line hides a gap near the peak.
+
+## What's only tested
+These jobs are checked on examples, and many of them on random firings too, but they aren't proved.
+- **Reading the files** is only tested. That takes in which readings are false, their count, and whether the last row was cut off. A random log that's cut at any byte of a row is refused, uncertain or rated as the whole log is.
+- **Just where a stage begins and ends,** within the proved bounds, is only tested. That takes in whether a log ripples and the fit to one that does, so no proof keeps a rippling ramp's last degrees out of a hold. Ripple, or readings far apart, can move an end by a few minutes, which matters for a hold as short as five.
+- **Finding the time that doesn't confirm a hold** is mostly only tested. That takes in just where a climb back ends, where the kiln is level after a cooling ramp, and which two readings stand alone at a peak. On random firings within the limits above, a skipped hold doesn't pass after a dip, a stall, a power cut, a stray reading, ripple or lost readings.
+- **That a served hold isn't called missed** is only tested, beyond what's proved above. That takes in uneven lingering, overshoots, holds at one temperature and lost readings. So is the rule that a hold skipped at the ramps' own pace is missed, and not just uncertain.
+- **How much heat is allowed after the log** is only tested. On random programs, it's what a kiln that keeps to its plan goes on to give, and cutting the log short never changes one firm rating to another.
+- **Noticing a hidden peak** is only tested, if the log starts or ends near it, or if both ends of a gap are cooler. So is the rule that a gap away from the peak leaves a plain answer.
+- **The report** is only tested. That takes in which reasons are given, which stages are blamed, the ramp warnings, and the offsets at which a witness would fit.
+
+## For programmers
+`stet prove --thorough` checks the proofs, and `stet test --thorough --scripts` runs the tests.
+
+| To change | Look in src/ at |
+|-|-|
+| How files are read | main, plan_files, log_file and kiln_log |
+| Where the stages are | alignment, which calls arrivals and departures |
+| How much time a hold had | held, which gathers evidence from lingering, pauses and losses, and measures |
+| The heat, and what isn't known of it | firing, maturity, tail and unknowns |
+| A rating and its reasons | rating, verdict, blame and report |
+
+edge_spec and lingering_spec are specifications for the proofs. Keep them, the other spec functions and the tests' models apart from the code that they check.
+
+Only src/main.stet touches files. Other projects can't import the library, but a module beside it can:
 
 ```stet
 import ./firing { Firing }
@@ -235,21 +277,11 @@ pub fn is_mug_done(schedule: Str, log: Str, maturity: Str) -> Bool {
 }
 ```
 
-`Schedule.new`, `KilnLog.new` and `MaturityTable.new` take values in place of CSV. The last argument of `Firing.new` can set any of the options, as in `Tolerances { max_overshoot: 20, cooling: 150 }`. `firing.outcomes` says how each stage went, and `report.report` writes the text above.
+`Schedule.new`, `KilnLog.new` and `MaturityTable.new` take values in place of CSV. The last argument of `Firing.new` sets the options, as in `Tolerances { max_overshoot: 20, cooling: 150 }`. `firing.outcomes` says how each stage went, and `report.report` writes the report.
 
-For a logger that writes false readings:
+For false readings, call `read_log(log, ReadingLimits { min: 1, max: 1400 })`. If you change `max_gap`, pass that too, so that it can tell whether the last row was cut off. `log.false_count` and `log.has_cut_row` say what it found. `KilnLog.mended` takes an `Entry` for each row in place of CSV, with no temperature if `limits.rule_out` says that it's false. The log has every line drawn, and `Firing.new` takes out those that would hide a gap.
 
-```stet
-import ./kiln_log { KilnLog }
-import ./log_file { read_log }
-import ./reading_limits { ReadingLimits }
-
-pub fn read_real_log(log: Str) -> KilnLog { read_log(log, ReadingLimits { min: 1, max: 1400 }) }
-```
-
-`KilnLog.mended` takes values in place of CSV: an `Entry` for each row, with no temperature if it's false, which `limits.rule_out` tells. `log.false_count` counts those. The log has every line drawn, and `Firing.new` takes out the ones that would hide a gap. If you change `max_gap`, pass it to `read_log` too, which needs it to tell whether the last row was cut off. `log.has_cut_row` says so.
-
-For cones and shelves:
+This judges a load by cones and shelves:
 
 ```stet
 import ./firing { Firing }
@@ -266,67 +298,3 @@ pub fn report_by_shelf(firing: Firing, cones_csv: Str, shelves_csv: Str, pieces_
 ```
 
 `Chart.new` and `Shelves.new` take values in place of CSV. A piece's limits can be `:cones(chart.range("5", "6"))`, and a shelf's witness `Witness.named("6", chart)`. `firing.on(shelf)` is the firing as one shelf had it. A chart belongs to the maturity table that it was made with, and shelves to their firing.
-
-## What's proved
-These hold for any input that gets a verdict, once its files have been read. A **gap** here is a time of over `--max-gap` between two readings, so blank or false rows at either end of the log aren't one. No heat is allowed for before the first good reading, and how much is allowed after the last is only tested.
-
-**False readings,** once they've been told from the good ones
-- The false numbers are dropped before any line is drawn, so they can't change one.
-- Every false reading is counted, and every good one is kept as it is. With none false, the log has just the readings that were logged.
-- Any reading that's added is on the line between the nearest good ones, to the nearest hundredth of a degree, and is never hotter or cooler than both.
-- If two good readings have only false ones between them, are over `--max-gap` apart, and either is near the logged or the planned peak, that's a gap near the peak, as under "Ratings".
-
-From here on, a reading on a line counts as a real one. It can confirm a hold, unless it's between two lone readings at a peak, and its heat is recorded heat.
-
-**Stages,** where a smooth log is one that doesn't ripple
-- The schedule has each segment's ramp and hold, as programmed and in that order.
-- Every logged interval belongs to exactly one stage, in schedule order.
-- In a smooth log, a hold doesn't begin until its ramp has reached the target, has got no nearer for three minutes within tolerance, or has come its nearest before giving out or going back by more than the tolerance. It has begun by the first reading that reaches the target. After a cooling ramp it may begin sooner, in any log, but only at a reading within `--max-overshoot`.
-- In a smooth log, a hold doesn't run on past its target into the cooling or the climb after it, with two exceptions: the kiln had got no further from the target for three minutes, or it then left so quickly that it could still have been at the target. Cooling from an overshoot down to the target, or climbing up to it, can still count as the hold. For a climb, this is proved only if it's the next stage, and leaves the tolerance both in the plan and in the log.
-- In a smooth log, a hold that ends the program lasts until the last reading at or above its target.
-- In a rippling log, a hold doesn't begin until its ramp has come within tolerance or given out, and has begun by the first reading that's over a degree past the target. It ends no later than a smooth log's could.
-- After a reading in a hold that's over a degree below the tolerance, a smooth log confirms no more of it until the kiln has reached the target, or has got no nearer for three minutes within tolerance.
-- Time is left out as a climb back only after such a reading, and only until the kiln reaches the target. In a rippling log, that's until it's over a degree past it.
-
-**Heat,** at the thermocouple or on any shelf, whose offset is added to each reading
-- An interval's heat is its length times the table's mean rate between its two readings, with rates rounded down to a millionth. That's no less than its cooler end would give, and no more than its hotter end would.
-- The stages' recorded heat adds up to the whole log's, and a gap adds nothing to it.
-- The heat that's allowed for a gap is that of spending all of it at its hotter end, and no cooler temperature gives more. That the kiln was no hotter, in a gap away from the peak, is assumed.
-- A hotter offset never gives a shelf less recorded heat, or less that's allowed for gaps.
-
-**Cones**
-- A cone needs the table's mean rate over its climb, times the climb's length. A chart is refused just if it's empty, repeats a cone, or has one that's above the table, needs no heat, or needs no more than the one before.
-- The cones that are counted as fallen are just those whose heat was recorded, and those that may have fallen are just those within the allowed heat, if it has a bound. A witness fits just if its cone may have been the hottest to fall.
-- A piece rated by cones is in range only if every cone that may have been the hottest to fall on its shelf is in its range, and any witness fits.
-
-**Ratings,** each by the heat and temperature of the shelf that the piece names
-- A piece is overfired just when the recorded heat, or a reading, is over its limit, unless the recorded heat would have felled the cone after its shelf's witness. For a piece rated by cones, the heat is over its limit if it fells the cone after its last.
-- A piece that isn't overfired is uncertain if a gap has either end near the logged or the planned peak, if a reading is above the maturity table, or if its shelf's witness doesn't fit.
-- A piece is in range only if its heat is within its limits with or without what's allowed for gaps and after the log, and each hold stage that it needs has enough time at temperature. Time in a ramp stage, a dip or a gap, far above the target or in a climb back as bounded above never counts toward that, and nor does any cone, witness or offset. Nor does the time that was found not to be level after a cooling ramp, or to be between two lone readings at a peak. Finding that is only tested.
-- A piece is underfired only if it has too little heat even with what's allowed for gaps and after the log, or if a hold that it needs is short even when it's allowed:
-  - every interval of its stage that's a gap, or has either end hot enough;
-  - the time beside it in which the kiln lingered on target at every step, unless the next stage is at much the same temperature;
-  - in a rippling log, the time beside it that's within a degree of the tolerance;
-  - one more interval at each end;
-  - or its planned time, if the log starts or ends without the kiln moving by more than the tolerance from the stage's edge.
-- That doesn't prove that a served hold never underfires a piece, since its time may have been given to the ramp beside it. The time that's allowed for lost readings there is only tested.
-- A piece isn't underfired unless it stays within its upper limit on heat, even with all that's allowed for gaps and after the log.
-- A rating other than in range has a reason, and each reason names a stage.
-
-## What's only tested
-- Which readings are false, and that each one between good readings gets its place on the line. On drawn firings: which false number was written never changes the report, and nor do limits that make no reading false.
-- Also on drawn firings: a long run of false readings gets the heat and the ratings that blank rows would, on any shelf. A short one near a served hold doesn't underfire a piece. Lines don't make straight ramps ripple.
-- Just where a hold begins and ends, within the bounds above. That takes in the fit to a rippling log, so no proof keeps a rippling ramp's last degrees within tolerance out of a hold. It also takes in that a hold doesn't end too soon, if it's in a rippling log or has more of the program after it. Ripple, or readings far apart, can move an end by a few minutes, which matters for a hold as short as five.
-- Just where a climb back ends, which in a rippling log is by the same fit, and one that follows a dip in an earlier stage.
-- Where one ramp ends and the next begins, and whether a log ripples, which is compared with a model.
-- The rest of what makes a hold uncertain and not missed: lingering that's uneven, above the tolerance, or beside holds at one temperature, and noise in a log that doesn't ripple. Also that a hold which was skipped at the ramps' own pace is called missed, and not just uncertain.
-- On drawn firings: a hold that was served, on target or above it, with or without a degree of ripple, doesn't underfire a piece, within the limits above. A ramp that keeps its own pace is no hold, nor is a slow start that keeps its pace for 3° past the tolerance. With a degree of ripple, a hold of 20 minutes or more isn't confirmed if it got a third of its time or less, and is if it had ten minutes to spare and was read each minute.
-- Also on drawn firings: a climb that outlasts a skipped hold doesn't confirm it, even if the kiln then falls back, and nor does a logger that wavers only slightly or seldom. A hold keeps its time through a dip of any depth. A steady climb back at 6° an hour or more confirms nothing, even in whole degrees, nor does one at 15° or more under ripple.
-- Where the kiln is level after a cooling ramp. On drawn firings, coming down that ramp at its programmed pace of 15° an hour or more confirms no hold of 20 minutes, after a stall, a power cut or a low reading, within the limits above. A half-hour hold that's kept 6° to 29° high isn't confirmed with a third of its time. With ten minutes to spare it is, though ripple can leave it uncertain before a climb or beside a slow ramp.
-- How much lost time may be a hold's. On drawn firings, losing a served hold's start, or all of it, never makes it missed, whether it's kept low, high or through a dip. A skipped one is still missed if the loss is no longer than half of it, nor than 15 minutes.
-- Which two readings stand alone at a peak. On drawn firings, no loss across a peak confirms a skipped hold if both of its ends are below the target. That's for ramps of 15° an hour or more, and a hold of 10 minutes or more, or 20 under ripple.
-- On drawn programs that climb and fall in any order: a long gap in which the kiln came near its peak leaves a piece uncertain, even if both its ends are cooler, or it's written as blank rows. Losing any one part of the log doesn't let a served hold underfire a piece.
-- How much heat is allowed after a log's end. On drawn programs, it's what a kiln that keeps to its plan goes on to give, and cutting the log short never changes one firm rating to another.
-- Whether the last row was cut off. On drawn programs, a file that's cut at any byte of a row is refused, uncertain or rated as the whole log is.
-- That a hotter offset never gives less heat after the log, and which offsets would fit a witness. On drawn firings, a shelf gets just the heat that the thermocouple would with the maturity table moved by its offset.
-- That a gap away from the peak leaves a plain answer; noticing a log that starts or ends near the peak; which reasons are given and which stages are blamed; ramp warnings; reading the files; and the report.
